@@ -1,0 +1,127 @@
+// The words of one claim, with its references to other claims picked out so that they can be
+// renumbered. Claims are named by position, which is one less than the number that a reader sees.
+import scan
+import unicode
+
+// A reference to the claim at `target`, and the words from there up to the next reference.
+pub data Citation { target: Size, after: Text }
+
+// "The kettle of claim 3, with a lid" has the opening "The kettle of claim " and one citation.
+pub data Wording { opening: Text, citations: List<Citation> = [] }
+
+pub type WordingError = blank | bad_number(Text) | range
+
+pub WordingError is Shown {
+  fn text(self) -> Text {
+    match self {
+      :blank => "a claim needs some wording"
+      :bad_number(number) => "there's no claim {number}"
+      :range => "a range of claims can't be renumbered, so cite each one, as in \"claim 1 or 2\""
+    }
+  }
+}
+
+// Where a claim's number stands in a text.
+type Span { start: Size, end: Size }
+
+const digits = ascii_set("0123456789")
+const vague_words = ["preceding", "previous", "foregoing", "above"]
+const list_links = [", or ", ", and ", " or ", " and ", " and/or ", ", ", ","]
+const dashes = ["-", "–", " - ", " – "]
+const range_words = [" to ", " through "]
+
+// Puts text on one line, with single spaces and no control characters.
+pub fn tidy(text: Str) -> Text {
+  unicode
+    .split_where(text, c => c.is_space() or c.is_unsafe_to_print())
+    .filter(word => not word.is_empty())
+    .join(" ")
+}
+
+pub fn Wording.parse(typed: Str) -> Wording {
+  text = tidy(typed)
+  if text.is_empty() { fail WordingError.blank }
+
+  spans = cited_numbers(text.lower_ascii())
+  var citations = List<Citation>()
+  for i, span in spans {
+    written = text[span.start..span.end]
+    target = position_of(written) else fail WordingError.bad_number(written)
+    end = spans.get(i + 1)?.start else text.size
+    citations.push(Citation { target, after: text[span.end..end] })
+  }
+
+  Wording { opening: text[..(spans.first()?.start else text.size)], citations }
+}
+
+// Returns the position that a claim's number stands for.
+pub fn position_of(number: Str) -> Size? {
+  value = try number.parse_digits(10)
+  if value == 0 { none } else { Size.of(value - 1) }
+}
+
+pub fn Wording.text(self) -> Text {
+  var text = @opening
+  for citation in @citations { text.add("{citation.target + 1}{citation.after}") }
+  text
+}
+
+// The first claim that a wording cites is the one that it depends on.
+pub fn Wording.parent(self) -> Size? { @citations.first()?.target }
+
+// Finds the numbers that follow "claim" or "claims" in a text that's tidy and in lower case.
+fn cited_numbers(text: Str) -> List<Span> {
+  var input = scan.new(text), spans = List<Span>(), is_after_vague_word = false
+  while not input.is_at_end() {
+    word = input.eat_chars_while(unicode.is_letter)
+    if word.is_empty() {
+      _ = input.next()
+      continue
+    }
+
+    if word == "claim" or word == "claims" {
+      if number_after(text, input.offset(), ["", " "]) is some(first) {
+        spans.append(number_list(text, first, is_plural: word == "claims"))
+      } else if is_after_vague_word {
+        fail WordingError.range
+      }
+    }
+
+    is_after_vague_word = vague_words.has(word)
+  }
+
+  spans
+}
+
+// Reads on from the first number of a list such as "1, 2 or 4". A quantity mustn't be taken for a
+// claim, as in "claim 1, 5 mm thick" or "claim 1 and 2 cups", so after the singular a list only
+// counts as far as an "or".
+fn number_list(text: Str, first: Span, is_plural: Bool) -> List<Span> {
+  var spans: List<Span> = [first], last = first, kept_count: Size = 1, is_closed = false
+  while number_after(text, last.end, list_links) is some(next) {
+    link = text[last.end..next.start]
+    closes_list = link.contains("or") or (is_plural and link.contains("and"))
+    spans.push(next)
+    if closes_list or (is_plural and not is_closed) { kept_count = spans.size }
+    is_closed = is_closed or closes_list
+    last = next
+  }
+
+  spans.truncate(kept_count)
+  end = spans[kept_count - 1].end
+  if number_after(text, end, dashes) is not none { fail WordingError.range }
+  if is_plural and number_after(text, end, range_words) is not none { fail WordingError.range }
+  spans
+}
+
+// Finds a number that's joined to the text before `at` by one of the links.
+fn number_after(text: Str, at: Size, links: [Str]) -> Span? {
+  for link in links {
+    if not text[at..].starts_with(link) { continue }
+    start = at + link.size
+    end = text.bytes.skip(start, digits)
+    if end > start { return Span { start, end } }
+  }
+
+  none
+}

@@ -1,0 +1,67 @@
+// Returns the numbers of the claims that a text cites.
+fn cited(text: Str) -> List<Int> {
+  Wording.parse(text).citations.map(citation => citation.target + 1)
+}
+
+test "the first claim that's cited is the parent" {
+  expect Wording.parse("A kettle.").parent() is none
+  expect Wording.parse("The kettle of claim 3, with the lid of Claim 1.").parent() == 2
+  expect cited("The kettle of claim 3, with the lid of Claim 1.") == [3, 1]
+  expect cited("The kettle of CLAIM\u{a0}12(a).") == [12]
+}
+
+test "every number in a list of claims is a reference" {
+  expect cited("The kettle of claim 1 or 2.") == [1, 2]
+  expect cited("The kettle of claim 1, 2, or 4.") == [1, 2, 4]
+  expect cited("The kettle of claim 1 or claim 2.") == [1, 2]
+  expect cited("The kettle of claims 1 and 2.") == [1, 2]
+  expect cited("The kettle of one of claims 1, 2, 3, with a lid.") == [1, 2, 3]
+}
+
+test "a quantity isn't a reference" {
+  expect cited("A pump to reclaim 5 liters.").is_empty()
+  expect cited("The kettle of claim 1, 5 mm thick.") == [1]
+  expect cited("The kettle of claims 1 or 2, 5 mm thick.") == [1, 2]
+  expect cited("A kit of the kettle of claim 1 and 2 cups.") == [1]
+  expect cited("Heating the kettle of claim 1 to 90 degrees.") == [1]
+}
+
+test "a range is refused, since renumbering could change what's in it" {
+  range =
+    each("claims 1 to 3", "claims 1-3", "claim 1–3", "claims 1, 2 through 4", "preceding claim")
+  expect Wording.parse("The kettle of any {range}.") fails :range
+}
+
+test "a blank wording and an impossible number are refused" {
+  expect Wording.parse(" \t\n") fails :blank
+  expect Wording.parse("The kettle of claim 0.") fails :bad_number("0")
+  expect Wording.parse("The kettle of claim 99999999999999999999.") fails :bad_number(_)
+}
+
+test "wording is put on one line" {
+  expect Wording.parse(" A  kettle:\n\ta lid\x1b. ").text() == "A kettle: a lid ."
+}
+
+// The pieces that matter to the parser, for building wordings from.
+table Piece | text: Str {
+  singular  | " claim "
+  plural    | " Claims "
+  one       | "1"
+  twelve    | "12"
+  comma     | ", "
+  either    | " or "
+  both      | " and "
+  range     | " to "
+  word      | "é"
+}
+
+test "reading a wording keeps all of its words" (pieces: List<Piece>) {
+  typed = pieces.map(piece => piece.text).join("")
+  wording = Wording.parse(typed) catch _ { return }
+  expect wording.text() == tidy(typed)
+}
+
+test "any text is refused, or reads back the same" (typed: Text) {
+  wording = Wording.parse(typed) catch _ { return }
+  expect Wording.parse(wording.text()) == wording
+}
