@@ -30,6 +30,12 @@ const list_links = [", or ", ", and ", " or ", " and ", " and/or ", ", ", ","]
 const dashes = ["-", "–", " - ", " – "]
 const range_words = [" to ", " through "]
 
+// These end the subject of an independent claim, as in "A kettle comprising a lid".
+const transitions = [", ", ":", " comprising", " consisting", " including", " having", " wherein"]
+
+// These join a subject to its parent, as in "The kettle of claim 1".
+const parent_links = [" of", " according to", " as claimed in", " as recited in", " as in"]
+
 // Puts text on one line, with single spaces and no control characters.
 pub fn tidy(text: Str) -> Text {
   unicode
@@ -68,6 +74,67 @@ pub fn Wording.text(self) -> Text {
 
 // The first claim that a wording cites is the one that it depends on.
 pub fn Wording.parent(self) -> Size? { @citations.first()?.target }
+
+// Returns the wording with another parent or with none, in which case "The kettle of claim 1, with
+// a lid" becomes "A kettle, with a lid". Returns none if that would read as citing other claims
+// than it should, and so has to be reworded by hand.
+pub fn Wording.with_parent(self, parent: Size?) -> Wording? {
+  claim if result is some(changed) {
+    changed.parent() == parent and changed.citations.size <= max(@citations.size, 1)
+  }
+
+  // From one parent to another, nothing changes but that number.
+  claim if parent is not none and @citations.size > 0 {
+    result is some(changed)
+      and changed.opening == @opening
+      and changed.citations.size == @citations.size
+      and changed.citations[0].after == @citations[0].after
+      and every c in 1..@citations.size { changed.citations[c] == @citations[c] }
+  }
+
+  var changed = self
+  match (@citations.first(), parent) {
+    (none, none) => return changed
+    (some(_), some(target)) => {
+      changed.citations[0].target = target
+      return changed
+    }
+    (none, some(target)) => changed = dependent_form(@opening, target)
+    (some(first), none) => {
+      if @citations.size > 1 { return none }
+      changed = Wording { opening: tidy(independent_subject(@opening) + first.after) }
+    }
+  }
+
+  reread = Wording.parse(changed.text()) catch _ { return none }
+  if reread == changed { changed } else { none }
+}
+
+// Suggests how a child of this claim should begin, as in "The kettle of claim 3,".
+pub fn Wording.child_opening(self, at: Size) -> Text {
+  if @citations.is_empty() {
+    "{dependent_form(@opening, at).opening}{at + 1},"
+  } else {
+    "{@opening}{at + 1},"
+  }
+}
+
+fn dependent_form(text: Str, parent: Size) -> Wording {
+  end = transitions.filter_map(word => text.find_bytes(word)).min() else text.trim_suffix(".").size
+  (subject, rest) = (text[..end].trim(), text[end..])
+  noun = subject.strip_prefix("A ") else subject.strip_prefix("An ")
+  opening = if noun is some(bare) { "The {bare} of claim " } else { "{subject} of claim " }
+  after = if rest.starts_with(" ") { ",{rest}" } else { "{rest}" }
+  Wording { opening: opening.trim_start(), citations: [Citation { target: parent, after }] }
+}
+
+// Turns an opening such as "The kettle of claim " into "A kettle".
+fn independent_subject(opening: Str) -> Text {
+  linked = unicode.split_suffix_where(opening.trim(), unicode.is_letter).0.trim()
+  subject = parent_links.filter_map(link => linked.strip_suffix(link)).first() else linked
+  noun = subject.strip_prefix("The ") else return subject
+  if noun.get(0) is some('a' | 'e' | 'i' | 'o' | 'u') { "An {noun}" } else { "A {noun}" }
+}
 
 // Finds the numbers that follow "claim" or "claims" in a text that's tidy and in lower case.
 fn cited_numbers(text: Str) -> List<Span> {

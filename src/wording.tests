@@ -42,6 +42,38 @@ test "wording is put on one line" {
   expect Wording.parse(" A  kettle:\n\ta lid\x1b. ").text() == "A kettle: a lid ."
 }
 
+fn moved(text: Str, parent: Size?) -> Text? { Wording.parse(text).with_parent(parent)?.text() }
+
+test "a new parent replaces only the first reference" {
+  expect moved("The kettle of claim 2, with the lid of claim 2.", 6)
+    == "The kettle of claim 7, with the lid of claim 2."
+}
+
+test "an independent claim gains a reference when it gets a parent" {
+  expect moved("A kettle comprising a lid.", 0) == "The kettle of claim 1, comprising a lid."
+  expect moved("An urn, having a tap.", 1) == "The urn of claim 2, having a tap."
+  expect moved("A 1,3-diene having a ring.", 0) == "The 1,3-diene of claim 1, having a ring."
+  expect moved("Tea.", 0) == "Tea of claim 1."
+}
+
+test "a claim loses its reference when it becomes independent" {
+  expect moved("The kettle of claim 1, with a lid.", none) == "A kettle, with a lid."
+  expect moved("The urn according to Claim 3 with a tap.", none) == "An urn with a tap."
+  expect moved("A way to use the kettle of claim 1.", none) == "A way to use the kettle."
+}
+
+test "a wording that would cite the wrong claim is left for the user" {
+  expect moved("The kettle of claim 1, with the lid of claim 2.", none) is none
+  expect moved("A kettle, 2 or 3 mm thick.", 0) is none
+  expect moved("claim 1", none) is none
+}
+
+test "a child's opening repeats its parent's subject" {
+  expect Wording.parse("An urn comprising a tap.").child_opening(0) == "The urn of claim 1,"
+  expect Wording.parse("An urn as in claim 1, with a lid.").child_opening(4)
+    == "An urn as in claim 5,"
+}
+
 // The pieces that matter to the parser, for building wordings from.
 table Piece | text: Str {
   singular  | " claim "
@@ -64,4 +96,10 @@ test "reading a wording keeps all of its words" (pieces: List<Piece>) {
 test "any text is refused, or reads back the same" (typed: Text) {
   wording = Wording.parse(typed) catch _ { return }
   expect Wording.parse(wording.text()) == wording
+}
+
+test "a wording with any new parent reads back the same" (pieces: List<Piece>, parent: u8?) {
+  wording = Wording.parse(pieces.map(piece => piece.text).join("")) catch _ { return }
+  changed = wording.with_parent(parent.map(at => Size(at))) else return
+  expect Wording.parse(changed.text()) == changed
 }
