@@ -40,8 +40,13 @@ spec fn is_rewritten(before: Wording, after: Wording, renumbering: Renumbering) 
     }
 }
 
-// Whether `after` has the same claims as `before`, renumbered, with new words for the one that
-// moved.
+spec fn is_kept(before: Claim, words: Wording, after: Claim, renumbering: Renumbering) -> Bool {
+  is_rewritten(words, after.wording, renumbering)
+    and after.introduces == before.introduces
+    and after.mentions == before.mentions
+}
+
+// Whether `after` has the claims of `before`, renumbered, with `words` for the one that moved.
 spec fn is_moved(
   before: [Claim],
   after: [Claim],
@@ -51,20 +56,30 @@ spec fn is_moved(
   after.size == before.size and every i in 0..before.size {
     to = renumbering.new_position(i)
     source = if i == renumbering.start { words } else { before[i].wording }
-    to < after.size
-      and is_rewritten(source, after[to].wording, renumbering)
-      and after[to].introduces == before[i].introduces
-      and after[to].mentions == before[i].mentions
+    to < after.size and is_kept(before[i], source, after[to], renumbering)
   }
 }
 
 // Why the outline can't be changed as asked.
-pub type Refusal = no_such_claim(Size)
+pub type Refusal =
+  | no_such_claim(Size)
+  | own_branch
+  | needs_rewording
+  | first_sibling
+  | last_sibling
+  | independent
+  | still_cited(citer: Size, cited: Size)
 
 pub Refusal is Shown {
   fn text(self) -> Text {
     match self {
       :no_such_claim(at) => "there's no claim {at + 1}"
+      :own_branch => "a claim can't depend on itself or on one of its dependents"
+      :needs_rewording => "it would then cite the wrong claim, so edit its wording instead"
+      :first_sibling => "it's the first claim at its level"
+      :last_sibling => "it's the last claim at its level"
+      :independent => "an independent claim has no parent"
+      :still_cited(citer, cited) => "claim {citer + 1} still cites claim {cited + 1}"
     }
   }
 }
@@ -96,6 +111,13 @@ pub fn Outline.branch_end(self, at: Size) -> Size {
 
 // Adds a claim as the last child of the one that it cites first, and returns its position.
 pub fn Outline.add(edit self, words: Wording) -> Size {
+  claim succeeds == cites_below(words, old @claims.size)
+  claim if succeeds {
+    count = old @claims.size
+    renumbering = Renumbering { start: count, end: count + 1, gap: result }
+    is_moved(old @claims + [Claim { wording: words }], @claims, words, renumbering)
+  }
+
   claim if fails { @claims == old @claims }
 
   @check_citations(words)
@@ -103,6 +125,143 @@ pub fn Outline.add(edit self, words: Wording) -> Size {
   last = @claims.size
   @claims.push(Claim { wording: Wording { opening: "" } })
   @relocate(last, words, gap).new_position(last)
+}
+
+// Replaces a claim's words. If they name another parent, its branch moves to the end of that one's.
+pub fn Outline.reword(edit self, at: Size, words: Wording) -> Renumbering {
+  require at < @claims.size
+
+  claim succeeds
+    == (cites_below(words, old @claims.size)
+      and not at <= parent_in(words) < (old self).branch_end(at))
+  claim if succeeds {
+    result.start == at and is_moved(old @claims, @claims, words, result)
+  }
+
+  claim if fails { @claims == old @claims }
+
+  @check_citations(words)
+  parent = words.parent()
+  if parent is some(target) and at <= target < @branch_end(at) { fail Refusal.own_branch }
+  @relocate(at, words, if parent == @parent(at) { at } else { @end_of_children(parent) })
+}
+
+// Makes a claim the last child of `parent`, or the last independent claim. Like `reword`, it leaves
+// a claim where it is if that's already its parent.
+pub fn Outline.move_under(edit self, at: Size, parent: Size?) -> Renumbering {
+  require at < @claims.size
+
+  claim if succeeds {
+    result.start == at
+      and (old @claims)[at].wording.with_parent(parent) is some(moved)
+      and is_moved(old @claims, @claims, moved, result)
+  }
+
+  claim if fails { @claims == old @claims }
+
+  words = @claims[at].wording.with_parent(parent) else fail Refusal.needs_rewording
+  @reword(at, words)
+}
+
+// Makes a claim the last child of the sibling before it.
+pub fn Outline.indent(edit self, at: Size) -> Renumbering {
+  sibling = @previous_sibling(at) else fail Refusal.first_sibling
+  @move_under(at, sibling)
+}
+
+// Makes a claim the next sibling of its parent.
+pub fn Outline.outdent(edit self, at: Size) -> Renumbering {
+  require at < @claims.size
+
+  claim if succeeds {
+    result.start == at
+      and (old self).parent(at) is some(above)
+      and (old @claims)[at].wording.with_parent((old self).parent(above)) is some(moved)
+      and is_moved(old @claims, @claims, moved, result)
+  }
+
+  claim if fails { @claims == old @claims }
+
+  parent = @parent(at) else fail Refusal.independent
+  words = @claims[at].wording.with_parent(@parent(parent)) else fail Refusal.needs_rewording
+  @relocate(at, words, @branch_end(parent))
+}
+
+// Swaps a claim's branch with that of the sibling before it.
+pub fn Outline.move_up(edit self, at: Size) -> Renumbering {
+  require at < @claims.size
+
+  claim if succeeds {
+    is_moved(old @claims, @claims, (old @claims)[at].wording, result)
+  }
+
+  claim if succeeds { result.start == at and result.new_position(at) < at }
+  claim if fails { @claims == old @claims }
+
+  sibling = @previous_sibling(at) else fail Refusal.first_sibling
+  @relocate(at, @claims[at].wording, sibling)
+}
+
+// Swaps a claim's branch with that of the sibling after it.
+pub fn Outline.move_down(edit self, at: Size) -> Renumbering {
+  require at < @claims.size
+
+  claim if succeeds {
+    is_moved(old @claims, @claims, (old @claims)[at].wording, result)
+  }
+
+  claim if succeeds { result.start == at and result.new_position(at) > at }
+  claim if fails { @claims == old @claims }
+
+  sibling = @next_sibling(at) else fail Refusal.last_sibling
+  @relocate(at, @claims[at].wording, @branch_end(sibling))
+}
+
+// Removes a claim and its descendants, unless a claim that would stay cites one of them.
+pub fn Outline.remove(edit self, at: Size) {
+  require at < @claims.size
+
+  spec before = old @claims
+  spec removal = Renumbering { start: at, end: old @branch_end(at), gap: before.size }
+  claim if succeeds {
+    @claims.size == before.size - (removal.end - at) and every i in 0..before.size {
+      at <= i < removal.end
+        or is_kept(before[i], before[i].wording, @claims[removal.new_position(i)], removal)
+    }
+  }
+
+  claim if fails { @claims == before }
+
+  end = @branch_end(at)
+  @check_not_cited(at, end)
+  kept_count = @claims.size - (end - at)
+  _ = @relocate(at, Wording { opening: "" }, @claims.size)
+  @claims.truncate(kept_count)
+}
+
+pub fn Outline.next_sibling(self, at: Size) -> Size? {
+  next = @branch_end(at)
+  if next < @claims.size and @parent(next) == @parent(at) { next } else { none }
+}
+
+fn Outline.previous_sibling(self, at: Size) -> Size? {
+  parent = @parent(at)
+  @claims[..at].find_last_where(item => item.wording.parent() == parent)
+}
+
+// Fails if a claim outside `start..end` cites one inside.
+fn Outline.check_not_cited(self, start: Size, end: Size) {
+  claim succeeds == every i in 0..@claims.size {
+    start <= i < end
+      or @claims[i].wording.citations.all(citation => not start <= citation.target < end)
+  }
+
+  for citer, item in @claims {
+    if start <= citer < end { continue }
+    for citation in item.wording.citations {
+      if start <= citation.target < end { fail Refusal.still_cited(citer, citation.target) }
+    }
+  }
 }
 
 fn Outline.check_citations(self, words: Wording) {

@@ -25,3 +25,69 @@ test "a new claim can't cite one that doesn't exist" {
   expect outline.add(Wording.parse("Lid of claim 1 or 7.")) fails :no_such_claim(6)
   expect outline.texts() == ["A kettle."]
 }
+
+fn kettle() -> Outline {
+  outline_of([
+    "A pot.",
+    "Lid of claim 1.",
+    "Knob of claim 2.",
+    "Tap of claim 1.",
+    "A cup.",
+    "Ear of claim 5 or 3.",
+  ])
+}
+
+test "a claim takes its branch with it, and every reference follows" {
+  var outline = kettle()
+  _ = outline.move_under(1, 4)
+  expect outline.texts() == [
+    "A pot.",
+    "Tap of claim 1.",
+    "A cup.",
+    "Ear of claim 3 or 6.",
+    "Lid of claim 3.",
+    "Knob of claim 5.",
+  ]
+}
+
+test "moving down undoes moving up" {
+  var outline = kettle()
+  expect outline.move_up(3).new_position(3) == 1
+  expect outline.texts()[1..4] == ["Tap of claim 1.", "Lid of claim 1.", "Knob of claim 3."]
+  _ = outline.move_down(1)
+  expect outline == kettle()
+}
+
+test "indenting undoes outdenting" {
+  var outline = kettle()
+  _ = outline.outdent(2)
+  expect outline.texts()[2] == "Knob of claim 1."
+  _ = outline.indent(2)
+  expect outline == kettle()
+}
+
+test "impossible moves are refused" {
+  var outline = kettle()
+  expect outline.move_under(1, each(1, 2)) fails :own_branch
+  expect outline.move_under(5, none) fails :needs_rewording
+  expect outline.move_up(1) fails :first_sibling
+  expect outline.move_down(3) fails :last_sibling
+  expect outline.outdent(4) fails :independent
+}
+
+test "new words move a claim only if they name another parent" {
+  var outline = kettle()
+  expect outline.reword(1, Wording.parse("Cap of claim 1.")).new_position(1) == 1
+  expect outline.reword(1, Wording.parse("Cap of claim 4.")).new_position(1) == 2
+  expect outline.texts()[1..4] == ["Tap of claim 1.", "Cap of claim 2.", "Knob of claim 3."]
+}
+
+test "a branch is removed only once nothing else cites it" {
+  var outline = kettle()
+  expect outline.remove(1) fails :still_cited(5, 2)
+  outline.remove(3)
+  expect outline.texts()[3..] == ["A cup.", "Ear of claim 4 or 3."]
+  outline.remove(3)
+  outline.remove(0)
+  expect outline.size() == 0
+}
