@@ -5,6 +5,16 @@ import ./wording { Citation, Wording }
 
 pub data Claim { wording: Wording, introduces: List<Text> = [], mentions: List<Text> = [] }
 
+// The two ways that a claim can be tagged with a feature.
+pub type Role = introduces | mentions
+
+pub fn Claim.tags(self, role: Role) -> [Text] {
+  match role {
+    :introduces => @introduces
+    :mentions => @mentions
+  }
+}
+
 pub type Outline { pub readonly claims: List<Claim> = [] }
   // Every claim is numbered after its parent.
   claim every i in 0..@claims.size { parent_at(@claims, i) < i }
@@ -237,6 +247,13 @@ pub fn Outline.remove(edit self, at: Size) {
   kept_count = @claims.size - (end - at)
   _ = @relocate(at, Wording { opening: "" }, @claims.size)
   @claims.truncate(kept_count)
+}
+
+pub fn Outline.set_tags(edit self, at: Size, role: Role, take features: List<Text>) {
+  match role {
+    :introduces => @claims[at].introduces = features
+    :mentions => @claims[at].mentions = features
+  }
 }
 
 pub fn Outline.next_sibling(self, at: Size) -> Size? {

@@ -1,0 +1,61 @@
+import ./wording { Wording }
+
+fn add(edit tree: Outline, text: Str, introduces: List<Text>, mentions: List<Text> = []) {
+  at = tree.add(Wording.parse(text))
+  tree.set_tags(at, :introduces, introduces)
+  tree.set_tags(at, :mentions, mentions)
+}
+
+fn kettle() -> Outline {
+  var tree = Outline.new()
+  add(edit tree, "A kettle.", ["vessel", "heater"], mentions: ["vessel"])
+  add(edit tree, "Lid of claim 1.", ["lid"], mentions: ["vessel"])
+  add(edit tree, "Knob of claim 2.", ["knob"], mentions: ["lid", "heater"])
+  add(edit tree, "Whistle of claim 1 or 2.", ["whistle"], mentions: ["lid"])
+  tree
+}
+
+// Returns the numbers of the claims that match.
+fn matching(tree: Outline, features: List<Text>) -> List<Int> {
+  List.filled_by(tree.size(), at => at + 1).filter(n => matches(tree, n - 1, Set.of(features)))
+}
+
+test "a claim needs its ancestors' features as well as its own" {
+  expect matching(kettle(), ["vessel", "heater", "knob"]) == [1]
+  expect matching(kettle(), ["vessel", "heater", "lid", "knob", "timer"]) == [1, 2, 3]
+  expect matching(kettle(), ["vessel", "lid", "knob", "whistle"]).is_empty()
+  expect matching(kettle(), []).is_empty()
+}
+
+test "a feature that's only mentioned is still needed" {
+  features: List<Text> = ["vessel", "heater", "whistle"]
+  expect matching(kettle(), features) == [1]
+  expect lacking(kettle(), 3, Set.of(features)) == ["lid"]
+}
+
+test "a claim with no features matches anything" {
+  var tree = Outline.new()
+  add(edit tree, "A thing.", [])
+  expect matching(tree, []) == [1]
+}
+
+test "an introduction counts in the claim or an ancestor, and not in a sibling or a child" {
+  var tree = kettle()
+  expect flagged(tree, each(0, 1, 2)).is_empty()
+  expect flagged(tree, 3) == ["lid"]
+  tree.set_tags(1, :mentions, ["knob"])
+  expect flagged(tree, 1) == ["knob"]
+}
+
+test "a move changes what's flagged" {
+  var tree = kettle()
+  _ = tree.outdent(2)
+  expect flagged(tree, 2) == ["lid"]
+  _ = tree.move_under(3, 1)
+  expect flagged(tree, 2).is_empty()
+}
+
+test "each feature is traced to the first claim that has it" {
+  expect sources(kettle(), 2)
+    == Map.of_pairs([("vessel", 0), ("heater", 0), ("lid", 1), ("knob", 2)])
+}
