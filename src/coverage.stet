@@ -1,5 +1,5 @@
 // What each claim inherits, which examples it matches, and which of its mentions are flagged.
-import ./outline { Claim, Outline, parent_at }
+import ./outline { Claim, Outline, is_lifted, parent_at }
 
 // Whether the claim at `at` or one of its ancestors introduces or mentions the feature.
 spec fn includes(claims: [Claim], at: Int, feature: Str) -> Bool {
@@ -55,6 +55,48 @@ pub proof fn a_child_is_no_broader(tree: Outline, child: Size, parent: Size, fea
   require child < tree.claims.size and parent_at(tree.claims, child) == parent
 
   claim if matches(tree, child, features) { matches(tree, parent, features) }
+}
+
+// No claim covers more after a lift, and the one that the feature came from covers the same.
+pub proof fn a_lift_never_broadens(
+  before: Outline,
+  after: Outline,
+  from: Size,
+  feature: Text,
+  at: Size,
+  features: Set<Text>,
+) {
+  require is_lifted(before.claims, after.claims, from, feature) and at < before.claims.size
+
+  claim if matches(after, at, features) { matches(before, at, features) }
+  claim matches(after, from, features) == matches(before, from, features)
+
+  a_lift_adds_only_its_feature(before.claims, after.claims, from, feature, at)
+  a_lift_adds_only_its_feature(before.claims, after.claims, from, feature, from)
+}
+
+proof fn a_lift_adds_only_its_feature(
+  before: [Claim],
+  after: [Claim],
+  from: Int,
+  feature: Text,
+  at: Int,
+) {
+  require is_lifted(before, after, from, feature)
+
+  claim every other: Text {
+    if includes(before, at, other) { includes(after, at, other) }
+  }
+
+  claim every other: Text {
+    if includes(after, at, other) { other == feature or includes(before, at, other) }
+  }
+
+  decreases max(at + 1, 0)
+
+  if 0 <= parent_at(before, at) < at {
+    a_lift_adds_only_its_feature(before, after, from, feature, parent_at(before, at))
+  }
 }
 
 // Returns the features that a claim mentions with no introduction in it or its ancestors.

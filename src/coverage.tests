@@ -59,3 +59,14 @@ test "each feature is traced to the first claim that has it" {
   expect sources(kettle(), 2)
     == Map.of_pairs([("vessel", 0), ("heater", 0), ("lid", 1), ("knob", 2)])
 }
+
+test "a lift narrows the parent, and gives a sibling its introduction" {
+  var tree = kettle()
+  tree.lift(1, "lid")
+  expect tree.claims[0].introduces == ["vessel", "heater", "lid"]
+  expect tree.claims[1].introduces.is_empty() and tree.claims[1].mentions == ["vessel", "lid"]
+  expect matching(tree, ["vessel", "heater"]).is_empty()
+  expect matching(tree, ["vessel", "heater", "lid"]) == [1, 2]
+  expect flagged(tree, 3).is_empty()
+  expect tree.lift(0, "lid") fails :independent
+}

@@ -256,6 +256,38 @@ pub fn Outline.set_tags(edit self, at: Size, role: Role, take features: List<Tex
   }
 }
 
+// Whether the parent of the claim at `at` has come to introduce a feature that the claim now only
+// mentions, with nothing else changed.
+pub spec fn is_lifted(before: [Claim], after: [Claim], at: Int, feature: Str) -> Bool {
+  after.size == before.size
+    and 0 <= parent_at(before, at) < at
+    and before[at].introduces.has(feature)
+    and every i in 0..before.size {
+      after[i].wording == before[i].wording and every other: Text {
+        is_from = i == at and other == feature
+        is_to = i == parent_at(before, at) and other == feature
+        after[i].introduces.has(other)
+            == (is_to or (before[i].introduces.has(other) and not is_from))
+          and after[i].mentions.has(other) == (is_from or before[i].mentions.has(other))
+      }
+    }
+}
+
+// Has a claim's parent introduce one of its features. The claim's words still name that feature,
+// so it goes on mentioning it.
+pub fn Outline.lift(edit self, at: Size, feature: Str) {
+  require at < @claims.size and @claims[at].introduces.has(feature)
+
+  claim succeeds == (parent_at(old @claims, at) >= 0)
+  claim if succeeds { is_lifted(old @claims, @claims, at, feature) }
+  claim if fails { @claims == old @claims }
+
+  parent = @parent(at) else fail Refusal.independent
+  @claims[at].introduces.retain(other => other != feature)
+  @claims[at].mentions.push_unique(feature)
+  @claims[parent].introduces.push_unique(feature)
+}
+
 pub fn Outline.next_sibling(self, at: Size) -> Size? {
   next = @branch_end(at)
   if next < @claims.size and @parent(next) == @parent(at) { next } else { none }
