@@ -1,0 +1,146 @@
+// Compares the outline with a plain model, in which claims have lasting ids and are only numbered
+// when they're shown.
+import ./coverage
+import ./outline { Outline }
+import ./wording { Wording }
+
+type Feature = lid | spout | whistle
+
+// Each number picks one of the claims that exist when the step is taken.
+type Step =
+  | add_independent(Feature)
+  | add_child(u8, Feature, mentioned: Feature?, also_cited: u8?)
+  | move_under(u8, u8?)
+  | move_up(u8)
+  | move_down(u8)
+  | outdent(u8)
+  | lift(u8)
+  | remove(u8)
+
+data Node {
+  id: Int,
+  parent: Int? = none,
+  also_cited: Int? = none,
+  introduces: List<Feature>,
+  mentions: List<Feature> = [],
+}
+
+// Siblings are in the order that they have in `nodes`.
+type Model { nodes: List<Node> = [] }
+
+fn Model.index(self, id: Int) -> Size {
+  @nodes.find_where(node => node.id == id) else panic("there's no node {id}")
+}
+
+fn Model.below(self, parent: Int?) -> List<Node> {
+  @nodes.filter(node => node.parent == parent).flat_map(node => [node] + @below(node.id))
+}
+
+fn Model.number(self, id: Int) -> Int { Model { nodes: @below(none) }.index(id) + 1 }
+
+fn Model.lineage(self, id: Int?) -> List<Node> {
+  node = @nodes[@index(id else return [])]
+  [node] + @lineage(node.parent)
+}
+
+fn Model.text(self, node: Node) -> Text {
+  parent = node.parent else return "A pot{node.id}."
+  extra = if node.also_cited is some(cited) { " or {@number(cited)}" } else { "" }
+  "The pot{node.id} of claim {@number(parent)}{extra}."
+}
+
+fn Model.add(edit self, edit tree: Outline, node: Node) {
+  at = tree.add(Wording.parse(@text(node)))
+  tree.set_tags(at, :introduces, node.introduces.map(feature => "{feature.name}"))
+  tree.set_tags(at, :mentions, node.mentions.map(feature => "{feature.name}"))
+  @nodes.push(node)
+}
+
+fn Model.step(edit self, edit tree: Outline, step: Step, new_id: Int) {
+  if step is :add_independent(feature) {
+    return @add(edit tree, Node { id: new_id, introduces: [feature] })
+  }
+
+  shown = @below(none)
+  count = shown.size
+  if count == 0 { return }
+  match step {
+    :add_independent(_) => {}
+    :add_child(n, feature, mentioned, cited) => @add(edit tree, Node {
+      id: new_id,
+      parent: shown[n % count].id,
+      also_cited: cited.map(m => shown[m % count].id),
+      introduces: [feature],
+      mentions: if mentioned is some(other) { [other] } else { [] },
+    })
+    :move_under(n, under) => {
+      node = shown[n % count]
+      target = under.map(m => Size(m % count))
+      parent = target.map(at => shown[at].id)
+      if @lineage(parent).has(node) or (parent is none and node.also_cited is not none) {
+        expect tree.move_under(n % count, target) fails _
+        return
+      }
+
+      _ = tree.move_under(n % count, target)
+      if parent != node.parent {
+        @nodes.push(Node { ..@nodes.remove(@index(node.id)), parent })
+      }
+    }
+    :move_up(n) | :move_down(n) => {
+      node = shown[n % count]
+      siblings = shown.filter(other => other.parent == node.parent)
+      place = siblings.find(node) else panic("a node is among its siblings")
+      other = siblings.get(if step is :move_up(_) { place - 1 } else { place + 1 }) else return
+      _ = if step is :move_up(_) { tree.move_up(n % count) } else { tree.move_down(n % count) }
+      @nodes.swap(@index(node.id), @index(other.id))
+    }
+    :outdent(n) => {
+      [node, parent, ..] = @lineage(shown[n % count].id) else return
+      if parent.parent is none and node.also_cited is not none { return }
+      _ = tree.outdent(n % count)
+      _ = @nodes.remove(@index(node.id))
+      @nodes.insert(@index(parent.id) + 1, Node { ..node, parent: parent.parent })
+    }
+    :lift(n) => {
+      [node, parent, ..] = @lineage(shown[n % count].id) else return
+      feature = @nodes[@index(node.id)].introduces.pop() else return
+      tree.lift(n % count, feature.name)
+      @nodes[@index(node.id)].mentions.push_unique(feature)
+      @nodes[@index(parent.id)].introduces.push_unique(feature)
+    }
+    :remove(n) => {
+      kept = @nodes.filter(node => not @lineage(node.id).has(shown[n % count]))
+      if kept.any(node => node.also_cited is some(id) and not kept.any(other => other.id == id)) {
+        expect tree.remove(n % count) fails :still_cited(_, _)
+        return
+      }
+
+      tree.remove(n % count)
+      @nodes = kept
+    }
+  }
+}
+
+test "numbers, references, matches and flags agree with the model" (
+  steps: List<Step>,
+  example: List<Feature>,
+) {
+  var model = Model {}, tree = Outline.new()
+  features = Set.of(example.map(feature => "{feature.name}"))
+  for id, step in steps {
+    model.step(edit tree, step, id)
+    shown = model.below(none)
+    expect tree.claims.map(item => item.wording.text()) == shown.map(node => model.text(node))
+
+    for at, node in shown {
+      lineage = model.lineage(node.id)
+      has_all = lineage.all(above => (above.introduces + above.mentions).all(f => example.has(f)))
+      expect coverage.matches(tree, at, features) == has_all
+      expect coverage.lacking(tree, at, features).is_empty() == has_all
+
+      unintroduced = node.mentions.filter(f => not lineage.any(above => above.introduces.has(f)))
+      expect coverage.flagged(tree, at) == unintroduced.map(feature => "{feature.name}")
+    }
+  }
+}
