@@ -96,6 +96,28 @@ pub Refusal is Shown {
 
 pub fn Outline.new() -> Outline { Outline {} }
 
+// Returns none unless the claims are already in outline order, and cite only each other.
+pub fn Outline.of(take claims: List<Claim>) -> Outline? {
+  claim if result is some(tree) { tree.claims == old claims }
+
+  for at, item in claims {
+    invariant every i in 0..at {
+      parent_at(claims, i) < i
+        and cites_below(claims[i].wording, claims.size)
+        and every k in parent_at(claims, i) + 1..i { parent_at(claims, k) >= parent_at(claims, i) }
+    }
+
+    if item.wording.citations.any(citation => citation.target >= claims.size) { return none }
+    parent = item.wording.parent() else continue
+    if parent >= at { return none }
+    if not claims[parent + 1..at].all(other => other.wording.parent() is some(p) and p >= parent) {
+      return none
+    }
+  }
+
+  Outline { claims }
+}
+
 pub fn Outline.size(self) -> Size { @claims.size }
 
 pub fn Outline.parent(self, at: Size) -> Size? { @claims[at].wording.parent() }
