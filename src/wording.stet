@@ -40,7 +40,7 @@ const parent_links = [" of", " according to", " as claimed in", " as recited in"
 pub fn tidy(text: Str) -> Text {
   unicode
     .split_where(text, c => c.is_space() or c.is_unsafe_to_print())
-    .filter(word => not word.is_empty())
+    .filter(word => not word.is_blank())
     .join(" ")
 }
 

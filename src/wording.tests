@@ -42,6 +42,8 @@ test "wording is put on one line" {
   expect Wording.parse(" A  kettle:\n\ta lid\x1b. ").text() == "A kettle: a lid ."
 }
 
+expect tidy("\u{feff}").is_empty()  // Otherwise it could be a name that can't be seen.
+
 fn moved(text: Str, parent: Size?) -> Text? { Wording.parse(text).with_parent(parent)?.text() }
 
 test "a new parent replaces only the first reference" {

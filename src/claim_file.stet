@@ -1,0 +1,139 @@
+// The text file that holds a draft. It's a numbered list of claims as a patent has them, with tags
+// below each, and then the examples. README.md shows one.
+import ./draft { Draft, Example, Kind, Vocabulary }
+import ./numbering { Numbered }
+import ./outline { Claim, Outline, Role }
+import ./wording { Wording }
+
+// `was_renumbered` is true if any claim now has another number than it had in the file.
+pub data Loaded { contents: Draft, was_renumbered: Bool }
+
+pub data LineError { number: Int, problem: Text }
+
+pub LineError is Shown {
+  fn text(self) -> Text { "line {@number}: {@problem}" }
+}
+
+// A claim as it's being read. Its words may go on over several lines.
+type Paragraph {
+  line_number: Int,
+  position: Size,
+  words: Text,
+  introduces: List<Text> = [],
+  mentions: List<Text> = [],
+}
+
+// What the line before was part of.
+type Section = start | words | tags | example
+
+type Reader {
+  section: Section = :start,
+  paragraphs: List<Paragraph> = [],
+  examples: List<Example> = [],
+  known: Vocabulary = Vocabulary.new(),
+}
+
+pub fn write(contents: Draft) -> Text {
+  var blocks = List<Text>()
+  for at, item in contents.tree.claims {
+    tags = Role.all.map(role => feature_line(role.name, item.tags(role)))
+    blocks.push(claim_line(at, item) + tags.join(""))
+  }
+
+  for example in contents.examples {
+    blocks.push(
+      "{example.kind.title}: {example.name}\n" + feature_line("has", example.features.keys())
+    )
+  }
+
+  blocks.join("\n")
+}
+
+fn claim_line(at: Size, item: Claim) -> Text { "{at + 1}. {item.wording.text()}\n" }
+
+fn feature_line(label: Str, features: [Text]) -> Text {
+  if features.is_empty() { "" } else { "   {label}: {features.join("; ")}\n" }
+}
+
+// A line that isn't understood is refused, because the next save would drop it.
+pub fn read(text: Str) -> Loaded {
+  var reader = Reader {}
+  for index, line in text.trim_prefix("\u{feff}").lines() {
+    reader.read_line(index + 1, wording.tidy(line))
+  }
+
+  claims = reader.paragraphs.map(paragraph => paragraph.numbered())
+  tree = numbering.renumber(claims)
+  as_written = List.filled_by(tree.size(), at => Numbered { position: at, item: tree.claims[at] })
+  Loaded {
+    contents: Draft { tree, examples: reader.examples },
+    was_renumbered: claims.sorted_by(entry => entry.position) != as_written,
+  }
+}
+
+fn Paragraph.numbered(self) -> Numbered {
+  words = Wording.parse(@words) catch e { fail LineError { number: @line_number, problem: "{e}" } }
+  item = Claim { wording: words, introduces: @introduces, mentions: @mentions }
+  Numbered { position: @position, item }
+}
+
+fn Reader.read_line(edit self, number: Int, line: Str) {
+  if line.is_empty() { return }
+
+  if claim_heading(line) is some((position, words)) {
+    @paragraphs.push(Paragraph { line_number: number, position, words })
+    @section = :words
+    return
+  }
+
+  if line.cut(':') is (label, some(value)) and @read_labeled(number, label.lower_ascii(), value) {
+    return
+  }
+
+  // A claim is one sentence, so a misspelled tag after its period isn't taken for more words.
+  if @section is :words
+      and edit @paragraphs.last() is some(last)
+      and not last.words.ends_with(".") {
+    return last.words.add(" {line}")
+  }
+
+  fail LineError { number, problem: "expected a numbered claim, a tag or an example" }
+}
+
+// Reads a line such as "3. The kettle of claim 1".
+fn claim_heading(line: Str) -> (Size, Str)? {
+  (first_word, rest) = line.cut(' ')
+  position = try wording.position_of(try first_word.strip_suffix("."))
+  (position, rest else "")
+}
+
+// Returns false if the label isn't one of the format's.
+fn Reader.read_labeled(edit self, number: Int, label: Str, value: Str) -> Bool {
+  if Kind.all.first_where(kind => kind.title.lower_ascii() == label) is some(kind) {
+    if value.is_blank() {
+      fail LineError { number, problem: "an example needs a name" }
+    }
+
+    @examples.push(Example { kind, name: value.trim() })
+    @section = :example
+  } else if Role.from_name(label) is some(role) {
+    if @section is :start | :example {
+      fail LineError { number, problem: "this belongs under a claim" }
+    }
+
+    edit last = @paragraphs[@paragraphs.size - 1]
+    edit tags = if role is :introduces { last.introduces } else { last.mentions }
+    for feature in @known.read_list(value) { tags.push_unique(feature) }
+    @section = :tags
+  } else if label == "has" {
+    if @section is not :example {
+      fail LineError { number, problem: "this belongs under an example" }
+    }
+
+    @examples[@examples.size - 1].features.extend(@known.read_list(value))
+  } else {
+    return false
+  }
+
+  true
+}

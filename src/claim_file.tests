@@ -1,0 +1,78 @@
+const sample: [u8] = embed "../examples/kettle.txt"
+
+test "the sample is written just as it was read" {
+  text = sample.utf8() else panic("the sample isn't UTF-8")
+  loaded = read(text)
+  expect loaded.contents.tree.size() == 7 and loaded.contents.labels() == ["P1", "P2", "E1", "E2"]
+  expect write(loaded.contents) == text and not loaded.was_renumbered
+}
+
+test "a list from a word processor is read, and renumbered" {
+  loaded = read(
+    "\u{feff}1.\tA pot comprising:\r\n  a lid; and\r\n\r\n  1.5 m of cord.\r\n4.\r\nTap of claim 1.\r\n"
+  )
+  expect write(loaded.contents)
+    == "1. A pot comprising: a lid; and 1.5 m of cord.\n\n2. Tap of claim 1.\n"
+  expect loaded.was_renumbered
+}
+
+test "labels and features are read in any case" {
+  loaded = read("1. A pot.\nIntroduces: Lid\nintroduces: lid; tap\nPRODUCT: Urn\nHas: LID")
+  expect write(loaded.contents)
+    == "1. A pot.\n   introduces: Lid; tap\n\nProduct: Urn\n   has: Lid\n"
+}
+
+test "a line that would be lost is refused" {
+  expect read("What is claimed is:\n1. A pot.") fails LineError { number: 1, .. }
+  expect read("1. A pot.\nintroduce: lid") fails LineError { number: 2, .. }
+  expect read("1. A pot.\nhas: lid") fails LineError { number: 2, .. }
+  expect read("1. A pot.\nProduct: Urn\nmentions: lid") fails LineError { number: 3, .. }
+  expect read("Product: ") fails LineError { number: 1, .. }
+  expect read("1. A pot.\n\n2. Lid of claims 1-3.") fails LineError { number: 3, .. }
+}
+
+// Text that looks like part of the format, for when it's in a wording or a name.
+table Trap  | text: Str {
+  nothing   | ""
+  heading   | "\n2. "
+  tag       | "\nmentions: "
+  example   | "\nProduct: "
+  separator | ";"
+  mark      | "\u{feff}"
+}
+
+data Typed { before: Text, trap: Trap, after: Text }
+
+fn Typed.text(self) -> Text { "{@before}{@trap.text}{@after}" }
+
+test "whatever is typed is read back" (
+  claims: List<(Typed, u8?, Role, Typed)>,
+  examples: List<(Kind, Typed, Typed)>,
+) {
+  var contents = Draft {}, known = Vocabulary.new()
+  for (words, parent, role, features) in claims {
+    count = contents.tree.size()
+    opening = if parent is some(n) and count > 0 { "Pot of claim {n % count + 1} " } else { "" }
+    at = contents.tree.add(Wording.parse(opening + words.text())) catch _ { continue }
+    contents.tree.set_tags(at, role, known.read_list(features.text()))
+  }
+
+  for (kind, typed_name, features) in examples {
+    name = wording.tidy(typed_name.text())
+    if name.is_empty() { continue }
+    contents.examples.push(Example {
+      kind,
+      name,
+      features: Set.of(known.read_list(features.text())),
+    })
+  }
+
+  expect read(write(contents)) == Loaded { contents, was_renumbered: false }
+}
+
+test "a damaged file is refused, or loses nothing at the next save" (at: u16, byte: u8) {
+  var damaged = copy sample
+  damaged[at % sample.size] = byte
+  loaded = read(damaged.utf8_lossy()) catch _ { return }
+  expect read(write(loaded.contents)).contents == loaded.contents
+}
