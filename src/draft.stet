@@ -1,5 +1,6 @@
 // All that the user works on: the claims, and the examples that they're compared with.
 import unicode
+import ./coverage
 import ./outline { Outline }
 import ./wording
 
@@ -47,6 +48,14 @@ pub fn Draft.vocabulary(self) -> Vocabulary {
   }
 
   known
+}
+
+pub fn Draft.matches(self, at: Size, example: Size) -> Bool {
+  coverage.matches(@tree, at, @examples[example].features)
+}
+
+pub fn Draft.flag_count(self) -> Int {
+  List.filled_by(@tree.size(), at => coverage.flagged(@tree, at).size).sum()
 }
 
 // Returns a short name for each example, such as P1, P2 and E1.

@@ -1,0 +1,102 @@
+// The outline of the claims, with a column beside it for each example.
+import unicode
+import extra/term_ui as ui
+import extra/tui { Frame, Run, Style }
+import ./app { App }
+import ./coverage
+import ./outline { Outline }
+import ./styles
+
+// The items in `first..end` are the ones that fit.
+pub data Window { first: Size, end: Size }
+
+// Keeps the cursor near the middle, unless it's near an end of the list.
+pub fn Window.around(cursor: Size, count: Size, room: Int) -> Window {
+  size = max(min(room, count), 0)
+  first = max(min(cursor - size / 2, count - size), 0)
+  Window { first, end: first + size }
+}
+
+pub fn show(state: App) {
+  ui.panel("Claims", height: :fill, padding: (1, 0), () => {
+    if state.contents.tree.size() == 0 { return ui.text("There are no claims yet.") }
+    ui.canvas((edit frame) => draw(edit frame, state))
+  })
+}
+
+fn draw(edit frame: Frame, state: App) {
+  tree = state.contents.tree
+  examples = state.contents.examples
+  labels = state.contents.labels()
+  cell_width = (labels.map(label => label.size).max() else 0) + 2
+  columns = Window.around(state.selected_example, examples.size, frame.columns / 2 / cell_width)
+  rows = Window.around(state.selected, tree.size(), frame.rows - 1)
+  outline_width = frame.columns - (columns.end - columns.first) * cell_width
+
+  frame.put(0, 0, unicode.truncate(heading(state, rows, columns), outline_width), styles.muted)
+  for at in rows.first..rows.end {
+    frame.put_row(0, 1 + at - rows.first, outline_row(state, at, outline_width))
+  }
+
+  for index in columns.first..columns.end {
+    left = outline_width + (index - columns.first) * cell_width + 2
+    style = if index == state.selected_example { styles.selection } else { styles.strong }
+    frame.put(left, 0, labels[index], style)
+    for at in rows.first..rows.end {
+      frame.put_row(left, 1 + at - rows.first, cell(state, at, index))
+    }
+  }
+}
+
+// Says which part of the chart is in view, or else what its marks mean.
+fn heading(state: App, rows: Window, columns: Window) -> Text {
+  parts = [
+    (rows, state.contents.tree.size(), "claims"),
+    (columns, state.contents.examples.size, "examples"),
+  ].filter(((window, count, _)) => window.end - window.first < count)
+  if parts.is_empty() { return "● covers a product  ▲ matches an earlier invention" }
+
+  parts
+    .map(((window, count, noun)) => "{noun} {window.first + 1}-{window.end} of {count}")
+    .join(", ")
+}
+
+fn outline_row(state: App, at: Size, width: Int) -> List<Run> {
+  tree = state.contents.tree
+  flag = if coverage.flagged(tree, at).is_empty() { "  " } else { "! " }
+  lines = branch_lines(tree, at, max_levels: max(width / 8, 1))
+  words = "{at + 1}. {tree.claims[at].wording.text()}"
+  style = Style { reverse: at == state.selected, bold: tree.parent(at) is none }
+  [
+    Run { text: flag, style: styles.warning },
+    Run { text: lines, style: styles.muted },
+    Run { text: unicode.fit(words, width - flag.size - lines.char_count()), style },
+  ]
+}
+
+// Draws the lines that join a claim to its nearest ancestors.
+fn branch_lines(tree: Outline, at: Size, max_levels: Int) -> Text {
+  var pieces = List<Str>(), current = at
+  while tree.parent(current) is some(parent) {
+    if pieces.size == max_levels {
+      pieces.push("…")
+      break
+    }
+
+    pieces.push(branch_piece(current == at, tree.next_sibling(current) is not none))
+    current = parent
+  }
+
+  pieces.reversed().join("")
+}
+
+table branch_piece(is_own_level: Bool, has_next_sibling: Bool) -> Str {
+  true  | true  => "├ "
+  true  | false => "└ "
+  false | true  => "│ "
+  false | false => "  "
+}
+
+fn cell(state: App, at: Size, index: Size) -> List<Run> {
+  [styles.match_mark(state.contents.examples[index].kind, state.contents.matches(at, index))]
+}
