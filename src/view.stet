@@ -1,17 +1,34 @@
 // The layout of the screen, and what each key does.
 import extra/term_ui as ui
-import ./app { App }
+import extra/tui { Run }
+import ./app { App, Notice }
 import ./chart
+import ./commands { Command }
+import ./details
 import ./styles
 
 const page_size = 10
+const lower_height: ui.Length = :percent(40)
 
 // This runs again after every key, so it changes the state only inside a handler.
 pub fn show(edit state: App) {
+  // A notice stays until the next key.
+  ui.intercept_keys(_ => {
+    state.notice = none
+    false
+  })
+
   title_bar(state)
   chart.show(state)
-  notice_line(state)
-  browse(edit state)
+  match state.mode {
+    :browsing => browse(edit state)
+    :helping => page(edit state, "Keys", help_text)
+    :reading => {
+      contents = state.contents
+      at = state.selected
+      page(edit state, "Claim {at + 1}", () => details.full_report(contents.value, at))
+    }
+  }
 }
 
 fn title_bar(state: App) {
@@ -23,16 +40,73 @@ fn title_bar(state: App) {
   })
 }
 
-fn notice_line(state: App) {
-  notice = state.notice else return ui.label("")
-  ui.text(notice.text, style: if notice.is_problem { styles.problem } else { styles.plain })
+// The last rows: what has just happened, and the keys that matter most now.
+fn footer(state: App, keys: [(Str, Str)]) {
+  ui.column(padding: (1, 0), () => {
+    notice = state.notice else Notice { text: " " }
+    ui.text(notice.text, style: if notice.is_problem { styles.problem } else { styles.strong })
+    hints(keys)
+  })
+}
+
+fn hints(keys: [(Str, Str)]) {
+  runs = keys.flat_map(((key, action)) => {
+    [Run { text: key, style: styles.accent }, Run { text: " {action}  " }]
+  })
+
+  ui.styled_text(runs, wraps: false)
+}
+
+fn detail_panels(state: App) {
+  ui.row(height: lower_height, () => {
+    details.claim_panel(state)
+    details.examples_panel(state)
+  })
 }
 
 fn browse(edit state: App) {
+  detail_panels(state)
+  footer(state, [("?", "keys"), ("!", "next flag"), ("q", "quit")])
+
   if rows_pressed(state.contents.tree.size()) is some(rows) { state.select(state.selected + rows) }
   if ui.is_pressed(:left) { state.select_example(state.selected_example - 1) }
   if ui.is_pressed(:right) { state.select_example(state.selected_example + 1) }
-  if ui.is_pressed(:char('q')) { ui.quit() }
+  if ui.is_pressed(:enter) { commands.run(edit state, :read) }
+  for command in Command.all {
+    if ui.is_pressed(:char(command.key)) { commands.run(edit state, command) }
+  }
+
+  if state.has_quit { ui.quit() }
+}
+
+// Covers the screen with a text to read.
+fn page(edit state: App, title: Str, text: fn()) {
+  ui.dialog("page", title, width: :fill, height: :fill, () => {
+    ui.scroll("text", () => text())
+    hints([("↑↓", "scroll"), ("Esc", "close")])
+    if ui.is_pressed(:escape) or ui.is_pressed(:enter) or ui.is_pressed(:char('q')) {
+      state.mode = :browsing
+    }
+  })
+}
+
+fn help_text() {
+  ui.text("↑ and ↓ choose a claim. ← and → choose an example.")
+  ui.row(gap: 2, () => {
+    ui.column(width: :fill, () => help_section("The selected claim", :claims))
+    ui.column(width: :fill, () => {
+      help_section("The selected example", :examples)
+      help_section("Anywhere", :anywhere)
+    })
+  })
+}
+
+fn help_section(title: Str, subject: commands.Subject) {
+  ui.label("")
+  ui.label(title, style: styles.strong)
+  for command in Command.all {
+    if command.subject == subject { hints([("{command.key}", command.help)]) }
+  }
 }
 
 // Returns how far the user has asked to go in a list of `count` rows.

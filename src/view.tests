@@ -54,3 +54,31 @@ test "a screen of any size can be drawn" (columns: u8, rows: u8) {
   var screen = Screen.of(sample, (Int(columns), Int(rows)))
   _ = screen.press("jj")
 }
+
+test "the panels explain the selected claim and example" {
+  var screen = Screen.of(sample)
+  shown = screen.press("jj" + right)
+  expect shown.contains("Inherits: vessel (1); heater (1); lid (2)")
+  expect shown.contains("It lacks: steam sensor")
+  expect screen.press("kk" + right).contains("It anticipates claim 1")
+}
+
+test "! goes to the next flag, from either side of it" {
+  var screen = Screen.of(sample)
+  expect screen.press(each("!", "jjjjjj!", "!!")).contains("! Not introduced: lid")
+  var unflagged = Screen.of("1. A pot.")
+  expect unflagged.press("!").contains("Nothing is flagged.")
+}
+
+test "Enter shows a claim against every example" {
+  var screen = Screen.of(sample)
+  shown = screen.press("j\r")
+  expect shown.contains("Claim 2 covers it.") and shown.contains("It lacks: heater; lid")
+  expect screen.press("q").contains("Examples") and not screen.session.has_quit()
+}
+
+test "the help has every key, on a small terminal" {
+  var screen = Screen.of("")
+  shown = screen.press("?")
+  for command in Command.all { expect shown.contains("{command.key} {command.help}") }
+}

@@ -1,0 +1,99 @@
+// Explains the selected row of the chart: the claim's features, and what each example lacks.
+import unicode
+import extra/term_ui as ui
+import extra/tui { Run }
+import ./app { App }
+import ./chart { Window }
+import ./coverage
+import ./draft { Draft }
+import ./outline { Outline }
+import ./styles
+
+pub fn claim_panel(state: App) {
+  tree = state.contents.tree
+  if tree.size() == 0 {
+    return ui.panel("Claim", width: :fill, () => {})
+  }
+
+  ui.panel("Claim {state.selected + 1}", width: :fill, padding: (1, 0), () => {
+    flags(tree, state.selected)
+    features(tree, state.selected)
+    ui.text(tree.claims[state.selected].wording.text(), style: styles.muted)
+  })
+}
+
+pub fn examples_panel(state: App) {
+  contents = state.contents.value
+  ui.panel("Examples", width: :percent(42), padding: (1, 0), () => {
+    if contents.examples.is_empty() { return ui.text("There are no examples yet.") }
+
+    labels = contents.labels()
+    ui.canvas((edit frame) => {
+      rows = Window.around(state.selected_example, labels.size, frame.rows)
+      for index in rows.first..rows.end {
+        name = unicode.fit("{labels[index]} {contents.examples[index].name}", frame.columns)
+        style = if index == state.selected_example { styles.selection } else { styles.plain }
+        frame.put(0, index - rows.first, name, style)
+      }
+    })
+
+    if contents.tree.size() > 0 {
+      ui.column(height: :at_most(3), () => {
+        ui.styled_text(verdict(contents, state.selected, state.selected_example))
+      })
+    }
+  })
+}
+
+// Shows all that there is to say about a claim, for when the panels are too small.
+pub fn full_report(contents: Draft, at: Size) {
+  ui.text(contents.tree.claims[at].wording.text())
+  ui.label("")
+  flags(contents.tree, at)
+  features(contents.tree, at)
+  for index, label in contents.labels() {
+    ui.label("")
+    ui.text("{label} {contents.examples[index].name}", style: styles.strong)
+    ui.styled_text(verdict(contents, at, index))
+  }
+}
+
+fn flags(tree: Outline, at: Size) {
+  flagged = coverage.flagged(tree, at)
+  if flagged.is_empty() { return }
+  ui.text("! Not introduced: {flagged.join("; ")}", style: styles.warning)
+}
+
+fn features(tree: Outline, at: Size) {
+  item = tree.claims[at]
+  sources = coverage.sources(tree, at)
+  if sources.is_empty() { ui.text("No features are tagged, so it matches everything.") }
+
+  field("Introduces", item.introduces)
+  field("Mentions", item.mentions)
+  field("Inherits", sources.filter_map((feature, source) => {
+    if source == at { none } else { "{feature} ({source + 1})" }
+  }))
+
+  if item.wording.citations.size > 1 {
+    others = item.wording.citations[1..].map(citation => "claim {citation.target + 1}")
+    field("Also cites, but doesn't inherit from", others)
+  }
+}
+
+fn field(name: Str, values: [Text]) {
+  if values.is_empty() { return }
+  ui.styled_text([Run { text: "{name}: ", style: styles.strong }, Run { text: values.join("; ") }])
+}
+
+fn verdict(contents: Draft, at: Size, index: Size) -> List<Run> {
+  example = contents.examples[index]
+  is_match = contents.matches(at, index)
+  text = match (is_match, example.kind) {
+    (true, :product) => "Claim {at + 1} covers it."
+    (true, :earlier) => "It anticipates claim {at + 1}."
+    (false, _) => "It lacks: {coverage.lacking(contents.tree, at, example.features).join("; ")}"
+  }
+
+  [styles.match_mark(example.kind, is_match), Run { text: " {text}" }]
+}
