@@ -1,12 +1,23 @@
 // The state of the interface, and what the user can do to it. It knows nothing about the screen.
 import ./claim_file { Loaded }
 import ./coverage
-import ./draft { Draft }
+import ./draft { Draft, Example, Kind }
+import ./renumbering { Renumbering }
+import ./wording { Wording }
 
 pub data Notice { text: Text, is_problem: Bool = false }
 
 // What the keys are doing at the moment.
-pub type Mode = browsing | helping | reading
+pub type Mode = browsing | helping | reading | moving(target: Size) | typing(Purpose, typed: Text)
+
+// What a line of typed text is for.
+pub type Purpose = new_claim | wording | new_example(Kind) | example_name
+
+// A state that undo or redo can go back to.
+pub data Snapshot { contents: Frozen<Draft>, selected: Size, selected_example: Size }
+
+// The draft before the last edit, and where that edit took its claims.
+pub data Comparison { before: Frozen<Draft>, renumbering: Renumbering }
 
 pub data App {
   path: Path,
@@ -16,6 +27,9 @@ pub data App {
   selected_example: Size = 0,
   mode: Mode = :browsing,
   notice: Notice? = none,
+  past: List<Snapshot> = [],
+  future: List<Snapshot> = [],
+  comparison: Comparison? = none,
   has_quit: Bool = false,
 }
 
@@ -28,9 +42,83 @@ pub fn App.new(path: Path, take loaded: Loaded) -> App {
   app
 }
 
+pub fn App.wording(self) -> read Wording { @contents.tree.claims[@selected].wording }
+
+pub fn App.example(self) -> read Example { @contents.examples[@selected_example] }
+
 pub fn App.say(edit self, text: Str) { @notice = Notice { text } }
 
 pub fn App.refuse(edit self, text: Str) { @notice = Notice { text, is_problem: true } }
+
+// Makes an edited draft the current one, as one step for undo. The cursor follows its claim.
+pub fn App.commit(
+  edit self,
+  take edited: Draft,
+  summary: Str,
+  renumbering: Renumbering = Renumbering {},
+) {
+  if edited == @contents.value { return @say("Nothing changed.") }
+
+  before = @snapshot()
+  is_comparable =
+    edited.tree.size() == @contents.tree.size() and edited.examples.size == @contents.examples.size
+  @restore(Snapshot {
+    ..before,
+    contents: Frozen.of(edited),
+    selected: renumbering.new_position(@selected),
+  })
+
+  if is_comparable {
+    @comparison = Comparison { before: before.contents, renumbering }
+  }
+
+  @past.push(before)
+  @future.clear()
+  @say(summary + @chart_changes())
+}
+
+pub fn App.undo(edit self) {
+  earlier = @past.pop() else return @refuse("There's nothing to undo.")
+  @future.push(@snapshot())
+  @restore(earlier)
+  @say("Undone.")
+}
+
+pub fn App.redo(edit self) {
+  later = @future.pop() else return @refuse("There's nothing to redo.")
+  @past.push(@snapshot())
+  @restore(later)
+  @say("Redone.")
+}
+
+fn App.snapshot(self) -> Snapshot {
+  Snapshot { contents: @contents, selected: @selected, selected_example: @selected_example }
+}
+
+fn App.restore(edit self, snapshot: Snapshot) {
+  @contents = snapshot.contents
+  @comparison = none
+  @select(snapshot.selected)
+  @select_example(snapshot.selected_example)
+}
+
+// Whether the last edit changed this cell of the chart.
+pub fn App.has_flipped(self, at: Size, example: Size) -> Bool {
+  last = @comparison else return false
+  last.before.matches(last.renumbering.old_position(at), example) != @contents.matches(at, example)
+}
+
+fn App.chart_changes(self) -> Text {
+  var gained = 0, lost = 0
+  for at in 0..@contents.tree.size() {
+    for example in 0..@contents.examples.size {
+      if not @has_flipped(at, example) { continue }
+      if @contents.matches(at, example) { gained += 1 } else { lost += 1 }
+    }
+  }
+
+  if gained + lost == 0 { "" } else { " Matches: {gained} gained (+), {lost} lost (-)." }
+}
 
 // Selects the next claim that's flagged, going on from the top after the last.
 pub fn App.select_next_flag(edit self) {

@@ -19,7 +19,7 @@ pub fn Window.around(cursor: Size, count: Size, room: Int) -> Window {
 
 pub fn show(state: App) {
   ui.panel("Claims", height: :fill, padding: (1, 0), () => {
-    if state.contents.tree.size() == 0 { return ui.text("There are no claims yet.") }
+    if state.contents.tree.size() == 0 { return ui.text("Press n to write the first claim.") }
     ui.canvas((edit frame) => draw(edit frame, state))
   })
 }
@@ -30,7 +30,7 @@ fn draw(edit frame: Frame, state: App) {
   labels = state.contents.labels()
   cell_width = (labels.map(label => label.size).max() else 0) + 2
   columns = Window.around(state.selected_example, examples.size, frame.columns / 2 / cell_width)
-  rows = Window.around(state.selected, tree.size(), frame.rows - 1)
+  rows = Window.around(cursor(state), tree.size(), frame.rows - 1)
   outline_width = frame.columns - (columns.end - columns.first) * cell_width
 
   frame.put(0, 0, unicode.truncate(heading(state, rows, columns), outline_width), styles.muted)
@@ -66,7 +66,14 @@ fn outline_row(state: App, at: Size, width: Int) -> List<Run> {
   flag = if coverage.flagged(tree, at).is_empty() { "  " } else { "! " }
   lines = branch_lines(tree, at, max_levels: max(width / 8, 1))
   words = "{at + 1}. {tree.claims[at].wording.text()}"
-  style = Style { reverse: at == state.selected, bold: tree.parent(at) is none }
+  is_moving = state.mode is :moving(_) and state.selected <= at < tree.branch_end(state.selected)
+  style = Style {
+    color: if is_moving { :cyan } else { :usual },
+    underline: is_moving,
+    bold: tree.parent(at) is none,
+    reverse: at == cursor(state),
+  }
+
   [
     Run { text: flag, style: styles.warning },
     Run { text: lines, style: styles.muted },
@@ -98,5 +105,14 @@ table branch_piece(is_own_level: Bool, has_next_sibling: Bool) -> Str {
 }
 
 fn cell(state: App, at: Size, index: Size) -> List<Run> {
-  [styles.match_mark(state.contents.examples[index].kind, state.contents.matches(at, index))]
+  is_match = state.contents.matches(at, index)
+  mark = styles.match_mark(state.contents.examples[index].kind, is_match)
+  if not state.has_flipped(at, index) { return [mark] }
+
+  [mark, Run { text: if is_match { "+" } else { "-" }, style: styles.warning }]
+}
+
+// During a move, the cursor is on the new parent.
+fn cursor(state: App) -> Size {
+  if state.mode is :moving(target) { target } else { state.selected }
 }

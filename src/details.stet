@@ -25,7 +25,9 @@ pub fn claim_panel(state: App) {
 pub fn examples_panel(state: App) {
   contents = state.contents.value
   ui.panel("Examples", width: :percent(42), padding: (1, 0), () => {
-    if contents.examples.is_empty() { return ui.text("There are no examples yet.") }
+    if contents.examples.is_empty() {
+      return ui.text("Press p to add a product, or P for an earlier invention.")
+    }
 
     labels = contents.labels()
     ui.canvas((edit frame) => {

@@ -1,10 +1,11 @@
 // The layout of the screen, and what each key does.
 import extra/term_ui as ui
 import extra/tui { Run }
-import ./app { App, Notice }
+import ./app { App, Notice, Purpose }
 import ./chart
 import ./commands { Command }
 import ./details
+import ./edits
 import ./styles
 
 const page_size = 10
@@ -22,6 +23,8 @@ pub fn show(edit state: App) {
   chart.show(state)
   match state.mode {
     :browsing => browse(edit state)
+    :moving(target) => choose_parent(edit state, target)
+    :typing(purpose, typed) => prompt(edit state, purpose, typed)
     :helping => page(edit state, "Keys", help_text)
     :reading => {
       contents = state.contents
@@ -66,7 +69,14 @@ fn detail_panels(state: App) {
 
 fn browse(edit state: App) {
   detail_panels(state)
-  footer(state, [("?", "keys"), ("!", "next flag"), ("q", "quit")])
+  footer(state, [
+    ("?", "keys"),
+    ("a", "add"),
+    ("e", "edit"),
+    ("v", "move"),
+    ("u", "undo"),
+    ("q", "quit"),
+  ])
 
   if rows_pressed(state.contents.tree.size()) is some(rows) { state.select(state.selected + rows) }
   if ui.is_pressed(:left) { state.select_example(state.selected_example - 1) }
@@ -77,6 +87,48 @@ fn browse(edit state: App) {
   }
 
   if state.has_quit { ui.quit() }
+}
+
+fn choose_parent(edit state: App, target: Size) {
+  detail_panels(state)
+  footer(state, [
+    ("↑↓", "choose"),
+    ("Enter", "move claim {state.selected + 1} under {target + 1}"),
+    ("t", "make it independent"),
+    ("Esc", "cancel"),
+  ])
+
+  count = state.contents.tree.size()
+  if rows_pressed(count) is some(rows) { state.mode = :moving(app.nearest(target + rows, count)) }
+  if ui.is_pressed(:enter) {
+    edits.move(edit state, (edit tree, at) => tree.move_under(at, target))
+  }
+
+  if ui.is_pressed(:char('t')) {
+    edits.move(edit state, (edit tree, at) => tree.move_under(at, none))
+  }
+
+  if ui.is_pressed(:escape) { state.mode = :browsing }
+}
+
+fn prompt(edit state: App, purpose: Purpose, take typed: Text) {
+  (title, placeholder) = match purpose {
+    :new_claim => ("New claim", "A kettle comprising a vessel and a heater.")
+    :wording => ("Wording of claim {state.selected + 1}", "")
+    :new_example(kind) => (kind.title, "Its name")
+    :example_name => ("Name of the example", "")
+  }
+
+  var is_entered = false
+  ui.panel(title, height: lower_height, padding: (1, 0), () => {
+    is_entered = ui.text_input("prompt", edit typed, placeholder: placeholder, max_rows: 100)
+  })
+
+  footer(state, [("Enter", "accept"), ("Esc", "cancel")])
+
+  state.mode = :typing(purpose, typed)
+  if is_entered { edits.accept_text(edit state, purpose, typed) }
+  if ui.is_pressed(:escape) { state.mode = :browsing }
 }
 
 // Covers the screen with a text to read.

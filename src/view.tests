@@ -82,3 +82,90 @@ test "the help has every key, on a small terminal" {
   shown = screen.press("?")
   for command in Command.all { expect shown.contains("{command.key} {command.help}") }
 }
+
+test "moving a claim renumbers it, clears its flag and marks what changed in the chart" {
+  var screen = Screen.of(sample)
+  shown = screen.press("!vkkk\r")
+  expect shown.contains("Claim 5 is now 4, under claim 2.") and not shown.contains("flagged")
+  expect shown.contains("4. The electric kettle of claim 2, further comprising…")
+
+  expect screen.chart_after("kvjjj\r")[4..] == ["5. · ● · ▲", "6. · ● · ·", "!7. ·- · · ·"]
+  expect screen.press("").contains("Matches: 0 gained (+), 1 lost (-).")
+}
+
+test "a claim that's made independent stops inheriting, and loses its reference" {
+  var screen = Screen.of(sample)
+  expect screen.chart_after(each("jjj<", "jjjvt")).any(row => row.ends_with(". · ● · ▲+"))
+  expect screen.press("").contains("An electric kettle, wherein the vessel has")
+}
+
+test "a move that's refused says why, and can be tried again" {
+  var screen = Screen.of(sample)
+  expect screen.press("vj\r").contains("Can't move claim 1: a claim can't depend on itself")
+  expect screen.press("jjjj\r").contains("Claim 1 is now 3, under claim 1.")
+}
+
+test "undo and redo restore the claims and the cursor" {
+  var screen = Screen.of(sample)
+  original = screen.chart_after("j")
+  _ = screen.press("J>K")
+  moved = screen.state.contents
+  expect screen.chart_after("uu") == original and screen.state.selected == 1
+  expect screen.press("u").contains("nothing to undo")
+  expect screen.press("UUU").contains("nothing to redo") and screen.state.contents == moved
+  expect screen.press("uKU").contains("nothing to redo")
+}
+
+const escape = "\x1b"
+const clear_line = "\x15"
+
+fn Screen.file(self) -> Text { claim_file.write(@state.contents.value) }
+
+test "claims and examples are written from nothing" {
+  var screen = Screen.of("")
+  expect screen.press("a").contains("There are no claims yet.")
+  _ = screen.press("nA pot comprising a base.\rnA cup.\rkawith a lid.\rpUrn\rPPan\r")
+  expect screen.file() == """
+    1. A pot comprising a base.
+
+    2. The pot of claim 1, with a lid.
+
+    3. A cup.
+
+    Product: Urn
+
+    Earlier invention: Pan
+
+    """
+  expect screen.press("E of 1891\r").contains("E1 Pan of 1891")
+  expect screen.press("DDD").contains("There are no examples yet.")
+}
+
+test "text that's refused stays, to be corrected" {
+  var screen = Screen.of(sample)
+  expect screen.press("nTap of claim 19\r").contains("there's no claim 19")
+  expect screen.press("\x7f\r").contains("Added claim 6.")
+  expect screen.press("p \r").contains("an example needs a name")
+}
+
+test "Esc drops an edit" {
+  var screen = Screen.of(sample)
+  _ = screen.press("equit" + escape)
+  expect screen.state.mode is :browsing and screen.file() == sample
+}
+
+test "citing another parent in the wording moves the claim" {
+  var screen = Screen.of(sample)
+  expect screen.press("je{clear_line}Lid of claim 7.\r")
+    .contains("Claim 2 is now 6, under claim 5.")
+  expect screen.file().contains("7. The electric kettle of claim 6, wherein the lid")
+}
+
+test "deleting a branch renumbers the rest" {
+  var screen = Screen.of(sample)
+  expect screen.press("jd").contains("Deleted claims 2 to 3.")
+  expect screen.file().contains("5. The flask of claim 4,")
+  expect screen.press("kdd").contains("Press n to write the first claim.")
+  _ = screen.press("uuu")
+  expect screen.file() == sample
+}

@@ -1,0 +1,103 @@
+// The changes that the user can make to the draft. One that's refused says why, and leaves the mode
+// as it was, so that the user can try again.
+import ./app { App, Purpose }
+import ./draft { Example, Kind }
+import ./outline { Outline, Refusal }
+import ./renumbering { Renumbering }
+import ./wording { Wording }
+
+// Applies one of the outline's moves to the selected claim.
+pub fn move(edit state: App, how: fn(edit Outline, Size) -> Renumbering fails Refusal) {
+  from = state.selected
+  var edited = state.contents.value
+  renumbering = how(edit edited.tree, from) catch e {
+    return state.refuse("Can't move claim {from + 1}: {e}.")
+  }
+
+  state.commit(edited, whereabouts(edited.tree, from, renumbering.new_position(from)), renumbering)
+  state.mode = :browsing
+}
+
+fn whereabouts(tree: Outline, from: Size, to: Size) -> Text {
+  place = if tree.parent(to) is some(parent) { "under claim {parent + 1}" } else { "independent" }
+  if from == to {
+    "Claim {to + 1} is {place}."
+  } else {
+    "Claim {from + 1} is now {to + 1}, {place}."
+  }
+}
+
+pub fn accept_text(edit state: App, purpose: Purpose, typed: Str) {
+  {
+    match purpose {
+      :new_claim => add_claim(edit state, Wording.parse(typed))
+      :wording => reword(edit state, Wording.parse(typed))
+      :new_example(kind) => add_example(edit state, kind, example_name(typed))
+      :example_name => rename_example(edit state, example_name(typed))
+    }
+  } catch e {
+    return state.refuse("Can't accept that: {e}.")
+  }
+
+  state.mode = :browsing
+}
+
+fn add_claim(edit state: App, words: Wording) {
+  var edited = state.contents.value
+  at = edited.tree.add(words)
+  state.commit(edited, "Added claim {at + 1}.")
+  state.select(at)
+}
+
+fn reword(edit state: App, words: Wording) {
+  from = state.selected
+  var edited = state.contents.value
+  renumbering = edited.tree.reword(from, words)
+  summary = if words.parent() == state.wording().parent() {
+    "Reworded claim {from + 1}."
+  } else {
+    whereabouts(edited.tree, from, renumbering.new_position(from))
+  }
+
+  state.commit(edited, summary, renumbering)
+}
+
+pub fn remove_claim(edit state: App) {
+  at = state.selected
+  end = state.contents.tree.branch_end(at)
+  var edited = state.contents.value
+  edited.tree.remove(at) catch e { return state.refuse("Can't delete claim {at + 1}: {e}.") }
+  removed = if end == at + 1 { "claim {end}" } else { "claims {at + 1} to {end}" }
+  state.commit(edited, "Deleted {removed}. Press u to undo.")
+}
+
+type BlankName {}
+
+BlankName is Shown {
+  fn text(self) -> Text { "an example needs a name" }
+}
+
+fn example_name(typed: Str) -> Text {
+  name = wording.tidy(typed)
+  if name.is_empty() { fail BlankName {} }
+  name
+}
+
+fn add_example(edit state: App, kind: Kind, name: Str) {
+  var edited = state.contents.value
+  edited.examples.push(Example { kind, name })
+  state.commit(edited, "Added {name}.")
+  state.select_example(state.contents.examples.size - 1)
+}
+
+fn rename_example(edit state: App, name: Str) {
+  var edited = state.contents.value
+  edited.examples[state.selected_example].name = name
+  state.commit(edited, "Renamed it.")
+}
+
+pub fn remove_example(edit state: App) {
+  var edited = state.contents.value
+  removed = edited.examples.remove(state.selected_example)
+  state.commit(edited, "Deleted {removed.name}. Press u to undo.")
+}
