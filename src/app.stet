@@ -1,4 +1,5 @@
 // The state of the interface, and what the user can do to it. It knows nothing about the screen.
+import ./checklist { Checklist }
 import ./claim_file { Loaded }
 import ./coverage
 import ./draft { Draft, Example, Kind }
@@ -8,10 +9,17 @@ import ./wording { Wording }
 pub data Notice { text: Text, is_problem: Bool = false }
 
 // What the keys are doing at the moment.
-pub type Mode = browsing | helping | reading | moving(target: Size) | typing(Purpose, typed: Text)
+pub type Mode =
+  | browsing
+  | helping
+  | reading
+  | moving(target: Size)
+  | typing(Purpose, typed: Text)
+  | checking(Checklist)
+  | lifting(cursor: Size)
 
 // What a line of typed text is for.
-pub type Purpose = new_claim | wording | new_example(Kind) | example_name
+pub type Purpose = new_claim | wording | new_example(Kind) | example_name | features(Checklist)
 
 // A state that undo or redo can go back to.
 pub data Snapshot { contents: Frozen<Draft>, selected: Size, selected_example: Size }
@@ -43,6 +51,8 @@ pub fn App.new(path: Path, take loaded: Loaded) -> App {
 }
 
 pub fn App.wording(self) -> read Wording { @contents.tree.claims[@selected].wording }
+
+pub fn App.introduced(self) -> [Text] { @contents.tree.claims[@selected].introduces }
 
 pub fn App.example(self) -> read Example { @contents.examples[@selected_example] }
 

@@ -1,5 +1,6 @@
 // The commands that a single key gives while the user is looking at the chart.
 import ./app { App }
+import ./checklist
 import ./edits
 
 // What has to be selected for a command to make sense.
@@ -9,12 +10,16 @@ pub table Command | key: Char | subject: Subject | help: Str {
   read            | 'r'       | :claims          | "read it in full (or Enter)"
   add_child       | 'a'       | :claims          | "add a dependent claim under it"
   reword          | 'e'       | :claims          | "edit its wording"
+  tag_introduced  | 'i'       | :claims          | "tag the features it introduces"
+  tag_mentioned   | 'm'       | :claims          | "tag the features it mentions"
+  lift            | 'l'       | :claims          | "lift a feature into its parent"
   remove          | 'd'       | :claims          | "delete it and its dependents"
   move            | 'v'       | :claims          | "move it under any other claim"
   indent          | '>'       | :claims          | "move it under its sibling above"
   outdent         | '<'       | :claims          | "move it out beside its parent"
   move_up         | 'K'       | :claims          | "swap it with its sibling above"
   move_down       | 'J'       | :claims          | "swap it with its sibling below"
+  list_features   | 'f'       | :examples        | "list its features"
   rename_example  | 'E'       | :examples        | "edit its name"
   remove_example  | 'D'       | :examples        | "delete it"
   add_independent | 'n'       | :anywhere        | "add an independent claim"
@@ -41,12 +46,16 @@ pub fn run(edit state: App, command: Command) {
     :add_child =>
       state.mode = :typing(:new_claim, state.wording().child_opening(state.selected) + " ")
     :reword => state.mode = :typing(:wording, state.wording().text())
+    :tag_introduced => checklist.open(edit state, :tags(:introduces))
+    :tag_mentioned => checklist.open(edit state, :tags(:mentions))
+    :lift => edits.begin_lift(edit state)
     :remove => edits.remove_claim(edit state)
     :move => state.mode = :moving(state.selected)
     :indent => edits.move(edit state, (edit tree, at) => tree.indent(at))
     :outdent => edits.move(edit state, (edit tree, at) => tree.outdent(at))
     :move_up => edits.move(edit state, (edit tree, at) => tree.move_up(at))
     :move_down => edits.move(edit state, (edit tree, at) => tree.move_down(at))
+    :list_features => checklist.open(edit state, :example)
     :rename_example => state.mode = :typing(:example_name, state.example().name)
     :remove_example => edits.remove_example(edit state)
     :add_independent => state.mode = :typing(:new_claim, "")

@@ -9,6 +9,8 @@ import ./draft { Draft }
 import ./outline { Outline }
 import ./styles
 
+pub const side_width: ui.Length = :percent(42)
+
 pub fn claim_panel(state: App) {
   tree = state.contents.tree
   if tree.size() == 0 {
@@ -24,25 +26,38 @@ pub fn claim_panel(state: App) {
 
 pub fn examples_panel(state: App) {
   contents = state.contents.value
-  ui.panel("Examples", width: :percent(42), padding: (1, 0), () => {
+  ui.panel("Examples", width: side_width, padding: (1, 0), () => {
     if contents.examples.is_empty() {
       return ui.text("Press p to add a product, or P for an earlier invention.")
     }
 
     labels = contents.labels()
-    ui.canvas((edit frame) => {
-      rows = Window.around(state.selected_example, labels.size, frame.rows)
-      for index in rows.first..rows.end {
-        name = unicode.fit("{labels[index]} {contents.examples[index].name}", frame.columns)
-        style = if index == state.selected_example { styles.selection } else { styles.plain }
-        frame.put(0, index - rows.first, name, style)
-      }
-    })
-
+    choices(
+      labels.size,
+      state.selected_example,
+      index => "{labels[index]} {contents.examples[index].name}",
+    )
     if contents.tree.size() > 0 {
       ui.column(height: :at_most(3), () => {
         ui.styled_text(verdict(contents, state.selected, state.selected_example))
       })
+    }
+  })
+}
+
+// Draws a list with a cursor. Unlike `ui.list` it takes no keys, which belong to the current mode.
+pub fn choices(count: Size, cursor: Size, text_of: fn(Size) -> Text) {
+  ui.canvas((edit frame) => {
+    rows = Window.around(cursor, count, frame.rows)
+    for index in rows.first..rows.end {
+      has_more = (index == rows.first and index > 0) or (index == rows.end - 1 and rows.end < count)
+      text = unicode.fit(text_of(index), frame.columns - 1) + (if has_more { "⋮" } else { " " })
+      frame.put(
+        0,
+        index - rows.first,
+        text,
+        if index == cursor { styles.selection } else { styles.plain },
+      )
     }
   })
 }

@@ -34,6 +34,7 @@ pub fn accept_text(edit state: App, purpose: Purpose, typed: Str) {
       :wording => reword(edit state, Wording.parse(typed))
       :new_example(kind) => add_example(edit state, kind, example_name(typed))
       :example_name => rename_example(edit state, example_name(typed))
+      :features(list) => return list.add_typed(edit state, typed)
     }
   } catch e {
     return state.refuse("Can't accept that: {e}.")
@@ -45,7 +46,7 @@ pub fn accept_text(edit state: App, purpose: Purpose, typed: Str) {
 fn add_claim(edit state: App, words: Wording) {
   var edited = state.contents.value
   at = edited.tree.add(words)
-  state.commit(edited, "Added claim {at + 1}.")
+  state.commit(edited, "Added claim {at + 1}. Press i and m to tag its features.")
   state.select(at)
 }
 
@@ -71,6 +72,23 @@ pub fn remove_claim(edit state: App) {
   state.commit(edited, "Deleted {removed}. Press u to undo.")
 }
 
+pub fn begin_lift(edit state: App) {
+  if state.wording().parent() is none {
+    state.refuse("Claim {state.selected + 1} is independent, so it has no parent to lift into.")
+  } else if state.introduced().is_empty() {
+    state.refuse("Claim {state.selected + 1} doesn't introduce any feature.")
+  } else {
+    state.mode = :lifting(0)
+  }
+}
+
+pub fn lift(edit state: App, feature: Str) {
+  var edited = state.contents.value
+  edited.tree.lift(state.selected, feature) catch e { return state.refuse("Can't lift it: {e}.") }
+  state.commit(edited, "Lifted {feature}. Check both wordings.")
+  state.mode = :browsing
+}
+
 type BlankName {}
 
 BlankName is Shown {
@@ -86,7 +104,7 @@ fn example_name(typed: Str) -> Text {
 fn add_example(edit state: App, kind: Kind, name: Str) {
   var edited = state.contents.value
   edited.examples.push(Example { kind, name })
-  state.commit(edited, "Added {name}.")
+  state.commit(edited, "Added {name}. Press f to list its features.")
   state.select_example(state.contents.examples.size - 1)
 }
 

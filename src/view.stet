@@ -3,6 +3,7 @@ import extra/term_ui as ui
 import extra/tui { Run }
 import ./app { App, Notice, Purpose }
 import ./chart
+import ./checklist { Checklist }
 import ./commands { Command }
 import ./details
 import ./edits
@@ -25,6 +26,8 @@ pub fn show(edit state: App) {
     :browsing => browse(edit state)
     :moving(target) => choose_parent(edit state, target)
     :typing(purpose, typed) => prompt(edit state, purpose, typed)
+    :checking(list) => check_features(edit state, list)
+    :lifting(cursor) => choose_lift(edit state, cursor)
     :helping => page(edit state, "Keys", help_text)
     :reading => {
       contents = state.contents
@@ -73,8 +76,10 @@ fn browse(edit state: App) {
     ("?", "keys"),
     ("a", "add"),
     ("e", "edit"),
+    ("i/m", "tag"),
+    ("f", "example"),
     ("v", "move"),
-    ("u", "undo"),
+    ("l", "lift"),
     ("q", "quit"),
   ])
 
@@ -117,6 +122,8 @@ fn prompt(edit state: App, purpose: Purpose, take typed: Text) {
     :wording => ("Wording of claim {state.selected + 1}", "")
     :new_example(kind) => (kind.title, "Its name")
     :example_name => ("Name of the example", "")
+    :features(list) =>
+      (checklist_title(state, list), "Features, with semicolons between: lid; steam sensor")
   }
 
   var is_entered = false
@@ -129,6 +136,60 @@ fn prompt(edit state: App, purpose: Purpose, take typed: Text) {
   state.mode = :typing(purpose, typed)
   if is_entered { edits.accept_text(edit state, purpose, typed) }
   if ui.is_pressed(:escape) { state.mode = :browsing }
+}
+
+fn check_features(edit state: App, list: Checklist) {
+  names = list.known.names()
+  checked = list.checked(state)
+  picker(state, checklist_title(state, list), names.size, list.cursor, at => {
+    "[{if checked.has(names[at]) { "x" } else { " " }}] {names[at]}"
+  })
+
+  footer(state, [
+    ("↑↓", "choose"),
+    ("Space", "check or uncheck"),
+    ("n", "new features"),
+    ("Enter", "done"),
+  ])
+
+  if rows_pressed(names.size) is some(rows) {
+    state.mode =
+      :checking(Checklist { ..list, cursor: app.nearest(list.cursor + rows, names.size) })
+  }
+
+  if ui.is_pressed(:char(' ')) { list.toggle(edit state) }
+  if ui.is_pressed(:char('n')) { state.mode = :typing(:features(list), "") }
+  if ui.is_pressed(:enter) or ui.is_pressed(:escape) { state.mode = :browsing }
+}
+
+fn checklist_title(state: App, list: Checklist) -> Text {
+  match list.owner {
+    :tags(role) => "Claim {state.selected + 1} {role.name}"
+    :example => "{state.example().name} has"
+  }
+}
+
+fn choose_lift(edit state: App, cursor: Size) {
+  features = copy state.introduced()
+  picker(state, "Lift from claim {state.selected + 1}", features.size, cursor, at => features[at])
+  footer(state, [("↑↓", "choose"), ("Enter", "lift into the parent"), ("Esc", "cancel")])
+
+  if rows_pressed(features.size) is some(rows) {
+    state.mode = :lifting(app.nearest(cursor + rows, features.size))
+  }
+
+  if ui.is_pressed(:enter) { edits.lift(edit state, features[cursor]) }
+  if ui.is_pressed(:escape) { state.mode = :browsing }
+}
+
+// A list of features, beside the claim that it's being compared with.
+fn picker(state: App, title: Str, count: Size, cursor: Size, text_of: fn(Size) -> Text) {
+  ui.row(height: lower_height, () => {
+    details.claim_panel(state)
+    ui.panel(title, width: details.side_width, padding: (1, 0), border_style: styles.accent, () => {
+      details.choices(count, cursor, text_of)
+    })
+  })
 }
 
 // Covers the screen with a text to read.

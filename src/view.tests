@@ -169,3 +169,25 @@ test "deleting a branch renumbers the rest" {
   _ = screen.press("uuu")
   expect screen.file() == sample
 }
+
+test "tagging flags a mention until it's introduced, and fills in the chart" {
+  var screen = Screen.of("1. A pot.\n2. Lid of claim 1.\nProduct: Urn")
+  expect screen.chart_after("jmLid\r\r") == ["1. ●", "!2. ·-"]
+  expect screen.chart_after("ki \r") == ["1. ·-", "2. ·"]
+  expect screen.chart_after("fnLID; tap\r") == ["1. ●+", "2. ●+"]
+  expect screen.file().ends_with("has: Lid; tap\n")
+}
+
+test "a feature that's unchecked stays in the list" {
+  var screen = Screen.of("1. A pot.\nintroduces: base")
+  expect screen.press("i ").contains("[ ] base")
+  expect screen.press(" ").contains("[x] base")
+}
+
+test "lifting a feature takes the parent clear of an earlier invention" {
+  var screen = Screen.of(sample)
+  chart = screen.chart_after("jl\r")
+  expect chart[0] == "1. ● ● ·- ·" and chart[1] == "2. ● ● · ·" and chart[4] == "5. · ● · ·"
+  expect screen.press("l").contains("Claim 2 doesn't introduce any feature.")
+  expect screen.press("kl").contains("Claim 1 is independent")
+}
