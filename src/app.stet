@@ -1,9 +1,10 @@
 // The state of the interface, and what the user can do to it. It knows nothing about the screen.
+import io
 import ./checklist { Checklist }
-import ./claim_file { Loaded }
 import ./coverage
 import ./draft { Draft, Example, Kind }
 import ./renumbering { Renumbering }
+import ./storage { ChangedOnDisk, Document }
 import ./wording { Wording }
 
 pub data Notice { text: Text, is_problem: Bool = false }
@@ -17,6 +18,8 @@ pub type Mode =
   | typing(Purpose, typed: Text)
   | checking(Checklist)
   | lifting(cursor: Size)
+  | confirming_quit
+  | confirming_overwrite(then_quits: Bool)
 
 // What a line of typed text is for.
 pub type Purpose = new_claim | wording | new_example(Kind) | example_name | features(Checklist)
@@ -28,7 +31,7 @@ pub data Snapshot { contents: Frozen<Draft>, selected: Size, selected_example: S
 pub data Comparison { before: Frozen<Draft>, renumbering: Renumbering }
 
 pub data App {
-  path: Path,
+  document: Document,
   contents: Frozen<Draft>,
   // The chart's cursor. Each is 0 if there's nothing to select.
   selected: Size = 0,
@@ -41,13 +44,35 @@ pub data App {
   has_quit: Bool = false,
 }
 
-pub fn App.new(path: Path, take loaded: Loaded) -> App {
-  var app = App { path, contents: Frozen.of(loaded.contents) }
-  if loaded.was_renumbered {
-    app.say("The claims were renumbered, to keep each branch together.")
+pub fn App.open(path: Path) -> App {
+  (document, contents) = storage.open(path)
+  var app = App { document, contents }
+  if app.is_unsaved() {
+    app.say("The claims were renumbered, to run in order with each branch together.")
   }
 
   app
+}
+
+pub fn App.is_unsaved(self) -> Bool { not @document.holds(@contents) }
+
+pub fn App.save(edit self, then_quits: Bool = false, overwrites: Bool = false) {
+  @mode = :browsing
+  @document.save(@contents, overwrites) catch e {
+    match e {
+      ChangedOnDisk(_) => @mode = :confirming_overwrite(then_quits)
+      io.Error(problem) => @refuse("Not saved: {problem}")
+    }
+
+    return
+  }
+
+  @say("Saved {@contents.tree.size().with_noun("claim", "claims")}.")
+  @has_quit = then_quits
+}
+
+pub fn App.quit(edit self) {
+  if @is_unsaved() { @mode = :confirming_quit } else { @has_quit = true }
 }
 
 pub fn App.wording(self) -> read Wording { @contents.tree.claims[@selected].wording }

@@ -29,6 +29,7 @@ pub table Command | key: Char | subject: Subject | help: Str {
   redo            | 'U'       | :anywhere        | "redo"
   next_flag       | '!'       | :anywhere        | "go to the next flag"
   keys            | '?'       | :anywhere        | "show these keys"
+  save            | 's'       | :anywhere        | "save"
   quit            | 'q'       | :anywhere        | "quit"
 }
 
@@ -65,6 +66,7 @@ pub fn run(edit state: App, command: Command) {
     :redo => state.redo()
     :next_flag => state.select_next_flag()
     :keys => state.mode = :helping
-    :quit => state.has_quit = true
+    :save => state.save()
+    :quit => state.quit()
   }
 }

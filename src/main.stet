@@ -8,7 +8,6 @@ import system
 import terminal
 import extra/term_ui as ui
 import ./app { App }
-import ./storage
 import ./view
 
 // Edits the patent claims in FILE, and charts the examples that each one matches.
@@ -38,10 +37,7 @@ fn report(message: Str) -> u8 { io.report(1, "claimtree: {system.unquoted_line(m
 
 fn main() -> u8 {
   options = cli.read<Options>("claimtree") catch e { return cli.report(e) }
-  path = options.file.path()
-  loaded = storage.load(path) catch e { return report("can't open the claims: {e}") }
-
-  var state = App.new(path, loaded)
+  var state = App.open(options.file.path()) catch e { return report("can't open the claims: {e}") }
   ending = run_on_screen(edit state) catch e { return report("can't use the terminal: {e}") }
   match ending {
     :quit => 0

@@ -1,7 +1,8 @@
 // These tests run the real main on a simulated machine.
 import extra/tui
 import server/scenarios {
-  CommandResult, HostProcess, becomes_true, read_file, run_command, start_command, write_file,
+  CommandResult, HostProcess, power_loss, set_disk_fault, becomes_true, read_file, run_command,
+  start_command, write_file,
 }
 
 const sample: [u8] = embed "../examples/kettle.txt"
@@ -70,5 +71,65 @@ test "a file that isn't a list of claims is left alone" with scenarios {
     expect run_command("list.txt")
       == CommandResult { exit_code: 1, stderr: "claimtree: can't open the claims: {problem}\n" }
     expect read_file("list.txt") == "milk"
+  })
+}
+
+const two_claims = "1. A pot.\n\n2. The pot of claim 1, with a lid.\n"
+
+test "a new file is made at the first save, and survives a power cut" with scenarios {
+  with_sample(() => {
+    process = open("new.txt")
+    press(process, "nA pot.\rawith a lid.\r", "unsaved")
+    expect read_file("new.txt") is none
+    press(process, "s", "Saved 2 claims.")
+    power_loss()
+    expect read_file("new.txt") == two_claims
+  })
+}
+
+test "a save that fails leaves the file, and doesn't quit" with scenarios {
+  with_sample(() => {
+    process = open("kettle.txt")
+    set_disk_fault(each(:full, :error))
+    press(process, "Jqs", "Not saved:")
+    set_disk_fault(:ok)
+    expect process.exit_code() is none and read_file("kettle.txt") == sample.utf8_lossy()
+
+    process.type_text("qs")
+    expect process.wait_for_exit(5s) == 0
+    expect read_file("kettle.txt") is some(text)
+      and text.contains("5. The electric kettle of claim 4,")
+  })
+}
+
+test "of two copies that save at once, one has to ask" with scenarios {
+  with_sample(() => {
+    copies = [open("new.txt"), open("new.txt")]
+    for index, process in copies { press(process, "nPot {index}.\r", "unsaved") }
+    for process in copies { process.type_text("s") }
+    expect becomes_true(
+      5s,
+      () => copies.count(process => screen(process).contains("overwrite it")) == 1,
+    )
+
+    loser = if screen(copies[0]).contains("overwrite it") { 0 } else { 1 }
+    expect read_file("new.txt") == "1. Pot {1 - loser}.\n"
+    press(copies[loser], "o", "Saved 1 claim.")
+    expect read_file("new.txt") == "1. Pot {loser}.\n"
+  })
+}
+
+test "whatever fails during a save, the file is the old one or the new one" with scenarios {
+  with_sample(() => {
+    write_file("pot.txt", "1. A pot.\n")
+    process = open("pot.txt")
+    press(process, "awith a lid.\r", "unsaved")
+    simulate(() => {
+      process.type_text("qs")
+      _ = process.wait_for_exit(1m)
+    })
+
+    saved = read_file("pot.txt")
+    expect saved == two_claims or (saved == "1. A pot.\n" and process.exit_code() != 0)
   })
 }

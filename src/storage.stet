@@ -1,13 +1,43 @@
 // The user's file on disk.
 import io
-import ./claim_file { Loaded }
+import ./claim_file
 import ./draft { Draft }
 
+// `text` is what the file held when it was last read or written, or none if it didn't exist.
+// `saved` is the draft that it stands for, or none if its numbers aren't that draft's.
+pub type Document { pub readonly path: Path, text: Frozen<Text>?, saved: Frozen<Draft>? }
+
+pub data ChangedOnDisk {}
+
 // A file that doesn't exist yet is an empty draft.
-pub fn load(path: Path) -> Loaded {
+pub fn open(path: Path) -> (Document, Frozen<Draft>) {
   text = io.read_text(path) catch io.Error { reason: :missing, .. } {
-    return Loaded { contents: Draft {}, was_renumbered: false }
+    empty = Frozen.of(Draft {})
+    return (Document { path, text: none, saved: empty }, empty)
   }
 
-  claim_file.read(text)
+  loaded = claim_file.read(text)
+  contents = Frozen.of(loaded.contents)
+  saved = if loaded.was_renumbered { none } else { contents }
+  (Document { path, text: Frozen.of(text), saved }, contents)
+}
+
+pub fn Document.holds(self, contents: Frozen<Draft>) -> Bool { @saved == contents }
+
+// Replaces the file all at once. Unless `overwrites` is true, it fails if someone else has changed
+// it.
+pub fn Document.save(edit self, contents: Frozen<Draft>, overwrites: Bool) {
+  text = claim_file.write(contents.value)
+  io.update(@path, found => {
+    if found is some(bytes)
+        and not overwrites
+        and not (@text is some(known) and bytes == known.value.bytes) {
+      fail ChangedOnDisk {}
+    }
+
+    copy text.bytes
+  })
+
+  @text = Frozen.of(text)
+  @saved = contents
 }

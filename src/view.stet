@@ -28,6 +28,8 @@ pub fn show(edit state: App) {
     :typing(purpose, typed) => prompt(edit state, purpose, typed)
     :checking(list) => check_features(edit state, list)
     :lifting(cursor) => choose_lift(edit state, cursor)
+    :confirming_quit => confirm_quit(edit state)
+    :confirming_overwrite(then_quits) => confirm_overwrite(edit state, then_quits)
     :helping => page(edit state, "Keys", help_text)
     :reading => {
       contents = state.contents
@@ -35,13 +37,16 @@ pub fn show(edit state: App) {
       page(edit state, "Claim {at + 1}", () => details.full_report(contents.value, at))
     }
   }
+
+  if state.has_quit { ui.quit() }
 }
 
 fn title_bar(state: App) {
   flag_count = state.contents.flag_count()
   ui.row(gap: 2, padding: (1, 0), () => {
     ui.label("Patent Claim Tree", style: styles.accent)
-    ui.label(state.path.display(), width: :fill)
+    ui.label(state.document.path.display(), width: :fill)
+    if state.is_unsaved() { ui.label("unsaved", style: styles.strong) }
     if flag_count > 0 { ui.label("! {flag_count} flagged", style: styles.warning) }
   })
 }
@@ -80,6 +85,7 @@ fn browse(edit state: App) {
     ("f", "example"),
     ("v", "move"),
     ("l", "lift"),
+    ("s", "save"),
     ("q", "quit"),
   ])
 
@@ -90,8 +96,6 @@ fn browse(edit state: App) {
   for command in Command.all {
     if ui.is_pressed(:char(command.key)) { commands.run(edit state, command) }
   }
-
-  if state.has_quit { ui.quit() }
 }
 
 fn choose_parent(edit state: App, target: Size) {
@@ -189,6 +193,30 @@ fn picker(state: App, title: Str, count: Size, cursor: Size, text_of: fn(Size) -
     ui.panel(title, width: details.side_width, padding: (1, 0), border_style: styles.accent, () => {
       details.choices(count, cursor, text_of)
     })
+  })
+}
+
+fn confirm_quit(edit state: App) {
+  question(state, "Your changes aren't saved.", [
+    ("s", "save and quit"),
+    ("x", "quit without saving"),
+  ])
+  if ui.is_pressed(:char('s')) { state.save(then_quits: true) }
+  if ui.is_pressed(:char('x')) { state.has_quit = true }
+  if ui.is_pressed(:escape) { state.mode = :browsing }
+}
+
+fn confirm_overwrite(edit state: App, then_quits: Bool) {
+  question(state, "Not saved: something else has changed the file.", [("o", "overwrite it")])
+  if ui.is_pressed(:char('o')) { state.save(then_quits, overwrites: true) }
+  if ui.is_pressed(:escape) { state.mode = :browsing }
+}
+
+fn question(state: App, text: Str, answers: [(Str, Str)]) {
+  detail_panels(state)
+  ui.column(padding: (1, 0), () => {
+    ui.text(text, style: styles.warning)
+    hints(answers + [("Esc", "go back")])
   })
 }
 

@@ -1,5 +1,8 @@
 // A Session runs the view with no terminal.
+import system { FakeDisk }
 import ./claim_file
+
+with Fs, Disk, FileInfo, FileControl = FakeDisk.new()
 
 const sample: [u8] = embed "../examples/kettle.txt"
 const right = "\x1b[C"
@@ -8,8 +11,8 @@ const end = "\x1b[F"
 type Screen { state: App, session: ui.Session }
 
 fn Screen.of(text: [u8], size: (Int, Int) = (80, 24)) -> Screen {
-  loaded = claim_file.read(text.utf8_lossy())
-  Screen { state: App.new("claims.txt", loaded), session: ui.Session.new(size) }
+  Fs.files["claims.txt"] = copy text
+  Screen { state: App.open("claims.txt"), session: ui.Session.new(size) }
 }
 
 // Types the keys, and returns the text on the screen.
@@ -190,4 +193,32 @@ test "lifting a feature takes the parent clear of an earlier invention" {
   expect chart[0] == "1. ● ● ·- ·" and chart[1] == "2. ● ● · ·" and chart[4] == "5. · ● · ·"
   expect screen.press("l").contains("Claim 2 doesn't introduce any feature.")
   expect screen.press("kl").contains("Claim 1 is independent")
+}
+
+test "q asks first only if something would be lost" {
+  var screen = Screen.of(sample)
+  expect screen.press("Jq").contains("Your changes aren't saved.")
+  _ = screen.press(escape)
+  expect screen.press("").contains("unsaved") and not screen.session.has_quit()
+  _ = screen.press(each("uq", "qx"))
+  expect screen.session.has_quit() and Fs.files["claims.txt"] == sample
+}
+
+test "a file that was renumbered as it was opened is unsaved" {
+  var screen = Screen.of("2. A pot.\n7. Lid of claim 2.")
+  expect screen.press("").contains("unsaved") and not screen.press("s").contains("unsaved")
+  expect Fs.files["claims.txt"] == "1. A pot.\n\n2. Lid of claim 1.\n"
+}
+
+test "whatever keys are pressed, the draft saves and reads back" (
+  choices: List<u8>,
+  starts_empty: Bool,
+) {
+  var screen = Screen.of(if starts_empty { [] } else { sample })
+  typed = ["\r", "\r", "j", "j", " ", escape, right, "t", "Lid", "LID; tap", "claim 2", clear_line]
+  keys = typed.map(text => "{text}") + Command.all.map(command => "{command.key}")
+  for choice in choices { _ = screen.press(keys[choice % keys.size]) }
+
+  screen.state.save()
+  expect App.open("claims.txt").contents == screen.state.contents
 }
