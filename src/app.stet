@@ -56,6 +56,8 @@ pub fn App.open(path: Path) -> App {
 
 pub fn App.is_unsaved(self) -> Bool { not @document.holds(@contents) }
 
+pub fn App.was_edited(self) -> Bool { not @past.is_empty() or not @future.is_empty() }
+
 pub fn App.save(edit self, then_quits: Bool = false, overwrites: Bool = false) {
   @mode = :browsing
   @document.save(@contents, overwrites) catch e {

@@ -2,12 +2,13 @@
 //
 // Shows the patent claims in FILE as a tree, beside a chart of the examples that each one matches.
 import cli
-import io
 import screen_io { ScreenIo }
 import system
 import terminal
 import extra/term_ui as ui
 import ./app { App }
+import ./claim_file
+import ./storage
 import ./view
 
 // Edits the patent claims in FILE, and charts the examples that each one matches.
@@ -33,14 +34,34 @@ fn run_on_screen(edit state: App) -> ui.Ending {
   ending
 }
 
-fn report(message: Str) -> u8 { io.report(1, "claimtree: {system.unquoted_line(message)}") }
+fn tell(message: Str) { Log.line("claimtree: {system.unquoted_line(message)}") }
+
+// The user may only have been trying something out, so their own file is left as it was.
+fn rescue_unsaved(state: App) {
+  if not state.was_edited() or not state.is_unsaved() { return }
+
+  path = storage.rescue(state.contents.value) catch e {
+    Console.print(claim_file.write(state.contents.value))
+    return tell("your unsaved work is printed above, since it couldn't be kept: {e}")
+  }
+
+  tell("your unsaved work is in {path.display()}")
+}
 
 fn main() -> u8 {
   options = cli.read<Options>("claimtree") catch e { return cli.report(e) }
-  var state = App.open(options.file.path()) catch e { return report("can't open the claims: {e}") }
-  ending = run_on_screen(edit state) catch e { return report("can't use the terminal: {e}") }
-  match ending {
-    :quit => 0
-    :interrupted => 130  // as a shell reports Ctrl-C
+  var state = App.open(options.file.path()) catch e {
+    tell("can't open the claims: {e}")
+    return 1
   }
+
+  ending = run_on_screen(edit state) catch e {
+    tell("can't use the terminal: {e}")
+    rescue_unsaved(state)
+    return 1
+  }
+
+  if ending is :quit { return 0 }
+  rescue_unsaved(state)
+  130  // as a shell reports Ctrl-C
 }

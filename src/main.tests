@@ -133,3 +133,37 @@ test "whatever fails during a save, the file is the old one or the new one" with
     expect saved == two_claims or (saved == "1. A pot.\n" and process.exit_code() != 0)
   })
 }
+
+test "unsaved work is kept apart after Ctrl-C, a signal or a hangup" with scenarios {
+  with_sample(() => {
+    for number in 1..=3 {
+      process = open("new.txt")
+      press(process, "nPot {number}.\r", "unsaved")
+      if number == 1 {
+        process.type_text("\x03")
+      } else {
+        process.signal(if number == 2 { :term } else { :hup })
+      }
+
+      expect process.wait_for_exit(10s) == [130, 143, 129][number - 1]
+    }
+
+    for number in 1..=3 {
+      expect read_file("recovered-claims/{number}.txt") == "1. Pot {number}.\n"
+    }
+
+    expect read_file("new.txt") is none
+  })
+}
+
+test "work that can't be kept is printed" with scenarios {
+  with_sample(() => {
+    process = open("new.txt")
+    press(process, "nA teapot.\r", "unsaved")
+    set_disk_fault(:full)
+    process.type_text("\x03")
+    expect process.wait_for_exit(5s) == 130
+    expect process.terminal_output().cut_text(leaves_full_screen).1 is some(rest)
+      and rest.contains("1. A teapot.")
+  })
+}

@@ -41,3 +41,19 @@ pub fn Document.save(edit self, contents: Frozen<Draft>, overwrites: Bool) {
   @text = Frozen.of(text)
   @saved = contents
 }
+
+// Keeps work that the user had no chance to save, in a file of its own, and returns that file.
+pub fn rescue(contents: Draft) -> Path {
+  text = claim_file.write(contents)
+  io.make_private_folders("recovered-claims")
+  var number = 1
+  loop {
+    path: Path = "recovered-claims/{number}.txt"
+    io.save_new(path, text) catch io.Error { reason: :exists, .. } {
+      number += 1
+      continue
+    }
+
+    return path
+  }
+}
