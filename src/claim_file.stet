@@ -49,6 +49,11 @@ pub fn write(contents: Draft) -> Text {
   blocks.join("\n")
 }
 
+// Returns the claims alone, with no tags or examples, as they'd be sent to an attorney.
+pub fn listing(tree: Outline) -> Text {
+  List.filled_by(tree.size(), at => claim_line(at, tree.claims[at])).join("\n")
+}
+
 fn claim_line(at: Size, item: Claim) -> Text { "{at + 1}. {item.wording.text()}\n" }
 
 fn feature_line(label: Str, features: [Text]) -> Text {

@@ -1,4 +1,4 @@
-// claimtree FILE
+// claimtree [--print] FILE
 //
 // Shows the patent claims in FILE as a tree, beside a chart of the examples that each one matches.
 import cli
@@ -12,7 +12,10 @@ import ./storage
 import ./view
 
 // Edits the patent claims in FILE, and charts the examples that each one matches.
-data Options { file: cli.File }
+data Options {
+  file: cli.File,
+  print: Bool,  // print the claims with no tags or examples, and exit
+}
 
 Options is cli.Cli { file as "FILE" }
 
@@ -48,8 +51,20 @@ fn rescue_unsaved(state: App) {
   tell("your unsaved work is in {path.display()}")
 }
 
+fn print_claims(path: Path) -> u8 {
+  contents = storage.read(path) catch e {
+    tell("can't open the claims: {e}")
+    return 1
+  }
+
+  for line in claim_file.listing(contents.tree).lines() { Console.print(line) }
+  0
+}
+
 fn main() -> u8 {
   options = cli.read<Options>("claimtree") catch e { return cli.report(e) }
+  if options.print { return print_claims(options.file.path()) }
+
   var state = App.open(options.file.path()) catch e {
     tell("can't open the claims: {e}")
     return 1

@@ -167,3 +167,14 @@ test "work that can't be kept is printed" with scenarios {
       and rest.contains("1. A teapot.")
   })
 }
+
+test "--print gives the renumbered claims alone" with scenarios {
+  with_sample(() => {
+    write_file(
+      "pot.txt",
+      "3. A pot.\nintroduces: base\n8. The pot of claim 3, with a lid.\nProduct: Urn",
+    )
+    expect run_command("--print pot.txt") == CommandResult { stdout: two_claims }
+    expect run_command("--print missing.txt").exit_code == 1
+  })
+}

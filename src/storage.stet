@@ -9,6 +9,8 @@ pub type Document { pub readonly path: Path, text: Frozen<Text>?, saved: Frozen<
 
 pub data ChangedOnDisk {}
 
+pub fn read(path: Path) -> Draft { claim_file.read(io.read_text(path)).contents }
+
 // A file that doesn't exist yet is an empty draft.
 pub fn open(path: Path) -> (Document, Frozen<Draft>) {
   text = io.read_text(path) catch io.Error { reason: :missing, .. } {
