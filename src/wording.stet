@@ -26,6 +26,7 @@ type Span { start: Size, end: Size }
 
 const digits = ascii_set("0123456789")
 const vague_words = ["preceding", "previous", "foregoing", "above"]
+const number_links = ["", " ", " no. ", " nos. ", " number ", " #"]
 const list_links = [", or ", ", and ", " or ", " and ", " and/or ", ", ", ","]
 const dashes = ["-", "–", " - ", " – "]
 const range_words = [" to ", " through "]
@@ -130,7 +131,8 @@ fn dependent_form(text: Str, parent: Size) -> Wording {
 
 // Turns an opening such as "The kettle of claim " into "A kettle".
 fn independent_subject(opening: Str) -> Text {
-  linked = unicode.split_suffix_where(opening.trim(), unicode.is_letter).0.trim()
+  before_word = opening.lower_ascii().cut_last('c').0.size  // Nothing in `number_links` has a c.
+  linked = opening[..before_word].trim()
   subject = parent_links.filter_map(link => linked.strip_suffix(link)).first() else linked
   noun = subject.strip_prefix("The ") else return subject
   if noun.get(0) is some('a' | 'e' | 'i' | 'o' | 'u') { "An {noun}" } else { "A {noun}" }
@@ -147,7 +149,7 @@ fn cited_numbers(text: Str) -> List<Span> {
     }
 
     if word == "claim" or word == "claims" {
-      if number_after(text, input.offset(), ["", " "]) is some(first) {
+      if number_after(text, input.offset(), number_links) is some(first) {
         spans.append(number_list(text, first, is_plural: word == "claims"))
       } else if is_after_vague_word {
         fail WordingError.range

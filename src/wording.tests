@@ -8,6 +8,7 @@ test "the first claim that's cited is the parent" {
   expect Wording.parse("The kettle of claim 3, with the lid of Claim 1.").parent() == 2
   expect cited("The kettle of claim 3, with the lid of Claim 1.") == [3, 1]
   expect cited("The kettle of CLAIM\u{a0}12(a).") == [12]
+  expect cited("The kettle of claim No. 4, with the lid of claim #2.") == [4, 2]
 }
 
 test "every number in a list of claims is a reference" {
@@ -61,6 +62,7 @@ test "an independent claim gains a reference when it gets a parent" {
 test "a claim loses its reference when it becomes independent" {
   expect moved("The kettle of claim 1, with a lid.", none) == "A kettle, with a lid."
   expect moved("The urn according to Claim 3 with a tap.", none) == "An urn with a tap."
+  expect moved("The cup of claim no. 3, with an ear.", none) == "A cup, with an ear."
   expect moved("A way to use the kettle of claim 1.", none) == "A way to use the kettle."
 }
 
