@@ -1,6 +1,6 @@
 // Types into the built program, PROGRAM, on a terminal of its own, and checks what it draws.
 //
-// Keep this to starting, a key or two and quitting. Test whole screens with a ui.Session.
+// Its file has 10,000 claims and 50 examples, which is more than any real patent.
 import exec
 import io
 import net
@@ -11,10 +11,38 @@ import extra/tui
 // Plays the program's output on `screen`, which is a terminal emulator, until that shows `text`.
 fn wait_for(terminal: net.Conn, edit screen: tui.Pane, text: Str) {
   while not screen.frame(0).text().contains(text) {
-    output = tasks.limit_waits(10s, () => terminal.next()) catch _ { none }
+    output = tasks.limit_waits(60s, () => terminal.next()) catch _ { none }
     _ = screen.push(output else panic("it didn't show {text}, but {screen.frame(0).text()}"))
   }
 }
+
+// Each family is an independent claim with a chain of nine below it.
+fn large_file() -> Text {
+  var text = ""
+  for number in 1..=10_000 {
+    subject = if number % 10 == 1 { "A pot" } else { "The pot of claim {number - 1}" }
+    text.add("{number}. {subject}, with part {number}.\n")
+    text.add("introduces: part {number}\nmentions: part {number - (number - 1) % 10}\n")
+  }
+
+  for example in 0..50 {
+    parts = List.filled_by(200, part => "part {example * 200 + part + 1}")
+    text.add("Product: Pot {example}\nhas: {parts.join("; ")}\n")
+  }
+
+  text
+}
+
+// The keys to type, and what the screen should show next.
+const steps = [
+  ("", "2. The pot of claim 1,"),
+  ("J", "Claim 1 is now 11, independent."),
+  ("jl\r", "Lifted part 2."),
+  ("<", "! 10 flagged"),  // Nine claims mention part 1, and one mentions the lifted part 2.
+  ("u", "Undone."),
+  ("i", "Claim 12 introduces"),
+  ("\rs", "Saved 10000 claims."),
+]
 
 fn main() {
   program = settings.program("PROGRAM") else panic("PROGRAM isn't set")
@@ -26,14 +54,22 @@ fn main() {
     input_permit: exec.any_input(),
   }
 
-  io.save("claims.txt", "1. A pot.\n5. The pot of claim 1, with a lid.\n")
+  io.save("claims.txt", large_file())
   :started(child) = exec.start("{program} claims.txt", options) else panic("it didn't start")
   terminal = Exec.stream(child, :input) else panic("it has no terminal")
   var screen = tui.Pane.new(80, 24, 0)
-  wait_for(terminal, edit screen, "2. The pot of claim 1")
+  for (keys, expected) in steps {
+    terminal.add(keys.bytes)
+    wait_for(terminal, edit screen, expected)
+  }
+
   terminal.add("q".bytes)
 
   // Read to the end, since it can't end while the terminal's buffer is full.
   while tasks.limit_waits(10s, () => terminal.next()) is not none {}
   if not exec.wait_for_end(child) is :exited(0) { panic("it didn't end cleanly") }
+
+  if not io.read_text("claims.txt").contains("\n13. The pot of claim 12, with part 3.\n") {
+    panic("the references weren't rewritten")
+  }
 }
