@@ -197,6 +197,16 @@ pub fn Outline.move_under(edit self, at: Size, parent: Size?) -> Renumbering {
 
 // Makes a claim the last child of the sibling before it.
 pub fn Outline.indent(edit self, at: Size) -> Renumbering {
+  require at < @claims.size
+
+  claim if succeeds {
+    result.start == at
+      and (old @claims)[at].wording.with_parent((old self).previous_sibling(at)) is some(moved)
+      and is_moved(old @claims, @claims, moved, result)
+  }
+
+  claim if fails { @claims == old @claims }
+
   sibling = @previous_sibling(at) else fail Refusal.first_sibling
   @move_under(at, sibling)
 }
