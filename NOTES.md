@@ -12,3 +12,17 @@
 4. Renumbering never changes what a claim says: each reference still names the same claim, apart from the parent of the claim that I moved.
 5. Lifting a feature never changes what the claim that it came from covers, and never makes any claim cover more.
 6. What I save is what I get back, and my work is never lost or overwritten without my say.
+
+## Other rules
+- Claims are numbered from 1 in outline order, with each claim's dependents straight after it. A file with gaps or another order is renumbered as it's opened, with siblings in the file's order, and then counts as unsaved.
+- A reference is a number after "claim" or "claims", in any case and with or without "no." or "#". So is each number of "claim 1, 2 or 4" and "claims 1 and 2", but not the 2 of "claim 1 and 2 cups".
+- A range, such as "claims 1 to 3" or "any preceding claim", is refused, since renumbering could change what it takes in. A file that has one isn't opened until it's mended.
+- A claim that becomes independent loses its "of claim N", and one that becomes dependent gains it. If the result would cite the wrong claim, the move is refused. Editing the wording to cite another parent moves the claim.
+- A claim can't be deleted while one outside its branch cites it or one of its dependents.
+- A claim that has no features, of its own or inherited, matches every example.
+- Only a feature that a claim introduces can be lifted.
+- Features are separated by semicolons. Names that differ only in case or spacing are one feature, spelled as it was first.
+- A claim's wording is kept on one line. In a file it may run over several, up to one that ends with a period.
+- A file with a line that isn't understood, a repeated number, a reference to a missing claim or a circle of parents is refused with exit code 1, and left as it is.
+- If something else has changed the file since it was read, a save asks before overwriting it.
+- If unsaved work can't be put in `recovered-claims/`, it's printed.
