@@ -41,7 +41,7 @@ const steps = [
   ("<", "! 10 flagged"),  // Nine claims mention part 1, and one mentions the lifted part 2.
   ("u", "Undone."),
   ("i", "Claim 12 introduces"),
-  ("\rs", "Saved 10000 claims."),
+  ("\rs", "Saved 10,000 claims."),
 ]
 
 fn main() {
