@@ -32,11 +32,7 @@ pub fn matches(tree: Outline, at: Size, features: Set<Text>) -> Bool {
 
   var current = at
   loop {
-    invariant current <= at
-    invariant every feature: Text {
-      if includes(tree.claims, current, feature) { includes(tree.claims, at, feature) }
-    }
-
+    // Whatever hasn't been found in the example yet comes from `current` or above it.
     invariant every feature: Text {
       if includes(tree.claims, at, feature) {
         features.has(feature) or includes(tree.claims, current, feature)
@@ -72,7 +68,6 @@ pub proof fn a_lift_never_broadens(
   claim matches(after, from, features) == matches(before, from, features)
 
   a_lift_adds_only_its_feature(before.claims, after.claims, from, feature, at)
-  a_lift_adds_only_its_feature(before.claims, after.claims, from, feature, from)
 }
 
 proof fn a_lift_adds_only_its_feature(
@@ -118,10 +113,6 @@ fn has_introduction(tree: Outline, at: Size, feature: Str) -> Bool {
 
   var current = at
   while not tree.claims[current].introduces.has(feature) {
-    invariant current <= at
-    invariant is_introduced(tree.claims, current, feature)
-      == is_introduced(tree.claims, at, feature)
-
     current = tree.parent(current) else return false
   }
 

@@ -101,12 +101,6 @@ pub fn Outline.of(take claims: List<Claim>) -> Outline? {
   claim if result is some(tree) { tree.claims == old claims }
 
   for at, item in claims {
-    invariant every i in 0..at {
-      parent_at(claims, i) < i
-        and cites_below(claims[i].wording, claims.size)
-        and every k in parent_at(claims, i) + 1..i { parent_at(claims, k) >= parent_at(claims, i) }
-    }
-
     if item.wording.citations.any(citation => citation.target >= claims.size) { return none }
     parent = item.wording.parent() else continue
     if parent >= at { return none }
@@ -132,11 +126,7 @@ pub fn Outline.branch_end(self, at: Size) -> Size {
   claim parent_at(@claims, result) < at
 
   var end = at + 1
-  while end < @claims.size and @parent(end) is some(parent) and parent >= at {
-    invariant every k in at + 1..end { parent_at(@claims, k) >= at }
-
-    end += 1
-  }
+  while end < @claims.size and @parent(end) is some(parent) and parent >= at { end += 1 }
 
   end
 }
