@@ -178,3 +178,77 @@ test "--print gives the renumbered claims alone" with scenarios {
     expect run_command("--print missing.txt").exit_code == 1
   })
 }
+
+const lid_and_spout = """
+  1. A pot.
+  2. The pot of claim 1, with a lid.
+  3. The pot of claim 1, with a spout.
+
+  """
+
+// Returns the claims that --print gives for a file.
+fn printed(text: Str) -> List<Text> {
+  write_file("pot.txt", text)
+  ended = run_command("--print pot.txt")
+  expect ended.exit_code == 0 and ended.stderr == "" and read_file("pot.txt") == text
+  ended.stdout.lines().filter_map(line => if line.is_empty() { none } else { "{line}" })
+}
+
+test "--print puts each claim after all that it cites" with scenarios {
+  with_sample(() => {
+    // The second is how an earlier version saved the first.
+    for text in [
+      lid_and_spout + "4. The pot of claim 2 or 3, with a cord.",
+      """
+        1. A pot.
+        2. The pot of claim 1, with a lid.
+        3. The pot of claim 2 or 4, with a cord.
+        4. The pot of claim 1, with a spout.
+        """,
+    ] {
+      expect printed(text) == [
+        "1. A pot.",
+        "2. The pot of claim 1, with a spout.",
+        "3. The pot of claim 1, with a lid.",
+        "4. The pot of claim 3 or 2, with a cord.",
+      ]
+    }
+
+    expect printed(
+      "1. A pot.\n2. The pot of claim 1 or 3, with a cord.\n3. The pot of claim 1, with a lid."
+    )
+      == [
+        "1. A pot.",
+        "2. The pot of claim 1, with a lid.",
+        "3. The pot of claim 1 or 2, with a cord.",
+      ]
+
+    expect printed("1. A pot.\n2. A cup.\n3. The pot of claim 1, with the cup of claim 2.")
+      == ["1. A cup.", "2. A pot.", "3. The pot of claim 2, with the cup of claim 1."]
+  })
+}
+
+fn expect_refused(text: Str, problem: Str) {
+  write_file("pot.txt", text)
+  for arguments in ["pot.txt", "--print pot.txt"] {
+    expect run_command(arguments)
+      == CommandResult { exit_code: 1, stderr: "claimtree: can't open the claims: {problem}\n" }
+    expect read_file("pot.txt") == text
+  }
+}
+
+test "a file is left alone if a claim can't follow one that it cites" with scenarios {
+  with_sample(() => {
+    crossed = """
+      4. The pot of claim 2, with a hinge.
+      5. The pot of claim 2 or 3, with a cord.
+      6. The pot of claim 3 or 4, with a filter.
+      """
+    expect_refused(
+      lid_and_spout + crossed,
+      "claim 5 can't follow claim 3, which it cites, in any outline order",
+    )
+
+    expect_refused("1. A pot.\n7. The pot of claim 1 or 7.", "claim 7 cites itself")
+  })
+}

@@ -210,6 +210,80 @@ test "a file that was renumbered as it was opened is unsaved" {
   expect Fs.files["claims.txt"] == "1. A pot.\n\n2. Lid of claim 1.\n"
 }
 
+const lid_and_spout = """
+  1. A pot.
+  2. The pot of claim 1, with a lid.
+  3. The pot of claim 1, with a spout.
+
+  """
+
+const cord_and_cup = """
+  1. A pot.
+  2. The pot of claim 1, with a lid.
+  3. The pot of claim 1 or 2, with a cord.
+  4. A cup.
+  """
+
+fn Screen.claims(self) -> List<Text> { @file().trim().split_text("\n\n").map(line => "{line}") }
+
+// Types keys that should be refused with this message, and change nothing.
+fn Screen.expect_refused(edit self, keys: Str, message: Str) {
+  before = @file()
+  expect @press(keys).contains(message)
+  expect @file() == before and not @state.is_unsaved() and not @state.was_edited()
+}
+
+test "a file opens with each claim after all that it cites" {
+  var screen = Screen.of(lid_and_spout + "4. The pot of claim 2 or 3, with a cord.")
+  shown = screen.press("")
+  expect shown.contains("├ 2. The pot of claim 1, with a spout.")
+  expect shown.contains("└ 3. The pot of claim 1, with a lid.")
+  expect shown.contains("└ 4. The pot of claim 3 or 2, with a cord.") and shown.contains("unsaved")
+}
+
+test "a move can't put a claim before one that it cites" {
+  var screen = Screen.of(cord_and_cup)
+  screen.expect_refused(
+    each("jjK", "jJ", "j<", "jvjj\r", "jvt"),
+    "claim 3 would come before claim 2, which it cites.",
+  )
+}
+
+test "a branch can move with claims in it that cite each other" {
+  var screen = Screen.of(cord_and_cup)
+  _ = screen.press("J")
+  expect screen.claims() == [
+    "1. A cup.",
+    "2. A pot.",
+    "3. The pot of claim 2, with a lid.",
+    "4. The pot of claim 2 or 3, with a cord.",
+  ]
+}
+
+test "a new claim can't come before one that it cites, and its text stays" {
+  var screen = Screen.of(lid_and_spout)
+  screen.expect_refused(
+    "nThe pot of claim 2 or 3, with a cord.\r",
+    "the new claim would come before claim 3, which it cites.",
+  )
+
+  expect screen.press("").contains("The pot of claim 2 or 3, with a cord.")
+  expect screen.press("{clear_line}The pot of claim 3 or 2, with a cord.\r")
+    .contains("Added claim 4.")
+  expect screen.claims()[3] == "4. The pot of claim 3 or 2, with a cord."
+}
+
+test "new wording can't cite its own claim or a later one, and its text stays" {
+  (typed, message) = each(
+    ("The pot of claim 1 or 3, with a lid.", "claim 2 would come before claim 3, which it cites."),
+    ("The pot of claim 1 or 2, with a lid.", "claim 2 would cite itself."),
+  )
+
+  var screen = Screen.of(lid_and_spout)
+  screen.expect_refused("je{clear_line}{typed}\r", message)
+  expect screen.press("").contains(typed)
+}
+
 test "whatever keys are pressed, the draft saves and reads back" (
   choices: List<u8>,
   starts_empty: Bool,
