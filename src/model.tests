@@ -1,7 +1,7 @@
 // Compares the outline with a plain model, in which claims have lasting ids and are only numbered
 // when they're shown.
 import ./coverage
-import ./outline { Outline }
+import ./outline { Outline, Refusal }
 import ./wording { Wording }
 
 type Feature = lid | spout | whistle
@@ -10,6 +10,7 @@ type Feature = lid | spout | whistle
 type Step =
   | add_independent(Feature)
   | add_child(u8, Feature, mentioned: Feature?, also_cited: u8?)
+  | reword(u8, parent: u8, also_cited: u8?)
   | move_under(u8, u8?)
   | move_up(u8)
   | move_down(u8)
@@ -49,11 +50,52 @@ fn Model.text(self, node: Node) -> Text {
   "The pot{node.id} of claim {@number(parent)}{extra}."
 }
 
+// Returns a refusal's words for each claim of `changed` that cites itself or a later one.
+fn Model.objections(self, changed: Model) -> List<Text> {
+  changed.nodes.filter_map(node => {
+    cited = try node.also_cited
+    if changed.number(cited) < changed.number(node.id) { return none }
+    if cited == node.id { return "claim {@number(cited)} would cite itself" }
+
+    is_new = not @nodes.any(other => other.id == node.id)
+    citer = if is_new { "the new claim" } else { "claim {@number(node.id)}" }
+    "{citer} would come before claim {@number(cited)}, which it cites"
+  })
+}
+
+// Becomes `changed` as the tree is edited, unless that should be refused.
+fn Model.change(
+  edit self,
+  edit tree: Outline,
+  take changed: Model,
+  how: fn(edit Outline) fails Refusal,
+) {
+  objections = @objections(changed)
+  how(edit tree) catch refusal {
+    expect objections.has("{refusal}")
+    return
+  }
+
+  expect objections == []
+  self = changed
+}
+
 fn Model.add(edit self, edit tree: Outline, node: Node) {
-  at = tree.add(Wording.parse(@text(node)))
-  tree.set_tags(at, :introduces, node.introduces.map(feature => "{feature.name}"))
-  tree.set_tags(at, :mentions, node.mentions.map(feature => "{feature.name}"))
-  @nodes.push(node)
+  words = Wording.parse(@text(node))
+  @change(edit tree, Model { nodes: @nodes + [node] }, (edit edited) => {
+    at = edited.add(words)
+    edited.set_tags(at, :introduces, node.introduces.map(feature => "{feature.name}"))
+    edited.set_tags(at, :mentions, node.mentions.map(feature => "{feature.name}"))
+  })
+}
+
+// Replaces the node that has the same id. With a new parent, it becomes that one's last child.
+fn Model.replaced(self, node: Node) -> Model {
+  var nodes = @nodes
+  at = @index(node.id)
+  is_moved = nodes.remove(at).parent != node.parent
+  nodes.insert(if is_moved { nodes.size } else { at }, node)
+  Model { nodes }
 }
 
 fn Model.step(edit self, edit tree: Outline, step: Step, new_id: Int) {
@@ -73,6 +115,20 @@ fn Model.step(edit self, edit tree: Outline, step: Step, new_id: Int) {
       introduces: [feature],
       mentions: if mentioned is some(other) { [other] } else { [] },
     })
+    :reword(n, under, cited) => {
+      node = shown[n % count]
+      parent = shown[under % count].id
+      reworded = Node { ..node, parent, also_cited: cited.map(m => shown[m % count].id) }
+      words = Wording.parse(@text(reworded))
+      if @lineage(parent).has(node) {
+        expect tree.reword(n % count, words) fails _
+        return
+      }
+
+      @change(edit tree, @replaced(reworded), (edit edited) => {
+        _ = edited.reword(n % count, words)
+      })
+    }
     :move_under(n, under) => {
       node = shown[n % count]
       target = under.map(m => Size(m % count))
@@ -82,25 +138,31 @@ fn Model.step(edit self, edit tree: Outline, step: Step, new_id: Int) {
         return
       }
 
-      _ = tree.move_under(n % count, target)
-      if parent != node.parent {
-        @nodes.push(Node { ..@nodes.remove(@index(node.id)), parent })
-      }
+      @change(edit tree, @replaced(Node { ..node, parent }), (edit edited) => {
+        _ = edited.move_under(n % count, target)
+      })
     }
     :move_up(n) | :move_down(n) => {
       node = shown[n % count]
       siblings = shown.filter(other => other.parent == node.parent)
       place = siblings.find(node) else panic("a node is among its siblings")
       other = siblings.get(if step is :move_up(_) { place - 1 } else { place + 1 }) else return
-      _ = if step is :move_up(_) { tree.move_up(n % count) } else { tree.move_down(n % count) }
-      @nodes.swap(@index(node.id), @index(other.id))
+      var changed = self
+      changed.nodes.swap(@index(node.id), @index(other.id))
+      @change(edit tree, changed, (edit edited) => {
+        _ = if step is :move_up(_) {
+          edited.move_up(n % count)
+        } else {
+          edited.move_down(n % count)
+        }
+      })
     }
     :outdent(n) => {
       [node, parent, ..] = @lineage(shown[n % count].id) else return
       if parent.parent is none and node.also_cited is not none { return }
-      _ = tree.outdent(n % count)
-      _ = @nodes.remove(@index(node.id))
-      @nodes.insert(@index(parent.id) + 1, Node { ..node, parent: parent.parent })
+      var changed = Model { nodes: @nodes.filter(other => other.id != node.id) }
+      changed.nodes.insert(changed.index(parent.id) + 1, Node { ..node, parent: parent.parent })
+      @change(edit tree, changed, (edit edited) => { _ = edited.outdent(n % count) })
     }
     :lift(n) => {
       [node, parent, ..] = @lineage(shown[n % count].id) else return

@@ -46,3 +46,81 @@ test "any parents are refused as a circle, or are all kept" (parents: List<u8?>)
       == parent.map(above => "#{above}")
   }
 }
+
+// A claim of a file, for a plain model of how that's put in order. Its parent is `cited[0]`.
+data Filed { number: Int, cited: List<Int> }
+
+fn Filed.text(self, renumber: fn(Int) -> Int) -> Text {
+  "#{@number}" + @cited.map(number => " of claim {renumber(number)}").join("")
+}
+
+fn children(file: [Filed], parent: Int?) -> List<Filed> {
+  file.filter(filed => filed.cited.first() == parent)
+}
+
+fn branch(file: [Filed], top: Filed) -> List<Filed> {
+  [top] + children(file, top.number).flat_map(child => branch(file, child))
+}
+
+fn cites_into(file: [Filed], from: Filed, to: Filed) -> Bool {
+  branch(file, from).any(citer => branch(file, to).any(other => citer.cited.has(other.number)))
+}
+
+// Lists the claims below `parent`, or returns none if at some point no sibling can go next.
+fn plain_order(file: [Filed], parent: Int?) -> List<Filed>? {
+  var unplaced = children(file, parent), placed = List<Filed>()
+  while not unplaced.is_empty() {
+    ready = try unplaced.find_where(one => {
+      unplaced.all(other => other == one or not cites_into(file, one, other))
+    })
+
+    next = unplaced.remove(ready)
+    placed.append([next] + try plain_order(file, next.number))
+  }
+
+  placed
+}
+
+// Returns the texts that a file should open with, or none if it should be refused.
+fn plainly_renumbered(file: [Filed]) -> List<Text>? {
+  ordered = try plain_order(file, none)
+  numbers = Map.of_pairs(List.filled_by(ordered.size, at => (ordered[at].number, at + 1)))
+  if ordered.any(filed => filed.cited.any(cited => numbers[cited] >= numbers[filed.number])) {
+    return none
+  }
+
+  ordered.map(filed => filed.text(number => numbers[number]))
+}
+
+// `place` decides where a claim stands in the file, whatever its number.
+data Drawn { parent: u8?, also_cited: List<u8>, place: u8 }
+
+// Most files with references drawn at random have no order, so `cites_back` draws a likelier kind.
+fn drawn_file(drawn: [Drawn], cites_back: Bool) -> List<Filed> {
+  file = List.filled_by(drawn.size, at => {
+    range = if cites_back { at } else { drawn.size }
+    cited = if at > 0 and drawn[at].parent is some(n) {
+      [n % at + 1] + drawn[at].also_cited.first_items(2).map(m => m % range + 1)
+    } else {
+      []
+    }
+
+    Filed { number: at + 1, cited }
+  })
+
+  file.sorted_by(filed => drawn[filed.number - 1].place)
+}
+
+test "any file is put in the model's order, or refused if it has none" (
+  drawn: List<Drawn>,
+  cites_back: Bool,
+) {
+  file = drawn_file(drawn, cites_back)
+  texts = file.map(filed => filed.text(number => number))
+  shown = renumbered(List.filled_by(file.size, at => (file[at].number, texts[at][..]))) catch _ {
+    expect plainly_renumbered(file) is none
+    return
+  }
+
+  expect plainly_renumbered(file) == shown
+}

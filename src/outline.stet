@@ -16,10 +16,8 @@ pub fn Claim.tags(self, role: Role) -> [Text] {
 }
 
 pub type Outline { pub readonly claims: List<Claim> = [] }
-  // Every claim is numbered after its parent.
-  claim every i in 0..@claims.size { parent_at(@claims, i) < i }
-  // Every reference names a claim that exists.
-  claim every i in 0..@claims.size { cites_below(@claims[i].wording, @claims.size) }
+  // Every claim is numbered after every claim that it cites, and so after its parent.
+  claim every i in 0..@claims.size { cites_below(@claims[i].wording, i) }
   // Only a claim's descendants come between it and one of its children.
   claim every i in 0..@claims.size {
     every k in 0..i {
