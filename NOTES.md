@@ -7,7 +7,7 @@
 
 ## Rules that must always hold
 1. A claim matches an example exactly when the example has all of the claim's own and inherited features.
-2. Every claim is numbered after its parent.
+2. Every claim that I see, save or print is numbered after every claim that it cites.
 3. A feature is flagged exactly when a claim mentions it, and neither that claim nor an ancestor introduces it.
 4. Renumbering never changes what a claim says: each reference still names the same claim, apart from the parent of the claim that I moved.
 5. Lifting a feature never changes what the claim that it came from covers, and never makes any claim cover more.
@@ -18,6 +18,7 @@
 - A reference is a number after "claim" or "claims", in any case and with or without "no." or "#". So is each number of "claim 1, 2 or 4" and "claims 1 and 2", but not the 2 of "claim 1 and 2 cups".
 - A range, such as "claims 1 to 3" or "any preceding claim", is refused, since renumbering could change what it takes in. A file that has one isn't opened until it's mended.
 - A claim that becomes independent loses its "of claim N", and one that becomes dependent gains it. If the result would cite the wrong claim, the move is refused. Editing the wording to cite another parent moves the claim.
+- Adding, rewording or moving is refused if any claim would then cite itself or a later one. The message names the two claims as they're numbered now, or says "the new claim". Nothing changes, and typed text stays, to be corrected.
 - A claim can't be deleted while one outside its branch cites it or one of its dependents.
 - A claim that has no features, of its own or inherited, matches every example.
 - Only a feature that a claim introduces can be lifted.

@@ -121,7 +121,7 @@ fn Model.step(edit self, edit tree: Outline, step: Step, new_id: Int) {
       reworded = Node { ..node, parent, also_cited: cited.map(m => shown[m % count].id) }
       words = Wording.parse(@text(reworded))
       if @lineage(parent).has(node) {
-        expect tree.reword(n % count, words) fails _
+        expect tree.reword(n % count, words) fails :own_branch(_, _)
         return
       }
 

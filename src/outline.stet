@@ -68,10 +68,23 @@ spec fn is_moved(
   }
 }
 
-// Why the outline can't be changed as asked.
+// Whether each claim would still follow all that it cites, with `words` for the one that moved.
+spec fn stays_in_order(claims: [Claim], words: Wording, renumbering: Renumbering) -> Bool {
+  every i in 0..claims.size {
+    source = if i == renumbering.start { words } else { claims[i].wording }
+    every c in 0..source.citations.size {
+      renumbering.new_position(source.citations[c].target) < renumbering.new_position(i)
+    }
+  }
+}
+
+// Why the outline can't be changed as asked. Claims have the positions that they had before it.
 pub type Refusal =
   | no_such_claim(Size)
-  | own_branch
+  | own_branch(citer: Size, cited: Size)
+  | cites_itself(Size)
+  | cites_later(citer: Size, cited: Size)
+  | new_claim_cites_later(cited: Size)
   | needs_rewording
   | first_sibling
   | last_sibling
@@ -82,7 +95,13 @@ pub Refusal is Shown {
   fn text(self) -> Text {
     match self {
       :no_such_claim(at) => "there's no claim {at + 1}"
-      :own_branch => "a claim can't depend on itself or on one of its dependents"
+      :own_branch(citer, cited) => "a claim can't depend on itself or on one of its dependents, "
+        + "so claim {citer + 1} can't cite claim {cited + 1}"
+      :cites_itself(at) => "claim {at + 1} would cite itself"
+      :cites_later(citer, cited) =>
+        "claim {citer + 1} would come before claim {cited + 1}, which it cites"
+      :new_claim_cites_later(cited) =>
+        "the new claim would come before claim {cited + 1}, which it cites"
       :needs_rewording => "it would then cite the wrong claim, so edit its wording instead"
       :first_sibling => "it's the first claim at its level"
       :last_sibling => "it's the last claim at its level"
@@ -131,7 +150,9 @@ pub fn Outline.branch_end(self, at: Size) -> Size {
 
 // Adds a claim as the last child of the one that it cites first, and returns its position.
 pub fn Outline.add(edit self, words: Wording) -> Size {
-  claim succeeds == cites_below(words, old @claims.size)
+  claim succeeds
+    == (cites_below(words, old @claims.size)
+      and cites_below(words, (old self).end_of_children(words.parent())))
   claim if succeeds {
     count = old @claims.size
     renumbering = Renumbering { start: count, end: count + 1, gap: result }
@@ -142,6 +163,10 @@ pub fn Outline.add(edit self, words: Wording) -> Size {
 
   @check_citations(words)
   gap = @end_of_children(words.parent())
+  if words.citations.first_where(citation => citation.target >= gap) is some(citation) {
+    fail Refusal.new_claim_cites_later(citation.target)
+  }
+
   last = @claims.size
   @claims.push(Claim { wording: Wording { opening: "" } })
   @relocate(last, words, gap).new_position(last)
@@ -153,7 +178,12 @@ pub fn Outline.reword(edit self, at: Size, words: Wording) -> Renumbering {
 
   claim succeeds
     == (cites_below(words, old @claims.size)
-      and not at <= parent_in(words) < (old self).branch_end(at))
+      and not at <= parent_in(words) < (old self).branch_end(at)
+      and stays_in_order(
+        old @claims,
+        words,
+        (old self).renumbering(at, (old self).gap_for(at, words)),
+      ))
   claim if succeeds {
     result.start == at and is_moved(old @claims, @claims, words, result)
   }
@@ -161,9 +191,11 @@ pub fn Outline.reword(edit self, at: Size, words: Wording) -> Renumbering {
   claim if fails { @claims == old @claims }
 
   @check_citations(words)
-  parent = words.parent()
-  if parent is some(target) and at <= target < @branch_end(at) { fail Refusal.own_branch }
-  @relocate(at, words, if parent == @parent(at) { at } else { @end_of_children(parent) })
+  if words.parent() is some(parent) and at <= parent < @branch_end(at) {
+    fail Refusal.own_branch(at, parent)
+  }
+
+  @move_branch(at, words, @gap_for(at, words))
 }
 
 // Makes a claim the last child of `parent`, or the last independent claim. Like `reword`, it leaves
@@ -214,7 +246,7 @@ pub fn Outline.outdent(edit self, at: Size) -> Renumbering {
 
   parent = @parent(at) else fail Refusal.independent
   words = @claims[at].wording.with_parent(@parent(parent)) else fail Refusal.needs_rewording
-  @relocate(at, words, @branch_end(parent))
+  @move_branch(at, words, @branch_end(parent))
 }
 
 // Swaps a claim's branch with that of the sibling before it.
@@ -229,7 +261,7 @@ pub fn Outline.move_up(edit self, at: Size) -> Renumbering {
   claim if fails { @claims == old @claims }
 
   sibling = @previous_sibling(at) else fail Refusal.first_sibling
-  @relocate(at, @claims[at].wording, sibling)
+  @move_branch(at, @claims[at].wording, sibling)
 }
 
 // Swaps a claim's branch with that of the sibling after it.
@@ -244,7 +276,7 @@ pub fn Outline.move_down(edit self, at: Size) -> Renumbering {
   claim if fails { @claims == old @claims }
 
   sibling = @next_sibling(at) else fail Refusal.last_sibling
-  @relocate(at, @claims[at].wording, @branch_end(sibling))
+  @move_branch(at, @claims[at].wording, @branch_end(sibling))
 }
 
 // Removes a claim and its descendants, unless a claim that would stay cites one of them.
@@ -345,6 +377,15 @@ fn Outline.end_of_children(self, parent: Size?) -> Size {
   if parent is some(at) { @branch_end(at) } else { @claims.size }
 }
 
+// Where a claim's branch belongs once it has these words.
+fn Outline.gap_for(self, at: Size, words: Wording) -> Size {
+  if words.parent() == @parent(at) { at } else { @end_of_children(words.parent()) }
+}
+
+fn Outline.renumbering(self, at: Size, gap: Size) -> Renumbering {
+  Renumbering { start: at, end: @branch_end(at), gap }
+}
+
 // Whether a child of `parent` could go just before `gap` without splitting another branch.
 spec fn is_gap_under(claims: [Claim], parent: Int, gap: Int) -> Bool {
   parent < gap <= claims.size
@@ -352,17 +393,48 @@ spec fn is_gap_under(claims: [Claim], parent: Int, gap: Int) -> Bool {
     and parent_at(claims, gap) <= parent
 }
 
+// Whether the claim at `at` could have these words, and go just before `gap`, in a proper tree.
+spec fn can_go(claims: [Claim], at: Int, words: Wording, gap: Int) -> Bool {
+  0 <= at < claims.size
+    and cites_below(words, claims.size)
+    and is_gap_under(claims, parent_in(words), gap)
+    and (parent_in(words) < at or any k in at + 1..=parent_in(words) { parent_at(claims, k) < at })
+}
+
+// Relocates a branch, unless any claim would then cite itself or a later one.
+fn Outline.move_branch(edit self, at: Size, words: Wording, gap: Size) -> Renumbering {
+  proved require can_go(@claims, at, words, gap)
+
+  claim succeeds == stays_in_order(old @claims, words, (old self).renumbering(at, gap))
+  claim if succeeds {
+    result.start == at and result.gap == gap and is_moved(old @claims, @claims, words, result)
+  }
+
+  claim if fails { @claims == old @claims }
+
+  renumbering = @renumbering(at, gap)
+  for citer, item in @claims {
+    source = if citer == at { words } else { item.wording }
+    for citation in source.citations {
+      if citation.target == citer { fail Refusal.cites_itself(citer) }
+      if renumbering.new_position(citation.target) > renumbering.new_position(citer) {
+        fail Refusal.cites_later(citer, citation.target)
+      }
+    }
+  }
+
+  @relocate(at, words, gap)
+}
+
 // Gives the claim at `at` new words, which may name a new parent, and moves its branch to just
 // before `gap`. Every change to the order of the claims goes through here.
 fn Outline.relocate(edit self, at: Size, words: Wording, gap: Size) -> Renumbering {
-  proved require at < @claims.size and cites_below(words, @claims.size)
-  proved require is_gap_under(@claims, parent_in(words), gap)
-  proved require parent_in(words) < at
-    or any k in at + 1..=parent_in(words) { parent_at(@claims, k) < at }
+  proved require can_go(@claims, at, words, gap)
+  proved require stays_in_order(@claims, words, @renumbering(at, gap))
 
   claim result.start == at and result.gap == gap and is_moved(old @claims, @claims, words, result)
 
-  renumbering = Renumbering { start: at, end: @branch_end(at), gap }
+  renumbering = @renumbering(at, gap)
   @claims = List.filled_by(@claims.size, to => {
     from = renumbering.old_position(to)
     source = if from == at { words } else { @claims[from].wording }

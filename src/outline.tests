@@ -9,11 +9,14 @@ fn Outline.texts(self) -> List<Text> { @claims.map(item => item.wording.text()) 
 
 test "a new claim goes at the end of its parent's branch, and later references follow" {
   var outline = outline_of(["A kettle.", "Lid of claim 1.", "A cup.", "Handle of claim 3."])
-  expect outline.add(Wording.parse("Spout of claim 1, for claim 4.")) == 2
+  expect outline.add(Wording.parse("Spout of claim 1, for claim 4.")) fails :new_claim_cites_later(
+    3
+  )
+  expect outline.add(Wording.parse("Spout of claim 1, for claim 2.")) == 2
   expect outline.texts() == [
     "A kettle.",
     "Lid of claim 1.",
-    "Spout of claim 1, for claim 5.",
+    "Spout of claim 1, for claim 2.",
     "A cup.",
     "Handle of claim 4.",
   ]
@@ -39,14 +42,14 @@ fn kettle() -> Outline {
 
 test "a claim takes its branch with it, and every reference follows" {
   var outline = kettle()
-  _ = outline.move_under(1, 4)
+  _ = outline.move_under(1, 3)
   expect outline.texts() == [
     "A pot.",
     "Tap of claim 1.",
+    "Lid of claim 2.",
+    "Knob of claim 3.",
     "A cup.",
-    "Ear of claim 3 or 6.",
-    "Lid of claim 3.",
-    "Knob of claim 5.",
+    "Ear of claim 5 or 4.",
   ]
 }
 
@@ -68,7 +71,9 @@ test "indenting undoes outdenting" {
 
 test "impossible moves are refused" {
   var outline = kettle()
-  expect outline.move_under(1, each(1, 2)) fails :own_branch
+  expect outline.move_under(1, 1) fails :own_branch(1, 1)
+  expect outline.move_under(1, 2) fails :own_branch(1, 2)
+  expect outline.move_under(1, 4) fails :cites_later(5, 2)
   expect outline.move_under(5, none) fails :needs_rewording
   expect outline.move_up(1) fails :first_sibling
   expect outline.move_down(3) fails :last_sibling

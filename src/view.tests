@@ -277,6 +277,7 @@ test "new wording can't cite its own claim or a later one, and its text stays" {
   (typed, message) = each(
     ("The pot of claim 1 or 3, with a lid.", "claim 2 would come before claim 3, which it cites."),
     ("The pot of claim 1 or 2, with a lid.", "claim 2 would cite itself."),
+    ("The pot of claim 2, with a lid.", "so claim 2 can't cite claim 2."),
   )
 
   var screen = Screen.of(lid_and_spout)
