@@ -14,7 +14,7 @@
 6. What I save is what I get back, and my work is never lost or overwritten without my say.
 
 ## Other rules
-- Claims are numbered from 1 in outline order, with each claim's dependents straight after it. A file with gaps or another order is renumbered as it's opened, with siblings in the file's order, and then counts as unsaved.
+- Claims are numbered from 1 in outline order, with each claim's dependents straight after it. A file with gaps or another order is renumbered as it's opened or printed, even one that the program saved, and then counts as unsaved. Among siblings, and among independent claims, the next is the earliest in the file whose branch cites nothing in a sibling's branch that's still to be placed.
 - A reference is a number after "claim" or "claims", in any case and with or without "no." or "#". So is each number of "claim 1, 2 or 4" and "claims 1 and 2", but not the 2 of "claim 1 and 2 cups".
 - A range, such as "claims 1 to 3" or "any preceding claim", is refused, since renumbering could change what it takes in. A file that has one isn't opened until it's mended.
 - A claim that becomes independent loses its "of claim N", and one that becomes dependent gains it. If the result would cite the wrong claim, the move is refused. Editing the wording to cite another parent moves the claim.

@@ -52,6 +52,8 @@ It's plain text, so a numbered list of claims can be pasted into it and opened. 
     Earlier invention: Open pan
        has: vessel; heater
 
+Opening or printing a file puts it in outline order, with each claim's dependents straight after it, and every claim after all that it cites. Some lists have no such order, even though each claim refers back: say that a claim under 2 also cites 3, and a claim under 3 also cites one under 2. Such a file is refused with exit code 1 and left as it is, and so is one in which a claim cites itself. The message names a claim and the one that it can't follow, by the file's numbers.
+
 ## What's proved
 - A claim matches an example exactly when the example has every feature that the claim or an ancestor is tagged with. So a claim never matches something that its parent doesn't.
 - Every claim is numbered after its parent, and every reference names a claim that exists. For a file that's being opened, this is checked each time, and the ordering itself is only tested.

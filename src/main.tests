@@ -250,5 +250,9 @@ test "a file is left alone if a claim can't follow one that it cites" with scena
     )
 
     expect_refused("1. A pot.\n7. The pot of claim 1 or 7.", "claim 7 cites itself")
+    expect_refused(
+      "3. The pot of claim 5.\n5. The pot of claim 3.",
+      "claim 3 can't follow claim 5, as their parents go around in a circle",
+    )
   })
 }

@@ -1,33 +1,54 @@
 // Turns claims as someone numbered them, with gaps or in any order, into an outline.
+import graph
 import ./outline { Claim, Outline }
+import ./sibling_order
 import ./wording { Citation, Wording }
 
 // `position` is one less than the number that the claim was given, as its references are.
 pub data Numbered { position: Size, item: Claim }
 
-pub type NumberingError = repeated(Size) | missing(citer: Size, cited: Size) | circular(Size)
+// Claims have the positions that they were given.
+pub type NumberingError =
+  | repeated(Size)
+  | missing(citer: Size, cited: Size)
+  | cites_itself(Size)
+  | circular(child: Size, parent: Size)
+  | cannot_follow(citer: Size, cited: Size)
 
 pub NumberingError is Shown {
   fn text(self) -> Text {
     match self {
       :repeated(at) => "two claims are numbered {at + 1}"
       :missing(citer, cited) => "claim {citer + 1} cites claim {cited + 1}, which isn't there"
-      :circular(at) => "the parents of claim {at + 1} go around in a circle"
+      :cites_itself(at) => "claim {at + 1} cites itself"
+      :circular(child, parent) =>
+        "claim {child + 1} can't follow claim {parent + 1}, as their parents go around in a circle"
+      :cannot_follow(citer, cited) =>
+        "claim {citer + 1} can't follow claim {cited + 1}, which it cites, in any outline order"
     }
   }
 }
 
-// Numbers the claims from 1, with each branch together and siblings in the order that they came.
+// Numbers the claims from 1, with each branch together and each claim after all that it cites.
+// Siblings stay in the order that they came, except where one has to wait for another.
 pub fn renumber(claims: [Numbered]) -> Outline {
   check_numbers(claims)
-  ordered = outline_order(claims)
-  var new_positions = Map<Size, Size>()
-  for at, entry in ordered { new_positions[entry.position] = at }
-  if claims.first_where(entry => not new_positions.has(entry.position)) is some(unreached) {
-    fail NumberingError.circular(unreached.position)
+  gathered = outline_order(claims)
+  if gathered.size < claims.size { fail circle_of_parents(claims) }
+
+  order = sibling_order.of(renumbered(gathered)) catch e {
+    fail NumberingError.cannot_follow(gathered[e.citer].position, gathered[e.cited].position)
   }
 
-  renumbered = ordered.map(entry => {
+  ordered = outline_order(order.map(at => gathered[at]))
+  Outline.of(renumbered(ordered)) else panic("each branch is together, after all that it cites")
+}
+
+// Has each reference name its claim by where that is in the list.
+fn renumbered(ordered: [Numbered]) -> List<Claim> {
+  var new_positions = Map<Size, Size>()
+  for at, entry in ordered { new_positions[entry.position] = at }
+  ordered.map(entry => {
     words = entry.item.wording
     citations = words.citations.map(citation => {
       Citation { ..citation, target: new_positions[citation.target] }
@@ -35,8 +56,6 @@ pub fn renumber(claims: [Numbered]) -> Outline {
 
     Claim { ..entry.item, wording: Wording { opening: words.opening, citations } }
   })
-
-  Outline.of(renumbered) else panic("outline_order puts each branch together, after its parent")
 }
 
 fn check_numbers(claims: [Numbered]) {
@@ -51,6 +70,8 @@ fn check_numbers(claims: [Numbered]) {
       if not positions.has(citation.target) {
         fail NumberingError.missing(entry.position, citation.target)
       }
+
+      if citation.target == entry.position { fail NumberingError.cites_itself(entry.position) }
     }
   }
 }
@@ -73,4 +94,14 @@ fn outline_order(claims: [Numbered]) -> List<Numbered> {
   }
 
   ordered
+}
+
+// Blames a claim that's on the circle, and not one that only descends from it.
+fn circle_of_parents(claims: [Numbered]) -> NumberingError {
+  links = claims.filter_map(entry => (entry.position, try entry.item.wording.parent()))
+  :cycle(circle) = graph.dependency_order(claims.map(entry => entry.position), links) else {
+    panic("a claim that descends from no independent one leads to a circle")
+  }
+
+  :circular(circle[0], circle[1])
 }

@@ -1,4 +1,4 @@
-fn renumbered(claims: [(Int, Str)]) -> List<Text> {
+fn opened(claims: [(Int, Str)]) -> List<Text> {
   numbered = claims.map(((number, text)) => {
     Numbered { position: number - 1, item: Claim { wording: Wording.parse(text) } }
   })
@@ -14,19 +14,49 @@ test "gaps are closed, branches are gathered and a parent comes before its child
     (9, "Lid of claim 3."),
     (7, "Tap of claim 3 or 2."),
   ]
-  expect renumbered(claims)
+  expect opened(claims)
     == ["A pot.", "Lid of claim 1.", "Knob of claim 2.", "Tap of claim 1 or 3.", "A cup."]
 }
 
 test "claims that don't make a tree are refused" {
-  expect renumbered([(1, "A pot."), (1, "A cup.")]) fails :repeated(0)
-  expect renumbered([(1, "A pot."), (2, "Lid of claim 1 or 5.")]) fails :missing(1, 4)
-  expect renumbered([(1, "Lid of claim 1.")]) fails :circular(0)
-  expect renumbered([
+  expect opened([(1, "A pot."), (1, "A cup.")]) fails :repeated(0)
+  expect opened([(1, "A pot."), (2, "Lid of claim 1 or 5.")]) fails :missing(1, 4)
+  expect opened([(1, "Lid of claim 1.")]) fails :cites_itself(0)
+  expect opened([
     (1, "A pot."),
+    (4, "Knob of claim 2."),
     (2, "Lid of claim 3."),
     (3, "Tap of claim 2."),
-  ]) fails :circular(1)
+  ]) fails :circular(1, 2)
+}
+
+test "a sibling that has to wait lets the later ones that are ready go first" {
+  claims = [
+    (1, "A pot."),
+    (2, "Cord of claim 1 or 4."),
+    (3, "Lid of claim 1."),
+    (4, "Tap of claim 1."),
+    (5, "Ear of claim 1."),
+  ]
+  expect opened(claims)
+    == ["A pot.", "Lid of claim 1.", "Tap of claim 1.", "Cord of claim 1 or 3.", "Ear of claim 1."]
+}
+
+test "a claim can't follow one of its own dependents" {
+  expect opened([
+    (10, "A pot."),
+    (20, "Lid of claim 10 or 30."),
+    (30, "Knob of claim 20."),
+  ]) fails :cannot_follow(19, 29)
+}
+
+test "a claim that only waits for siblings that cite each other isn't blamed" {
+  expect opened([
+    (1, "A pot."),
+    (2, "Cord of claim 1 or 3."),
+    (3, "Lid of claim 1 or 4."),
+    (4, "Tap of claim 1 or 3."),
+  ]) fails :cannot_follow(2, 3)
 }
 
 test "any parents are refused as a circle, or are all kept" (parents: List<u8?>) {
@@ -35,7 +65,8 @@ test "any parents are refused as a circle, or are all kept" (parents: List<u8?>)
     if parent_of[at] is some(parent) { "#{at} of claim {parent + 1}" } else { "#{at}" }
   })
 
-  shown = renumbered(List.filled_by(texts.size, at => (at + 1, texts[at][..]))) catch :circular(_) {
+  shown = opened(List.filled_by(texts.size, at => (at + 1, texts[at][..]))) catch e {
+    expect e is :circular(_, _) | :cites_itself(_)
     return
   }
 
@@ -82,7 +113,7 @@ fn plain_order(file: [Filed], parent: Int?) -> List<Filed>? {
 }
 
 // Returns the texts that a file should open with, or none if it should be refused.
-fn plainly_renumbered(file: [Filed]) -> List<Text>? {
+fn plainly_opened(file: [Filed]) -> List<Text>? {
   ordered = try plain_order(file, none)
   numbers = Map.of_pairs(List.filled_by(ordered.size, at => (ordered[at].number, at + 1)))
   if ordered.any(filed => filed.cited.any(cited => numbers[cited] >= numbers[filed.number])) {
@@ -117,10 +148,17 @@ test "any file is put in the model's order, or refused if it has none" (
 ) {
   file = drawn_file(drawn, cites_back)
   texts = file.map(filed => filed.text(number => number))
-  shown = renumbered(List.filled_by(file.size, at => (file[at].number, texts[at][..]))) catch _ {
-    expect plainly_renumbered(file) is none
+  shown = opened(List.filled_by(file.size, at => (file[at].number, texts[at][..]))) catch e {
+    expect plainly_opened(file) is none
+    (citer, cited) = match e {
+      :cites_itself(at) => (at, at)
+      :cannot_follow(from, to) => (from, to)
+      else => panic("the file is a tree, but {e}")
+    }
+
+    expect file.any(filed => filed.number == citer + 1 and filed.cited.has(cited + 1))
     return
   }
 
-  expect plainly_renumbered(file) == shown
+  expect plainly_opened(file) == shown
 }

@@ -113,14 +113,13 @@ pub Refusal is Shown {
 
 pub fn Outline.new() -> Outline { Outline {} }
 
-// Returns none unless the claims are already in outline order, and cite only each other.
+// Returns none unless the claims are already in outline order, and each cites only earlier ones.
 pub fn Outline.of(take claims: List<Claim>) -> Outline? {
   claim if result is some(tree) { tree.claims == old claims }
 
   for at, item in claims {
-    if item.wording.citations.any(citation => citation.target >= claims.size) { return none }
+    if item.wording.citations.any(citation => citation.target >= at) { return none }
     parent = item.wording.parent() else continue
-    if parent >= at { return none }
     if not claims[parent + 1..at].all(other => other.wording.parent() is some(p) and p >= parent) {
       return none
     }
