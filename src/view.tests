@@ -249,6 +249,33 @@ test "a move can't put a claim before one that it cites" {
   )
 }
 
+test "a claim can't be moved under another that it already cites" {
+  var screen = Screen.of(cord_and_cup)
+  screen.expect_refused(
+    each("jj>", "jjvk\r"),
+    "it already cites claim 2, so edit its wording instead.",
+  )
+
+  var nested = Screen.of("1. A pot.\n2. Lid of claim 1.\n3. Knob of claim 2 or 1.")
+  nested.expect_refused("jj<", "it already cites claim 1, so edit its wording instead.")
+}
+
+test "a claim that cites its parent twice can still be moved" {
+  var screen =
+    Screen.of(lid_and_spout + "4. The pot of claim 3, with a cap on the spout of claim 3.")
+  expect screen.press("jjjvk\r").contains("Nothing changed.")
+  _ = screen.press("<")
+  expect screen.claims()[3] == "4. The pot of claim 1, with a cap on the spout of claim 3."
+}
+
+test "after any number of refused moves there's nothing to save or undo" {
+  var screen = Screen.of(cord_and_cup)
+  for keys in ["jjK", ">", "kJ", "<", "vjj\r"] { screen.expect_refused(keys, "Can't move claim") }
+  _ = screen.press(escape)
+  shown = screen.press("u")
+  expect shown.contains("There's nothing to undo.") and not shown.contains("unsaved")
+}
+
 test "a branch can move with claims in it that cite each other" {
   var screen = Screen.of(cord_and_cup)
   _ = screen.press("J")
