@@ -26,6 +26,11 @@ data Node {
   mentions: List<Feature> = [],
 }
 
+// Whether its other reference keeps it from being moved under `parent`.
+fn Node.needs_rewording(self, parent: Int?) -> Bool {
+  @also_cited is not none and parent != @parent and (parent is none or parent == @also_cited)
+}
+
 // Siblings are in the order that they have in `nodes`.
 type Model { nodes: List<Node> = [] }
 
@@ -133,7 +138,7 @@ fn Model.step(edit self, edit tree: Outline, step: Step, new_id: Int) {
       node = shown[n % count]
       target = under.map(m => Size(m % count))
       parent = target.map(at => shown[at].id)
-      if @lineage(parent).has(node) or (parent is none and node.also_cited is not none) {
+      if @lineage(parent).has(node) or node.needs_rewording(parent) {
         expect tree.move_under(n % count, target) fails _
         return
       }
@@ -159,7 +164,11 @@ fn Model.step(edit self, edit tree: Outline, step: Step, new_id: Int) {
     }
     :outdent(n) => {
       [node, parent, ..] = @lineage(shown[n % count].id) else return
-      if parent.parent is none and node.also_cited is not none { return }
+      if node.needs_rewording(parent.parent) {
+        expect tree.outdent(n % count) fails _
+        return
+      }
+
       var changed = Model { nodes: @nodes.filter(other => other.id != node.id) }
       changed.nodes.insert(changed.index(parent.id) + 1, Node { ..node, parent: parent.parent })
       @change(edit tree, changed, (edit edited) => { _ = edited.outdent(n % count) })

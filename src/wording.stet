@@ -84,6 +84,16 @@ pub fn Wording.with_parent(self, parent: Size?) -> Wording? {
     changed.parent() == parent and changed.citations.size <= max(@citations.size, 1)
   }
 
+  // Two references that named different claims never come to name the same one.
+  claim if result is some(changed) {
+    every a in 0..changed.citations.size {
+      every b in 0..a {
+        @citations[a].target == @citations[b].target
+          or changed.citations[a].target != changed.citations[b].target
+      }
+    }
+  }
+
   // From one parent to another, nothing changes but that number.
   claim if parent is not none and @citations.size > 0 {
     result is some(changed)
