@@ -19,6 +19,7 @@
 - A range, such as "claims 1 to 3" or "any preceding claim", is refused, since renumbering could change what it takes in. A file that has one isn't opened until it's mended.
 - A claim that becomes independent loses its "of claim N", and one that becomes dependent gains it. If the result would cite the wrong claim, the move is refused. Editing the wording to cite another parent moves the claim.
 - Adding, rewording or moving is refused if any claim would then cite itself or a later one. The message names the two claims as they're numbered now, or says "the new claim". Nothing changes, and typed text stays, to be corrected.
+- Moving a claim under another one that its wording already cites is refused, and I'm told to edit the wording instead.
 - A claim can't be deleted while one outside its branch cites it or one of its dependents.
 - A claim that has no features, of its own or inherited, matches every example.
 - Only a feature that a claim introduces can be lifted.

@@ -51,7 +51,7 @@ test "a move changes what's flagged" {
   var tree = kettle()
   _ = tree.outdent(2)
   expect flagged(tree, 2) == ["lid"]
-  _ = tree.move_under(3, 1)
+  _ = tree.reword(3, Wording.parse("Whistle of claim 2 or 1."))
   expect flagged(tree, 2).is_empty()
 }
 

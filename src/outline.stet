@@ -85,6 +85,7 @@ pub type Refusal =
   | cites_itself(Size)
   | cites_later(citer: Size, cited: Size)
   | new_claim_cites_later(cited: Size)
+  | already_cited(Size)
   | needs_rewording
   | first_sibling
   | last_sibling
@@ -102,6 +103,7 @@ pub Refusal is Shown {
         "claim {citer + 1} would come before claim {cited + 1}, which it cites"
       :new_claim_cites_later(cited) =>
         "the new claim would come before claim {cited + 1}, which it cites"
+      :already_cited(at) => "it already cites claim {at + 1}, so edit its wording instead"
       :needs_rewording => "it would then cite the wrong claim, so edit its wording instead"
       :first_sibling => "it's the first claim at its level"
       :last_sibling => "it's the last claim at its level"
@@ -210,8 +212,7 @@ pub fn Outline.move_under(edit self, at: Size, parent: Size?) -> Renumbering {
 
   claim if fails { @claims == old @claims }
 
-  words = @claims[at].wording.with_parent(parent) else fail Refusal.needs_rewording
-  @reword(at, words)
+  @reword(at, @words_under(at, parent))
 }
 
 // Makes a claim the last child of the sibling before it.
@@ -244,8 +245,7 @@ pub fn Outline.outdent(edit self, at: Size) -> Renumbering {
   claim if fails { @claims == old @claims }
 
   parent = @parent(at) else fail Refusal.independent
-  words = @claims[at].wording.with_parent(@parent(parent)) else fail Refusal.needs_rewording
-  @move_branch(at, words, @branch_end(parent))
+  @move_branch(at, @words_under(at, @parent(parent)), @branch_end(parent))
 }
 
 // Swaps a claim's branch with that of the sibling before it.
@@ -370,6 +370,14 @@ fn Outline.check_citations(self, words: Wording) {
   if words.citations.first_where(citation => citation.target >= @claims.size) is some(citation) {
     fail Refusal.no_such_claim(citation.target)
   }
+}
+
+// Returns the words that a claim would have under another parent.
+fn Outline.words_under(self, at: Size, parent: Size?) -> Wording {
+  words = @claims[at].wording
+  if words.with_parent(parent) is some(moved) { return moved }
+  if parent is some(target) and words.also_cites(target) { fail Refusal.already_cited(target) }
+  fail Refusal.needs_rewording
 }
 
 fn Outline.end_of_children(self, parent: Size?) -> Size {

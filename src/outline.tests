@@ -74,6 +74,7 @@ test "impossible moves are refused" {
   expect outline.move_under(1, 1) fails :own_branch(1, 1)
   expect outline.move_under(1, 2) fails :own_branch(1, 2)
   expect outline.move_under(1, 4) fails :cites_later(5, 2)
+  expect outline.move_under(5, 2) fails :already_cited(2)
   expect outline.move_under(5, none) fails :needs_rewording
   expect outline.move_up(1) fails :first_sibling
   expect outline.move_down(3) fails :last_sibling

@@ -76,9 +76,14 @@ pub fn Wording.text(self) -> Text {
 // The first claim that a wording cites is the one that it depends on.
 pub fn Wording.parent(self) -> Size? { @citations.first()?.target }
 
+// Whether it cites the claim at `target`, and that isn't its parent.
+pub fn Wording.also_cites(self, target: Size) -> Bool {
+  @parent() != target and @citations.any(citation => citation.target == target)
+}
+
 // Returns the wording with another parent or with none, in which case "The kettle of claim 1, with
-// a lid" becomes "A kettle, with a lid". Returns none if that would read as citing other claims
-// than it should, and so has to be reworded by hand.
+// a lid" becomes "A kettle, with a lid". Returns none if it already cites the new parent, or would
+// read as citing other claims than it should, and so has to be reworded by hand.
 pub fn Wording.with_parent(self, parent: Size?) -> Wording? {
   claim if result is some(changed) {
     changed.parent() == parent and changed.citations.size <= max(@citations.size, 1)
@@ -95,7 +100,7 @@ pub fn Wording.with_parent(self, parent: Size?) -> Wording? {
   }
 
   // From one parent to another, nothing changes but that number.
-  claim if parent is not none and @citations.size > 0 {
+  claim if parent is some(target) and @citations.size > 0 and not @also_cites(target) {
     result is some(changed)
       and changed.opening == @opening
       and changed.citations.size == @citations.size
@@ -107,6 +112,7 @@ pub fn Wording.with_parent(self, parent: Size?) -> Wording? {
   match (@citations.first(), parent) {
     (none, none) => return changed
     (some(_), some(target)) => {
+      if @also_cites(target) { return none }
       changed.citations[0].target = target
       return changed
     }
