@@ -46,8 +46,22 @@ pub fn renumber(claims: [Numbered]) -> Outline {
 
 // Has each reference name its claim by where that is in the list.
 fn renumbered(ordered: [Numbered]) -> List<Claim> {
+  claim result.size == ordered.size and every i in 0..ordered.size {
+    (before, after) = (ordered[i].item.wording.citations, result[i].wording.citations)
+    after.size == before.size and every c in 0..before.size {
+      after[c].target < ordered.size and ordered[after[c].target].position == before[c].target
+    }
+  }
+
   var new_positions = Map<Size, Size>()
-  for at, entry in ordered { new_positions[entry.position] = at }
+  for at, entry in ordered {
+    invariant every position, place in new_positions {
+      place < at and ordered[place].position == position
+    }
+
+    new_positions[entry.position] = at
+  }
+
   ordered.map(entry => {
     words = entry.item.wording
     citations = words.citations.map(citation => {
