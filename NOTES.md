@@ -1,9 +1,7 @@
 # Notes
 
 ## Open questions
-- **Does a feature that a claim only mentions count as its own?** Here it does, since a claim that speaks of "the lid" needs a lid. That only changes the chart while the mention is flagged.
-- **What becomes of a lifted feature in the child?** The child's words still name it, so here the child goes on mentioning it, and is flagged if it's later moved away from that parent. No wording is changed by a lift.
-- **What about "claim 1 or 2"?** SPEC.md says that claims form a tree, so the first claim that a wording cites is its one parent. Other citations are renumbered too, but nothing is inherited from them.
+None.
 
 ## Rules that must always hold
 1. A claim matches an example exactly when the example has all of the claim's own and inherited features.
@@ -19,10 +17,12 @@
 - A range, such as "claims 1 to 3" or "any preceding claim", is refused, since renumbering could change what it takes in. A file that has one isn't opened until it's mended.
 - A claim that becomes independent loses its "of claim N", and one that becomes dependent gains it. If the result would cite the wrong claim, the move is refused. Editing the wording to cite another parent moves the claim.
 - Adding, rewording or moving is refused if any claim would then cite itself or a later one. The message names the two claims as they're numbered now, or says "the new claim". Nothing changes, and typed text stays, to be corrected.
-- Moving a claim under another one that its wording already cites is refused, and I'm told to edit the wording instead.
+- Moving a claim under another one that its wording already cites is refused, and I'm told to edit the wording instead. A wording that I type or open may still name one claim twice.
 - A claim can't be deleted while one outside its branch cites it or one of its dependents.
+- A claim inherits only from the first claim that it cites, which is its one parent. Its other references are renumbered too.
+- A feature that a claim only mentions counts toward matching.
 - A claim that has no features, of its own or inherited, matches every example.
-- Only a feature that a claim introduces can be lifted.
+- Only a feature that a claim introduces can be lifted. A lift leaves a mention of it in that claim, and changes no wording.
 - Features are separated by semicolons. Names that differ only in case or spacing are one feature, spelled as it was first.
 - A claim's wording is kept on one line. In a file it may run over several, up to one that ends with a period.
 - A file with a line that isn't understood, a repeated number, a reference to a missing claim or a circle of parents is refused with exit code 1, and left as it is.
