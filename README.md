@@ -59,7 +59,7 @@ Opening or printing a file puts it in outline order, with each claim's dependent
 ## What's proved
 - A claim matches an example exactly when the example has every feature that the claim or an ancestor is tagged with. So a claim never matches something that its parent doesn't.
 - Every claim is numbered after every claim that it cites, whatever edits are made. For a file that's being opened, this is checked each time.
-- Adding or rewording a claim is refused only if it cites a claim that doesn't exist, or some claim would then cite itself or a later one. An edit that's refused leaves the claims as they were.
+- Once its wording has been read, a new or reworded claim is refused only if it cites a claim that doesn't exist, or some claim would then cite itself or a later one. An edit that's refused leaves the claims as they were.
 - A feature is flagged exactly when a claim mentions it, and neither that claim nor an ancestor introduces it.
 - Adding, rewording, moving or deleting a claim keeps the words and tags of every claim that stays, and their references still name the same claims. Only the claim that was edited or moved can get new words or a new parent, and a move from one parent to another changes only that number. A move never makes two references that named different claims name the same one.
 - When a file's claims have been put in order and get their new numbers, each reference still names the same claim.
@@ -67,7 +67,7 @@ Opening or printing a file puts it in outline order, with each claim's dependent
 
 ## What's only tested
 - Finding the references in a claim's words, writing them out as text, and rewording a claim that becomes dependent or independent.
-- That a move ends up at the right place among its siblings, that it's only refused when it has to be, and which claims a refusal names. Random edits are compared with a plain model.
+- That a new or moved claim ends up at the right place among its siblings, that a move is only refused when it has to be, and which claims a refusal names. Random edits are compared with a plain model.
 - The order that a file's claims are put in, that none is lost on the way, and that a file is only refused for its order if it has none. Random files are compared with a plain model.
 - Reading and saving the file, including a full disk, a power cut and two copies that save at once, and keeping unsaved work.
 - The screen, the keys and undo, the lists of inherited and lacking features, and treating names that differ in case as one feature.
