@@ -1,10 +1,12 @@
 // Compares the outline with a plain model, in which claims have lasting ids and are only numbered
 // when they're shown.
 import ./coverage
-import ./outline { Outline, Refusal }
+import ./outline { Outline, Refusal, Role }
 import ./wording { Wording }
 
 type Feature = lid | spout | whistle
+
+fn names(features: [Feature]) -> List<Text> { features.map(feature => "{feature.name}") }
 
 // Each number picks one of the claims that exist when the step is taken.
 type Step =
@@ -14,7 +16,9 @@ type Step =
   | move_under(u8, u8?)
   | move_up(u8)
   | move_down(u8)
+  | indent(u8)
   | outdent(u8)
+  | retag(u8, Role, List<Feature>)
   | lift(u8)
   | remove(u8)
 
@@ -47,6 +51,12 @@ fn Model.number(self, id: Int) -> Int { Model { nodes: @below(none) }.index(id) 
 fn Model.lineage(self, id: Int?) -> List<Node> {
   node = @nodes[@index(id else return [])]
   [node] + @lineage(node.parent)
+}
+
+// Returns the sibling that's this many places after a node.
+fn Model.sibling(self, node: Node, offset: Int) -> Node? {
+  siblings = @nodes.filter(other => other.parent == node.parent)
+  siblings.get((siblings.find(node) else panic("a node is among its siblings")) + offset)
 }
 
 fn Model.text(self, node: Node) -> Text {
@@ -89,8 +99,8 @@ fn Model.add(edit self, edit tree: Outline, node: Node) {
   words = Wording.parse(@text(node))
   @change(edit tree, Model { nodes: @nodes + [node] }, (edit edited) => {
     at = edited.add(words)
-    edited.set_tags(at, :introduces, node.introduces.map(feature => "{feature.name}"))
-    edited.set_tags(at, :mentions, node.mentions.map(feature => "{feature.name}"))
+    edited.set_tags(at, :introduces, names(node.introduces))
+    edited.set_tags(at, :mentions, names(node.mentions))
   })
 }
 
@@ -149,9 +159,16 @@ fn Model.step(edit self, edit tree: Outline, step: Step, new_id: Int) {
     }
     :move_up(n) | :move_down(n) => {
       node = shown[n % count]
-      siblings = shown.filter(other => other.parent == node.parent)
-      place = siblings.find(node) else panic("a node is among its siblings")
-      other = siblings.get(if step is :move_up(_) { place - 1 } else { place + 1 }) else return
+      other = @sibling(node, if step is :move_up(_) { -1 } else { 1 }) else {
+        if step is :move_up(_) {
+          expect tree.move_up(n % count) fails :first_sibling
+        } else {
+          expect tree.move_down(n % count) fails :last_sibling
+        }
+
+        return
+      }
+
       var changed = self
       changed.nodes.swap(@index(node.id), @index(other.id))
       @change(edit tree, changed, (edit edited) => {
@@ -162,8 +179,28 @@ fn Model.step(edit self, edit tree: Outline, step: Step, new_id: Int) {
         }
       })
     }
+    :indent(n) => {
+      node = shown[n % count]
+      above = @sibling(node, -1) else {
+        expect tree.indent(n % count) fails :first_sibling
+        return
+      }
+
+      if node.needs_rewording(above.id) {
+        expect tree.indent(n % count) fails :already_cited(_)
+        return
+      }
+
+      @change(edit tree, @replaced(Node { ..node, parent: above.id }), (edit edited) => {
+        _ = edited.indent(n % count)
+      })
+    }
     :outdent(n) => {
-      [node, parent, ..] = @lineage(shown[n % count].id) else return
+      [node, parent, ..] = @lineage(shown[n % count].id) else {
+        expect tree.outdent(n % count) fails :independent
+        return
+      }
+
       if node.needs_rewording(parent.parent) {
         expect tree.outdent(n % count) fails _
         return
@@ -172,6 +209,12 @@ fn Model.step(edit self, edit tree: Outline, step: Step, new_id: Int) {
       var changed = Model { nodes: @nodes.filter(other => other.id != node.id) }
       changed.nodes.insert(changed.index(parent.id) + 1, Node { ..node, parent: parent.parent })
       @change(edit tree, changed, (edit edited) => { _ = edited.outdent(n % count) })
+    }
+    :retag(n, role, drawn) => {
+      features = Set.of(drawn).keys()
+      tree.set_tags(n % count, role, names(features))
+      edit node = @nodes[@index(shown[n % count].id)]
+      if role is :introduces { node.introduces = features } else { node.mentions = features }
     }
     :lift(n) => {
       [node, parent, ..] = @lineage(shown[n % count].id) else return
@@ -193,25 +236,29 @@ fn Model.step(edit self, edit tree: Outline, step: Step, new_id: Int) {
   }
 }
 
-test "numbers, references, matches and flags agree with the model" (
+test "numbers, references, tags, matches and flags agree with the model" (
   steps: List<Step>,
   example: List<Feature>,
 ) {
   var model = Model {}, tree = Outline.new()
-  features = Set.of(example.map(feature => "{feature.name}"))
+  features = Set.of(names(example))
   for id, step in steps {
     model.step(edit tree, step, id)
     shown = model.below(none)
     expect tree.claims.map(item => item.wording.text()) == shown.map(node => model.text(node))
 
     for at, node in shown {
+      expect tree.claims[at].introduces == names(node.introduces)
+      expect tree.claims[at].mentions == names(node.mentions)
+
       lineage = model.lineage(node.id)
-      has_all = lineage.all(above => (above.introduces + above.mentions).all(f => example.has(f)))
-      expect coverage.matches(tree, at, features) == has_all
-      expect coverage.lacking(tree, at, features).is_empty() == has_all
+      needed = lineage.reversed().flat_map(above => above.introduces + above.mentions)
+      lacking = Set.of(needed).keys().filter(feature => not example.has(feature))
+      expect coverage.matches(tree, at, features) == lacking.is_empty()
+      expect coverage.lacking(tree, at, features) == names(lacking)
 
       unintroduced = node.mentions.filter(f => not lineage.any(above => above.introduces.has(f)))
-      expect coverage.flagged(tree, at) == unintroduced.map(feature => "{feature.name}")
+      expect coverage.flagged(tree, at) == names(unintroduced)
     }
   }
 }
