@@ -78,6 +78,11 @@ spec fn stays_in_order(claims: [Claim], words: Wording, renumbering: Renumbering
   }
 }
 
+// Whether the branch of the claim at `at` went, whole, to just before the claim that was at `gap`.
+spec fn is_branch_sent(before: Outline, at: Size, gap: Size, renumbering: Renumbering) -> Bool {
+  renumbering.start == at and renumbering.end == before.branch_end(at) and renumbering.gap == gap
+}
+
 // Why the outline can't be changed as asked. Claims have the positions that they had before it.
 pub type Refusal =
   | no_such_claim(Size)
@@ -157,7 +162,8 @@ pub fn Outline.add(edit self, words: Wording) -> Size {
   claim if succeeds {
     count = old @claims.size
     renumbering = Renumbering { start: count, end: count + 1, gap: result }
-    is_moved(old @claims + [Claim { wording: words }], @claims, words, renumbering)
+    result == (old self).end_of_children(words.parent())
+      and is_moved(old @claims + [Claim { wording: words }], @claims, words, renumbering)
   }
 
   claim if fails { @claims == old @claims }
@@ -186,7 +192,8 @@ pub fn Outline.reword(edit self, at: Size, words: Wording) -> Renumbering {
         (old self).renumbering(at, (old self).gap_for(at, words)),
       ))
   claim if succeeds {
-    result.start == at and is_moved(old @claims, @claims, words, result)
+    is_branch_sent(old self, at, (old self).gap_for(at, words), result)
+      and is_moved(old @claims, @claims, words, result)
   }
 
   claim if fails { @claims == old @claims }
@@ -204,10 +211,16 @@ pub fn Outline.reword(edit self, at: Size, words: Wording) -> Renumbering {
 pub fn Outline.move_under(edit self, at: Size, parent: Size?) -> Renumbering {
   require at < @claims.size
 
+  spec before = old self
+  claim succeeds
+    == (before.claims[at].wording.with_parent(parent) is some(moved)
+      and parent_in(moved) < before.claims.size
+      and not at <= parent_in(moved) < before.branch_end(at)
+      and stays_in_order(before.claims, moved, before.renumbering(at, before.gap_for(at, moved))))
   claim if succeeds {
-    result.start == at
-      and (old @claims)[at].wording.with_parent(parent) is some(moved)
-      and is_moved(old @claims, @claims, moved, result)
+    before.claims[at].wording.with_parent(parent) is some(moved)
+      and is_branch_sent(before, at, before.gap_for(at, moved), result)
+      and is_moved(before.claims, @claims, moved, result)
   }
 
   claim if fails { @claims == old @claims }
@@ -219,10 +232,16 @@ pub fn Outline.move_under(edit self, at: Size, parent: Size?) -> Renumbering {
 pub fn Outline.indent(edit self, at: Size) -> Renumbering {
   require at < @claims.size
 
+  // The branch is already just after the sibling's, so no number changes, and nothing that another
+  // claim cites can stand in the way.
+  spec before = old self
+  claim succeeds
+    == (before.previous_sibling(at) is some(above)
+      and before.claims[at].wording.with_parent(above) is not none)
   claim if succeeds {
-    result.start == at
-      and (old @claims)[at].wording.with_parent((old self).previous_sibling(at)) is some(moved)
-      and is_moved(old @claims, @claims, moved, result)
+    before.claims[at].wording.with_parent(before.previous_sibling(at)) is some(moved)
+      and is_branch_sent(before, at, at, result)
+      and is_moved(before.claims, @claims, moved, result)
   }
 
   claim if fails { @claims == old @claims }
@@ -235,11 +254,16 @@ pub fn Outline.indent(edit self, at: Size) -> Renumbering {
 pub fn Outline.outdent(edit self, at: Size) -> Renumbering {
   require at < @claims.size
 
+  spec before = old self
+  claim succeeds
+    == (before.parent(at) is some(above)
+      and before.claims[at].wording.with_parent(before.parent(above)) is some(moved)
+      and stays_in_order(before.claims, moved, before.renumbering(at, before.branch_end(above))))
   claim if succeeds {
-    result.start == at
-      and (old self).parent(at) is some(above)
-      and (old @claims)[at].wording.with_parent((old self).parent(above)) is some(moved)
-      and is_moved(old @claims, @claims, moved, result)
+    before.parent(at) is some(above)
+      and before.claims[at].wording.with_parent(before.parent(above)) is some(moved)
+      and is_branch_sent(before, at, before.branch_end(above), result)
+      and is_moved(before.claims, @claims, moved, result)
   }
 
   claim if fails { @claims == old @claims }
@@ -252,11 +276,18 @@ pub fn Outline.outdent(edit self, at: Size) -> Renumbering {
 pub fn Outline.move_up(edit self, at: Size) -> Renumbering {
   require at < @claims.size
 
+  spec before = old self
+  spec words = before.claims[at].wording
+  claim succeeds
+    == (before.previous_sibling(at) is some(above)
+      and stays_in_order(before.claims, words, before.renumbering(at, above)))
   claim if succeeds {
-    is_moved(old @claims, @claims, (old @claims)[at].wording, result)
+    before.previous_sibling(at) is some(above)
+      and is_branch_sent(before, at, above, result)
+      and is_moved(before.claims, @claims, words, result)
   }
 
-  claim if succeeds { result.start == at and result.new_position(at) < at }
+  claim if succeeds { result.new_position(at) < at }
   claim if fails { @claims == old @claims }
 
   sibling = @previous_sibling(at) else fail Refusal.first_sibling
@@ -267,15 +298,30 @@ pub fn Outline.move_up(edit self, at: Size) -> Renumbering {
 pub fn Outline.move_down(edit self, at: Size) -> Renumbering {
   require at < @claims.size
 
+  spec before = old self
+  spec words = before.claims[at].wording
+  claim succeeds
+    == (before.next_sibling(at) is some(below)
+      and stays_in_order(before.claims, words, before.renumbering(at, before.branch_end(below))))
   claim if succeeds {
-    is_moved(old @claims, @claims, (old @claims)[at].wording, result)
+    before.next_sibling(at) is some(below)
+      and is_branch_sent(before, at, before.branch_end(below), result)
+      and is_moved(before.claims, @claims, words, result)
   }
 
-  claim if succeeds { result.start == at and result.new_position(at) > at }
+  claim if succeeds { result.new_position(at) > at }
   claim if fails { @claims == old @claims }
 
   sibling = @next_sibling(at) else fail Refusal.last_sibling
   @move_branch(at, @claims[at].wording, @branch_end(sibling))
+}
+
+// Whether a claim outside `start..end` cites one inside.
+spec fn is_cited_from_outside(claims: [Claim], start: Int, end: Int) -> Bool {
+  any i in 0..claims.size {
+    not start <= i < end
+      and claims[i].wording.citations.any(citation => start <= citation.target < end)
+  }
 }
 
 // Removes a claim and its descendants, unless a claim that would stay cites one of them.
@@ -284,6 +330,7 @@ pub fn Outline.remove(edit self, at: Size) {
 
   spec before = old @claims
   spec removal = Renumbering { start: at, end: old @branch_end(at), gap: before.size }
+  claim fails == is_cited_from_outside(before, at, removal.end)
   claim if succeeds {
     @claims.size == before.size - (removal.end - at) and every i in 0..before.size {
       at <= i < removal.end
@@ -339,22 +386,38 @@ pub fn Outline.lift(edit self, at: Size, feature: Str) {
   @claims[parent].introduces.push_unique(feature)
 }
 
+// Independent claims count as siblings too.
+spec fn are_siblings(claims: [Claim], a: Int, b: Int) -> Bool {
+  parent_at(claims, a) == parent_at(claims, b)
+}
+
 pub fn Outline.next_sibling(self, at: Size) -> Size? {
+  require at < @claims.size
+
+  claim if result is some(below) {
+    at < below < @claims.size and are_siblings(@claims, at, below)
+  }
+
+  claim every k in at + 1..(result else @claims.size) { not are_siblings(@claims, at, k) }
+
   next = @branch_end(at)
   if next < @claims.size and @parent(next) == @parent(at) { next } else { none }
 }
 
 fn Outline.previous_sibling(self, at: Size) -> Size? {
+  require at < @claims.size
+
+  claim if result is some(above) { above < at and are_siblings(@claims, at, above) }
+  claim every k in 0..at {
+    if are_siblings(@claims, at, k) { result is some(above) and k <= above }
+  }
+
   parent = @parent(at)
   @claims[..at].find_last_where(item => item.wording.parent() == parent)
 }
 
-// Fails if a claim outside `start..end` cites one inside.
 fn Outline.check_not_cited(self, start: Size, end: Size) {
-  claim succeeds == every i in 0..@claims.size {
-    start <= i < end
-      or @claims[i].wording.citations.all(citation => not start <= citation.target < end)
-  }
+  claim fails == is_cited_from_outside(@claims, start, end)
 
   for citer, item in @claims {
     if start <= citer < end { continue }
@@ -380,12 +443,20 @@ fn Outline.words_under(self, at: Size, parent: Size?) -> Wording {
   fail Refusal.needs_rewording
 }
 
+// Returns the place of a new last child, or of a new last independent claim.
 fn Outline.end_of_children(self, parent: Size?) -> Size {
+  spec above = if parent is some(at) { Int(at) } else { -1 }
+  claim is_gap_under(@claims, above, result)
+  claim every k in result..@claims.size { parent_at(@claims, k) != above }
+
   if parent is some(at) { @branch_end(at) } else { @claims.size }
 }
 
 // Where a claim's branch belongs once it has these words.
 fn Outline.gap_for(self, at: Size, words: Wording) -> Size {
+  spec stays = parent_in(words) == parent_at(@claims, at)
+  claim result == if stays { at } else { @end_of_children(words.parent()) }
+
   if words.parent() == @parent(at) { at } else { @end_of_children(words.parent()) }
 }
 
@@ -408,13 +479,22 @@ spec fn can_go(claims: [Claim], at: Int, words: Wording, gap: Int) -> Bool {
     and (parent_in(words) < at or any k in at + 1..=parent_in(words) { parent_at(claims, k) < at })
 }
 
+// Only a second reference can stand in a move's way. Without one, any branch can go anywhere in the
+// tree that's outside itself.
+pub proof fn a_plain_tree_allows_every_move(tree: Outline, at: Size, words: Wording, gap: Size) {
+  require can_go(tree.claims, at, words, gap) and words.citations.size <= 1
+  require every item in tree.claims { item.wording.citations.size <= 1 }
+
+  claim stays_in_order(tree.claims, words, tree.renumbering(at, gap))
+}
+
 // Relocates a branch, unless any claim would then cite itself or a later one.
 fn Outline.move_branch(edit self, at: Size, words: Wording, gap: Size) -> Renumbering {
   proved require can_go(@claims, at, words, gap)
 
   claim succeeds == stays_in_order(old @claims, words, (old self).renumbering(at, gap))
   claim if succeeds {
-    result.start == at and result.gap == gap and is_moved(old @claims, @claims, words, result)
+    is_branch_sent(old self, at, gap, result) and is_moved(old @claims, @claims, words, result)
   }
 
   claim if fails { @claims == old @claims }
@@ -439,7 +519,7 @@ fn Outline.relocate(edit self, at: Size, words: Wording, gap: Size) -> Renumberi
   proved require can_go(@claims, at, words, gap)
   proved require stays_in_order(@claims, words, @renumbering(at, gap))
 
-  claim result.start == at and result.gap == gap and is_moved(old @claims, @claims, words, result)
+  claim is_branch_sent(old self, at, gap, result) and is_moved(old @claims, @claims, words, result)
 
   renumbering = @renumbering(at, gap)
   @claims = List.filled_by(@claims.size, to => {

@@ -33,6 +33,16 @@ pub proof fn no_two_claims_share_a_number(renumbering: Renumbering, a: Size, b: 
   claim (renumbering.new_position(a) == renumbering.new_position(b)) == (a == b)
 }
 
+// The claims that move stay together, and the others stay in order on either side of the gap.
+pub proof fn only_the_run_changes_places(renumbering: Renumbering, a: Size, b: Size) {
+  spec moves_a = renumbering.start <= a < renumbering.end
+  spec moves_b = renumbering.start <= b < renumbering.end
+  spec distance = renumbering.new_position(b) - renumbering.new_position(a)
+  claim if moves_a and moves_b { distance == b - a }
+  claim if moves_a and not moves_b { (distance > 0) == (b >= renumbering.gap) }
+  claim if not moves_a and not moves_b { (distance > 0) == (b > a) }
+}
+
 test "a run can move either way" {
   earlier = Renumbering { start: 3, end: 5, gap: 1 }
   expect List.filled_by(6, i => earlier.new_position(i)) == [0, 3, 4, 1, 2, 5]
