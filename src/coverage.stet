@@ -119,12 +119,70 @@ fn has_introduction(tree: Outline, at: Size, feature: Str) -> Bool {
   true
 }
 
+// Whether `other` is the claim at `at` or one of its ancestors.
+spec fn is_in_lineage(claims: [Claim], at: Int, other: Int) -> Bool {
+  decreases max(at + 1, 0)
+
+  if not 0 <= at < claims.size { return false }
+
+  other == at
+    or (parent_at(claims, at) < at and is_in_lineage(claims, parent_at(claims, at), other))
+}
+
+proof fn a_parent_is_in_the_lineage(claims: [Claim], at: Int, other: Int) {
+  require is_in_lineage(claims, at, other) and 0 <= parent_at(claims, other) < other
+
+  claim is_in_lineage(claims, at, parent_at(claims, other))
+  decreases max(at + 1, 0)
+
+  if other != at {
+    a_parent_is_in_the_lineage(claims, parent_at(claims, at), other)
+  }
+}
+
+// Whether the claim at `at` has the feature, and doesn't inherit it.
+spec fn brings_in(claims: [Claim], at: Int, feature: Str) -> Bool {
+  includes(claims, at, feature) and not includes(claims, parent_at(claims, at), feature)
+}
+
 // Returns a claim's own and inherited features, each with the first claim that brings it in.
 pub fn sources(tree: Outline, at: Size) -> Map<Text, Size> {
+  require at < tree.claims.size
+
+  claim every feature: Text { result.has(feature) == includes(tree.claims, at, feature) }
+  claim every feature, source in result {
+    is_in_lineage(tree.claims, at, source) and brings_in(tree.claims, source, feature)
+  }
+
   var lineage: List<Size> = [at], found = Map<Text, Size>()
-  while tree.parent(lineage[lineage.size - 1]) is some(parent) { lineage.push(parent) }
-  for source in lineage.reversed() {
-    for feature in tree.claims[source].introduces + tree.claims[source].mentions {
+  while tree.parent(lineage[lineage.size - 1]) is some(parent) {
+    invariant every i in 1..lineage.size { lineage[i] == parent_at(tree.claims, lineage[i - 1]) }
+    invariant every i in 0..lineage.size {
+      lineage[i] <= at and is_in_lineage(tree.claims, at, lineage[i])
+    }
+
+    proof a_parent_is_in_the_lineage(tree.claims, at, lineage[lineage.size - 1])
+    lineage.push(parent)
+  }
+
+  for level, source in reverse lineage {
+    invariant every feature: Text {
+      found.has(feature)
+        == (level < lineage.size and includes(tree.claims, lineage[level], feature))
+    }
+
+    own = tree.claims[source].introduces + tree.claims[source].mentions
+    for done, feature in own {
+      invariant every other: Text {
+        found.has(other)
+          == (own[..done].has(other)
+            or includes(tree.claims, parent_at(tree.claims, source), other))
+      }
+
+      invariant every other, first in found {
+        is_in_lineage(tree.claims, at, first) and brings_in(tree.claims, first, other)
+      }
+
       if not found.has(feature) { found[feature] = source }
     }
   }
@@ -134,5 +192,14 @@ pub fn sources(tree: Outline, at: Size) -> Map<Text, Size> {
 
 // Returns the features that keep an example from matching a claim.
 pub fn lacking(tree: Outline, at: Size, features: Set<Text>) -> List<Text> {
+  require at < tree.claims.size
+
+  claim every feature: Text {
+    result.has(feature) == (includes(tree.claims, at, feature) and not features.has(feature))
+  }
+
+  // The chart and its explanation never disagree.
+  claim result.is_empty() == matches(tree, at, features)
+
   sources(tree, at).keys().filter(feature => not features.has(feature))
 }

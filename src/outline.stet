@@ -348,6 +348,17 @@ pub fn Outline.remove(edit self, at: Size) {
 }
 
 pub fn Outline.set_tags(edit self, at: Size, role: Role, take features: List<Text>) {
+  require at < @claims.size
+
+  spec before = old @claims
+  claim @claims.size == before.size and every i in 0..before.size {
+    @claims[i].wording == before[i].wording
+      and @claims[i].introduces
+        == (if i == at and role is :introduces { old features } else { before[i].introduces })
+      and @claims[i].mentions
+        == (if i == at and role is :mentions { old features } else { before[i].mentions })
+  }
+
   match role {
     :introduces => @claims[at].introduces = features
     :mentions => @claims[at].mentions = features
