@@ -1,17 +1,46 @@
 // Finds the numbers by which a text cites claims, and refuses those that renumbering would spoil.
 import scan
 import unicode
-import ./wording
+import ./wording { WordingError }
 
 // Where a claim's number stands in a text.
 pub data Span { start: Size, end: Size }
 
+// How a number is joined to the one before it. The last two make a range.
+type Link = comma | both | either | dash | up_to
+
 const digits = ascii_set("0123456789")
 const vague_words = ["preceding", "previous", "foregoing", "above"]
 const number_links = ["", " ", " no. ", " nos. ", " number ", " #"]
-const list_links = [", or ", ", and ", " or ", " and ", " and/or ", ", ", ","]
-const dashes = ["-", "–", " - ", " – "]
-const range_words = [" to ", " through "]
+const phrase_marks = ascii_set(",.;:()[]")
+const clause_marks = ascii_set(",.;:)")
+
+// The text between two numbers is a joint. These are compared with one, so they have no spaces.
+const labels = ["no.", "nos.", "number", "#"]
+
+const range_words = [
+  "to", "through", "thru", "throughto", "till", "until", "upto", "uptoandincluding",
+  "toandincluding", "throughandincluding",
+]
+
+// Numbers that are further apart than this aren't in one list or range.
+const max_joint_size = 48
+
+// These begin a new clause, as in "The kettle of claim 1 having a lid".
+const clause_words = [
+  "wherein", "where", "whereby", "which", "with", "further", "comprising", "consisting",
+  "including", "having", "characterized", "characterised",
+]
+
+// Without one of these, "claim 1 to 90" is taken for a range, which is the safer mistake.
+const units = [
+  "degree", "degrees", "deg", "c", "f", "k", "kelvin", "percent", "ppm", "wt", "times",
+  "nm", "µm", "μm", "microns", "mm", "cm", "m", "km", "meters", "metres", "inches", "feet",
+  "ml", "l", "liters", "litres", "mg", "g", "kg", "grams",
+  "pa", "kpa", "mpa", "mbar", "bar", "psi", "atm", "torr",
+  "v", "kv", "volts", "w", "kw", "watts", "hz", "khz", "mhz", "ghz", "rpm",
+  "seconds", "minutes", "hours", "days",
+]
 
 // Finds the numbers that follow "claim" or "claims" in a text that's tidy and in lower case.
 pub fn cited_numbers(text: Str) -> List<Span> {
@@ -27,7 +56,7 @@ pub fn cited_numbers(text: Str) -> List<Span> {
       if number_after(text, input.offset(), number_links) is some(first) {
         spans.append(number_list(text, first, is_plural: word == "claims"))
       } else if is_after_vague_word {
-        fail wording.WordingError.range
+        fail WordingError.range
       }
     }
 
@@ -39,27 +68,89 @@ pub fn cited_numbers(text: Str) -> List<Span> {
 
 // Reads on from the first number of a list such as "1, 2 or 4". A quantity mustn't be taken for a
 // claim, as in "claim 1, 5 mm thick" or "claim 1 and 2 cups", so after the singular a list only
-// counts as far as an "or".
+// counts as far as an "or", unless its clause ends with it.
 fn number_list(text: Str, first: Span, is_plural: Bool) -> List<Span> {
   var spans: List<Span> = [first], last = first, kept_count: Size = 1, is_closed = false
-  while number_after(text, last.end, list_links) is some(next) {
-    link = text[last.end..next.start]
-    closes_list = link.contains("or") or (is_plural and link.contains("and"))
+  var range_start: Size? = none
+  while next_number(text, last.end) is some((joint, next)) {
+    link = link_of(joint) else break
+    if link is :up_to and not is_plural and is_measure(text[next.start..]) { break }
+    if link is :up_to | :dash and range_start is none { range_start = spans.size - 1 }
+
+    closes_list = link is :either or (is_plural and link is :both)
     spans.push(next)
     if closes_list or (is_plural and not is_closed) { kept_count = spans.size }
     is_closed = is_closed or closes_list
     last = next
   }
 
-  spans.truncate(kept_count)
-  end = spans[kept_count - 1].end
-  if number_after(text, end, dashes) is not none { fail wording.WordingError.range }
-  if is_plural and number_after(text, end, range_words) is not none {
-    fail wording.WordingError.range
+  if ends_clause(text[last.end..]) {
+    kept_count = spans.size
+  } else if is_plural and kept_count == 1 {
+    fail WordingError.range  // The others are named in some way that isn't understood.
   }
 
+  if range_start is some(at) and at < kept_count { fail WordingError.range }
+  spans.truncate(kept_count)
   spans
 }
+
+// Returns the next number, if there's one close by, and what comes before it, without its spaces.
+fn next_number(text: Str, at: Size) -> (Text, Span)? {
+  start = at + try text[at..].first_bytes(max_joint_size).bytes.find_in(digits)
+  (text[at..start].replace(" ", ""), Span { start, end: text.bytes.skip(start, digits) })
+}
+
+// Returns none if the numbers on either side of a joint have nothing to do with each other.
+fn link_of(joint: Str) -> Link? {
+  // The "(a)" of "claim 1(a)" names a part of that claim.
+  rest = if joint.bytes is ['(', 'a'..='z', ')', ..] { joint[3..] } else { joint }
+  list_link(rest) else range_link(without_any(without_any(rest, labels), ["claims", "claim"]))
+}
+
+table list_link(joint: Str) -> Link? {
+  ","                                    => :comma
+  "and" or ",and"                        => :both
+  "or" or ",or" or "and/or" or ",and/or" => :either
+  else                                   => none
+}
+
+// There are too many ways to write a dash to list them, so any symbol that doesn't end a phrase is
+// taken for one.
+fn range_link(joint: Str) -> Link? {
+  if range_words.has(joint) { return :up_to }
+  if joint.chars.any(unicode.is_letter) { return none }
+  if joint.contains("..") or joint.contains("…") { return :dash }
+  if phrase_marks.has(try joint.get(0)) { none } else { :dash }
+}
+
+fn without_any(text: Str, endings: [Str]) -> Str {
+  from text, endings
+
+  endings.filter_map(ending => text.strip_suffix(ending)).first() else text
+}
+
+// Whether the text begins with a number and its unit, as "90 degrees" and "1.5-2 bar" do.
+fn is_measure(text: Str) -> Bool {
+  (numerals, rest) = unicode.split_prefix_where(text, c => c is '0'..='9' | '.' | ',' | '-' | '–')
+  if not numerals.bytes.last() is some('0'..='9') { return false }
+
+  unit = rest.trim_start()
+  unit.starts_with("°") or unit.starts_with("%") or units.has(first_word(unit))
+}
+
+// Whether the number before this text has no noun or unit, and so can't be a quantity.
+fn ends_clause(text: Str) -> Bool {
+  rest = text.trim_start()
+  mark = rest.get(0) else return true
+  if clause_marks.has(mark) { return not rest[1..].trim_start().get(0) is some('0'..='9') }
+
+  clause_words.has(first_word(rest))
+    or rest.starts_with("or claim")
+    or rest.starts_with("and claim")
+}
+
+fn first_word(text: Str) -> Str { unicode.split_prefix_where(text, unicode.is_letter).0 }
 
 // Finds a number that's joined to the text before `at` by one of the links.
 fn number_after(text: Str, at: Size, links: [Str]) -> Span? {

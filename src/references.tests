@@ -1,0 +1,70 @@
+// Returns the numbers of the claims that a text cites.
+fn cited(text: Str) -> List<Text> {
+  cited_numbers(text).map(span => "{text[span.start..span.end]}")
+}
+
+test "a range is refused however it's spelled" {
+  start = each("claim 1", "claims 1", "claim no. 1", "claim 1(a)", "claim 7 or 1", "claim 7, 1")
+  link = each(
+    " to ",
+    " through ",
+    " thru ",
+    " until ",
+    " up to ",
+    " up to and including ",
+    "—",
+    " — ",
+    "- ",
+    "--",
+    "−",
+    "‑",
+    "~",
+    "..",
+    " … ",
+    ", ..., ",
+  )
+
+  end = each("3", "claim 3", "no. 3")
+  expect cited("the kettle of {start}{link}{end}{each(".", ", with a lid.")}") fails :range
+}
+
+test "a range is refused whatever words come next" {
+  range = each("claim 1 to 3", "claim 1 through claim 3", "claims 1—3")
+  rest = each("", " having a lid.", " made of steel.", " in a box.", ", 5 mm thick.", " or 5.")
+  expect cited("the kettle of {range}{rest}") fails :range
+}
+
+test "no symbol between two claims' numbers hides the second" {
+  for code in 0x21..0x3100 {
+    symbol = Char.of(u32(code)) else continue
+    if unicode.is_letter(symbol) or symbol.is_digit() { continue }
+    found = cited("the kettle of claims 1{symbol}3, with a lid.") catch _ { continue }
+    expect found == ["1", "3"]
+  }
+}
+
+test "\"claims\" with one number may stand for more, unless its clause ends there" {
+  rest = each(" bis 3.", " to three.", " and following.", "; 2; 3.", " 2 3.", ":3.")
+  expect cited("the kettle of claims 1{rest}") fails :range
+  expect cited("the kettle of claims 1{each(".", ", with a lid.", " having a lid.")}") == ["1"]
+  expect cited("the kettle of claims 1 or claim 3.") == ["1", "3"]
+}
+
+test "a quantity after a reference doesn't make a range" {
+  rest = each(
+    " to 90 degrees.",
+    " to 90°c.",
+    " up to 1.5 bar.",
+    " to 1,000 rpm.",
+    " to 90-95% of its size.",
+    ", 2-3 mm thick.",
+    ", -5 degrees cold.",
+    " and up to 4 cups.",
+    " (5 mm thick).",
+    "; 2 cups.",
+  )
+
+  expect cited("heating the kettle of claim 1{rest}") == ["1"]
+  expect cited("the kettle of claims 1 or 2, 5-10 mm thick.") == ["1", "2"]
+  expect cited("joining the lid of claim 1 to the pot of claim 3.") == ["1", "3"]
+}
