@@ -11,12 +11,11 @@ type Link = comma | both | either | dash | up_to
 
 const digits = ascii_set("0123456789")
 const vague_words = ["preceding", "previous", "foregoing", "above"]
-const number_links = ["", " ", " no. ", " nos. ", " number ", " #"]
 const phrase_marks = ascii_set(",.;:()[]")
 const clause_marks = ascii_set(",.;:)")
 
 // The text between two numbers is a joint. These are compared with one, so they have no spaces.
-const labels = ["no.", "nos.", "number", "#"]
+const labels = ["no.", "no", "nos.", "nos", "number", "numbers", "#"]
 
 const range_words = [
   "to", "through", "thru", "throughto", "till", "until", "upto", "uptoandincluding",
@@ -53,8 +52,9 @@ pub fn cited_numbers(text: Str) -> List<Span> {
     }
 
     if word == "claim" or word == "claims" {
-      if number_after(text, input.offset(), number_links) is some(first) {
-        spans.append(number_list(text, first, is_plural: word == "claims"))
+      is_plural = input.eat("(s)") or word == "claims"
+      if next_number(text, input.offset()) is some((joint, first)) and joint.is_empty() {
+        spans.append(number_list(text, first, is_plural))
       } else if is_after_vague_word {
         fail WordingError.range
       }
@@ -95,22 +95,31 @@ fn number_list(text: Str, first: Span, is_plural: Bool) -> List<Span> {
   spans
 }
 
-// Returns the next number, if there's one close by, and what comes before it, without its spaces.
+// Returns the next number, if there's one close by, and what comes before it, without any label.
 fn next_number(text: Str, at: Size) -> (Text, Span)? {
   start = at + try text[at..].first_bytes(max_joint_size).bytes.find_in(digits)
-  (text[at..start].replace(" ", ""), Span { start, end: text.bytes.skip(start, digits) })
+  joint = unicode.split_where(text[at..start], is_unseen).join("")
+  ("{without_any(joint, labels)}", Span { start, end: text.bytes.skip(start, digits) })
+}
+
+fn is_unseen(c: Char) -> Bool {
+  c == ' ' or (Int(c) > 127 and unicode.is_default_ignorable(c))
+}
+
+// The "(a)" of "claim 1(a)" names a part of that claim.
+fn without_part(text: Str) -> Str {
+  if text.bytes is ['(', 'a'..='z', ')', ..] { text[3..] } else { text }
 }
 
 // Returns none if the numbers on either side of a joint have nothing to do with each other.
 fn link_of(joint: Str) -> Link? {
-  // The "(a)" of "claim 1(a)" names a part of that claim.
-  rest = if joint.bytes is ['(', 'a'..='z', ')', ..] { joint[3..] } else { joint }
-  list_link(rest) else range_link(without_any(without_any(rest, labels), ["claims", "claim"]))
+  rest = without_part(joint)
+  list_link(rest) else range_link(without_any(rest, ["claims", "claim"]))
 }
 
 table list_link(joint: Str) -> Link? {
   ","                                    => :comma
-  "and" or ",and"                        => :both
+  "and" or ",and" or "&"                 => :both
   "or" or ",or" or "and/or" or ",and/or" => :either
   else                                   => none
 }
@@ -141,7 +150,7 @@ fn is_measure(text: Str) -> Bool {
 
 // Whether the number before this text has no noun or unit, and so can't be a quantity.
 fn ends_clause(text: Str) -> Bool {
-  rest = text.trim_start()
+  rest = without_part(text).trim_start()
   mark = rest.get(0) else return true
   if clause_marks.has(mark) { return not rest[1..].trim_start().get(0) is some('0'..='9') }
 
@@ -151,15 +160,3 @@ fn ends_clause(text: Str) -> Bool {
 }
 
 fn first_word(text: Str) -> Str { unicode.split_prefix_where(text, unicode.is_letter).0 }
-
-// Finds a number that's joined to the text before `at` by one of the links.
-fn number_after(text: Str, at: Size, links: [Str]) -> Span? {
-  for link in links {
-    if not text[at..].starts_with(link) { continue }
-    start = at + link.size
-    end = text.bytes.skip(start, digits)
-    if end > start { return Span { start, end } }
-  }
-
-  none
-}

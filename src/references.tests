@@ -68,3 +68,36 @@ test "a quantity after a reference doesn't make a range" {
   expect cited("the kettle of claims 1 or 2, 5-10 mm thick.") == ["1", "2"]
   expect cited("joining the lid of claim 1 to the pot of claim 3.") == ["1", "3"]
 }
+
+test "a number that ends its clause is a reference" {
+  list = each("claim 1 and 2", "claim 1, 2")
+  expect cited("the kettle of {list}{each("", ".", ", with a lid.", " having a lid.")}")
+    == ["1", "2"]
+  expect cited("the kettle of claim 1, 2 or claim 4.") == ["1", "2", "4"]
+  expect cited("the mix of claim 1, {each("2.5 mm thick.", "2:1 by weight.", "1,3-diene.")}")
+    == ["1"]
+}
+
+test "a reference is found however its number is labeled or spaced" {
+  word = each("claim", "claims", "claim(s)")
+  label = each(
+    "",
+    " ",
+    " no. ",
+    " no.",
+    " no ",
+    " nos. ",
+    " number ",
+    " numbers ",
+    "#",
+    " # ",
+    "\u{200b} ",
+  )
+  expect cited("the kettle of {word}{label}1 or{label}2.") == ["1", "2"]
+  expect cited("the kettle of {word}{label}1 ,{label}2 &{label}4.") == ["1", "2", "4"]
+}
+
+test "a part of a claim doesn't end a list" {
+  expect cited("the kettle of claim 1(a) or 2(b).") == ["1", "2"]
+  expect cited("the kettle of claims 1(a), with a lid.") == ["1"]
+}

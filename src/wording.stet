@@ -137,7 +137,7 @@ fn dependent_form(text: Str, parent: Size) -> Wording {
 
 // Turns an opening such as "The kettle of claim " into "A kettle".
 fn independent_subject(opening: Str) -> Text {
-  before_word = opening.lower_ascii().cut_last('c').0.size  // Nothing in `number_links` has a c.
+  before_word = opening.lower_ascii().cut_last('c').0.size  // No label such as "no." has a c.
   linked = opening[..before_word].trim()
   subject = parent_links.filter_map(link => linked.strip_suffix(link)).first() else linked
   noun = subject.strip_prefix("The ") else return subject
