@@ -10,7 +10,6 @@ pub data Span { start: Size, end: Size }
 type Link = comma | both | either | dash | up_to
 
 const digits = ascii_set("0123456789")
-const vague_words = ["preceding", "previous", "foregoing", "above"]
 const phrase_marks = ascii_set(",.;:()[]")
 const clause_marks = ascii_set(",.;:)")
 
@@ -24,6 +23,23 @@ const range_words = [
 
 // Numbers that are further apart than this aren't in one list or range.
 const max_joint_size = 48
+
+// These point to claims without their numbers, as in "any preceding claim" or "the claims above".
+const vague_words = [
+  "preceding", "previous", "foregoing", "above", "earlier", "prior", "aforementioned", "aforesaid",
+  "hereinbefore", "following", "subsequent", "below",
+]
+
+// These may come between a vague word and "claim", as in "any of the previous method claims".
+const qualifiers = [
+  "one", "of", "the", "other", "dependent", "independent", "method", "apparatus", "product",
+  "system",
+]
+
+// These leave a range open, as in "claim 1 et seq".
+const open_ends = [
+  "et seq", "ff", "onward", "onwards", "or above", "or below", "or later", "or earlier",
+]
 
 // These begin a new clause, as in "The kettle of claim 1 having a lid".
 const clause_words = [
@@ -43,7 +59,7 @@ const units = [
 
 // Finds the numbers that follow "claim" or "claims" in a text that's tidy and in lower case.
 pub fn cited_numbers(text: Str) -> List<Span> {
-  var input = scan.new(text), spans = List<Span>(), is_after_vague_word = false
+  var input = scan.new(text), spans = List<Span>(), words = List<Str>()
   while not input.is_at_end() {
     word = input.eat_chars_while(unicode.is_letter)
     if word.is_empty() {
@@ -54,16 +70,30 @@ pub fn cited_numbers(text: Str) -> List<Span> {
     if word == "claim" or word == "claims" {
       is_plural = input.eat("(s)") or word == "claims"
       if next_number(text, input.offset()) is some((joint, first)) and joint.is_empty() {
+        if words.last() == "between" { fail WordingError.range }
         spans.append(number_list(text, first, is_plural))
-      } else if is_after_vague_word {
+      } else if is_vague(words, text[input.offset()..]) {
         fail WordingError.range
       }
     }
 
-    is_after_vague_word = vague_words.has(word)
+    words.push(word)
   }
 
   spans
+}
+
+// Whether a "claim" that has no number, between these words and this text, stands for other claims.
+fn is_vague(before: [Str], after: Str) -> Bool {
+  if before.last_items(3).any(word => word == "preceding" or word == "foregoing") { return true }
+  if before.last_where(word => not qualifiers.has(word)) is some(word)
+      and (word == "any" or vague_words.has(word)) {
+    return true
+  }
+
+  rest = after.trim_start()
+  next = first_word(rest)
+  vague_words.has(next) and ends_clause(rest[next.size..])
 }
 
 // Reads on from the first number of a list such as "1, 2 or 4". A quantity mustn't be taken for a
@@ -92,6 +122,7 @@ fn number_list(text: Str, first: Span, is_plural: Bool) -> List<Span> {
 
   if range_start is some(at) and at < kept_count { fail WordingError.range }
   spans.truncate(kept_count)
+  if is_open_ended(text[spans[kept_count - 1].end..]) { fail WordingError.range }
   spans
 }
 
@@ -114,7 +145,7 @@ fn without_part(text: Str) -> Str {
 // Returns none if the numbers on either side of a joint have nothing to do with each other.
 fn link_of(joint: Str) -> Link? {
   rest = without_part(joint)
-  list_link(rest) else range_link(without_any(rest, ["claims", "claim"]))
+  list_link(rest) else range_link(without_any(rest, ["claims", "claim", "claim(s)"]))
 }
 
 table list_link(joint: Str) -> Link? {
@@ -157,6 +188,12 @@ fn ends_clause(text: Str) -> Bool {
   clause_words.has(first_word(rest))
     or rest.starts_with("or claim")
     or rest.starts_with("and claim")
+}
+
+fn is_open_ended(text: Str) -> Bool {
+  open_ends.any(
+    ending => text.trim_start().strip_prefix(ending) is some(rest) and ends_clause(rest)
+  )
 }
 
 fn first_word(text: Str) -> Str { unicode.split_prefix_where(text, unicode.is_letter).0 }

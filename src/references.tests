@@ -101,3 +101,33 @@ test "a part of a claim doesn't end a list" {
   expect cited("the kettle of claim 1(a) or 2(b).") == ["1", "2"]
   expect cited("the kettle of claims 1(a), with a lid.") == ["1"]
 }
+
+test "a range that has no numbers, or no end, is refused" {
+  range = each(
+    "any preceding dependent claim",
+    "any of the foregoing kettle claims",
+    "any earlier claim",
+    "one of the previous method claims",
+    "any of the claims above",
+    "the claims hereinbefore",
+    "any claim",
+    "any other claim",
+    "any one of the claims",
+    "any claim between claim 1 and claim 3",
+    "one between claims 1 and 3",
+    "claim 1 et seq",
+    "claim 1 onwards",
+    "claim 1 ff",
+    "claim 3 or above",
+  )
+
+  expect cited("the kettle of {range}{each(".", ", with a lid.")}") fails :range
+}
+
+test "the word claim can be used in other ways" {
+  expect cited("a way to pay any insurance claim, in which the claim is checked.").is_empty()
+  expect cited("a way to pay a claim above a limit.").is_empty()
+  expect cited("the kettle of any one of claims 1 or 2, above a flame.") == ["1", "2"]
+  expect cited("the kettle of the preceding claim 3.") == ["3"]
+  expect cited("a seal between the lid of claim 1 and the pot of claim 3.") == ["1", "3"]
+}

@@ -88,6 +88,11 @@ table Piece | text: Str {
   either    | " or "
   both      | " and "
   range     | " to "
+  through   | " through "
+  dash      | "—"
+  label     | " no. "
+  unit      | " mm"
+  period    | "."
   word      | "é"
 }
 
@@ -99,6 +104,15 @@ test "reading a wording keeps all of its words" (pieces: List<Piece>) {
 
 test "any text is refused, or reads back the same" (typed: Text) {
   wording = Wording.parse(typed) catch _ { return }
+  expect Wording.parse(wording.text()) == wording
+}
+
+test "whatever numbers its claims get, a wording reads back the same" (
+  pieces: List<Piece>,
+  shift: u16,
+) {
+  var wording = Wording.parse(pieces.map(piece => piece.text).join("")) catch _ { return }
+  for edit citation in wording.citations { citation.target = (citation.target + shift) % 2000 }
   expect Wording.parse(wording.text()) == wording
 }
 
