@@ -98,23 +98,43 @@ pub fn Wording.with_parent(self, parent: Size?) -> Wording? {
       and every c in 1..@citations.size { changed.citations[c] == @citations[c] }
   }
 
-  var changed = self
-  match (@citations.first(), parent) {
-    (none, none) => return changed
-    (some(_), some(target)) => {
-      if @also_cites(target) { return none }
-      changed.citations[0].target = target
-      return changed
-    }
-    (none, some(target)) => changed = dependent_form(@opening, target)
-    (some(first), none) => {
-      if @citations.size > 1 { return none }
-      changed = Wording { opening: tidy(independent_subject(@opening) + first.after) }
-    }
+  // A wording that gains or loses its reference is refused only if it wouldn't read back.
+  claim if parent is some(target) and @citations.is_empty() {
+    result == dependent_form(@opening, target).checked()
   }
 
-  reread = Wording.parse(changed.text()) catch _ { return none }
-  if reread == changed { changed } else { none }
+  claim if parent is none and @citations.size == 1 {
+    result == independent_form(@opening, @citations[0].after).checked()
+  }
+
+  claim if parent is none and @citations.is_empty() { result == self }
+
+  match (@citations.first(), parent) {
+    (none, none) => self
+    (some(_), some(target)) => {
+      if @also_cites(target) { return none }
+      var changed = self
+      changed.citations[0].target = target
+      changed
+    }
+    (none, some(target)) => dependent_form(@opening, target).checked()
+    (some(first), none) => {
+      if @citations.size > 1 { return none }
+      independent_form(@opening, first.after).checked()
+    }
+  }
+}
+
+// Returns the wording, unless its text would be read as something else.
+fn Wording.checked(self) -> Wording? {
+  claim if Wording.parse(@text()) returns reread and reread == self {
+    result == self
+  } else {
+    result is none
+  }
+
+  reread = Wording.parse(@text()) catch _ { return none }
+  if reread == self { self } else { none }
 }
 
 // Suggests how a child of this claim should begin, as in "The kettle of claim 3,".
@@ -126,20 +146,68 @@ pub fn Wording.child_opening(self, at: Size) -> Text {
   }
 }
 
-fn dependent_form(text: Str, parent: Size) -> Wording {
-  end = transitions.filter_map(word => text.find_bytes(word)).min() else text.trim_suffix(".").size
-  (subject, rest) = (text[..end].trim(), text[end..])
-  noun = subject.strip_prefix("A ") else subject.strip_prefix("An ")
-  opening = if noun is some(bare) { "The {bare} of claim " } else { "{subject} of claim " }
-  after = if rest.starts_with(" ") { ",{rest}" } else { "{rest}" }
-  Wording { opening: opening.trim_start(), citations: [Citation { target: parent, after }] }
+// Whether two subjects are the same, apart from "The" in place of "A" or "An".
+spec fn is_same_subject(independent: [u8], dependent: [u8]) -> Bool {
+  dependent == independent
+    or (dependent.starts_with("The ")
+      and (independent == "A " + dependent[4..] or independent == "An " + dependent[4..]))
 }
 
-// Turns an opening such as "The kettle of claim " into "A kettle".
-fn independent_subject(opening: Str) -> Text {
-  before_word = opening.lower_ascii().cut_last('c').0.size  // No label such as "no." has a c.
-  linked = opening[..before_word].trim()
-  subject = parent_links.filter_map(link => linked.strip_suffix(link)).first() else linked
+// Turns "A kettle comprising a lid" into "The kettle of claim 1, comprising a lid".
+fn dependent_form(text: Str, parent: Size) -> Wording {
+  // Every word stays. The reference goes in at one place, perhaps with a comma after it.
+  claim result.citations.size == 1 and result.citations[0].target == parent
+  claim any end in 0..=text.size {
+    after = result.citations[0].after.bytes
+    (after == text.bytes[end..] or after == "," + text.bytes[end..]) and any subject: Text {
+      is_same_subject(text.bytes[..end].trim(), subject)
+        and result.opening == if subject.is_empty() { "of claim " } else { subject + " of claim " }
+    }
+  }
+
+  end = transitions.filter_map(word => text.find_bytes(word)).min() else text.trim_suffix(".").size
+  (subject, rest) = (definite(text[..end].trim()), text[end..])
+  opening = if subject.is_empty() { "of claim " } else { "{subject} of claim " }
+  after = if rest.starts_with(" ") { ",{rest}" } else { "{rest}" }
+  Wording { opening, citations: [Citation { target: parent, after }] }
+}
+
+// Turns "The kettle of claim " and ", with a lid" into "A kettle, with a lid".
+fn independent_form(opening: Str, after: Str) -> Wording {
+  // Every word stays, apart from the reference and the link before it.
+  claim result.citations.is_empty() and any subject: Text {
+    is_same_subject(subject, subject_of(opening))
+      and result.opening == if subject.is_empty() { after.trim_start() } else { subject + after }
+  }
+
+  subject = indefinite(subject_of(opening))
+  Wording { opening: if subject.is_empty() { "{after.trim_start()}" } else { subject + after } }
+}
+
+// Turns an opening such as "The kettle of claim " into "The kettle".
+fn subject_of(opening: Str) -> Text {
+  // It drops only the last "claim" with its label, and one link.
+  spec linked = opening[..opening.lower_ascii().cut_last_text("claim").0.size].trim()
+  claim result == linked or any link in parent_links { result + link == linked }
+
+  before_word = opening[..opening.lower_ascii().cut_last_text("claim").0.size].trim()
+  for link in parent_links {
+    if before_word.strip_suffix(link) is some(subject) { return subject }
+  }
+
+  before_word
+}
+
+fn definite(subject: Str) -> Text {
+  claim is_same_subject(subject, result)
+
+  noun = subject.strip_prefix("A ") else subject.strip_prefix("An ") else return subject
+  "The {noun}"
+}
+
+fn indefinite(subject: Str) -> Text {
+  claim is_same_subject(result, subject)
+
   noun = subject.strip_prefix("The ") else return subject
   if noun.get(0) is some('a' | 'e' | 'i' | 'o' | 'u') { "An {noun}" } else { "A {noun}" }
 }

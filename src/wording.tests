@@ -66,6 +66,18 @@ test "a claim loses its reference when it becomes independent" {
   expect moved("A way to use the kettle of claim 1.", none) == "A way to use the kettle."
 }
 
+test "a claim that becomes dependent and then independent has its words back" {
+  subject = each("A kettle", "An urn", "Tea", "A way to claim a prize")
+  text = subject + each(".", ", with a lid.", ": a lid; and a tap.")
+  dependent = moved(text, 2) else panic("{text} can't be moved")
+  expect cited(dependent) == [3] and moved(dependent, none) == text
+}
+
+test "a wording may have no subject" {
+  expect moved("claim 1 with a lid.", none) == "with a lid."
+  expect moved(", with a lid.", 0) == "of claim 1, with a lid."
+}
+
 test "a wording that would cite the wrong claim is left for the user" {
   expect moved("The kettle of claim 1, with the lid of claim 2.", none) is none
   expect moved("A kettle, 2 or 3 mm thick.", 0) is none
