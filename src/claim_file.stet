@@ -1,7 +1,7 @@
 // The text file that holds a draft. It's a numbered list of claims as a patent has them, with tags
 // below each, and then the examples. README.md shows one.
 import ./draft { Draft, Example, Kind, Vocabulary }
-import ./numbering { Numbered }
+import ./numbering { Numbered, Renumbered }
 import ./outline { Claim, Outline, Role }
 import ./wording { Wording }
 
@@ -68,11 +68,10 @@ pub fn read(text: Str) -> Loaded {
   }
 
   claims = reader.paragraphs.map(paragraph => paragraph.numbered())
-  tree = numbering.renumber(claims)
-  as_written = List.filled_by(tree.size(), at => Numbered { position: at, item: tree.claims[at] })
+  Renumbered { tree, old_positions } = numbering.renumber(claims)
   Loaded {
     contents: Draft { tree, examples: reader.examples },
-    was_renumbered: claims.sorted_by(entry => entry.position) != as_written,
+    was_renumbered: old_positions != List.filled_by(tree.size(), at => Size(at)),
   }
 }
 

@@ -16,6 +16,12 @@ test "a list from a word processor is read, and renumbered" {
   expect loaded.was_renumbered
 }
 
+test "a claim's tags go with it as it's renumbered" {
+  loaded = read("2. Lid of claim 5.\nintroduces: lid\nmentions: base\n5. A pot.\nintroduces: base")
+  expect write(loaded.contents)
+    == "1. A pot.\n   introduces: base\n\n2. Lid of claim 1.\n   introduces: lid\n   mentions: base\n"
+}
+
 test "labels and features are read in any case" {
   loaded = read("1. A pot.\nIntroduces: Lid\nintroduces: lid; tap\nPRODUCT: Urn\nHas: LID")
   expect write(loaded.contents)

@@ -29,28 +29,87 @@ pub NumberingError is Shown {
   }
 }
 
+// `old_positions` has the position that each of the tree's claims was given.
+pub data Renumbered { tree: Outline, old_positions: List<Size> }
+
+// Whether two claims have the same words and tags, and each reference names the same claim.
+spec fn says_the_same(before: Claim, after: Claim, old_positions: [Size]) -> Bool {
+  (was, now) = (before.wording.citations, after.wording.citations)
+  after.introduces == before.introduces
+    and after.mentions == before.mentions
+    and after.wording.opening == before.wording.opening
+    and now.size == was.size
+    and every c in 0..was.size {
+      now[c].after == was[c].after
+        and now[c].target < old_positions.size
+        and old_positions[now[c].target] == was[c].target
+    }
+}
+
 // Numbers the claims from 1, with each branch together and each claim after all that it cites.
 // Siblings stay in the order that they came, except where one has to wait for another.
-pub fn renumber(claims: [Numbered]) -> Outline {
-  check_numbers(claims)
-  gathered = outline_order(claims)
-  if gathered.size < claims.size { fail circle_of_parents(claims) }
-
-  order = sibling_order.of(renumbered(gathered)) catch e {
-    fail NumberingError.cannot_follow(gathered[e.citer].position, gathered[e.cited].position)
+pub fn renumber(claims: [Numbered]) -> Renumbered {
+  // No claim is lost or added, and none says anything else.
+  claim if succeeds {
+    result.tree.claims.size == claims.size and result.old_positions.size == claims.size
   }
 
-  ordered = outline_order(order.map(at => gathered[at]))
-  Outline.of(renumbered(ordered)) else panic("each branch is together, after all that it cites")
+  claim if succeeds {
+    every entry in claims {
+      any at in 0..claims.size {
+        result.old_positions[at] == entry.position
+          and says_the_same(entry.item, result.tree.claims[at], result.old_positions)
+      }
+    }
+  }
+
+  // So an old position stands for just one claim.
+  claim if succeeds { has_no_repeats(claims) }
+
+  check_numbers(claims)
+  order = choose_order(claims)
+  if not is_arrangement(order, claims.size) { panic("each claim is placed once") }
+
+  ordered = order.map(index => claims[index])
+  old_positions = ordered.map(entry => entry.position)
+  tree =
+    Outline.of(renumbered(ordered)) else panic("each branch is together, after all that it cites")
+  Renumbered { tree, old_positions }
+}
+
+// Returns the claims' indexes, in the order that they should have.
+fn choose_order(claims: [Numbered]) -> List<Size> {
+  gathered = outline_order(claims, List.filled_by(claims.size, index => index))
+  if gathered.size < claims.size { fail circle_of_parents(claims) }
+
+  entries = gathered.map(index => claims[index])
+  among_siblings = sibling_order.of(renumbered(entries)) catch e {
+    fail NumberingError.cannot_follow(entries[e.citer].position, entries[e.cited].position)
+  }
+
+  outline_order(claims, among_siblings.map(at => gathered[at]))
+}
+
+fn is_arrangement(order: [Size], count: Size) -> Bool {
+  claim if result {
+    order.size == count and every index in 0..count { order.has(index) }
+  }
+
+  var is_placed = List.filled(count, false)
+  for done, index in order {
+    invariant is_placed.size == count
+    invariant every other in 0..count { is_placed[other] == order[..done].has(other) }
+
+    is_placed[index] = true
+  }
+
+  order.size == count and is_placed.all(placed => placed)
 }
 
 // Has each reference name its claim by where that is in the list.
 fn renumbered(ordered: [Numbered]) -> List<Claim> {
   claim result.size == ordered.size and every i in 0..ordered.size {
-    (before, after) = (ordered[i].item.wording.citations, result[i].wording.citations)
-    after.size == before.size and every c in 0..before.size {
-      after[c].target < ordered.size and ordered[after[c].target].position == before[c].target
-    }
+    says_the_same(ordered[i].item, result[i], ordered.map(entry => entry.position))
   }
 
   var new_positions = Map<Size, Size>()
@@ -72,9 +131,20 @@ fn renumbered(ordered: [Numbered]) -> List<Claim> {
   })
 }
 
+spec fn has_no_repeats(claims: [Numbered]) -> Bool {
+  every a in 0..claims.size {
+    every b in 0..a { claims[a].position != claims[b].position }
+  }
+}
+
 fn check_numbers(claims: [Numbered]) {
+  claim if succeeds { has_no_repeats(claims) }
+
   var positions = Set<Size>()
-  for entry in claims {
+  for done, entry in claims {
+    invariant has_no_repeats(claims[..done])
+    invariant every i in 0..done { positions.has(claims[i].position) }
+
     if positions.has(entry.position) { fail NumberingError.repeated(entry.position) }
     positions.add(entry.position)
   }
@@ -90,20 +160,21 @@ fn check_numbers(claims: [Numbered]) {
   }
 }
 
-// Leaves out any claim that doesn't descend from an independent one.
-fn outline_order(claims: [Numbered]) -> List<Numbered> {
-  var waiting = List<Size>(), children = Map<Size, List<Size>>(), ordered = List<Numbered>()
+// Reorders the claims' indexes so that each branch is together, and siblings keep their order. It
+// leaves out any claim that doesn't descend from an independent one.
+fn outline_order(claims: [Numbered], indexes: [Size]) -> List<Size> {
+  var waiting = List<Size>(), children = Map<Size, List<Size>>(), ordered = List<Size>()
 
   // Siblings are listed last first, since they're taken from the end.
-  for index, entry in reverse claims {
-    match entry.item.wording.parent() {
+  for index in reverse indexes {
+    match claims[index].item.wording.parent() {
       some(parent) => children.get_or_insert(parent, []).push(index)
       none => waiting.push(index)
     }
   }
 
   while waiting.pop() is some(index) {
-    ordered.push(claims[index])
+    ordered.push(index)
     if children.get(claims[index].position) is some(below) { waiting.extend(below) }
   }
 

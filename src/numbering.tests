@@ -3,7 +3,7 @@ fn opened(claims: [(Int, Str)]) -> List<Text> {
     Numbered { position: number - 1, item: Claim { wording: Wording.parse(text) } }
   })
 
-  renumber(numbered).claims.map(item => item.wording.text())
+  renumber(numbered).tree.claims.map(item => item.wording.text())
 }
 
 test "gaps are closed, branches are gathered and a parent comes before its children" {
