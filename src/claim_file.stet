@@ -33,6 +33,8 @@ type Reader {
   known: Vocabulary = Vocabulary.new(),
 }
 
+const indent = "   "
+
 pub fn write(contents: Draft) -> Text {
   var blocks = List<Text>()
   for at, item in contents.tree.claims {
@@ -57,14 +59,17 @@ pub fn listing(tree: Outline) -> Text {
 fn claim_line(at: Size, item: Claim) -> Text { "{at + 1}. {item.wording.text()}\n" }
 
 fn feature_line(label: Str, features: [Text]) -> Text {
-  if features.is_empty() { "" } else { "   {label}: {features.join("; ")}\n" }
+  if features.is_empty() { "" } else { "{indent}{label}: {features.join("; ")}\n" }
 }
 
 // A line that isn't understood is refused, because the next save would drop it.
 pub fn read(text: Str) -> Loaded {
   var reader = Reader {}
-  for index, line in text.trim_prefix("\u{feff}").lines() {
-    reader.read_line(index + 1, wording.tidy(line))
+  lines = text.trim_prefix("\u{feff}").lines()
+  for index, written in lines {
+    line = wording.tidy(written)
+    if not is_saved_label(written, lines.get(index - 1)) { reader.check_not_words(index + 1, line) }
+    reader.read_line(index + 1, line)
   }
 
   claims = reader.paragraphs.map(paragraph => paragraph.numbered())
@@ -79,6 +84,32 @@ fn Paragraph.numbered(self) -> Numbered {
   words = Wording.parse(@words) catch e { fail LineError { number: @line_number, problem: "{e}" } }
   item = Claim { wording: words, introduces: @introduces, mentions: @mentions }
   Numbered { position: @position, item }
+}
+
+// Whether a line begins a tag or an example just as `write` does. It's then taken for one even
+// after a claim that has no period, so that whatever was saved can be opened.
+fn is_saved_label(written: Str, line_before: Str?) -> Bool {
+  label = written.cut(':').0
+  if label.strip_prefix(indent) is some(name) { return Role.from_name(name) is not none }
+  line_before == "" and Kind.all.any(kind => kind.title == label)
+}
+
+// Refuses a line such as "product: a pot." after "1. A way to make a". Either guess could be wrong,
+// and would change the claim with no warning.
+fn Reader.check_not_words(self, number: Int, line: Str) {
+  unfinished = @paragraphs.last() else return
+  if @section is :example or unfinished.words.ends_with(".") { return }
+
+  (label, some(_)) = line.cut(':') else return
+  name = label.lower_ascii()
+  is_example = example_kind(name) is not none
+  is_tag = Role.from_name(name) is not none or name == "has"
+  if ((is_example or is_tag) and line.ends_with(".")) or (is_example and label == name) {
+    problem =
+      "this could be the rest of claim {unfinished.position + 1}, so join it to the line above, "
+        + "or end that claim with a period"
+    fail LineError { number, problem }
+  }
 }
 
 fn Reader.read_line(edit self, number: Int, line: Str) {
@@ -111,9 +142,13 @@ fn claim_heading(line: Str) -> (Size, Str)? {
   (position, rest else "")
 }
 
+fn example_kind(label: Str) -> Kind? {
+  Kind.all.first_where(kind => kind.title.lower_ascii() == label)
+}
+
 // Returns false if the label isn't one of the format's.
 fn Reader.read_labeled(edit self, number: Int, label: Str, value: Str) -> Bool {
-  if Kind.all.first_where(kind => kind.title.lower_ascii() == label) is some(kind) {
+  if example_kind(label) is some(kind) {
     if value.is_blank() {
       fail LineError { number, problem: "an example needs a name" }
     }

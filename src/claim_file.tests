@@ -37,6 +37,62 @@ test "a line that would be lost is refused" {
   expect read("1. A pot.\n\n2. Lid of claims 1-3.") fails LineError { number: 3, .. }
 }
 
+test "a line that could be the rest of a claim isn't taken for a tag or an example" {
+  gap = each("\n", "\r\n", "\n\n", "\n  ")
+  rest = each(
+    "product: a pot.",
+    "product: a pot",
+    "PRODUCT: a pot.",
+    "earlier invention: a pot.",
+    "introduces: a gas.",
+    "mentions: a pot.",
+    "has: a lid.",
+  )
+
+  expect read("1. A method comprising making a{gap}{rest}") fails LineError { number: 2..=3, .. }
+  expect read("1. A way to make a\nProduct: a pot.") fails LineError { number: 2, .. }
+  expect read("1. A way that\nintroduces: a gas; and\nmentions: it.") fails LineError {
+    number: 3,
+    ..,
+  }
+}
+
+test "a claim with no period can still have tags and examples after it" {
+  expect write(read("1. A pot\nintroduces: lid\n2. A cup\nProduct: Urn").contents)
+    == "1. A pot\n   introduces: lid\n\n2. A cup\n\nProduct: Urn\n"
+
+  saved =
+    "1. A pot\n" + each("   introduces: 5 wt.\n", "   mentions: a.\n", "\nProduct: Acme Inc.\n")
+  expect write(read(saved).contents) == saved
+}
+
+// Words that would be part of the format at the start of a line.
+table Word | text: Str {
+  plain    | "pot"
+  product  | "product:"
+  earlier  | "earlier invention:"
+  tag      | "introduces:"
+  has      | "has:"
+  unknown  | "comprising:"
+}
+
+table Space | text: Str {
+  same_line | " "
+  new_line  | "\n"
+  indented  | "\n\t"
+  new_block | "\r\n\r\n"
+}
+
+test "wherever its lines break, a claim is read whole or refused" (words: List<(Space, Word)>) {
+  text = "1. A" + words.map(((space, word)) => "{space.text}{word.text}").join("") + " lid."
+  loaded = read(text) catch _ {
+    expect words.any(((space, word)) => space != :same_line and word is not :plain | :unknown)
+    return
+  }
+
+  expect write(loaded.contents) == "{wording.tidy(text)}\n"
+}
+
 // Text that looks like part of the format, for when it's in a wording or a name.
 table Trap  | text: Str {
   nothing   | ""
@@ -44,6 +100,7 @@ table Trap  | text: Str {
   tag       | "\nmentions: "
   example   | "\nProduct: "
   separator | ";"
+  period    | "."
   mark      | "\u{feff}"
 }
 

@@ -237,6 +237,19 @@ fn expect_refused(text: Str, problem: Str) {
   }
 }
 
+test "a claim isn't cut short at a line that looks like an example" with scenarios {
+  with_sample(() => {
+    expect_refused(
+      "1. A method comprising making a\nproduct: a pot.\n",
+      "line 2: this could be the rest of claim 1, so join it to the line above, "
+        + "or end that claim with a period",
+    )
+
+    expect printed("1. A method comprising making a product:\na pot.\n")
+      == ["1. A method comprising making a product: a pot."]
+  })
+}
+
 test "a file is left alone if a claim can't follow one that it cites" with scenarios {
   with_sample(() => {
     crossed = """
