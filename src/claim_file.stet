@@ -153,7 +153,7 @@ fn Reader.read_labeled(edit self, number: Int, label: Str, value: Str) -> Bool {
       fail LineError { number, problem: "an example needs a name" }
     }
 
-    @examples.push(Example { kind, name: value.trim() })
+    @examples.push(Example { kind, name: wording.tidy(value) })
     @section = :example
   } else if Role.from_name(label) is some(role) {
     if @section is :start | :example {

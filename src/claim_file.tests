@@ -133,6 +133,11 @@ test "whatever is typed is read back" (
   expect read(write(contents)) == Loaded { contents, was_renumbered: false }
 }
 
+test "a name that's opened is read back, though part of it can't be seen" {
+  loaded = read("Product:\u{200b} Urn")
+  expect read(write(loaded.contents)) == loaded
+}
+
 test "a damaged file is refused, or loses nothing at the next save" (at: u16, byte: u8) {
   var damaged = copy sample
   damaged[at % sample.size] = byte
