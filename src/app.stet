@@ -73,7 +73,13 @@ pub fn App.save(edit self, then_quits: Bool = false, overwrites: Bool = false) {
   @has_quit = then_quits
 }
 
+// Since the user's edits were saved, something else may have overwritten them.
+pub fn App.check_file(edit self) {
+  if @was_edited() { @document.look_again() }
+}
+
 pub fn App.quit(edit self) {
+  @check_file()
   if @is_unsaved() { @mode = :confirming_quit } else { @has_quit = true }
 }
 

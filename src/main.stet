@@ -40,7 +40,8 @@ fn run_on_screen(edit state: App) -> ui.Ending {
 fn tell(message: Str) { Log.line("claimtree: {system.unquoted_line(message)}") }
 
 // The user may only have been trying something out, so their own file is left as it was.
-fn rescue_unsaved(state: App) {
+fn rescue_unsaved(edit state: App) {
+  state.check_file()
   if not state.was_edited() or not state.is_unsaved() { return }
 
   path = storage.rescue(state.contents.value) catch e {
@@ -72,11 +73,11 @@ fn main() -> u8 {
 
   ending = run_on_screen(edit state) catch e {
     tell("can't use the terminal: {e}")
-    rescue_unsaved(state)
+    rescue_unsaved(edit state)
     return 1
   }
 
   if ending is :quit { return 0 }
-  rescue_unsaved(state)
+  rescue_unsaved(edit state)
   130  // as a shell reports Ctrl-C
 }

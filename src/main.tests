@@ -134,6 +134,22 @@ test "whatever fails during a save, the file is the old one or the new one" with
   })
 }
 
+test "after a failed save, an undo doesn't pass for what's in the file" with scenarios {
+  with_sample(() => {
+    write_file("pot.txt", "1. A pot.\n")
+    process = open("pot.txt")
+    press(process, "awith a lid.\r", "unsaved")
+    simulate(() => {
+      process.type_text("s")
+      _ = process.wait_for_exit(1m)
+    })
+
+    // It can only quit without asking if the claim that's undone isn't in the file.
+    process.type_text("uq")
+    expect process.wait_for_exit(5s) != 0 or read_file("pot.txt") == "1. A pot.\n"
+  })
+}
+
 test "unsaved work is kept apart after Ctrl-C, a signal or a hangup" with scenarios {
   with_sample(() => {
     for number in 1..=3 {
@@ -153,6 +169,26 @@ test "unsaved work is kept apart after Ctrl-C, a signal or a hangup" with scenar
     }
 
     expect read_file("new.txt") is none
+  })
+}
+
+test "saved work is kept apart after Ctrl-C only if it has been overwritten" with scenarios {
+  with_sample(() => {
+    is_overwritten = each(true, false)
+    process = open("new.txt")
+    press(process, "nA pot.\rs", "Saved 1 claim.")
+    if is_overwritten { write_file("new.txt", "1. A cup.\n") }
+    process.type_text("\x03")
+    expect process.wait_for_exit(5s) == 130
+    expect read_file("recovered-claims/1.txt") == if is_overwritten { "1. A pot.\n" } else { none }
+  })
+}
+
+test "an edit that's undone leaves nothing to save, even with no file" with scenarios {
+  with_sample(() => {
+    process = open("new.txt")
+    process.type_text("nA pot.\ruq")
+    expect process.wait_for_exit(5s) == 0 and read_file("new.txt") is none
   })
 }
 

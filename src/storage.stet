@@ -4,7 +4,8 @@ import ./claim_file
 import ./draft { Draft }
 
 // `text` is what the file held when it was last read or written, or none if it didn't exist.
-// `saved` is the draft that it stands for, or none if its numbers aren't that draft's.
+// `saved` is the draft that it stands for, or none if its numbers aren't that draft's or the file
+// may have changed.
 pub type Document { pub readonly path: Path, text: Frozen<Text>?, saved: Frozen<Draft>? }
 
 pub data ChangedOnDisk {}
@@ -26,10 +27,23 @@ pub fn open(path: Path) -> (Document, Frozen<Draft>) {
 
 pub fn Document.holds(self, contents: Frozen<Draft>) -> Bool { @saved == contents }
 
+// Notices if the file is no longer as it was last read or written. One that can't be read isn't.
+pub fn Document.look_again(edit self) {
+  found = io.read_text(@path) catch e {
+    if not (e.reason is :missing and @text is none) { @saved = none }
+    return
+  }
+
+  if not (@text is some(known) and found == known.value) { @saved = none }
+}
+
 // Replaces the file all at once. Unless `overwrites` is true, it fails if someone else has changed
 // it.
 pub fn Document.save(edit self, contents: Frozen<Draft>, overwrites: Bool) {
   text = claim_file.write(contents.value)
+
+  // A save that fails may still have replaced the file, or have found that something else has.
+  @saved = none
   io.update(@path, found => {
     if found is some(bytes)
         and not overwrites

@@ -204,6 +204,34 @@ test "q asks first only if something would be lost" {
   expect screen.session.has_quit() and Fs.files["claims.txt"] == sample
 }
 
+test "q asks if my saved edits have since been overwritten or deleted" {
+  var screen = Screen.of(sample)
+  expect screen.press("Js").contains("Saved 7 claims.")
+  if each(true, false) {
+    Fs.files["claims.txt"] = copy sample
+  } else {
+    _ = Fs.files.swap_remove("claims.txt")
+  }
+
+  expect screen.press("q").contains("Your changes aren't saved.") and not screen.session.has_quit()
+}
+
+test "q doesn't ask about a changed file that I only looked at" {
+  var screen = Screen.of(sample)
+  Fs.files["claims.txt"] = copy "1. A cup.".bytes
+  _ = screen.press("jq")
+  expect screen.session.has_quit()
+}
+
+test "once the file is known to have changed, q asks before it drops the claims" {
+  var screen = Screen.of(sample)
+  Fs.files["claims.txt"] = copy "1. A cup.".bytes
+  expect screen.press("s").contains("something else has changed the file")
+  _ = screen.press(escape)
+  expect screen.press("q").contains("Your changes aren't saved.") and not screen.session.has_quit()
+  expect Fs.files["claims.txt"] == "1. A cup."
+}
+
 test "a file that was renumbered as it was opened is unsaved" {
   var screen = Screen.of("2. A pot.\n7. Lid of claim 2.")
   expect screen.press("").contains("unsaved") and not screen.press("s").contains("unsaved")
