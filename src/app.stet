@@ -4,7 +4,7 @@ import ./checklist { Checklist }
 import ./coverage
 import ./draft { Draft, Example, Kind }
 import ./renumbering { Renumbering }
-import ./storage { ChangedOnDisk, Document }
+import ./storage { ChangedOnDisk, Document, WouldNotOpen }
 import ./wording { Wording }
 
 pub data Notice { text: Text, is_problem: Bool = false }
@@ -63,6 +63,7 @@ pub fn App.save(edit self, then_quits: Bool = false, overwrites: Bool = false) {
   @document.save(@contents, overwrites) catch e {
     match e {
       ChangedOnDisk(_) => @mode = :confirming_overwrite(then_quits)
+      WouldNotOpen(_) => @refuse("Not saved, as it wouldn't open the same. Undo the last edits.")
       io.Error(problem) => @refuse("Not saved: {problem}")
     }
 

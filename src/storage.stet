@@ -10,6 +10,9 @@ pub type Document { pub readonly path: Path, text: Frozen<Text>?, saved: Frozen<
 
 pub data ChangedOnDisk {}
 
+// Only a bug can make a draft that the file can't hold. The last good save is then left alone.
+pub data WouldNotOpen {}
+
 pub fn read(path: Path) -> Draft { claim_file.read(io.read_text(path)).contents }
 
 // A file that doesn't exist yet is an empty draft.
@@ -40,11 +43,29 @@ pub fn Document.look_again(edit self) {
 // Replaces the file all at once. Unless `overwrites` is true, it fails if someone else has changed
 // it.
 pub fn Document.save(edit self, contents: Frozen<Draft>, overwrites: Bool) {
-  text = claim_file.write(contents.value)
+  claim never uses files except [io.update]
+  claim io.update.calls.size <= 1
+  claim before io.update(path, _, _, _) {
+    identical(path, old @path)
+      and last opens_as(_, checked) returned true
+      and checked == contents.value
+  }
+
+  // It only counts as saved once it's in the file.
+  claim if succeeds { io.update returned _ and @saved == contents } else { @saved is none }
+  claim if succeeds { @text is some(text) and opens_as(text.value, contents.value) }
+  claim if fails { @text == old @text }
 
   // A save that fails may still have replaced the file, or have found that something else has.
   @saved = none
+  text = claim_file.write(contents.value)
+  if not opens_as(text, contents.value) { fail WouldNotOpen {} }
+
   io.update(@path, found => {
+    claim if succeeds { result == text.bytes }
+    claim succeeds
+      == (overwrites or found is none or (@text is some(seen) and found == seen.value.bytes))
+
     if found is some(bytes)
         and not overwrites
         and not (@text is some(known) and bytes == known.value.bytes) {
@@ -56,6 +77,17 @@ pub fn Document.save(edit self, contents: Frozen<Draft>, overwrites: Bool) {
 
   @text = Frozen.of(text)
   @saved = contents
+}
+
+// Whether a file with this text would open as these contents, with no renumbering.
+fn opens_as(text: Str, contents: Draft) -> Bool {
+  claim result
+    == (claim_file.read(text) returns loaded
+      and loaded.contents == contents
+      and not loaded.was_renumbered)
+
+  loaded = claim_file.read(text) catch _ { return false }
+  loaded.contents == contents and not loaded.was_renumbered
 }
 
 // Keeps work that the user had no chance to save, in a file of its own, and returns that file.

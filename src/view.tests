@@ -232,6 +232,18 @@ test "once the file is known to have changed, q asks before it drops the claims"
   expect Fs.files["claims.txt"] == "1. A cup."
 }
 
+test "a draft that wouldn't open the same doesn't replace the file" {
+  var screen = Screen.of(sample)
+
+  // No key can make such a name.
+  var edited = screen.state.contents.value
+  edited.tree.set_tags(0, :introduces, [each("lid; tap", "lid\nand tap")])
+  screen.state.commit(edited, "Tagged.")
+  expect screen.press("qs").contains("Not saved, as it wouldn't open the same.")
+  expect Fs.files["claims.txt"] == sample and not screen.session.has_quit()
+  expect screen.press("us").contains("Saved 7 claims.")
+}
+
 test "a file that was renumbered as it was opened is unsaved" {
   var screen = Screen.of("2. A pot.\n7. Lid of claim 2.")
   expect screen.press("").contains("unsaved") and not screen.press("s").contains("unsaved")
@@ -350,5 +362,6 @@ test "whatever keys are pressed, the draft saves and reads back" (
   for choice in choices { _ = screen.press(keys[choice % keys.size]) }
 
   screen.state.save()
+  expect not screen.state.is_unsaved()
   expect App.open("claims.txt").contents == screen.state.contents
 }
