@@ -59,6 +59,13 @@ pub fn App.is_unsaved(self) -> Bool { not @document.holds(@contents) }
 pub fn App.was_edited(self) -> Bool { not @past.is_empty() or not @future.is_empty() }
 
 pub fn App.save(edit self, then_quits: Bool = false, overwrites: Bool = false) {
+  claim before Document.save(_, contents, is_forced) {
+    identical(contents, old @contents) and is_forced == overwrites
+  }
+
+  claim identical(@contents, old @contents)
+  claim if @has_quit and not old @has_quit { Document.save returned _ }
+
   @mode = :browsing
   @document.save(@contents, overwrites) catch e {
     match e {
@@ -80,6 +87,8 @@ pub fn App.check_file(edit self) {
 }
 
 pub fn App.quit(edit self) {
+  claim if @has_quit and not old @has_quit { not @is_unsaved() }
+
   @check_file()
   if @is_unsaved() { @mode = :confirming_quit } else { @has_quit = true }
 }

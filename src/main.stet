@@ -11,6 +11,9 @@ import ./claim_file
 import ./storage
 import ./view
 
+// Nothing else can change a file.
+claim never uses files except [files.read, storage.Document.save, storage.rescue]
+
 // Edits the patent claims in FILE, and charts the examples that each one matches.
 data Options {
   file: cli.File,
@@ -41,6 +44,11 @@ fn tell(message: Str) { Log.line("claimtree: {system.unquoted_line(message)}") }
 
 // The user may only have been trying something out, so their own file is left as it was.
 fn rescue_unsaved(edit state: App) {
+  claim before storage.rescue(contents) { identical(contents, old state.contents.value) }
+  claim if state.was_edited() and state.is_unsaved() {
+    storage.rescue returned _ or Console.print(claim_file.write(state.contents.value)) called
+  }
+
   state.check_file()
   if not state.was_edited() or not state.is_unsaved() { return }
 
@@ -53,6 +61,8 @@ fn rescue_unsaved(edit state: App) {
 }
 
 fn print_claims(path: Path) -> u8 {
+  claim never uses files except [files.read]
+
   contents = storage.read(path) catch e {
     tell("can't open the claims: {e}")
     return 1
@@ -63,6 +73,9 @@ fn print_claims(path: Path) -> u8 {
 }
 
 fn main() -> u8 {
+  // Unless the user has quit, the screen is never left without a look for unsaved work.
+  claim run_on_screen never called or run_on_screen returned :quit or rescue_unsaved called
+
   options = cli.read<Options>("claimtree") catch e { return cli.report(e) }
   if options.print { return print_claims(options.file.path()) }
 

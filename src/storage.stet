@@ -28,7 +28,11 @@ pub fn open(path: Path) -> (Document, Frozen<Draft>) {
   (Document { path, text: Frozen.of(text), saved }, contents)
 }
 
-pub fn Document.holds(self, contents: Frozen<Draft>) -> Bool { @saved == contents }
+pub fn Document.holds(self, contents: Frozen<Draft>) -> Bool {
+  claim result == (@saved is some(kept) and kept.value == contents.value)
+
+  @saved == contents
+}
 
 // Notices if the file is no longer as it was last read or written. One that can't be read isn't.
 pub fn Document.look_again(edit self) {
@@ -92,6 +96,14 @@ fn opens_as(text: Str, contents: Draft) -> Bool {
 
 // Keeps work that the user had no chance to save, in a file of its own, and returns that file.
 pub fn rescue(contents: Draft) -> Path {
+  // It can't replace a file.
+  claim never uses files except [io.make_private_folders, io.save_new]
+  claim if succeeds {
+    last io.save_new(path, bytes, _) returned _
+      and identical(path, result)
+      and bytes == claim_file.write(contents).bytes
+  }
+
   text = claim_file.write(contents)
   io.make_private_folders("recovered-claims")
   var number = 1

@@ -7,6 +7,7 @@ import ./checklist { Checklist }
 import ./commands { Command }
 import ./details
 import ./edits
+import ./storage
 import ./styles
 
 const page_size = 10
@@ -14,6 +15,20 @@ const lower_height: ui.Length = :percent(40)
 
 // This runs again after every key, so it changes the state only inside a handler.
 pub fn show(edit state: App) {
+  // Only o overwrites someone else's changes, and only x drops the user's own, each when asked.
+  claim before storage.Document.save(_, _, overwrites) {
+    if overwrites {
+      old state.mode is :confirming_overwrite(_) and ui.is_pressed(:char('o')) returned true
+    }
+  }
+
+  claim ui.quit never called or state.has_quit
+  claim if state.has_quit and not old state.has_quit {
+    storage.Document.save returned _
+      or App.is_unsaved returned false
+      or (old state.mode is :confirming_quit and ui.is_pressed(:char('x')) returned true)
+  }
+
   // A notice stays until the next key.
   ui.intercept_keys(_ => {
     state.notice = none
