@@ -103,6 +103,13 @@ pub fn App.say(edit self, text: Str) { @notice = Notice { text } }
 
 pub fn App.refuse(edit self, text: Str) { @notice = Notice { text, is_problem: true } }
 
+// Whether a history has gained one step, which has these contents.
+spec fn is_pushed(before: [Snapshot], after: [Snapshot], contents: Frozen<Draft>) -> Bool {
+  after.size == before.size + 1
+    and identical(after[..before.size], before)
+    and identical(after[before.size].contents, contents)
+}
+
 // Makes an edited draft the current one, as one step for undo. The cursor follows its claim.
 pub fn App.commit(
   edit self,
@@ -110,6 +117,9 @@ pub fn App.commit(
   summary: Str,
   renumbering: Renumbering = Renumbering {},
 ) {
+  claim @contents.value == old edited
+  claim if old edited != old @contents.value { is_pushed(old @past, @past, old @contents) }
+
   if edited == @contents.value { return @say("Nothing changed.") }
 
   before = @snapshot()
@@ -131,6 +141,10 @@ pub fn App.commit(
 }
 
 pub fn App.undo(edit self) {
+  claim if not (old @past).is_empty() {
+    is_pushed(@past, old @past, @contents) and is_pushed(old @future, @future, old @contents)
+  }
+
   earlier = @past.pop() else return @refuse("There's nothing to undo.")
   @future.push(@snapshot())
   @restore(earlier)
@@ -138,6 +152,10 @@ pub fn App.undo(edit self) {
 }
 
 pub fn App.redo(edit self) {
+  claim if not (old @future).is_empty() {
+    is_pushed(@future, old @future, @contents) and is_pushed(old @past, @past, old @contents)
+  }
+
   later = @future.pop() else return @refuse("There's nothing to redo.")
   @past.push(@snapshot())
   @restore(later)
