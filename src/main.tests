@@ -286,6 +286,20 @@ test "a claim isn't cut short at a line that looks like an example" with scenari
   })
 }
 
+test "a file is left alone if its claims can't be renumbered" with scenarios {
+  with_sample(() => {
+    for range in ["claim 1 to 3", "claim 1 through claim 3", "claims 1—3"] {
+      expect_refused(
+        lid_and_spout + "4. The pot of {range}, with a cord.",
+        `line 4: a range of claims can't be renumbered, so cite each one, as in "claim 1 or 2"`,
+      )
+    }
+
+    expect_refused("1. A pot.\n1. A cup.", "two claims are numbered 1")
+    expect_refused("2. Lid of claim 1.", "claim 2 cites claim 1, which isn't there")
+  })
+}
+
 test "a file is left alone if a claim can't follow one that it cites" with scenarios {
   with_sample(() => {
     crossed = """

@@ -97,3 +97,12 @@ test "a branch is removed only once nothing else cites it" {
   outline.remove(0)
   expect outline.size() == 0
 }
+
+test "claims that are out of order aren't an outline" {
+  texts = each(
+    ["A pot.", "Lid of claim 1 or 3.", "Tap of claim 1."],
+    ["A pot.", "A cup.", "Lid of claim 1."],
+  )
+
+  expect Outline.of(texts.map(text => Claim { wording: Wording.parse(text) })) is none
+}

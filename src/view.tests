@@ -195,6 +195,16 @@ test "lifting a feature takes the parent clear of an earlier invention" {
   expect screen.press("kl").contains("Claim 1 is independent")
 }
 
+test "the feature that's chosen is the one that's lifted" {
+  text = "1. A pot.\n\n2. Lid of claim 1.\n   introduces: lid; knob\n"
+  var screen = Screen.of(text)
+  _ = screen.press("jl" + escape)
+  expect screen.file() == text
+  _ = screen.press("lj\r")
+  expect screen.file()
+    == "1. A pot.\n   introduces: knob\n\n2. Lid of claim 1.\n   introduces: lid\n   mentions: knob\n"
+}
+
 test "q asks first only if something would be lost" {
   var screen = Screen.of(sample)
   expect screen.press("Jq").contains("Your changes aren't saved.")
@@ -298,6 +308,23 @@ test "a claim can't be moved under another that it already cites" {
 
   var nested = Screen.of("1. A pot.\n2. Lid of claim 1.\n3. Knob of claim 2 or 1.")
   nested.expect_refused("jj<", "it already cites claim 1, so edit its wording instead.")
+}
+
+test "a claim with a second reference can't be made independent, or lose the claim it cites" {
+  var screen = Screen.of(cord_and_cup)
+  (keys, message) = each(
+    ("jjvt", "it would then cite the wrong claim, so edit its wording"),
+    ("jd", "Can't delete claim 2: claim 3 still cites claim 2."),
+  )
+
+  screen.expect_refused(keys, message)
+}
+
+test "a typed range is refused, and its text stays" {
+  range = each("claim 1 to 3", "claim 1 through claim 3", "claims 1—3")
+  var screen = Screen.of(lid_and_spout)
+  screen.expect_refused("nThe pot of {range}.\r", "a range of claims can't be renumbered")
+  expect screen.press("").contains("The pot of {range}.")
 }
 
 test "a claim that cites its parent twice can still be moved" {
