@@ -295,6 +295,11 @@ test "a file is left alone if its claims can't be renumbered" with scenarios {
       )
     }
 
+    expect_refused(
+      lid_and_spout + "4. The pot of claim 1, 2 or 3 mm thick.",
+      "line 4: 3 could be a claim or a quantity, so put a word after the claims",
+    )
+
     expect_refused("1. A pot.\n1. A cup.", "two claims are numbered 1")
     expect_refused("2. Lid of claim 1.", "claim 2 cites claim 1, which isn't there")
   })

@@ -122,7 +122,12 @@ fn number_list(text: Str, first: Span, is_plural: Bool) -> List<Span> {
 
   if range_start is some(at) and at < kept_count { fail WordingError.range }
   spans.truncate(kept_count)
-  if is_open_ended(text[spans[kept_count - 1].end..]) { fail WordingError.range }
+  last = spans[kept_count - 1]
+  if is_open_ended(text[last.end..]) { fail WordingError.range }
+  if kept_count > 1 and is_measure(text[last.start..]) {
+    fail WordingError.quantity(text[last.start..last.end])
+  }
+
   spans
 }
 

@@ -69,6 +69,11 @@ test "a quantity after a reference doesn't make a range" {
   expect cited("joining the lid of claim 1 to the pot of claim 3.") == ["1", "3"]
 }
 
+test "a list of claims that runs into a quantity is refused" {
+  list = each("claim 1, 2 or 3 mm", "claims 1, 2, 3 mm", "claims 1 or 2 and 3.5 cm")
+  expect cited("the kettle of {list} thick.") fails :quantity("3")
+}
+
 test "a number that ends its clause is a reference" {
   list = each("claim 1 and 2", "claim 1, 2")
   expect cited("the kettle of {list}{each("", ".", ", with a lid.", " having a lid.")}")

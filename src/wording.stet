@@ -9,7 +9,7 @@ pub data Citation { target: Size, after: Text }
 // "The kettle of claim 3, with a lid" has the opening "The kettle of claim " and one citation.
 pub data Wording { opening: Text, citations: List<Citation> = [] }
 
-pub type WordingError = blank | bad_number(Text) | range
+pub type WordingError = blank | bad_number(Text) | range | quantity(Text)
 
 pub WordingError is Shown {
   fn text(self) -> Text {
@@ -17,6 +17,7 @@ pub WordingError is Shown {
       :blank => "a claim needs some wording"
       :bad_number(number) => "there's no claim {number}"
       :range => "a range of claims can't be renumbered, so cite each one, as in \"claim 1 or 2\""
+      :quantity(number) => "{number} could be a claim or a quantity, so put a word after the claims"
     }
   }
 }
