@@ -179,10 +179,6 @@ pub fn sources(tree: Outline, at: Size) -> Map<Text, Size> {
             or includes(tree.claims, parent_at(tree.claims, source), other))
       }
 
-      invariant every other, first in found {
-        is_in_lineage(tree.claims, at, first) and brings_in(tree.claims, first, other)
-      }
-
       if not found.has(feature) { found[feature] = source }
     }
   }

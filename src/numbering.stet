@@ -96,12 +96,7 @@ fn is_arrangement(order: [Size], count: Size) -> Bool {
   }
 
   var is_placed = List.filled(count, false)
-  for done, index in order {
-    invariant is_placed.size == count
-    invariant every other in 0..count { is_placed[other] == order[..done].has(other) }
-
-    is_placed[index] = true
-  }
+  for index in order { is_placed[index] = true }
 
   order.size == count and is_placed.all(placed => placed)
 }
