@@ -54,22 +54,46 @@ It's plain text, so a numbered list of claims can be pasted into it and opened. 
     Earlier invention: Open pan
        has: vessel; heater
 
+A claim may run over several lines, up to its period. If one of them could be a tag or an example, as "product: a pot." could, the file is refused until you join that line to the one above.
+
+Cite claims one by one, in digits. A range such as "claim 1 to 3" is refused, so spell out a count that looks like one, as in "joining the pot of claim 1 to two pipes".
+
 Opening or printing a file puts it in outline order, with each claim's dependents straight after it, and every claim after all that it cites. Some lists have no such order, even though each claim refers back: say that a claim under 2 also cites 3, and a claim under 3 also cites one under 2. Such a file is refused with exit code 1 and left as it is, and so is one in which a claim cites itself. The message names a claim and the one that it can't follow, by the file's numbers.
 
 ## What's proved
+The proofs about claims start from the references and tags that were found. Finding them is only tested.
+
+**The chart**
 - A claim matches an example exactly when the example has every feature that the claim or an ancestor is tagged with. So a claim never matches something that its parent doesn't.
-- Every claim is numbered after every claim that it cites, whatever edits are made. For a file that's being opened, this is checked each time.
-- Once its wording has been read, a new or reworded claim is refused only if it cites a claim that doesn't exist, or some claim would then cite itself or a later one. An edit that's refused leaves the claims as they were.
+- A claim's list of features has just its own and inherited ones, each with the highest claim that has it. What an example lacks is just those of them that it doesn't have.
 - A feature is flagged exactly when a claim mentions it, and neither that claim nor an ancestor introduces it.
-- Adding, rewording, moving or deleting a claim keeps the words and tags of every claim that stays, and their references still name the same claims. Only the claim that was edited or moved can get new words or a new parent, and a move from one parent to another changes only that number. A move never makes two references that named different claims name the same one.
-- When a file's claims have been put in order and get their new numbers, each reference still names the same claim.
 - After a lift no claim matches more than before, and the claim that the feature came from matches the same examples.
 
+**Edits**
+- Every claim is numbered after every claim that it cites, whatever edits are made.
+- Adding, rewording, moving or deleting a claim keeps the words and tags of every other claim that stays, and their references still name the same claims. The claim that's reworded or moved keeps its tags. Tagging changes only that one list of that one claim.
+- A move from one parent to another changes only that number, and never makes two references that named different claims name the same one. A claim that becomes dependent or independent keeps its words, apart from the reference, a link such as "of" before it, a comma after it, and "A" or "An" for "The".
+- A branch moves whole, to the place that its key names, and the other claims stay in order. A new claim goes last among its siblings.
+- Once its wording has been read, a new or reworded claim is refused only if it cites a claim that doesn't exist, or some claim would then cite itself or a later one.
+- A move is refused only if there's no such place, some claim would then cite itself or a later one, or the wording has to be edited by hand. That's when it already cites the new parent, has a second reference and would become independent, or would be misread once it has gained or lost its reference. A deletion is refused only if a claim that would stay cites one that would go.
+- An edit that's refused leaves the claims as they were. The draft from before an edit is kept, and undo and redo bring back the one that was kept.
+
+**Files**
+- When a file's claims get their new numbers, each keeps its words and tags, and each reference still names the same claim.
+- Only a save can replace a file. Keeping unsaved work makes a new one, and `--print` changes none.
+- A save that finds the file changed doesn't overwrite it, unless you've been asked and pressed `o`. A save that fails leaves the draft unsaved.
+- Quitting follows a save that succeeded, a look that found nothing unsaved, or your `x` when asked. After Ctrl-C or a signal, edits that count as unsaved are put in `recovered-claims/`, or else printed.
+
+## What's checked each time
+- Before a save writes anything, its text is read back, and has to give the same draft. If it didn't, the file would be left alone. That it always does is only tested, and the copy in `recovered-claims/` isn't checked.
+- The order that's chosen for a file has every claim once, after all that it cites.
+
 ## What's only tested
-- Finding the references in a claim's words, writing them out as text, and rewording a claim that becomes dependent or independent.
-- That a new or moved claim ends up at the right place among its siblings, that a move is only refused when it has to be, and which claims a refusal names. Random edits are compared with a plain model.
-- The order that a file's claims are put in, that none is lost on the way, and that a file is only refused for its order if it has none. Random files are compared with a plain model.
-- Reading and saving the file, including a full disk, a power cut and two copies that save at once, and keeping unsaved work.
-- The screen, the keys and undo, the lists of inherited and lacking features, and treating names that differ in case as one feature.
+- Finding the references and ranges in a claim's words, and writing them out as text. NOTES.md says which are found. One that's put another way, such as "claim one" or "the first claim", is taken for ordinary words, and isn't renumbered.
+- Splitting a file into claims, tags and examples, and writing or printing them.
+- Where in a claim's words a new reference goes, and which claims a refusal names. Random edits are compared with a plain model.
+- The order that a file's claims are put in, and that a file is only refused for its order if it has none. Random files are compared with a plain model.
+- Saving with a full disk, a power cut or two copies at once, and noticing at the end that the file has changed.
+- The screen, which edit each key makes, the order of the lists of features, and treating names that differ in case as one feature.
 
 The chart goes by the tags. Nothing checks that they agree with a claim's words.
