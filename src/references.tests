@@ -74,6 +74,12 @@ test "a list of claims that runs into a quantity is refused" {
   expect cited("the kettle of {list} thick.") fails :quantity("3")
 }
 
+test "a count or a measure that could be taken for a claim is refused" {
+  expect cited("the kettle of claim 1, 2 or 3 cups being on it.") fails :quantity("3")
+  expect cited("a mix of the oil of claim 1 or 2-propanol.") fails :quantity("2")
+  expect cited("a way to pay an insurance claim 3 days after it's filed.") fails :quantity("3")
+}
+
 test "a number that ends its clause is a reference" {
   list = each("claim 1 and 2", "claim 1, 2")
   expect cited("the kettle of {list}{each("", ".", ", with a lid.", " having a lid.")}")
