@@ -80,6 +80,44 @@ test "a count or a measure that could be taken for a claim is refused" {
   expect cited("a way to pay an insurance claim 3 days after it's filed.") fails :quantity("3")
 }
 
+// Ways to cite claims, with the claims that a reader would understand.
+const citations: List<(Text, List<Text>)> = [
+  ("claim 7", ["7"]),
+  ("claim 7 or 8", ["7", "8"]),
+  ("claims 7 and 8", ["7", "8"]),
+  ("claim 7, 8 or 9", ["7", "8", "9"]),
+  ("claims 7, 8, and 9", ["7", "8", "9"]),
+]
+
+test "no quantity after a reference is taken for a claim" {
+  (citation, meant) = citations[each(0..citations.size)]
+  amount = each("2", "2 or 3", "2, 3 or 4", "2 and 3", "2.5", "2,000", "2-3", "2 to 3", "2:3")
+  thing = each(" cups", " steel cups", " teeth", " mm of wire", "-ply sheet", " or more lids", "%")
+  found = cited(
+    "a kit of the pot of {citation}{each(", ", " and ", "; ")}{amount}{thing}."
+  ) catch _ {
+    return
+  }
+
+  expect found == meant
+}
+
+test "a list of claims is found in the middle of a sentence" {
+  (citation, meant) = citations[each(0..citations.size)]
+  rest = each(
+    " and a carrier.",
+    " or a salt of it.",
+    " to a patient.",
+    " in which the lid is hot.",
+    " for use in a kitchen.",
+    " made of steel.",
+    " is heated.",
+    ", 5 mm thick.",
+  )
+
+  expect cited("the pot of {citation}{rest}") == meant
+}
+
 test "a number that ends its clause is a reference" {
   list = each("claim 1 and 2", "claim 1, 2")
   expect cited("the kettle of {list}{each("", ".", ", with a lid.", " having a lid.")}")
