@@ -297,7 +297,8 @@ test "a file is left alone if its claims can't be renumbered" with scenarios {
 
     expect_refused(
       lid_and_spout + "4. The pot of claim 1, 2 or 3 mm thick.",
-      "line 4: 3 could be a claim or a quantity, so put a word after the claims",
+      "line 4: 3 could be a claim or a quantity, so reword the quantity, "
+        + `or put "claim" before each claim's number and a comma after it`,
     )
 
     expect_refused("1. A pot.\n1. A cup.", "two claims are numbered 1")

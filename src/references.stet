@@ -47,6 +47,13 @@ const clause_words = [
   "including", "having", "characterized", "characterised",
 ]
 
+// A number that comes before one of these doesn't count it, as in "claim 1, 2 or 3 to a patient".
+const uncounted_words = [
+  "and", "or", "to", "in", "into", "on", "onto", "at", "by", "for", "from", "as", "when", "that",
+  "is", "are", "has", "have", "being", "comprises", "consists", "includes", "contains", "made",
+  "adapted", "configured", "used",
+]
+
 // Without one of these, "claim 1 to 90" is taken for a range, which is the safer mistake.
 const units = [
   "degree", "degrees", "deg", "c", "f", "k", "kelvin", "percent", "ppm", "wt", "times",
@@ -124,11 +131,39 @@ fn number_list(text: Str, first: Span, is_plural: Bool) -> List<Span> {
   spans.truncate(kept_count)
   last = spans[kept_count - 1]
   if is_open_ended(text[last.end..]) { fail WordingError.range }
-  if kept_count > 1 and is_measure(text[last.start..]) {
+  if could_be_quantity(text, last, kept_count) {
     fail WordingError.quantity(text[last.start..last.end])
   }
 
   spans
+}
+
+// Whether the last of a list's `count` numbers might not be a claim's. The further it is from the
+// word "claim", the less it takes to doubt it.
+fn could_be_quantity(text: Str, last: Span, count: Size) -> Bool {
+  after = text[last.end..]
+  next = first_word(after.trim_start())
+  is_measure(text[last.start..])
+    or continues_number(after)
+    or (count > 1 and is_counted(after))
+    or (count > 2 and not next.is_empty() and may_be_counted(next))
+}
+
+// Whether the digits before this text are only part of a term such as "2.5", "2,000" or "2-ply".
+fn continues_number(text: Str) -> Bool {
+  text.bytes is ['.' | ',' | ':', '0'..='9', ..] | ['-', 'a'..='z', ..]
+}
+
+// Whether the number before this text counts something, as in "2 cups" or "2 or more lids".
+fn is_counted(text: Str) -> Bool {
+  rest = text.trim_start()
+  noun = first_word(rest)
+  (noun.ends_with("s") and may_be_counted(noun))
+    or ["or more", "or fewer", "or less"].any(words => rest.starts_with(words))
+}
+
+fn may_be_counted(word: Str) -> Bool {
+  not uncounted_words.has(word) and not clause_words.has(word)
 }
 
 // Returns the next number, if there's one close by, and what comes before it, without any label.

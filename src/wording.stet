@@ -17,7 +17,8 @@ pub WordingError is Shown {
       :blank => "a claim needs some wording"
       :bad_number(number) => "there's no claim {number}"
       :range => "a range of claims can't be renumbered, so cite each one, as in \"claim 1 or 2\""
-      :quantity(number) => "{number} could be a claim or a quantity, so put a word after the claims"
+      :quantity(number) => "{number} could be a claim or a quantity, so reword the quantity, "
+        + "or put \"claim\" before each claim's number and a comma after it"
     }
   }
 }
