@@ -127,6 +127,12 @@ test "a number that ends its clause is a reference" {
     == ["1"]
 }
 
+test "a claim's number isn't passed over as a quantity or as other words" {
+  expect cited("the kettle of claim 1 and 2 in which the lid is hot.") == ["1", "2"]
+  expect cited("the kettle of claim 1 and 2 heated by gas.") fails :quantity("2")
+  expect cited("the kettle of claim 1 (or 2), with a lid.") fails :quantity("2")
+}
+
 test "a reference is found however its number is labeled or spaced" {
   word = each("claim", "claims", "claim(s)")
   label = each(
