@@ -133,6 +133,53 @@ test "a claim's number isn't passed over as a quantity or as other words" {
   expect cited("the kettle of claim 1 (or 2), with a lid.") fails :quantity("2")
 }
 
+test "every claim of a list is found, or else the list is refused" {
+  (citation, meant) = citations[each(0..citations.size)]
+  part = each("", "a", "(ii)", " (a)(i)", " above")
+  link = each(
+    ", ",
+    " and ",
+    " or ",
+    "; ",
+    "; or ",
+    " nor ",
+    " (or ",
+    " or of ",
+    " as well as ",
+    ", or alternatively ",
+    " or, preferably, no. ",
+    ", to ",
+    " up through ",
+  )
+
+  rest = each(
+    ".",
+    ", with a lid.",
+    " in which it's hot.",
+    " heated by gas.",
+    " is hot.",
+    ", 5 mm thick.",
+  )
+  found = cited("the pot of {citation}{part}{link}3{rest}") catch _ { return }
+  expect found == meant + ["3"]
+}
+
+test "a number that has words of its own is neither a claim nor a reason to refuse" {
+  rest = each(
+    ", wherein n is 2 or 3.",
+    " at ph 7.",
+    " in a 3d printer.",
+    " and a 3d printer.",
+    "; and (b) 2 steel cups.",
+    " and h2o.",
+    " (100).",
+    " and 5 to 10 parts of oil.",
+    ", 2 or more lids being on it.",
+  )
+
+  expect cited("the pot of claim 1{rest}") == ["1"]
+}
+
 test "a reference is found however its number is labeled or spaced" {
   word = each("claim", "claims", "claim(s)")
   label = each(
