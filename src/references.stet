@@ -11,6 +11,7 @@ type Link = comma | both | either | dash | up_to
 
 const digits = ascii_set("0123456789")
 const phrase_marks = ascii_set(",.;:()[]")
+const list_marks = ascii_set(",;&")
 const clause_marks = ascii_set(",.;:)")
 
 // The text between two numbers is a joint. These are compared with one, so they have no spaces.
@@ -19,6 +20,15 @@ const labels = ["no.", "no", "nos.", "nos", "number", "numbers", "#"]
 const range_words = [
   "to", "through", "thru", "throughto", "till", "until", "upto", "uptoandincluding",
   "toandincluding", "throughandincluding",
+]
+
+// A number that has only these between it and a claim's may be another claim's, as in "claim 1 or
+// alternatively 2". It takes a conjunction, a comma or a semicolon to join them.
+const conjunctions = ["and", "or", "nor", "plus", "well", "to", "through", "thru", "bis"]
+
+const asides = [
+  "alternatively", "optionally", "preferably", "especially", "particularly", "particular", "also",
+  "either", "else", "even", "above", "as", "in", "of", "up",
 ]
 
 // Numbers that are further apart than this aren't in one list or range.
@@ -105,7 +115,8 @@ fn is_vague(before: [Str], after: Str) -> Bool {
 
 // Reads on from the first number of a list such as "1, 2 or 4". A quantity mustn't be taken for a
 // claim, as in "claim 1, 5 mm thick" or "claim 1 and 2 cups", so after the singular a list only
-// counts as far as an "or", unless its clause ends with it.
+// counts as far as an "or", unless its clause ends with it. It fails if the number on either side
+// of the list's end could belong on the other.
 fn number_list(text: Str, first: Span, is_plural: Bool) -> List<Span> {
   var spans: List<Span> = [first], last = first, kept_count: Size = 1, is_closed = false
   var range_start: Size? = none
@@ -135,7 +146,44 @@ fn number_list(text: Str, first: Span, is_plural: Bool) -> List<Span> {
     fail WordingError.quantity(text[last.start..last.end])
   }
 
+  if next_number(text, last.end) is some((_, next))
+      and could_join(text[last.end..next.start])
+      and not begins_quantity(text, next) {
+    fail WordingError.quantity(text[next.start..next.end])
+  }
+
   spans
+}
+
+// Whether the text between two numbers could make them one list, however it's phrased.
+fn could_join(between: Str) -> Bool {
+  words = unicode.split_where(between, c => not unicode.is_letter(c)).filter(word => word != "")
+  ends_with_link = between.trim_end().bytes.last() is some(',' | ';' | '&')
+    or (words.last() is some(word) and is_linking(word))
+  ends_with_link
+    and words.all(word => is_linking(word) or word.size == 1 or is_roman(word))
+    and (between.bytes.find_in(list_marks) is not none or words.any(word => conjunctions.has(word)))
+}
+
+fn is_linking(word: Str) -> Bool {
+  conjunctions.has(word) or asides.has(word) or labels.has(word)
+}
+
+fn is_roman(word: Str) -> Bool { word != "" and word.chars.all(c => c is 'i' | 'v' | 'x') }
+
+// Whether a number is plainly a quantity, or begins a range of them, as in "5 to 10 parts".
+fn begins_quantity(text: Str, number: Span) -> Bool {
+  is_quantity(text[number.start..])
+    or (next_number(text, number.end) is some((joint, next))
+      and link_of(joint) is some(:dash | :up_to)
+      and is_quantity(text[next.start..]))
+}
+
+// A comma alone doesn't make one, since "2,3" could be two claims.
+fn is_quantity(text: Str) -> Bool {
+  numerals = unicode.split_prefix_where(text, c => c is '0'..='9' | ',').0.trim_suffix(",")
+  rest = text[numerals.size..]
+  is_measure(text) or continues_number(rest) or is_counted(rest)
 }
 
 // Whether the last of a list's `count` numbers might not be a claim's. The further it is from the
@@ -226,6 +274,7 @@ fn ends_clause(text: Str) -> Bool {
   if clause_marks.has(mark) { return not rest[1..].trim_start().get(0) is some('0'..='9') }
 
   clause_words.has(first_word(rest))
+    or rest.starts_with("in which")
     or rest.starts_with("or claim")
     or rest.starts_with("and claim")
 }
