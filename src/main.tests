@@ -306,6 +306,17 @@ test "a file is left alone if its claims can't be renumbered" with scenarios {
   })
 }
 
+test "a claim that spells out its parent isn't opened as an independent one" with scenarios {
+  with_sample(() => {
+    for reference in ["claim two", "the second claim"] {
+      expect_refused(
+        lid_and_spout + "4. The pot of {reference}, with a cord.",
+        `line 4: a reference can only be renumbered if it's written in digits, as in "of claim 1"`,
+      )
+    }
+  })
+}
+
 test "a file is left alone if a claim can't follow one that it cites" with scenarios {
   with_sample(() => {
     crossed = """
