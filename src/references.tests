@@ -226,9 +226,34 @@ test "a range that has no numbers, or no end, is refused" {
   expect cited("the kettle of {range}{each(".", ", with a lid.")}") fails :range
 }
 
+test "a reference is found or refused, however its word and its number are written" {
+  word = each("of claim", "of claims", "ofclaim", "of subclaim", "of cl.")
+  gap = each(" ", " no. ", " number ", " (", " [", ": ", "-", " n° ", " № ", " nr. ")
+  number = each("2", "two", "twenty-one", "fourteen", "ii", "l", "２", "²")
+  found = cited(
+    "the pot {word}{gap}{number}{each(".", ", with a lid.", " made of steel.")}"
+  ) catch _ {
+    return
+  }
+
+  expect found == [number]
+}
+
+test "a claim can't be cited by its place, or spelled out in a list" {
+  place = each("first", "second", "twelfth", "fifteenth", "twentieth", "2nd", "last", "main")
+  expect cited("the pot of the {place} claim, with a lid.") fails _
+
+  link = each(" or ", " and ", ", ", " to ", " through ")
+  expect cited("the pot of claim 1{link}three{each(".", ", with a lid.")}") fails _
+}
+
 test "the word claim can be used in other ways" {
   expect cited("a way to pay any insurance claim, in which the claim is checked.").is_empty()
   expect cited("a way to pay a claim above a limit.").is_empty()
+  expect cited("a way to pay a first claim, 3 days after said first claim is made.").is_empty()
+  expect cited("a way to reclaim 5 liters, with one claim in 3 paid.").is_empty()
+  expect cited("joining the pot of claim 1 to two pipes and one, two or three lids.") == ["1"]
+  expect cited("the pot of claim 1, two or three lids being on it.") == ["1"]
   expect cited("the kettle of any one of claims 1 or 2, above a flame.") == ["1", "2"]
   expect cited("the kettle of the preceding claim 3.") == ["3"]
   expect cited("a seal between the lid of claim 1 and the pot of claim 3.") == ["1", "3"]
