@@ -46,6 +46,21 @@ const qualifiers = [
   "system",
 ]
 
+// A claim's number that's written in one of these ways is refused, since it can't be rewritten.
+const number_words = [
+  "one", "two", "three", "four", "five", "six", "seven", "eight", "nine", "ten", "eleven", "twelve",
+  "twenty", "thirty", "forty", "fifty", "sixty", "seventy", "eighty", "ninety",
+]
+
+// The word that's read from "2nd" is "nd".
+const place_words = [
+  "first", "second", "third", "fourth", "fifth", "sixth", "seventh", "eighth", "ninth", "tenth",
+  "eleventh", "twelfth", "twentieth", "st", "nd", "rd", "th", "last", "main", "parent",
+]
+
+// These aren't "claim" run together with the word before it, as "ofclaim" is.
+const other_words = ["reclaim", "disclaim", "proclaim", "acclaim", "exclaim", "counterclaim"]
+
 // These leave a range open, as in "claim 1 et seq".
 const open_ends = [
   "et seq", "ff", "onward", "onwards", "or above", "or below", "or later", "or earlier",
@@ -91,13 +106,58 @@ pub fn cited_numbers(text: Str) -> List<Span> {
         spans.append(number_list(text, first, is_plural))
       } else if is_vague(words, text[input.offset()..]) {
         fail WordingError.range
+      } else if ends_with_place(words) or begins_with_number(text[input.offset()..]) {
+        fail WordingError.unreadable
       }
+    } else if is_garbled_claim(word, text[input.offset()..])
+        or (spans.last() is some(last) and ends_list_in_words(text, last, word, input.offset())) {
+      fail WordingError.unreadable
     }
 
     words.push(word)
   }
 
   spans
+}
+
+// Whether the words end as those before "claim" do in "the second claim".
+fn ends_with_place(words: [Str]) -> Bool {
+  words.last_items(2) is ["the", place] and (place_words.has(place) or place.ends_with("teenth"))
+}
+
+// Whether a number in any form comes next, after no more than a label and some marks. One that
+// follows a comma or a semicolon begins another phrase.
+fn begins_with_number(text: Str) -> Bool {
+  var input = scan.new(text.first_bytes(max_joint_size))
+  while not input.is_at_end() {
+    word = input.eat_chars_while(unicode.is_letter)
+    if word.is_empty() {
+      mark = input.next() else break
+      if mark is ',' | ';' { return false }
+      if unicode.category(mark) is :decimal_number | :letter_number | :other_number { return true }
+    } else if not labels.has(word) and word != "n" and word != "nr" {
+      return is_number_word(word) or is_roman(word) or word == "l"  // A scan may read 1 as l.
+    }
+  }
+
+  false
+}
+
+fn is_number_word(word: Str) -> Bool { number_words.has(word) or word.ends_with("teen") }
+
+// Whether a word stands for "claim" and has a number, as in "cl. 1" or "ofclaim 1".
+fn is_garbled_claim(word: Str, after: Str) -> Bool {
+  singular = word.trim_suffix("s")
+  is_claim = singular.ends_with("claim") and not other_words.has(singular)
+  (is_claim or (word == "cl" and after.starts_with("."))) and begins_with_number(after)
+}
+
+// Whether the word that stops at `end` is like the last of "claim 1 or two", and counts nothing.
+fn ends_list_in_words(text: Str, last: Span, word: Str, end: Size) -> Bool {
+  is_number_word(word)
+    and end - last.end <= max_joint_size
+    and could_join(text[last.end..end - word.size])
+    and ends_clause(text[end..])
 }
 
 // Whether a "claim" that has no number, between these words and this text, stands for other claims.

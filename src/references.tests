@@ -250,6 +250,7 @@ test "a claim can't be cited by its place, or spelled out in a list" {
 test "the word claim can be used in other ways" {
   expect cited("a way to pay any insurance claim, in which the claim is checked.").is_empty()
   expect cited("a way to pay a claim above a limit.").is_empty()
+  expect cited("a way to pay the health claim.").is_empty()
   expect cited("a way to pay a first claim, 3 days after said first claim is made.").is_empty()
   expect cited("a way to reclaim 5 liters, with one claim in 3 paid.").is_empty()
   expect cited("joining the pot of claim 1 to two pipes and one, two or three lids.") == ["1"]

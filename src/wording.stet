@@ -9,7 +9,7 @@ pub data Citation { target: Size, after: Text }
 // "The kettle of claim 3, with a lid" has the opening "The kettle of claim " and one citation.
 pub data Wording { opening: Text, citations: List<Citation> = [] }
 
-pub type WordingError = blank | bad_number(Text) | range | quantity(Text)
+pub type WordingError = blank | bad_number(Text) | range | quantity(Text) | unreadable
 
 pub WordingError is Shown {
   fn text(self) -> Text {
@@ -19,6 +19,8 @@ pub WordingError is Shown {
       :range => "a range of claims can't be renumbered, so cite each one, as in \"claim 1 or 2\""
       :quantity(number) => "{number} could be a claim or a quantity, so reword the quantity, "
         + "or put \"claim\" before each claim's number and a comma after it"
+      :unreadable =>
+        "a reference can only be renumbered if it's written in digits, as in \"of claim 1\""
     }
   }
 }
