@@ -16,6 +16,10 @@ test "a list from a word processor is read, and renumbered" {
   expect loaded.was_renumbered
 }
 
+test "a file whose lines end in carriage returns has a claim on each" {
+  expect write(read("2. A pot.\r5. A cup.\r").contents) == "1. A pot.\n\n2. A cup.\n"
+}
+
 test "a claim's tags go with it as it's renumbered" {
   loaded = read("2. Lid of claim 5.\nintroduces: lid\nmentions: base\n5. A pot.\nintroduces: base")
   expect write(loaded.contents)
