@@ -20,6 +20,17 @@ test "a file whose lines end in carriage returns has a claim on each" {
   expect write(read("2. A pot.\r5. A cup.\r").contents) == "1. A pot.\n\n2. A cup.\n"
 }
 
+test "a file means the same whichever of Unicode's line breaks it uses" {
+  line_break = each("\r\n", "\r", "\x0b", "\x0c", "\u{85}", "\u{2028}", "\u{2029}")
+  text = each(sample.utf8_lossy(), "1. A pot\n   mentions: 5 wt.\n\nProduct: Acme Inc.\n")
+  expect read(text.replace("\n", line_break)) == read(text)
+  expect read("1. A pot.{line_break}{line_break}milk") fails LineError { number: 3, .. }
+}
+
+test "a page break at the start of a line doesn't count as another line" {
+  expect read("1. A pot.\n\x0c2. A cup.\nmilk") fails LineError { number: 3, .. }
+}
+
 test "a claim's tags go with it as it's renumbered" {
   loaded = read("2. Lid of claim 5.\nintroduces: lid\nmentions: base\n5. A pot.\nintroduces: base")
   expect write(loaded.contents)
