@@ -1,5 +1,6 @@
 // The text file that holds a draft. It's a numbered list of claims as a patent has them, with tags
 // below each, and then the examples. README.md shows one.
+import unicode
 import ./draft { Draft, Example, Kind, Vocabulary }
 import ./numbering { Numbered, Renumbered }
 import ./outline { Claim, Outline, Role }
@@ -65,7 +66,8 @@ fn feature_line(label: Str, features: [Text]) -> Text {
 // A line that isn't understood is refused, because the next save would drop it.
 pub fn read(text: Str) -> Loaded {
   var reader = Reader {}
-  lines = text.trim_prefix("\u{feff}").lines()
+  plain = with_line_feeds(text)
+  lines = plain.lines()
   for index, written in lines {
     line = wording.tidy(written)
     if not is_saved_label(written, lines.get(index - 1)) { reader.check_not_words(index + 1, line) }
@@ -78,6 +80,15 @@ pub fn read(text: Str) -> Loaded {
     contents: Draft { tree, examples: reader.examples },
     was_renumbered: old_positions != List.filled_by(tree.size(), at => Size(at)),
   }
+}
+
+// Word processors and old systems end lines in other ways, which `tidy` would take for spaces. A
+// page break at the start of a line isn't another line.
+fn with_line_feeds(text: Str) -> Text {
+  single = text.replace("\r\n", "\n").replace("\n\x0c", "\n")
+  unicode
+    .split_where(single, c => c is '\x0b'..='\r' | '\u{85}' | '\u{2028}' | '\u{2029}')
+    .join("\n")
 }
 
 fn Paragraph.numbered(self) -> Numbered {
