@@ -72,6 +72,13 @@ test "a line that could be the rest of a claim isn't taken for a tag or an examp
   }
 }
 
+test "a claim's numbered steps aren't taken for claims" {
+  expect read("10. A method comprising:\n1. heating; and\n2. cooling.") fails LineError {
+    number: 2,
+    ..,
+  }
+}
+
 test "a claim with no period can still have tags and examples after it" {
   expect write(read("1. A pot\nintroduces: lid\n2. A cup\nProduct: Urn").contents)
     == "1. A pot\n   introduces: lid\n\n2. A cup\n\nProduct: Urn\n"
