@@ -115,6 +115,25 @@ test "wherever its lines break, a claim is read whole or refused" (words: List<(
   expect write(loaded.contents) == "{wording.tidy(text)}\n"
 }
 
+test "however its steps are numbered and laid out, a claim is read whole or refused" {
+  opening = each("10. A method comprising:", "10. A method comprising")
+  gap = each("\n", "\r\n", "\n\t", "\n\n  ")
+  joint = each(";", ",", "; and", " or")
+  (first, second) = each(("1.", "2."), ("11.", "12."), ("1)", "2)"), ("a.", "b."))
+  text = "{opening}{gap}{first} {each("heating", "Heating")}{joint}{gap}{second} cooling."
+  loaded = read(text) catch _ {
+    expect first is "1." | "11."
+    return
+  }
+
+  expect "10{write(loaded.contents)[1..]}" == "{wording.tidy(text)}\n"
+}
+
+test "a claim that was saved unfinished still opens" {
+  saved = "1. A pot{each("", ":", ";", ",", " and")}\n\n2. a cup.\n"
+  expect write(read(saved).contents) == saved
+}
+
 // Text that looks like part of the format, for when it's in a wording or a name.
 table Trap  | text: Str {
   nothing   | ""
