@@ -36,6 +36,9 @@ type Reader {
 
 const indent = "   "
 
+// A claim whose line ends with one of these may go on with a numbered step.
+const before_a_step = [":", ";", ",", " and", " or"]
+
 pub fn write(contents: Draft) -> Text {
   var blocks = List<Text>()
   for at, item in contents.tree.claims {
@@ -70,7 +73,7 @@ pub fn read(text: Str) -> Loaded {
   lines = plain.lines()
   for index, written in lines {
     line = wording.tidy(written)
-    if not is_saved_label(written, lines.get(index - 1)) { reader.check_not_words(index + 1, line) }
+    if not is_as_saved(written, lines.get(index - 1)) { reader.check_not_words(index + 1, line) }
     reader.read_line(index + 1, line)
   }
 
@@ -97,30 +100,38 @@ fn Paragraph.numbered(self) -> Numbered {
   Numbered { position: @position, item }
 }
 
-// Whether a line begins a tag or an example just as `write` does. It's then taken for one even
-// after a claim that has no period, so that whatever was saved can be opened.
-fn is_saved_label(written: Str, line_before: Str?) -> Bool {
+// Whether a line begins a claim, a tag or an example just as `write` does. It's then taken for one
+// even after a claim that has no period, so that whatever was saved can be opened.
+fn is_as_saved(written: Str, line_before: Str?) -> Bool {
   label = written.cut(':').0
   if label.strip_prefix(indent) is some(name) { return Role.from_name(name) is not none }
-  line_before == "" and Kind.all.any(kind => kind.title == label)
+  line_before == ""
+    and (claim_heading(written) is not none or Kind.all.any(kind => kind.title == label))
 }
 
-// Refuses a line such as "product: a pot." after "1. A way to make a". Either guess could be wrong,
-// and would change the claim with no warning.
+// Refuses a line such as "product: a pot." after "1. A way to make a", or "1. heating" after "5. A
+// method comprising:". Either guess could be wrong, and would change the claim with no warning.
 fn Reader.check_not_words(self, number: Int, line: Str) {
   unfinished = @paragraphs.last() else return
   if @section is :example or unfinished.words.ends_with(".") { return }
 
-  (label, some(_)) = line.cut(':') else return
-  name = label.lower_ascii()
-  is_example = example_kind(name) is not none
-  is_tag = Role.from_name(name) is not none or name == "has"
-  if ((is_example or is_tag) and line.ends_with(".")) or (is_example and label == name) {
+  could_be_step = @section is :words
+    and claim_heading(line) is not none
+    and before_a_step.any(ending => unfinished.words.ends_with(ending))
+  if could_be_step or could_be_label_or_words(line) {
     problem =
       "this could be the rest of claim {unfinished.position + 1}, so join it to the line above, "
         + "or end that claim with a period"
     fail LineError { number, problem }
   }
+}
+
+fn could_be_label_or_words(line: Str) -> Bool {
+  (label, some(_)) = line.cut(':') else return false
+  name = label.lower_ascii()
+  is_example = example_kind(name) is not none
+  is_tag = Role.from_name(name) is not none or name == "has"
+  ((is_example or is_tag) and line.ends_with(".")) or (is_example and label == name)
 }
 
 fn Reader.read_line(edit self, number: Int, line: Str) {
