@@ -66,6 +66,11 @@ test "a claim loses its reference when it becomes independent" {
   expect moved("A way to use the kettle of claim 1.", none) == "A way to use the kettle."
 }
 
+test "a claim that becomes independent doesn't keep half of its reference" {
+  expect moved("The kettle as defined in claim 1, with a lid.", none) == "A kettle, with a lid."
+  expect moved("The kettle of claim 1(a), with a lid.", none) is none
+}
+
 test "a claim that becomes dependent and then independent has its words back" {
   subject = each("A kettle", "An urn", "Tea", "A way to claim a prize")
   text = subject + each(".", ", with a lid.", ": a lid; and a tap.")
