@@ -71,6 +71,28 @@ test "a claim that becomes independent doesn't keep half of its reference" {
   expect moved("The kettle of claim 1(a), with a lid.", none) is none
 }
 
+test "however it cites its parent, a claim loses all of the reference or isn't moved" {
+  link = each(
+    "of",
+    "OF",
+    "according to",
+    "as claimed in",
+    "as described in",
+    "as set forth in",
+    "as laid out in",
+    "as per",
+    "in accordance with",
+    "pursuant to",
+    "of the preceding",
+    "of any one of",
+    "according to one of",
+  )
+
+  number = each("1", "no. 1", "1a", "1(a)", "1 (ii)", "1 above")
+  text = moved("The kettle {link} claim {number}, with a lid.", none) else return
+  expect text == "A kettle, with a lid."
+}
+
 test "a claim that becomes dependent and then independent has its words back" {
   subject = each("A kettle", "An urn", "Tea", "A way to claim a prize")
   text = subject + each(".", ", with a lid.", ": a lid; and a tap.")
