@@ -92,6 +92,7 @@ pub type Refusal =
   | new_claim_cites_later(cited: Size)
   | already_cited(Size)
   | needs_rewording
+  | unremovable_reference
   | first_sibling
   | last_sibling
   | independent
@@ -110,6 +111,7 @@ pub Refusal is Shown {
         "the new claim would come before claim {cited + 1}, which it cites"
       :already_cited(at) => "it already cites claim {at + 1}, so edit its wording instead"
       :needs_rewording => "it would then cite the wrong claim, so edit its wording instead"
+      :unremovable_reference => "its reference can't be taken out, so edit its wording instead"
       :first_sibling => "it's the first claim at its level"
       :last_sibling => "it's the last claim at its level"
       :independent => "an independent claim has no parent"
@@ -451,6 +453,7 @@ fn Outline.words_under(self, at: Size, parent: Size?) -> Wording {
   words = @claims[at].wording
   if words.with_parent(parent) is some(moved) { return moved }
   if parent is some(target) and words.also_cites(target) { fail Refusal.already_cited(target) }
+  if parent is none and words.citations.size == 1 { fail Refusal.unremovable_reference }
   fail Refusal.needs_rewording
 }
 

@@ -320,6 +320,11 @@ test "a claim with a second reference can't be made independent, or lose the cla
   screen.expect_refused(keys, message)
 }
 
+test "a claim isn't made independent if part of its reference would be left" {
+  var screen = Screen.of("1. A pot.\n2. The pot as laid out in claim 1, with a lid.")
+  screen.expect_refused(each("j<", "jvt"), "its reference can't be taken out, so edit its wording")
+}
+
 test "a typed range is refused, and its text stays" {
   range = each("claim 1 to 3", "claim 1 through claim 3", "claims 1—3")
   var screen = Screen.of(lid_and_spout)

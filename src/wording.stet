@@ -29,7 +29,18 @@ pub WordingError is Shown {
 const transitions = [", ", ":", " comprising", " consisting", " including", " having", " wherein"]
 
 // These join a subject to its parent, as in "The kettle of claim 1".
-const parent_links = [" of", " according to", " as claimed in", " as recited in", " as in"]
+const parent_links = [
+  " of",
+  " according to",
+  " in accordance with",
+  " as in",
+  " as per",
+  " as claimed in",
+  " as recited in",
+  " as defined in",
+  " as described in",
+  " as set forth in",
+]
 
 // Puts text on one line, with single spaces and no control characters.
 pub fn tidy(text: Str) -> Text {
@@ -76,8 +87,9 @@ pub fn Wording.also_cites(self, target: Size) -> Bool {
 }
 
 // Returns the wording with another parent or with none, in which case "The kettle of claim 1, with
-// a lid" becomes "A kettle, with a lid". Returns none if it already cites the new parent, or would
-// read as citing other claims than it should, and so has to be reworded by hand.
+// a lid" becomes "A kettle, with a lid". Returns none if it already cites the new parent, would
+// read as citing other claims than it should, or would keep part of the reference that it loses. It
+// then has to be reworded by hand.
 pub fn Wording.with_parent(self, parent: Size?) -> Wording? {
   claim if result is some(changed) {
     changed.parent() == parent and changed.citations.size <= max(@citations.size, 1)
@@ -102,13 +114,18 @@ pub fn Wording.with_parent(self, parent: Size?) -> Wording? {
       and every c in 1..@citations.size { changed.citations[c] == @citations[c] }
   }
 
-  // A wording that gains or loses its reference is refused only if it wouldn't read back.
+  // A wording that gains or loses its reference is refused only if it wouldn't read back, or if
+  // some of that reference would be left.
   claim if parent is some(target) and @citations.is_empty() {
     result == dependent_form(@opening, target).checked()
   }
 
   claim if parent is none and @citations.size == 1 {
-    result == independent_form(@opening, @citations[0].after).checked()
+    if comes_out_whole(@opening, @citations[0].after) {
+      result == independent_form(@opening, @citations[0].after).checked()
+    } else {
+      result is none
+    }
   }
 
   claim if parent is none and @citations.is_empty() { result == self }
@@ -123,7 +140,7 @@ pub fn Wording.with_parent(self, parent: Size?) -> Wording? {
     }
     (none, some(target)) => dependent_form(@opening, target).checked()
     (some(first), none) => {
-      if @citations.size > 1 { return none }
+      if @citations.size > 1 or not comes_out_whole(@opening, first.after) { return none }
       independent_form(@opening, first.after).checked()
     }
   }
@@ -188,13 +205,29 @@ fn independent_form(opening: Str, after: Str) -> Wording {
   Wording { opening: if subject.is_empty() { "{after.trim_start()}" } else { subject + after } }
 }
 
+// Whether a reference can go without leaving words that belong to it, such as a link that isn't
+// known, the "any one" of "any one of claim 1", or the "(a)" of "claim 1(a)".
+fn comes_out_whole(opening: Str, after: Str) -> Bool {
+  (linked, subject) = (before_claim(opening), subject_of(opening))
+  is_link_known = linked.is_empty() or subject != linked
+  is_link_known
+    and not [" one", " any"].any(word => subject.ends_with(word))
+    and not ["(", " (", " above"].any(start => after.starts_with(start))
+    and not (after.chars.first() is some(c) and unicode.is_letter(c))
+}
+
+// Turns an opening such as "The kettle of claim no. " into "The kettle of".
+fn before_claim(opening: Str) -> Str {
+  opening[..opening.lower_ascii().cut_last_text("claim").0.size].trim()
+}
+
 // Turns an opening such as "The kettle of claim " into "The kettle".
 fn subject_of(opening: Str) -> Text {
   // It drops only the last "claim" with its label, and one link.
   spec linked = opening[..opening.lower_ascii().cut_last_text("claim").0.size].trim()
   claim result == linked or any link in parent_links { result + link == linked }
 
-  before_word = opening[..opening.lower_ascii().cut_last_text("claim").0.size].trim()
+  before_word = before_claim(opening)
   for link in parent_links {
     if before_word.strip_suffix(link) is some(subject) { return subject }
   }
