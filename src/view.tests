@@ -181,6 +181,14 @@ test "tagging flags a mention until it's introduced, and fills in the chart" {
   expect screen.file().ends_with("has: Lid; tap\n")
 }
 
+test "a pasted feature is the one that it looks like" {
+  var screen = Screen.of(
+    "1. A pot.\nintroduces: steam sensor\nEarlier invention: Urn\nhas: steam sen\u{ad}sor"
+  )
+
+  expect screen.chart_after("") == ["1. ▲"]
+}
+
 test "a feature that's unchecked stays in the list" {
   var screen = Screen.of("1. A pot.\nintroduces: base")
   expect screen.press("i ").contains("[ ] base")
