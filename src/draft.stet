@@ -74,6 +74,18 @@ test "a feature keeps its first spelling" {
   expect known.names() == ["LED ring", "1,3-diene", "Lid"]
 }
 
+test "nothing that's invisible makes a name another feature" {
+  var known = Vocabulary.new()
+  _ = known.read_list("steam sensor")
+  for code in 0x80..0x1_0000 {
+    hidden = Char.of(u32(code)) else continue
+    if not unicode.is_default_ignorable(hidden) { continue }
+    for typed in ["{hidden}steam sensor", "steam sen{hidden}sor", "steam {hidden} sensor{hidden}"] {
+      expect known.read_list("{typed}; {hidden}") == ["steam sensor"]
+    }
+  }
+}
+
 test "each kind of example is counted by itself" {
   examples = [Kind.product, Kind.earlier, Kind.product].map(kind => Example { kind, name: "x" })
   expect Draft { examples }.labels() == ["P1", "E1", "P2"]
