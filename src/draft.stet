@@ -23,10 +23,11 @@ pub fn Vocabulary.new() -> Vocabulary { Vocabulary {} }
 pub fn Vocabulary.names(self) -> List<Text> { @by_key.values() }
 
 // Reads a list such as "lid; Spout". It isn't split at commas, since chemical names have those.
+// What can't be seen is dropped, so that it can't tell two names apart.
 pub fn Vocabulary.read_list(edit self, typed: Str) -> List<Text> {
   var names = Set<Text>()
   for part in typed.split(';') {
-    name = wording.tidy(part)
+    name = wording.tidy(unicode.split_where(part, unicode.is_default_ignorable).join(""))
     if not name.is_empty() { names.add(@spelling(name)) }
   }
 
