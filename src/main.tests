@@ -172,6 +172,16 @@ test "unsaved work is kept apart after Ctrl-C, a signal or a hangup" with scenar
   })
 }
 
+test "a claim that's still being typed is kept when the terminal closes" with scenarios {
+  with_sample(() => {
+    process = open("new.txt")
+    press(process, "nA teapot with a long", "with a long")
+    process.signal(:hup)
+    expect process.wait_for_exit(10s) == 129
+    expect read_file("recovered-claims/1.txt") == "A teapot with a long\n"
+  })
+}
+
 test "saved work is kept apart after Ctrl-C only if it has been overwritten" with scenarios {
   with_sample(() => {
     is_overwritten = each(true, false)
