@@ -49,6 +49,11 @@ fn rescue_unsaved(edit state: App) {
     storage.rescue returned _ or Console.print(claim_file.write(state.contents.value)) called
   }
 
+  // Whatever is being typed is kept too.
+  claim if state.mode is :typing(_, typed) and not typed.is_blank() {
+    storage.rescue returned _ or Console.print called
+  }
+
   state.check_file()
   if not state.was_edited() or not state.is_unsaved() { return }
 
