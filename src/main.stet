@@ -44,25 +44,34 @@ fn tell(message: Str) { Log.line("claimtree: {system.unquoted_line(message)}") }
 
 // The user may only have been trying something out, so their own file is left as it was.
 fn rescue_unsaved(edit state: App) {
-  claim before storage.rescue(contents) { identical(contents, old state.contents.value) }
+  claim identical(state.contents, old state.contents) and identical(state.mode, old state.mode)
   claim if state.was_edited() and state.is_unsaved() {
-    storage.rescue returned _ or Console.print(claim_file.write(state.contents.value)) called
+    keep(text: claim_file.write(state.contents.value)) called
   }
 
-  // Whatever is being typed is kept too.
   claim if state.mode is :typing(_, typed) and not typed.is_blank() {
-    storage.rescue returned _ or Console.print called
+    keep(text: typed + "\n") called
   }
 
   state.check_file()
-  if not state.was_edited() or not state.is_unsaved() { return }
-
-  path = storage.rescue(state.contents.value) catch e {
-    Console.print(claim_file.write(state.contents.value))
-    return tell("your unsaved work is printed above, since it couldn't be kept: {e}")
+  if state.was_edited() and state.is_unsaved() {
+    keep("your unsaved work", claim_file.write(state.contents.value))
   }
 
-  tell("your unsaved work is in {path.display()}")
+  if state.mode is :typing(_, typed) and not typed.is_blank() {
+    keep("what you were typing", typed + "\n")
+  }
+}
+
+fn keep(description: Str, text: Str) {
+  claim storage.rescue(text) returned _ or Console.print(text) called
+
+  path = storage.rescue(text) catch e {
+    Console.print(text)
+    return tell("{description} is printed above, since it couldn't be kept: {e}")
+  }
+
+  tell("{description} is in {path.display()}")
 }
 
 fn print_claims(path: Path) -> u8 {

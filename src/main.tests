@@ -182,6 +182,17 @@ test "a claim that's still being typed is kept when the terminal closes" with sc
   })
 }
 
+test "the draft and what's being typed are kept in a file each" with scenarios {
+  with_sample(() => {
+    process = open("new.txt")
+    press(process, "nA pot.\r{each("n", "p", "i")}Copper", "Copper")
+    process.type_text("\x03")
+    expect process.wait_for_exit(5s) == 130
+    expect read_file("recovered-claims/1.txt") == "1. A pot.\n"
+    expect read_file("recovered-claims/2.txt") == "Copper\n"
+  })
+}
+
 test "saved work is kept apart after Ctrl-C only if it has been overwritten" with scenarios {
   with_sample(() => {
     is_overwritten = each(true, false)

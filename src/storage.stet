@@ -95,16 +95,13 @@ fn opens_as(text: Str, contents: Draft) -> Bool {
 }
 
 // Keeps work that the user had no chance to save, in a file of its own, and returns that file.
-pub fn rescue(contents: Draft) -> Path {
+pub fn rescue(text: Str) -> Path {
   // It can't replace a file.
   claim never uses files except [io.make_private_folders, io.save_new]
   claim if succeeds {
-    last io.save_new(path, bytes, _) returned _
-      and identical(path, result)
-      and bytes == claim_file.write(contents).bytes
+    last io.save_new(path, bytes, _) returned _ and identical(path, result) and bytes == text.bytes
   }
 
-  text = claim_file.write(contents)
   io.make_private_folders("recovered-claims")
   var number = 1
   loop {
