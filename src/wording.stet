@@ -83,6 +83,10 @@ pub fn Wording.parent(self) -> Size? { @citations.first()?.target }
 
 // Whether it cites the claim at `target`, and that isn't its parent.
 pub fn Wording.also_cites(self, target: Size) -> Bool {
+  claim result == (any c in 1..@citations.size {
+    @citations[c].target == target and @citations[0].target != target
+  })
+
   @parent() != target and @citations.any(citation => citation.target == target)
 }
 
@@ -127,6 +131,10 @@ pub fn Wording.with_parent(self, parent: Size?) -> Wording? {
       result is none
     }
   }
+
+  // No other reference is ever dropped or merged to let a move through.
+  claim if parent is none and @citations.size > 1 { result is none }
+  claim if parent is some(target) and @also_cites(target) { result is none }
 
   claim if parent is none and @citations.is_empty() { result == self }
 
