@@ -54,9 +54,17 @@ pub fn App.open(path: Path) -> App {
   app
 }
 
-pub fn App.is_unsaved(self) -> Bool { not @document.holds(@contents) }
+pub fn App.is_unsaved(self) -> Bool {
+  claim result or @document.holds(@contents)
 
-pub fn App.was_edited(self) -> Bool { not @past.is_empty() or not @future.is_empty() }
+  not @document.holds(@contents)
+}
+
+pub fn App.was_edited(self) -> Bool {
+  claim result == (@past.size + @future.size > 0)
+
+  not @past.is_empty() or not @future.is_empty()
+}
 
 pub fn App.save(edit self, then_quits: Bool = false, overwrites: Bool = false) {
   claim before Document.save(_, contents, is_forced) {
@@ -119,6 +127,10 @@ pub fn App.commit(
 ) {
   claim @contents.value == old edited
   claim if old edited != old @contents.value { is_pushed(old @past, @past, old @contents) }
+
+  // An edit can't pass for saved, or escape being kept at an interruption.
+  claim identical(@document, old @document)
+  claim if old edited != old @contents.value or (old self).was_edited() { @was_edited() }
 
   if edited == @contents.value { return @say("Nothing changed.") }
 
