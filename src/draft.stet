@@ -52,6 +52,8 @@ pub fn Draft.vocabulary(self) -> Vocabulary {
 }
 
 pub fn Draft.matches(self, at: Size, example: Size) -> Bool {
+  claim result == coverage.lacking(@tree, at, @examples[example].features).is_empty()
+
   coverage.matches(@tree, at, @examples[example].features)
 }
 
