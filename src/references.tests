@@ -221,6 +221,13 @@ test "a range that has no numbers, or no end, is refused" {
     "claim 1 onwards",
     "claim 1 ff",
     "claim 3 or above",
+    "claim 1 and following",
+    "claim 1 and the following",
+    "claims 1, 2, etc",
+    "claim 1 up through claim 3",
+    "one of the claims",
+    "one or more of the claims",
+    "all of the claims",
   )
 
   expect cited("the kettle of {range}{each(".", ", with a lid.")}") fails :range
