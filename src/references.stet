@@ -19,7 +19,7 @@ const labels = ["no.", "no", "nos.", "nos", "number", "numbers", "#"]
 
 const range_words = [
   "to", "through", "thru", "throughto", "till", "until", "upto", "uptoandincluding",
-  "toandincluding", "throughandincluding",
+  "toandincluding", "throughandincluding", "upthrough",
 ]
 
 // A number that has only these between it and a claim's may be another claim's, as in "claim 1 or
@@ -64,6 +64,7 @@ const other_words = ["reclaim", "disclaim", "proclaim", "acclaim", "exclaim", "c
 // These leave a range open, as in "claim 1 et seq".
 const open_ends = [
   "et seq", "ff", "onward", "onwards", "or above", "or below", "or later", "or earlier",
+  "and following", "and the following", ", etc",
 ]
 
 // These begin a new clause, as in "The kettle of claim 1 having a lid".
@@ -163,8 +164,9 @@ fn ends_list_in_words(text: Str, last: Span, word: Str, end: Size) -> Bool {
 // Whether a "claim" that has no number, between these words and this text, stands for other claims.
 fn is_vague(before: [Str], after: Str) -> Bool {
   if before.last_items(3).any(word => word == "preceding" or word == "foregoing") { return true }
+  if before.last_items(3) is ["one" | "more", "of", "the"] { return true }
   if before.last_where(word => not qualifiers.has(word)) is some(word)
-      and (word == "any" or vague_words.has(word)) {
+      and (word is "any" | "all" or vague_words.has(word)) {
     return true
   }
 
