@@ -225,6 +225,18 @@ test "work that can't be kept is printed" with scenarios {
   })
 }
 
+test "typed text that's printed can't send commands to the terminal" with scenarios {
+  with_sample(() => {
+    process = open("new.txt")
+    press(process, "n\x1b[200~A pot\x1b[31m with a lid\x1b[201~", "with a lid")
+    set_disk_fault(:full)
+    process.type_text("\x03")
+    expect process.wait_for_exit(5s) == 130
+    expect process.terminal_output().cut_text(leaves_full_screen).1 is some(rest)
+      and rest.contains("A pot [31m with a lid")
+  })
+}
+
 test "--print gives the renumbered claims alone" with scenarios {
   with_sample(() => {
     write_file(
