@@ -10,6 +10,7 @@ import ./app { App }
 import ./claim_file
 import ./storage
 import ./view
+import ./wording
 
 // Nothing else can change a file.
 claim never uses files except [files.read, storage.Document.save, storage.rescue]
@@ -50,7 +51,7 @@ fn rescue_unsaved(edit state: App) {
   }
 
   claim if state.mode is :typing(_, typed) and not typed.is_blank() {
-    keep(text: typed + "\n") called
+    keep(text: wording.tidy(typed) + "\n") called
   }
 
   state.check_file()
@@ -59,7 +60,7 @@ fn rescue_unsaved(edit state: App) {
   }
 
   if state.mode is :typing(_, typed) and not typed.is_blank() {
-    keep("what you were typing", typed + "\n")
+    keep("what you were typing", wording.tidy(typed) + "\n")
   }
 }
 
