@@ -118,21 +118,25 @@ test "a child's opening repeats its parent's subject" {
 }
 
 // The pieces that matter to the parser, for building wordings from.
-table Piece | text: Str {
-  singular  | " claim "
-  plural    | " Claims "
-  one       | "1"
-  twelve    | "12"
-  comma     | ", "
-  either    | " or "
-  both      | " and "
-  range     | " to "
-  through   | " through "
-  dash      | "—"
-  label     | " no. "
-  unit      | " mm"
-  period    | "."
-  word      | "é"
+table Piece   | text: Str {
+  singular    | " claim "
+  plural      | " Claims "
+  one         | "1"
+  twelve      | "12"
+  comma       | ", "
+  either      | " or "
+  both        | " and "
+  range       | " to "
+  through     | " through "
+  dash        | "—"
+  label       | " no. "
+  unit        | " mm"
+  plural_noun | " cups"
+  spelled     | " two"
+  aside       | " (or "
+  semicolon   | "; "
+  period      | "."
+  word        | "é"
 }
 
 test "reading a wording keeps all of its words" (pieces: List<Piece>) {
