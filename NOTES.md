@@ -1,7 +1,10 @@
 # Notes
 
 ## Open questions
-- Should every claim have to end with a period? Today it needn't, so a save can write "1. A pot" and then a tag or an example that ends with one. A pasted claim that breaks before a line laid out in just that way is therefore cut short there: three spaces and "introduces:" or "mentions:", or a blank line and "Product:" or "Earlier invention:". Requiring the period would settle it, but some saved files would no longer open.
+- Should every claim have to end with a period? Today it needn't, so a save can write "1. A pot" and then a tag or an example that ends with one. A pasted claim that breaks before a line laid out in just that way is therefore cut short there: three spaces and "introduces:" or "mentions:", or a blank line and "Product:" or "Earlier invention:". Requiring the period would settle it, but some saved files would no longer open. A line with no period of its own, such as "introduces: a gas", is taken for a tag too.
+- Should every cited number need "claim" in front of it? Today a list is read by the words around it, which can go wrong with no warning. The 2 of "claim 1 and 2 inhibits" is taken for a count and isn't renumbered, and nor is the 1 of "claim 3 when dependent on 1". The numbers of "claim 1 or 2 steel cups" and "to claim 3 prizes" are renumbered. Requiring it would settle most of these, but "claim 1 or 2" would be refused.
+- Should a file open even though a claim in it has a phrase that's refused? Today it doesn't, even if an earlier version saved it, and the message gives the line to mend. Ordinary uses of the word are refused too, as in an insurance patent's "any claim" or "the first claim". The alternative is to open it, flag that claim, and refuse to renumber until it's mended.
+- Should case tell features apart? Today "CO" and "Co" are one feature, and so are "5 mW" and "5 MW", so the chart can show a false match and a save keeps just the first spelling. If it did, "Lid" and "lid" would be two.
 
 ## Rules that must always hold
 1. A claim matches an example exactly when the example has all of the claim's own and inherited features.
@@ -13,10 +16,12 @@
 
 ## Other rules
 - Claims are numbered from 1 in outline order, with each claim's dependents straight after it. A file with gaps or another order is renumbered as it's opened or printed, even one that the program saved, and then counts as unsaved. Among siblings, and among independent claims, the next is the earliest in the file whose branch cites nothing in a sibling's branch that's still to be placed.
-- A reference is a number in digits after "claim" or "claims", in any case and with or without "no." or "#". So is each number of "claim 1, 2 or 4", "claims 1 and 2" and "claim 1 and 2, with a lid", but not the 2 of "claim 1 and 2 cups". A list that runs into a common unit, as in "claim 1, 2 or 3 mm thick", is refused.
+- A reference is a number in digits after "claim" or "claims", in any case and with or without "no." or "#". So is each number of "claim 1, 2 or 4", "claims 1 and 2" and "claim 1 and 2, with a lid", but not the 2 of "claim 1 and 2 cups".
+- A number that could be either a claim or a quantity is refused. That's a cited one with a common unit or more of a term after it ("claim 3 days", "claim 1 or 2-propanol"), the last of a list if it seems to count something ("claim 1, 2 or 3 cups"), and one that's joined to a reference but has no unit or plural ("claim 1 and 2 heated", "claim 1 (or 2)").
+- A reference that's written another way is refused: "claim two", "claim II", "claim (2)", "cl. 2", "ofclaim 2", "the second claim" or "claim 1 or two".
 - A range, such as "claims 1 to 3" or "any preceding claim", is refused, since renumbering could change what it takes in. A file that has one isn't opened until it's mended.
-- Two numbers make a range if a word such as "to" or "through" joins them, or any symbol other than "&" and ordinary punctuation. "Claim 1 to 90" is one unless a common unit follows, such as "degrees". So are "between claims 1 and 3", "claim 1 et seq", "any of the claims above", and "claims" with one number that doesn't end its clause.
-- A claim that becomes independent loses its "of claim N", and one that becomes dependent gains it. If the result would cite the wrong claim, the move is refused. Editing the wording to cite another parent moves the claim.
+- Two numbers make a range if a word such as "to" or "through" joins them, or any symbol other than "&" and ordinary punctuation. "Claim 1 to 90" is one unless a common unit follows, such as "degrees". So are "between claims 1 and 3", "claim 1 et seq", "any of the claims above", "one of the claims", and "claims" with one number that doesn't end its clause.
+- A claim that becomes independent loses its "of claim N", and one that becomes dependent gains it. If the result would cite the wrong claim, or keep part of the reference, as it would of "claim 1(a)" or an uncommon link such as "as laid out in", the move is refused. "The" becomes "An" before a small vowel, and otherwise "A", however the word sounds. Editing the wording to cite another parent moves the claim.
 - Adding, rewording or moving is refused if any claim would then cite itself or a later one. The message names the two claims as they're numbered now, or says "the new claim". Nothing changes, and typed text stays, to be corrected.
 - Moving a claim under another one that its wording already cites is refused, and I'm told to edit the wording instead. A wording that I type or open may still name one claim twice.
 - A claim can't be deleted while one outside its branch cites it or one of its dependents.
@@ -24,10 +29,11 @@
 - A feature that a claim only mentions counts toward matching.
 - A claim that has no features, of its own or inherited, matches every example.
 - Only a feature that a claim introduces can be lifted. A lift leaves a mention of it in that claim, and changes no wording.
-- Features are separated by semicolons. Names that differ only in case or spacing are one feature, spelled as it was first.
-- A claim's wording is kept on one line. In a file it may run over several, up to one that ends with a period. Until then, a line that begins like a tag or an example has the file refused if it ends with a period, or begins "product:" or "earlier invention:" in lower case, unless it's laid out just as a save writes it.
+- Features are separated by semicolons. Names that differ only in case, or in how many spaces part their words, are one feature, spelled as it was first. Invisible characters, such as soft hyphens, are dropped from them.
+- A claim's wording is kept on one line. In a file it may run over several, up to one that ends with a period. Until then, a line that begins like a tag or an example has the file refused if it ends with a period, or begins "product:" or "earlier invention:" in lower case, unless it's laid out just as a save writes it. So does a numbered line after one that ends with a colon, a semicolon, a comma, "and" or "or", since it could be a step.
+- Any of Unicode's line breaks ends a line of a file.
 - A file with a line that isn't understood, a repeated number, a reference to a missing claim or a circle of parents is refused with exit code 1, and left as it is.
 - If something else has changed the file since it was read, a save asks before overwriting it.
 - The draft counts as unsaved after any save that fails. If I've made edits, it also does if the file turns out to have changed or gone when I quit or the program is stopped.
-- Text that I'm still typing isn't part of the draft, and isn't kept if the program is stopped.
+- Text that I'm still typing isn't part of the draft, so if the program is stopped it's kept in a file of its own, on one line. Esc drops it.
 - If unsaved work can't be put in `recovered-claims/`, it's printed.

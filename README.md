@@ -36,7 +36,7 @@ Here claim 1 matches an earlier invention, and claim 5 is flagged for mentioning
 
 An edit is refused if any claim would then cite itself or a later one, and the message names the two. To put a claim under another that it already cites, edit its wording.
 
-Your file changes only when you save. After Ctrl-C, a signal such as SIGTERM or a closed terminal, unsaved work is put in `recovered-claims/`, in the working folder.
+Your file changes only when you save. After Ctrl-C, a signal such as SIGTERM or a closed terminal, unsaved work is put in `recovered-claims/`, in the working folder. So is any text that you were typing.
 
 ## The file
 It's plain text, so a numbered list of claims can be pasted into it and opened. A claim's parent is the first claim that its wording cites.
@@ -54,9 +54,9 @@ It's plain text, so a numbered list of claims can be pasted into it and opened. 
     Earlier invention: Open pan
        has: vessel; heater
 
-A claim may run over several lines, up to its period. If one of them could be a tag or an example, as "product: a pot." could, the file is refused until you join that line to the one above.
+A claim may run over several lines, up to its period. If one of them could be a tag, an example or another claim, as "product: a pot." or a step numbered "1." could, the file is refused until you join that line to the one above.
 
-Cite claims one by one, in digits. A range such as "claim 1 to 3" is refused, so spell out a count that looks like one, as in "joining the pot of claim 1 to two pipes".
+Cite claims one by one, in digits. A range such as "claim 1 to 3" is refused, so spell out a count that looks like one, as in "joining the pot of claim 1 to two pipes". Also refused are "claim two", and a number that could be either a claim or a quantity, as in "claim 1, 2 or 3 cups". "Claim 1 or claim 2," is always understood.
 
 Opening or printing a file puts it in outline order, with each claim's dependents straight after it, and every claim after all that it cites. Some lists have no such order, even though each claim refers back: say that a claim under 2 also cites 3, and a claim under 3 also cites one under 2. Such a file is refused with exit code 1 and left as it is, and so is one in which a claim cites itself. The message names a claim and the one that it can't follow, by the file's numbers.
 
@@ -75,25 +75,26 @@ The proofs about claims start from the references and tags that were found. Find
 - A move from one parent to another changes only that number, and never makes two references that named different claims name the same one. A claim that becomes dependent or independent keeps its words, apart from the reference, a link such as "of" before it, a comma after it, and "A" or "An" for "The".
 - A branch moves whole, to the place that its key names, and the other claims stay in order. A new claim goes last among its siblings.
 - Once its wording has been read, a new or reworded claim is refused only if it cites a claim that doesn't exist, or some claim would then cite itself or a later one.
-- A move is refused only if there's no such place, some claim would then cite itself or a later one, or the wording has to be edited by hand. That's when it already cites the new parent, has a second reference and would become independent, or would be misread once it has gained or lost its reference. A deletion is refused only if a claim that would stay cites one that would go.
+- A move is refused only if there's no such place, some claim would then cite itself or a later one, or the wording has to be edited by hand. That's when it already cites the new parent, has a second reference and would become independent, would be misread once it has gained or lost its reference, or is judged to keep part of that reference. A deletion is refused only if a claim that would stay cites one that would go.
 - An edit that's refused leaves the claims as they were. The draft from before an edit is kept, and undo and redo bring back the one that was kept.
 
 **Files**
 - When a file's claims get their new numbers, each keeps its words and tags, and each reference still names the same claim.
 - Only a save can replace a file. Keeping unsaved work makes a new one, and `--print` changes none.
 - A save that finds the file changed doesn't overwrite it, unless you've been asked and pressed `o`. A save that fails leaves the draft unsaved.
-- Quitting follows a save that succeeded, a look that found nothing unsaved, or your `x` when asked. After Ctrl-C or a signal, edits that count as unsaved are put in `recovered-claims/`, or else printed.
+- A draft counts as unsaved whenever it differs from the one that the file is known to hold. Quitting follows a save that succeeded, a look that found nothing unsaved, or your `x` when asked.
+- After Ctrl-C or a signal, unsaved edits and any text that's being typed are put in `recovered-claims/`, or else printed.
 
 ## What's checked each time
 - Before a save writes anything, its text is read back, and has to give the same draft. If it didn't, the file would be left alone. That it always does is only tested, and the copy in `recovered-claims/` isn't checked.
 - The order that's chosen for a file has every claim once, after all that it cites.
 
 ## What's only tested
-- Finding the references and ranges in a claim's words, and writing them out as text. NOTES.md says which are found. One that's put another way, such as "claim one" or "the first claim", is taken for ordinary words, and isn't renumbered.
+- Finding the references and ranges in a claim's words, and writing them out as text. NOTES.md says which are found, which are refused, and which are known to be misread. One that's put in yet another way is taken for ordinary words, and isn't renumbered.
 - Splitting a file into claims, tags and examples, and writing or printing them.
-- Where in a claim's words a new reference goes, and which claims a refusal names. Random edits are compared with a plain model.
+- Where in a claim's words a new reference goes, whether an old one can be taken out whole, and which claims a refusal names. Random edits are compared with a plain model.
 - The order that a file's claims are put in, and that a file is only refused for its order if it has none. Random files are compared with a plain model.
 - Saving with a full disk, a power cut or two copies at once, and noticing at the end that the file has changed.
-- The screen, which edit each key makes, the order of the lists of features, and treating names that differ in case as one feature.
+- The screen, which edit each key makes, the order of the lists of features, and treating names that differ in case or in invisible characters as one feature.
 
 The chart goes by the tags. Nothing checks that they agree with a claim's words.
