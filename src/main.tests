@@ -369,3 +369,10 @@ test "a file is left alone if a claim can't follow one that it cites" with scena
     )
   })
 }
+
+test "a reference is found though it has invisible characters in it" with scenarios {
+  with_sample(() => {
+    expect printed("10. A pot.\n20. The pot of cla\u{ad}im 1\u{200b}0, with a lid.\n")
+      == ["1. A pot.", "2. The pot of claim 1, with a lid."]
+  })
+}
