@@ -185,3 +185,16 @@ test "a damaged file is refused, or loses nothing at the next save" (at: u16, by
   loaded = read(damaged.utf8_lossy()) catch _ { return }
   expect read(write(loaded.contents)).contents == loaded.contents
 }
+
+test "wherever an invisible character is put in a claim or its tags, the file reads the same" {
+  text = "10. A pot with\na base.\nintroduces: base\n20. Lid of claim 10\n30. Tap of claim 20.\n"
+  hidden = each("\u{ad}", "\u{200b}", "\u{200e}", "\u{202c}", "\u{fe0f}", "\u{feff}")
+  for at in 0..=text.size {
+    expect read("{text[..at]}{hidden}{text[at..]}") == read(text)
+  }
+}
+
+test "an example's name keeps its joiners" {
+  saved = "Product: می\u{200c}جوشد\n"
+  expect write(read(saved).contents) == saved
+}

@@ -164,3 +164,14 @@ test "a wording with any new parent reads back the same" (pieces: List<Piece>, p
   changed = wording.with_parent(parent.map(at => Size(at))) else return
   expect Wording.parse(changed.text()) == changed
 }
+
+test "nothing that's invisible changes how a wording is read" {
+  typed = "The pot of claim 12 or 3, 5 mm thick."
+  for code in 0x80..0x11_0000 {
+    hidden = Char.of(u32(code)) else continue
+    if not unicode.is_default_ignorable(hidden) { continue }
+    expect Wording.parse(typed.chars.map(c => "{hidden}{c}{hidden}").join(""))
+      == Wording.parse(typed)
+    expect Wording.parse("{hidden} {hidden}") fails :blank
+  }
+}
