@@ -29,7 +29,8 @@
 - A feature that a claim only mentions counts toward matching.
 - A claim that has no features, of its own or inherited, matches every example.
 - Only a feature that a claim introduces can be lifted. A lift leaves a mention of it in that claim, and changes no wording.
-- Features are separated by semicolons. Names that differ only in case, or in how many spaces part their words, are one feature, spelled as it was first. Invisible characters, such as soft hyphens, are dropped from them.
+- Features are separated by semicolons. Names that differ only in case, or in how many spaces part their words, are one feature, spelled as it was first.
+- Invisible characters, such as soft hyphens, are dropped from wordings and features, whether they're opened or typed.
 - A claim's wording is kept on one line. In a file it may run over several, up to one that ends with a period. Until then, a line that begins like a tag or an example has the file refused if it ends with a period, or begins "product:" or "earlier invention:" in lower case, unless it's laid out just as a save writes it. So does a numbered line after one that ends with a colon, a semicolon, a comma, "and" or "or", since it could be a step.
 - Any of Unicode's line breaks ends a line of a file.
 - A file with a line that isn't understood, a repeated number, a reference to a missing claim or a circle of parents is refused with exit code 1, and left as it is.

@@ -72,9 +72,9 @@ pub fn read(text: Str) -> Loaded {
   plain = with_line_feeds(text)
   lines = plain.lines()
   for index, written in lines {
-    line = wording.tidy(written)
+    line = wording.visible(written)
     if not is_as_saved(written, lines.get(index - 1)) { reader.check_not_words(index + 1, line) }
-    reader.read_line(index + 1, line)
+    reader.read_line(index + 1, line, written)
   }
 
   claims = reader.paragraphs.map(paragraph => paragraph.numbered())
@@ -134,7 +134,8 @@ fn could_be_label_or_words(line: Str) -> Bool {
   ((is_example or is_tag) and line.ends_with(".")) or (is_example and label == name)
 }
 
-fn Reader.read_line(edit self, number: Int, line: Str) {
+// `line` is what can be seen of `written`. An example's name keeps the rest, such as its joiners.
+fn Reader.read_line(edit self, number: Int, line: Str, written: Str) {
   if line.is_empty() { return }
 
   if claim_heading(line) is some((position, words)) {
@@ -143,7 +144,8 @@ fn Reader.read_line(edit self, number: Int, line: Str) {
     return
   }
 
-  if line.cut(':') is (label, some(value)) and @read_labeled(number, label.lower_ascii(), value) {
+  if written.cut(':').1 is some(value)
+      and @read_labeled(number, line.cut(':').0.lower_ascii(), value) {
     return
   }
 
@@ -171,11 +173,12 @@ fn example_kind(label: Str) -> Kind? {
 // Returns false if the label isn't one of the format's.
 fn Reader.read_labeled(edit self, number: Int, label: Str, value: Str) -> Bool {
   if example_kind(label) is some(kind) {
-    if value.is_blank() {
+    name = wording.tidy(value)
+    if name.is_empty() {
       fail LineError { number, problem: "an example needs a name" }
     }
 
-    @examples.push(Example { kind, name: wording.tidy(value) })
+    @examples.push(Example { kind, name })
     @section = :example
   } else if Role.from_name(label) is some(role) {
     if @section is :start | :example {

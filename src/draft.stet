@@ -27,7 +27,7 @@ pub fn Vocabulary.names(self) -> List<Text> { @by_key.values() }
 pub fn Vocabulary.read_list(edit self, typed: Str) -> List<Text> {
   var names = Set<Text>()
   for part in typed.split(';') {
-    name = wording.tidy(unicode.split_where(part, unicode.is_default_ignorable).join(""))
+    name = wording.visible(part)
     if not name.is_empty() { names.add(@spelling(name)) }
   }
 

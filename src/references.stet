@@ -90,7 +90,7 @@ const units = [
   "seconds", "minutes", "hours", "days",
 ]
 
-// Finds the numbers that follow "claim" or "claims" in a text that's tidy and in lower case.
+// Finds the numbers that follow "claim" or "claims" in a visible text that's in lower case.
 pub fn cited_numbers(text: Str) -> List<Span> {
   var input = scan.new(text), spans = List<Span>(), words = List<Str>()
   while not input.is_at_end() {
@@ -279,12 +279,8 @@ fn may_be_counted(word: Str) -> Bool {
 // Returns the next number, if there's one close by, and what comes before it, without any label.
 fn next_number(text: Str, at: Size) -> (Text, Span)? {
   start = at + try text[at..].first_bytes(max_joint_size).bytes.find_in(digits)
-  joint = unicode.split_where(text[at..start], is_unseen).join("")
+  joint = text[at..start].replace(" ", "")
   ("{without_any(joint, labels)}", Span { start, end: text.bytes.skip(start, digits) })
-}
-
-fn is_unseen(c: Char) -> Bool {
-  c == ' ' or (Int(c) > 127 and unicode.is_default_ignorable(c))
 }
 
 // The "(a)" of "claim 1(a)" names a part of that claim.

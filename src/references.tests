@@ -182,19 +182,7 @@ test "a number that has words of its own is neither a claim nor a reason to refu
 
 test "a reference is found however its number is labeled or spaced" {
   word = each("claim", "claims", "claim(s)")
-  label = each(
-    "",
-    " ",
-    " no. ",
-    " no.",
-    " no ",
-    " nos. ",
-    " number ",
-    " numbers ",
-    "#",
-    " # ",
-    "\u{200b} ",
-  )
+  label = each("", " ", " no. ", " no.", " no ", " nos. ", " number ", " numbers ", "#", " # ")
   expect cited("the kettle of {word}{label}1 or{label}2.") == ["1", "2"]
   expect cited("the kettle of {word}{label}1 ,{label}2 &{label}4.") == ["1", "2", "4"]
 }

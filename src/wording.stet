@@ -50,8 +50,14 @@ pub fn tidy(text: Str) -> Text {
     .join(" ")
 }
 
+// Tidies text whose words will be compared, so it also drops what can't be seen. That comes first,
+// since `tidy` would part a word at a direction mark.
+pub fn visible(text: Str) -> Text {
+  tidy(unicode.split_where(text, unicode.is_default_ignorable).join(""))
+}
+
 pub fn Wording.parse(typed: Str) -> Wording {
-  text = tidy(typed)
+  text = visible(typed)
   if text.is_empty() { fail WordingError.blank }
 
   spans = references.cited_numbers(text.lower_ascii())

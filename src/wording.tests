@@ -14,6 +14,7 @@ test "the first claim that's cited is the parent" {
 test "every number in a list of claims is a reference" {
   expect cited("The kettle of claim 1 or 2.") == [1, 2]
   expect cited("The kettle of claim 1, 2, or 4.") == [1, 2, 4]
+  expect cited("The kettle of claim\u{200b} 1 ,\u{200b} 2 or\u{200b} 4.") == [1, 2, 4]
   expect cited("The kettle of claim 1 or claim 2.") == [1, 2]
   expect cited("The kettle of claims 1 and 2.") == [1, 2]
   expect cited("The kettle of one of claims 1, 2, 3, with a lid.") == [1, 2, 3]
