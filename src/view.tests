@@ -405,3 +405,17 @@ test "whatever keys are pressed, the draft saves and reads back" (
   expect not screen.state.is_unsaved()
   expect App.open("claims.txt").contents == screen.state.contents
 }
+
+test "a claim that's made independent begins with the article that its subject takes" {
+  (subject, expected) = each(
+    ("unit", "A unit"),
+    ("use", "A use"),
+    ("user interface", "A user interface"),
+    ("eukaryotic cell", "A eukaryotic cell"),
+    ("umbrella", "An umbrella"),
+    ("uninterruptible supply", "An uninterruptible supply"),
+  )
+
+  var screen = Screen.of("1. A pot.\n2. The {subject} of claim 1, with a lid.")
+  expect screen.press("j<").contains("2. {expected}, with a lid.")
+}
