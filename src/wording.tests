@@ -176,3 +176,43 @@ test "nothing that's invisible changes how a wording is read" {
     expect Wording.parse("{hidden} {hidden}") fails :blank
   }
 }
+
+// Subjects as English has them, on both sides of each spelling that decides the article.
+const subjects = [
+  "An apparatus",
+  "An engine",
+  "An ether",
+  "An inlet",
+  "An oven",
+  "A pot",
+  "A yoke",
+  "A 3D printer",
+  "A use",
+  "A user interface",
+  "A used tire",
+  "An usher's lamp",
+  "A utility knife",
+  "A utilization meter",
+  "An utterance detector",
+  "A eukaryotic cell",
+  "A eutectic alloy",
+  "A European plug",
+  "An evaporator",
+  "A unit",
+  "A universal joint",
+  "A uniform",
+  "A union nut",
+  "An uninterruptible supply",
+  "An uninsulated wire",
+  "An undercarriage",
+  "An umbrella",
+  "An urn",
+  "An ultrasonic probe",
+  "An apparatus for use in a unit",
+]
+
+test "a subject gets its own article back when its claim becomes independent again" {
+  text = "{subjects[each(0..subjects.size)]}{each(".", ", with a lid.")}"
+  dependent = moved(text, 0) else panic("{text} can't be moved")
+  expect dependent.starts_with("The ") and moved(dependent, none) == text
+}
