@@ -21,7 +21,7 @@
 - A reference that's written another way is refused: "claim two", "claim II", "claim (2)", "cl. 2", "ofclaim 2", "the second claim" or "claim 1 or two".
 - A range, such as "claims 1 to 3" or "any preceding claim", is refused, since renumbering could change what it takes in. A file that has one isn't opened until it's mended.
 - Two numbers make a range if a word such as "to" or "through" joins them, or any symbol other than "&" and ordinary punctuation. "Claim 1 to 90" is one unless a common unit follows, such as "degrees". So are "between claims 1 and 3", "claim 1 et seq", "any of the claims above", "one of the claims", and "claims" with one number that doesn't end its clause.
-- A claim that becomes independent loses its "of claim N", and one that becomes dependent gains it. If the result would cite the wrong claim, or keep part of the reference, as it would of "claim 1(a)" or an uncommon link such as "as laid out in", the move is refused. "The" becomes "An" before a small vowel, and otherwise "A", however the word sounds. Editing the wording to cite another parent moves the claim.
+- A claim that becomes independent loses its "of claim N", and one that becomes dependent gains it. If the result would cite the wrong claim, or keep part of the reference, as it would of "claim 1(a)" or an uncommon link such as "as laid out in", the move is refused. Editing the wording to cite another parent moves the claim.
 - Adding, rewording or moving is refused if any claim would then cite itself or a later one. The message names the two claims as they're numbered now, or says "the new claim". Nothing changes, and typed text stays, to be corrected.
 - Moving a claim under another one that its wording already cites is refused, and I'm told to edit the wording instead. A wording that I type or open may still name one claim twice.
 - A claim can't be deleted while one outside its branch cites it or one of its dependents.

@@ -36,6 +36,8 @@ Here claim 1 matches an earlier invention, and claim 5 is flagged for mentioning
 
 An edit is refused if any claim would then cite itself or a later one, and the message names the two. To put a claim under another that it already cites, edit its wording.
 
+When a claim is made independent, its "The" becomes "A" or "An". That goes by spelling: it's "An" before a small a, e, i, o or u, but "A" before a word that begins with "use", "uti", "eu", or "uni" other than "unin". Where that's wrong, as in "A hourglass" or "An one-way valve", edit the wording.
+
 Your file changes only when you save. After Ctrl-C, a signal such as SIGTERM or a closed terminal, unsaved work is put in `recovered-claims/`, in the working folder. So is any text that you were typing.
 
 ## The file

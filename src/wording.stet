@@ -260,5 +260,12 @@ fn indefinite(subject: Str) -> Text {
   claim is_same_subject(result, subject)
 
   noun = subject.strip_prefix("The ") else return subject
-  if noun.get(0) is some('a' | 'e' | 'i' | 'o' | 'u') { "An {noun}" } else { "A {noun}" }
+  if begins_with_vowel_sound(noun) { "An {noun}" } else { "A {noun}" }
+}
+
+// This goes by spelling, so it's wrong about a few words, such as "hour".
+fn begins_with_vowel_sound(word: Str) -> Bool {
+  if word.starts_with("unin") { return true }
+  if ["use", "uti", "eu", "uni"].any(start => word.starts_with(start)) { return false }
+  word.get(0) is some('a' | 'e' | 'i' | 'o' | 'u')
 }
