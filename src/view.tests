@@ -419,3 +419,19 @@ test "a claim that's made independent begins with the article that its subject t
   var screen = Screen.of("1. A pot.\n2. The {subject} of claim 1, with a lid.")
   expect screen.press("j<").contains("2. {expected}, with a lid.")
 }
+
+const down = "\x1b[B"
+const too_small = "The window is too small."
+
+test "a terminal of 10 rows shows the chosen claim with its cells" {
+  var screen = Screen.of(sample, (80, 10))
+  expect screen.press("").lines().any(line => line.contains("1. An") and line.contains("●   ●   ▲"))
+  expect screen.press(down).lines().any(line => line.contains("2. The") and line.contains("●   ·"))
+}
+
+test "a terminal of 3 rows says that it's too small, and q still quits" {
+  var screen = Screen.of(sample, (80, 3))
+  expect screen.press("").contains(too_small)
+  _ = screen.press("q")
+  expect screen.session.has_quit()
+}
