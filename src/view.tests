@@ -435,3 +435,20 @@ test "a terminal of 3 rows says that it's too small, and q still quits" {
   _ = screen.press("q")
   expect screen.session.has_quit()
 }
+
+test "any window shows the chosen claim's number and a cell, or says that it's too small" {
+  (columns, rows) = each(
+    (80, each(1..14)),
+    (each(24, 30, 40), each(1, 3, 6, 9, 10, 12)),
+    (each(6..24), each(10, 24)),
+  )
+
+  // Each leaves claim 3 chosen. A long message takes rows from the chart.
+  keys = each("jj", "jji", "jj<q", "vjj\r", "jje{clear_line}claims 1-3\r")
+  var screen = Screen.of(sample, (columns, rows))
+  shown = screen.press(keys)
+  has_row = shown.lines().any(line => line.contains(" 3.") and line.contains("●"))
+  says_too_small = shown.words().list().join(" ").contains(too_small)
+  expect has_row != says_too_small and not shown.contains("1-0")
+  if columns == 80 and rows >= 10 { expect has_row }
+}
