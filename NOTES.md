@@ -34,6 +34,7 @@
 - A claim's wording is kept on one line. In a file it may run over several, up to one that ends with a period. Until then, a line that begins like a tag or an example has the file refused if it ends with a period, or begins "product:" or "earlier invention:" in lower case, unless it's laid out just as a save writes it. So does a numbered line after one that ends with a colon, a semicolon, a comma, "and" or "or", since it could be a step.
 - Any of Unicode's line breaks ends a line of a file.
 - A file with a line that isn't understood, a repeated number, a reference to a missing claim or a circle of parents is refused with exit code 1, and left as it is.
+- In a short window the chart drops its border, and then its heading, to show the chosen claim. If there's still no room for that claim's number and a cell, the screen says that the window is too small, and the keys go on working.
 - If something else has changed the file since it was read, a save asks before overwriting it.
 - The draft counts as unsaved after any save that fails. If I've made edits, it also does if the file turns out to have changed or gone when I quit or the program is stopped.
 - Text that I'm still typing isn't part of the draft, so if the program is stopped it's kept in a file of its own, on one line. Esc drops it.

@@ -12,38 +12,81 @@ pub data Window { first: Size, end: Size }
 
 // Keeps the cursor near the middle, unless it's near an end of the list.
 pub fn Window.around(cursor: Size, count: Size, room: Int) -> Window {
+  claim if cursor < count and room > 0 { result.first <= cursor < result.end }
+
   size = max(min(room, count), 0)
   first = max(min(cursor - size / 2, count - size), 0)
   Window { first, end: first + size }
 }
 
+// What the panel's border and padding take.
+const border_columns = 4
+const border_rows = 2
+
+// In a short window, the chart gives up its border, and then its heading, to show a claim.
 pub fn show(state: App) {
-  ui.panel("Claims", height: :fill, padding: (1, 0), () => {
-    if state.contents.tree.size() == 0 { return ui.text("Press n to write the first claim.") }
-    ui.canvas((edit frame) => draw(edit frame, state))
+  ui.with_size((width, height) => {
+    has_border = height >= border_rows + 2
+    inner_width = if has_border { width - border_columns } else { width }
+    if height == 0 or not is_wide_enough(state, inner_width) {
+      ui.overlay(:top_left, width: :fill, () => {
+        ui.text("The window is too small.", style: styles.warning)
+      })
+    } else if has_border {
+      ui.panel("Claims", height: :fill, padding: (1, 0), () => contents(state))
+    } else {
+      contents(state)
+    }
   })
 }
 
-fn draw(edit frame: Frame, state: App) {
-  tree = state.contents.tree
-  examples = state.contents.examples
+fn contents(state: App) {
+  if state.contents.tree.size() == 0 { return ui.text("Press n to write the first claim.") }
+  ui.canvas((edit frame) => draw(edit frame, state))
+}
+
+// How the chart's width is shared between the outline and the examples that are in view.
+type Columns { outline_width: Int, cell_width: Int, examples: Window }
+
+fn Columns.of(state: App, width: Int) -> Columns {
   labels = state.contents.labels()
   cell_width = (labels.map(label => label.size).max() else 0) + 2
-  columns = Window.around(state.selected_example, examples.size, frame.columns / 2 / cell_width)
-  rows = Window.around(cursor(state), tree.size(), frame.rows - 1)
-  outline_width = frame.columns - (columns.end - columns.first) * cell_width
+  examples = Window.around(state.selected_example, labels.size, max(width / 2 / cell_width, 1))
+  Columns {
+    outline_width: width - (examples.end - examples.first) * cell_width,
+    cell_width,
+    examples,
+  }
+}
 
-  frame.put(0, 0, unicode.truncate(heading(state, rows, columns), outline_width), styles.muted)
-  for at in rows.first..rows.end {
-    frame.put_row(0, 1 + at - rows.first, outline_row(state, at, outline_width))
+// Whether there's room for the chosen claim's number, beside the cells.
+fn is_wide_enough(state: App, width: Int) -> Bool {
+  if state.contents.tree.size() == 0 { return true }
+  at = cursor(state)
+  row = outline_row(state, at, Columns.of(state, width).outline_width)
+  row.any(run => run.text.starts_with("{at + 1}."))
+}
+
+fn draw(edit frame: Frame, state: App) {
+  labels = state.contents.labels()
+  Columns { outline_width, cell_width, examples } = Columns.of(state, frame.columns)
+  top = if frame.rows > 1 { 1 } else { 0 }
+  rows = Window.around(cursor(state), state.contents.tree.size(), frame.rows - top)
+
+  if top > 0 {
+    frame.put(0, 0, unicode.truncate(heading(state, rows, examples), outline_width), styles.muted)
   }
 
-  for index in columns.first..columns.end {
-    left = outline_width + (index - columns.first) * cell_width + 2
+  for at in rows.first..rows.end {
+    frame.put_row(0, top + at - rows.first, outline_row(state, at, outline_width))
+  }
+
+  for index in examples.first..examples.end {
+    left = outline_width + (index - examples.first) * cell_width + 2
     style = if index == state.selected_example { styles.selection } else { styles.strong }
-    frame.put(left, 0, labels[index], style)
+    if top > 0 { frame.put(left, 0, labels[index], style) }
     for at in rows.first..rows.end {
-      frame.put_row(left, 1 + at - rows.first, cell(state, at, index))
+      frame.put_row(left, top + at - rows.first, cell(state, at, index))
     }
   }
 }
