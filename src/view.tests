@@ -452,3 +452,9 @@ test "any window shows the chosen claim's number and a cell, or says that it's t
   expect has_row != says_too_small and not shown.contains("1-0")
   if columns == 80 and rows >= 10 { expect has_row }
 }
+
+test "a claim with no comma after its reference can be made independent" {
+  var screen = Screen.of("1. A pot.\n2. The pot of claim 1 further comprising a lid.")
+  _ = screen.press(each("j<", "jvt"))
+  expect screen.claims() == ["1. A pot.", "2. A pot further comprising a lid."]
+}
