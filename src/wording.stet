@@ -138,6 +138,13 @@ pub fn Wording.with_parent(self, parent: Size?) -> Wording? {
     }
   }
 
+  // None of it would be left if it has a known link, and no label after its number.
+  claim if parent is none and @citations.size == 1 {
+    if has_known_link(@opening) and not begins_with_label(@citations[0].after) {
+      result == independent_form(@opening, @citations[0].after).checked()
+    }
+  }
+
   // No other reference is ever dropped or merged to let a move through.
   claim if parent is none and @citations.size > 1 { result is none }
   claim if parent is some(target) and @also_cites(target) { result is none }
@@ -158,6 +165,26 @@ pub fn Wording.with_parent(self, parent: Size?) -> Wording? {
       independent_form(@opening, first.after).checked()
     }
   }
+}
+
+// Whether an opening is like "The kettle of claim ", and not "The kettle of any one of claim ".
+spec fn has_known_link(opening: Str) -> Bool {
+  linked = up_to_last_claim(opening)
+  any link in parent_links { linked.ends_with(link) } and every link in parent_links {
+    not linked.ends_with(" one" + link) and not linked.ends_with(" any" + link)
+  }
+}
+
+spec fn up_to_last_claim(opening: Str) -> Str {
+  opening[..opening.lower_ascii().cut_last_text("claim").0.size].trim()
+}
+
+// Whether the words after a number begin with more of its reference, as in "1a" or "1 above".
+spec fn begins_with_label(after: Str) -> Bool {
+  after.starts_with("(")
+    or after.starts_with(" (")
+    or after.starts_with(" above")
+    or (after.chars.first() is some(c) and unicode.is_letter(c))
 }
 
 // Returns the wording, unless its text would be read as something else.
@@ -238,8 +265,9 @@ fn before_claim(opening: Str) -> Str {
 // Turns an opening such as "The kettle of claim " into "The kettle".
 fn subject_of(opening: Str) -> Text {
   // It drops only the last "claim" with its label, and one link.
-  spec linked = opening[..opening.lower_ascii().cut_last_text("claim").0.size].trim()
+  spec linked = up_to_last_claim(opening)
   claim result == linked or any link in parent_links { result + link == linked }
+  claim if any link in parent_links { linked.ends_with(link) } { result != linked }
 
   before_word = before_claim(opening)
   for link in parent_links {

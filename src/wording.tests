@@ -94,6 +94,40 @@ test "however it cites its parent, a claim loses all of the reference or isn't m
   expect text == "A kettle, with a lid."
 }
 
+// The claim on `with_parent` shares the list of links with the code, and lets a move be refused if
+// its result wouldn't read back.
+test "a claim with a known link and no label can always be made independent" {
+  link = each(
+    "of",
+    "according to",
+    "in accordance with",
+    "as in",
+    "as per",
+    "as claimed in",
+    "as recited in",
+    "as defined in",
+    "as described in",
+    "as set forth in",
+  )
+
+  reference = each("claim 1", "Claim 12", "claim no. 3")
+  rest = each(
+    "",
+    ".",
+    ", with a lid.",
+    ": a lid.",
+    "; and a lid.",
+    " further comprising a lid.",
+    " wherein it's hot.",
+    " having a lid.",
+    " made of steel.",
+    " in a box (10).",
+    " and 2 cups.",
+  )
+
+  expect moved("The pot {link} {reference}{rest}", none) == "A pot{rest}"
+}
+
 test "a claim that becomes dependent and then independent has its words back" {
   subject = each("A kettle", "An urn", "Tea", "A way to claim a prize")
   text = subject + each(".", ", with a lid.", ": a lid; and a tap.")
