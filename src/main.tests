@@ -376,3 +376,47 @@ test "a reference is found though it has invisible characters in it" with scenar
       == ["1. A pot.", "2. The pot of claim 1, with a lid."]
   })
 }
+
+test "a backslash lets in a phrase that would be refused, and is saved but not printed"
+    with scenarios {
+  with_sample(() => {
+    marked = "1. A method comprising flagging any \\claim below a threshold.\n"
+    expect printed(marked) == ["1. A method comprising flagging any claim below a threshold."]
+
+    process = open("pot.txt")
+    press(process, "", `  1. A method comprising flagging any \claim below`)
+    press(process, "nA way to claim \\3 prizes.\rs", "Saved 2 claims.")
+    expect read_file("pot.txt") == "{marked}\n2. A way to claim \\3 prizes.\n"
+  })
+}
+
+test "what's marked isn't renumbered, and the other references are" with scenarios {
+  with_sample(() => {
+    text = """
+      10. A ticket.
+      20. A method of using a ticket to \\claim 10 prizes.
+      30. The ticket of claim 10, \\2 or \\3 inches wide.
+      """
+    expect printed(text) == [
+      "1. A ticket.",
+      "2. The ticket of claim 1, 2 or 3 inches wide.",
+      "3. A method of using a ticket to claim 10 prizes.",
+    ]
+  })
+}
+
+test "--print leaves out a mark, and no other backslash" with scenarios {
+  with_sample(() => {
+    expect printed(`1. A method comprising: 1. Heating. \2. Stirring.`)
+      == ["1. A method comprising: 1. Heating. 2. Stirring."]
+    expect printed(`1. A pot marked a\b.`) == [`1. A pot marked a\b.`]
+  })
+}
+
+test "a file that's refused for a phrase is told of the backslash" with scenarios {
+  with_sample(() => {
+    write_file("pot.txt", "1. A method comprising flagging any claim below a threshold.")
+    ended = run_command("--print pot.txt")
+    expect ended.exit_code == 1 and ended.stderr.contains("backslash")
+  })
+}
