@@ -129,6 +129,24 @@ test "however its steps are numbered and laid out, a claim is read whole or refu
   expect "10{write(loaded.contents)[1..]}" == "{wording.tidy(text)}\n"
 }
 
+test "a line that begins with a mark is more of the claim above it" {
+  first = "1. A method comprising{each("", ":", ": heating.")}"
+  rest = each(`\2. Stirring.`, `\product: a pot.`, `\introduces: a gas.`)
+  expect write(read("{first}{each("\n", "\n\n", "\n   ")}{rest}").contents) == "{first} {rest}\n"
+}
+
+test "a listing leaves out just the backslashes that begin a word or a number" {
+  (saved, listed) = each(
+    (`\A (\2) 1-\3 \étui`, "A (2) 1-3 étui"),
+    (`A C:\\temp`, `A C:\temp`),
+    (`A a\b 1\2 é\b \ \. \(a) b\`, `A a\b 1\2 é\b \ \. \(a) b\`),
+    ("A e\u{301}\\b", "A e\u{301}\\b"),
+  )
+
+  contents = read("1. {saved}").contents
+  expect listing(contents.tree) == "1. {listed}\n" and write(contents) == "1. {saved}\n"
+}
+
 test "a claim that was saved unfinished still opens" {
   saved = "1. A pot{each("", ":", ";", ",", " and")}\n\n2. a cup.\n"
   expect write(read(saved).contents) == saved
@@ -143,6 +161,8 @@ table Trap  | text: Str {
   separator | ";"
   period    | "."
   mark      | "\u{feff}"
+  backslash | "\\"
+  marked    | " \\claim \\2"
 }
 
 data Typed { before: Text, trap: Trap, after: Text }

@@ -250,3 +250,113 @@ test "a subject gets its own article back when its claim becomes independent aga
   dependent = moved(text, 0) else panic("{text} can't be moved")
   expect dependent.starts_with("The ") and moved(dependent, none) == text
 }
+
+// A "^" stands where one mark is enough to make the phrase ordinary text.
+const misleading_phrases = [
+  "^any ^claim below a limit",
+  "^preceding ^claim",
+  "^one ^of ^the ^claims",
+  "^claims ^above",
+  "^claim ^3 prizes",
+  "^Claim ^3 days after",
+  "^claim ^no. ^3",
+  "^claim #^3",
+  "^claim ^0",
+  "^claims ^1 to 3",
+  "^claim ^two",
+  "^claim ^II",
+  "^claim (^2)",
+  "^cl. ^2",
+  "^ofclaim ^2",
+  "^the ^second ^claim",
+  "the ^2nd ^claim",
+  "^re-^claim ^5 liters",
+]
+
+// These follow "claim 7", which stays a reference.
+const misleading_endings = [
+  " ^to ^9", "-^9", " ^or ^2-propanol", " ^or ^2,3-diene", " ^and ^2 heated", " (^or ^2)",
+  ", ^2 or 3 cups", " ^or ^two", " ^et ^seq", " ^and ^following", " ^or ^2 steel cups",
+  " through ^claim ^9",
+]
+
+// Puts a mark at one of the places that a phrase has for it.
+fn marked_once(phrase: Str) -> Text {
+  parts = phrase.split('^').list()
+  at = each(1..parts.size)
+  "{parts[..at].join("")}\\{parts[at..].join("")}"
+}
+
+test "one mark makes a phrase ordinary text, and the other references are read as usual" {
+  phrase = marked_once(misleading_phrases[each(0..misleading_phrases.size)])
+  expect cited("A way to pay {phrase}.").is_empty()
+  expect cited("The way of claim 7 or 8, paying {phrase}, with the pot of claim 9.") == [7, 8, 9]
+}
+
+test "one mark ends a list or a range at the reference before it" {
+  ending = marked_once(misleading_endings[each(0..misleading_endings.size)])
+  expect cited("The pot of {each("claim", "claims")} 7{ending}.") == [7]
+}
+
+test "a mark on the words after a number doesn't change how that number is read" {
+  number = each("claim 3", "claim 1 or 2", "claim 1 and 2", "claim 1, 2 or 3", "claim 1 to 90")
+  rest =
+    each(" ^cups", " ^days", " ^or ^more ^lids", "-^ply", " ^wherein", " ^in ^which", " ^heated")
+  usual = cited("The pot of {number}{rest.replace("^", "")}.") catch _ { [] }
+  marked = cited("The pot of {number}{marked_once(rest)}.") catch _ { [] }
+
+  expect marked == usual
+}
+
+test "a mark elsewhere doesn't excuse \"claims\" with one number" {
+  expect cited(`A player who claims 3 \prizes.`) fails :range
+  expect cited(`The pot of claims 1 to three, with \2 lids.`) fails :range
+  expect cited(`The pot of claims 1 2 \and 3.`) fails :range
+}
+
+test "a backslash inside a word or a number marks nothing" {
+  expect cited(`The pot of claims 1\3.`) fails :range
+  expect cited(`The pot of a\claim 2.`) == [2]
+}
+
+// Joins the pieces, with a mark on the word or number of each that's chosen.
+fn with_marks(pieces: [(Piece, Bool)]) -> Text {
+  pieces
+    .map(((piece, is_marked)) => {
+      (gap, word) =
+        unicode.split_prefix_where(piece.text, c => not unicode.is_letter(c) and not c.is_digit())
+      if is_marked and not word.is_empty() { "{gap} \\{word} " } else { "{piece.text}" }
+    })
+    .join("")
+}
+
+test "a wording that's all marked is never refused, and cites nothing" (pieces: List<Piece>) {
+  expect cited("A {with_marks(pieces.map(piece => (piece, true)))}").is_empty()
+}
+
+test "no renumbering or move touches what's marked" (pieces: List<(Piece, Bool)>, parent: u8?) {
+  typed = "The pot of claim 5{with_marks(pieces)}"
+  var wording = Wording.parse(typed) catch _ { return }
+  for edit citation in wording.citations { citation.target += 100 }
+  for changed in [wording, wording.with_parent(parent.map(at => Size(at))) else wording] {
+    expect marked_words(changed.text()) == marked_words(typed)
+    expect Wording.parse(changed.text()) == changed
+  }
+}
+
+fn marked_words(text: Str) -> List<Text> {
+  text.split('\\').list()[1..].map(part => {
+    "{unicode.split_prefix_where(part, c => unicode.is_letter(c) or c.is_digit()).0}"
+  })
+}
+
+test "a marked subject takes the article that it would have had" {
+  expect moved(`The \urn of claim 1.`, none) == `An \urn.`
+  expect moved(`The \unit of claim 1.`, none) == `A \unit.`
+}
+
+test "each refusal of a phrase mentions the backslash" {
+  phrase = each("claims 1 to 3", "claim 3 days", "claim two", "claim 0")
+  message = { Wording.parse("The pot of {phrase}.").text() } catch e { "{e}" }
+  expect message.contains("backslash")
+}
