@@ -10,9 +10,9 @@
 1. A claim matches an example exactly when the example has all of the claim's own and inherited features.
 2. Every claim that I see, save or print is numbered after every claim that it cites.
 3. A feature is flagged exactly when a claim mentions it, and neither that claim nor an ancestor introduces it.
-4. Renumbering never changes what a claim says: each reference still names the same claim, apart from the parent of the claim that I moved.
+4. Renumbering never changes what a claim says: each reference still names the same claim, apart from the parent of the claim that I moved. It never touches a word or number that I've marked.
 5. Lifting a feature never changes what the claim that it came from covers, and never makes any claim cover more.
-6. What I save is what I get back, and my work is never lost or overwritten without my say.
+6. What I save is what I get back, marks included, and my work is never lost or overwritten without my say.
 
 ## Other rules
 - Claims are numbered from 1 in outline order, with each claim's dependents straight after it. A file with gaps or another order is renumbered as it's opened or printed, even one that the program saved, and then counts as unsaved. Among siblings, and among independent claims, the next is the earliest in the file whose branch cites nothing in a sibling's branch that's still to be placed.
@@ -21,6 +21,9 @@
 - A reference that's written another way is refused: "claim two", "claim II", "claim (2)", "cl. 2", "ofclaim 2", "the second claim" or "claim 1 or two".
 - A range, such as "claims 1 to 3" or "any preceding claim", is refused, since renumbering could change what it takes in. A file that has one isn't opened until it's mended.
 - Two numbers make a range if a word such as "to" or "through" joins them, or any symbol other than "&" and ordinary punctuation. "Claim 1 to 90" is one unless a common unit follows, such as "degrees". So are "between claims 1 and 3", "claim 1 et seq", "any of the claims above", "one of the claims", and "claims" with one number that doesn't end its clause.
+- A backslash is a mark if a letter or a digit comes straight after it, and none comes straight before it. It marks one word or number, with any parts that hyphens join to it.
+- A mark ends a list of claims, so neither quantity of "claim 1, \2 or 3 cups" is a reference, and "claims 1 \to 3" cites just claim 1. Marking the words after a number doesn't settle what that number is, so "claim 3 \days" is still refused.
+- In a file, a line that begins with a mark goes on with the wording above it, even after a period.
 - A claim that becomes independent loses its "of claim N", and one that becomes dependent gains it. If the result would cite the wrong claim, or keep part of the reference, as it would of "claim 1(a)" or an uncommon link such as "as laid out in", the move is refused. Editing the wording to cite another parent moves the claim.
 - Adding, rewording or moving is refused if any claim would then cite itself or a later one. The message names the two claims as they're numbered now, or says "the new claim". Nothing changes, and typed text stays, to be corrected.
 - Moving a claim under another one that its wording already cites is refused, and I'm told to edit the wording instead. A wording that I type or open may still name one claim twice.

@@ -5,7 +5,7 @@ A full-screen outline of patent claims. It tracks the features that each claim i
     stet build
     cp examples/kettle.txt my-claims.txt
     tmp/main my-claims.txt            # a file that doesn't exist yet starts empty
-    tmp/main --print my-claims.txt    # the claims alone, with no tags or examples
+    tmp/main --print my-claims.txt    # the claims alone, with no tags, examples or marks
 
 ```
 │ ● covers a product  ▲ matches an earlier invention            P1  P2  E1  E2 │
@@ -59,6 +59,8 @@ It's plain text, so a numbered list of claims can be pasted into it and opened. 
 A claim may run over several lines, up to its period. If one of them could be a tag, an example or another claim, as "product: a pot." or a step numbered "1." could, the file is refused until you join that line to the one above.
 
 Cite claims one by one, in digits. A range such as "claim 1 to 3" is refused, so spell out a count that looks like one, as in "joining the pot of claim 1 to two pipes". Also refused are "claim two", and a number that could be either a claim or a quantity, as in "claim 1, 2 or 3 cups". "Claim 1 or claim 2," is always understood.
+
+You have the last word. A backslash at the start of a word or a number marks it as ordinary text, as in `any \claim below` or `claim 1, \2 or \3 cups`. What's marked is never part of a reference or a range, never begins another claim, and is never renumbered or refused. The backslash is saved and shown on the screen, and `--print` leaves it out. Any other backslash, as in `a\b`, is an ordinary character. To print one at the start of a word, write two, as in `C:\\temp`.
 
 Opening or printing a file puts it in outline order, with each claim's dependents straight after it, and every claim after all that it cites. Some lists have no such order, even though each claim refers back: say that a claim under 2 also cites 3, and a claim under 3 also cites one under 2. Such a file is refused with exit code 1 and left as it is, and so is one in which a claim cites itself. The message names a claim and the one that it can't follow, by the file's numbers.
 

@@ -2,6 +2,7 @@
 // below each, and then the examples. README.md shows one.
 import unicode
 import ./draft { Draft, Example, Kind, Vocabulary }
+import ./marks
 import ./numbering { Numbered, Renumbered }
 import ./outline { Claim, Outline, Role }
 import ./wording { Wording }
@@ -55,9 +56,9 @@ pub fn write(contents: Draft) -> Text {
   blocks.join("\n")
 }
 
-// Returns the claims alone, with no tags or examples, as they'd be sent to an attorney.
+// Returns the claims alone, with no tags, examples or marks, as they'd be sent to an attorney.
 pub fn listing(tree: Outline) -> Text {
-  List.filled_by(tree.size(), at => claim_line(at, tree.claims[at])).join("\n")
+  List.filled_by(tree.size(), at => marks.removed(claim_line(at, tree.claims[at]))).join("\n")
 }
 
 fn claim_line(at: Size, item: Claim) -> Text { "{at + 1}. {item.wording.text()}\n" }
@@ -121,7 +122,7 @@ fn Reader.check_not_words(self, number: Int, line: Str) {
   if could_be_step or could_be_label_or_words(line) {
     problem =
       "this could be the rest of claim {unfinished.position + 1}, so join it to the line above, "
-        + "or end that claim with a period"
+        + "or end that claim with a period. A backslash (\\) before its first word also joins it"
     fail LineError { number, problem }
   }
 }
@@ -152,7 +153,7 @@ fn Reader.read_line(edit self, number: Int, line: Str, written: Str) {
   // A claim is one sentence, so a misspelled tag after its period isn't taken for more words.
   if @section is :words
       and edit @paragraphs.last() is some(last)
-      and not last.words.ends_with(".") {
+      and (not last.words.ends_with(".") or marks.begins_with_mark(line)) {
     return last.words.add(" {line}")
   }
 

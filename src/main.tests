@@ -297,6 +297,8 @@ test "--print puts each claim after all that it cites" with scenarios {
   })
 }
 
+const hint = `. A backslash (\) before a word or a number marks it as ordinary text`
+
 fn expect_refused(text: Str, problem: Str) {
   write_file("pot.txt", text)
   for arguments in ["pot.txt", "--print pot.txt"] {
@@ -311,7 +313,7 @@ test "a claim isn't cut short at a line that looks like an example" with scenari
     expect_refused(
       "1. A method comprising making a\nproduct: a pot.\n",
       "line 2: this could be the rest of claim 1, so join it to the line above, "
-        + "or end that claim with a period",
+        + `or end that claim with a period. A backslash (\) before its first word also joins it`,
     )
 
     expect printed("1. A method comprising making a product:\na pot.\n")
@@ -324,14 +326,16 @@ test "a file is left alone if its claims can't be renumbered" with scenarios {
     for range in ["claim 1 to 3", "claim 1 through claim 3", "claims 1—3"] {
       expect_refused(
         lid_and_spout + "4. The pot of {range}, with a cord.",
-        `line 4: a range of claims can't be renumbered, so cite each one, as in "claim 1 or 2"`,
+        `line 4: a range of claims can't be renumbered, so cite each one, as in "claim 1 or 2"`
+          + hint,
       )
     }
 
     expect_refused(
       lid_and_spout + "4. The pot of claim 1, 2 or 3 mm thick.",
       "line 4: 3 could be a claim or a quantity, so reword the quantity, "
-        + `or put "claim" before each claim's number and a comma after it`,
+        + `or put "claim" before each claim's number and a comma after it`
+        + hint,
     )
 
     expect_refused("1. A pot.\n1. A cup.", "two claims are numbered 1")
@@ -344,7 +348,8 @@ test "a claim that spells out its parent isn't opened as an independent one" wit
     for reference in ["claim two", "the second claim"] {
       expect_refused(
         lid_and_spout + "4. The pot of {reference}, with a cord.",
-        `line 4: a reference can only be renumbered if it's written in digits, as in "of claim 1"`,
+        `line 4: a reference can only be renumbered if it's written in digits, as in "of claim 1"`
+          + hint,
       )
     }
   })

@@ -1,6 +1,7 @@
 // Finds the numbers by which a text cites claims, and refuses those that renumbering would spoil.
 import scan
 import unicode
+import ./marks
 import ./wording { WordingError }
 
 // Where a claim's number stands in a text.
@@ -8,6 +9,9 @@ pub data Span { start: Size, end: Size }
 
 // How a number is joined to the one before it. The last two make a range.
 type Link = comma | both | either | dash | up_to
+
+// Stands for a backslash that marks ordinary text. No wording has this character.
+const mark = "\x01"
 
 const digits = ascii_set("0123456789")
 const phrase_marks = ascii_set(",.;:()[]")
@@ -91,9 +95,17 @@ const units = [
 ]
 
 // Finds the numbers that follow "claim" or "claims" in a visible text that's in lower case.
-pub fn cited_numbers(text: Str) -> List<Span> {
+// What's marked is no part of a reference, and ends any list that comes before it.
+pub fn cited_numbers(written: Str) -> List<Span> {
+  text = marks.replaced(written, mark)
   var input = scan.new(text), spans = List<Span>(), words = List<Str>()
   while not input.is_at_end() {
+    if input.eat(mark) {
+      _ = input.eat_chars_while(c => marks.is_in_word(c) or c == '-')
+      words.push(mark)
+      continue
+    }
+
     word = input.eat_chars_while(unicode.is_letter)
     if word.is_empty() {
       _ = input.next()
@@ -126,16 +138,16 @@ fn ends_with_place(words: [Str]) -> Bool {
   words.last_items(2) is ["the", place] and (place_words.has(place) or place.ends_with("teenth"))
 }
 
-// Whether a number in any form comes next, after no more than a label and some marks. One that
+// Whether a number in any form comes next, after no more than a label and punctuation. One that
 // follows a comma or a semicolon begins another phrase.
 fn begins_with_number(text: Str) -> Bool {
-  var input = scan.new(text.first_bytes(max_joint_size))
+  var input = scan.new(within_reach(text))
   while not input.is_at_end() {
     word = input.eat_chars_while(unicode.is_letter)
     if word.is_empty() {
-      mark = input.next() else break
-      if mark is ',' | ';' { return false }
-      if unicode.category(mark) is :decimal_number | :letter_number | :other_number { return true }
+      c = input.next() else break
+      if c is ',' | ';' { return false }
+      if unicode.category(c) is :decimal_number | :letter_number | :other_number { return true }
     } else if not labels.has(word) and word != "n" and word != "nr" {
       return is_number_word(word) or is_roman(word) or word == "l"  // A scan may read 1 as l.
     }
@@ -156,7 +168,7 @@ fn is_garbled_claim(word: Str, after: Str) -> Bool {
 // Whether the word that stops at `end` is like the last of "claim 1 or two", and counts nothing.
 fn ends_list_in_words(text: Str, last: Span, word: Str, end: Size) -> Bool {
   is_number_word(word)
-    and end - last.end <= max_joint_size
+    and end - last.end <= within_reach(text[last.end..]).size
     and could_join(text[last.end..end - word.size])
     and ends_clause(text[end..])
 }
@@ -196,7 +208,7 @@ fn number_list(text: Str, first: Span, is_plural: Bool) -> List<Span> {
 
   if ends_clause(text[last.end..]) {
     kept_count = spans.size
-  } else if is_plural and kept_count == 1 {
+  } else if is_plural and kept_count == 1 and not is_cut_short(text[last.end..]) {
     fail WordingError.range  // The others are named in some way that isn't understood.
   }
 
@@ -217,9 +229,18 @@ fn number_list(text: Str, first: Span, is_plural: Bool) -> List<Span> {
   spans
 }
 
+// Whether a mark stands where the list or range before this text would go on, as in "claims 1 \to
+// 3".
+fn is_cut_short(text: Str) -> Bool {
+  (joint, some(_)) = text.first_bytes(max_joint_size).cut_text(mark) else return false
+  is_link = link_of(joint.replace(" ", "")) is not none
+    or words_of(joint).all(word => is_linking(word) or word == "et")
+  is_link and joint.bytes.find_in(digits) is none and not is_counted(text)
+}
+
 // Whether the text between two numbers could make them one list, however it's phrased.
 fn could_join(between: Str) -> Bool {
-  words = unicode.split_where(between, c => not unicode.is_letter(c)).filter(word => word != "")
+  words = words_of(between)
   ends_with_link = between.trim_end().bytes.last() is some(',' | ';' | '&')
     or (words.last() is some(word) and is_linking(word))
   ends_with_link
@@ -252,7 +273,7 @@ fn is_quantity(text: Str) -> Bool {
 // word "claim", the less it takes to doubt it.
 fn could_be_quantity(text: Str, last: Span, count: Size) -> Bool {
   after = text[last.end..]
-  next = first_word(after.trim_start())
+  next = first_word(from_next_word(after))
   is_measure(text[last.start..])
     or continues_number(after)
     or (count > 1 and is_counted(after))
@@ -261,15 +282,15 @@ fn could_be_quantity(text: Str, last: Span, count: Size) -> Bool {
 
 // Whether the digits before this text are only part of a term such as "2.5", "2,000" or "2-ply".
 fn continues_number(text: Str) -> Bool {
-  text.bytes is ['.' | ',' | ':', '0'..='9', ..] | ['-', 'a'..='z', ..]
+  text.bytes is ['.' | ',' | ':', '0'..='9', ..]
+    or (text.strip_prefix("-") is some(rest) and rest.trim_prefix(mark).bytes is ['a'..='z', ..])
 }
 
 // Whether the number before this text counts something, as in "2 cups" or "2 or more lids".
 fn is_counted(text: Str) -> Bool {
-  rest = text.trim_start()
-  noun = first_word(rest)
+  noun = first_word(from_next_word(text))
   (noun.ends_with("s") and may_be_counted(noun))
-    or ["or more", "or fewer", "or less"].any(words => rest.starts_with(words))
+    or ["or more", "or fewer", "or less"].any(words => goes_on_with(text, words))
 }
 
 fn may_be_counted(word: Str) -> Bool {
@@ -278,10 +299,13 @@ fn may_be_counted(word: Str) -> Bool {
 
 // Returns the next number, if there's one close by, and what comes before it, without any label.
 fn next_number(text: Str, at: Size) -> (Text, Span)? {
-  start = at + try text[at..].first_bytes(max_joint_size).bytes.find_in(digits)
+  start = at + try within_reach(text[at..]).bytes.find_in(digits)
   joint = text[at..start].replace(" ", "")
   ("{without_any(joint, labels)}", Span { start, end: text.bytes.skip(start, digits) })
 }
+
+// Returns as much of a text as could be part of a reference that comes before it.
+fn within_reach(text: Str) -> Str { text.first_bytes(max_joint_size).cut_text(mark).0 }
 
 // The "(a)" of "claim 1(a)" names a part of that claim.
 fn without_part(text: Str) -> Str {
@@ -321,18 +345,18 @@ fn is_measure(text: Str) -> Bool {
   (numerals, rest) = unicode.split_prefix_where(text, c => c is '0'..='9' | '.' | ',' | '-' | '–')
   if not numerals.bytes.last() is some('0'..='9') { return false }
 
-  unit = rest.trim_start()
+  unit = from_next_word(rest)
   unit.starts_with("°") or unit.starts_with("%") or units.has(first_word(unit))
 }
 
 // Whether the number before this text has no noun or unit, and so can't be a quantity.
 fn ends_clause(text: Str) -> Bool {
   rest = without_part(text).trim_start()
-  mark = rest.get(0) else return true
-  if clause_marks.has(mark) { return not rest[1..].trim_start().get(0) is some('0'..='9') }
+  first = rest.get(0) else return true
+  if clause_marks.has(first) { return not rest[1..].trim_start().get(0) is some('0'..='9') }
 
-  clause_words.has(first_word(rest))
-    or rest.starts_with("in which")
+  clause_words.has(first_word(from_next_word(rest)))
+    or goes_on_with(rest, "in which")
     or rest.starts_with("or claim")
     or rest.starts_with("and claim")
 }
@@ -344,3 +368,15 @@ fn is_open_ended(text: Str) -> Bool {
 }
 
 fn first_word(text: Str) -> Str { unicode.split_prefix_where(text, unicode.is_letter).0 }
+
+fn words_of(text: Str) -> List<Str> {
+  unicode.split_where(text, c => not unicode.is_letter(c)).filter(word => word != "")
+}
+
+// These two read past a mark. The "cups" of "claim 1 or 2 \cups" was always ordinary text, and
+// still casts doubt on the 2.
+fn from_next_word(text: Str) -> Str { text.trim_start().trim_prefix(mark) }
+
+fn goes_on_with(text: Str, words: Str) -> Bool {
+  from_next_word(text).first_bytes(max_joint_size).replace(mark, "").starts_with(words)
+}

@@ -444,7 +444,14 @@ test "any window shows the chosen claim's number and a cell, or says that it's t
   )
 
   // Each leaves claim 3 chosen. A long message takes rows from the chart.
-  keys = each("jj", "jji", "jj<q", "vjj\r", "jje{clear_line}claims 1-3\r")
+  keys = each(
+    "jj",
+    "jji",
+    "jj<q",
+    "vjj\r",
+    "jje{clear_line}claims 1-3\r",
+    "jje{clear_line}claim 1 days\r",
+  )
   var screen = Screen.of(sample, (columns, rows))
   shown = screen.press(keys)
   has_row = shown.lines().any(line => line.contains(" 3.") and line.contains("●"))

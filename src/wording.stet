@@ -1,6 +1,7 @@
 // The words of one claim, with its references to other claims picked out so that they can be
 // renumbered. Claims are named by position, which is one less than the number that a reader sees.
 import unicode
+import ./marks
 import ./references
 
 // A reference to the claim at `target`, and the words from there up to the next reference.
@@ -13,8 +14,8 @@ pub type WordingError = blank | bad_number(Text) | range | quantity(Text) | unre
 
 pub WordingError is Shown {
   fn text(self) -> Text {
-    match self {
-      :blank => "a claim needs some wording"
+    problem = match self {
+      :blank => return "a claim needs some wording"
       :bad_number(number) => "there's no claim {number}"
       :range => "a range of claims can't be renumbered, so cite each one, as in \"claim 1 or 2\""
       :quantity(number) => "{number} could be a claim or a quantity, so reword the quantity, "
@@ -22,6 +23,8 @@ pub WordingError is Shown {
       :unreadable =>
         "a reference can only be renumbered if it's written in digits, as in \"of claim 1\""
     }
+
+    "{problem}. A backslash (\\) before a word or a number marks it as ordinary text"
   }
 }
 
@@ -288,7 +291,7 @@ fn indefinite(subject: Str) -> Text {
   claim is_same_subject(result, subject)
 
   noun = subject.strip_prefix("The ") else return subject
-  if begins_with_vowel_sound(noun) { "An {noun}" } else { "A {noun}" }
+  if begins_with_vowel_sound(marks.removed(noun)) { "An {noun}" } else { "A {noun}" }
 }
 
 // This goes by spelling, so it's wrong about a few words, such as "hour".

@@ -1,0 +1,29 @@
+// A backslash at the start of a word or a number marks it as ordinary text, as in "any \claim".
+// Any other backslash is an ordinary character.
+import unicode
+
+// Returns the text as a reader should have it.
+pub fn removed(text: Str) -> Text { replaced(text, "") }
+
+pub fn replaced(text: Str, stand_in: Str) -> Text {
+  parts = text.split('\\').list()
+  var changed = "{parts[0]}"
+  for i in 1..parts.size {
+    is_mark = begins_with_word(parts[i]) and not ends_with_word(parts[i - 1])
+    changed.add(if is_mark { stand_in } else { `\` })
+    changed.add(parts[i])
+  }
+
+  changed
+}
+
+pub fn begins_with_mark(text: Str) -> Bool {
+  text.strip_prefix(`\`) is some(rest) and begins_with_word(rest)
+}
+
+// Letters, their accents and numerals make up words and numbers.
+pub fn is_in_word(c: Char) -> Bool { unicode.category(c).label[0] is 'L' | 'M' | 'N' }
+
+fn begins_with_word(text: Str) -> Bool { text.chars.first() is some(c) and is_in_word(c) }
+
+fn ends_with_word(text: Str) -> Bool { text.chars.last() is some(c) and is_in_word(c) }
