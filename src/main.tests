@@ -425,3 +425,18 @@ test "a file that's refused for a phrase is told of the backslash" with scenario
     expect ended.exit_code == 1 and ended.stderr.contains("backslash")
   })
 }
+
+test "two claims on one line aren't opened as one" with scenarios {
+  with_sample(() => {
+    write_file(
+      "pot.txt",
+      "1. A pot.\n2. The pot of claim 1, with a lid. 3. The pot of claim 1, with a knob.\n",
+    )
+    before = read_file("pot.txt")
+    ended = run_command(each("pot.txt", "--print pot.txt"))
+    expect ended.exit_code == 1 and read_file("pot.txt") == before
+    expect ended.stderr.contains("line 2: ") and ended.stderr.contains("backslash")
+
+    expect printed("1. A pot as shown in FIG. 3.") == ["1. A pot as shown in FIG. 3."]
+  })
+}

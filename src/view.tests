@@ -465,3 +465,9 @@ test "a claim with no comma after its reference can be made independent" {
   _ = screen.press(each("j<", "jvt"))
   expect screen.claims() == ["1. A pot.", "2. A pot further comprising a lid."]
 }
+
+test "two claims that are typed as one are refused, and their text stays" {
+  var screen = Screen.of(lid_and_spout)
+  screen.expect_refused("{each("n", "e{clear_line}")}A pan. 2. A lid.\r", "backslash")
+  expect screen.press("").contains("A pan. 2. A lid.")
+}
