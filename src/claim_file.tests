@@ -129,6 +129,36 @@ test "however its steps are numbered and laid out, a claim is read whole or refu
   expect "10{write(loaded.contents)[1..]}" == "{wording.tidy(text)}\n"
 }
 
+// What comes between two claims when they're copied from a page.
+table Gap    | text: Str {
+  line_break | "\n"
+  blank_line | "\r\n\r\n"
+  space      | " "
+  spaces     | " \t "
+  no_break   | "\u{a0}"
+  hidden     | "\u{200b} \u{ad}"
+}
+
+test "however claims are laid out, each gets its row, or a line that has two is named" (
+  claims: List<(Gap, Bool)>,
+) {
+  var text = "1. A pot.", line: Int = 1, crowded_line: Int? = none
+  for at, (gap, is_wrapped) in claims {
+    line += gap.text.count("\n")
+    if not gap.text.contains("\n") and crowded_line is none { crowded_line = line }
+    text.add(
+      "{gap.text}{at * 7 + 2}. The pot of claim 1,{if is_wrapped { "\n" } else { " " }}with a lid."
+    )
+    if is_wrapped { line += 1 }
+  }
+
+  if crowded_line is some(expected) {
+    expect read(text) fails LineError { number, .. } and number == expected
+  } else {
+    expect read(text).contents.tree.size() == claims.size + 1
+  }
+}
+
 test "a line that begins with a mark is more of the claim above it" {
   first = "1. A method comprising{each("", ":", ": heating.")}"
   rest = each(`\2. Stirring.`, `\product: a pot.`, `\introduces: a gas.`)

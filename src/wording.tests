@@ -40,6 +40,20 @@ test "a blank wording and an impossible number are refused" {
   expect Wording.parse("The kettle of claim 99999999999999999999.") fails :bad_number(_)
 }
 
+test "a wording is refused just if it has a period, a space, a number, a period and a space" {
+  (before, number, after) = (
+    each(". ", ".", " ", ": ", ". \\"),
+    each("2", "0", "120", "", "2a", "b"),
+    each(". ", ".", " ", ".5 "),
+  )
+  typed = "A pot as in FIG. 1 or FIG. A{before}{number}{after}A lid."
+  if before == ". " and number.to_int() is not none and after == ". " {
+    expect Wording.parse(typed) fails _
+  } else {
+    expect Wording.parse(typed) succeeds
+  }
+}
+
 test "wording is put on one line" {
   expect Wording.parse(" A  kettle:\n\ta lid\x1b. ").text() == "A kettle: a lid ."
 }
@@ -356,7 +370,7 @@ test "a marked subject takes the article that it would have had" {
 }
 
 test "each refusal of a phrase mentions the backslash" {
-  phrase = each("claims 1 to 3", "claim 3 days", "claim two", "claim 0")
+  phrase = each("claims 1 to 3", "claim 3 days", "claim two", "claim 0", "tin. 2. A lid")
   message = { Wording.parse("The pot of {phrase}.").text() } catch e { "{e}" }
   expect message.contains("backslash")
 }
