@@ -56,7 +56,9 @@ It's plain text, so a numbered list of claims can be pasted into it and opened. 
     Earlier invention: Open pan
        has: vessel; heater
 
-A claim may run over several lines, up to its period. If one of them could be a tag, an example or another claim, as "product: a pot." or a step numbered "1." could, the file is refused until you join that line to the one above.
+A claim may run over several lines, up to its period. If one of them could be a tag, an example or another claim, as "product: a pot." or a step numbered "1." could, the file is refused until you join that line to the one above, or begin it with a backslash.
+
+Each claim begins on a line of its own. So a wording is refused if it has a period, a space, a number, a period and a space in a row, as "A pan. 2. A lid." does. If that number isn't a claim's, put a backslash before it, as in `Heating. \2. Stirring.`
 
 Cite claims one by one, in digits. A range such as "claim 1 to 3" is refused, so spell out a count that looks like one, as in "joining the pot of claim 1 to two pipes". Also refused are "claim two", and a number that could be either a claim or a quantity, as in "claim 1, 2 or 3 cups". "Claim 1 or claim 2," is always understood.
 

@@ -140,6 +140,7 @@ fn Reader.read_line(edit self, number: Int, line: Str, written: Str) {
   if line.is_empty() { return }
 
   if claim_heading(line) is some((position, words)) {
+    check_one_claim(number, words)
     @paragraphs.push(Paragraph { line_number: number, position, words })
     @section = :words
     return
@@ -154,10 +155,16 @@ fn Reader.read_line(edit self, number: Int, line: Str, written: Str) {
   if @section is :words
       and edit @paragraphs.last() is some(last)
       and (not last.words.ends_with(".") or marks.begins_with_mark(line)) {
+    check_one_claim(number, line)
     return last.words.add(" {line}")
   }
 
   fail LineError { number, problem: "expected a numbered claim, a tag or an example" }
+}
+
+// Reading the whole wording would refuse this too, but could only name the claim's first line.
+fn check_one_claim(number: Int, words: Str) {
+  wording.check_one_claim(words) catch e { fail LineError { number, problem: "{e}" } }
 }
 
 // Reads a line such as "3. The kettle of claim 1".

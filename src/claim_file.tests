@@ -159,6 +159,11 @@ test "however claims are laid out, each gets its row, or a line that has two is 
   }
 }
 
+test "of two lines that each have two claims, the first is named" {
+  expect read("1. A pot. 2. A pan,\nwith a lid. 3. A cup.") fails LineError { number: 1, .. }
+  expect read("1. A pan,\nwith a lid. 2. A cup.") fails LineError { number: 2, .. }
+}
+
 test "a line that begins with a mark is more of the claim above it" {
   first = "1. A method comprising{each("", ":", ": heating.")}"
   rest = each(`\2. Stirring.`, `\product: a pot.`, `\introduces: a gas.`)

@@ -10,12 +10,19 @@ pub data Citation { target: Size, after: Text }
 // "The kettle of claim 3, with a lid" has the opening "The kettle of claim " and one citation.
 pub data Wording { opening: Text, citations: List<Citation> = [] }
 
-pub type WordingError = blank | bad_number(Text) | range | quantity(Text) | unreadable
+pub type WordingError =
+  | blank
+  | two_claims(Text)
+  | bad_number(Text)
+  | range
+  | quantity(Text)
+  | unreadable
 
 pub WordingError is Shown {
   fn text(self) -> Text {
     problem = match self {
       :blank => return "a claim needs some wording"
+      :two_claims(number) => "{number} could begin another claim, which needs a line of its own"
       :bad_number(number) => "there's no claim {number}"
       :range => "a range of claims can't be renumbered, so cite each one, as in \"claim 1 or 2\""
       :quantity(number) => "{number} could be a claim or a quantity, so reword the quantity, "
@@ -62,6 +69,7 @@ pub fn visible(text: Str) -> Text {
 pub fn Wording.parse(typed: Str) -> Wording {
   text = visible(typed)
   if text.is_empty() { fail WordingError.blank }
+  check_one_claim(text)
 
   spans = references.cited_numbers(text.lower_ascii())
   var citations = List<Citation>()
@@ -73,6 +81,16 @@ pub fn Wording.parse(typed: Str) -> Wording {
   }
 
   Wording { opening: text[..(spans.first()?.start else text.size)], citations }
+}
+
+// Refuses a tidy text such as "A pan. 2. A lid.", in which a number stands as a sentence by itself.
+pub fn check_one_claim(text: Str) {
+  parts = text.split_text(". ")
+  for i in 1..parts.size - 1 {
+    if not parts[i].is_empty() and parts[i].bytes.all(byte => byte.is_digit()) {
+      fail WordingError.two_claims(parts[i])
+    }
+  }
 }
 
 // Returns the position that a claim's number stands for.
