@@ -1,10 +1,7 @@
 # Notes
 
 ## Open questions
-- Should every claim have to end with a period? Today it needn't, so a save can write "1. A pot" and then a tag or an example that ends with one. A pasted claim that breaks before a line laid out in just that way is therefore cut short there: three spaces and "introduces:" or "mentions:", or a blank line and "Product:" or "Earlier invention:". Requiring the period would settle it, but some saved files would no longer open. A line with no period of its own, such as "introduces: a gas", is taken for a tag too.
-- Should every cited number need "claim" in front of it? Today a list is read by the words around it, which can go wrong with no warning. The 2 of "claim 1 and 2 inhibits" is taken for a count and isn't renumbered, and nor is the 1 of "claim 3 when dependent on 1". The numbers of "claim 1 or 2 steel cups" and "to claim 3 prizes" are renumbered. Requiring it would settle most of these, but "claim 1 or 2" would be refused.
-- Should a file open even though a claim in it has a phrase that's refused? Today it doesn't, even if an earlier version saved it, and the message gives the line to mend. Ordinary uses of the word are refused too, as in an insurance patent's "any claim" or "the first claim". The alternative is to open it, flag that claim, and refuse to renumber until it's mended.
-- Should case tell features apart? Today "CO" and "Co" are one feature, and so are "5 mW" and "5 MW", so the chart can show a false match and a save keeps just the first spelling. If it did, "Lid" and "lid" would be two.
+- Should there also be a mark that says a number is a claim's? Today a backslash can only make it ordinary text. So a granted "claim 1, 2 or 3 housed in a box" or "claims 1 to 3" can be entered word for word, but only by marking numbers that then aren't renumbered.
 
 ## Rules that must always hold
 1. A claim matches an example exactly when the example has all of the claim's own and inherited features.

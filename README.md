@@ -60,11 +60,17 @@ A claim may run over several lines, up to its period. If one of them could be a 
 
 Each claim begins on a line of its own. So a wording is refused if it has a period, a space, a number, a period and a space in a row, as "A pan. 2. A lid." does. If that number isn't a claim's, put a backslash before it, as in `Heating. \2. Stirring.`
 
-Cite claims one by one, in digits. A range such as "claim 1 to 3" is refused, so spell out a count that looks like one, as in "joining the pot of claim 1 to two pipes". Also refused are "claim two", and a number that could be either a claim or a quantity, as in "claim 1, 2 or 3 cups". "Claim 1 or claim 2," is always understood.
+Cite claims one by one, in digits. A range such as "claim 1 to 3" is refused, and so is a count that looks like one, as in "joining the pot of claim 1 to 2 pipes". Also refused are "claim two", and a number that could be either a claim or a quantity, as in "claim 1, 2 or 3 cups". "Claim 1 or claim 2," is always understood.
 
 You have the last word. A backslash at the start of a word or a number marks it as ordinary text, as in `any \claim below` or `claim 1, \2 or \3 cups`. What's marked is never part of a reference or a range, never begins another claim, and is never renumbered or refused. The backslash is saved and shown on the screen, and `--print` leaves it out. Any other backslash, as in `a\b`, is an ordinary character. To print one at the start of a word, write two, as in `C:\\temp`.
 
 Opening or printing a file puts it in outline order, with each claim's dependents straight after it, and every claim after all that it cites. Some lists have no such order, even though each claim refers back: say that a claim under 2 also cites 3, and a claim under 3 also cites one under 2. Such a file is refused with exit code 1 and left as it is, and so is one in which a claim cites itself. The message names a claim and the one that it can't follow, by the file's numbers.
+
+## Limits
+- A claim needn't end with a period. So a pasted claim is cut short if it breaks before a line that's laid out like a saved tag or example: three spaces and "introduces:" or "mentions:", or a blank line and "Product:" or "Earlier invention:". A line with no period of its own, such as "introduces: a gas", is taken for a tag too. Join that line to the one above, or put a backslash before its first word.
+- A cited number needn't have its own "claim", so a list is read by the words around it, and that can go wrong with no warning. The 2 of "claim 1 and 2 inhibits" isn't renumbered, and nor is the 1 of "claim 3 when dependent on 1". Put "claim" before such a number. The quantities of "claim 1 or 2 steel cups" and "to claim 3 prizes" are renumbered, so mark them, as in `to claim \3 prizes`.
+- A file with a refused phrase doesn't open, even if an earlier version saved it. Ordinary uses of the word, such as "any claim" or "the first claim", are refused too. The message gives the line, and a backslash is the way in, as in `the first \claim`.
+- Case doesn't tell features apart. "CO" and "Co" are one feature, so the chart can show a false match, and a save keeps just the first spelling. Spell such names out, as in "cobalt".
 
 ## What's proved
 The proofs about claims start from the references and tags that were found. Finding them is only tested.
@@ -82,6 +88,7 @@ The proofs about claims start from the references and tags that were found. Find
 - A branch moves whole, to the place that its key names, and the other claims stay in order. A new claim goes last among its siblings.
 - Once its wording has been read, a new or reworded claim is refused only if it cites a claim that doesn't exist, or some claim would then cite itself or a later one.
 - A move is refused only if there's no such place, some claim would then cite itself or a later one, or the wording has to be edited by hand. That's when it already cites the new parent, has a second reference and would become independent, would be misread once it has gained or lost its reference, or is judged to keep part of that reference. A deletion is refused only if a claim that would stay cites one that would go.
+- A reference is never judged to leave a part behind if it has a known link, such as "of" or "according to", and no label. A label is "one" or "any" before the link, or a letter, a parenthesis or "above" straight after the number.
 - An edit that's refused leaves the claims as they were. The draft from before an edit is kept, and undo and redo bring back the one that was kept.
 
 **Files**
@@ -96,9 +103,10 @@ The proofs about claims start from the references and tags that were found. Find
 - The order that's chosen for a file has every claim once, after all that it cites.
 
 ## What's only tested
-- Finding the references and ranges in a claim's words, and writing them out as text. NOTES.md says which are found, which are refused, and which are known to be misread. One that's put in yet another way is taken for ordinary words, and isn't renumbered.
+- Finding the references and ranges in a claim's words, and writing them out as text. NOTES.md says which are found and which are refused. One that's put in yet another way is taken for ordinary words, and isn't renumbered.
+- That what's marked is never taken for a reference, that invisible characters are dropped, and that two claims on one line are refused.
 - Splitting a file into claims, tags and examples, and writing or printing them.
-- Where in a claim's words a new reference goes, whether an old one can be taken out whole, and which claims a refusal names. Random edits are compared with a plain model.
+- Where in a claim's words a new reference goes, which links are known, whether any other reference can be taken out whole, the choice of "A" or "An", and which claims a refusal names. Random edits are compared with a plain model.
 - The order that a file's claims are put in, and that a file is only refused for its order if it has none. Random files are compared with a plain model.
 - Saving with a full disk, a power cut or two copies at once, and noticing at the end that the file has changed.
 - The screen, which edit each key makes, the order of the lists of features, and treating names that differ in case or in invisible characters as one feature.
