@@ -1,31 +1,38 @@
 # Notes
 
 ## Open questions
-- Should there also be a mark that says a number is a claim's? Today a backslash can only make it ordinary text. So a granted "claim 1, 2 or 3 housed in a box" or "claims 1 to 3" can be entered word for word, but only by marking numbers that then aren't renumbered.
+- What should happen when a reference has to be written afresh, and the new words wouldn't read back? "Any preceding claim holds water" would become "claim 1 or 3 holds water", which is a doubtful quantity, and "claim 1(a) or 2(b)" would lose its parts. Today the edit or the file is refused, and the message names the claim to reword. A comma after the reference usually settles it.
+- Where does a claim go when a deletion leaves it one alternative, and it cites no new sibling's branch? Today it becomes that claim's last child.
 
 ## Rules that must always hold
-1. A claim matches an example exactly when the example has all of the claim's own and inherited features.
+1. A claim matches an example exactly when the example has every feature along one whole route. A route runs from the claim up to an independent one, taking one alternative at each step.
 2. Every claim that I see, save or print is numbered after every claim that it cites.
-3. A feature is flagged exactly when a claim mentions it, and neither that claim nor an ancestor introduces it.
-4. Renumbering never changes what a claim says: each reference still names the same claim, apart from the parent of the claim that I moved. It never touches a word or number that I've marked.
+3. A feature is flagged exactly when a claim mentions it, and no claim on some route of its introduces it.
+4. Renumbering never changes what a claim says. A claim's alternatives stay the same claims through every edit, save and print, unless I reword or move it, or delete one of them, and its other references always do. It never touches a word or number that I've marked.
 5. Lifting a feature never changes what the claim that it came from covers, and never makes any claim cover more.
 6. What I save is what I get back, marks included, and my work is never lost or overwritten without my say.
 
 ## Other rules
 - Claims are numbered from 1 in outline order, with each claim's dependents straight after it. A file with gaps or another order is renumbered as it's opened or printed, even one that the program saved, and then counts as unsaved. Among siblings, and among independent claims, the next is the earliest in the file whose branch cites nothing in a sibling's branch that's still to be placed.
 - A reference is a number in digits after "claim" or "claims", in any case and with or without "no." or "#". So is each number of "claim 1, 2 or 4", "claims 1 and 2" and "claim 1 and 2, with a lid", but not the 2 of "claim 1 and 2 cups".
-- A number that could be either a claim or a quantity is refused. That's a cited one with a common unit or more of a term after it ("claim 3 days", "claim 1 or 2-propanol"), the last of a list if it seems to count something ("claim 1, 2 or 3 cups"), and one that's joined to a reference but has no unit or plural ("claim 1 and 2 heated", "claim 1 (or 2)").
+- A number that could be either a claim or a quantity is refused. That's a cited one with a common unit or more of a term after it ("claim 3 days", "claim 1 or 2-propanol"), the last of a list if it seems to count something ("claim 1, 2 or 3 cups"), and one that's joined to a reference but has no unit or plural ("claim 1 and 2 heated", "claim 1 (or 2)"). "Any one of claims 1, 2 or 4 housed in a box" isn't in doubt, since that's how a reference is written afresh.
 - A reference that's written another way is refused: "claim two", "claim II", "claim (2)", "cl. 2", "ofclaim 2", "the second claim" or "claim 1 or two".
-- A range, such as "claims 1 to 3" or "any preceding claim", is refused, since renumbering could change what it takes in. A file that has one isn't opened until it's mended.
-- Two numbers make a range if a word such as "to" or "through" joins them, or any symbol other than "&" and ordinary punctuation. "Claim 1 to 90" is one unless a common unit follows, such as "degrees". So are "between claims 1 and 3", "claim 1 et seq", "any of the claims above", "one of the claims", and "claims" with one number that doesn't end its clause.
+- A reference names alternatives if its claims are joined by "or" or "and/or", as in "claim 1, 2 or 4", "claim 1 or claim 2" and "claim 1 or any of claims 3 to 5". So does a list after "claims" that has a range, or follows "any of", "any one of" or "one of". In any other list an "and" begins another reference, and so do words of its own, as in "claim 1 or the pan of claim 2".
+- A range follows "claims", and has "to", "through" or a dash between two claims that exist, the lower first. It takes in the claims whose numbers lie between them.
+- "Any preceding claim" names every lower-numbered claim, or in a new claim every claim, and is refused if there's none. So does "the preceding claims" after "any of", "any one of" or "one of", and each with "previous" or "foregoing".
+- Any other range is refused, and a file that has one isn't opened until it's mended. That's "claim 1 to 3", and two numbers that are joined by a word such as "until", or by any symbol other than a dash, "&" and ordinary punctuation. "Claim 1 to 90" is a range unless a common unit follows, such as "degrees". Also refused are "between claims 1 and 3", "claim 1 et seq", "any of the claims above", "one of the claims", and "claims" with one number that doesn't end its clause.
+- A claim depends on each alternative of its first reference, and inherits what all of its routes have. Its later references are only renumbered.
+- A claim's parent is the nearest claim that all of its routes pass through. With none, it's at the top level, and nothing can be lifted from it.
+- If an edit gives another claim a new parent, that claim's branch goes just after the last new sibling's branch that anything in it cites. Those that go to the same place keep their order.
+- `v`, `<` and `>` refuse a claim that has several alternatives. No claim can be made to depend on one that has a route through it.
+- A list of single numbers is renumbered in place, unless it loses a claim. A range or a "preceding" phrase stays only while its very words, numbers included, name just the right claims. Otherwise the whole reference is written afresh, as "claim 1", "claim 1 or 3" or "any one of claims 1 to 3, 5 or 6". That takes in words such as "any one of", "either of", "one or more of" and "the preceding".
 - A backslash is a mark if a letter or a digit comes straight after it, and none comes straight before it. It marks one word or number, with any parts that hyphens join to it.
 - A mark ends a list of claims, so neither quantity of "claim 1, \2 or 3 cups" is a reference, and "claims 1 \to 3" cites just claim 1. Marking the words after a number doesn't settle what that number is, so "claim 3 \days" is still refused.
 - In a file, a line that begins with a mark goes on with the wording above it, even after a period.
 - A claim that becomes independent loses its "of claim N", and one that becomes dependent gains it. If the result would cite the wrong claim, or keep part of the reference, as it would of "claim 1(a)" or an uncommon link such as "as laid out in", the move is refused. Editing the wording to cite another parent moves the claim.
 - Adding, rewording or moving is refused if any claim would then cite itself or a later one. The message names the two claims as they're numbered now, or says "the new claim". Nothing changes, and typed text stays, to be corrected.
 - Moving a claim under another one that its wording already cites is refused, and I'm told to edit the wording instead. A wording that I type or open may still name one claim twice.
-- A claim can't be deleted while one outside its branch cites it or one of its dependents.
-- A claim inherits only from the first claim that it cites, which is its one parent. Its other references are renumbered too.
+- Deleting a branch takes its claims out of the alternatives that others depend on, and the message names those others. It's refused while a later reference outside the branch cites one of its claims, or if a claim would then cite a later one.
 - A feature that a claim only mentions counts toward matching.
 - A claim that has no features, of its own or inherited, matches every example.
 - Only a feature that a claim introduces can be lifted. A lift leaves a mention of it in that claim, and changes no wording.
