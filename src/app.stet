@@ -27,8 +27,12 @@ pub type Purpose = new_claim | wording | new_example(Kind) | example_name | feat
 // A state that undo or redo can go back to.
 pub data Snapshot { contents: Frozen<Draft>, selected: Size, selected_example: Size }
 
-// The draft before the last edit, and where that edit took its claims.
-pub data Comparison { before: Frozen<Draft>, renumbering: Renumbering }
+// The draft before the last edit, and where that edit took its claims, if it could move any.
+pub data Comparison { before: Frozen<Draft>, renumbering: Renumbering? }
+
+fn Comparison.old_position(self, at: Size) -> Size {
+  if @renumbering is some(moved) { moved.old_positions[at] } else { at }
+}
 
 pub data App {
   document: Document,
@@ -119,12 +123,7 @@ spec fn is_pushed(before: [Snapshot], after: [Snapshot], contents: Frozen<Draft>
 }
 
 // Makes an edited draft the current one, as one step for undo. The cursor follows its claim.
-pub fn App.commit(
-  edit self,
-  take edited: Draft,
-  summary: Str,
-  renumbering: Renumbering = Renumbering {},
-) {
+pub fn App.commit(edit self, take edited: Draft, summary: Str, renumbering: Renumbering? = none) {
   claim @contents.value == old edited
   claim if old edited != old @contents.value { is_pushed(old @past, @past, old @contents) }
 
@@ -140,7 +139,7 @@ pub fn App.commit(
   @restore(Snapshot {
     ..before,
     contents: Frozen.of(edited),
-    selected: renumbering.new_position(@selected),
+    selected: if renumbering is some(moved) { moved.new_position(@selected) } else { @selected },
   })
 
   if is_comparable {
@@ -188,7 +187,7 @@ fn App.restore(edit self, snapshot: Snapshot) {
 // Whether the last edit changed this cell of the chart.
 pub fn App.has_flipped(self, at: Size, example: Size) -> Bool {
   last = @comparison else return false
-  last.before.matches(last.renumbering.old_position(at), example) != @contents.matches(at, example)
+  last.before.matches(last.old_position(at), example) != @contents.matches(at, example)
 }
 
 fn App.chart_changes(self) -> Text {

@@ -79,10 +79,10 @@ pub fn read(text: Str) -> Loaded {
   }
 
   claims = reader.paragraphs.map(paragraph => paragraph.numbered())
-  Renumbered { tree, old_positions } = numbering.renumber(claims)
+  Renumbered { tree, renumbering } = numbering.renumber(claims)
   Loaded {
     contents: Draft { tree, examples: reader.examples },
-    was_renumbered: old_positions != List.filled_by(tree.size(), at => Size(at)),
+    was_renumbered: renumbering.old_positions != List.filled_by(tree.size(), at => Size(at)),
   }
 }
 

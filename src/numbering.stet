@@ -1,8 +1,8 @@
 // Turns claims as someone numbered them, with gaps or in any order, into an outline.
 import graph
-import ./outline { Claim, Outline }
+import ./outline { Claim, Outline, is_kept }
+import ./renumbering { Renumbering }
 import ./sibling_order
-import ./wording { Citation, Wording }
 
 // `position` is one less than the number that the claim was given, as its references are.
 pub data Numbered { position: Size, item: Claim }
@@ -29,36 +29,18 @@ pub NumberingError is Shown {
   }
 }
 
-// `old_positions` has the position that each of the tree's claims was given.
-pub data Renumbered { tree: Outline, old_positions: List<Size> }
-
-// Whether two claims have the same words and tags, and each reference names the same claim.
-spec fn says_the_same(before: Claim, after: Claim, old_positions: [Size]) -> Bool {
-  (was, now) = (before.wording.citations, after.wording.citations)
-  after.introduces == before.introduces
-    and after.mentions == before.mentions
-    and after.wording.opening == before.wording.opening
-    and now.size == was.size
-    and every c in 0..was.size {
-      now[c].after == was[c].after
-        and now[c].target < old_positions.size
-        and old_positions[now[c].target] == was[c].target
-    }
-}
+pub data Renumbered { tree: Outline, renumbering: Renumbering }
 
 // Numbers the claims from 1, with each branch together and each claim after all that it cites.
 // Siblings stay in the order that they came, except where one has to wait for another.
 pub fn renumber(claims: [Numbered]) -> Renumbered {
   // No claim is lost or added, and none says anything else.
-  claim if succeeds {
-    result.tree.claims.size == claims.size and result.old_positions.size == claims.size
-  }
-
+  claim if succeeds { result.tree.claims.size == claims.size }
   claim if succeeds {
     every entry in claims {
       any at in 0..claims.size {
-        result.old_positions[at] == entry.position
-          and says_the_same(entry.item, result.tree.claims[at], result.old_positions)
+        result.renumbering.new_position(entry.position) == at
+          and is_kept(entry.item, entry.item.wording, result.tree.claims[at], result.renumbering)
       }
     }
   }
@@ -71,10 +53,10 @@ pub fn renumber(claims: [Numbered]) -> Renumbered {
   if not is_arrangement(order, claims.size) { panic("each claim is placed once") }
 
   ordered = order.map(index => claims[index])
-  old_positions = ordered.map(entry => entry.position)
-  tree =
-    Outline.of(renumbered(ordered)) else panic("each branch is together, after all that it cites")
-  Renumbered { tree, old_positions }
+  renumbering = Renumbering.of(ordered.map(entry => entry.position))
+  tree = Outline.of(renumbered(ordered, renumbering))
+    else panic("each branch is together, after all that it cites")
+  Renumbered { tree, renumbering }
 }
 
 // Returns the claims' indexes, in the order that they should have.
@@ -83,7 +65,8 @@ fn choose_order(claims: [Numbered]) -> List<Size> {
   if gathered.size < claims.size { fail circle_of_parents(claims) }
 
   entries = gathered.map(index => claims[index])
-  among_siblings = sibling_order.of(renumbered(entries)) catch e {
+  in_place = Renumbering.of(entries.map(entry => entry.position))
+  among_siblings = sibling_order.of(renumbered(entries, in_place)) catch e {
     fail NumberingError.cannot_follow(entries[e.citer].position, entries[e.cited].position)
   }
 
@@ -101,29 +84,8 @@ fn is_arrangement(order: [Size], count: Size) -> Bool {
   order.size == count and is_placed.all(placed => placed)
 }
 
-// Has each reference name its claim by where that is in the list.
-fn renumbered(ordered: [Numbered]) -> List<Claim> {
-  claim result.size == ordered.size and every i in 0..ordered.size {
-    says_the_same(ordered[i].item, result[i], ordered.map(entry => entry.position))
-  }
-
-  var new_positions = Map<Size, Size>()
-  for at, entry in ordered {
-    invariant every position, place in new_positions {
-      place < at and ordered[place].position == position
-    }
-
-    new_positions[entry.position] = at
-  }
-
-  ordered.map(entry => {
-    words = entry.item.wording
-    citations = words.citations.map(citation => {
-      Citation { ..citation, target: new_positions[citation.target] }
-    })
-
-    Claim { ..entry.item, wording: Wording { opening: words.opening, citations } }
-  })
+fn renumbered(ordered: [Numbered], renumbering: Renumbering) -> List<Claim> {
+  ordered.map(entry => Claim { ..entry.item, wording: entry.item.wording.renumbered(renumbering) })
 }
 
 spec fn has_no_repeats(claims: [Numbered]) -> Bool {

@@ -1,3 +1,5 @@
+import ./wording { Wording }
+
 fn opened(claims: [(Int, Str)]) -> List<Text> {
   numbered = claims.map(((number, text)) => {
     Numbered { position: number - 1, item: Claim { wording: Wording.parse(text) } }

@@ -1,7 +1,8 @@
 // The tree of claims. It's kept as a list in the order of their numbers, in which each claim is
 // followed by all of its descendants. Together they're its branch.
 import ./renumbering { Renumbering }
-import ./wording { Citation, Wording }
+import ./shift { Shift }
+import ./wording { Wording, is_rewritten }
 
 pub data Claim { wording: Wording, introduces: List<Text> = [], mentions: List<Text> = [] }
 
@@ -38,49 +39,43 @@ spec fn cites_below(words: Wording, count: Int) -> Bool {
   every c in 0..words.citations.size { words.citations[c].target < count }
 }
 
-// Whether two wordings are the same, but for each reference following its claim to a new position.
-spec fn is_rewritten(before: Wording, after: Wording, renumbering: Renumbering) -> Bool {
-  after.opening == before.opening
-    and after.citations.size == before.citations.size
-    and every c in 0..before.citations.size {
-      after.citations[c].after == before.citations[c].after
-        and after.citations[c].target == renumbering.new_position(before.citations[c].target)
-    }
-}
-
-spec fn is_kept(before: Claim, words: Wording, after: Claim, renumbering: Renumbering) -> Bool {
+pub spec fn is_kept(before: Claim, words: Wording, after: Claim, renumbering: Renumbering) -> Bool {
   is_rewritten(words, after.wording, renumbering)
     and after.introduces == before.introduces
     and after.mentions == before.mentions
 }
 
-// Whether `after` has the claims of `before`, renumbered, with `words` for the one that moved.
+// Whether `after` has the claims of `before`, renumbered, with `words` for the one at `at`.
 spec fn is_moved(
   before: [Claim],
   after: [Claim],
+  at: Int,
   words: Wording,
   renumbering: Renumbering,
 ) -> Bool {
   after.size == before.size and every i in 0..before.size {
-    to = renumbering.new_position(i)
-    source = if i == renumbering.start { words } else { before[i].wording }
-    to < after.size and is_kept(before[i], source, after[to], renumbering)
+    source = if i == at { words } else { before[i].wording }
+    renumbering.keeps(i)
+      and renumbering.new_position(i) < after.size
+      and is_kept(before[i], source, after[renumbering.new_position(i)], renumbering)
   }
 }
 
 // Whether each claim would still follow all that it cites, with `words` for the one that moved.
-spec fn stays_in_order(claims: [Claim], words: Wording, renumbering: Renumbering) -> Bool {
+spec fn stays_in_order(claims: [Claim], words: Wording, moved: Shift) -> Bool {
   every i in 0..claims.size {
-    source = if i == renumbering.start { words } else { claims[i].wording }
+    source = if i == moved.start { words } else { claims[i].wording }
     every c in 0..source.citations.size {
-      renumbering.new_position(source.citations[c].target) < renumbering.new_position(i)
+      moved.new_position(source.citations[c].target) < moved.new_position(i)
     }
   }
 }
 
 // Whether the branch of the claim at `at` went, whole, to just before the claim that was at `gap`.
 spec fn is_branch_sent(before: Outline, at: Size, gap: Size, renumbering: Renumbering) -> Bool {
-  renumbering.start == at and renumbering.end == before.branch_end(at) and renumbering.gap == gap
+  every i in 0..before.claims.size {
+    renumbering.keeps(i) and renumbering.new_position(i) == before.shift(at, gap).new_position(i)
+  }
 }
 
 // Why the outline can't be changed as asked. Claims have the positions that they had before it.
@@ -129,9 +124,9 @@ pub fn Outline.of(take claims: List<Claim>) -> Outline? {
   for at, item in claims {
     if item.wording.citations.any(citation => citation.target >= at) { return none }
     parent = item.wording.parent() else continue
-    if not claims[parent + 1..at].all(other => other.wording.parent() is some(p) and p >= parent) {
-      return none
-    }
+    var above = at - 1
+    while above > parent { above = try claims[above].wording.parent() }
+    if above != parent { return none }
   }
 
   Outline { claims }
@@ -163,9 +158,9 @@ pub fn Outline.add(edit self, words: Wording) -> Size {
       and cites_below(words, (old self).end_of_children(words.parent())))
   claim if succeeds {
     count = old @claims.size
-    renumbering = Renumbering { start: count, end: count + 1, gap: result }
+    renumbering = Shift { start: count, end: count + 1, gap: result }.renumbering(count + 1)
     result == (old self).end_of_children(words.parent())
-      and is_moved(old @claims + [Claim { wording: words }], @claims, words, renumbering)
+      and is_moved(old @claims + [Claim { wording: words }], @claims, count, words, renumbering)
   }
 
   claim if fails { @claims == old @claims }
@@ -177,8 +172,9 @@ pub fn Outline.add(edit self, words: Wording) -> Size {
   }
 
   last = @claims.size
-  @claims.push(Claim { wording: Wording { opening: "" } })
-  @relocate(last, words, gap).new_position(last)
+  renumbering = Shift { start: last, end: last + 1, gap }.renumbering(last + 1)
+  self = rearranged(@claims, last, Claim { wording: words }, renumbering)
+  gap
 }
 
 // Replaces a claim's words. If they name another parent, its branch moves to the end of that one's.
@@ -188,14 +184,10 @@ pub fn Outline.reword(edit self, at: Size, words: Wording) -> Renumbering {
   claim succeeds
     == (cites_below(words, old @claims.size)
       and not at <= parent_in(words) < (old self).branch_end(at)
-      and stays_in_order(
-        old @claims,
-        words,
-        (old self).renumbering(at, (old self).gap_for(at, words)),
-      ))
+      and stays_in_order(old @claims, words, (old self).shift(at, (old self).gap_for(at, words))))
   claim if succeeds {
     is_branch_sent(old self, at, (old self).gap_for(at, words), result)
-      and is_moved(old @claims, @claims, words, result)
+      and is_moved(old @claims, @claims, at, words, result)
   }
 
   claim if fails { @claims == old @claims }
@@ -218,11 +210,11 @@ pub fn Outline.move_under(edit self, at: Size, parent: Size?) -> Renumbering {
     == (before.claims[at].wording.with_parent(parent) is some(moved)
       and parent_in(moved) < before.claims.size
       and not at <= parent_in(moved) < before.branch_end(at)
-      and stays_in_order(before.claims, moved, before.renumbering(at, before.gap_for(at, moved))))
+      and stays_in_order(before.claims, moved, before.shift(at, before.gap_for(at, moved))))
   claim if succeeds {
     before.claims[at].wording.with_parent(parent) is some(moved)
       and is_branch_sent(before, at, before.gap_for(at, moved), result)
-      and is_moved(before.claims, @claims, moved, result)
+      and is_moved(before.claims, @claims, at, moved, result)
   }
 
   claim if fails { @claims == old @claims }
@@ -243,7 +235,7 @@ pub fn Outline.indent(edit self, at: Size) -> Renumbering {
   claim if succeeds {
     before.claims[at].wording.with_parent(before.previous_sibling(at)) is some(moved)
       and is_branch_sent(before, at, at, result)
-      and is_moved(before.claims, @claims, moved, result)
+      and is_moved(before.claims, @claims, at, moved, result)
   }
 
   claim if fails { @claims == old @claims }
@@ -260,12 +252,12 @@ pub fn Outline.outdent(edit self, at: Size) -> Renumbering {
   claim succeeds
     == (before.parent(at) is some(above)
       and before.claims[at].wording.with_parent(before.parent(above)) is some(moved)
-      and stays_in_order(before.claims, moved, before.renumbering(at, before.branch_end(above))))
+      and stays_in_order(before.claims, moved, before.shift(at, before.branch_end(above))))
   claim if succeeds {
     before.parent(at) is some(above)
       and before.claims[at].wording.with_parent(before.parent(above)) is some(moved)
       and is_branch_sent(before, at, before.branch_end(above), result)
-      and is_moved(before.claims, @claims, moved, result)
+      and is_moved(before.claims, @claims, at, moved, result)
   }
 
   claim if fails { @claims == old @claims }
@@ -282,11 +274,11 @@ pub fn Outline.move_up(edit self, at: Size) -> Renumbering {
   spec words = before.claims[at].wording
   claim succeeds
     == (before.previous_sibling(at) is some(above)
-      and stays_in_order(before.claims, words, before.renumbering(at, above)))
+      and stays_in_order(before.claims, words, before.shift(at, above)))
   claim if succeeds {
     before.previous_sibling(at) is some(above)
       and is_branch_sent(before, at, above, result)
-      and is_moved(before.claims, @claims, words, result)
+      and is_moved(before.claims, @claims, at, words, result)
   }
 
   claim if succeeds { result.new_position(at) < at }
@@ -304,11 +296,11 @@ pub fn Outline.move_down(edit self, at: Size) -> Renumbering {
   spec words = before.claims[at].wording
   claim succeeds
     == (before.next_sibling(at) is some(below)
-      and stays_in_order(before.claims, words, before.renumbering(at, before.branch_end(below))))
+      and stays_in_order(before.claims, words, before.shift(at, before.branch_end(below))))
   claim if succeeds {
     before.next_sibling(at) is some(below)
       and is_branch_sent(before, at, before.branch_end(below), result)
-      and is_moved(before.claims, @claims, words, result)
+      and is_moved(before.claims, @claims, at, words, result)
   }
 
   claim if succeeds { result.new_position(at) > at }
@@ -331,11 +323,12 @@ pub fn Outline.remove(edit self, at: Size) {
   require at < @claims.size
 
   spec before = old @claims
-  spec removal = Renumbering { start: at, end: old @branch_end(at), gap: before.size }
-  claim fails == is_cited_from_outside(before, at, removal.end)
+  spec removed = (old self).shift(at, before.size)
+  spec removal = removed.renumbering(before.size - (removed.end - at))
+  claim fails == is_cited_from_outside(before, at, removed.end)
   claim if succeeds {
-    @claims.size == before.size - (removal.end - at) and every i in 0..before.size {
-      at <= i < removal.end
+    @claims.size == before.size - (removed.end - at) and every i in 0..before.size {
+      at <= i < removed.end
         or is_kept(before[i], before[i].wording, @claims[removal.new_position(i)], removal)
     }
   }
@@ -344,9 +337,8 @@ pub fn Outline.remove(edit self, at: Size) {
 
   end = @branch_end(at)
   @check_not_cited(at, end)
-  kept_count = @claims.size - (end - at)
-  _ = @relocate(at, Wording { opening: "" }, @claims.size)
-  @claims.truncate(kept_count)
+  renumbering = @shift(at, @claims.size).renumbering(@claims.size - (end - at))
+  self = rearranged(@claims, at, @claims[at], renumbering)
 }
 
 pub fn Outline.set_tags(edit self, at: Size, role: Role, take features: List<Text>) {
@@ -474,8 +466,8 @@ fn Outline.gap_for(self, at: Size, words: Wording) -> Size {
   if words.parent() == @parent(at) { at } else { @end_of_children(words.parent()) }
 }
 
-fn Outline.renumbering(self, at: Size, gap: Size) -> Renumbering {
-  Renumbering { start: at, end: @branch_end(at), gap }
+fn Outline.shift(self, at: Size, gap: Size) -> Shift {
+  Shift { start: at, end: @branch_end(at), gap }
 }
 
 // Whether a child of `parent` could go just before `gap` without splitting another branch.
@@ -499,58 +491,48 @@ pub proof fn a_plain_tree_allows_every_move(tree: Outline, at: Size, words: Word
   require can_go(tree.claims, at, words, gap) and words.citations.size <= 1
   require every item in tree.claims { item.wording.citations.size <= 1 }
 
-  claim stays_in_order(tree.claims, words, tree.renumbering(at, gap))
+  claim stays_in_order(tree.claims, words, tree.shift(at, gap))
 }
 
-// Relocates a branch, unless any claim would then cite itself or a later one.
+// Gives the claim at `at` new words, which may name a new parent, and moves its branch to just
+// before `gap`.
 fn Outline.move_branch(edit self, at: Size, words: Wording, gap: Size) -> Renumbering {
   proved require can_go(@claims, at, words, gap)
 
-  claim succeeds == stays_in_order(old @claims, words, (old self).renumbering(at, gap))
+  claim succeeds == stays_in_order(old @claims, words, (old self).shift(at, gap))
   claim if succeeds {
-    is_branch_sent(old self, at, gap, result) and is_moved(old @claims, @claims, words, result)
+    is_branch_sent(old self, at, gap, result) and is_moved(old @claims, @claims, at, words, result)
   }
 
   claim if fails { @claims == old @claims }
 
-  renumbering = @renumbering(at, gap)
-  for citer, item in @claims {
-    source = if citer == at { words } else { item.wording }
-    for citation in source.citations {
-      if citation.target == citer { fail Refusal.cites_itself(citer) }
-      if renumbering.new_position(citation.target) > renumbering.new_position(citer) {
-        fail Refusal.cites_later(citer, citation.target)
-      }
-    }
-  }
-
-  @relocate(at, words, gap)
-}
-
-// Gives the claim at `at` new words, which may name a new parent, and moves its branch to just
-// before `gap`. Every change to the order of the claims goes through here.
-fn Outline.relocate(edit self, at: Size, words: Wording, gap: Size) -> Renumbering {
-  proved require can_go(@claims, at, words, gap)
-  proved require stays_in_order(@claims, words, @renumbering(at, gap))
-
-  claim is_branch_sent(old self, at, gap, result) and is_moved(old @claims, @claims, words, result)
-
-  renumbering = @renumbering(at, gap)
-  @claims = List.filled_by(@claims.size, to => {
-    from = renumbering.old_position(to)
-    source = if from == at { words } else { @claims[from].wording }
-    Claim { ..@claims[from], wording: rewritten(source, renumbering) }
-  })
-
+  renumbering = @shift(at, gap).renumbering(@claims.size)
+  self = rearranged(@claims, at, Claim { ..@claims[at], wording: words }, renumbering)
   renumbering
 }
 
-fn rewritten(words: Wording, renumbering: Renumbering) -> Wording {
-  claim is_rewritten(words, result, renumbering)
+// Returns the claims in their new order, unless any would then cite itself or a later one. `edited`
+// stands in for the claim at `at`, or is a new one if that's past the end. Every edit to the order
+// of the claims goes through here.
+fn rearranged(claims: [Claim], at: Size, edited: Claim, renumbering: Renumbering) -> Outline {
+  for citer in 0..max(claims.size, at + 1) {
+    item = if citer == at { edited } else { claims[citer] }
+    if renumbering.keeps(citer) { check_order(citer, item.wording, renumbering) }
+  }
 
-  citations = words.citations.map(citation => {
-    Citation { ..citation, target: renumbering.new_position(citation.target) }
+  ordered = renumbering.old_positions.map(from => {
+    item = if from == at { edited } else { claims[from] }
+    Claim { ..item, wording: item.wording.renumbered(renumbering) }
   })
 
-  Wording { opening: words.opening, citations }
+  Outline.of(ordered) else panic("each branch is together")
+}
+
+fn check_order(citer: Size, words: Wording, renumbering: Renumbering) {
+  for citation in words.citations {
+    if citation.target == citer { fail Refusal.cites_itself(citer) }
+    if renumbering.new_position(citation.target) > renumbering.new_position(citer) {
+      fail Refusal.cites_later(citer, citation.target)
+    }
+  }
 }

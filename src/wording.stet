@@ -3,6 +3,7 @@
 import unicode
 import ./marks
 import ./references
+import ./renumbering { Renumbering }
 
 // A reference to the claim at `target`, and the words from there up to the next reference.
 pub data Citation { target: Size, after: Text }
@@ -103,6 +104,26 @@ pub fn Wording.text(self) -> Text {
   var text = @opening
   for citation in @citations { text.add("{citation.target + 1}{citation.after}") }
   text
+}
+
+// Whether two wordings are the same, but for each reference following its claim to a new position.
+pub spec fn is_rewritten(before: Wording, after: Wording, renumbering: Renumbering) -> Bool {
+  after.opening == before.opening
+    and after.citations.size == before.citations.size
+    and every c in 0..before.citations.size {
+      after.citations[c].after == before.citations[c].after
+        and after.citations[c].target == renumbering.new_position(before.citations[c].target)
+    }
+}
+
+pub fn Wording.renumbered(self, renumbering: Renumbering) -> Wording {
+  claim is_rewritten(self, result, renumbering)
+
+  citations = @citations.map(citation => {
+    Citation { ..citation, target: renumbering.new_position(citation.target) }
+  })
+
+  Wording { opening: @opening, citations }
 }
 
 // The first claim that a wording cites is the one that it depends on.
