@@ -51,7 +51,7 @@ pub fn run(edit state: App, command: Command) {
     :tag_mentioned => checklist.open(edit state, :tags(:mentions))
     :lift => edits.begin_lift(edit state)
     :remove => edits.remove_claim(edit state)
-    :move => state.mode = :moving(state.selected)
+    :move => edits.begin_move(edit state)
     :indent => edits.move(edit state, (edit tree, at) => tree.indent(at))
     :outdent => edits.move(edit state, (edit tree, at) => tree.outdent(at))
     :move_up => edits.move(edit state, (edit tree, at) => tree.move_up(at))

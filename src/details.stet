@@ -93,7 +93,9 @@ fn features(tree: Outline, at: Size) {
   }))
 
   if item.wording.citations.size > 1 {
-    others = item.wording.citations[1..].map(citation => "claim {citation.target + 1}")
+    others = item.wording.citations[1..].flat_map(
+      citation => citation.targets.map(target => "claim {target + 1}")
+    )
     field("Also cites, but doesn't inherit from", others)
   }
 }

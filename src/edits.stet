@@ -10,12 +10,19 @@ import ./wording { Wording }
 pub fn move(edit state: App, how: fn(edit Outline, Size) -> Renumbering fails Refusal) {
   from = state.selected
   var edited = state.contents.value
-  renumbering = how(edit edited.tree, from) catch e {
-    return state.refuse("Can't move claim {from + 1}: {e}.")
-  }
+  renumbering = how(edit edited.tree, from) catch e { return refuse_move(edit state, e) }
 
   state.commit(edited, whereabouts(edited.tree, from, renumbering.new_position(from)), renumbering)
   state.mode = :browsing
+}
+
+pub fn begin_move(edit state: App) {
+  state.contents.tree.check_movable(state.selected) catch e { return refuse_move(edit state, e) }
+  state.mode = :moving(state.selected)
+}
+
+fn refuse_move(edit state: App, reason: Refusal) {
+  state.refuse("Can't move claim {state.selected + 1}: {reason}.")
 }
 
 fn whereabouts(tree: Outline, from: Size, to: Size) -> Text {

@@ -26,4 +26,4 @@ pub fn is_in_word(c: Char) -> Bool { unicode.category(c).label[0] is 'L' | 'M' |
 
 fn begins_with_word(text: Str) -> Bool { text.chars.first() is some(c) and is_in_word(c) }
 
-fn ends_with_word(text: Str) -> Bool { text.chars.last() is some(c) and is_in_word(c) }
+pub fn ends_with_word(text: Str) -> Bool { text.chars.last() is some(c) and is_in_word(c) }

@@ -61,7 +61,7 @@ fn Model.sibling(self, node: Node, offset: Int) -> Node? {
 
 fn Model.text(self, node: Node) -> Text {
   parent = node.parent else return "A pot{node.id}."
-  extra = if node.also_cited is some(cited) { " or {@number(cited)}" } else { "" }
+  extra = if node.also_cited is some(cited) { " and {@number(cited)}" } else { "" }
   "The pot{node.id} of claim {@number(parent)}{extra}."
 }
 

@@ -107,12 +107,10 @@ fn check_numbers(claims: [Numbered]) {
   }
 
   for entry in claims {
-    for citation in entry.item.wording.citations {
-      if not positions.has(citation.target) {
-        fail NumberingError.missing(entry.position, citation.target)
-      }
+    for target in entry.item.wording.cited() {
+      if not positions.has(target) { fail NumberingError.missing(entry.position, target) }
 
-      if citation.target == entry.position { fail NumberingError.cites_itself(entry.position) }
+      if target == entry.position { fail NumberingError.cites_itself(entry.position) }
     }
   }
 }

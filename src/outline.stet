@@ -28,7 +28,7 @@ pub type Outline { pub readonly claims: List<Claim> = [] }
 
 // The position of the parent, or -1 for an independent claim.
 pub spec fn parent_in(words: Wording) -> Int {
-  if words.citations.size == 0 { -1 } else { words.citations[0].target }
+  if words.citations.size == 0 { -1 } else { words.citations[0].targets[0] }
 }
 
 pub spec fn parent_at(claims: [Claim], at: Int) -> Int {
@@ -36,7 +36,9 @@ pub spec fn parent_at(claims: [Claim], at: Int) -> Int {
 }
 
 spec fn cites_below(words: Wording, count: Int) -> Bool {
-  every c in 0..words.citations.size { words.citations[c].target < count }
+  every citation in words.citations {
+    every target in citation.targets { target < count }
+  }
 }
 
 pub spec fn is_kept(before: Claim, words: Wording, after: Claim, renumbering: Renumbering) -> Bool {
@@ -65,8 +67,8 @@ spec fn is_moved(
 spec fn stays_in_order(claims: [Claim], words: Wording, moved: Shift) -> Bool {
   every i in 0..claims.size {
     source = if i == moved.start { words } else { claims[i].wording }
-    every c in 0..source.citations.size {
-      moved.new_position(source.citations[c].target) < moved.new_position(i)
+    every citation in source.citations {
+      every target in citation.targets { moved.new_position(target) < moved.new_position(i) }
     }
   }
 }
@@ -86,6 +88,7 @@ pub type Refusal =
   | cites_later(citer: Size, cited: Size)
   | new_claim_cites_later(cited: Size)
   | already_cited(Size)
+  | several_alternatives
   | needs_rewording
   | unremovable_reference
   | first_sibling
@@ -105,6 +108,7 @@ pub Refusal is Shown {
       :new_claim_cites_later(cited) =>
         "the new claim would come before claim {cited + 1}, which it cites"
       :already_cited(at) => "it already cites claim {at + 1}, so edit its wording instead"
+      :several_alternatives => "it depends on several alternatives, so edit its wording instead"
       :needs_rewording => "it would then cite the wrong claim, so edit its wording instead"
       :unremovable_reference => "its reference can't be taken out, so edit its wording instead"
       :first_sibling => "it's the first claim at its level"
@@ -122,7 +126,7 @@ pub fn Outline.of(take claims: List<Claim>) -> Outline? {
   claim if result is some(tree) { tree.claims == old claims }
 
   for at, item in claims {
-    if item.wording.citations.any(citation => citation.target >= at) { return none }
+    if item.wording.first_cited_from(at) is not none { return none }
     parent = item.wording.parent() else continue
     var above = at - 1
     while above > parent { above = try claims[above].wording.parent() }
@@ -167,9 +171,7 @@ pub fn Outline.add(edit self, words: Wording) -> Size {
 
   @check_citations(words)
   gap = @end_of_children(words.parent())
-  if words.citations.first_where(citation => citation.target >= gap) is some(citation) {
-    fail Refusal.new_claim_cites_later(citation.target)
-  }
+  if words.first_cited_from(gap) is some(cited) { fail Refusal.new_claim_cites_later(cited) }
 
   last = @claims.size
   renumbering = Shift { start: last, end: last + 1, gap }.renumbering(last + 1)
@@ -219,6 +221,7 @@ pub fn Outline.move_under(edit self, at: Size, parent: Size?) -> Renumbering {
 
   claim if fails { @claims == old @claims }
 
+  @check_movable(at)
   @reword(at, @words_under(at, parent))
 }
 
@@ -240,6 +243,7 @@ pub fn Outline.indent(edit self, at: Size) -> Renumbering {
 
   claim if fails { @claims == old @claims }
 
+  @check_movable(at)
   sibling = @previous_sibling(at) else fail Refusal.first_sibling
   @move_under(at, sibling)
 }
@@ -262,6 +266,7 @@ pub fn Outline.outdent(edit self, at: Size) -> Renumbering {
 
   claim if fails { @claims == old @claims }
 
+  @check_movable(at)
   parent = @parent(at) else fail Refusal.independent
   @move_branch(at, @words_under(at, @parent(parent)), @branch_end(parent))
 }
@@ -314,7 +319,9 @@ pub fn Outline.move_down(edit self, at: Size) -> Renumbering {
 spec fn is_cited_from_outside(claims: [Claim], start: Int, end: Int) -> Bool {
   any i in 0..claims.size {
     not start <= i < end
-      and claims[i].wording.citations.any(citation => start <= citation.target < end)
+      and claims[i].wording.citations.any(
+        citation => citation.targets.any(target => start <= target < end)
+      )
   }
 }
 
@@ -427,7 +434,9 @@ fn Outline.check_not_cited(self, start: Size, end: Size) {
   for citer, item in @claims {
     if start <= citer < end { continue }
     for citation in item.wording.citations {
-      if start <= citation.target < end { fail Refusal.still_cited(citer, citation.target) }
+      for target in citation.targets {
+        if start <= target < end { fail Refusal.still_cited(citer, target) }
+      }
     }
   }
 }
@@ -435,9 +444,12 @@ fn Outline.check_not_cited(self, start: Size, end: Size) {
 fn Outline.check_citations(self, words: Wording) {
   claim succeeds == cites_below(words, @claims.size)
 
-  if words.citations.first_where(citation => citation.target >= @claims.size) is some(citation) {
-    fail Refusal.no_such_claim(citation.target)
-  }
+  if words.first_cited_from(@claims.size) is some(cited) { fail Refusal.no_such_claim(cited) }
+}
+
+// Only rewording can give a claim with several alternatives another parent.
+pub fn Outline.check_movable(self, at: Size) {
+  if @claims[at].wording.has_several_alternatives() { fail Refusal.several_alternatives }
 }
 
 // Returns the words that a claim would have under another parent.
@@ -507,7 +519,7 @@ fn Outline.move_branch(edit self, at: Size, words: Wording, gap: Size) -> Renumb
   claim if fails { @claims == old @claims }
 
   renumbering = @shift(at, gap).renumbering(@claims.size)
-  self = rearranged(@claims, at, Claim { ..@claims[at], wording: words }, renumbering)
+  self = rearranged(@claims, at, Claim { ..copy @claims[at], wording: words }, renumbering)
   renumbering
 }
 
@@ -530,9 +542,11 @@ fn rearranged(claims: [Claim], at: Size, edited: Claim, renumbering: Renumbering
 
 fn check_order(citer: Size, words: Wording, renumbering: Renumbering) {
   for citation in words.citations {
-    if citation.target == citer { fail Refusal.cites_itself(citer) }
-    if renumbering.new_position(citation.target) > renumbering.new_position(citer) {
-      fail Refusal.cites_later(citer, citation.target)
+    for target in citation.targets {
+      if target == citer { fail Refusal.cites_itself(citer) }
+      if renumbering.new_position(target) > renumbering.new_position(citer) {
+        fail Refusal.cites_later(citer, target)
+      }
     }
   }
 }

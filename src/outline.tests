@@ -36,7 +36,7 @@ fn kettle() -> Outline {
     "Knob of claim 2.",
     "Tap of claim 1.",
     "A cup.",
-    "Ear of claim 5 or 3.",
+    "Ear of claim 5 and 3.",
   ])
 }
 
@@ -49,7 +49,7 @@ test "a claim takes its branch with it, and every reference follows" {
     "Lid of claim 2.",
     "Knob of claim 3.",
     "A cup.",
-    "Ear of claim 5 or 4.",
+    "Ear of claim 5 and 4.",
   ]
 }
 
@@ -92,7 +92,7 @@ test "a branch is removed only once nothing else cites it" {
   var outline = kettle()
   expect outline.remove(1) fails :still_cited(5, 2)
   outline.remove(3)
-  expect outline.texts()[3..] == ["A cup.", "Ear of claim 4 or 3."]
+  expect outline.texts()[3..] == ["A cup.", "Ear of claim 4 and 3."]
   outline.remove(3)
   outline.remove(0)
   expect outline.size() == 0

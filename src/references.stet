@@ -1,4 +1,4 @@
-// Finds the numbers by which a text cites claims, and refuses those that renumbering would spoil.
+// Finds a text's references to claims, and refuses those that renumbering would spoil.
 import scan
 import unicode
 import ./marks
@@ -6,6 +6,15 @@ import ./wording { WordingError }
 
 // Where a claim's number stands in a text.
 pub data Span { start: Size, end: Size }
+
+// A reference is one claim's number or a list of alternatives, with words such as "any one of
+// claims" before it.
+pub data Reference { start: Size, end: Size, items: List<Span> }
+
+// An item, before it's known which reference it's in. The first of a list has its "claim" at
+// `word_start`, and any words that lead up to that at `start`. Each later one `is_bound` to the one
+// before if the list names alternatives however they're joined.
+data Found { item: Span, start: Size, word_start: Size, end: Size, is_bound: Bool = false }
 
 // How a number is joined to the one before it. The last two make a range.
 type Link = comma | both | either | dash | up_to
@@ -34,6 +43,24 @@ const asides = [
   "alternatively", "optionally", "preferably", "especially", "particularly", "particular", "also",
   "either", "else", "even", "above", "as", "in", "of", "up",
 ]
+
+// These may be repeated after an "or", as in "according to claim 1 or according to claim 2".
+const link_words = [
+  "according", "accordance", "with", "per", "claimed", "recited", "defined", "described", "set",
+  "forth",
+]
+
+// A reference to alternatives takes in one of these. Each comes before any that it ends with.
+const quantifiers = [
+  "any one of", "at least one of", "either one of", "anyone of", "one of", "any of", "either of",
+  "any one or more of", "one or more of", "either", "any",
+]
+
+// It also takes in these, as in "any of the dependent claims 2 or 3".
+const adjectives = ["the", "said", "dependent", "independent"]
+
+// It only takes in these after a quantifier, since they could be the claim's subject.
+const claim_kinds = ["method", "apparatus", "product", "system", "patent"]
 
 // Numbers that are further apart than this aren't in one list or range.
 const max_joint_size = 48
@@ -94,11 +121,11 @@ const units = [
   "seconds", "minutes", "hours", "days",
 ]
 
-// Finds the numbers that follow "claim" or "claims" in a visible text that's in lower case.
-// What's marked is no part of a reference, and ends any list that comes before it.
-pub fn cited_numbers(written: Str) -> List<Span> {
+// Finds the references in a visible text that's in lower case. What's marked is no part of one, and
+// ends any list that comes before it.
+pub fn find(written: Str) -> List<Reference> {
   text = marks.replaced(written, mark)
-  var input = scan.new(text), spans = List<Span>(), words = List<Str>()
+  var input = scan.new(text), found = List<Found>(), words = List<Str>()
   while not input.is_at_end() {
     if input.eat(mark) {
       _ = input.eat_chars_while(c => marks.is_in_word(c) or c == '-')
@@ -113,25 +140,103 @@ pub fn cited_numbers(written: Str) -> List<Span> {
     }
 
     if word == "claim" or word == "claims" {
+      word_start = input.offset() - word.size
+      start = lead_start(text[..word_start])
       is_plural = input.eat("(s)") or word == "claims"
       if next_number(text, input.offset()) is some((joint, first)) and joint.is_empty() {
         if words.last() == "between" { fail WordingError.range }
-        spans.append(number_list(text, first, is_plural))
+        is_choice = is_plural and offers_choice(text[start..word_start])
+        found.push(Found { item: first, start, word_start, end: first.end })
+        for item in number_list(text, first, is_plural)[1..] {
+          found.push(Found {
+            item,
+            start: item.start,
+            word_start: item.start,
+            end: item.end,
+            is_bound: is_choice,
+          })
+        }
       } else if is_vague(words, text[input.offset()..]) {
         fail WordingError.range
       } else if ends_with_place(words) or begins_with_number(text[input.offset()..]) {
         fail WordingError.unreadable
       }
     } else if is_garbled_claim(word, text[input.offset()..])
-        or (spans.last() is some(last) and ends_list_in_words(text, last, word, input.offset())) {
+        or (found.last() is some(last)
+          and ends_list_in_words(text, last.end, word, input.offset())) {
       fail WordingError.unreadable
     }
 
     words.push(word)
   }
 
-  spans
+  grouped(text, found)
 }
+
+// Puts alternatives together in one reference. Commas only join those that lead up to an "or".
+fn grouped(text: Str, found: [Found]) -> List<Reference> {
+  var references = List<Reference>(), end = found.size, leads_to_or = false
+  for at, first in reverse found {
+    between = if at > 0 { text[found[at - 1].end..first.start] } else { "" }
+    leads_to_or = is_or(between) or (leads_to_or and link_of(joint_of(between)) is some(:comma))
+    if leads_to_or or first.is_bound { continue }
+
+    items = found[at..end].map(each => each.item)
+    start = if items.size == 1 { first.word_start } else { first.start }
+    references.push(Reference { start, end: found[end - 1].end, items })
+    end = at
+  }
+
+  references.reverse()
+  references
+}
+
+// Whether the text between two claims is "or" or "and/or", with no words that name anything.
+fn is_or(between: Str) -> Bool {
+  joint = without_part(between.trim_start())
+  words = words_of(joint)
+  words.has("or")
+    and words.all(word => is_linking(word) or link_words.has(word))
+    and joint.chars.all(c => c is 'a'..='z' | ' ' | ',' | '/' | '.' | '#')
+}
+
+// Returns where words such as "any one of the" begin, at the end of the text before a "claim".
+fn lead_start(before: Str) -> Size {
+  described = without_modifiers(before, has_kinds: true)
+  if without_words(described, quantifiers) is some(rest) and without_words(rest, ["the"]) is none {
+    return rest.size
+  }
+
+  without_modifiers(before, has_kinds: false).size
+}
+
+fn without_modifiers(text: Str, has_kinds: Bool) -> Str {
+  var rest = text
+  loop {
+    rest = without_words(rest, adjectives)
+      else without_words(rest, vague_words)
+      else (if has_kinds { without_words(rest, claim_kinds) } else { none })
+      else return rest
+  }
+}
+
+// Takes one of the phrases, and the space after it, off the end of a text. It has to be whole
+// words that aren't marked.
+fn without_words(text: Str, phrases: [Str]) -> Str? {
+  from text
+
+  words = try text.strip_suffix(" ")
+  for phrase in phrases {
+    rest = words.strip_suffix(phrase) else continue
+    is_part = rest.ends_with(mark) or rest.ends_with("-") or marks.ends_with_word(rest)
+    if not is_part { return rest }
+  }
+
+  none
+}
+
+// Whether a lead has "any of", "any one of" or "one of".
+fn offers_choice(lead: Str) -> Bool { lead.starts_with("any of ") or lead.contains("one of ") }
 
 // Whether the words end as those before "claim" do in "the second claim".
 fn ends_with_place(words: [Str]) -> Bool {
@@ -166,10 +271,10 @@ fn is_garbled_claim(word: Str, after: Str) -> Bool {
 }
 
 // Whether the word that stops at `end` is like the last of "claim 1 or two", and counts nothing.
-fn ends_list_in_words(text: Str, last: Span, word: Str, end: Size) -> Bool {
+fn ends_list_in_words(text: Str, last_end: Size, word: Str, end: Size) -> Bool {
   is_number_word(word)
-    and end - last.end <= within_reach(text[last.end..]).size
-    and could_join(text[last.end..end - word.size])
+    and end - last_end <= within_reach(text[last_end..]).size
+    and could_join(text[last_end..end - word.size])
     and ends_clause(text[end..])
 }
 
@@ -300,8 +405,12 @@ fn may_be_counted(word: Str) -> Bool {
 // Returns the next number, if there's one close by, and what comes before it, without any label.
 fn next_number(text: Str, at: Size) -> (Text, Span)? {
   start = at + try within_reach(text[at..]).bytes.find_in(digits)
-  joint = text[at..start].replace(" ", "")
-  ("{without_any(joint, labels)}", Span { start, end: text.bytes.skip(start, digits) })
+  (joint_of(text[at..start]), Span { start, end: text.bytes.skip(start, digits) })
+}
+
+fn joint_of(between: Str) -> Text {
+  joint = between.replace(" ", "")
+  "{without_any(joint, labels)}"
 }
 
 // Returns as much of a text as could be part of a reference that comes before it.

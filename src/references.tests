@@ -1,6 +1,42 @@
 // Returns the numbers of the claims that a text cites.
 fn cited(text: Str) -> List<Text> {
-  cited_numbers(text).map(span => "{text[span.start..span.end]}")
+  find(text).flat_map(reference => reference.items.map(span => "{text[span.start..span.end]}"))
+}
+
+// Returns the words of each reference.
+fn phrases(text: Str) -> List<Text> {
+  find(text).map(reference => "{text[reference.start..reference.end]}")
+}
+
+test "alternatives are one reference, with the words that lead up to them" {
+  phrase = each(
+    "claim 1 or 2",
+    "claims 1, 2, or 4",
+    "claim 1 and/or 2",
+    "claim no. 1(a) or no. 2",
+    "claim 1 or claim 2",
+    "claim 1, claim 2 and/or claim 4",
+    "claim 1, 2 or claim 4",
+    "claim 1 or, alternatively, claim 2",
+    "claim 1 or according to claim 2",
+    "claim 1 or any of claims 2 and 4",
+    "either claim 1 or claim 2",
+    "one or more of claims 1 or 2",
+    "any of claims 1 and 2",
+    "any one of claims 1, 2 and 4",
+    "at least one of claims 1, 2, 4",
+    "one of the preceding method claims 1 and 2",
+  )
+
+  expect phrases("the pot of {phrase}, with the lid of claim 7.") == [phrase, "claim 7"]
+}
+
+test "claims that aren't alternatives are references of their own" {
+  expect phrases("the pot of {each("", "none of ", `\one of `, "the one of ")}claims 1 and 2.")
+    == ["claims 1", "2"]
+  expect phrases("the pot of claims 1 or 2 and 3.") == ["claims 1 or 2", "3"]
+  joint = each(" and ", ", ", " or the pan of ", ` \or `, ", hot or cold, in ")
+  expect phrases("the pot of claim 1{joint}claim 2.") == ["claim 1", "claim 2"]
 }
 
 test "a range is refused however it's spelled" {

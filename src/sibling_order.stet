@@ -54,8 +54,7 @@ fn find_waits(claims: [Claim]) -> List<Wait> {
   for citer, item in claims {
     lineage.truncate(lineage.partition_point(above => citer < branch_ends[above]))
     lineage.push(citer)
-    for citation in item.wording.citations {
-      cited = citation.target
+    for cited in item.wording.cited() {
       if cited < citer < branch_ends[cited] { continue }
 
       // The two claims' lineages part at a pair of siblings, unless the citer is the ancestor.

@@ -278,7 +278,7 @@ const lid_and_spout = """
 const cord_and_cup = """
   1. A pot.
   2. The pot of claim 1, with a lid.
-  3. The pot of claim 1 or 2, with a cord.
+  3. The pot of claims 1 and 2, with a cord.
   4. A cup.
   """
 
@@ -314,7 +314,7 @@ test "a claim can't be moved under another that it already cites" {
     "it already cites claim 2, so edit its wording instead.",
   )
 
-  var nested = Screen.of("1. A pot.\n2. Lid of claim 1.\n3. Knob of claim 2 or 1.")
+  var nested = Screen.of("1. A pot.\n2. Lid of claim 1.\n3. Knob of claims 2 and 1.")
   nested.expect_refused("jj<", "it already cites claim 1, so edit its wording instead.")
 }
 
@@ -363,7 +363,7 @@ test "a branch can move with claims in it that cite each other" {
     "1. A cup.",
     "2. A pot.",
     "3. The pot of claim 2, with a lid.",
-    "4. The pot of claim 2 or 3, with a cord.",
+    "4. The pot of claims 2 and 3, with a cord.",
   ]
 }
 
@@ -470,4 +470,11 @@ test "two claims that are typed as one are refused, and their text stays" {
   var screen = Screen.of(lid_and_spout)
   screen.expect_refused("{each("n", "e{clear_line}")}A pan. 2. A lid.\r", "backslash")
   expect screen.press("").contains("A pan. 2. A lid.")
+}
+
+test "v, < and > don't move a claim that has several alternatives" {
+  var screen =
+    Screen.of(each(lid_and_spout, "1. A pot.\n2. A pan.\n3. A cup.\n") + "4. Cord of claim 3 or 2.")
+  screen.expect_refused(end + each("v", "<", ">"), "several alternatives, so edit its wording")
+  expect screen.state.mode is :browsing
 }

@@ -1,14 +1,12 @@
 // The words of one claim, with its references to other claims picked out so that they can be
 // renumbered. Claims are named by position, which is one less than the number that a reader sees.
 import unicode
+import ./citation { Citation, is_renamed }
 import ./marks
-import ./references
+import ./references { Reference, Span }
 import ./renumbering { Renumbering }
 
-// A reference to the claim at `target`, and the words from there up to the next reference.
-pub data Citation { target: Size, after: Text }
-
-// "The kettle of claim 3, with a lid" has the opening "The kettle of claim " and one citation.
+// "The kettle of claim 3, with a lid" has the opening "The kettle of " and one citation.
 pub data Wording { opening: Text, citations: List<Citation> = [] }
 
 pub type WordingError =
@@ -72,16 +70,30 @@ pub fn Wording.parse(typed: Str) -> Wording {
   if text.is_empty() { fail WordingError.blank }
   check_one_claim(text)
 
-  spans = references.cited_numbers(text.lower_ascii())
+  found = references.find(text.lower_ascii())
   var citations = List<Citation>()
-  for i, span in spans {
-    written = text[span.start..span.end]
-    target = position_of(written) else fail WordingError.bad_number(written)
-    end = spans.get(i + 1)?.start else text.size
-    citations.push(Citation { target, after: text[span.end..end] })
+  for i, reference in found {
+    end = found.get(i + 1)?.start else text.size
+    citations.push(read_citation(text, reference, text[reference.end..end]))
   }
 
-  Wording { opening: text[..(spans.first()?.start else text.size)], citations }
+  Wording { opening: text[..(found.first()?.start else text.size)], citations }
+}
+
+fn read_citation(text: Str, reference: Reference, after: Str) -> Citation {
+  numbers = reference.items
+  lead = text[reference.start..numbers[0].start]
+  joints = List.filled_by(numbers.size - 1, i => "{text[numbers[i].end..numbers[i + 1].start]}")
+  Citation {
+    targets: numbers.map(number => target_at(text, number)),
+    form: :numbers(lead, joints),
+    after,
+  }
+}
+
+fn target_at(text: Str, number: Span) -> Size {
+  written = text[number.start..number.end]
+  position_of(written) else fail WordingError.bad_number(written)
 }
 
 // Refuses a tidy text such as "A pan. 2. A lid.", in which a number stands as a sentence by itself.
@@ -102,7 +114,7 @@ pub fn position_of(number: Str) -> Size? {
 
 pub fn Wording.text(self) -> Text {
   var text = @opening
-  for citation in @citations { text.add("{citation.target + 1}{citation.after}") }
+  for citation in @citations { text.add(citation.text()) }
   text
 }
 
@@ -111,59 +123,78 @@ pub spec fn is_rewritten(before: Wording, after: Wording, renumbering: Renumberi
   after.opening == before.opening
     and after.citations.size == before.citations.size
     and every c in 0..before.citations.size {
-      after.citations[c].after == before.citations[c].after
-        and after.citations[c].target == renumbering.new_position(before.citations[c].target)
+      is_renamed(before.citations[c], after.citations[c], renumbering)
     }
 }
 
 pub fn Wording.renumbered(self, renumbering: Renumbering) -> Wording {
   claim is_rewritten(self, result, renumbering)
 
-  citations = @citations.map(citation => {
-    Citation { ..citation, target: renumbering.new_position(citation.target) }
-  })
-
+  citations = @citations.map(citation => citation.renumbered(renumbering))
   Wording { opening: @opening, citations }
 }
 
-// The first claim that a wording cites is the one that it depends on.
-pub fn Wording.parent(self) -> Size? { @citations.first()?.target }
+// A claim depends on each of the claims that its first reference names.
+pub fn Wording.alternatives(self) -> [Size] {
+  if @citations.is_empty() { [] } else { @citations[0].targets }
+}
 
-// Whether it cites the claim at `target`, and that isn't its parent.
+pub fn Wording.has_several_alternatives(self) -> Bool {
+  @citations.first() is some(first) and first.has_several()
+}
+
+pub fn Wording.parent(self) -> Size? { @alternatives().first() }
+
+// Returns the claims that all of its references name.
+pub fn Wording.cited(self) -> List<Size> { @citations.flat_map(citation => citation.targets) }
+
+// Returns the first claim that it cites at or after the position `start`.
+pub fn Wording.first_cited_from(self, start: Size) -> Size? {
+  for citation in @citations {
+    if citation.targets.first_where(target => target >= start) is some(target) { return target }
+  }
+
+  none
+}
+
+// Whether it cites the claim at `target`, and doesn't depend on it.
 pub fn Wording.also_cites(self, target: Size) -> Bool {
   claim result == (any c in 1..@citations.size {
-    @citations[c].target == target and @citations[0].target != target
+    @citations[c].targets.has(target) and not @citations[0].targets.has(target)
   })
 
-  @parent() != target and @citations.any(citation => citation.target == target)
+  not @alternatives().has(target) and @citations.any(citation => citation.targets.has(target))
 }
 
 // Returns the wording with another parent or with none, in which case "The kettle of claim 1, with
-// a lid" becomes "A kettle, with a lid". Returns none if it already cites the new parent, would
-// read as citing other claims than it should, or would keep part of the reference that it loses. It
-// then has to be reworded by hand.
+// a lid" becomes "A kettle, with a lid". Returns none if it has several alternatives, already cites
+// the new parent, would read as citing other claims than it should, or would keep part of the
+// reference that it loses. It then has to be reworded by hand.
 pub fn Wording.with_parent(self, parent: Size?) -> Wording? {
   claim if result is some(changed) {
-    changed.parent() == parent and changed.citations.size <= max(@citations.size, 1)
+    changed.alternatives().first() == parent
+      and not changed.has_several_alternatives()
+      and changed.citations.size <= max(@citations.size, 1)
   }
 
   // Two references that named different claims never come to name the same one.
-  claim if result is some(changed) {
-    every a in 0..changed.citations.size {
-      every b in 0..a {
-        @citations[a].target == @citations[b].target
-          or changed.citations[a].target != changed.citations[b].target
-      }
+  claim if result is some(changed) and parent is some(target) {
+    every c in 1..changed.citations.size {
+      changed.citations[c] == @citations[c]
+        and (@alternatives().has(target) or not changed.citations[c].targets.has(target))
     }
   }
 
   // From one parent to another, nothing changes but that number.
-  claim if parent is some(target) and @citations.size > 0 and not @also_cites(target) {
+  claim if parent is some(target)
+      and @citations.size > 0
+      and not @has_several_alternatives()
+      and not @also_cites(target) {
     result is some(changed)
       and changed.opening == @opening
       and changed.citations.size == @citations.size
+      and changed.citations[0].form == @citations[0].form
       and changed.citations[0].after == @citations[0].after
-      and every c in 1..@citations.size { changed.citations[c] == @citations[c] }
   }
 
   // A wording that gains or loses its reference is refused only if it wouldn't read back, or if
@@ -172,41 +203,50 @@ pub fn Wording.with_parent(self, parent: Size?) -> Wording? {
     result == dependent_form(@opening, target).checked()
   }
 
-  claim if parent is none and @citations.size == 1 {
-    if comes_out_whole(@opening, @citations[0].after) {
-      result == independent_form(@opening, @citations[0].after).checked()
+  claim if parent is none and @citations.size == 1 and not @has_several_alternatives() {
+    if comes_out_whole(@up_to_number(), @citations[0].after) {
+      result == independent_form(@up_to_number(), @citations[0].after).checked()
     } else {
       result is none
     }
   }
 
   // None of it would be left if it has a known link, and no label after its number.
-  claim if parent is none and @citations.size == 1 {
-    if has_known_link(@opening) and not begins_with_label(@citations[0].after) {
-      result == independent_form(@opening, @citations[0].after).checked()
+  claim if parent is none and @citations.size == 1 and not @has_several_alternatives() {
+    if has_known_link(@up_to_number()) and not begins_with_label(@citations[0].after) {
+      result == independent_form(@up_to_number(), @citations[0].after).checked()
     }
   }
 
-  // No other reference is ever dropped or merged to let a move through.
+  // No other reference or alternative is ever dropped or merged to let a move through.
+  claim if @has_several_alternatives() { result is none }
   claim if parent is none and @citations.size > 1 { result is none }
   claim if parent is some(target) and @also_cites(target) { result is none }
 
   claim if parent is none and @citations.is_empty() { result == self }
 
-  match (@citations.first(), parent) {
-    (none, none) => self
-    (some(_), some(target)) => {
-      if @also_cites(target) { return none }
-      var changed = self
-      changed.citations[0].target = target
-      changed
-    }
-    (none, some(target)) => dependent_form(@opening, target).checked()
-    (some(first), none) => {
-      if @citations.size > 1 or not comes_out_whole(@opening, first.after) { return none }
-      independent_form(@opening, first.after).checked()
-    }
+  if @has_several_alternatives() { return none }
+
+  first = @citations.first() else {
+    return if parent is some(target) { dependent_form(@opening, target).checked() } else { self }
   }
+
+  if parent is some(target) {
+    if @also_cites(target) { return none }
+    var changed = self
+    changed.citations[0] = Citation { ..first, targets: List.filled(first.targets.size, target) }
+    return changed
+  }
+
+  opening = @up_to_number()
+  if @citations.size > 1 or not comes_out_whole(opening, first.after) { return none }
+  independent_form(opening, first.after).checked()
+}
+
+// Returns the words that would come before the number if the first reference had just one, as in
+// "The kettle of claim ".
+fn Wording.up_to_number(self) -> Text {
+  if @citations[0].form is :numbers(lead, []) { @opening + lead } else { @opening + "claim " }
 }
 
 // Whether an opening is like "The kettle of claim ", and not "The kettle of any one of claim ".
@@ -243,11 +283,8 @@ fn Wording.checked(self) -> Wording? {
 
 // Suggests how a child of this claim should begin, as in "The kettle of claim 3,".
 pub fn Wording.child_opening(self, at: Size) -> Text {
-  if @citations.is_empty() {
-    "{dependent_form(@opening, at).opening}{at + 1},"
-  } else {
-    "{@opening}{at + 1},"
-  }
+  dependent = if @citations.is_empty() { dependent_form(@opening, at) } else { self }
+  "{dependent.up_to_number()}{at + 1},"
 }
 
 // Whether two subjects are the same, apart from "The" in place of "A" or "An".
@@ -260,20 +297,20 @@ spec fn is_same_subject(independent: [u8], dependent: [u8]) -> Bool {
 // Turns "A kettle comprising a lid" into "The kettle of claim 1, comprising a lid".
 fn dependent_form(text: Str, parent: Size) -> Wording {
   // Every word stays. The reference goes in at one place, perhaps with a comma after it.
-  claim result.citations.size == 1 and result.citations[0].target == parent
+  claim result.citations == [Citation.single(parent, result.citations[0].after)]
   claim any end in 0..=text.size {
     after = result.citations[0].after.bytes
     (after == text.bytes[end..] or after == "," + text.bytes[end..]) and any subject: Text {
       is_same_subject(text.bytes[..end].trim(), subject)
-        and result.opening == if subject.is_empty() { "of claim " } else { subject + " of claim " }
+        and result.opening == if subject.is_empty() { "of " } else { subject + " of " }
     }
   }
 
   end = transitions.filter_map(word => text.find_bytes(word)).min() else text.trim_suffix(".").size
   (subject, rest) = (definite(text[..end].trim()), text[end..])
-  opening = if subject.is_empty() { "of claim " } else { "{subject} of claim " }
+  opening = if subject.is_empty() { "of " } else { "{subject} of " }
   after = if rest.starts_with(" ") { ",{rest}" } else { "{rest}" }
-  Wording { opening, citations: [Citation { target: parent, after }] }
+  Wording { opening, citations: [Citation.single(parent, after)] }
 }
 
 // Turns "The kettle of claim " and ", with a lid" into "A kettle, with a lid".

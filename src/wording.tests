@@ -1,7 +1,5 @@
 // Returns the numbers of the claims that a text cites.
-fn cited(text: Str) -> List<Int> {
-  Wording.parse(text).citations.map(citation => citation.target + 1)
-}
+fn cited(text: Str) -> List<Int> { Wording.parse(text).cited().map(target => target + 1) }
 
 test "the first claim that's cited is the parent" {
   expect Wording.parse("A kettle.").parent() is none
@@ -65,6 +63,19 @@ fn moved(text: Str, parent: Size?) -> Text? { Wording.parse(text).with_parent(pa
 test "a new parent replaces only the first reference" {
   expect moved("The kettle of claim 2, with the lid of claim 2.", 6)
     == "The kettle of claim 7, with the lid of claim 2."
+}
+
+test "a claim depends on each alternative of its first reference, and can't be given a parent" {
+  words = Wording.parse("The pot of claim 3 or 1, with the lid of claim 2 or 4.")
+  expect words.alternatives() == [2, 0] and words.with_parent(each(none, 0, 5)) is none
+  expect Wording.parse("The pot of claims 3 and 1.").alternatives() == [2]
+  expect Wording.parse("The pot of any of claims 3 and 1.").child_opening(4)
+    == "The pot of claim 5,"
+}
+
+test "a claim that's named twice is one alternative" {
+  expect moved("The pot of claim 1 or 1.", 2) == "The pot of claim 3 or 3."
+  expect moved("The pot of claim 1 or claim 1.", none) == "A pot."
 }
 
 test "an independent claim gains a reference when it gets a parent" {
@@ -178,6 +189,7 @@ table Piece   | text: Str {
   range       | " to "
   through     | " through "
   dash        | "—"
+  choice      | " any one of"
   label       | " no. "
   unit        | " mm"
   plural_noun | " cups"
@@ -204,7 +216,10 @@ test "whatever numbers its claims get, a wording reads back the same" (
   shift: u16,
 ) {
   var wording = Wording.parse(pieces.map(piece => piece.text).join("")) catch _ { return }
-  for edit citation in wording.citations { citation.target = (citation.target + shift) % 2000 }
+  for edit citation in wording.citations {
+    citation.targets = citation.targets.map(target => Size((target + shift) % 2000))
+  }
+
   expect Wording.parse(wording.text()) == wording
 }
 
@@ -351,7 +366,10 @@ test "a wording that's all marked is never refused, and cites nothing" (pieces: 
 test "no renumbering or move touches what's marked" (pieces: List<(Piece, Bool)>, parent: u8?) {
   typed = "The pot of claim 5{with_marks(pieces)}"
   var wording = Wording.parse(typed) catch _ { return }
-  for edit citation in wording.citations { citation.target += 100 }
+  for edit citation in wording.citations {
+    citation.targets = citation.targets.map(target => Size(target + 100))
+  }
+
   for changed in [wording, wording.with_parent(parent.map(at => Size(at))) else wording] {
     expect marked_words(changed.text()) == marked_words(typed)
     expect Wording.parse(changed.text()) == changed
