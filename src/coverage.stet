@@ -1,5 +1,14 @@
 // What each claim inherits, which examples it matches, and which of its mentions are flagged.
-import ./outline { Claim, Outline, is_lifted, parent_at }
+import ./outline { Claim, Outline, is_lifted }
+
+// The position of the first alternative, or -1 for an independent claim.
+spec fn parent_at(claims: [Claim], at: Int) -> Int {
+  if 0 <= at < claims.size and claims[at].wording.alternatives().first() is some(first) {
+    first
+  } else {
+    -1
+  }
+}
 
 // Whether the claim at `at` or one of its ancestors introduces or mentions the feature.
 spec fn includes(claims: [Claim], at: Int, feature: Str) -> Bool {
@@ -42,7 +51,7 @@ pub fn matches(tree: Outline, at: Size, features: Set<Text>) -> Bool {
     item = tree.claims[current]
     if not item.introduces.all(feature => features.has(feature)) { return false }
     if not item.mentions.all(feature => features.has(feature)) { return false }
-    current = tree.parent(current) else return true
+    current = tree.claims[current].wording.alternatives().first() else return true
   }
 }
 
@@ -62,7 +71,8 @@ pub proof fn a_lift_never_broadens(
   at: Size,
   features: Set<Text>,
 ) {
-  require is_lifted(before.claims, after.claims, from, feature) and at < before.claims.size
+  require is_lifted(before.claims, after.claims, from, parent_at(before.claims, from), feature)
+    and at < before.claims.size
 
   claim if matches(after, at, features) { matches(before, at, features) }
   claim matches(after, from, features) == matches(before, from, features)
@@ -77,7 +87,7 @@ proof fn a_lift_adds_only_its_feature(
   feature: Text,
   at: Int,
 ) {
-  require is_lifted(before, after, from, feature)
+  require is_lifted(before, after, from, parent_at(before, from), feature)
 
   claim every other: Text {
     if includes(before, at, other) { includes(after, at, other) }
@@ -113,7 +123,7 @@ fn has_introduction(tree: Outline, at: Size, feature: Str) -> Bool {
 
   var current = at
   while not tree.claims[current].introduces.has(feature) {
-    current = tree.parent(current) else return false
+    current = tree.claims[current].wording.alternatives().first() else return false
   }
 
   true
@@ -155,7 +165,7 @@ pub fn sources(tree: Outline, at: Size) -> Map<Text, Size> {
   }
 
   var lineage: List<Size> = [at], found = Map<Text, Size>()
-  while tree.parent(lineage[lineage.size - 1]) is some(parent) {
+  while tree.claims[lineage[lineage.size - 1]].wording.alternatives().first() is some(parent) {
     invariant every i in 1..lineage.size { lineage[i] == parent_at(tree.claims, lineage[i - 1]) }
     invariant every i in 0..lineage.size {
       lineage[i] <= at and is_in_lineage(tree.claims, at, lineage[i])

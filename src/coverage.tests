@@ -11,7 +11,7 @@ fn kettle() -> Outline {
   add(edit tree, "A kettle.", ["vessel", "heater"], mentions: ["vessel"])
   add(edit tree, "Lid of claim 1.", ["lid"], mentions: ["vessel"])
   add(edit tree, "Knob of claim 2.", ["knob"], mentions: ["lid", "heater"])
-  add(edit tree, "Whistle of claim 1 or 2.", ["whistle"], mentions: ["lid"])
+  add(edit tree, "Whistle of claims 1 and 2.", ["whistle"], mentions: ["lid"])
   tree
 }
 
@@ -51,7 +51,7 @@ test "a move changes what's flagged" {
   var tree = kettle()
   _ = tree.outdent(2)
   expect flagged(tree, 2) == ["lid"]
-  _ = tree.reword(3, Wording.parse("Whistle of claim 2 or 1."))
+  _ = tree.reword(3, Wording.parse("Whistle of claims 2 and 1."))
   expect flagged(tree, 2).is_empty()
 }
 

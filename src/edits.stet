@@ -26,12 +26,17 @@ fn refuse_move(edit state: App, reason: Refusal) {
 }
 
 fn whereabouts(tree: Outline, from: Size, to: Size) -> Text {
-  place = if tree.parent(to) is some(parent) { "under claim {parent + 1}" } else { "independent" }
+  place = place_of(tree, to)
   if from == to {
     "Claim {to + 1} is {place}."
   } else {
     "Claim {from + 1} is now {to + 1}, {place}."
   }
+}
+
+fn place_of(tree: Outline, at: Size) -> Text {
+  if tree.parent(at) is some(parent) { return "under claim {parent + 1}" }
+  if tree.claims[at].wording.citations.is_empty() { "independent" } else { "at the top level" }
 }
 
 pub fn accept_text(edit state: App, purpose: Purpose, typed: Str) {
@@ -61,10 +66,12 @@ fn reword(edit state: App, words: Wording) {
   from = state.selected
   var edited = state.contents.value
   renumbering = edited.tree.reword(from, words)
-  summary = if words.parent() == state.wording().parent() {
+  to = renumbering.new_position(from)
+  old_parent = state.contents.tree.parent(from).map(parent => renumbering.new_position(parent))
+  summary = if edited.tree.parent(to) == old_parent {
     "Reworded claim {from + 1}."
   } else {
-    whereabouts(edited.tree, from, renumbering.new_position(from))
+    whereabouts(edited.tree, from, to)
   }
 
   state.commit(edited, summary, renumbering)
@@ -80,8 +87,9 @@ pub fn remove_claim(edit state: App) {
 }
 
 pub fn begin_lift(edit state: App) {
-  if state.wording().parent() is none {
-    state.refuse("Claim {state.selected + 1} is independent, so it has no parent to lift into.")
+  if state.contents.tree.parent(state.selected) is none {
+    place = place_of(state.contents.tree, state.selected)
+    state.refuse("Claim {state.selected + 1} is {place}, so it has no parent to lift into.")
   } else if state.introduced().is_empty() {
     state.refuse("Claim {state.selected + 1} doesn't introduce any feature.")
   } else {

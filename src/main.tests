@@ -267,11 +267,11 @@ test "--print puts each claim after all that it cites" with scenarios {
   with_sample(() => {
     // The second is how an earlier version saved the first.
     for text in [
-      lid_and_spout + "4. The pot of claim 2 or 3, with a cord.",
+      lid_and_spout + "4. The pot of claims 2 and 3, with a cord.",
       """
         1. A pot.
         2. The pot of claim 1, with a lid.
-        3. The pot of claim 2 or 4, with a cord.
+        3. The pot of claims 2 and 4, with a cord.
         4. The pot of claim 1, with a spout.
         """,
     ] {
@@ -279,7 +279,7 @@ test "--print puts each claim after all that it cites" with scenarios {
         "1. A pot.",
         "2. The pot of claim 1, with a spout.",
         "3. The pot of claim 1, with a lid.",
-        "4. The pot of claim 3 or 2, with a cord.",
+        "4. The pot of claims 3 and 2, with a cord.",
       ]
     }
 
@@ -359,8 +359,8 @@ test "a file is left alone if a claim can't follow one that it cites" with scena
   with_sample(() => {
     crossed = """
       4. The pot of claim 2, with a hinge.
-      5. The pot of claim 2 or 3, with a cord.
-      6. The pot of claim 3 or 4, with a filter.
+      5. The pot of claims 2 and 3, with a cord.
+      6. The pot of claims 3 and 4, with a filter.
       """
     expect_refused(
       lid_and_spout + crossed,
@@ -371,6 +371,29 @@ test "a file is left alone if a claim can't follow one that it cites" with scena
     expect_refused(
       "3. The pot of claim 5.\n5. The pot of claim 3.",
       "claim 3 can't follow claim 5, as their parents go around in a circle",
+    )
+  })
+}
+
+test "only a later reference leaves a list that refers backward with no order" with scenarios {
+  with_sample(() => {
+    crossed = lid_and_spout + """
+      4. The pot of claim 2, with a hinge.
+      5. The pot of claim 2 or 3, with a cord.
+      6. The pot of claim 3 or 4, with a filter.
+      """
+    expect printed(crossed)[2..] == [
+      "3. The pot of claim 2, with a hinge.",
+      "4. The pot of claim 1, with a spout.",
+      "5. The pot of claim 2 or 4, with a cord.",
+      "6. The pot of claim 4 or 3, with a filter.",
+    ]
+
+    // An earlier version saved this, with claims 4 and 5 under claim 3.
+    expect_refused(
+      lid_and_spout
+        + "4. The pot of claim 3 or 2.\n5. The pot of claim 3, with the lid of claim 4.",
+      "claim 5 can't follow claim 4, which it cites, in any outline order",
     )
   })
 }

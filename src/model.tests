@@ -12,7 +12,8 @@ fn names(features: [Feature]) -> List<Text> { features.map(feature => "{feature.
 type Step =
   | add_independent(Feature)
   | add_child(u8, Feature, mentioned: Feature?, also_cited: u8?)
-  | reword(u8, parent: u8, also_cited: u8?)
+  | add_choice(u8, u8, u8?, Feature, mentioned: Feature?)
+  | reword(u8, parent: u8, alternative: u8?, also_cited: u8?)
   | move_under(u8, u8?)
   | move_up(u8)
   | move_down(u8)
@@ -24,15 +25,33 @@ type Step =
 
 data Node {
   id: Int,
+  alternatives: List<Int> = [],
   parent: Int? = none,
   also_cited: Int? = none,
   introduces: List<Feature>,
   mentions: List<Feature> = [],
 }
 
-// Whether its other reference keeps it from being moved under `parent`.
+fn Node.cited(self) -> List<Int> {
+  if @also_cited is some(id) { @alternatives + [id] } else { @alternatives }
+}
+
+fn Node.has_several(self) -> Bool { Set.of(@alternatives).size > 1 }
+
+// Whether its other references keep it from being moved under `parent`.
 fn Node.needs_rewording(self, parent: Int?) -> Bool {
-  @also_cited is not none and parent != @parent and (parent is none or parent == @also_cited)
+  @has_several()
+    or (@also_cited is not none and parent != @parent and (parent is none or parent == @also_cited))
+}
+
+fn Node.under(self, parent: Int?) -> Node {
+  alternatives: List<Int> = if parent is some(id) {
+    List.filled(max(@alternatives.size, 1), id)
+  } else {
+    []
+  }
+
+  Node { ..self, alternatives, parent }
 }
 
 // Siblings are in the order that they have in `nodes`.
@@ -53,6 +72,57 @@ fn Model.lineage(self, id: Int?) -> List<Node> {
   [node] + @lineage(node.parent)
 }
 
+// Each route begins with the node itself.
+fn Model.routes(self, node: Node) -> List<List<Node>> {
+  if node.alternatives.is_empty() { return [[node]] }
+  Set.of(node.alternatives)
+    .keys()
+    .flat_map(id => @routes(@nodes[@index(id)]))
+    .map(above => [node] + above)
+}
+
+fn Model.has_route_through(self, from: Int, id: Int) -> Bool {
+  @routes(@nodes[@index(from)]).any(route => route.any(node => node.id == id))
+}
+
+// Gives a node the nearest parent that all of its routes pass through.
+fn Model.placed(self, node: Node) -> Node {
+  routes = @routes(node)
+  parent = routes[0][1..].first_where(above => routes.all(route => route.has(above)))
+  Node { ..node, parent: parent?.id }
+}
+
+// Returns a key that sorts a node among its siblings. One that's `displaced` comes just after the
+// last whose branch its own cites. It's none if some of those wait for each other.
+fn Model.place(self, node: Node, displaced: [Int], waiting: [Int]) -> List<Int>? {
+  rank = displaced.find(node.id) else return [@index(node.id)]
+  if waiting.has(node.id) { return none }
+
+  cited = ([node] + @below(node.id)).flat_map(citer => citer.cited())
+  var places = List<List<Int>>()
+  for other in @nodes {
+    is_sibling = other.parent == node.parent and other.id != node.id
+    if is_sibling and cited.any(id => @lineage(id).has(other)) {
+      places.push(try @place(other, displaced, waiting + [node.id]))
+    }
+  }
+
+  (places.max() else [@nodes.size]) + [rank]
+}
+
+// Moves each node whose parent is out of date. `shown` has the order that they had.
+fn Model.settled(self, shown: [Node]) -> Model? {
+  moved = Model { nodes: @nodes.map(node => @placed(node)) }
+  displaced = shown.map(node => node.id).filter(id => {
+    @nodes.any(node => node.id == id and node != moved.nodes[@index(id)])
+  })
+
+  var places = Map<Int, List<Int>>()
+  for node in moved.nodes { places[node.id] = try moved.place(node, displaced, []) }
+
+  Model { nodes: moved.nodes.sorted_by(node => places[node.id]) }
+}
+
 // Returns the sibling that's this many places after a node.
 fn Model.sibling(self, node: Node, offset: Int) -> Node? {
   siblings = @nodes.filter(other => other.parent == node.parent)
@@ -60,31 +130,32 @@ fn Model.sibling(self, node: Node, offset: Int) -> Node? {
 }
 
 fn Model.text(self, node: Node) -> Text {
-  parent = node.parent else return "A pot{node.id}."
-  extra = if node.also_cited is some(cited) { " and {@number(cited)}" } else { "" }
-  "The pot{node.id} of claim {@number(parent)}{extra}."
+  if node.alternatives.is_empty() { return "A pot{node.id}." }
+
+  first = node.alternatives.map(id => "{@number(id)}").join(" or ")
+  extra = if node.also_cited is some(cited) { " for claim {@number(cited)}" } else { "" }
+  "The pot{node.id} of claim {first}{extra}."
 }
 
 // Returns a refusal's words for each claim of `changed` that cites itself or a later one.
 fn Model.objections(self, changed: Model) -> List<Text> {
-  changed.nodes.filter_map(node => {
-    cited = try node.also_cited
+  changed.nodes.flat_map(node => node.cited().filter_map(cited => {
     if changed.number(cited) < changed.number(node.id) { return none }
     if cited == node.id { return "claim {@number(cited)} would cite itself" }
 
     is_new = not @nodes.any(other => other.id == node.id)
     citer = if is_new { "the new claim" } else { "claim {@number(node.id)}" }
     "{citer} would come before claim {@number(cited)}, which it cites"
-  })
+  }))
 }
 
-// Becomes `changed` as the tree is edited, unless that should be refused.
-fn Model.change(
-  edit self,
-  edit tree: Outline,
-  take changed: Model,
-  how: fn(edit Outline) fails Refusal,
-) {
+// Becomes `edited`, with its claims settled, as the tree is edited, unless that should be refused.
+fn Model.change(edit self, edit tree: Outline, edited: Model, how: fn(edit Outline) fails Refusal) {
+  changed = edited.settled(@below(none)) else {
+    expect how(edit tree) fails :cites_later(_, _)
+    return
+  }
+
   objections = @objections(changed)
   how(edit tree) catch refusal {
     expect objections.has("{refusal}")
@@ -97,7 +168,7 @@ fn Model.change(
 
 fn Model.add(edit self, edit tree: Outline, node: Node) {
   words = Wording.parse(@text(node))
-  @change(edit tree, Model { nodes: @nodes + [node] }, (edit edited) => {
+  @change(edit tree, Model { nodes: @nodes + [@placed(node)] }, (edit edited) => {
     at = edited.add(words)
     edited.set_tags(at, :introduces, names(node.introduces))
     edited.set_tags(at, :mentions, names(node.mentions))
@@ -125,22 +196,39 @@ fn Model.step(edit self, edit tree: Outline, step: Step, new_id: Int) {
     :add_independent(_) => {}
     :add_child(n, feature, mentioned, cited) => @add(edit tree, Node {
       id: new_id,
-      parent: shown[n % count].id,
+      alternatives: [shown[n % count].id],
       also_cited: cited.map(m => shown[m % count].id),
       introduces: [feature],
       mentions: if mentioned is some(other) { [other] } else { [] },
     })
-    :reword(n, under, cited) => {
+    :add_choice(n, m, third, feature, mentioned) => @add(edit tree, Node {
+      id: new_id,
+      alternatives: [some(n), some(m), third].filter_map(pick => shown[(try pick) % count].id),
+      introduces: [feature],
+      mentions: if mentioned is some(other) { [other] } else { [] },
+    })
+    :reword(n, under, alternative, cited) => {
       node = shown[n % count]
-      parent = shown[under % count].id
-      reworded = Node { ..node, parent, also_cited: cited.map(m => shown[m % count].id) }
+      reworded = Node {
+        ..node,
+        alternatives: [some(under), alternative].filter_map(pick => shown[(try pick) % count].id),
+        also_cited: cited.map(m => shown[m % count].id),
+      }
+
       words = Wording.parse(@text(reworded))
-      if @lineage(parent).has(node) {
+      if reworded.alternatives.all(id => @lineage(id).has(node)) {
         expect tree.reword(n % count, words) fails :own_branch(_, _)
         return
       }
 
-      @change(edit tree, @replaced(reworded), (edit edited) => {
+      if reworded.alternatives.any(id => @has_route_through(id, node.id)) {
+        expect tree.reword(n % count, words) fails :own_branch(_, _)
+          | :cites_itself(_)
+          | :cites_later(_, _)
+        return
+      }
+
+      @change(edit tree, @replaced(@placed(reworded)), (edit edited) => {
         _ = edited.reword(n % count, words)
       })
     }
@@ -148,12 +236,12 @@ fn Model.step(edit self, edit tree: Outline, step: Step, new_id: Int) {
       node = shown[n % count]
       target = under.map(m => Size(m % count))
       parent = target.map(at => shown[at].id)
-      if @lineage(parent).has(node) or node.needs_rewording(parent) {
+      if (parent is some(id) and @has_route_through(id, node.id)) or node.needs_rewording(parent) {
         expect tree.move_under(n % count, target) fails _
         return
       }
 
-      @change(edit tree, @replaced(Node { ..node, parent }), (edit edited) => {
+      @change(edit tree, @replaced(node.under(parent)), (edit edited) => {
         _ = edited.move_under(n % count, target)
       })
     }
@@ -169,7 +257,7 @@ fn Model.step(edit self, edit tree: Outline, step: Step, new_id: Int) {
         return
       }
 
-      var changed = self
+      var changed = copy self
       changed.nodes.swap(@index(node.id), @index(other.id))
       @change(edit tree, changed, (edit edited) => {
         _ = if step is :move_up(_) {
@@ -178,6 +266,10 @@ fn Model.step(edit self, edit tree: Outline, step: Step, new_id: Int) {
           edited.move_down(n % count)
         }
       })
+    }
+    :indent(n) | :outdent(n) if shown[n % count].has_several() => {
+      expect tree.indent(n % count) fails :several_alternatives
+      expect tree.outdent(n % count) fails :several_alternatives
     }
     :indent(n) => {
       node = shown[n % count]
@@ -191,7 +283,7 @@ fn Model.step(edit self, edit tree: Outline, step: Step, new_id: Int) {
         return
       }
 
-      @change(edit tree, @replaced(Node { ..node, parent: above.id }), (edit edited) => {
+      @change(edit tree, @replaced(node.under(above.id)), (edit edited) => {
         _ = edited.indent(n % count)
       })
     }
@@ -207,7 +299,7 @@ fn Model.step(edit self, edit tree: Outline, step: Step, new_id: Int) {
       }
 
       var changed = Model { nodes: @nodes.filter(other => other.id != node.id) }
-      changed.nodes.insert(changed.index(parent.id) + 1, Node { ..node, parent: parent.parent })
+      changed.nodes.insert(changed.index(parent.id) + 1, node.under(parent.parent))
       @change(edit tree, changed, (edit edited) => { _ = edited.outdent(n % count) })
     }
     :retag(n, role, drawn) => {
@@ -225,7 +317,7 @@ fn Model.step(edit self, edit tree: Outline, step: Step, new_id: Int) {
     }
     :remove(n) => {
       kept = @nodes.filter(node => not @lineage(node.id).has(shown[n % count]))
-      if kept.any(node => node.also_cited is some(id) and not kept.any(other => other.id == id)) {
+      if kept.any(node => node.cited().any(id => not kept.any(other => other.id == id))) {
         expect tree.remove(n % count) fails :still_cited(_, _)
         return
       }
@@ -251,7 +343,9 @@ test "numbers, references, tags, matches and flags agree with the model" (
       expect tree.claims[at].introduces == names(node.introduces)
       expect tree.claims[at].mentions == names(node.mentions)
 
-      lineage = model.lineage(node.id)
+      expect tree.parent(at) == node.parent.map(parent => model.number(parent) - 1)
+
+      lineage = model.routes(node)[0]
       needed = lineage.reversed().flat_map(above => above.introduces + above.mentions)
       lacking = Set.of(needed).keys().filter(feature => not example.has(feature))
       expect coverage.matches(tree, at, features) == lacking.is_empty()

@@ -1,6 +1,6 @@
 // Turns claims as someone numbered them, with gaps or in any order, into an outline.
-import graph
 import ./outline { Claim, Outline, is_kept }
+import ./placement { Circle, Node }
 import ./renumbering { Renumbering }
 import ./sibling_order
 
@@ -61,16 +61,21 @@ pub fn renumber(claims: [Numbered]) -> Renumbered {
 
 // Returns the claims' indexes, in the order that they should have.
 fn choose_order(claims: [Numbered]) -> List<Size> {
-  gathered = outline_order(claims, List.filled_by(claims.size, index => index))
-  if gathered.size < claims.size { fail circle_of_parents(claims) }
-
-  entries = gathered.map(index => claims[index])
-  in_place = Renumbering.of(entries.map(entry => entry.position))
-  among_siblings = sibling_order.of(renumbered(entries, in_place)) catch e {
-    fail NumberingError.cannot_follow(entries[e.citer].position, entries[e.cited].position)
+  indexes = Renumbering.of(claims.map(entry => entry.position))
+  nodes = claims.map(entry => Node.of(entry.item.wording, indexes))
+  parents = placement.parents(nodes) catch circle { fail blame(claims, circle) }
+  sibling_order.for_file(nodes, parents) catch e {
+    fail NumberingError.cannot_follow(claims[e.citer].position, claims[e.cited].position)
   }
+}
 
-  outline_order(claims, among_siblings.map(at => gathered[at]))
+// Names two claims on a circle. It's only one of parents if none on it has other alternatives.
+fn blame(claims: [Numbered], circle: Circle) -> NumberingError {
+  members = circle.members.map(index => claims[index])
+  at = members.find_where(entry => entry.item.wording.has_several_alternatives())
+    else return :circular(members[0].position, members[1].position)
+
+  :cannot_follow(members[at].position, members[(at + 1) % members.size].position)
 }
 
 fn is_arrangement(order: [Size], count: Size) -> Bool {
@@ -109,39 +114,7 @@ fn check_numbers(claims: [Numbered]) {
   for entry in claims {
     for target in entry.item.wording.cited() {
       if not positions.has(target) { fail NumberingError.missing(entry.position, target) }
-
       if target == entry.position { fail NumberingError.cites_itself(entry.position) }
     }
   }
-}
-
-// Reorders the claims' indexes so that each branch is together, and siblings keep their order. It
-// leaves out any claim that doesn't descend from an independent one.
-fn outline_order(claims: [Numbered], indexes: [Size]) -> List<Size> {
-  var waiting = List<Size>(), children = Map<Size, List<Size>>(), ordered = List<Size>()
-
-  // Siblings are listed last first, since they're taken from the end.
-  for index in reverse indexes {
-    match claims[index].item.wording.parent() {
-      some(parent) => children.get_or_insert(parent, []).push(index)
-      none => waiting.push(index)
-    }
-  }
-
-  while waiting.pop() is some(index) {
-    ordered.push(index)
-    if children.get(claims[index].position) is some(below) { waiting.extend(below) }
-  }
-
-  ordered
-}
-
-// Blames a claim that's on the circle, and not one that only descends from it.
-fn circle_of_parents(claims: [Numbered]) -> NumberingError {
-  links = claims.filter_map(entry => (entry.position, try entry.item.wording.parent()))
-  :cycle(circle) = graph.dependency_order(claims.map(entry => entry.position), links) else {
-    panic("a claim that descends from no independent one leads to a circle")
-  }
-
-  :circular(circle[0], circle[1])
 }

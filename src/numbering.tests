@@ -75,20 +75,36 @@ test "any parents are refused as a circle, or are all kept" (parents: List<u8?>)
   names = shown.map(text => text.cut(' ').0)
   for at, parent in parent_of {
     text = shown[names.find("#{at}") else panic("#{at} was lost")]
-    expect Wording.parse(text).parent().map(above => "{names[above]}")
+    expect Wording.parse(text).alternatives().first().map(above => "{names[above]}")
       == parent.map(above => "#{above}")
   }
 }
 
-// A claim of a file, for a plain model of how that's put in order. Its parent is `cited[0]`.
-data Filed { number: Int, cited: List<Int> }
+// A claim of a file, for a plain model of how that's put in order.
+data Filed { number: Int, alternatives: List<Int>, others: List<Int>, parent: Int? = none }
+
+fn Filed.cited(self) -> List<Int> { @alternatives + @others }
 
 fn Filed.text(self, renumber: fn(Int) -> Int) -> Text {
-  "#{@number}" + @cited.map(number => " of claim {renumber(number)}").join("")
+  first = @alternatives.map(number => " claim {renumber(number)}").join(" or")
+  "#{@number}{first}" + @others.map(number => " of claim {renumber(number)}").join("")
+}
+
+// Returns the claims that every route from the end of `path` passes through, nearest first. Returns
+// none if one goes around in a circle.
+fn on_every_route(file: [Filed], path: [Int]) -> List<Int>? {
+  filed = try file.first_where(other => other.number == path.last())
+  var routes = List<List<Int>>()
+  for next in Set.of(filed.alternatives) {
+    if path.has(next) { return none }
+    routes.push([next] + try on_every_route(file, path + [next]))
+  }
+
+  (routes.first() else []).filter(number => routes.all(route => route.has(number)))
 }
 
 fn children(file: [Filed], parent: Int?) -> List<Filed> {
-  file.filter(filed => filed.cited.first() == parent)
+  file.filter(filed => filed.parent == parent)
 }
 
 fn branch(file: [Filed], top: Filed) -> List<Filed> {
@@ -96,7 +112,7 @@ fn branch(file: [Filed], top: Filed) -> List<Filed> {
 }
 
 fn cites_into(file: [Filed], from: Filed, to: Filed) -> Bool {
-  branch(file, from).any(citer => branch(file, to).any(other => citer.cited.has(other.number)))
+  branch(file, from).any(citer => branch(file, to).any(other => citer.cited().has(other.number)))
 }
 
 // Lists the claims below `parent`, or returns none if at some point no sibling can go next.
@@ -116,9 +132,14 @@ fn plain_order(file: [Filed], parent: Int?) -> List<Filed>? {
 
 // Returns the texts that a file should open with, or none if it should be refused.
 fn plainly_opened(file: [Filed]) -> List<Text>? {
-  ordered = try plain_order(file, none)
+  var placed = copy file
+  for edit filed in placed {
+    filed.parent = (try on_every_route(file, [filed.number])).first()
+  }
+
+  ordered = try plain_order(placed, none)
   numbers = Map.of_pairs(List.filled_by(ordered.size, at => (ordered[at].number, at + 1)))
-  if ordered.any(filed => filed.cited.any(cited => numbers[cited] >= numbers[filed.number])) {
+  if ordered.any(filed => filed.cited().any(cited => numbers[cited] >= numbers[filed.number])) {
     return none
   }
 
@@ -126,19 +147,25 @@ fn plainly_opened(file: [Filed]) -> List<Text>? {
 }
 
 // `place` decides where a claim stands in the file, whatever its number.
-data Drawn { parent: u8?, also_cited: List<u8>, place: u8 }
+data Drawn { parent: u8?, alternative: u8?, also_cited: List<u8>, place: u8 }
 
 // Most files with references drawn at random have no order, so `cites_back` draws a likelier kind.
 fn drawn_file(drawn: [Drawn], cites_back: Bool) -> List<Filed> {
   file = List.filled_by(drawn.size, at => {
     range = if cites_back { at } else { drawn.size }
-    cited = if at > 0 and drawn[at].parent is some(n) {
-      [n % at + 1] + drawn[at].also_cited.first_items(2).map(m => m % range + 1)
-    } else {
-      []
-    }
+    independent = Filed { number: at + 1, alternatives: [], others: [] }
+    n = drawn[at].parent else return independent
+    if at == 0 { return independent }
 
-    Filed { number: at + 1, cited }
+    Filed {
+      number: at + 1,
+      alternatives: if drawn[at].alternative is some(m) {
+        [n % at + 1, m % range + 1]
+      } else {
+        [n % at + 1]
+      },
+      others: drawn[at].also_cited.first_items(2).map(m => m % range + 1),
+    }
   })
 
   file.sorted_by(filed => drawn[filed.number - 1].place)
@@ -155,12 +182,20 @@ test "any file is put in the model's order, or refused if it has none" (
     (citer, cited) = match e {
       :cites_itself(at) => (at, at)
       :cannot_follow(from, to) => (from, to)
-      else => panic("the file is a tree, but {e}")
+      else => panic("each first alternative is an earlier claim, but {e}")
     }
 
-    expect file.any(filed => filed.number == citer + 1 and filed.cited.has(cited + 1))
+    expect file.any(filed => filed.number == citer + 1 and filed.cited().has(cited + 1))
     return
   }
 
   expect plainly_opened(file) == shown
+}
+
+test "a list that refers backward always has an order, if it has no later references" (
+  drawn: List<Drawn>,
+) {
+  file = drawn_file(drawn.map(one => Drawn { ..one, also_cited: [] }), cites_back: true)
+  texts = file.map(filed => filed.text(number => number))
+  expect opened(List.filled_by(file.size, at => (file[at].number, texts[at][..]))).size == file.size
 }

@@ -1,7 +1,10 @@
 // The tree of claims. It's kept as a list in the order of their numbers, in which each claim is
-// followed by all of its descendants. Together they're its branch.
+// followed by all of its descendants. Together they're its branch. A claim's parent is the
+// nearest one that all of its routes pass through.
+import ./placement { Node }
 import ./renumbering { Renumbering }
 import ./shift { Shift }
+import ./sibling_order
 import ./wording { Wording, is_rewritten }
 
 pub data Claim { wording: Wording, introduces: List<Text> = [], mentions: List<Text> = [] }
@@ -16,23 +19,45 @@ pub fn Claim.tags(self, role: Role) -> [Text] {
   }
 }
 
-pub type Outline { pub readonly claims: List<Claim> = [] }
-  // Every claim is numbered after every claim that it cites, and so after its parent.
+pub type Outline { pub readonly claims: List<Claim> = [], pub readonly parents: List<Size?> = [] }
+  // Every claim is numbered after every claim that it cites.
   claim every i in 0..@claims.size { cites_below(@claims[i].wording, i) }
-  // Only a claim's descendants come between it and one of its children.
+  claim @parents.size == @claims.size and has_whole_branches(@parents)
   claim every i in 0..@claims.size {
-    every k in 0..i {
-      parent_at(@claims, i) >= k or parent_at(@claims, k) >= parent_at(@claims, i)
-    }
+    is_nearest(@parents, @claims[i].wording.alternatives(), parent_at(@parents, i))
   }
 
-// The position of the parent, or -1 for an independent claim.
-pub spec fn parent_in(words: Wording) -> Int {
-  if words.citations.size == 0 { -1 } else { words.citations[0].targets[0] }
+// The position of the parent, or -1 at the top level.
+pub spec fn parent_at(parents: [Size?], at: Int) -> Int {
+  if 0 <= at < parents.size { level_of(parents[at]) } else { -1 }
 }
 
-pub spec fn parent_at(claims: [Claim], at: Int) -> Int {
-  if 0 <= at < claims.size { parent_in(claims[at].wording) } else { -1 }
+spec fn level_of(parent: Size?) -> Int {
+  if parent is some(at) { at } else { -1 }
+}
+
+// Whether each claim follows its parent, with only that one's descendants between them.
+spec fn has_whole_branches(parents: [Size?]) -> Bool {
+  every i in 0..parents.size {
+    parent_at(parents, i) < i and every k in 0..i {
+      parent_at(parents, i) >= k or parent_at(parents, k) >= parent_at(parents, i)
+    }
+  }
+}
+
+// Whether the claim at `at` is the one at `top`, or one of its descendants.
+pub spec fn is_in_branch(parents: [Size?], top: Int, at: Int) -> Bool {
+  top <= at and every k in top + 1..=at { parent_at(parents, k) >= top }
+}
+
+// Whether the branch of `parent` is the smallest that has all of the alternatives.
+spec fn is_nearest(parents: [Size?], alternatives: [Size], parent: Int) -> Bool {
+  if alternatives.size == 0 { return parent == -1 }
+
+  every alternative in alternatives { is_in_branch(parents, parent, alternative) }
+    and every top in parent + 1..parents.size {
+      any alternative in alternatives { not is_in_branch(parents, top, alternative) }
+    }
 }
 
 spec fn cites_below(words: Wording, count: Int) -> Bool {
@@ -125,29 +150,48 @@ pub fn Outline.new() -> Outline { Outline {} }
 pub fn Outline.of(take claims: List<Claim>) -> Outline? {
   claim if result is some(tree) { tree.claims == old claims }
 
+  var parents = List<Size?>()
   for at, item in claims {
     if item.wording.first_cited_from(at) is not none { return none }
-    parent = item.wording.parent() else continue
-    var above = at - 1
-    while above > parent { above = try claims[above].wording.parent() }
-    if above != parent { return none }
+    parent = common_parent(parents, item.wording.alternatives())
+    if parent is some(top) and common_parent(parents, [top, at - 1]) != top { return none }
+    parents.push(parent)
   }
 
-  Outline { claims }
+  Outline { claims, parents }
+}
+
+// Returns the nearest claim whose branch has all of the alternatives.
+fn common_parent(parents: [Size?], alternatives: [Size]) -> Size? {
+  proved require has_whole_branches(parents)
+  proved require every alternative in alternatives { alternative < parents.size }
+
+  claim is_nearest(parents, alternatives, level_of(result))
+
+  lowest = try alternatives.min()
+  var above = try alternatives.max()
+  while above > lowest { above = try parents[above] }
+
+  above
 }
 
 pub fn Outline.size(self) -> Size { @claims.size }
 
-pub fn Outline.parent(self, at: Size) -> Size? { @claims[at].wording.parent() }
+pub fn Outline.parent(self, at: Size) -> Size? { @parents[at] }
+
+// Returns the parent that a claim with these words would have.
+fn Outline.parent_for(self, words: Wording) -> Size? {
+  common_parent(@parents, words.alternatives())
+}
 
 // Returns the position just past the last descendant of the claim at `at`.
 pub fn Outline.branch_end(self, at: Size) -> Size {
   require at < @claims.size
 
   claim at < result <= @claims.size
-  claim every k in at + 1..result { parent_at(@claims, k) >= at }
-  claim every k in result..@claims.size { not at <= parent_at(@claims, k) < result }
-  claim parent_at(@claims, result) < at
+  claim every k in at + 1..result { parent_at(@parents, k) >= at }
+  claim every k in result..@claims.size { not at <= parent_at(@parents, k) < result }
+  claim parent_at(@parents, result) < at
 
   var end = at + 1
   while end < @claims.size and @parent(end) is some(parent) and parent >= at { end += 1 }
@@ -155,22 +199,22 @@ pub fn Outline.branch_end(self, at: Size) -> Size {
   end
 }
 
-// Adds a claim as the last child of the one that it cites first, and returns its position.
+// Adds a claim as the last child of its parent, and returns its position.
 pub fn Outline.add(edit self, words: Wording) -> Size {
   claim succeeds
     == (cites_below(words, old @claims.size)
-      and cites_below(words, (old self).end_of_children(words.parent())))
+      and cites_below(words, (old self).end_of_children((old self).parent_for(words))))
   claim if succeeds {
     count = old @claims.size
     renumbering = Shift { start: count, end: count + 1, gap: result }.renumbering(count + 1)
-    result == (old self).end_of_children(words.parent())
+    result == (old self).end_of_children((old self).parent_for(words))
       and is_moved(old @claims + [Claim { wording: words }], @claims, count, words, renumbering)
   }
 
   claim if fails { @claims == old @claims }
 
   @check_citations(words)
-  gap = @end_of_children(words.parent())
+  gap = @end_of_children(@parent_for(words))
   if words.first_cited_from(gap) is some(cited) { fail Refusal.new_claim_cites_later(cited) }
 
   last = @claims.size
@@ -179,13 +223,14 @@ pub fn Outline.add(edit self, words: Wording) -> Size {
   gap
 }
 
-// Replaces a claim's words. If they name another parent, its branch moves to the end of that one's.
+// Replaces a claim's words. If they give it another parent, its branch moves to the end of that
+// one's.
 pub fn Outline.reword(edit self, at: Size, words: Wording) -> Renumbering {
   require at < @claims.size
 
   claim succeeds
     == (cites_below(words, old @claims.size)
-      and not at <= parent_in(words) < (old self).branch_end(at)
+      and not at <= level_of((old self).parent_for(words)) < (old self).branch_end(at)
       and stays_in_order(old @claims, words, (old self).shift(at, (old self).gap_for(at, words))))
   claim if succeeds {
     is_branch_sent(old self, at, (old self).gap_for(at, words), result)
@@ -195,23 +240,23 @@ pub fn Outline.reword(edit self, at: Size, words: Wording) -> Renumbering {
   claim if fails { @claims == old @claims }
 
   @check_citations(words)
-  if words.parent() is some(parent) and at <= parent < @branch_end(at) {
-    fail Refusal.own_branch(at, parent)
+  if @parent_for(words) is some(parent) and at <= parent < @branch_end(at) {
+    fail Refusal.own_branch(at, words.alternatives()[0])
   }
 
   @move_branch(at, words, @gap_for(at, words))
 }
 
-// Makes a claim the last child of `parent`, or the last independent claim. Like `reword`, it leaves
-// a claim where it is if that's already its parent.
+// Makes a claim the last child of `parent`, or makes it the last independent claim. Like `reword`,
+// it leaves a claim where it is if that's already its parent.
 pub fn Outline.move_under(edit self, at: Size, parent: Size?) -> Renumbering {
   require at < @claims.size
 
   spec before = old self
   claim succeeds
     == (before.claims[at].wording.with_parent(parent) is some(moved)
-      and parent_in(moved) < before.claims.size
-      and not at <= parent_in(moved) < before.branch_end(at)
+      and level_of(parent) < before.claims.size
+      and not at <= level_of(parent) < before.branch_end(at)
       and stays_in_order(before.claims, moved, before.shift(at, before.gap_for(at, moved))))
   claim if succeeds {
     before.claims[at].wording.with_parent(parent) is some(moved)
@@ -368,14 +413,14 @@ pub fn Outline.set_tags(edit self, at: Size, role: Role, take features: List<Tex
 
 // Whether the parent of the claim at `at` has come to introduce a feature that the claim now only
 // mentions, with nothing else changed.
-pub spec fn is_lifted(before: [Claim], after: [Claim], at: Int, feature: Str) -> Bool {
+pub spec fn is_lifted(before: [Claim], after: [Claim], at: Int, parent: Int, feature: Str) -> Bool {
   after.size == before.size
-    and 0 <= parent_at(before, at) < at
+    and 0 <= parent < at
     and before[at].introduces.has(feature)
     and every i in 0..before.size {
       after[i].wording == before[i].wording and every other: Text {
         is_from = i == at and other == feature
-        is_to = i == parent_at(before, at) and other == feature
+        is_to = i == parent and other == feature
         after[i].introduces.has(other)
             == (is_to or (before[i].introduces.has(other) and not is_from))
           and after[i].mentions.has(other) == (is_from or before[i].mentions.has(other))
@@ -388,8 +433,11 @@ pub spec fn is_lifted(before: [Claim], after: [Claim], at: Int, feature: Str) ->
 pub fn Outline.lift(edit self, at: Size, feature: Str) {
   require at < @claims.size and @claims[at].introduces.has(feature)
 
-  claim succeeds == (parent_at(old @claims, at) >= 0)
-  claim if succeeds { is_lifted(old @claims, @claims, at, feature) }
+  claim succeeds == (parent_at(old @parents, at) >= 0)
+  claim if succeeds {
+    is_lifted(old @claims, @claims, at, parent_at(old @parents, at), feature)
+  }
+
   claim if fails { @claims == old @claims }
 
   parent = @parent(at) else fail Refusal.independent
@@ -398,19 +446,19 @@ pub fn Outline.lift(edit self, at: Size, feature: Str) {
   @claims[parent].introduces.push_unique(feature)
 }
 
-// Independent claims count as siblings too.
-spec fn are_siblings(claims: [Claim], a: Int, b: Int) -> Bool {
-  parent_at(claims, a) == parent_at(claims, b)
+// Claims at the top level count as siblings too.
+spec fn are_siblings(parents: [Size?], a: Int, b: Int) -> Bool {
+  parent_at(parents, a) == parent_at(parents, b)
 }
 
 pub fn Outline.next_sibling(self, at: Size) -> Size? {
   require at < @claims.size
 
   claim if result is some(below) {
-    at < below < @claims.size and are_siblings(@claims, at, below)
+    at < below < @claims.size and are_siblings(@parents, at, below)
   }
 
-  claim every k in at + 1..(result else @claims.size) { not are_siblings(@claims, at, k) }
+  claim every k in at + 1..(result else @claims.size) { not are_siblings(@parents, at, k) }
 
   next = @branch_end(at)
   if next < @claims.size and @parent(next) == @parent(at) { next } else { none }
@@ -419,13 +467,12 @@ pub fn Outline.next_sibling(self, at: Size) -> Size? {
 fn Outline.previous_sibling(self, at: Size) -> Size? {
   require at < @claims.size
 
-  claim if result is some(above) { above < at and are_siblings(@claims, at, above) }
+  claim if result is some(above) { above < at and are_siblings(@parents, at, above) }
   claim every k in 0..at {
-    if are_siblings(@claims, at, k) { result is some(above) and k <= above }
+    if are_siblings(@parents, at, k) { result is some(above) and k <= above }
   }
 
-  parent = @parent(at)
-  @claims[..at].find_last_where(item => item.wording.parent() == parent)
+  @parents[..at].find_last_where(parent => parent == @parents[at])
 }
 
 fn Outline.check_not_cited(self, start: Size, end: Size) {
@@ -461,21 +508,21 @@ fn Outline.words_under(self, at: Size, parent: Size?) -> Wording {
   fail Refusal.needs_rewording
 }
 
-// Returns the place of a new last child, or of a new last independent claim.
+// Returns the place of a new last child, or of a new last claim at the top level.
 fn Outline.end_of_children(self, parent: Size?) -> Size {
   spec above = if parent is some(at) { Int(at) } else { -1 }
-  claim is_gap_under(@claims, above, result)
-  claim every k in result..@claims.size { parent_at(@claims, k) != above }
+  claim is_gap_under(@parents, above, result)
+  claim every k in result..@claims.size { parent_at(@parents, k) != above }
 
   if parent is some(at) { @branch_end(at) } else { @claims.size }
 }
 
 // Where a claim's branch belongs once it has these words.
 fn Outline.gap_for(self, at: Size, words: Wording) -> Size {
-  spec stays = parent_in(words) == parent_at(@claims, at)
-  claim result == if stays { at } else { @end_of_children(words.parent()) }
+  spec stays = @parent_for(words) == @parent(at)
+  claim result == if stays { at } else { @end_of_children(@parent_for(words)) }
 
-  if words.parent() == @parent(at) { at } else { @end_of_children(words.parent()) }
+  if @parent_for(words) == @parent(at) { at } else { @end_of_children(@parent_for(words)) }
 }
 
 fn Outline.shift(self, at: Size, gap: Size) -> Shift {
@@ -483,25 +530,30 @@ fn Outline.shift(self, at: Size, gap: Size) -> Shift {
 }
 
 // Whether a child of `parent` could go just before `gap` without splitting another branch.
-spec fn is_gap_under(claims: [Claim], parent: Int, gap: Int) -> Bool {
-  parent < gap <= claims.size
-    and every k in parent + 1..gap { parent_at(claims, k) >= parent }
-    and parent_at(claims, gap) <= parent
+spec fn is_gap_under(parents: [Size?], parent: Int, gap: Int) -> Bool {
+  parent < gap <= parents.size
+    and every k in parent + 1..gap { parent_at(parents, k) >= parent }
+    and parent_at(parents, gap) <= parent
 }
 
 // Whether the claim at `at` could have these words, and go just before `gap`, in a proper tree.
-spec fn can_go(claims: [Claim], at: Int, words: Wording, gap: Int) -> Bool {
-  0 <= at < claims.size
-    and cites_below(words, claims.size)
-    and is_gap_under(claims, parent_in(words), gap)
-    and (parent_in(words) < at or any k in at + 1..=parent_in(words) { parent_at(claims, k) < at })
+spec fn can_go(tree: Outline, at: Int, words: Wording, gap: Int) -> Bool {
+  if not (0 <= at < tree.claims.size and cites_below(words, tree.claims.size)) { return false }
+
+  parent = level_of(tree.parent_for(words))
+  is_gap_under(tree.parents, parent, gap) and not is_in_branch(tree.parents, at, parent)
 }
 
-// Only a second reference can stand in a move's way. Without one, any branch can go anywhere in the
-// tree that's outside itself.
+// Whether a wording names just one claim, or none.
+spec fn cites_one_at_most(words: Wording) -> Bool {
+  words.citations.size <= 1 and words.alternatives().size <= 1
+}
+
+// Only a second reference or alternative can stand in a move's way. Without one, any branch can go
+// anywhere in the tree that's outside itself.
 pub proof fn a_plain_tree_allows_every_move(tree: Outline, at: Size, words: Wording, gap: Size) {
-  require can_go(tree.claims, at, words, gap) and words.citations.size <= 1
-  require every item in tree.claims { item.wording.citations.size <= 1 }
+  require can_go(tree, at, words, gap) and cites_one_at_most(words)
+  require every item in tree.claims { cites_one_at_most(item.wording) }
 
   claim stays_in_order(tree.claims, words, tree.shift(at, gap))
 }
@@ -509,7 +561,7 @@ pub proof fn a_plain_tree_allows_every_move(tree: Outline, at: Size, words: Word
 // Gives the claim at `at` new words, which may name a new parent, and moves its branch to just
 // before `gap`.
 fn Outline.move_branch(edit self, at: Size, words: Wording, gap: Size) -> Renumbering {
-  proved require can_go(@claims, at, words, gap)
+  proved require can_go(self, at, words, gap)
 
   claim succeeds == stays_in_order(old @claims, words, (old self).shift(at, gap))
   claim if succeeds {
@@ -518,9 +570,48 @@ fn Outline.move_branch(edit self, at: Size, words: Wording, gap: Size) -> Renumb
 
   claim if fails { @claims == old @claims }
 
-  renumbering = @shift(at, gap).renumbering(@claims.size)
+  var renumbering = @shift(at, gap).renumbering(@claims.size)
+  if words.alternatives() != @claims[at].wording.alternatives() {
+    renumbering = @settled(at, words, renumbering)
+  }
+
   self = rearranged(@claims, at, Claim { ..copy @claims[at], wording: words }, renumbering)
   renumbering
+}
+
+// Follows up the move or the deletion of the branch at `at`, by moving each other claim that it
+// gives a new parent. Only one that has several alternatives can get one.
+fn Outline.settled(self, at: Size, words: Wording, take shifted: Renumbering) -> Renumbering {
+  if not @claims.any(item => item.wording.has_several_alternatives()) { return shifted }
+
+  origins = shifted.old_positions
+  nodes =
+    origins.map(from => Node.of(if from == at { words } else { @claims[from].wording }, shifted))
+  parents = placement.parents(nodes) catch circle {
+    fail refusal_of_circle(at, circle.members.map(index => origins[index]))
+  }
+
+  is_displaced = List.filled_by(nodes.size, index => {
+    origins[index] != at
+      and parents[index].map(parent => origins[parent]) != @parents[origins[index]]
+  })
+
+  order = sibling_order.after_edit(nodes, parents, is_displaced) catch e {
+    if e.citer == e.cited { fail Refusal.cites_itself(origins[e.citer]) }
+    fail Refusal.cites_later(origins[e.citer], origins[e.cited])
+  }
+
+  Renumbering.of(order.map(index => origins[index]))
+}
+
+// Each claim on the circle would depend on the next, and the last on the first.
+fn refusal_of_circle(edited: Size, circle: [Size]) -> Refusal {
+  index = circle.find(edited) else panic("there was no circle before the edit")
+  if circle.size == 1 {
+    :cites_itself(edited)
+  } else {
+    :own_branch(edited, circle[(index + 1) % circle.size])
+  }
 }
 
 // Returns the claims in their new order, unless any would then cite itself or a later one. `edited`

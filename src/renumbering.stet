@@ -28,8 +28,13 @@ pub fn Renumbering.keeps(self, position: Size) -> Bool { @new_positions.has(posi
 
 pub fn Renumbering.new_position(self, position: Size) -> Size { @new_positions[position] }
 
+// Returns the new positions of those of the claims that are kept.
+pub fn Renumbering.follow(self, positions: [Size]) -> List<Size> {
+  positions.filter(position => @keeps(position)).map(position => @new_position(position))
+}
+
 test "a renumbering can close gaps and leave claims out" {
   renumbering = Renumbering.of([9, 0, 4])
-  expect [0, 4, 9].map(position => renumbering.new_position(position)) == [1, 2, 0]
+  expect renumbering.follow([0, 1, 4, 9]) == [1, 2, 0]
   expect renumbering.keeps(4) and not renumbering.keeps(1)
 }

@@ -1,7 +1,7 @@
 // Decides which sibling goes first when a claim in one's branch cites a claim in another's.
-// Independent claims count as siblings too.
+// Claims at the top level count as siblings too.
 import graph
-import ./outline { Claim }
+import ./placement { Node }
 
 // A claim, and one that it cites.
 pub data Reference { citer: Size, cited: Size }
@@ -9,60 +9,105 @@ pub data Reference { citer: Size, cited: Size }
 // The branch of `later` has to follow that of its sibling `earlier`, because of a reference.
 data Wait { later: Size, earlier: Size, reason: Reference }
 
-// Takes claims that have each branch together, after its top, and returns their positions in an
-// order that's right among siblings: the next is the first that waits for none still to be placed.
-// If no order puts every claim after all that it cites, it fails with a reference that's to blame.
-pub fn of(claims: [Claim]) -> List<Size> {
-  waits = find_waits(claims)
-  var wait_counts = List.filled(claims.size, 0), waiters = List.filled(claims.size, List<Size>())
+// Keeps track of which claims still have to wait for a sibling to be placed.
+type Queue { wait_counts: List<Int>, waiters: List<List<Size>>, order: List<Size> = [] }
+
+fn Queue.of(count: Size, waits: [Wait]) -> Queue {
+  var queue = Queue {
+    wait_counts: List.filled(count, 0),
+    waiters: List.filled(count, List<Size>()),
+  }
+
   for wait in waits {
-    wait_counts[wait.later] += 1
-    waiters[wait.earlier].push(wait.later)
+    queue.wait_counts[wait.later] += 1
+    queue.waiters[wait.earlier].push(wait.later)
   }
 
-  var ready = Heap<Size>(), order = List<Size>()
-  for at, count in wait_counts {
-    if count == 0 { ready.push(at, is_earlier) }
+  queue
+}
+
+// Places a claim, and returns those that were waiting for it alone.
+fn Queue.place(edit self, index: Size) -> List<Size> {
+  @order.push(index)
+  var freed = List<Size>()
+  for waiter in @waiters[index] {
+    @wait_counts[waiter] -= 1
+    if @wait_counts[waiter] == 0 { freed.push(waiter) }
   }
 
-  while ready.pop(is_earlier) is some(at) {
-    order.push(at)
-    for waiter in waiters[at] {
-      wait_counts[waiter] -= 1
-      if wait_counts[waiter] == 0 { ready.push(waiter, is_earlier) }
-    }
+  freed
+}
+
+// Returns the claims in outline order. Of some siblings, the next is the first that waits for none
+// still to be placed. If no order puts every claim after all that it cites, it fails with a
+// reference that's to blame.
+pub fn for_file(nodes: [Node], parents: [Size?]) -> List<Size> {
+  waits = find_waits(nodes, parents)
+  var queue = Queue.of(nodes.size, waits), ready = Heap<Size>()
+  for index, count in queue.wait_counts {
+    if count == 0 { ready.push(index, is_earlier) }
   }
 
-  if order.size < claims.size { fail wait_on_circle(claims.size, waits).reason }
-  order
+  while ready.pop(is_earlier) is some(index) {
+    for waiter in queue.place(index) { ready.push(waiter, is_earlier) }
+  }
+
+  if queue.order.size < nodes.size { fail wait_on_circle(nodes.size, waits).reason }
+  placement.gathered(parents, queue.order)
 }
 
 fn is_earlier(a: Size, b: Size) -> Bool { a < b }
 
+// Returns the claims in outline order. One that `is_displaced` to a new parent goes straight after
+// the last sibling that it waits for, or else last. The others keep their order, even if one then
+// cites a later one.
+pub fn after_edit(nodes: [Node], parents: [Size?], is_displaced: [Bool]) -> List<Size> {
+  waits = find_waits(nodes, parents).filter(wait => is_displaced[wait.later])
+  var queue = Queue.of(nodes.size, waits)
+
+  // These are listed last first, since they're taken from the end.
+  var ready = List
+    .filled_by(nodes.size, index => Size(index))
+    .filter(index => queue.wait_counts[index] == 0)
+    .sorted_by(index => is_displaced[index])
+    .reversed()
+  while ready.pop() is some(index) { ready.append(queue.place(index).reversed()) }
+
+  if queue.order.size < nodes.size { fail wait_on_circle(nodes.size, waits).reason }
+  placement.gathered(parents, queue.order)
+}
+
 // A reference to an ancestor needs no wait, and none can help one to a descendant.
-fn find_waits(claims: [Claim]) -> List<Wait> {
-  var children = Map<Size?, List<Size>>(), branch_ends = List.filled_by(claims.size, at => at + 1)
-  for at, item in claims { children.get_or_insert(item.wording.parent(), []).push(at) }
-  for at, item in reverse claims {
-    if item.wording.parent() is some(parent) {
-      branch_ends[parent] = max(branch_ends[parent], branch_ends[at])
-    }
+fn find_waits(nodes: [Node], parents: [Size?]) -> List<Wait> {
+  gathered = placement.gathered(parents, List.filled_by(nodes.size, index => index))
+
+  // Each branch is `starts[index]..ends[index]` of `gathered`.
+  var children = Map<Size?, List<Size>>(), starts = List.filled(nodes.size, 0)
+  for at, index in gathered {
+    children.get_or_insert(parents[index], []).push(index)
+    starts[index] = at
   }
 
-  // `lineage` runs from an independent claim down to the citer.
+  var ends = starts.map(start => start + 1)
+  for index in reverse gathered {
+    if parents[index] is some(parent) { ends[parent] = max(ends[parent], ends[index]) }
+  }
+
+  // `lineage` runs from the top level down to the citer.
   var lineage = List<Size>(), waits = List<Wait>()
-  for citer, item in claims {
-    lineage.truncate(lineage.partition_point(above => citer < branch_ends[above]))
+  for at, citer in gathered {
+    lineage.truncate(lineage.partition_point(above => at < ends[above]))
     lineage.push(citer)
-    for cited in item.wording.cited() {
-      if cited < citer < branch_ends[cited] { continue }
+    for cited in nodes[citer].cited {
+      cited_at = starts[cited]
+      if cited_at < at < ends[cited] { continue }
 
       // The two claims' lineages part at a pair of siblings, unless the citer is the ancestor.
       reason = Reference { citer, cited }
-      shared_count = lineage.partition_point(above => above <= cited < branch_ends[above])
+      shared_count = lineage.partition_point(above => starts[above] <= cited_at < ends[above])
       later = lineage.get(shared_count) else fail reason
-      siblings = children[claims[later].wording.parent()]
-      earlier = siblings[siblings.partition_point(sibling => branch_ends[sibling] <= cited)]
+      siblings = children[parents[later]]
+      earlier = siblings[siblings.partition_point(sibling => ends[sibling] <= cited_at)]
       waits.push(Wait { later, earlier, reason })
     }
   }

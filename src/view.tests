@@ -292,11 +292,12 @@ fn Screen.expect_refused(edit self, keys: Str, message: Str) {
 }
 
 test "a file opens with each claim after all that it cites" {
-  var screen = Screen.of(lid_and_spout + "4. The pot of claim 2 or 3, with a cord.")
+  var screen = Screen.of(lid_and_spout + "4. The pot of claims 2 and 3, with a cord.")
   shown = screen.press("")
   expect shown.contains("├ 2. The pot of claim 1, with a spout.")
   expect shown.contains("└ 3. The pot of claim 1, with a lid.")
-  expect shown.contains("└ 4. The pot of claim 3 or 2, with a cord.") and shown.contains("unsaved")
+  expect shown.contains("└ 4. The pot of claims 3 and 2, with a cord.")
+    and shown.contains("unsaved")
 }
 
 test "a move can't put a claim before one that it cites" {
@@ -370,14 +371,14 @@ test "a branch can move with claims in it that cite each other" {
 test "a new claim can't come before one that it cites, and its text stays" {
   var screen = Screen.of(lid_and_spout)
   screen.expect_refused(
-    "nThe pot of claim 2 or 3, with a cord.\r",
+    "nThe pot of claims 2 and 3, with a cord.\r",
     "the new claim would come before claim 3, which it cites.",
   )
 
-  expect screen.press("").contains("The pot of claim 2 or 3, with a cord.")
-  expect screen.press("{clear_line}The pot of claim 3 or 2, with a cord.\r")
+  expect screen.press("").contains("The pot of claims 2 and 3, with a cord.")
+  expect screen.press("{clear_line}The pot of claims 3 and 2, with a cord.\r")
     .contains("Added claim 4.")
-  expect screen.claims()[3] == "4. The pot of claim 3 or 2, with a cord."
+  expect screen.claims()[3] == "4. The pot of claims 3 and 2, with a cord."
 }
 
 test "new wording can't cite its own claim or a later one, and its text stays" {
@@ -477,4 +478,63 @@ test "v, < and > don't move a claim that has several alternatives" {
     Screen.of(each(lid_and_spout, "1. A pot.\n2. A pan.\n3. A cup.\n") + "4. Cord of claim 3 or 2.")
   screen.expect_refused(end + each("v", "<", ">"), "several alternatives, so edit its wording")
   expect screen.state.mode is :browsing
+}
+
+// Types the keys, and returns each row of the outline up to the comma or period that ends its
+// reference.
+fn Screen.outline_after(edit self, keys: Str) -> List<Text> {
+  rows = @press(keys).lines()[3..3 + @state.contents.tree.size()]
+  rows.map(
+    row => "{row.char_list()[4..].map(c => "{c}").join("").cut_text(", with").0.cut_text(".  ").0}"
+  )
+}
+
+const lid_or_spout = lid_and_spout + "4. The pot of claim 2 or 3, with a handle.\n"
+
+test "a claim stands under the nearest claim that all of its routes pass through" {
+  var screen =
+    Screen.of(lid_or_spout + "5. A pan.\n6. The pot or pan of claim 4 or 5, with a ring.")
+  expect screen.outline_after("") == [
+    "1. A pot",
+    "├ 2. The pot of claim 1",
+    "├ 3. The pot of claim 1",
+    "└ 4. The pot of claim 2 or 3",
+    "5. A pan",
+    "6. The pot or pan of claim 4 or 5",
+  ]
+}
+
+test "a claim follows its alternatives into another branch, and out again" {
+  var screen = Screen.of(lid_or_spout + "5. The pot of claim 1, with a tap.")
+  expect screen.outline_after("jj>")[1..] == [
+    "├ 2. The pot of claim 1",
+    "│ ├ 3. The pot of claim 2",
+    "│ └ 4. The pot of claim 2 or 3",
+    "└ 5. The pot of claim 1",
+  ]
+
+  expect screen.outline_after("vkk\r")[1..] == [
+    "├ 2. The pot of claim 1",
+    "├ 3. The pot of claim 1",
+    "├ 4. The pot of claim 1",
+    "└ 5. The pot of claim 2 or 4",
+  ]
+}
+
+test "a claim can't be made to depend on one that has a route through it" {
+  var screen = Screen.of(lid_or_spout)
+  screen.expect_refused(
+    each("jvjj\r", "je{clear_line}Lid of claim 4.\r", "je{clear_line}Lid of claim 1 or 4.\r"),
+    "so claim 2 can't cite claim 4.",
+  )
+}
+
+test "a lift goes into the claim that all routes pass through, and not from the top level" {
+  var screen = Screen.of(
+    lid_or_spout + "introduces: handle\n5. A pan.\n6. Ring of claim 4 or 5.\nintroduces: ring"
+  )
+
+  screen.expect_refused(end + "l", "Claim 6 is at the top level, so it has no parent to lift into.")
+  _ = screen.press("kkl\r")
+  expect screen.file().starts_with("1. A pot.\n   introduces: handle\n")
 }

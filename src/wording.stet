@@ -143,8 +143,6 @@ pub fn Wording.has_several_alternatives(self) -> Bool {
   @citations.first() is some(first) and first.has_several()
 }
 
-pub fn Wording.parent(self) -> Size? { @alternatives().first() }
-
 // Returns the claims that all of its references name.
 pub fn Wording.cited(self) -> List<Size> { @citations.flat_map(citation => citation.targets) }
 

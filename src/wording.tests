@@ -2,8 +2,8 @@
 fn cited(text: Str) -> List<Int> { Wording.parse(text).cited().map(target => target + 1) }
 
 test "the first claim that's cited is the parent" {
-  expect Wording.parse("A kettle.").parent() is none
-  expect Wording.parse("The kettle of claim 3, with the lid of Claim 1.").parent() == 2
+  expect Wording.parse("A kettle.").alternatives().is_empty()
+  expect Wording.parse("The kettle of claim 3, with the lid of Claim 1.").alternatives() == [2]
   expect cited("The kettle of claim 3, with the lid of Claim 1.") == [3, 1]
   expect cited("The kettle of CLAIM\u{a0}12(a).") == [12]
   expect cited("The kettle of claim No. 4, with the lid of claim #2.") == [4, 2]
