@@ -191,11 +191,13 @@ pub fn App.has_flipped(self, at: Size, example: Size) -> Bool {
 }
 
 fn App.chart_changes(self) -> Text {
+  last = @comparison else return ""
   var gained = 0, lost = 0
-  for at in 0..@contents.tree.size() {
-    for example in 0..@contents.examples.size {
-      if not @has_flipped(at, example) { continue }
-      if @contents.matches(at, example) { gained += 1 } else { lost += 1 }
+  for example in 0..@contents.examples.size {
+    before = last.before.column(example)
+    for at, is_match in @contents.column(example) {
+      if is_match == before[last.old_position(at)] { continue }
+      if is_match { gained += 1 } else { lost += 1 }
     }
   }
 

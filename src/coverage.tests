@@ -57,7 +57,7 @@ test "a move changes what's flagged" {
 
 test "each feature is traced to the first claim that has it" {
   expect sources(kettle(), 2)
-    == Map.of_pairs([("vessel", 0), ("heater", 0), ("lid", 1), ("knob", 2)])
+    == Map.of_pairs([("vessel", [0]), ("heater", [0]), ("lid", [1]), ("knob", [2])])
 }
 
 test "a lift narrows the parent, and gives a sibling its introduction" {
@@ -69,4 +69,41 @@ test "a lift narrows the parent, and gives a sibling its introduction" {
   expect matching(tree, ["vessel", "heater", "lid"]) == [1, 2]
   expect flagged(tree, 3).is_empty()
   expect tree.lift(0, "lid") fails :independent
+}
+
+// Claim 4 depends on claim 2 or 3, and claim 5 on claim 4.
+fn forked() -> Outline {
+  var tree = Outline.new()
+  add(edit tree, "A pot.", ["vessel"])
+  add(edit tree, "Lid of claim 1.", ["lid", "rim"])
+  add(edit tree, "Spout of claim 1.", ["spout", "rim"])
+  add(edit tree, "Handle of claim 2 or 3.", ["handle"], mentions: ["rim", "lid"])
+  add(edit tree, "Grip of claim 4.", ["grip"], mentions: ["spout"])
+  tree
+}
+
+test "an example has to have all of one route, and not parts of two" {
+  expect matching(forked(), ["vessel", "spout", "rim", "handle", "lid"]) == [1, 2, 3, 4]
+
+  var tree = forked()
+  tree.set_tags(1, :introduces, ["lid", "hinge"])
+  tree.set_tags(2, :introduces, ["spout", "filter"])
+  features: List<Text> = ["vessel", "lid", "spout", "rim", "handle"]
+  expect matching(tree, features) == [1] and lacking(tree, 3, Set.of(features)).is_empty()
+}
+
+test "a mention is flagged unless every route introduces it" {
+  expect flagged(forked(), 3) == ["lid"] and flag_causes(forked(), 3, "lid") == [2]
+  expect flagged(forked(), 4) == ["spout"]
+}
+
+test "a feature is inherited if every route has it, from one claim or from several" {
+  expect sources(forked(), 4) == Map.of_pairs([
+    ("vessel", [0]),
+    ("rim", [1, 2]),
+    ("lid", [3]),
+    ("handle", [3]),
+    ("grip", [4]),
+    ("spout", [4]),
+  ])
 }

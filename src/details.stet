@@ -88,8 +88,12 @@ fn features(tree: Outline, at: Size) {
 
   field("Introduces", item.introduces)
   field("Mentions", item.mentions)
-  field("Inherits", sources.filter_map((feature, source) => {
-    if source == at { none } else { "{feature} ({source + 1})" }
+  field("Inherits", sources.filter_map((feature, claims) => {
+    if claims == [at] {
+      none
+    } else {
+      "{feature} ({claims.map(source => "{source + 1}").join(" or ")})"
+    }
   }))
 
   if item.wording.citations.size > 1 {

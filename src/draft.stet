@@ -52,9 +52,13 @@ pub fn Draft.vocabulary(self) -> Vocabulary {
 }
 
 pub fn Draft.matches(self, at: Size, example: Size) -> Bool {
-  claim result == coverage.lacking(@tree, at, @examples[example].features).is_empty()
+  claim result == coverage.matches(@tree, at, @examples[example].features)
 
   coverage.matches(@tree, at, @examples[example].features)
+}
+
+pub fn Draft.column(self, example: Size) -> List<Bool> {
+  coverage.column(@tree, @examples[example].features)
 }
 
 pub fn Draft.flag_count(self) -> Int {

@@ -333,7 +333,6 @@ test "numbers, references, tags, matches and flags agree with the model" (
   example: List<Feature>,
 ) {
   var model = Model {}, tree = Outline.new()
-  features = Set.of(names(example))
   for id, step in steps {
     model.step(edit tree, step, id)
     shown = model.below(none)
@@ -345,14 +344,43 @@ test "numbers, references, tags, matches and flags agree with the model" (
 
       expect tree.parent(at) == node.parent.map(parent => model.number(parent) - 1)
 
-      lineage = model.routes(node)[0]
-      needed = lineage.reversed().flat_map(above => above.introduces + above.mentions)
-      lacking = Set.of(needed).keys().filter(feature => not example.has(feature))
-      expect coverage.matches(tree, at, features) == lacking.is_empty()
-      expect coverage.lacking(tree, at, features) == names(lacking)
-
-      unintroduced = node.mentions.filter(f => not lineage.any(above => above.introduces.has(f)))
-      expect coverage.flagged(tree, at) == names(unintroduced)
+      expect_same_chart(model, tree, at, node, example)
     }
   }
+}
+
+fn tags_along(route: [Node]) -> List<Feature> {
+  route.reversed().flat_map(node => node.introduces + node.mentions)
+}
+
+fn expect_same_chart(model: Model, tree: Outline, at: Size, node: Node, example: [Feature]) {
+  features = Set.of(names(example))
+  routes = model.routes(node)
+  fitting = routes.filter(route => tags_along(route).all(feature => example.has(feature)))
+  expect coverage.matches(tree, at, features) == not fitting.is_empty()
+  expect coverage.column(tree, features)[at] == not fitting.is_empty()
+  if not fitting.is_empty() {
+    expect Set.of(coverage.matched_through(tree, at, features)) == model.first_steps(fitting)
+  }
+
+  needed = Set.of(tags_along(routes[0]))
+    .keys()
+    .filter(feature => { routes.all(route => tags_along(route).has(feature)) })
+
+  expect coverage.lacking(tree, at, features) == names(needed.filter(f => not example.has(f)))
+
+  var unintroduced = List<Feature>()
+  for feature in node.mentions {
+    bare = routes.filter(route => not route.any(above => above.introduces.has(feature)))
+    if bare.is_empty() { continue }
+    unintroduced.push(feature)
+    expect Set.of(coverage.flag_causes(tree, at, feature.name)) == model.first_steps(bare)
+  }
+
+  expect coverage.flagged(tree, at) == names(unintroduced)
+}
+
+// Returns the positions of the alternatives that some routes take first.
+fn Model.first_steps(self, routes: [List<Node>]) -> Set<Size> {
+  Set.of(routes.filter_map(route => route.get(1).map(next => Size(@number(next.id) - 1))))
 }
