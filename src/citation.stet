@@ -2,6 +2,9 @@
 // which is one less than the number that a reader sees.
 import ./renumbering { Renumbering }
 
+// One item of a list of claims.
+pub type Part = one(Size) | range(low: Size, high: Size)
+
 // "Claim 1, 2 or 4" has the lead "Claim ", and the joints ", " and " or ".
 pub type Form = numbers(lead: Text, joints: List<Text>)
 
@@ -37,4 +40,55 @@ pub fn Citation.renumbered(self, renumbering: Renumbering) -> Citation {
   claim is_renamed(self, result, renumbering)
 
   Citation { ..self, targets: @targets.map(target => renumbering.new_position(target)) }
+}
+
+// Names some claims in a message, as in "claims 1 to 3, 5 and 6".
+pub fn names(positions: [Size]) -> Text {
+  "{if ascending(positions).size == 1 { "claim" } else { "claims" }} {numbers(positions)}"
+}
+
+pub fn numbers(positions: [Size]) -> Text { written(parts_of(ascending(positions)), " and ") }
+
+fn ascending(positions: [Size]) -> List<Size> {
+  var ordered = positions.sorted()
+  ordered.dedup()
+  ordered
+}
+
+// Three or more in a row make a range.
+fn parts_of(ordered: [Size]) -> List<Part> {
+  var parts = List<Part>(), start: Size = 0
+  for end in 1..=ordered.size {
+    if end < ordered.size and ordered[end] == ordered[end - 1] + 1 { continue }
+    if end - start >= 3 {
+      parts.push(:range(ordered[start], ordered[end - 1]))
+    } else {
+      for position in ordered[start..end] { parts.push(:one(position)) }
+    }
+
+    start = end
+  }
+
+  parts
+}
+
+fn written(parts: [Part], last_joint: Str) -> Text {
+  var text = ""
+  for i, part in parts {
+    if i > 0 {
+      text.add(if i == parts.size - 1 { last_joint } else { ", " })
+    }
+
+    text.add(match part {
+      :one(position) => "{position + 1}"
+      :range(low, high) => "{low + 1} to {high + 1}"
+    })
+  }
+
+  text
+}
+
+test "claims are named in order, with a range for three in a row" {
+  expect names([2, 2]) == "claim 3" and names([3, 0, 2]) == "claims 1, 3 and 4"
+  expect names([0, 1, 2]) == "claims 1 to 3" and names([5, 4, 2, 1, 0]) == "claims 1 to 3, 5 and 6"
 }

@@ -4,6 +4,7 @@ import extra/term_ui as ui
 import extra/tui { Run }
 import ./app { App }
 import ./chart { Window }
+import ./citation
 import ./coverage
 import ./draft { Draft }
 import ./outline { Outline }
@@ -78,13 +79,28 @@ pub fn full_report(contents: Draft, at: Size) {
 fn flags(tree: Outline, at: Size) {
   flagged = coverage.flagged(tree, at)
   if flagged.is_empty() { return }
-  ui.text("! Not introduced: {flagged.join("; ")}", style: styles.warning)
+  explained = flagged.map(feature => feature + flag_cause(tree, at, feature))
+  ui.text("! Not introduced: {explained.join("; ")}", style: styles.warning)
+}
+
+fn flag_cause(tree: Outline, at: Size, feature: Str) -> Text {
+  if not tree.claims[at].wording.has_several_alternatives() { return "" }
+  " (because of {citation.names(coverage.flag_causes(tree, at, feature))})"
 }
 
 fn features(tree: Outline, at: Size) {
   item = tree.claims[at]
   sources = coverage.sources(tree, at)
-  if sources.is_empty() { ui.text("No features are tagged, so it matches everything.") }
+  if sources.is_empty() {
+    is_bare = coverage.matches(tree, at, Set())
+    ui.text(
+      if is_bare {
+        "No features are tagged, so it matches everything."
+      } else {
+        "No feature is on every route."
+      }
+    )
+  }
 
   field("Introduces", item.introduces)
   field("Mentions", item.mentions)
@@ -97,9 +113,7 @@ fn features(tree: Outline, at: Size) {
   }))
 
   if item.wording.citations.size > 1 {
-    others = item.wording.citations[1..].flat_map(
-      citation => citation.targets.map(target => "claim {target + 1}")
-    )
+    others = item.wording.citations[1..].map(other => citation.names(other.targets))
     field("Also cites, but doesn't inherit from", others)
   }
 }
@@ -113,10 +127,21 @@ fn verdict(contents: Draft, at: Size, index: Size) -> List<Run> {
   example = contents.examples[index]
   is_match = contents.matches(at, index)
   text = match (is_match, example.kind) {
-    (true, :product) => "Claim {at + 1} covers it."
-    (true, :earlier) => "It anticipates claim {at + 1}."
-    (false, _) => "It lacks: {coverage.lacking(contents.tree, at, example.features).join("; ")}"
+    (true, :product) => "Claim {at + 1} covers it." + way_in(contents.tree, at, example.features)
+    (true, :earlier) =>
+      "It anticipates claim {at + 1}." + way_in(contents.tree, at, example.features)
+    (false, _) => obstacle(contents.tree, at, example.features)
   }
 
   [styles.match_mark(example.kind, is_match), Run { text: " {text}" }]
+}
+
+fn way_in(tree: Outline, at: Size, has: Set<Text>) -> Text {
+  if not tree.claims[at].wording.has_several_alternatives() { return "" }
+  " It matches through {citation.names(coverage.matched_through(tree, at, has))}."
+}
+
+fn obstacle(tree: Outline, at: Size, has: Set<Text>) -> Text {
+  lacking = coverage.lacking(tree, at, has)
+  if lacking.is_empty() { "No match: no route fits." } else { "It lacks: {lacking.join("; ")}" }
 }

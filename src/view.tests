@@ -538,3 +538,52 @@ test "a lift goes into the claim that all routes pass through, and not from the 
   _ = screen.press("kkl\r")
   expect screen.file().starts_with("1. A pot.\n   introduces: handle\n")
 }
+
+// The ticket's file, with `reference` for its claim 5's.
+fn pots(reference: Str) -> Text {
+  """
+    1. A pot.
+       introduces: vessel
+    2. The pot of claim 1, with a lid.
+       introduces: lid
+    3. The pot of claim 1, with a spout.
+       introduces: spout
+    4. The pot of claim 2 or 3, with a handle.
+       introduces: handle
+    5. The pot of {reference}, with a knob on the lid.
+       introduces: knob
+       mentions: lid
+
+    Product: Pourer
+       has: vessel; spout; handle
+
+    Product: Plain
+       has: vessel; handle
+
+    Product: Lidded
+       has: vessel; lid; knob
+    """
+}
+
+test "the details say which alternatives give a match or a flag, or that no route fits" {
+  var screen = Screen.of(pots("claim 1, 2, 3 or 4"))
+  expect screen.chart_after("") == ["1. ● ● ●", "2. · · ●", "3. ● · ·", "4. ● · ·", "!5. · · ●"]
+  expect screen.press("jjj").contains("Inherits: vessel (1)  ")
+  expect screen.press("").contains("matches through claim 3.")
+  expect screen.press(right).contains("no route fits")
+  expect screen.press(right).contains("It lacks: handle  ")
+
+  shown = screen.press("j\r")
+  expect shown.contains("! Not introduced: lid (because of claims 1, 3 and 4)")
+  expect shown.contains("Claim 5 covers it. It matches through claims 1 and 2.")
+}
+
+test "a claim whose routes share no feature isn't said to match everything" {
+  text = "1. A pot.\nintroduces: a\n2. A pan.\nintroduces: b\n3. Use of claim 1 or 2.\nProduct: Urn"
+  var screen = Screen.of(text)
+  shown = screen.press(end)
+  expect shown.contains("No feature is on every route.") and shown.contains("no route fits")
+
+  var shared = Screen.of(text.replace(": b", ": a"))
+  expect shared.press(end).contains("Inherits: a (1 or 2)")
+}
