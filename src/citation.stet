@@ -1,12 +1,40 @@
-// One reference to other claims, such as "claim 3" or "claim 1 or 2". Claims are named by position,
-// which is one less than the number that a reader sees.
+// One reference to other claims, such as "claim 3", "claim 1 or 2" or "any preceding claim". Claims
+// are named by position, which is one less than the number that a reader sees.
+import unicode
 import ./renumbering { Renumbering }
 
 // One item of a list of claims.
-pub type Part = one(Size) | range(low: Size, high: Size)
+pub type Part = one(Size) | range(low: Size, high: Size) | preceding
 
-// "Claim 1, 2 or 4" has the lead "Claim ", and the joints ", " and " or ".
-pub type Form = numbers(lead: Text, joints: List<Text>)
+// What ranges and "preceding" are read against: the position of the claim that has them, and those
+// of all the claims, in ascending order.
+pub data Scope { own: Size = 0, positions: [Size] = [] }
+
+// Returns the claims that a list names, in ascending order. A range's ends are among them even if
+// they don't exist, so that they're refused as any other missing claim is.
+pub fn Scope.claims_in(self, parts: [Part]) -> List<Size> {
+  var named = List<Size>()
+  for part in parts {
+    match part {
+      :one(position) => named.push(position)
+      :range(low, high) => {
+        named.extend(@positions[@count_below(low)..@count_below(high)])
+        named.extend([low, high])
+      }
+      :preceding => named.extend(@positions[..@count_below(@own)])
+    }
+  }
+
+  ascending(named)
+}
+
+fn Scope.count_below(self, limit: Size) -> Size {
+  @positions.partition_point(other => other < limit)
+}
+
+// Single numbers can be replaced where they stand: "Claim 1, 2 or 4" has the lead "Claim ", and the
+// joints ", " and " or ". A phrase has a range or "preceding", and is kept or replaced whole.
+pub type Form = numbers(lead: Text, joints: List<Text>) | phrase(words: Text, parts: List<Part>)
 
 // A reference with several `targets` names them as alternatives. `after` has the words from its end
 // up to the next reference.
@@ -16,30 +44,73 @@ pub fn Citation.single(target: Size, after: Str) -> Citation {
   Citation { targets: [target], form: :numbers("claim ", []), after }
 }
 
-pub fn Citation.text(self) -> Text {
-  :numbers(lead, joints) = @form
-  var text = "{lead}{@targets[0] + 1}"
-  for i, joint in joints { text.add("{joint}{@targets[i + 1] + 1}") }
-  text + @after
+// Returns the reference itself, without what comes after it.
+pub fn Citation.words(self) -> Text {
+  match @form {
+    :phrase(words, _) => words
+    :numbers(lead, joints) => {
+      var text = "{lead}{@targets[0] + 1}"
+      for i, joint in joints { text.add("{joint}{@targets[i + 1] + 1}") }
+      text
+    }
+  }
 }
 
 // "Claim 1 or 1" has just one alternative.
 pub fn Citation.has_several(self) -> Bool { @targets.any(target => target != @targets[0]) }
 
-// Whether two references are the same, but for following their claims to new positions.
+// Whether two references name the same claims, apart from any that were deleted. A list of single
+// numbers that loses none has nothing changed but those numbers.
 pub spec fn is_renamed(before: Citation, after: Citation, renumbering: Renumbering) -> Bool {
+  is_in_place = before.form is :numbers(_, _)
+    and every target in before.targets { renumbering.keeps(target) }
   after.after == before.after
-    and after.form == before.form
-    and after.targets.size == before.targets.size
-    and every t in 0..before.targets.size {
-      after.targets[t] == renumbering.new_position(before.targets[t])
+    and every target in before.targets {
+      not renumbering.keeps(target) or after.targets.has(renumbering.new_position(target))
     }
+    and every target in after.targets {
+      target < renumbering.size() and before.targets.has(renumbering.old_positions[target])
+    }
+    and (not is_in_place
+      or (after.form == before.form
+        and after.targets.size == before.targets.size
+        and every t in 0..before.targets.size {
+          after.targets[t] == renumbering.new_position(before.targets[t])
+        }))
 }
 
-pub fn Citation.renumbered(self, renumbering: Renumbering) -> Citation {
-  claim is_renamed(self, result, renumbering)
+// Has a reference follow its claims into the new `scope`. Returns none if it would have to be
+// written afresh, and would then lose the parts of claims that it names.
+pub fn Citation.renumbered(self, renumbering: Renumbering, scope: Scope) -> Citation? {
+  claim if result is some(changed) { is_renamed(self, changed, renumbering) }
 
-  Citation { ..self, targets: @targets.map(target => renumbering.new_position(target)) }
+  targets = renumbering.follow(@targets)
+  if @form is :numbers(_, _) and targets.size == @targets.size {
+    return Citation { ..self, targets }
+  }
+
+  ordered = ascending(targets)
+  if @form is :phrase(_, parts) and scope.claims_in(parts) == ordered {
+    return Citation { ..self, targets: ordered }
+  }
+
+  if @names_parts() { return none }
+  Citation { form: afresh(ordered), targets: ordered, after: @after }
+}
+
+// Whether it's like "claim 1(a) or 2" or "claim 1 or 2b".
+fn Citation.names_parts(self) -> Bool {
+  @words().lower_ascii().replace("claim(s)", "").contains("(")
+    or (@after.chars.first() is some(c) and (c == '(' or unicode.is_letter(c)))
+}
+
+// Writes "claim 1", "claim 1 or 3", or for more, "any one of claims 1 to 3, 5 or 6".
+fn afresh(ordered: [Size]) -> Form {
+  lead = if ordered.size > 2 { "any one of claims " } else { "claim " }
+  parts = parts_of(ordered)
+  if parts.size < ordered.size { return :phrase(lead + written(parts, " or "), parts) }
+
+  :numbers(lead, List.filled_by(parts.size - 1, i => "{joint_before(i + 1, parts.size, " or ")}"))
 }
 
 // Names some claims in a message, as in "claims 1 to 3, 5 and 6".
@@ -75,17 +146,19 @@ fn parts_of(ordered: [Size]) -> List<Part> {
 fn written(parts: [Part], last_joint: Str) -> Text {
   var text = ""
   for i, part in parts {
-    if i > 0 {
-      text.add(if i == parts.size - 1 { last_joint } else { ", " })
-    }
-
+    text.add(joint_before(i, parts.size, last_joint))
     text.add(match part {
       :one(position) => "{position + 1}"
       :range(low, high) => "{low + 1} to {high + 1}"
+      :preceding => panic("only a user writes that")
     })
   }
 
   text
+}
+
+fn joint_before(index: Size, count: Size, last_joint: Str) -> Str {
+  if index == 0 { "" } else if index == count - 1 { last_joint } else { ", " }
 }
 
 test "claims are named in order, with a range for three in a row" {

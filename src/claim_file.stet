@@ -1,6 +1,7 @@
 // The text file that holds a draft. It's a numbered list of claims as a patent has them, with tags
 // below each, and then the examples. README.md shows one.
 import unicode
+import ./citation { Scope }
 import ./draft { Draft, Example, Kind, Vocabulary }
 import ./marks
 import ./numbering { Numbered, Renumbered }
@@ -78,11 +79,12 @@ pub fn read(text: Str) -> Loaded {
     reader.read_line(index + 1, line, written)
   }
 
-  claims = reader.paragraphs.map(paragraph => paragraph.numbered())
+  positions = reader.paragraphs.map(paragraph => paragraph.position).sorted()
+  claims = reader.paragraphs.map(paragraph => paragraph.numbered(positions))
   Renumbered { tree, renumbering } = numbering.renumber(claims)
   Loaded {
     contents: Draft { tree, examples: reader.examples },
-    was_renumbered: renumbering.old_positions != List.filled_by(tree.size(), at => Size(at)),
+    was_renumbered: renumbering.old_positions != outline.positions(tree.size()),
   }
 }
 
@@ -95,8 +97,11 @@ fn with_line_feeds(text: Str) -> Text {
     .join("\n")
 }
 
-fn Paragraph.numbered(self) -> Numbered {
-  words = Wording.parse(@words) catch e { fail LineError { number: @line_number, problem: "{e}" } }
+fn Paragraph.numbered(self, positions: [Size]) -> Numbered {
+  words = Wording.parse(@words, Scope { own: @position, positions }) catch e {
+    fail LineError { number: @line_number, problem: "{e}" }
+  }
+
   item = Claim { wording: words, introduces: @introduces, mentions: @mentions }
   Numbered { position: @position, item }
 }

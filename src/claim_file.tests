@@ -49,7 +49,7 @@ test "a line that would be lost is refused" {
   expect read("1. A pot.\nhas: lid") fails LineError { number: 2, .. }
   expect read("1. A pot.\nProduct: Urn\nmentions: lid") fails LineError { number: 3, .. }
   expect read("Product: ") fails LineError { number: 1, .. }
-  expect read("1. A pot.\n\n2. Lid of claims 1-3.") fails LineError { number: 3, .. }
+  expect read("1. A pot.\n\n2. Lid of claim 1-3.") fails LineError { number: 3, .. }
 }
 
 test "a line that could be the rest of a claim isn't taken for a tag or an example" {

@@ -4,7 +4,7 @@ import ./app { App, Purpose }
 import ./draft { Example, Kind }
 import ./outline { Outline, Refusal }
 import ./renumbering { Renumbering }
-import ./wording { Wording }
+import ./wording
 
 // Applies one of the outline's moves to the selected claim.
 pub fn move(edit state: App, how: fn(edit Outline, Size) -> Renumbering fails Refusal) {
@@ -42,8 +42,8 @@ fn place_of(tree: Outline, at: Size) -> Text {
 pub fn accept_text(edit state: App, purpose: Purpose, typed: Str) {
   {
     match purpose {
-      :new_claim => add_claim(edit state, Wording.parse(typed))
-      :wording => reword(edit state, Wording.parse(typed))
+      :new_claim => add_claim(edit state, typed)
+      :wording => reword(edit state, typed)
       :new_example(kind) => add_example(edit state, kind, example_name(typed))
       :example_name => rename_example(edit state, example_name(typed))
       :features(list) => return list.add_typed(edit state, typed)
@@ -55,17 +55,17 @@ pub fn accept_text(edit state: App, purpose: Purpose, typed: Str) {
   state.mode = :browsing
 }
 
-fn add_claim(edit state: App, words: Wording) {
+fn add_claim(edit state: App, typed: Str) {
   var edited = state.contents.value
-  at = edited.tree.add(words)
+  at = edited.tree.add(edited.tree.parse(typed, edited.tree.size()))
   state.commit(edited, "Added claim {at + 1}. Press i and m to tag its features.")
   state.select(at)
 }
 
-fn reword(edit state: App, words: Wording) {
+fn reword(edit state: App, typed: Str) {
   from = state.selected
   var edited = state.contents.value
-  renumbering = edited.tree.reword(from, words)
+  renumbering = edited.tree.reword(from, edited.tree.parse(typed, from))
   to = renumbering.new_position(from)
   old_parent = state.contents.tree.parent(from).map(parent => renumbering.new_position(parent))
   summary = if edited.tree.parent(to) == old_parent {

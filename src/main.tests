@@ -323,10 +323,11 @@ test "a claim isn't cut short at a line that looks like an example" with scenari
 
 test "a file is left alone if its claims can't be renumbered" with scenarios {
   with_sample(() => {
-    for range in ["claim 1 to 3", "claim 1 through claim 3", "claims 1—3"] {
+    for range in ["claim 1 to 3", "claim 1 through claim 3", "claim 1—3", "claim 1 et seq"] {
       expect_refused(
         lid_and_spout + "4. The pot of {range}, with a cord.",
-        `line 4: a range of claims can't be renumbered, so cite each one, as in "claim 1 or 2"`
+        `line 4: a range of claims can't be renumbered unless it's like "claims 1 to 3" `
+          + `or "any preceding claim"`
           + hint,
       )
     }
@@ -461,5 +462,75 @@ test "two claims on one line aren't opened as one" with scenarios {
     expect ended.stderr.contains("line 2: ") and ended.stderr.contains("backslash")
 
     expect printed("1. A pot as shown in FIG. 3.") == ["1. A pot as shown in FIG. 3."]
+  })
+}
+
+test "a list with alternatives prints as it is, if its numbers stay" with scenarios {
+  with_sample(() => {
+    claims: List<Text> = [
+      "1. A pot.",
+      "2. The pot of claim 1, with a lid.",
+      "3. The pot of claim 1 or 2, with a spout.",
+      "4. The pot of claim 2 or claim 3, with a knob.",
+      "5. The pot according to any of claims 2-4, made of steel.",
+      "6. A pan.",
+      "7. A stove for the pot or pan of any one of the preceding claims, with a ring.",
+    ]
+    expect printed(claims.join("\n")) == claims
+
+    write_file("pot.txt", claims.join("\n") + "\nintroduces: ring")
+    process = open("pot.txt")
+    for row in ["│   ├ 2.", "│   ├ 3.", "│   ├ 4.", "│   └ 5.", "│   7."] {
+      press(process, "", row)
+    }
+
+    press(process, "jjjjjjl", "Claim 7 is at the top level, so it has no parent to lift into.")
+  })
+}
+
+test "ranges are written afresh as a file's gaps are closed" with scenarios {
+  with_sample(() => {
+    text = """
+      10. A pot.
+      20. The pot of claim 10, with a lid.
+      30. A pan.
+      introduces: pan
+      40. The pot of claim 10, with a spout.
+      50. The pot of any of claims 10-20 and 40, with a knob.
+      60. A kit comprising the pan of claim 30 and the pot of claims 10 through 20.
+      """
+    expect printed(text.replace("pot.\n", "pot.\nintroduces: pot\n")) == [
+      "1. A pot.",
+      "2. The pot of claim 1, with a lid.",
+      "3. The pot of claim 1, with a spout.",
+      "4. The pot of any one of claims 1 to 3, with a knob.",
+      "5. A pan.",
+      "6. A kit comprising the pan of claim 5 and the pot of claim 1 or 2.",
+    ]
+
+    process = open("pot.txt")
+    press(process, "jjjjj", "Inherits: pan (5)  ")
+  })
+}
+
+test "a file is left alone if a range has no meaning, or can't be rewritten" with scenarios {
+  with_sample(() => {
+    for (range, problem) in [
+      (
+        "claims 3 to 1",
+        "line 4: a range of claims has to go from a lower number to a higher one{hint}",
+      ),
+      ("claims 1 to 9", "claim 4 cites claim 9, which isn't there"),
+      ("claims 1 to 99999999999", "claim 4 cites claim 99999999999, which isn't there"),
+      ("claims 1 to 4", "claim 4 cites itself"),
+    ] {
+      expect_refused(lid_and_spout + "4. The pot of {range}, with a cord.", problem)
+    }
+
+    expect_refused("1. The pot of any preceding claim.", "line 1: no claim precedes this one{hint}")
+    expect_refused(
+      "1. A pot.\n3. A pan.\n7. Use of claims 1 to 3(a).",
+      "claim 7 would be misread once its reference was rewritten, so edit its wording first",
+    )
   })
 }

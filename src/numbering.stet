@@ -1,4 +1,5 @@
 // Turns claims as someone numbered them, with gaps or in any order, into an outline.
+import ./citation { Scope }
 import ./outline { Claim, Outline, is_kept }
 import ./placement { Circle, Node }
 import ./renumbering { Renumbering }
@@ -14,6 +15,7 @@ pub type NumberingError =
   | cites_itself(Size)
   | circular(child: Size, parent: Size)
   | cannot_follow(citer: Size, cited: Size)
+  | unwritable(Size)
 
 pub NumberingError is Shown {
   fn text(self) -> Text {
@@ -25,6 +27,7 @@ pub NumberingError is Shown {
         "claim {child + 1} can't follow claim {parent + 1}, as their parents go around in a circle"
       :cannot_follow(citer, cited) =>
         "claim {citer + 1} can't follow claim {cited + 1}, which it cites, in any outline order"
+      :unwritable(at) => "claim {at + 1} would be misread once its reference was rewritten, so edit its wording first"
     }
   }
 }
@@ -90,7 +93,14 @@ fn is_arrangement(order: [Size], count: Size) -> Bool {
 }
 
 fn renumbered(ordered: [Numbered], renumbering: Renumbering) -> List<Claim> {
-  ordered.map(entry => Claim { ..entry.item, wording: entry.item.wording.renumbered(renumbering) })
+  positions = outline.positions(ordered.size)
+  var claims = List<Claim>()
+  for own, entry in ordered {
+    item = entry.item.renumbered(renumbering, Scope { own, positions })
+    claims.push(item else fail NumberingError.unwritable(entry.position))
+  }
+
+  claims
 }
 
 spec fn has_no_repeats(claims: [Numbered]) -> Bool {
@@ -112,9 +122,11 @@ fn check_numbers(claims: [Numbered]) {
   }
 
   for entry in claims {
-    for target in entry.item.wording.cited() {
-      if not positions.has(target) { fail NumberingError.missing(entry.position, target) }
-      if target == entry.position { fail NumberingError.cites_itself(entry.position) }
+    cited = entry.item.wording.cited()
+    if cited.first_where(target => not positions.has(target)) is some(target) {
+      fail NumberingError.missing(entry.position, target)
     }
+
+    if cited.has(entry.position) { fail NumberingError.cites_itself(entry.position) }
   }
 }

@@ -1,6 +1,7 @@
 // The tree of claims. It's kept as a list in the order of their numbers, in which each claim is
 // followed by all of its descendants. Together they're its branch. A claim's parent is the
 // nearest one that all of its routes pass through.
+import ./citation { Scope }
 import ./placement { Node }
 import ./renumbering { Renumbering }
 import ./shift { Shift }
@@ -17,6 +18,12 @@ pub fn Claim.tags(self, role: Role) -> [Text] {
     :introduces => @introduces
     :mentions => @mentions
   }
+}
+
+pub fn Claim.renumbered(self, renumbering: Renumbering, scope: Scope) -> Claim? {
+  claim if result is some(changed) { is_kept(self, @wording, changed, renumbering) }
+
+  Claim { ..self, wording: try @wording.renumbered(renumbering, scope) }
 }
 
 pub type Outline { pub readonly claims: List<Claim> = [], pub readonly parents: List<Size?> = [] }
@@ -115,6 +122,7 @@ pub type Refusal =
   | already_cited(Size)
   | several_alternatives
   | needs_rewording
+  | unwritable(Size)
   | unremovable_reference
   | first_sibling
   | last_sibling
@@ -133,8 +141,9 @@ pub Refusal is Shown {
       :new_claim_cites_later(cited) =>
         "the new claim would come before claim {cited + 1}, which it cites"
       :already_cited(at) => "it already cites claim {at + 1}, so edit its wording instead"
-      :several_alternatives => "it depends on several alternatives, so edit its wording instead"
+      :several_alternatives => "it has several alternatives, so edit its wording instead"
       :needs_rewording => "it would then cite the wrong claim, so edit its wording instead"
+      :unwritable(at) => "claim {at + 1} would be misread once its reference was rewritten, so edit its wording first"
       :unremovable_reference => "its reference can't be taken out, so edit its wording instead"
       :first_sibling => "it's the first claim at its level"
       :last_sibling => "it's the last claim at its level"
@@ -178,6 +187,13 @@ fn common_parent(parents: [Size?], alternatives: [Size]) -> Size? {
 pub fn Outline.size(self) -> Size { @claims.size }
 
 pub fn Outline.parent(self, at: Size) -> Size? { @parents[at] }
+
+// Reads a wording that's typed for the claim at `at`. A new claim's position is past the end.
+pub fn Outline.parse(self, typed: Str, at: Size) -> Wording {
+  Wording.parse(typed, Scope { own: at, positions: positions(@claims.size) })
+}
+
+pub fn positions(count: Size) -> List<Size> { List.filled_by(count, at => at) }
 
 // Returns the parent that a claim with these words would have.
 fn Outline.parent_for(self, words: Wording) -> Size? {
@@ -623,10 +639,15 @@ fn rearranged(claims: [Claim], at: Size, edited: Claim, renumbering: Renumbering
     if renumbering.keeps(citer) { check_order(citer, item.wording, renumbering) }
   }
 
-  ordered = renumbering.old_positions.map(from => {
+  numbers = positions(renumbering.size())
+  var ordered = List<Claim>()
+  for own, from in renumbering.old_positions {
     item = if from == at { edited } else { claims[from] }
-    Claim { ..item, wording: item.wording.renumbered(renumbering) }
-  })
+    ordered.push(
+      item.renumbered(renumbering, Scope { own, positions: numbers })
+        else fail Refusal.unwritable(from)
+    )
+  }
 
   Outline.of(ordered) else panic("each branch is together")
 }

@@ -7,14 +7,17 @@ import ./wording { WordingError }
 // Where a claim's number stands in a text.
 pub data Span { start: Size, end: Size }
 
+// `preceding` stands for a phrase such as "any preceding claim".
+pub type Item = number(Span) | range(low: Span, high: Span) | preceding
+
 // A reference is one claim's number or a list of alternatives, with words such as "any one of
 // claims" before it.
-pub data Reference { start: Size, end: Size, items: List<Span> }
+pub data Reference { start: Size, end: Size, items: List<Item> }
 
 // An item, before it's known which reference it's in. The first of a list has its "claim" at
 // `word_start`, and any words that lead up to that at `start`. Each later one `is_bound` to the one
 // before if the list names alternatives however they're joined.
-data Found { item: Span, start: Size, word_start: Size, end: Size, is_bound: Bool = false }
+data Found { item: Item, start: Size, word_start: Size, end: Size, is_bound: Bool = false }
 
 // How a number is joined to the one before it. The last two make a range.
 type Link = comma | both | either | dash | up_to
@@ -64,6 +67,8 @@ const claim_kinds = ["method", "apparatus", "product", "system", "patent"]
 
 // Numbers that are further apart than this aren't in one list or range.
 const max_joint_size = 48
+
+const preceding_words = ["preceding", "previous", "foregoing"]
 
 // These point to claims without their numbers, as in "any preceding claim" or "the claims above".
 const vague_words = [
@@ -142,20 +147,18 @@ pub fn find(written: Str) -> List<Reference> {
     if word == "claim" or word == "claims" {
       word_start = input.offset() - word.size
       start = lead_start(text[..word_start])
+      lead = text[start..word_start]
       is_plural = input.eat("(s)") or word == "claims"
-      if next_number(text, input.offset()) is some((joint, first)) and joint.is_empty() {
+      if found.last() is some(last) and word_start < last.end {
+        continue  // It's inside a range, as in "claims 1 to claim 3".
+      } else if next_number(text, input.offset()) is some((joint, first)) and joint.is_empty() {
         if words.last() == "between" { fail WordingError.range }
-        is_choice = is_plural and offers_choice(text[start..word_start])
-        found.push(Found { item: first, start, word_start, end: first.end })
-        for item in number_list(text, first, is_plural)[1..] {
-          found.push(Found {
-            item,
-            start: item.start,
-            word_start: item.start,
-            end: item.end,
-            is_bound: is_choice,
-          })
-        }
+        list = number_list(text, first, is_plural, is_plural and offers_choice(lead))
+        found.push(Found { ..list[0], start, word_start })
+        found.extend(list[1..])
+      } else if names_preceding(lead, is_plural) {
+        if begins_with_number(text[input.offset()..]) { fail WordingError.unreadable }
+        found.push(Found { item: :preceding, start, word_start, end: input.offset() })
       } else if is_vague(words, text[input.offset()..]) {
         fail WordingError.range
       } else if ends_with_place(words) or begins_with_number(text[input.offset()..]) {
@@ -182,7 +185,7 @@ fn grouped(text: Str, found: [Found]) -> List<Reference> {
     if leads_to_or or first.is_bound { continue }
 
     items = found[at..end].map(each => each.item)
-    start = if items.size == 1 { first.word_start } else { first.start }
+    start = if items is [:number(_)] { first.word_start } else { first.start }
     references.push(Reference { start, end: found[end - 1].end, items })
     end = at
   }
@@ -237,6 +240,12 @@ fn without_words(text: Str, phrases: [Str]) -> Str? {
 
 // Whether a lead has "any of", "any one of" or "one of".
 fn offers_choice(lead: Str) -> Bool { lead.starts_with("any of ") or lead.contains("one of ") }
+
+// Whether a lead is like that of "any preceding claim" or "any of the preceding claims".
+fn names_preceding(lead: Str, is_plural: Bool) -> Bool {
+  rest = without_words(lead, preceding_words) else return false
+  if is_plural { offers_choice(rest) and rest.ends_with(" of the ") } else { rest == "any " }
+}
 
 // Whether the words end as those before "claim" do in "the second claim".
 fn ends_with_place(words: [Str]) -> Bool {
@@ -296,18 +305,32 @@ fn is_vague(before: [Str], after: Str) -> Bool {
 // claim, as in "claim 1, 5 mm thick" or "claim 1 and 2 cups", so after the singular a list only
 // counts as far as an "or", unless its clause ends with it. It fails if the number on either side
 // of the list's end could belong on the other.
-fn number_list(text: Str, first: Span, is_plural: Bool) -> List<Span> {
-  var spans: List<Span> = [first], last = first, kept_count: Size = 1, is_closed = false
-  var range_start: Size? = none
+fn number_list(text: Str, first: Span, is_plural: Bool, is_choice: Bool) -> List<Found> {
+  var spans: List<Span> = [first], links = List<Link>(), last = first
+  var kept_count: Size = 1, is_closed = false, has_range = false
+  var odd_range_start: Size? = none
   while next_number(text, last.end) is some((joint, next)) {
     link = link_of(joint) else break
-    if link is :up_to and not is_plural and is_measure(text[next.start..]) { break }
-    if link is :up_to | :dash and range_start is none { range_start = spans.size - 1 }
+    ends_range = links.last() is some(:dash | :up_to)
+
+    // A measure may follow a whole list, as in "claims 1 to 3 to 90 degrees" or "1 to 3, 5 mm".
+    is_whole = not is_plural or ends_range or (is_choice and links.last() is some(:either))
+    may_end = (link is :up_to and is_whole) or (link is :comma and has_range)
+    if may_end and is_measure(text[next.start..]) { break }
+
+    is_range = is_plural and is_range_joint(joint) and not ends_range
+    if link is :up_to | :dash and not is_range and odd_range_start is none {
+      odd_range_start = spans.size - 1
+    }
 
     closes_list = link is :either or (is_plural and link is :both)
+    is_kept =
+      closes_list or (is_plural and not is_closed) or (is_range and kept_count == spans.size)
     spans.push(next)
-    if closes_list or (is_plural and not is_closed) { kept_count = spans.size }
+    links.push(link)
+    if is_kept { kept_count = spans.size }
     is_closed = is_closed or closes_list
+    has_range = has_range or is_range
     last = next
   }
 
@@ -317,11 +340,14 @@ fn number_list(text: Str, first: Span, is_plural: Bool) -> List<Span> {
     fail WordingError.range  // The others are named in some way that isn't understood.
   }
 
-  if range_start is some(at) and at < kept_count { fail WordingError.range }
-  spans.truncate(kept_count)
+  if odd_range_start is some(at) and at < kept_count { fail WordingError.range }
+  links.truncate(kept_count - 1)
   last = spans[kept_count - 1]
   if is_open_ended(text[last.end..]) { fail WordingError.range }
-  if could_be_quantity(text, last, kept_count) {
+
+  // This is how a list is written afresh, so its length mustn't cast doubt on it.
+  is_standard = is_choice and links.filter(link => link is :either | :both) == [:either]
+  if could_be_quantity(text, last, if is_standard { 2 } else { kept_count }) {
     fail WordingError.quantity(text[last.start..last.end])
   }
 
@@ -331,7 +357,26 @@ fn number_list(text: Str, first: Span, is_plural: Bool) -> List<Span> {
     fail WordingError.quantity(text[next.start..next.end])
   }
 
-  spans
+  items_of(spans, links, is_choice or links.any(link => link is :dash | :up_to))
+}
+
+// Each link joins the number at its index to the next.
+fn items_of(spans: [Span], links: [Link], is_bound: Bool) -> List<Found> {
+  var found = List<Found>()
+  for at, span in spans[..links.size + 1] {
+    if at > 0 and links[at - 1] is :dash | :up_to { continue }
+
+    is_range = links.get(at) is some(:dash | :up_to)
+    found.push(Found {
+      item: if is_range { :range(span, spans[at + 1]) } else { :number(span) },
+      start: span.start,
+      word_start: span.start,
+      end: if is_range { spans[at + 1].end } else { span.end },
+      is_bound: is_bound and at > 0,
+    })
+  }
+
+  found
 }
 
 // Whether a mark stands where the list or range before this text would go on, as in "claims 1 \to
@@ -424,7 +469,16 @@ fn without_part(text: Str) -> Str {
 // Returns none if the numbers on either side of a joint have nothing to do with each other.
 fn link_of(joint: Str) -> Link? {
   rest = without_part(joint)
-  list_link(rest) else range_link(without_any(rest, ["claims", "claim", "claim(s)"]))
+  list_link(rest) else range_link(without_claim(rest))
+}
+
+fn without_claim(joint: Str) -> Str { without_any(joint, ["claims", "claim", "claim(s)"]) }
+
+// Whether a joint is "to", "through" or a dash. Any other range is refused.
+fn is_range_joint(joint: Str) -> Bool {
+  link = without_claim(joint)
+  link is "to" | "through"
+    or (link != "" and link.chars.all(c => c == '−' or unicode.category(c) is :dash_punctuation))
 }
 
 table list_link(joint: Str) -> Link? {

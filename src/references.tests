@@ -1,6 +1,10 @@
-// Returns the numbers of the claims that a text cites.
+// Returns the numbers, ranges and phrases by which a text cites claims.
 fn cited(text: Str) -> List<Text> {
-  find(text).flat_map(reference => reference.items.map(span => "{text[span.start..span.end]}"))
+  find(text).flat_map(reference => reference.items).map(item => match item {
+    :number(span) => "{text[span.start..span.end]}"
+    :range(low, high) => "{text[low.start..low.end]}-{text[high.start..high.end]}"
+    :preceding => "preceding"
+  })
 }
 
 // Returns the words of each reference.
@@ -39,7 +43,7 @@ test "claims that aren't alternatives are references of their own" {
   expect phrases("the pot of claim 1{joint}claim 2.") == ["claim 1", "claim 2"]
 }
 
-test "a range is refused however it's spelled" {
+test "a range is refused, unless it has \"claims\" and then to, through or a dash" {
   start = each("claim 1", "claims 1", "claim no. 1", "claim 1(a)", "claim 7 or 1", "claim 7, 1")
   link = each(
     " to ",
@@ -61,11 +65,17 @@ test "a range is refused however it's spelled" {
   )
 
   end = each("3", "claim 3", "no. 3")
-  expect cited("the kettle of {start}{link}{end}{each(".", ", with a lid.")}") fails :range
+  text = "the kettle of {start}{link}{end}{each(".", ", with a lid.")}"
+  if start == "claims 1" and ["to", "through", "—", "-", "--", "−", "‑"].has(link.trim()) {
+    expect cited(text) == ["1-3"]
+  } else {
+    expect cited(text) fails :range
+  }
 }
 
 test "a range is refused whatever words come next" {
-  range = each("claim 1 to 3", "claim 1 through claim 3", "claims 1—3")
+  range =
+    each("claim 1 to 3", "claim 1 through claim 3", "claim 1—3", "claims 1~3", "claims 1 to 2 to 3")
   rest = each("", " having a lid.", " made of steel.", " in a box.", ", 5 mm thick.", " or 5.")
   expect cited("the kettle of {range}{rest}") fails :range
 }
@@ -75,7 +85,8 @@ test "no symbol between two claims' numbers hides the second" {
     symbol = Char.of(u32(code)) else continue
     if unicode.is_letter(symbol) or symbol.is_digit() { continue }
     found = cited("the kettle of claims 1{symbol}3, with a lid.") catch _ { continue }
-    expect found == ["1", "3"]
+    is_dash = symbol == '−' or unicode.category(symbol) is :dash_punctuation
+    expect found == if is_dash { ["1-3"] } else { ["1", "3"] }
   }
 }
 
@@ -123,6 +134,8 @@ const citations: List<(Text, List<Text>)> = [
   ("claims 7 and 8", ["7", "8"]),
   ("claim 7, 8 or 9", ["7", "8", "9"]),
   ("claims 7, 8, and 9", ["7", "8", "9"]),
+  ("claims 7 to 9", ["7-9"]),
+  ("any one of claims 5 to 7 or 9", ["5-7", "9"]),
 ]
 
 test "no quantity after a reference is taken for a claim" {
@@ -230,6 +243,14 @@ test "a part of a claim doesn't end a list" {
 
 test "a range that has no numbers, or no end, is refused" {
   range = each(
+    "the preceding claim",
+    "the preceding claims",
+    "any preceding claims",
+    "any of the preceding claim",
+    "all of the preceding claims",
+    "one or more of the preceding claims",
+    "none of the preceding claims",
+    "claims 1 to 3 et seq",
     "any preceding dependent claim",
     "any of the foregoing kettle claims",
     "any earlier claim",
@@ -289,4 +310,46 @@ test "the word claim can be used in other ways" {
   expect cited("the kettle of any one of claims 1 or 2, above a flame.") == ["1", "2"]
   expect cited("the kettle of the preceding claim 3.") == ["3"]
   expect cited("a seal between the lid of claim 1 and the pot of claim 3.") == ["1", "3"]
+}
+
+test "a list with a range is one reference, wherever it stands in a sentence" {
+  (phrase, meant) = each(
+    ("claims 1 to 3", "1-3"),
+    ("any of claims 1-3 and 5", "1-3 5"),
+    ("any one of claims 1 to 3, 5 or 6", "1-3 5 6"),
+    ("any one of claims 1 or 3 through 5", "1 3-5"),
+    ("one of claims 1–3, 5–7", "1-3 5-7"),
+    ("any one of the preceding claims 1 to 3", "1-3"),
+    ("claim 1 or any one of claims 3 to 5", "1 3-5"),
+    ("any preceding claim", "preceding"),
+    ("any foregoing claim", "preceding"),
+    ("any of the previous claims", "preceding"),
+    ("any one of the preceding claims", "preceding"),
+    ("one of the foregoing claims", "preceding"),
+  )
+
+  rest = each(".", ", with a lid.", " made of steel.", " and a cup.", ", 5 mm thick.")
+  expect phrases("the pot of {phrase}{rest}") == [phrase]
+  expect cited("the pot of {phrase}{rest}").join(" ") == meant
+}
+
+test "a measure can follow a list, unless its last number could begin that measure" {
+  list = each("claims 1 to 3", "any one of claims 1, 2 or 4", "any preceding claim")
+  expect phrases("heating the pot of {list} to 90 degrees.") == [list]
+  expect cited("heating the pot of claims 1-3 and 5 to 90 degrees.") fails :quantity("90")
+}
+
+test "a doubtful quantity after a range is refused" {
+  rest =
+    each(" cups", " mm", " and 2 cups", " and 2 steel cups", ", 2 steel cups", ", 5-7 holds it")
+  expect cited("the pot of any one of claims 1 to 3{rest}.") fails :quantity(_)
+}
+
+test "a long list is in doubt before most words, unless it's written as the program would" {
+  expect cited("the pot of {each("claim", "claims")} 1, 2 or 4 housed in a box.") fails :quantity(
+    "4"
+  )
+  expect cited("the pot of any of claims 1 or 2, 3 or 4 steel cups.") fails :quantity("4")
+  expect cited("the pot of any one of claims 1, 2 or 4 cups.") fails :quantity("4")
+  expect cited("the pot of any one of claims 1, 2 or 4 housed in a box.") == ["1", "2", "4"]
 }

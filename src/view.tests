@@ -335,7 +335,7 @@ test "a claim isn't made independent if part of its reference would be left" {
 }
 
 test "a typed range is refused, and its text stays" {
-  range = each("claim 1 to 3", "claim 1 through claim 3", "claims 1—3")
+  range = each("claim 1 to 3", "claim 1 through claim 3", "claim 1—3")
   var screen = Screen.of(lid_and_spout)
   screen.expect_refused("nThe pot of {range}.\r", "a range of claims can't be renumbered")
   expect screen.press("").contains("The pot of {range}.")
@@ -450,7 +450,7 @@ test "any window shows the chosen claim's number and a cell, or says that it's t
     "jji",
     "jj<q",
     "vjj\r",
-    "jje{clear_line}claims 1-3\r",
+    "jje{clear_line}claim 1-3\r",
     "jje{clear_line}claim 1 days\r",
   )
   var screen = Screen.of(sample, (columns, rows))
@@ -539,9 +539,7 @@ test "a lift goes into the claim that all routes pass through, and not from the 
   expect screen.file().starts_with("1. A pot.\n   introduces: handle\n")
 }
 
-// The ticket's file, with `reference` for its claim 5's.
-fn pots(reference: Str) -> Text {
-  """
+const pots = """
     1. A pot.
        introduces: vessel
     2. The pot of claim 1, with a lid.
@@ -550,7 +548,7 @@ fn pots(reference: Str) -> Text {
        introduces: spout
     4. The pot of claim 2 or 3, with a handle.
        introduces: handle
-    5. The pot of {reference}, with a knob on the lid.
+    5. The pot of any preceding claim, with a knob on the lid.
        introduces: knob
        mentions: lid
 
@@ -563,10 +561,9 @@ fn pots(reference: Str) -> Text {
     Product: Lidded
        has: vessel; lid; knob
     """
-}
 
 test "the details say which alternatives give a match or a flag, or that no route fits" {
-  var screen = Screen.of(pots("claim 1, 2, 3 or 4"))
+  var screen = Screen.of(pots)
   expect screen.chart_after("") == ["1. ● ● ●", "2. · · ●", "3. ● · ·", "4. ● · ·", "!5. · · ●"]
   expect screen.press("jjj").contains("Inherits: vessel (1)  ")
   expect screen.press("").contains("matches through claim 3.")
@@ -586,4 +583,65 @@ test "a claim whose routes share no feature isn't said to match everything" {
 
   var shared = Screen.of(text.replace(": b", ": a"))
   expect shared.press(end).contains("Inherits: a (1 or 2)")
+}
+
+test "a new claim between alternatives has them rewritten, and they're saved as they are" {
+  var screen = Screen.of(pots)
+  expect screen.press("jawith a hinge.\r").contains("Added claim 3.")
+  expect screen.wordings()[2..] == [
+    "The pot of claim 2, with a hinge.",
+    "The pot of claim 1, with a spout.",
+    "The pot of claim 2 or 4, with a handle.",
+    "The pot of any one of claims 1, 2, 4 or 5, with a knob on the lid.",
+  ]
+
+  chart = screen.chart_after("s")
+  var reopened = Screen.of(copy Fs.files["claims.txt"])
+  expect reopened.chart_after("") == chart and reopened.wordings() == screen.wordings()
+}
+
+fn Screen.wordings(self) -> List<Text> {
+  @state.contents.tree.claims.map(item => item.wording.text())
+}
+
+test "a claim with alternatives can't be moved, but one of its alternatives can" {
+  var screen = Screen.of(pots)
+  screen.expect_refused("jjj<", "so edit its wording instead.")
+  screen.expect_refused(">", "so edit its wording instead.")
+  screen.expect_refused("K", "claim 4 would come before claim 3, which it cites.")
+  expect screen.outline_after("k>") == [
+    "1. A pot",
+    "├ 2. The pot of claim 1",
+    "│ ├ 3. The pot of claim 2",
+    "│ └ 4. The pot of claim 2 or 3",
+    "└ 5. The pot of any preceding claim",
+  ]
+
+  expect screen.chart_after("") == ["1. ● ● ●", "2. · · ●", "3. ·- · ·", "4. ·- · ·", "!5. · · ●"]
+  expect screen.press(end).contains("lid (because of claim 1)")
+}
+
+test "\"preceding\" is every claim in a new claim, and every lower one in a reworded claim" {
+  var screen = Screen.of(lid_and_spout + "4. A pan.")
+  expect screen.outline_after("nUse of any preceding claim.\r")[4]
+    == "5. Use of any preceding claim"
+  expect screen.outline_after("kke{clear_line}Pot of any previous claim.\r")[2..]
+    == ["└ 3. Pot of any previous claim", "4. A pan", "5. Use of any preceding claim"]
+  expect screen.press("a").contains("Pot of claim 3, ")
+  _ = screen.press(escape)
+  expect screen.press("kke{clear_line}Pot of any preceding claim.\r").contains("no claim precedes")
+}
+
+test "a claim that only one claim precedes is an ordinary dependent" {
+  var screen = Screen.of("1. A pot.\n2. The pot of any preceding claim, with a lid.\n3. A pan.")
+  (keys, expected) =
+    each(("j<", "A pot, with a lid."), ("jvj\r", "The pot of claim 2, with a lid."))
+  _ = screen.press(keys)
+  expect screen.wordings().has(expected)
+}
+
+test "an edit is refused if a reference would be misread once it was rewritten" {
+  var screen =
+    Screen.of(lid_and_spout + "4. A kit in which the pot of any preceding claim holds tea.")
+  screen.expect_refused("jawith a hinge.\r", "claim 4 would be misread once its reference")
 }

@@ -1,9 +1,9 @@
 // The words of one claim, with its references to other claims picked out so that they can be
 // renumbered. Claims are named by position, which is one less than the number that a reader sees.
 import unicode
-import ./citation { Citation, is_renamed }
+import ./citation { Citation, Part, Scope, is_renamed }
 import ./marks
-import ./references { Reference, Span }
+import ./references { Item, Reference, Span }
 import ./renumbering { Renumbering }
 
 // "The kettle of claim 3, with a lid" has the opening "The kettle of " and one citation.
@@ -14,6 +14,8 @@ pub type WordingError =
   | two_claims(Text)
   | bad_number(Text)
   | range
+  | backward_range
+  | nothing_precedes
   | quantity(Text)
   | unreadable
 
@@ -23,7 +25,10 @@ pub WordingError is Shown {
       :blank => return "a claim needs some wording"
       :two_claims(number) => "{number} could begin another claim, which needs a line of its own"
       :bad_number(number) => "there's no claim {number}"
-      :range => "a range of claims can't be renumbered, so cite each one, as in \"claim 1 or 2\""
+      :range => "a range of claims can't be renumbered unless it's like \"claims 1 to 3\" "
+        + "or \"any preceding claim\""
+      :backward_range => "a range of claims has to go from a lower number to a higher one"
+      :nothing_precedes => "no claim precedes this one"
       :quantity(number) => "{number} could be a claim or a quantity, so reword the quantity, "
         + "or put \"claim\" before each claim's number and a comma after it"
       :unreadable =>
@@ -65,7 +70,7 @@ pub fn visible(text: Str) -> Text {
   tidy(unicode.split_where(text, unicode.is_default_ignorable).join(""))
 }
 
-pub fn Wording.parse(typed: Str) -> Wording {
+pub fn Wording.parse(typed: Str, scope: Scope = Scope {}) -> Wording {
   text = visible(typed)
   if text.is_empty() { fail WordingError.blank }
   check_one_claim(text)
@@ -74,20 +79,41 @@ pub fn Wording.parse(typed: Str) -> Wording {
   var citations = List<Citation>()
   for i, reference in found {
     end = found.get(i + 1)?.start else text.size
-    citations.push(read_citation(text, reference, text[reference.end..end]))
+    citations.push(read_citation(text, reference, text[reference.end..end], scope))
   }
 
   Wording { opening: text[..(found.first()?.start else text.size)], citations }
 }
 
-fn read_citation(text: Str, reference: Reference, after: Str) -> Citation {
-  numbers = reference.items
+fn read_citation(text: Str, reference: Reference, after: Str, scope: Scope) -> Citation {
+  numbers = reference.items.filter_map(item => if item is :number(span) { span } else { none })
+  if numbers.size < reference.items.size {
+    parts = reference.items.map(item => read_part(text, item, scope))
+    form = citation.Form.phrase(text[reference.start..reference.end], parts)
+    return Citation { targets: scope.claims_in(parts), form, after }
+  }
+
   lead = text[reference.start..numbers[0].start]
   joints = List.filled_by(numbers.size - 1, i => "{text[numbers[i].end..numbers[i + 1].start]}")
-  Citation {
-    targets: numbers.map(number => target_at(text, number)),
-    form: :numbers(lead, joints),
-    after,
+  targets = numbers.map(number => target_at(text, number))
+  Citation { targets, form: :numbers(lead, joints), after }
+}
+
+fn read_part(text: Str, item: Item, scope: Scope) -> Part {
+  match item {
+    :number(span) => :one(target_at(text, span))
+    :range(from, to) => {
+      (low, high) = (target_at(text, from), target_at(text, to))
+      if low >= high { fail WordingError.backward_range }
+      :range(low, high)
+    }
+    :preceding => {
+      if not (scope.positions.first() is some(lowest) and lowest < scope.own) {
+        fail WordingError.nothing_precedes
+      }
+
+      :preceding
+    }
   }
 }
 
@@ -114,7 +140,7 @@ pub fn position_of(number: Str) -> Size? {
 
 pub fn Wording.text(self) -> Text {
   var text = @opening
-  for citation in @citations { text.add(citation.text()) }
+  for citation in @citations { text.add(citation.words() + citation.after) }
   text
 }
 
@@ -127,11 +153,20 @@ pub spec fn is_rewritten(before: Wording, after: Wording, renumbering: Renumberi
     }
 }
 
-pub fn Wording.renumbered(self, renumbering: Renumbering) -> Wording {
-  claim is_rewritten(self, result, renumbering)
+// Returns none if a reference has to be written afresh, and would then be read as something else,
+// as "any preceding claim holds" would once it's "claim 1 or 3 holds".
+pub fn Wording.renumbered(self, renumbering: Renumbering, scope: Scope) -> Wording? {
+  claim if result is some(changed) { is_rewritten(self, changed, renumbering) }
 
-  citations = @citations.map(citation => citation.renumbered(renumbering))
-  Wording { opening: @opening, citations }
+  var citations = List<Citation>(), is_afresh = false
+  for citation in @citations {
+    changed = try citation.renumbered(renumbering, scope)
+    is_afresh = is_afresh or changed.form != citation.form
+    citations.push(changed)
+  }
+
+  words = Wording { opening: @opening, citations }
+  if is_afresh { words.checked(scope) } else { words }
 }
 
 // A claim depends on each of the claims that its first reference names.
@@ -167,7 +202,8 @@ pub fn Wording.also_cites(self, target: Size) -> Bool {
 // Returns the wording with another parent or with none, in which case "The kettle of claim 1, with
 // a lid" becomes "A kettle, with a lid". Returns none if it has several alternatives, already cites
 // the new parent, would read as citing other claims than it should, or would keep part of the
-// reference that it loses. It then has to be reworded by hand.
+// reference that it loses. It then has to be reworded by hand. A phrase such as "any preceding
+// claim" only gets its new words once it's renumbered.
 pub fn Wording.with_parent(self, parent: Size?) -> Wording? {
   claim if result is some(changed) {
     changed.alternatives().first() == parent
@@ -268,14 +304,14 @@ spec fn begins_with_label(after: Str) -> Bool {
 }
 
 // Returns the wording, unless its text would be read as something else.
-fn Wording.checked(self) -> Wording? {
-  claim if Wording.parse(@text()) returns reread and reread == self {
+fn Wording.checked(self, scope: Scope = Scope {}) -> Wording? {
+  claim if Wording.parse(@text(), scope) returns reread and reread == self {
     result == self
   } else {
     result is none
   }
 
-  reread = Wording.parse(@text()) catch _ { return none }
+  reread = Wording.parse(@text(), scope) catch _ { return none }
   if reread == self { self } else { none }
 }
 

@@ -26,10 +26,61 @@ test "a quantity isn't a reference" {
   expect cited("Heating the kettle of claim 1 to 90 degrees.") == [1]
 }
 
-test "a range is refused, since renumbering could change what's in it" {
-  range =
-    each("claims 1 to 3", "claims 1-3", "claim 1–3", "claims 1, 2 through 4", "preceding claim")
-  expect Wording.parse("The kettle of any {range}.") fails :range
+// Returns the numbers of the claims that claim 50 depends on, in a file that has gaps.
+fn alternatives(reference: Str) -> List<Int> {
+  scope = Scope { own: 49, positions: [9, 19, 29, 39, 49, 59] }
+  Wording.parse("The pot of {reference}.", scope).alternatives().map(target => target + 1)
+}
+
+test "a range takes in the claims between its ends, and \"preceding\" all that are lower" {
+  expect alternatives("Claims 10 To 30") == [10, 20, 30]
+  expect alternatives("any of claims 40, 10-20 and 20") == [10, 20, 40]
+  expect alternatives("ANY PRECEDING CLAIM") == [10, 20, 30, 40]
+  expect alternatives("claims {each("30 to 10", "10 to 10")}") fails :backward_range
+  expect alternatives("any claim 10–30") fails :range
+  expect Wording.parse("The pot of any preceding claim.") fails :nothing_precedes
+}
+
+// Rewrites a wording of the last of these claims, which are listed by their old numbers.
+fn renumbered(text: Str, old_numbers: [Int]) -> Text? {
+  before = Scope {
+    own: old_numbers[old_numbers.size - 1] - 1,
+    positions: old_numbers.map(n => Size(n - 1)).sorted(),
+  }
+
+  after = Scope {
+    own: old_numbers.size - 1,
+    positions: List.filled_by(old_numbers.size, at => Size(at)),
+  }
+
+  renumbering = Renumbering.of(old_numbers.map(n => Size(n - 1)))
+  Wording.parse(text, before).renumbered(renumbering, after)?.text()
+}
+
+test "single numbers are replaced in place, and a phrase stays while it's right" {
+  expect renumbered("Any of Claims 3, 1 and 2.", [2, 3, 1, 4]) == "Any of Claims 2, 3 and 1."
+  kept =
+    each("Pot of any of claims 1-3.", "Pot of any foregoing claim.", "Pot of claims 1-2 and 3.")
+  expect renumbered(kept, [2, 3, 1, 4]) == kept
+}
+
+test "a phrase that's no longer right is written afresh, whole" {
+  lead = each("", "any of ", "either one of the ", "one or more of ", "any of the previous method ")
+  text = "Pot of {lead}claims 1 through 3, with a lid."
+  expect renumbered(text, [1, 3, 9]) == "Pot of claim 1 or 2, with a lid."
+  expect renumbered(text, [7, 1, 2, 3, 9]) == "Pot of any one of claims 2 to 4, with a lid."
+  expect renumbered(text, [3, 7, 1, 2, 9]) == "Pot of any one of claims 1, 3 or 4, with a lid."
+  expect renumbered("Pot of any preceding claim.", [1, 2, 3, 9, 4, 5, 6])
+    == "Pot of any one of claims 1 to 3, 5 or 6."
+  expect renumbered("Pot of any preceding claim.", [9, 1, 2]) == "Pot of claim 2."
+}
+
+test "a reference isn't written afresh if it would be misread, or lose a claim's part" {
+  rest =
+    each("any preceding claim holds water", "any preceding claim and 2 cups", "claims 1 to 3(a)")
+  expect renumbered("A kit where the pot of {rest}.", [1, 9, 2, 3, 4]) is none
+  expect renumbered("Pot of claims 1 to 3 housed in a box.", [1, 9, 2, 3, 4])
+    == "Pot of any one of claims 1, 3 or 4 housed in a box."
 }
 
 test "a blank wording and an impossible number are refused" {
@@ -217,6 +268,7 @@ test "whatever numbers its claims get, a wording reads back the same" (
 ) {
   var wording = Wording.parse(pieces.map(piece => piece.text).join("")) catch _ { return }
   for edit citation in wording.citations {
+    if citation.form is :phrase(_, _) { continue }
     citation.targets = citation.targets.map(target => Size((target + shift) % 2000))
   }
 
@@ -284,6 +336,7 @@ test "a subject gets its own article back when its claim becomes independent aga
 const misleading_phrases = [
   "^any ^claim below a limit",
   "^preceding ^claim",
+  "any ^preceding ^claim",
   "^one ^of ^the ^claims",
   "^claims ^above",
   "^claim ^3 prizes",
@@ -340,6 +393,7 @@ test "a mark on the words after a number doesn't change how that number is read"
 test "a mark elsewhere doesn't excuse \"claims\" with one number" {
   expect cited(`A player who claims 3 \prizes.`) fails :range
   expect cited(`The pot of claims 1 to three, with \2 lids.`) fails :range
+  expect cited(`The pot of \any preceding claim.`) fails :range
   expect cited(`The pot of claims 1 2 \and 3.`) fails :range
 }
 
@@ -367,6 +421,7 @@ test "no renumbering or move touches what's marked" (pieces: List<(Piece, Bool)>
   typed = "The pot of claim 5{with_marks(pieces)}"
   var wording = Wording.parse(typed) catch _ { return }
   for edit citation in wording.citations {
+    if citation.form is :phrase(_, _) { continue }
     citation.targets = citation.targets.map(target => Size(target + 100))
   }
 
@@ -388,7 +443,15 @@ test "a marked subject takes the article that it would have had" {
 }
 
 test "each refusal of a phrase mentions the backslash" {
-  phrase = each("claims 1 to 3", "claim 3 days", "claim two", "claim 0", "tin. 2. A lid")
+  phrase = each(
+    "claim 1 to 3",
+    "claims 3 to 1",
+    "any preceding claim",
+    "claim 3 days",
+    "claim two",
+    "claim 0",
+    "tin. 2. A lid",
+  )
   message = { Wording.parse("The pot of {phrase}.").text() } catch e { "{e}" }
   expect message.contains("backslash")
 }
