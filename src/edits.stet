@@ -1,6 +1,7 @@
 // The changes that the user can make to the draft. One that's refused says why, and leaves the mode
 // as it was, so that the user can try again.
 import ./app { App, Purpose }
+import ./citation
 import ./draft { Example, Kind }
 import ./outline { Outline, Refusal }
 import ./renumbering { Renumbering }
@@ -81,9 +82,25 @@ pub fn remove_claim(edit state: App) {
   at = state.selected
   end = state.contents.tree.branch_end(at)
   var edited = state.contents.value
-  edited.tree.remove(at) catch e { return state.refuse("Can't delete claim {at + 1}: {e}.") }
+  renumbering = edited.tree.remove(at) catch e {
+    return state.refuse("Can't delete claim {at + 1}: {e}.")
+  }
+
   removed = if end == at + 1 { "claim {end}" } else { "claims {at + 1} to {end}" }
-  state.commit(edited, "Deleted {removed}. Press u to undo.")
+  state.commit(
+    edited,
+    "Deleted {removed}.{lost_alternatives(state.contents.tree, renumbering)} Press u to undo.",
+  )
+}
+
+// Names the claims that a deletion took an alternative from, by their old and new numbers.
+fn lost_alternatives(before: Outline, renumbering: Renumbering) -> Text {
+  changed = renumbering.old_positions.filter(at => {
+    before.claims[at].wording.alternatives().any(alternative => not renumbering.keeps(alternative))
+  })
+
+  if changed.is_empty() { return "" }
+  " That changed {citation.names(changed)}, now {citation.numbers(renumbering.follow(changed))}."
 }
 
 pub fn begin_lift(edit state: App) {

@@ -510,6 +510,7 @@ test "ranges are written afresh as a file's gaps are closed" with scenarios {
 
     process = open("pot.txt")
     press(process, "jjjjj", "Inherits: pan (5)  ")
+    press(process, "kkkkd", "Can't delete claim 2: claim 6 still cites claim 2.")
   })
 }
 

@@ -1,8 +1,9 @@
 // Compares the outline with a plain model, in which claims have lasting ids and are only numbered
 // when they're shown.
+import ./claim_file
 import ./coverage
+import ./draft { Draft }
 import ./outline { Outline, Refusal, Role }
-import ./wording { Wording }
 
 type Feature = lid | spout | whistle
 
@@ -13,6 +14,8 @@ type Step =
   | add_independent(Feature)
   | add_child(u8, Feature, mentioned: Feature?, also_cited: u8?)
   | add_choice(u8, u8, u8?, Feature, mentioned: Feature?)
+  | add_range(u8, u8, Feature)
+  | add_preceding(Feature, mentioned: Feature)
   | reword(u8, parent: u8, alternative: u8?, also_cited: u8?)
   | move_under(u8, u8?)
   | move_up(u8)
@@ -23,9 +26,13 @@ type Step =
   | lift(u8)
   | remove(u8)
 
+// How a node's first reference is written. A range is kept with the numbers that it names.
+type Style = with_ors | with_commas | range(Text, List<Int>) | preceding
+
 data Node {
   id: Int,
   alternatives: List<Int> = [],
+  style: Style = :with_ors,
   parent: Int? = none,
   also_cited: Int? = none,
   introduces: List<Feature>,
@@ -54,7 +61,7 @@ fn Node.under(self, parent: Int?) -> Node {
   Node { ..self, alternatives, parent }
 }
 
-// Siblings are in the order that they have in `nodes`.
+// Siblings are in the order that they have in `nodes`. Once it's settled, that's in outline order.
 type Model { nodes: List<Node> = [] }
 
 fn Model.index(self, id: Int) -> Size {
@@ -65,7 +72,7 @@ fn Model.below(self, parent: Int?) -> List<Node> {
   @nodes.filter(node => node.parent == parent).flat_map(node => [node] + @below(node.id))
 }
 
-fn Model.number(self, id: Int) -> Int { Model { nodes: @below(none) }.index(id) + 1 }
+fn Model.number(self, id: Int) -> Int { @index(id) + 1 }
 
 fn Model.lineage(self, id: Int?) -> List<Node> {
   node = @nodes[@index(id else return [])]
@@ -120,7 +127,7 @@ fn Model.settled(self, shown: [Node]) -> Model? {
   var places = Map<Int, List<Int>>()
   for node in moved.nodes { places[node.id] = try moved.place(node, displaced, []) }
 
-  Model { nodes: moved.nodes.sorted_by(node => places[node.id]) }
+  Model { nodes: Model { nodes: moved.nodes.sorted_by(node => places[node.id]) }.below(none) }
 }
 
 // Returns the sibling that's this many places after a node.
@@ -132,9 +139,49 @@ fn Model.sibling(self, node: Node, offset: Int) -> Node? {
 fn Model.text(self, node: Node) -> Text {
   if node.alternatives.is_empty() { return "A pot{node.id}." }
 
-  first = node.alternatives.map(id => "{@number(id)}").join(" or ")
+  numbers = node.alternatives.map(id => "{@number(id)}")
+  first = match node.style {
+    :with_ors => "claim {numbers.join(" or ")}"
+    :with_commas => any_one_of(numbers)
+    :range(words, _) => words
+    :preceding => "any preceding claim"
+  }
+
   extra = if node.also_cited is some(cited) { " for claim {@number(cited)}" } else { "" }
-  "The pot{node.id} of claim {first}{extra}."
+  "The pot{node.id} of {first}{extra}."
+}
+
+fn any_one_of(items: [Text]) -> Text {
+  "any one of claims "
+    + if items is [only] {
+      only
+    } else {
+      "{items[..items.size - 1].join(", ")} or {items[items.size - 1]}"
+    }
+}
+
+fn from_to(low: Int, high: Int) -> List<Int> { List.filled_by(high - low + 1, i => low + i) }
+
+// Writes a node's first reference afresh, if it's a phrase that names other claims than it should.
+fn Model.reworded(self, node: Node) -> Node {
+  alternatives = Set.of(node.alternatives).keys().sorted_by(id => @number(id))
+  numbers = alternatives.map(id => @number(id))
+  named = match node.style {
+    :with_ors | :with_commas => return node
+    :range(_, listed) => listed
+    :preceding => from_to(1, @number(node.id) - 1)
+  }
+
+  if named == numbers { return Node { ..node, alternatives } }
+
+  runs = numbers.chunks_by(number => number - (numbers.find(number) else 0))
+  items = runs.flat_map(run => {
+    if run.size >= 3 { ["{run[0]} to {run[run.size - 1]}"] } else { run.map(number => "{number}") }
+  })
+
+  if numbers.size <= 2 { return Node { ..node, alternatives, style: :with_ors } }
+  if items.size == numbers.size { return Node { ..node, alternatives, style: :with_commas } }
+  Node { ..node, alternatives, style: :range(any_one_of(items), numbers) }
 }
 
 // Returns a refusal's words for each claim of `changed` that cites itself or a later one.
@@ -163,11 +210,16 @@ fn Model.change(edit self, edit tree: Outline, edited: Model, how: fn(edit Outli
   }
 
   expect objections == []
-  self = changed
+  @nodes = changed.nodes.map(node => changed.reworded(node))
 }
 
+// The model lists every route, and each claim with alternatives can double their number.
+const max_routes = 16
+
 fn Model.add(edit self, edit tree: Outline, node: Node) {
-  words = Wording.parse(@text(node))
+  if node.has_several() and @routes(node).size > max_routes { return }
+
+  words = tree.parse(@text(node), tree.size())
   @change(edit tree, Model { nodes: @nodes + [@placed(node)] }, (edit edited) => {
     at = edited.add(words)
     edited.set_tags(at, :introduces, names(node.introduces))
@@ -207,15 +259,33 @@ fn Model.step(edit self, edit tree: Outline, step: Step, new_id: Int) {
       introduces: [feature],
       mentions: if mentioned is some(other) { [other] } else { [] },
     })
+    :add_range(n, m, feature) => {
+      (low, high) = (min(n % count, m % count) + 1, max(n % count, m % count) + 1)
+      if low == high { return }
+      @add(edit tree, Node {
+        id: new_id,
+        alternatives: shown[low - 1..high].map(node => node.id),
+        style: :range("any of claims {low}-{high}", from_to(low, high)),
+        introduces: [feature],
+      })
+    }
+    :add_preceding(feature, mentioned) => @add(edit tree, Node {
+      id: new_id,
+      alternatives: shown.map(node => node.id),
+      style: :preceding,
+      introduces: [feature],
+      mentions: [mentioned],
+    })
     :reword(n, under, alternative, cited) => {
       node = shown[n % count]
       reworded = Node {
         ..node,
+        style: :with_ors,
         alternatives: [some(under), alternative].filter_map(pick => shown[(try pick) % count].id),
         also_cited: cited.map(m => shown[m % count].id),
       }
 
-      words = Wording.parse(@text(reworded))
+      words = tree.parse(@text(reworded), n % count)
       if reworded.alternatives.all(id => @lineage(id).has(node)) {
         expect tree.reword(n % count, words) fails :own_branch(_, _)
         return
@@ -317,13 +387,21 @@ fn Model.step(edit self, edit tree: Outline, step: Step, new_id: Int) {
     }
     :remove(n) => {
       kept = @nodes.filter(node => not @lineage(node.id).has(shown[n % count]))
-      if kept.any(node => node.cited().any(id => not kept.any(other => other.id == id))) {
+      if kept.any(node => node.also_cited is some(id) and not kept.any(other => other.id == id)) {
         expect tree.remove(n % count) fails :still_cited(_, _)
         return
       }
 
-      tree.remove(n % count)
-      @nodes = kept
+      nodes = kept.map(node => {
+        alternatives = node.alternatives.filter(id => kept.any(other => other.id == id))
+        is_list = node.style is :with_ors | :with_commas
+
+        // A list that loses a claim is written afresh, as a range that names none would be.
+        has_lost = is_list and alternatives != node.alternatives
+        Node { ..node, alternatives, style: if has_lost { :range("", []) } else { node.style } }
+      })
+
+      @change(edit tree, Model { nodes }, (edit edited) => { _ = edited.remove(n % count) })
     }
   }
 }
@@ -338,7 +416,12 @@ test "numbers, references, tags, matches and flags agree with the model" (
     shown = model.below(none)
     expect tree.claims.map(item => item.wording.text()) == shown.map(node => model.text(node))
 
+    // What's saved opens as the same claims, with the same alternatives.
+    expect claim_file.read(claim_file.write(Draft { tree })).contents.tree == tree
+
     for at, node in shown {
+      expect tree.claims[at].wording.alternatives()
+        == node.alternatives.map(next => Size(model.number(next) - 1))
       expect tree.claims[at].introduces == names(node.introduces)
       expect tree.claims[at].mentions == names(node.mentions)
 

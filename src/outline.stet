@@ -376,37 +376,39 @@ pub fn Outline.move_down(edit self, at: Size) -> Renumbering {
   @move_branch(at, @claims[at].wording, @branch_end(sibling))
 }
 
-// Whether a claim outside `start..end` cites one inside.
+// Whether a claim outside `start..end` cites one inside, other than by its first reference.
 spec fn is_cited_from_outside(claims: [Claim], start: Int, end: Int) -> Bool {
   any i in 0..claims.size {
-    not start <= i < end
-      and claims[i].wording.citations.any(
-        citation => citation.targets.any(target => start <= target < end)
-      )
+    not start <= i < end and any c in 1..claims[i].wording.citations.size {
+      claims[i].wording.citations[c].targets.any(target => start <= target < end)
+    }
   }
 }
 
-// Removes a claim and its descendants, unless a claim that would stay cites one of them.
-pub fn Outline.remove(edit self, at: Size) {
+// Removes a claim and its descendants, and takes them out of the alternatives that others depend
+// on. None of those is left with no alternative, since it would have been a descendant.
+pub fn Outline.remove(edit self, at: Size) -> Renumbering {
   require at < @claims.size
 
   spec before = old @claims
-  spec removed = (old self).shift(at, before.size)
-  spec removal = removed.renumbering(before.size - (removed.end - at))
-  claim fails == is_cited_from_outside(before, at, removed.end)
+  spec end = old @branch_end(at)
+  claim if is_cited_from_outside(before, at, end) { fails }
   claim if succeeds {
-    @claims.size == before.size - (removed.end - at) and every i in 0..before.size {
-      at <= i < removed.end
-        or is_kept(before[i], before[i].wording, @claims[removal.new_position(i)], removal)
+    @claims.size == before.size - (end - at) and every i in 0..before.size {
+      result.keeps(i) == not at <= i < end
+        and (at <= i < end
+          or is_kept(before[i], before[i].wording, @claims[result.new_position(i)], result))
     }
   }
 
   claim if fails { @claims == before }
 
-  end = @branch_end(at)
-  @check_not_cited(at, end)
-  renumbering = @shift(at, @claims.size).renumbering(@claims.size - (end - at))
+  removed = @shift(at, @claims.size)
+  @check_not_cited(at, removed.end)
+  shifted = removed.renumbering(@claims.size - (removed.end - at))
+  renumbering = @settled(at, @claims[at].wording, shifted)
   self = rearranged(@claims, at, @claims[at], renumbering)
+  renumbering
 }
 
 pub fn Outline.set_tags(edit self, at: Size, role: Role, take features: List<Text>) {
@@ -496,8 +498,8 @@ fn Outline.check_not_cited(self, start: Size, end: Size) {
 
   for citer, item in @claims {
     if start <= citer < end { continue }
-    for citation in item.wording.citations {
-      for target in citation.targets {
+    for c in 1..item.wording.citations.size {
+      for target in item.wording.citations[c].targets {
         if start <= target < end { fail Refusal.still_cited(citer, target) }
       }
     }
@@ -656,6 +658,7 @@ fn check_order(citer: Size, words: Wording, renumbering: Renumbering) {
   for citation in words.citations {
     for target in citation.targets {
       if target == citer { fail Refusal.cites_itself(citer) }
+      if not renumbering.keeps(target) { continue }
       if renumbering.new_position(target) > renumbering.new_position(citer) {
         fail Refusal.cites_later(citer, target)
       }

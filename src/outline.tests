@@ -91,10 +91,10 @@ test "new words move a claim only if they name another parent" {
 test "a branch is removed only once nothing else cites it" {
   var outline = kettle()
   expect outline.remove(1) fails :still_cited(5, 2)
-  outline.remove(3)
+  _ = outline.remove(3)
   expect outline.texts()[3..] == ["A cup.", "Ear of claim 4 and 3."]
-  outline.remove(3)
-  outline.remove(0)
+  _ = outline.remove(3)
+  _ = outline.remove(0)
   expect outline.size() == 0
 }
 
@@ -105,4 +105,41 @@ test "claims that are out of order aren't an outline" {
   )
 
   expect Outline.of(texts.map(text => Claim { wording: Wording.parse(text) })) is none
+}
+
+test "a claim that's left with one alternative goes under it, after any sibling that it cites" {
+  texts: List<Str> = [
+    "A pot.", "Lid of claim 1.", "Tap of claim 1.", "Tip of claim 3.", "Cap of claim 3.",
+  ]
+  var last = outline_of(texts + ["Ear of claim 1.", "Cord of claim 2 or claim 3."])
+  _ = last.remove(1)
+  expect last.texts()[2..]
+    == ["Tip of claim 2.", "Cap of claim 2.", "Cord of claim 2.", "Ear of claim 1."]
+
+  var between = outline_of(texts + ["Cord of claim 2 or 4 or 3."])
+  _ = between.remove(1)
+  expect between.texts()[2..] == ["Tip of claim 2.", "Cord of claim 2 or 3.", "Cap of claim 2."]
+}
+
+test "claims that go to one place keep their order, with each straight after what it cites" {
+  var outline = outline_of([
+    "A pot.",
+    "Lid of claim 1.",
+    "Tap of claim 1.",
+    "Cord of claim 2 or 3.",
+    "Ear of claim 2 or 3.",
+    "Plug of claim 2 or 4.",
+  ])
+
+  _ = outline.indent(2)
+  expect outline.texts()[2..]
+    == ["Tap of claim 2.", "Cord of claim 2 or 3.", "Plug of claim 2 or 4.", "Ear of claim 2 or 3."]
+}
+
+test "a deletion is refused if a claim would come before one that it cites, or lose a part" {
+  texts: List<Str> = ["A pot.", "Lid of claim 1.", "Tap of claim 1.", "Ear of claim 1."]
+  var crossed = outline_of(texts + ["Cord of claim 2 or 3, for claim 4."])
+  expect crossed.remove(1) fails :cites_later(4, 3)
+  var labeled = outline_of(texts + ["Cord of claim 2(a) or 3(b)."])
+  expect labeled.remove(2) fails :unwritable(4)
 }

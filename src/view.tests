@@ -645,3 +645,18 @@ test "an edit is refused if a reference would be misread once it was rewritten" 
     Screen.of(lid_and_spout + "4. A kit in which the pot of any preceding claim holds tea.")
   screen.expect_refused("jawith a hinge.\r", "claim 4 would be misread once its reference")
 }
+
+test "deleting an alternative takes it out of other claims, and undo puts it back" {
+  var screen = Screen.of(pots)
+  expect screen.chart_after("jl\r")
+    == ["1. ·- ·- ●", "2. · · ●", "3. ·- · ·", "4. ·- · ·", "5. · · ●"]
+  expect screen.press("d").contains("Deleted claim 2. That changed claims 4 and 5, now 3 and 4.")
+  expect screen.outline_after("") == [
+    "1. A pot",
+    "├ 2. The pot of claim 1",
+    "│ └ 3. The pot of claim 2",
+    "└ 4. The pot of any preceding claim",
+  ]
+
+  expect screen.press("u").contains("4. The pot of claim 2 or 3, with a handle.")
+}
