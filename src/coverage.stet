@@ -149,16 +149,18 @@ fn origins(tree: Outline, at: Size, feature: Str) -> List<Size>? {
   found.reversed()
 }
 
-// Returns the features that every route from a claim needs, and that an example doesn't have.
-pub fn lacking(tree: Outline, at: Size, features: Set<Text>) -> List<Text> {
-  require at < tree.claims.size
-
+// Returns those of a claim's `sources` that an example doesn't have.
+pub fn lacking(needed: Map<Text, List<Size>>, features: Set<Text>) -> List<Text> {
   claim every feature: Text {
-    result.has(feature) == (needs(tree.claims, at, feature) and not features.has(feature))
+    result.has(feature) == (needed.has(feature) and not features.has(feature))
   }
 
-  // The chart and its explanation never disagree.
-  claim if matches(tree, at, features) { result.is_empty() }
+  needed.keys().filter(feature => not features.has(feature))
+}
 
-  sources(tree, at).keys().filter(feature => not features.has(feature))
+// The chart and its explanation never disagree.
+pub proof fn a_match_lacks_nothing(tree: Outline, at: Size, features: Set<Text>) {
+  require at < tree.claims.size
+
+  claim if matches(tree, at, features) { lacking(sources(tree, at), features).is_empty() }
 }

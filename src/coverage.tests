@@ -30,7 +30,7 @@ test "a claim needs its ancestors' features as well as its own" {
 test "a feature that's only mentioned is still needed" {
   features: List<Text> = ["vessel", "heater", "whistle"]
   expect matching(kettle(), features) == [1]
-  expect lacking(kettle(), 3, Set.of(features)) == ["lid"]
+  expect lacking(sources(kettle(), 3), Set.of(features)) == ["lid"]
 }
 
 test "a claim with no features matches anything" {
@@ -89,7 +89,7 @@ test "an example has to have all of one route, and not parts of two" {
   tree.set_tags(1, :introduces, ["lid", "hinge"])
   tree.set_tags(2, :introduces, ["spout", "filter"])
   features: List<Text> = ["vessel", "lid", "spout", "rim", "handle"]
-  expect matching(tree, features) == [1] and lacking(tree, 3, Set.of(features)).is_empty()
+  expect matching(tree, features) == [1] and lacking(sources(tree, 3), Set.of(features)).is_empty()
 }
 
 test "a mention is flagged unless every route introduces it" {

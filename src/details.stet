@@ -40,7 +40,8 @@ pub fn examples_panel(state: App) {
     )
     if contents.tree.size() > 0 {
       ui.column(height: :at_most(3), () => {
-        ui.styled_text(verdict(contents, state.selected, state.selected_example))
+        needed = coverage.sources(contents.tree, state.selected)
+        ui.styled_text(verdict(contents, state.selected, needed, state.selected_example))
       })
     }
   })
@@ -69,10 +70,11 @@ pub fn full_report(contents: Draft, at: Size) {
   ui.label("")
   flags(contents.tree, at)
   features(contents.tree, at)
+  needed = coverage.sources(contents.tree, at)
   for index, label in contents.labels() {
     ui.label("")
     ui.text("{label} {contents.examples[index].name}", style: styles.strong)
-    ui.styled_text(verdict(contents, at, index))
+    ui.styled_text(verdict(contents, at, needed, index))
   }
 }
 
@@ -123,14 +125,14 @@ fn field(name: Str, values: [Text]) {
   ui.styled_text([Run { text: "{name}: ", style: styles.strong }, Run { text: values.join("; ") }])
 }
 
-fn verdict(contents: Draft, at: Size, index: Size) -> List<Run> {
+fn verdict(contents: Draft, at: Size, needed: Map<Text, List<Size>>, index: Size) -> List<Run> {
   example = contents.examples[index]
   is_match = contents.matches(at, index)
   text = match (is_match, example.kind) {
     (true, :product) => "Claim {at + 1} covers it." + way_in(contents.tree, at, example.features)
     (true, :earlier) =>
       "It anticipates claim {at + 1}." + way_in(contents.tree, at, example.features)
-    (false, _) => obstacle(contents.tree, at, example.features)
+    (false, _) => obstacle(coverage.lacking(needed, example.features))
   }
 
   [styles.match_mark(example.kind, is_match), Run { text: " {text}" }]
@@ -141,7 +143,6 @@ fn way_in(tree: Outline, at: Size, has: Set<Text>) -> Text {
   " It matches through {citation.names(coverage.matched_through(tree, at, has))}."
 }
 
-fn obstacle(tree: Outline, at: Size, has: Set<Text>) -> Text {
-  lacking = coverage.lacking(tree, at, has)
+fn obstacle(lacking: [Text]) -> Text {
   if lacking.is_empty() { "No match: no route fits." } else { "It lacks: {lacking.join("; ")}" }
 }

@@ -450,7 +450,8 @@ fn expect_same_chart(model: Model, tree: Outline, at: Size, node: Node, example:
     .keys()
     .filter(feature => { routes.all(route => tags_along(route).has(feature)) })
 
-  expect coverage.lacking(tree, at, features) == names(needed.filter(f => not example.has(f)))
+  expect coverage.lacking(coverage.sources(tree, at), features)
+    == names(needed.filter(f => not example.has(f)))
 
   var unintroduced = List<Feature>()
   for feature in node.mentions {

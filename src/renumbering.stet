@@ -30,7 +30,7 @@ pub fn Renumbering.new_position(self, position: Size) -> Size { @new_positions[p
 
 // Returns the new positions of those of the claims that are kept.
 pub fn Renumbering.follow(self, positions: [Size]) -> List<Size> {
-  positions.filter(position => @keeps(position)).map(position => @new_position(position))
+  positions.filter_map(position => @new_positions.get(position))
 }
 
 test "a renumbering can close gaps and leave claims out" {
