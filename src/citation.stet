@@ -59,11 +59,14 @@ pub fn Citation.words(self) -> Text {
 // "Claim 1 or 1" has just one alternative.
 pub fn Citation.has_several(self) -> Bool { @targets.any(target => target != @targets[0]) }
 
+// Whether a reference is a list of single numbers that loses none of its claims.
+pub spec fn stays_in_place(before: Citation, renumbering: Renumbering) -> Bool {
+  before.form is :numbers(_, _) and every target in before.targets { renumbering.keeps(target) }
+}
+
 // Whether two references name the same claims, apart from any that were deleted. A list of single
 // numbers that loses none has nothing changed but those numbers.
 pub spec fn is_renamed(before: Citation, after: Citation, renumbering: Renumbering) -> Bool {
-  is_in_place = before.form is :numbers(_, _)
-    and every target in before.targets { renumbering.keeps(target) }
   after.after == before.after
     and every target in before.targets {
       not renumbering.keeps(target) or after.targets.has(renumbering.new_position(target))
@@ -71,7 +74,7 @@ pub spec fn is_renamed(before: Citation, after: Citation, renumbering: Renumberi
     and every target in after.targets {
       target < renumbering.size() and before.targets.has(renumbering.old_positions[target])
     }
-    and (not is_in_place
+    and (not stays_in_place(before, renumbering)
       or (after.form == before.form
         and after.targets.size == before.targets.size
         and every t in 0..before.targets.size {
@@ -83,6 +86,13 @@ pub spec fn is_renamed(before: Citation, after: Citation, renumbering: Renumberi
 // written afresh, and would then lose the parts of claims that it names.
 pub fn Citation.renumbered(self, renumbering: Renumbering, scope: Scope) -> Citation? {
   claim if result is some(changed) { is_renamed(self, changed, renumbering) }
+  claim if stays_in_place(self, renumbering) { result is not none }
+
+  // A phrase keeps its words while they name just the right claims.
+  claim if @form is :phrase(_, parts)
+      and scope.claims_in(parts) == ascending(renumbering.follow(@targets)) {
+    result is some(changed) and changed.form == @form
+  }
 
   targets = renumbering.follow(@targets)
   if @form is :numbers(_, _) and targets.size == @targets.size {
@@ -121,6 +131,8 @@ pub fn names(positions: [Size]) -> Text {
 pub fn numbers(positions: [Size]) -> Text { written(parts_of(ascending(positions)), " and ") }
 
 fn ascending(positions: [Size]) -> List<Size> {
+  claim every position: Size { result.has(position) == positions.has(position) }
+
   var ordered = positions.sorted()
   ordered.dedup()
   ordered

@@ -52,7 +52,7 @@ pub fn Draft.vocabulary(self) -> Vocabulary {
 }
 
 pub fn Draft.matches(self, at: Size, example: Size) -> Bool {
-  claim result == coverage.matches(@tree, at, @examples[example].features)
+  claim result == coverage.covers(@tree.claims, at, @examples[example].features)
 
   coverage.matches(@tree, at, @examples[example].features)
 }

@@ -27,7 +27,8 @@ pub NumberingError is Shown {
         "claim {child + 1} can't follow claim {parent + 1}, as their parents go around in a circle"
       :cannot_follow(citer, cited) =>
         "claim {citer + 1} can't follow claim {cited + 1}, which it cites, in any outline order"
-      :unwritable(at) => "claim {at + 1} would be misread once its reference was rewritten, so edit its wording first"
+      :unwritable(at) => "claim {at + 1} would be misread once its reference was rewritten, "
+        + "so edit its wording first"
     }
   }
 }
@@ -52,19 +53,17 @@ pub fn renumber(claims: [Numbered]) -> Renumbered {
   claim if succeeds { has_no_repeats(claims) }
 
   check_numbers(claims)
-  order = choose_order(claims)
-  if not is_arrangement(order, claims.size) { panic("each claim is placed once") }
-
+  indexes = Renumbering.of(claims.map(entry => entry.position))
+  order = choose_order(claims, indexes)
+  renumbering = indexes.reordered(order)
   ordered = order.map(index => claims[index])
-  renumbering = Renumbering.of(ordered.map(entry => entry.position))
   tree = Outline.of(renumbered(ordered, renumbering))
     else panic("each branch is together, after all that it cites")
   Renumbered { tree, renumbering }
 }
 
 // Returns the claims' indexes, in the order that they should have.
-fn choose_order(claims: [Numbered]) -> List<Size> {
-  indexes = Renumbering.of(claims.map(entry => entry.position))
+fn choose_order(claims: [Numbered], indexes: Renumbering) -> List<Size> {
   nodes = claims.map(entry => Node.of(entry.item.wording, indexes))
   parents = placement.parents(nodes) catch circle { fail blame(claims, circle) }
   sibling_order.for_file(nodes, parents) catch e {
@@ -81,18 +80,13 @@ fn blame(claims: [Numbered], circle: Circle) -> NumberingError {
   :cannot_follow(members[at].position, members[(at + 1) % members.size].position)
 }
 
-fn is_arrangement(order: [Size], count: Size) -> Bool {
-  claim if result {
-    order.size == count and every index in 0..count { order.has(index) }
+fn renumbered(ordered: [Numbered], renumbering: Renumbering) -> List<Claim> {
+  claim if succeeds {
+    result.size == ordered.size and every i in 0..ordered.size {
+      is_kept(ordered[i].item, ordered[i].item.wording, result[i], renumbering)
+    }
   }
 
-  var is_placed = List.filled(count, false)
-  for index in order { is_placed[index] = true }
-
-  order.size == count and is_placed.all(placed => placed)
-}
-
-fn renumbered(ordered: [Numbered], renumbering: Renumbering) -> List<Claim> {
   positions = outline.positions(ordered.size)
   var claims = List<Claim>()
   for own, entry in ordered {

@@ -1,7 +1,7 @@
 // The tree of claims. It's kept as a list in the order of their numbers, in which each claim is
 // followed by all of its descendants. Together they're its branch. A claim's parent is the
 // nearest one that all of its routes pass through.
-import ./citation { Scope }
+import ./citation { Scope, stays_in_place }
 import ./placement { Node }
 import ./renumbering { Renumbering }
 import ./shift { Shift }
@@ -22,6 +22,7 @@ pub fn Claim.tags(self, role: Role) -> [Text] {
 
 pub fn Claim.renumbered(self, renumbering: Renumbering, scope: Scope) -> Claim? {
   claim if result is some(changed) { is_kept(self, @wording, changed, renumbering) }
+  claim if needs_no_new_words(@wording, renumbering) { result is not none }
 
   Claim { ..self, wording: try @wording.renumbered(renumbering, scope) }
 }
@@ -62,7 +63,7 @@ spec fn is_nearest(parents: [Size?], alternatives: [Size], parent: Int) -> Bool 
   if alternatives.size == 0 { return parent == -1 }
 
   every alternative in alternatives { is_in_branch(parents, parent, alternative) }
-    and every top in parent + 1..parents.size {
+    and every top in parent + 1..=alternatives[0] {
       any alternative in alternatives { not is_in_branch(parents, top, alternative) }
     }
 }
@@ -72,6 +73,26 @@ spec fn cites_below(words: Wording, count: Int) -> Bool {
     every target in citation.targets { target < count }
   }
 }
+
+spec fn needs_no_new_words(words: Wording, renumbering: Renumbering) -> Bool {
+  every citation in words.citations { stays_in_place(citation, renumbering) }
+}
+
+// Whether a wording has no range, and no phrase such as "any preceding claim".
+spec fn has_only_numbers(words: Wording) -> Bool {
+  every citation in words.citations { citation.form is :numbers(_, _) }
+}
+
+spec fn has_no_phrases(claims: [Claim]) -> Bool {
+  every item in claims { has_only_numbers(item.wording) }
+}
+
+// Whether no claim has several alternatives, so that an edit only ever moves one branch.
+pub spec fn has_no_forks(claims: [Claim]) -> Bool {
+  every item in claims { not item.wording.has_several_alternatives() }
+}
+
+spec fn is_plain(claims: [Claim]) -> Bool { has_no_phrases(claims) and has_no_forks(claims) }
 
 pub spec fn is_kept(before: Claim, words: Wording, after: Claim, renumbering: Renumbering) -> Bool {
   is_rewritten(words, after.wording, renumbering)
@@ -112,6 +133,11 @@ spec fn is_branch_sent(before: Outline, at: Size, gap: Size, renumbering: Renumb
   }
 }
 
+// The same, unless other branches may have had to move too.
+spec fn is_sent_if_alone(before: Outline, at: Size, gap: Size, renumbering: Renumbering) -> Bool {
+  not has_no_forks(before.claims) or is_branch_sent(before, at, gap, renumbering)
+}
+
 // Why the outline can't be changed as asked. Claims have the positions that they had before it.
 pub type Refusal =
   | no_such_claim(Size)
@@ -143,7 +169,8 @@ pub Refusal is Shown {
       :already_cited(at) => "it already cites claim {at + 1}, so edit its wording instead"
       :several_alternatives => "it has several alternatives, so edit its wording instead"
       :needs_rewording => "it would then cite the wrong claim, so edit its wording instead"
-      :unwritable(at) => "claim {at + 1} would be misread once its reference was rewritten, so edit its wording first"
+      :unwritable(at) => "claim {at + 1} would be misread once its reference was rewritten, "
+        + "so edit its wording first"
       :unremovable_reference => "its reference can't be taken out, so edit its wording instead"
       :first_sibling => "it's the first claim at its level"
       :last_sibling => "it's the last claim at its level"
@@ -161,6 +188,12 @@ pub fn Outline.of(take claims: List<Claim>) -> Outline? {
 
   var parents = List<Size?>()
   for at, item in claims {
+    invariant parents.size == at and has_whole_branches(parents)
+    invariant every i in 0..at { cites_below(claims[i].wording, i) }
+    invariant every i in 0..at {
+      is_nearest(parents, claims[i].wording.alternatives(), parent_at(parents, i))
+    }
+
     if item.wording.first_cited_from(at) is not none { return none }
     parent = common_parent(parents, item.wording.alternatives())
     if parent is some(top) and common_parent(parents, [top, at - 1]) != top { return none }
@@ -178,10 +211,34 @@ fn common_parent(parents: [Size?], alternatives: [Size]) -> Size? {
   claim is_nearest(parents, alternatives, level_of(result))
 
   lowest = try alternatives.min()
-  var above = try alternatives.max()
-  while above > lowest { above = try parents[above] }
+  highest = try alternatives.max()
+  var above = highest
+  while above > lowest {
+    invariant is_in_branch(parents, above, highest)
+    invariant every top in above + 1..=lowest { not is_in_branch(parents, top, highest) }
+
+    above = try parents[above]
+  }
 
   above
+}
+
+// A claim is below another just if all of its alternatives are in that one's branch.
+pub proof fn branches_follow_alternatives(tree: Outline, top: Int, at: Int) {
+  require 0 <= top < at < tree.claims.size
+
+  spec alternatives = tree.claims[at].wording.alternatives()
+  claim is_in_branch(tree.parents, top, at)
+    == (alternatives.size > 0
+      and every next in alternatives { is_in_branch(tree.parents, top, next) })
+}
+
+// A claim's ancestors are its parent, and that one's ancestors.
+pub proof fn branches_follow_parents(tree: Outline, top: Int, at: Int) {
+  require 0 <= top < at < tree.claims.size
+
+  claim is_in_branch(tree.parents, top, at)
+    == is_in_branch(tree.parents, top, parent_at(tree.parents, at))
 }
 
 pub fn Outline.size(self) -> Size { @claims.size }
@@ -197,6 +254,11 @@ pub fn positions(count: Size) -> List<Size> { List.filled_by(count, at => at) }
 
 // Returns the parent that a claim with these words would have.
 fn Outline.parent_for(self, words: Wording) -> Size? {
+  proved require cites_below(words, @claims.size)
+
+  claim is_nearest(@parents, words.alternatives(), level_of(result))
+  claim if not words.has_several_alternatives() { result == words.alternatives().first() }
+
   common_parent(@parents, words.alternatives())
 }
 
@@ -217,9 +279,10 @@ pub fn Outline.branch_end(self, at: Size) -> Size {
 
 // Adds a claim as the last child of its parent, and returns its position.
 pub fn Outline.add(edit self, words: Wording) -> Size {
-  claim succeeds
-    == (cites_below(words, old @claims.size)
-      and cites_below(words, (old self).end_of_children((old self).parent_for(words))))
+  spec is_in_order = cites_below(words, old @claims.size)
+    and cites_below(words, (old self).end_of_children((old self).parent_for(words)))
+  claim if succeeds { is_in_order }
+  claim if is_in_order and has_no_phrases(old @claims) and has_only_numbers(words) { succeeds }
   claim if succeeds {
     count = old @claims.size
     renumbering = Shift { start: count, end: count + 1, gap: result }.renumbering(count + 1)
@@ -244,13 +307,19 @@ pub fn Outline.add(edit self, words: Wording) -> Size {
 pub fn Outline.reword(edit self, at: Size, words: Wording) -> Renumbering {
   require at < @claims.size
 
-  claim succeeds
-    == (cites_below(words, old @claims.size)
-      and not at <= level_of((old self).parent_for(words)) < (old self).branch_end(at)
-      and stays_in_order(old @claims, words, (old self).shift(at, (old self).gap_for(at, words))))
+  spec before = old self
+  spec has_place = cites_below(words, before.claims.size)
+    and not at <= level_of(before.parent_for(words)) < before.branch_end(at)
+  claim if is_plain(before.claims) and has_only_numbers(words) {
+    succeeds
+      == (has_place
+        and stays_in_order(before.claims, words, before.shift(at, before.gap_for(at, words))))
+  }
+
   claim if succeeds {
-    is_branch_sent(old self, at, (old self).gap_for(at, words), result)
-      and is_moved(old @claims, @claims, at, words, result)
+    has_place
+      and is_sent_if_alone(before, at, before.gap_for(at, words), result)
+      and is_moved(before.claims, @claims, at, words, result)
   }
 
   claim if fails { @claims == old @claims }
@@ -269,14 +338,17 @@ pub fn Outline.move_under(edit self, at: Size, parent: Size?) -> Renumbering {
   require at < @claims.size
 
   spec before = old self
-  claim succeeds
-    == (before.claims[at].wording.with_parent(parent) is some(moved)
-      and level_of(parent) < before.claims.size
-      and not at <= level_of(parent) < before.branch_end(at)
-      and stays_in_order(before.claims, moved, before.shift(at, before.gap_for(at, moved))))
+  claim if is_plain(before.claims) {
+    succeeds
+      == (before.claims[at].wording.with_parent(parent) is some(moved)
+        and level_of(parent) < before.claims.size
+        and not at <= level_of(parent) < before.branch_end(at)
+        and stays_in_order(before.claims, moved, before.shift(at, before.gap_for(at, moved))))
+  }
+
   claim if succeeds {
     before.claims[at].wording.with_parent(parent) is some(moved)
-      and is_branch_sent(before, at, before.gap_for(at, moved), result)
+      and is_sent_if_alone(before, at, before.gap_for(at, moved), result)
       and is_moved(before.claims, @claims, at, moved, result)
   }
 
@@ -290,15 +362,18 @@ pub fn Outline.move_under(edit self, at: Size, parent: Size?) -> Renumbering {
 pub fn Outline.indent(edit self, at: Size) -> Renumbering {
   require at < @claims.size
 
-  // The branch is already just after the sibling's, so no number changes, and nothing that another
-  // claim cites can stand in the way.
+  // The branch is already just after the sibling's, so in a plain list no number changes, and
+  // nothing that another claim cites can stand in the way.
   spec before = old self
-  claim succeeds
-    == (before.previous_sibling(at) is some(above)
-      and before.claims[at].wording.with_parent(above) is not none)
+  claim if is_plain(before.claims) {
+    succeeds
+      == (before.previous_sibling(at) is some(above)
+        and before.claims[at].wording.with_parent(above) is not none)
+  }
+
   claim if succeeds {
     before.claims[at].wording.with_parent(before.previous_sibling(at)) is some(moved)
-      and is_branch_sent(before, at, at, result)
+      and is_sent_if_alone(before, at, at, result)
       and is_moved(before.claims, @claims, at, moved, result)
   }
 
@@ -314,14 +389,17 @@ pub fn Outline.outdent(edit self, at: Size) -> Renumbering {
   require at < @claims.size
 
   spec before = old self
-  claim succeeds
-    == (before.parent(at) is some(above)
-      and before.claims[at].wording.with_parent(before.parent(above)) is some(moved)
-      and stays_in_order(before.claims, moved, before.shift(at, before.branch_end(above))))
+  claim if is_plain(before.claims) {
+    succeeds
+      == (before.parent(at) is some(above)
+        and before.claims[at].wording.with_parent(before.parent(above)) is some(moved)
+        and stays_in_order(before.claims, moved, before.shift(at, before.branch_end(above))))
+  }
+
   claim if succeeds {
     before.parent(at) is some(above)
       and before.claims[at].wording.with_parent(before.parent(above)) is some(moved)
-      and is_branch_sent(before, at, before.branch_end(above), result)
+      and is_sent_if_alone(before, at, before.branch_end(above), result)
       and is_moved(before.claims, @claims, at, moved, result)
   }
 
@@ -338,9 +416,12 @@ pub fn Outline.move_up(edit self, at: Size) -> Renumbering {
 
   spec before = old self
   spec words = before.claims[at].wording
-  claim succeeds
-    == (before.previous_sibling(at) is some(above)
-      and stays_in_order(before.claims, words, before.shift(at, above)))
+  claim if has_no_phrases(before.claims) {
+    succeeds
+      == (before.previous_sibling(at) is some(above)
+        and stays_in_order(before.claims, words, before.shift(at, above)))
+  }
+
   claim if succeeds {
     before.previous_sibling(at) is some(above)
       and is_branch_sent(before, at, above, result)
@@ -360,9 +441,12 @@ pub fn Outline.move_down(edit self, at: Size) -> Renumbering {
 
   spec before = old self
   spec words = before.claims[at].wording
-  claim succeeds
-    == (before.next_sibling(at) is some(below)
-      and stays_in_order(before.claims, words, before.shift(at, before.branch_end(below))))
+  claim if has_no_phrases(before.claims) {
+    succeeds
+      == (before.next_sibling(at) is some(below)
+        and stays_in_order(before.claims, words, before.shift(at, before.branch_end(below))))
+  }
+
   claim if succeeds {
     before.next_sibling(at) is some(below)
       and is_branch_sent(before, at, before.branch_end(below), result)
@@ -393,6 +477,13 @@ pub fn Outline.remove(edit self, at: Size) -> Renumbering {
   spec before = old @claims
   spec end = old @branch_end(at)
   claim if is_cited_from_outside(before, at, end) { fails }
+  claim if is_plain(before) and not is_cited_from_outside(before, at, end) { succeeds }
+  claim if succeeds and has_no_forks(before) {
+    every i in 0..before.size {
+      at <= i < end or result.new_position(i) == if i < at { i } else { i - (end - at) }
+    }
+  }
+
   claim if succeeds {
     @claims.size == before.size - (end - at) and every i in 0..before.size {
       result.keeps(i) == not at <= i < end
@@ -537,6 +628,8 @@ fn Outline.end_of_children(self, parent: Size?) -> Size {
 
 // Where a claim's branch belongs once it has these words.
 fn Outline.gap_for(self, at: Size, words: Wording) -> Size {
+  proved require cites_below(words, @claims.size)
+
   spec stays = @parent_for(words) == @parent(at)
   claim result == if stays { at } else { @end_of_children(@parent_for(words)) }
 
@@ -581,9 +674,14 @@ pub proof fn a_plain_tree_allows_every_move(tree: Outline, at: Size, words: Word
 fn Outline.move_branch(edit self, at: Size, words: Wording, gap: Size) -> Renumbering {
   proved require can_go(self, at, words, gap)
 
-  claim succeeds == stays_in_order(old @claims, words, (old self).shift(at, gap))
-  claim if succeeds {
-    is_branch_sent(old self, at, gap, result) and is_moved(old @claims, @claims, at, words, result)
+  spec before = old self
+  spec is_alone =
+    has_no_forks(before.claims) or words.alternatives() == before.claims[at].wording.alternatives()
+  spec is_in_order = stays_in_order(before.claims, words, before.shift(at, gap))
+  claim if succeeds { is_moved(before.claims, @claims, at, words, result) }
+  claim if is_alone and succeeds { is_in_order and is_branch_sent(before, at, gap, result) }
+  claim if is_alone and is_in_order and has_no_phrases(before.claims) and has_only_numbers(words) {
+    succeeds
   }
 
   claim if fails { @claims == old @claims }
@@ -600,6 +698,12 @@ fn Outline.move_branch(edit self, at: Size, words: Wording, gap: Size) -> Renumb
 // Follows up the move or the deletion of the branch at `at`, by moving each other claim that it
 // gives a new parent. Only one that has several alternatives can get one.
 fn Outline.settled(self, at: Size, words: Wording, take shifted: Renumbering) -> Renumbering {
+  claim if has_no_forks(@claims) { succeeds and identical(result, old shifted) }
+  claim if succeeds {
+    result.size() == (old shifted).size()
+      and every position: Size { result.keeps(position) == (old shifted).keeps(position) }
+  }
+
   if not @claims.any(item => item.wording.has_several_alternatives()) { return shifted }
 
   origins = shifted.old_positions
@@ -619,7 +723,7 @@ fn Outline.settled(self, at: Size, words: Wording, take shifted: Renumbering) ->
     fail Refusal.cites_later(origins[e.citer], origins[e.cited])
   }
 
-  Renumbering.of(order.map(index => origins[index]))
+  shifted.reordered(order)
 }
 
 // Each claim on the circle would depend on the next, and the last on the first.
@@ -636,6 +740,30 @@ fn refusal_of_circle(edited: Size, circle: [Size]) -> Refusal {
 // stands in for the claim at `at`, or is a new one if that's past the end. Every edit to the order
 // of the claims goes through here.
 fn rearranged(claims: [Claim], at: Size, edited: Claim, renumbering: Renumbering) -> Outline {
+  spec count = max(claims.size, at + 1)
+  spec is_in_order = every i in 0..count {
+    not renumbering.keeps(i)
+      or follows_cited(i, item_at(claims, at, edited, i).wording, renumbering)
+  }
+
+  proved require at <= claims.size
+
+  claim if succeeds { is_in_order and result.claims.size == renumbering.size() }
+  claim if succeeds {
+    every i in 0..count {
+      item = item_at(claims, at, edited, i)
+      not renumbering.keeps(i)
+        or is_kept(item, item.wording, result.claims[renumbering.new_position(i)], renumbering)
+    }
+  }
+
+  claim if is_in_order and every i in 0..count {
+    not renumbering.keeps(i)
+      or needs_no_new_words(item_at(claims, at, edited, i).wording, renumbering)
+  } {
+    succeeds
+  }
+
   for citer in 0..max(claims.size, at + 1) {
     item = if citer == at { edited } else { claims[citer] }
     if renumbering.keeps(citer) { check_order(citer, item.wording, renumbering) }
@@ -644,6 +772,11 @@ fn rearranged(claims: [Claim], at: Size, edited: Claim, renumbering: Renumbering
   numbers = positions(renumbering.size())
   var ordered = List<Claim>()
   for own, from in renumbering.old_positions {
+    invariant ordered.size == own and every to in 0..own {
+      source = item_at(claims, at, edited, renumbering.old_positions[to])
+      is_kept(source, source.wording, ordered[to], renumbering)
+    }
+
     item = if from == at { edited } else { claims[from] }
     ordered.push(
       item.renumbered(renumbering, Scope { own, positions: numbers })
@@ -654,7 +787,25 @@ fn rearranged(claims: [Claim], at: Size, edited: Claim, renumbering: Renumbering
   Outline.of(ordered) else panic("each branch is together")
 }
 
+spec fn item_at(claims: [Claim], at: Int, edited: Claim, position: Int) -> Claim {
+  if position != at and 0 <= position < claims.size { claims[position] } else { edited }
+}
+
+// Whether a claim would come after each one that it cites, of those that stay.
+spec fn follows_cited(citer: Size, words: Wording, renumbering: Renumbering) -> Bool {
+  every citation in words.citations {
+    every target in citation.targets {
+      not renumbering.keeps(target)
+        or renumbering.new_position(target) < renumbering.new_position(citer)
+    }
+  }
+}
+
 fn check_order(citer: Size, words: Wording, renumbering: Renumbering) {
+  require renumbering.keeps(citer)
+
+  claim succeeds == follows_cited(citer, words, renumbering)
+
   for citation in words.citations {
     for target in citation.targets {
       if target == citer { fail Refusal.cites_itself(citer) }

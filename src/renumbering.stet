@@ -30,7 +30,28 @@ pub fn Renumbering.new_position(self, position: Size) -> Size { @new_positions[p
 
 // Returns the new positions of those of the claims that are kept.
 pub fn Renumbering.follow(self, positions: [Size]) -> List<Size> {
+  claim every position in positions { not @keeps(position) or result.has(@new_position(position)) }
+  claim every at in result { at < @size() and positions.has(@old_positions[at]) }
+  claim if every position in positions { @keeps(position) } {
+    result.size == positions.size
+      and every i in 0..positions.size { result[i] == @new_position(positions[i]) }
+  }
+
   positions.filter_map(position => @new_positions.get(position))
+}
+
+// Puts the same claims in another order, which lists them by their new positions.
+pub fn Renumbering.reordered(self, order: [Size]) -> Renumbering {
+  claim result.size() == @size() and order.size == @size()
+  claim every at in 0..order.size { result.old_positions[at] == @old_positions[order[at]] }
+  claim every position: Size { result.keeps(position) == @keeps(position) }
+
+  changed = Renumbering.of(order.map(at => @old_positions[at]))
+  if order.size != @size() or not @old_positions.all(position => changed.keeps(position)) {
+    panic("each claim is placed once")
+  }
+
+  changed
 }
 
 test "a renumbering can close gaps and leave claims out" {

@@ -1,6 +1,6 @@
 // A route runs from a claim up to an independent one, taking one alternative at each step. There
 // can be far too many to list, so this module asks whether any has only claims of some kind.
-import ./outline { Claim, Outline }
+import ./outline { Claim, Outline, is_in_branch, parent_at }
 
 // What each claim on a route has to be like.
 pub type Condition =
@@ -39,6 +39,128 @@ pub spec fn has_route(claims: [Claim], at: Int, condition: Condition) -> Bool {
     or any next in alternatives { next < at and has_route(claims, next, condition) }
 }
 
+// Whether a list of positions is one whole route.
+pub spec fn is_route(claims: [Claim], route: [Int]) -> Bool {
+  route.size > 0 and every i in 0..route.size {
+    0 <= route[i] < claims.size
+      and if i == route.size - 1 {
+        claims[route[i]].wording.alternatives().size == 0
+      } else {
+        any next in claims[route[i]].wording.alternatives() { next == route[i + 1] }
+      }
+  }
+}
+
+pub spec fn all_meet(claims: [Claim], route: [Int], condition: Condition) -> Bool {
+  every at in route { 0 <= at < claims.size and meets(claims[at], condition) }
+}
+
+// These two show that `has_route` means what it says.
+pub proof fn any_whole_route_counts(tree: Outline, route: [Int], condition: Condition) {
+  require is_route(tree.claims, route) and all_meet(tree.claims, route, condition)
+
+  claim has_route(tree.claims, route[0], condition)
+  decreases route.size
+
+  if route.size > 1 { any_whole_route_counts(tree, route[1..], condition) }
+}
+
+pub proof fn only_a_whole_route_counts(claims: [Claim], at: Int, condition: Condition) {
+  require has_route(claims, at, condition)
+
+  spec route = route_from(claims, at, condition)
+  claim is_route(claims, route) and route[0] == at and all_meet(claims, route, condition)
+
+  decreases max(at + 1, 0)
+
+  if next_step(claims, at, condition) is some(next) {
+    only_a_whole_route_counts(claims, next, condition)
+  }
+}
+
+spec fn next_step(claims: [Claim], at: Int, condition: Condition) -> Size? {
+  if not 0 <= at < claims.size { return none }
+  claims[at].wording.alternatives()
+    .first_where(next => next < at and has_route(claims, next, condition))
+}
+
+spec fn route_from(claims: [Claim], at: Int, condition: Condition) -> [Int] {
+  decreases max(at + 1, 0)
+
+  if next_step(claims, at, condition) is some(next) {
+    [at] + route_from(claims, next, condition)
+  } else {
+    [at]
+  }
+}
+
+// Whether every route from the claim at `at` has the one at `via`.
+spec fn passes_through(claims: [Claim], at: Int, via: Int) -> Bool {
+  decreases max(at + 1, 0)
+
+  if not 0 <= at < claims.size { return false }
+
+  alternatives = claims[at].wording.alternatives()
+  at == via
+    or (alternatives.size > 0
+      and every next in alternatives { next < at and passes_through(claims, next, via) })
+}
+
+// A claim stands under the nearest claim that all of its routes pass through, or else at the top.
+pub proof fn the_parent_is_the_nearest_on_every_route(tree: Outline, at: Size, other: Size) {
+  require other < at < tree.claims.size
+
+  spec parent = parent_at(tree.parents, at)
+  claim parent == -1 or passes_through(tree.claims, at, parent)
+  claim if passes_through(tree.claims, at, other) { other <= parent }
+
+  ancestors_are_on_every_route(tree, other, at)
+  if parent >= 0 { ancestors_are_on_every_route(tree, parent, at) }
+}
+
+proof fn ancestors_are_on_every_route(tree: Outline, top: Int, at: Int) {
+  require 0 <= top and 0 <= at < tree.claims.size
+
+  claim passes_through(tree.claims, at, top) == is_in_branch(tree.parents, top, at)
+  decreases at
+
+  prove every next in tree.claims[at].wording.alternatives() {
+    passes_through(tree.claims, next, top) == is_in_branch(tree.parents, top, next)
+  } by {
+    ancestors_are_on_every_route(tree, top, next)
+  }
+
+  if top < at { outline.branches_follow_alternatives(tree, top, at) }
+}
+
+// A route from a claim includes one from each of its ancestors.
+pub proof fn a_route_serves_ancestors(tree: Outline, top: Int, at: Int, condition: Condition) {
+  require 0 <= top and at < tree.claims.size and is_in_branch(tree.parents, top, at)
+
+  claim if has_route(tree.claims, at, condition) { has_route(tree.claims, top, condition) }
+  decreases at
+
+  if top < at {
+    outline.branches_follow_alternatives(tree, top, at)
+    prove every next in tree.claims[at].wording.alternatives() {
+      if has_route(tree.claims, next, condition) { has_route(tree.claims, top, condition) }
+    } by {
+      a_route_serves_ancestors(tree, top, next, condition)
+    }
+  }
+}
+
+pub proof fn a_route_serves_the_parent(tree: Outline, at: Int, condition: Condition) {
+  require 0 <= at < tree.claims.size
+
+  spec parent = parent_at(tree.parents, at)
+  claim if parent >= 0 and has_route(tree.claims, at, condition) {
+    has_route(tree.claims, parent, condition)
+  }
+
+  if parent >= 0 { a_route_serves_ancestors(tree, parent, at, condition) }
+}
+
 // Answers for one claim, and only looks at claims that are on its routes.
 pub fn search(tree: Outline, at: Size, condition: Condition) -> Bool {
   require at < tree.claims.size
@@ -48,6 +170,15 @@ pub fn search(tree: Outline, at: Size, condition: Condition) -> Bool {
   // A claim's ancestors are on all of its routes, and are often the only one.
   var current = at, has_one_route = true
   loop {
+    invariant if has_route(tree.claims, at, condition) {
+      has_route(tree.claims, current, condition)
+    }
+
+    invariant if has_one_route and has_route(tree.claims, current, condition) {
+      has_route(tree.claims, at, condition)
+    }
+
+    proof a_route_serves_the_parent(tree, current, condition)
     item = tree.claims[current]
     if not is_met(item, condition) { return false }
     if item.wording.alternatives().size > 1 { has_one_route = false }
@@ -64,17 +195,61 @@ fn explore(tree: Outline, at: Size, condition: Condition) -> Bool {
 
   var waiting: List<Size> = [at], seen = Set.of([at])
   while waiting.pop() is some(current) {
+    invariant seen.has(at) and every other in waiting { seen.has(other) }
+    invariant every other in seen { other <= at and leads_on(tree.claims, at, other, condition) }
+    invariant every other in seen {
+      waiting.has(other) or is_dead_end(tree.claims, other, seen, condition)
+    }
+
     item = tree.claims[current]
     if not is_met(item, condition) { continue }
     if item.wording.citations.is_empty() { return true }
 
     // The first alternative is tried first, as it's usually the nearest to the top.
-    for next in reverse item.wording.alternatives() {
+    alternatives = item.wording.alternatives()
+    for done, next in reverse alternatives {
+      invariant seen.has(at) and every other in waiting { seen.has(other) }
+      invariant every other in seen { other <= at and leads_on(tree.claims, at, other, condition) }
+      invariant every other in seen {
+        other == current or waiting.has(other) or is_dead_end(tree.claims, other, seen, condition)
+      }
+
+      invariant every i in done..alternatives.size { seen.has(alternatives[i]) }
+
       if seen.add(next) { waiting.push(next) }
     }
   }
 
+  proof dead_ends_have_no_route(tree.claims, at, seen, condition)
   false
+}
+
+// Whether a route from `other` would make one from `at`.
+spec fn leads_on(claims: [Claim], at: Int, other: Int, condition: Condition) -> Bool {
+  has_route(claims, at, condition) or not has_route(claims, other, condition)
+}
+
+// Whether a route can't end at a claim, or go on from it to one that hasn't been seen.
+spec fn is_dead_end(claims: [Claim], at: Int, seen: Set<Size>, condition: Condition) -> Bool {
+  if not (0 <= at < claims.size and meets(claims[at], condition)) { return true }
+
+  alternatives = claims[at].wording.alternatives()
+  alternatives.size > 0 and every next in alternatives { seen.has(next) }
+}
+
+proof fn dead_ends_have_no_route(claims: [Claim], at: Size, seen: Set<Size>, condition: Condition) {
+  require seen.has(at) and every other in seen { is_dead_end(claims, other, seen, condition) }
+
+  claim not has_route(claims, at, condition)
+  decreases at
+
+  if at < claims.size and meets(claims[at], condition) {
+    prove every next in claims[at].wording.alternatives() {
+      if next < at { not has_route(claims, next, condition) }
+    } by {
+      dead_ends_have_no_route(claims, next, seen, condition)
+    }
+  }
 }
 
 // Answers for each of the first `count` claims, in one pass.
@@ -86,13 +261,22 @@ pub fn survey(tree: Outline, count: Size, condition: Condition) -> List<Bool> {
 
   var found = List<Bool>()
   for at in 0..count {
-    item = tree.claims[at]
-    alternatives = item.wording.alternatives()
-    is_reached = alternatives.is_empty() or alternatives.any(next => found[next])
-    found.push(is_reached and is_met(item, condition))
+    invariant found.size == at
+      and every i in 0..at { found[i] == has_route(tree.claims, i, condition) }
+
+    // Most claims are ruled out by their parent, with no look at their words.
+    proof a_route_serves_the_parent(tree, at, condition)
+    is_ruled_out = (tree.parent(at) is some(parent) and not found[parent])
+      or not is_met(tree.claims[at], condition)
+    found.push(not is_ruled_out and can_go_on(tree.claims[at].wording.alternatives(), found))
   }
 
   found
+}
+
+// Whether a route can end at a claim with these alternatives, or go on to one that's open.
+pub fn can_go_on(alternatives: [Size], is_open: [Bool]) -> Bool {
+  alternatives.is_empty() or alternatives.any(next => is_open[next])
 }
 
 // Returns the alternatives through which a claim's routes could go on meeting the condition.

@@ -38,7 +38,14 @@ pub fn Shift.renumbering(self, count: Size) -> Renumbering {
       and (not result.keeps(position) or result.new_position(position) == @new_position(position))
   }
 
-  Renumbering.of(List.filled_by(count, at => @old_position(at)))
+  renumbering = Renumbering.of(List.filled_by(count, at => @old_position(at)))
+  prove every position: Size {
+    if @new_position(position) < count {
+      renumbering.old_positions[@new_position(position)] == position
+    }
+  }
+
+  renumbering
 }
 
 pub proof fn no_two_claims_share_a_number(shift: Shift, a: Size, b: Size) {

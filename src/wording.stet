@@ -1,7 +1,7 @@
 // The words of one claim, with its references to other claims picked out so that they can be
 // renumbered. Claims are named by position, which is one less than the number that a reader sees.
 import unicode
-import ./citation { Citation, Part, Scope, is_renamed }
+import ./citation { Citation, Part, Scope, is_renamed, stays_in_place }
 import ./marks
 import ./references { Item, Reference, Span }
 import ./renumbering { Renumbering }
@@ -157,9 +157,16 @@ pub spec fn is_rewritten(before: Wording, after: Wording, renumbering: Renumberi
 // as "any preceding claim holds" would once it's "claim 1 or 3 holds".
 pub fn Wording.renumbered(self, renumbering: Renumbering, scope: Scope) -> Wording? {
   claim if result is some(changed) { is_rewritten(self, changed, renumbering) }
+  claim if every citation in @citations { stays_in_place(citation, renumbering) } {
+    result is not none
+  }
 
   var citations = List<Citation>(), is_afresh = false
-  for citation in @citations {
+  for done, citation in @citations {
+    invariant citations.size == done
+    invariant every c in 0..done { is_renamed(@citations[c], citations[c], renumbering) }
+    invariant if every other in @citations { stays_in_place(other, renumbering) } { not is_afresh }
+
     changed = try citation.renumbered(renumbering, scope)
     is_afresh = is_afresh or changed.form != citation.form
     citations.push(changed)
@@ -183,6 +190,10 @@ pub fn Wording.cited(self) -> List<Size> { @citations.flat_map(citation => citat
 
 // Returns the first claim that it cites at or after the position `start`.
 pub fn Wording.first_cited_from(self, start: Size) -> Size? {
+  claim (result is none) == every citation in @citations {
+    every target in citation.targets { target < start }
+  }
+
   for citation in @citations {
     if citation.targets.first_where(target => target >= start) is some(target) { return target }
   }
