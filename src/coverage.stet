@@ -149,8 +149,6 @@ proof fn a_route_goes_on(claims: [Claim], at: Int, other: Int, next: Size) {
     } by {
       a_route_goes_on(claims, step, other, next)
     }
-  } else {
-    prove is_on_a_route(claims, next, next)
   }
 }
 
@@ -189,8 +187,6 @@ pub fn sources(tree: Outline, at: Size) -> Map<Text, List<Size>> {
         == (candidates.has(other) and not _rest.has(other) and needs(tree.claims, at, other))
     }
 
-    invariant every other, claims in found { are_sources(tree.claims, at, claims, other) }
-
     if lineage.has(source) {
       proof routes.a_route_serves_ancestors(tree, source, at, :without(feature))
       found[feature] = [source]
@@ -211,7 +207,6 @@ fn lineage_of(tree: Outline, at: Size) -> Set<Size> {
   var lineage = Set.of([at]), current = at
   while tree.parent(current) is some(parent) {
     invariant is_in_branch(tree.parents, current, at)
-    invariant every top in lineage { is_in_branch(tree.parents, top, at) }
 
     lineage.add(parent)
     current = parent
@@ -230,7 +225,6 @@ fn on_first_route(tree: Outline, at: Size) -> Map<Text, Size> {
 
   var route: List<Size> = [at], found = Map<Text, Size>()
   while tree.claims[route[route.size - 1]].wording.alternatives().first() is some(next) {
-    invariant route.size > 0 and route[0] == at
     invariant every i in 0..route.size {
       route[i] <= at and is_on_a_route(tree.claims, at, route[i])
     }
@@ -247,8 +241,6 @@ fn on_first_route(tree: Outline, at: Size) -> Map<Text, Size> {
     invariant every feature: Text {
       found.has(feature) or level == route.size or not needs(tree.claims, route[level], feature)
     }
-
-    invariant every feature, other in found { is_source(tree.claims, at, other, feature) }
 
     spec above = found
     own = tree.claims[source].introduces + tree.claims[source].mentions
@@ -280,7 +272,6 @@ fn origins(tree: Outline, at: Size, feature: Str) -> List<Size>? {
   var is_reached = List.filled(at + 1, false), found = List<Size>()
   is_reached[at] = true
   for current in reverse 0..at + 1 {
-    invariant is_reached.size == at + 1
     invariant every i in 0..=at {
       not is_reached[i] or (is_on_a_route(tree.claims, at, i) and not can_lack[i])
     }
@@ -297,9 +288,6 @@ fn origins(tree: Outline, at: Size, feature: Str) -> List<Size>? {
 
     for done, next in alternatives {
       invariant is_reached.size == at + 1 and (done == 0 or is_reached[alternatives[0]])
-      invariant every i in 0..=at {
-        not is_reached[i] or (is_on_a_route(tree.claims, at, i) and not can_lack[i])
-      }
 
       proof a_route_goes_on(tree.claims, at, current, next)
       is_reached[next] = true

@@ -215,7 +215,6 @@ fn common_parent(parents: [Size?], alternatives: [Size]) -> Size? {
   var above = highest
   while above > lowest {
     invariant is_in_branch(parents, above, highest)
-    invariant every top in above + 1..=lowest { not is_in_branch(parents, top, highest) }
 
     above = try parents[above]
   }
@@ -231,14 +230,6 @@ pub proof fn branches_follow_alternatives(tree: Outline, top: Int, at: Int) {
   claim is_in_branch(tree.parents, top, at)
     == (alternatives.size > 0
       and every next in alternatives { is_in_branch(tree.parents, top, next) })
-}
-
-// A claim's ancestors are its parent, and that one's ancestors.
-pub proof fn branches_follow_parents(tree: Outline, top: Int, at: Int) {
-  require 0 <= top < at < tree.claims.size
-
-  claim is_in_branch(tree.parents, top, at)
-    == is_in_branch(tree.parents, top, parent_at(tree.parents, at))
 }
 
 pub fn Outline.size(self) -> Size { @claims.size }

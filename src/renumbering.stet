@@ -12,9 +12,6 @@ pub fn Renumbering.of(take old_positions: List<Size>) -> Renumbering {
 
   var new_positions = Map<Size, Size>()
   for at, position in old_positions {
-    invariant every done in 0..at { new_positions.get(old_positions[done]) == done }
-    invariant every other, place in new_positions { place < at and old_positions[place] == other }
-
     if new_positions.has(position) { panic("each claim is placed once") }
     new_positions[position] = at
   }

@@ -115,7 +115,6 @@ pub proof fn the_parent_is_the_nearest_on_every_route(tree: Outline, at: Size, o
   claim if passes_through(tree.claims, at, other) { other <= parent }
 
   ancestors_are_on_every_route(tree, other, at)
-  if parent >= 0 { ancestors_are_on_every_route(tree, parent, at) }
 }
 
 proof fn ancestors_are_on_every_route(tree: Outline, top: Int, at: Int) {
@@ -130,6 +129,7 @@ proof fn ancestors_are_on_every_route(tree: Outline, top: Int, at: Int) {
     ancestors_are_on_every_route(tree, top, next)
   }
 
+  // This is the step from the alternatives to the claim itself.
   if top < at { outline.branches_follow_alternatives(tree, top, at) }
 }
 
@@ -141,7 +141,6 @@ pub proof fn a_route_serves_ancestors(tree: Outline, top: Int, at: Int, conditio
   decreases at
 
   if top < at {
-    outline.branches_follow_alternatives(tree, top, at)
     prove every next in tree.claims[at].wording.alternatives() {
       if has_route(tree.claims, next, condition) { has_route(tree.claims, top, condition) }
     } by {
@@ -170,10 +169,6 @@ pub fn search(tree: Outline, at: Size, condition: Condition) -> Bool {
   // A claim's ancestors are on all of its routes, and are often the only one.
   var current = at, has_one_route = true
   loop {
-    invariant if has_route(tree.claims, at, condition) {
-      has_route(tree.claims, current, condition)
-    }
-
     invariant if has_one_route and has_route(tree.claims, current, condition) {
       has_route(tree.claims, at, condition)
     }
