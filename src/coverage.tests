@@ -1,3 +1,4 @@
+import ./citation { Scope }
 import ./wording { Wording }
 
 fn add(edit tree: Outline, text: Str, introduces: List<Text>, mentions: List<Text> = []) {
@@ -106,4 +107,19 @@ test "a feature is inherited if every route has it, from one claim or from sever
     ("grip", [4]),
     ("spout", [4]),
   ])
+}
+
+test "of 200 claims that each depend on all before them, a product can match just the two ends" {
+  var claims = List<Claim>()
+  positions = outline.positions(200)
+  for own in positions {
+    text = if own == 0 { "A pot." } else { "The pot of any preceding claim, with a part." }
+    claims.push(Claim {
+      wording: Wording.parse(text, Scope { own, positions }),
+      introduces: ["part {own + 1}"],
+    })
+  }
+
+  tree = try Outline.of(claims)
+  expect matching(tree, ["part 1", "part 200"]) == [1, 200]
 }

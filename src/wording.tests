@@ -241,6 +241,8 @@ table Piece   | text: Str {
   through     | " through "
   dash        | "—"
   choice      | " any one of"
+  whichever   | " any"
+  preceding   | " preceding"
   label       | " no. "
   unit        | " mm"
   plural_noun | " cups"
@@ -454,4 +456,23 @@ test "each refusal of a phrase mentions the backslash" {
   )
   message = { Wording.parse("The pot of {phrase}.").text() } catch e { "{e}" }
   expect message.contains("backslash")
+}
+
+// The twelve claims before the wording's own are shuffled by `keys`, with a new one among them.
+test "however claims are reordered, a wording names the same ones once it's saved, or is refused" (
+  pieces: List<Piece>,
+  keys: [u8; 13],
+) {
+  positions = List.filled_by(14, at => Size(at))
+  typed = "The pot of{each(" claims 1 to 12", " any preceding claim", " claim 12")}"
+    + pieces.map(piece => piece.text).join("")
+  before = Wording.parse(typed, Scope { own: 12, positions: positions[..13] }) catch _ { return }
+  if before.first_cited_from(12) is not none { return }
+
+  order = (positions[..12] + [13]).sorted_by(at => keys[min(at, 12)]) + [12]
+  scope = Scope { own: 13, positions }
+  after = before.renumbered(Renumbering.of(order), scope) else return
+  reread = Wording.parse(after.text(), scope)
+  expect reread.citations.map(one => Set.of(one.targets.map(at => order[at])))
+    == before.citations.map(one => Set.of(one.targets))
 }

@@ -1,6 +1,7 @@
 // Types into the built program, PROGRAM, on a terminal of its own, and checks what it draws.
 //
-// Its file has 10,000 claims and 50 examples, which is more than any real patent.
+// One file has 10,000 claims and 50 examples, which is more than any real patent. The other has 200
+// claims that each depend on all before them, and so more routes than could ever be listed.
 import exec
 import io
 import net
@@ -33,8 +34,24 @@ fn large_file() -> Text {
   text
 }
 
+fn forked_file() -> Text {
+  var text = "1. A pot.\nintroduces: part 1\n"
+  for number in 2..=200 {
+    text.add("{number}. The pot of any preceding claim, with a part.\nintroduces: part {number}\n")
+  }
+
+  // Each of the other products lacks one part, so that most routes fit it.
+  text.add("Product: Ends\nhas: part 1; part 200\n")
+  for missing in 1..40 {
+    parts = List.filled_by(200, at => "part {at + 1}").filter(part => part != "part {missing}")
+    text.add("Product: Pot {missing}\nhas: {parts.join("; ")}\n")
+  }
+
+  text
+}
+
 // The keys to type, and what the screen should show next.
-const steps = [
+const large_steps: List<(Text, Text)> = [
   ("", "2. The pot of claim 1,"),
   ("J", "Claim 1 is now 11, independent."),
   ("jl\r", "Lifted part 2."),
@@ -44,7 +61,28 @@ const steps = [
   ("\rs", "Saved 10,000 claims."),
 ]
 
+const forked_steps: List<(Text, Text)> = [
+  ("", "2. The pot of any preceding"),
+  ("\x1b[F", "Introduces: part 200"),
+  ("\r", "Claim 200 covers it. It matches through claim 1."),
+  ("q" + "\x1b[5~".repeat(10), "Introduces: part 100"),
+  ("d", "That changed claims 101 to 200, now 100 to 199."),
+  ("s", "Saved 199 claims."),
+]
+
 fn main() {
+  saved = play(large_file(), large_steps, 60s)
+  if not saved.contains("\n13. The pot of claim 12, with part 3.\n") {
+    panic("the references weren't rewritten")
+  }
+
+  if play(forked_file(), forked_steps, 1s).count("any preceding claim") != 198 {
+    panic("a phrase that was still right wasn't kept")
+  }
+}
+
+// Opens a file, takes each step within `limit`, quits, and returns what the file then holds.
+fn play(file: Str, steps: [(Text, Text)], limit: Duration) -> Text {
   program = settings.program("PROGRAM") else panic("PROGRAM isn't set")
   options = exec.Start {
     input: :terminal,
@@ -54,13 +92,15 @@ fn main() {
     input_permit: exec.any_input(),
   }
 
-  io.save("claims.txt", large_file())
+  io.save("claims.txt", file)
   :started(child) = exec.start("{program} claims.txt", options) else panic("it didn't start")
   terminal = Exec.stream(child, :input) else panic("it has no terminal")
   var screen = tui.Pane.new(80, 24, 0)
   for (keys, expected) in steps {
+    start = Clock.monotonic()
     terminal.add(keys.bytes)
     wait_for(terminal, edit screen, expected)
+    if Clock.monotonic() - start > limit { panic("it took over {limit} to show {expected}") }
   }
 
   terminal.add("q".bytes)
@@ -69,7 +109,5 @@ fn main() {
   while tasks.limit_waits(10s, () => terminal.next()) is not none {}
   if not exec.wait_for_end(child) is :exited(0) { panic("it didn't end cleanly") }
 
-  if not io.read_text("claims.txt").contains("\n13. The pot of claim 12, with part 3.\n") {
-    panic("the references weren't rewritten")
-  }
+  io.read_text("claims.txt")
 }
