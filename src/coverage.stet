@@ -266,9 +266,9 @@ fn origins(tree: Outline, at: Size, feature: Str) -> List<Size>? {
   claim (result is not none) == needs(tree.claims, at, feature)
   claim if result is some(claims) { are_sources(tree.claims, at, claims, feature) }
 
-  can_lack = routes.survey(tree, at + 1, :without(feature))
-  if can_lack[at] { return none }
+  if routes.search(tree, at, :without(feature)) { return none }
 
+  can_lack = routes.survey(tree, at + 1, :without(feature))
   var is_reached = List.filled(at + 1, false), found = List<Size>()
   is_reached[at] = true
   for current in reverse 0..at + 1 {
