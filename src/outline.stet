@@ -660,6 +660,26 @@ pub proof fn a_plain_tree_allows_every_move(tree: Outline, at: Size, words: Word
   claim stays_in_order(tree.claims, words, tree.shift(at, gap))
 }
 
+// A move that gives no other claim a new parent leaves each branch together. `after` has the
+// parents in their new order.
+pub proof fn a_move_splits_no_branch(
+  tree: Outline,
+  at: Size,
+  parent: Int,
+  gap: Size,
+  after: [Size?],
+) {
+  require at < tree.claims.size and -1 <= parent and after.size == tree.claims.size
+  require is_gap_under(tree.parents, parent, gap) and not is_in_branch(tree.parents, at, parent)
+  require every to in 0..after.size {
+    from = tree.shift(at, gap).old_position(to)
+    above = if from == at { parent } else { parent_at(tree.parents, from) }
+    parent_at(after, to) == if above < 0 { -1 } else { tree.shift(at, gap).new_position(above) }
+  }
+
+  claim has_whole_branches(after)
+}
+
 // Gives the claim at `at` new words, which may name a new parent, and moves its branch to just
 // before `gap`.
 fn Outline.move_branch(edit self, at: Size, words: Wording, gap: Size) -> Renumbering {
