@@ -41,7 +41,7 @@ When a claim is made independent, its "The" becomes "A" or "An". That goes by sp
 Your file changes only when you save. After Ctrl-C, a signal such as SIGTERM or a closed terminal, unsaved work is put in `recovered-claims/`, in the working folder. So is any text that you were typing.
 
 ## The file
-It's plain text, so a numbered list of claims can be pasted into it and opened. A claim's parent is the first claim that its wording cites.
+It's plain text, so a numbered list of claims can be pasted into it and opened. A claim depends on what its first reference names. Later references are only renumbered.
 
     1. A kettle comprising a vessel and a heater.
        introduces: vessel; heater
@@ -60,39 +60,52 @@ A claim may run over several lines, up to its period. If one of them could be a 
 
 Each claim begins on a line of its own. So a wording is refused if it has a period, a space, a number, a period and a space in a row, as "A pan. 2. A lid." does. If that number isn't a claim's, put a backslash before it, as in `Heating. \2. Stirring.`
 
-Cite claims one by one, in digits. A range such as "claim 1 to 3" is refused, and so is a count that looks like one, as in "joining the pot of claim 1 to 2 pipes". Also refused are "claim two", and a number that could be either a claim or a quantity, as in "claim 1, 2 or 3 cups". "Claim 1 or claim 2," is always understood.
+Cite claims in digits. A range needs "claims", so "claim 1 to 3" is refused, and so is a count that looks like one, as in "joining the pot of claim 1 to 2 pipes". Also refused are "claim two", and a number that could be either a claim or a quantity, as in "claim 1, 2 or 3 cups". "Claim 1 or claim 2," is always understood.
 
 You have the last word. A backslash at the start of a word or a number marks it as ordinary text, as in `any \claim below` or `claim 1, \2 or \3 cups`. What's marked is never part of a reference or a range, never begins another claim, and is never renumbered or refused. The backslash is saved and shown on the screen, and `--print` leaves it out. Any other backslash, as in `a\b`, is an ordinary character. To print one at the start of a word, write two, as in `C:\\temp`.
 
-Opening or printing a file puts it in outline order, with each claim's dependents straight after it, and every claim after all that it cites. Some lists have no such order, even though each claim refers back: say that a claim under 2 also cites 3, and a claim under 3 also cites one under 2. Such a file is refused with exit code 1 and left as it is, and so is one in which a claim cites itself. The message names a claim and the one that it can't follow, by the file's numbers.
+Opening or printing a file puts it in outline order, with each claim's dependents straight after it, and every claim after all that it cites. Some lists have no such order, even though each claim refers back: say that a claim under 2 has a later reference to 3, and a claim under 3 has one to a claim under 2. Such a file is refused with exit code 1 and left as it is, and so is one in which a claim cites itself. The message names a claim and the one that it can't follow, by the file's numbers.
+
+## Multiple dependent claims
+A reference can name alternatives: "claim 2 or 3", "claim 1 or claim 2", "any one of claims 1 to 3", "any of claims 1-3 and 5" or "any preceding claim". Plain "claims 1 and 2" depends on claim 1, and only cites claim 2.
+
+A *route* runs from a claim up to an independent one, taking one alternative at each step. A claim matches an example that has every feature along some route, and a mention is flagged if any route lacks its introduction. The details name the alternatives behind a match or a flag. "Inherits" and "lacks" list what every route needs, so an example can lack none of that while no route fits it.
+
+A claim's parent is the nearest claim that all its routes pass through, and a lift goes there. With none, it stands at the top level. To move a claim that has several alternatives under another, edit its wording. It also moves by itself if an edit to another claim gives it a new parent. Deleting a branch takes its claims out of the alternatives that others depend on, but any later reference to one of them blocks the deletion.
+
+A list of single numbers is renumbered in place, and a range or "any preceding claim" stays while those very words name the right claims. Otherwise, or if a list loses a claim, the reference is written afresh, as "claim 1", "claim 1 or 3" or "any one of claims 1 to 3, 5 or 6".
 
 ## Limits
+- An edit or a file is refused if a reference would be misread once it was written afresh. "Any preceding claim holds tea" would become "claim 1 or 3 holds tea", where the 3 could be a quantity, and "claim 1(a) or 2(b)" would lose its parts. The message names the claim. Put a comma after its reference, or reword it.
+- "The pot of claim 1 or the pan of claim 2" has two references, so it's charted by claim 1 alone. Write "the pot or pan of claim 1 or 2". Words that narrow a reference, as in "any preceding claim except claim 3", don't change its alternatives.
 - A claim needn't end with a period. So a pasted claim is cut short if it breaks before a line that's laid out like a saved tag or example: three spaces and "introduces:" or "mentions:", or a blank line and "Product:" or "Earlier invention:". A line with no period of its own, such as "introduces: a gas", is taken for a tag too. Join that line to the one above, or put a backslash before its first word.
-- A cited number needn't have its own "claim", so a list is read by the words around it, and that can go wrong with no warning. The 2 of "claim 1 and 2 inhibits" isn't renumbered, and nor is the 1 of "claim 3 when dependent on 1". Put "claim" before such a number. The quantities of "claim 1 or 2 steel cups" and "to claim 3 prizes" are renumbered, so mark them, as in `to claim \3 prizes`.
+- A cited number needn't have its own "claim", so a list is read by the words around it, and that can go wrong with no warning. The 2 of "claim 1 and 2 inhibits" isn't renumbered, and nor is the 1 of "claim 3 when dependent on 1". Put "claim" before such a number. The quantities of "claim 1 or 2 steel cups", "any one of claims 1 to 3, 5 or 6 steel cups" and "to claim 3 prizes" are renumbered, so mark them, as in `to claim \3 prizes`.
 - A file with a refused phrase doesn't open, even if an earlier version saved it. Ordinary uses of the word, such as "any claim" or "the first claim", are refused too. The message gives the line, and a backslash is the way in, as in `the first \claim`.
 - Case doesn't tell features apart. "CO" and "Co" are one feature, so the chart can show a false match, and a save keeps just the first spelling. Spell such names out, as in "cobalt".
 
 ## What's proved
-The proofs about claims start from the references and tags that were found. Finding them is only tested.
+The proofs about claims start from the references and tags that were found. Finding them is only tested. A list "with no alternatives" has no claim that depends on several, and no range or "preceding" anywhere.
 
 **The chart**
-- A claim matches an example exactly when the example has every feature that the claim or an ancestor is tagged with. So a claim never matches something that its parent doesn't.
-- A claim's list of features has just its own and inherited ones, each with the highest claim that has it. What an example lacks is just those of them that it doesn't have.
-- A feature is flagged exactly when a claim mentions it, and neither that claim nor an ancestor introduces it.
+- A claim matches an example exactly when the example has every feature that's tagged along one whole route. So a claim never matches something that its parent doesn't.
+- A claim's list of features has just those that every route needs, each with one or more claims on its routes that bring it in. What an example lacks is just those of them that it doesn't have. An example that matches lacks none, and in a list with no alternatives, one that lacks none matches.
+- A feature is flagged exactly when a claim mentions it, and some route has no claim that introduces it.
+- The alternatives that are found for a match or a flag are just those that have such a route.
 - After a lift no claim matches more than before, and the claim that the feature came from matches the same examples.
 
 **Edits**
-- Every claim is numbered after every claim that it cites, whatever edits are made.
-- Adding, rewording, moving or deleting a claim keeps the words and tags of every other claim that stays, and their references still name the same claims. The claim that's reworded or moved keeps its tags. Tagging changes only that one list of that one claim.
-- A move from one parent to another changes only that number, and never makes two references that named different claims name the same one. A claim that becomes dependent or independent keeps its words, apart from the reference, a link such as "of" before it, a comma after it, and "A" or "An" for "The".
-- A branch moves whole, to the place that its key names, and the other claims stay in order. A new claim goes last among its siblings.
-- Once its wording has been read, a new or reworded claim is refused only if it cites a claim that doesn't exist, or some claim would then cite itself or a later one.
-- A move is refused only if there's no such place, some claim would then cite itself or a later one, or the wording has to be edited by hand. That's when it already cites the new parent, has a second reference and would become independent, would be misread once it has gained or lost its reference, or is judged to keep part of that reference. A deletion is refused only if a claim that would stay cites one that would go.
+- Every claim is numbered after every claim that it cites, whatever edits are made. It stands under the nearest claim that all its routes pass through, or at the top level if there's none.
+- Adding, rewording, moving or deleting a claim keeps the tags of every other claim that stays, and its words outside its references. Each reference names just the same claims, apart from alternatives that were deleted. A list of single numbers that loses none changes only in those numbers. The claim that's reworded or moved keeps its tags. Tagging changes only that one list of that one claim.
+- A move from one parent to another changes only that number, if the reference has one, and never makes two references that named different claims name the same one. A claim that becomes dependent or independent keeps its words, apart from the reference, a link such as "of" before it, a comma after it, and "A" or "An" for "The". `v`, `<` and `>` never move a claim that has several alternatives.
+- A branch moves whole, to the place that its key names, and the other claims stay in order. That's proved of `K` and `J` in any list, and of the other moves in a list with no alternatives. A new claim goes last among its siblings.
+- In a list with no alternatives, once its wording has been read and has only single numbers, a new or reworded claim is refused only if it cites a claim that doesn't exist, or some claim would then cite itself or a later one.
+- In such a list, a move is refused only if there's no such place, some claim would then cite itself or a later one, or the wording has to be edited by hand. That's when it already cites the new parent, has a second reference and would become independent, would be misread once it has gained or lost its reference, or is judged to keep part of that reference. A deletion is refused only if a claim that would stay cites one that would go.
+- In any list, a deletion is refused if a claim that would stay has a later reference to one that would go.
 - A reference is never judged to leave a part behind if it has a known link, such as "of" or "according to", and no label. A label is "one" or "any" before the link, or a letter, a parenthesis or "above" straight after the number.
 - An edit that's refused leaves the claims as they were. The draft from before an edit is kept, and undo and redo bring back the one that was kept.
 
 **Files**
-- When a file's claims get their new numbers, each keeps its words and tags, and each reference still names the same claim.
+- When a file's claims get their new numbers, each keeps its tags and its words outside its references, and each reference still names the same claims.
 - Only a save can replace a file. Keeping unsaved work makes a new one, and `--print` changes none.
 - A save that finds the file changed doesn't overwrite it, unless you've been asked and pressed `o`. A save that fails leaves the draft unsaved.
 - A draft counts as unsaved whenever it differs from the one that the file is known to hold. Quitting follows a save that succeeded, a look that found nothing unsaved, or your `x` when asked.
@@ -100,13 +113,15 @@ The proofs about claims start from the references and tags that were found. Find
 
 ## What's checked each time
 - Before a save writes anything, its text is read back, and has to give the same draft. If it didn't, the file would be left alone. That it always does is only tested, and the copy in `recovered-claims/` isn't checked.
-- The order that's chosen for a file has every claim once, after all that it cites.
+- The order that's chosen for a file or an edit has every claim once, after all that it cites, with each branch together.
+- A wording whose reference is written afresh is read back, and has to name the same claims.
 
 ## What's only tested
-- Finding the references and ranges in a claim's words, and writing them out as text. NOTES.md says which are found and which are refused. One that's put in yet another way is taken for ordinary words, and isn't renumbered.
+- Finding the references in a claim's words, which claims a range or "preceding" takes in, and writing references out as text. NOTES.md says which are found and which are refused. One that's put in yet another way is taken for ordinary words, and isn't renumbered.
 - That what's marked is never taken for a reference, that invisible characters are dropped, and that two claims on one line are refused.
 - Splitting a file into claims, tags and examples, and writing or printing them.
 - Where in a claim's words a new reference goes, which links are known, whether any other reference can be taken out whole, the choice of "A" or "An", and which claims a refusal names. Random edits are compared with a plain model.
+- In a list with alternatives, where an edit puts each branch, and that it's refused only when it should be. The same model lists every route, and covers ranges and "preceding".
 - The order that a file's claims are put in, and that a file is only refused for its order if it has none. Random files are compared with a plain model.
 - Saving with a full disk, a power cut or two copies at once, and noticing at the end that the file has changed.
 - The screen, which edit each key makes, the order of the lists of features, and treating names that differ in case or in invisible characters as one feature.
