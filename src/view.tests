@@ -660,3 +660,102 @@ test "deleting an alternative takes it out of other claims, and undo puts it bac
 
   expect screen.press("u").contains("4. The pot of claim 2 or 3, with a handle.")
 }
+
+// Returns the keys that give a claim new words, from the top of the list.
+fn rewording(number: Int, words: Str) -> Text { "{"j".repeat(number - 1)}e{clear_line}{words}\r" }
+
+const lid_and_hinge = """
+  1. A pot.
+  2. The pot of claim 1, with a lid.
+  3. The pot of claim 2, with a hinge.
+
+  """
+
+test "a claim that's broadened at the end of its branch keeps its number and its words" {
+  reference = each("claim 1 or 2", "any preceding claim")
+  var screen = Screen.of(
+    lid_and_hinge.replace("hinge", "spout") + "4. The pot of any preceding claim, with a knob."
+  )
+
+  expect screen.outline_after(rewording(3, "The pot of {reference}, with a spout.")) == [
+    "1. A pot",
+    "├ 2. The pot of claim 1",
+    "├ 3. The pot of {reference}",
+    "└ 4. The pot of any preceding claim",
+  ]
+
+  expect screen.press("").contains("Claim 3 is under claim 1.")
+  expect screen.outline_after("u")[2] == "│ └ 3. The pot of claim 2"
+}
+
+test "a claim that's reworded to a higher level goes just after the branch that it leaves" {
+  text = lid_and_hinge + "4. The pot of claim 1, with a spout.\n5. A pan."
+  (hinge, spout) = ("The pot of claim 1, with a hinge.", "The pot of claim 1, with a spout.")
+  (keys, expected) = each(
+    (rewording(3, hinge), [hinge, spout, "A pan."]),
+    (rewording(3, "A jar with a hinge."), [spout, "A jar with a hinge.", "A pan."]),
+    ("jjvkk\r", [spout, hinge, "A pan."]),  // `v` makes it the last child.
+  )
+
+  var screen = Screen.of(text)
+  _ = screen.press(keys)
+  expect screen.wordings()[2..] == expected.map(words => "{words}")
+}
+
+const vent_spout_and_knob = lid_and_hinge + """
+  4. The pot of claim 2, with a vent.
+  5. The pot of claim 1, with a spout.
+  6. The pot of any preceding claim, with a knob.
+  """
+
+test "a claim that's broadened passes only the rest of the branch that it leaves" {
+  var screen = Screen.of(vent_spout_and_knob)
+  _ = screen.press(rewording(3, "The pot of claim 1 or 2, with a hinge."))
+  expect screen.claims()[2..] == [
+    "3. The pot of claim 2, with a vent.",
+    "4. The pot of claim 1 or 2, with a hinge.",
+    "5. The pot of claim 1, with a spout.",
+    "6. The pot of any preceding claim, with a knob.",
+  ]
+}
+
+test "a claim that's broadened follows a later sibling that it cites, unless that depends on it" {
+  var screen = Screen.of(vent_spout_and_knob)
+  screen.expect_refused(
+    rewording(3, "The pot of claim 2 or 6, with a hinge."),
+    "so claim 3 can't cite claim 6.",
+  )
+
+  _ = screen.press("{clear_line}The pot of claim 2 or 5, with a hinge.\r")
+  expect screen.claims()[2..] == [
+    "3. The pot of claim 2, with a vent.",
+    "4. The pot of claim 1, with a spout.",
+    "5. The pot of claim 2 or 4, with a hinge.",
+    "6. The pot of any preceding claim, with a knob.",
+  ]
+}
+
+test "a claim that's broadened takes along one that has it as an alternative" {
+  var screen = Screen.of("""
+    1. A pot.
+       introduces: pot
+    2. The pot of claim 1, with a lid.
+       introduces: lid
+    3. The pot of claim 2, with a hinge.
+       introduces: hinge
+    4. The pot of claim 2 or 3, with a vent.
+       introduces: vent
+    5. The pot of any preceding claim, with a knob.
+       introduces: knob
+
+    Product: Lidless
+       has: pot; hinge; vent
+    """)
+
+  expect screen.chart_after("") == ["1. ●", "2. ·", "3. ·", "4. ·", "5. ·"]
+  expected = screen.file().replace("claim 2, with a hinge", "claim 1 or 2, with a hinge")
+  expect screen.chart_after(rewording(3, "The pot of claim 1 or 2, with a hinge."))
+    == ["1. ●", "2. ·", "3. ●+", "4. ●+", "5. ·"]
+  expect screen.file() == expected
+  expect screen.state.contents.tree.parents == [none, 0, 0, 0, 0]
+}
