@@ -17,6 +17,7 @@ type Step =
   | add_range(u8, u8, Feature)
   | add_preceding(Feature, mentioned: Feature)
   | reword(u8, parent: u8, alternative: u8?, also_cited: u8?)
+  | reword_independent(u8)
   | move_under(u8, u8?)
   | move_up(u8)
   | move_down(u8)
@@ -236,6 +237,29 @@ fn Model.replaced(self, node: Node) -> Model {
   Model { nodes }
 }
 
+// Replaces a node that's been reworded. If it rises to a higher level, it follows the last sibling
+// there whose branch it leaves or cites.
+fn Model.with_new_words(self, node: Node) -> Model {
+  ancestors = @lineage(node.id)[1..]
+  left = ancestors.first_where(above => above.parent == node.parent) else return @replaced(node)
+  cited = node.cited().flat_map(id => @lineage(id))
+  var nodes = @nodes.filter(other => other.id != node.id)
+  last = nodes.find_last_where(other => {
+    other == left or (other.parent == node.parent and cited.has(other))
+  })
+
+  nodes.insert((last else panic("the branch that it leaves is there")) + 1, node)
+  Model { nodes }
+}
+
+fn Model.reword(edit self, edit tree: Outline, node: Node) {
+  at = @index(node.id)
+  words = tree.parse(@text(node), at)
+  @change(edit tree, @with_new_words(@placed(node)), (edit edited) => {
+    _ = edited.reword(at, words)
+  })
+}
+
 fn Model.step(edit self, edit tree: Outline, step: Step, new_id: Int) {
   if step is :add_independent(feature) {
     return @add(edit tree, Node { id: new_id, introduces: [feature] })
@@ -298,10 +322,14 @@ fn Model.step(edit self, edit tree: Outline, step: Step, new_id: Int) {
         return
       }
 
-      @change(edit tree, @replaced(@placed(reworded)), (edit edited) => {
-        _ = edited.reword(n % count, words)
-      })
+      @reword(edit tree, reworded)
     }
+    :reword_independent(n) => @reword(edit tree, Node {
+      ..shown[n % count],
+      style: :with_ors,
+      alternatives: [],
+      also_cited: none,
+    })
     :move_under(n, under) => {
       node = shown[n % count]
       target = under.map(m => Size(m % count))
