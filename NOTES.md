@@ -3,6 +3,7 @@
 ## Open questions
 - What should happen when a reference has to be written afresh, and the new words wouldn't read back? "Any preceding claim holds water" would become "claim 1 or 3 holds water", which is a doubtful quantity, and "claim 1(a) or 2(b)" would lose its parts. Today the edit or the file is refused, and the message names the claim to reword. A comma after the reference usually settles it.
 - Where does a claim go when a deletion leaves it one alternative, and it cites no new sibling's branch? Today it becomes that claim's last child.
+- Does rule 7 cover a new wording that itself has the list's only second reference? Today it doesn't. With claims 2 to 4 all under claim 1, rewording claim 4 to "of claim 2, for claim 3" is refused, since claim 2's last child would come before claim 3.
 
 ## Rules that must always hold
 1. A claim matches an example exactly when the example has every feature along one whole route. A route runs from the claim up to an independent one, taking one alternative at each step.
@@ -11,6 +12,7 @@
 4. Renumbering never changes what a claim says. A claim's alternatives stay the same claims through every edit, save and print, unless I reword or move it, or delete one of them, and its other references always do. It never touches a word or number that I've marked.
 5. Lifting a feature never changes what the claim that it came from covers, and never makes any claim cover more.
 6. What I save is what I get back, marks included, and my work is never lost or overwritten without my say.
+7. In a list where no claim has a second reference, a rewording that cites only lower-numbered claims is never refused for the order of the claims.
 
 ## Other rules
 - Claims are numbered from 1 in outline order, with each claim's dependents straight after it. A file with gaps or another order is renumbered as it's opened or printed, even one that the program saved, and then counts as unsaved. Among siblings, and at the top level, the next is the earliest in the file whose branch cites nothing in a sibling's branch that's still to be placed.
@@ -29,7 +31,8 @@
 - A backslash is a mark if a letter or a digit comes straight after it, and none comes straight before it. It marks one word or number, with any parts that hyphens join to it.
 - A mark ends a list of claims, so neither quantity of "claim 1, \2 or 3 cups" is a reference, and "claims 1 \to 3" cites just claim 1. Marking the words after a number doesn't settle what that number is, so "claim 3 \days" is still refused.
 - In a file, a line that begins with a mark goes on with the wording above it, even after a period.
-- A claim that becomes independent loses its "of claim N", and one that becomes dependent gains it. If the result would cite the wrong claim, or keep part of the reference, as it would of "claim 1(a)" or an uncommon link such as "as laid out in", the move is refused. Editing the wording so that it has another parent makes the claim that one's last child.
+- A claim that becomes independent loses its "of claim N", and one that becomes dependent gains it. If the result would cite the wrong claim, or keep part of the reference, as it would of "claim 1(a)" or an uncommon link such as "as laid out in", the move is refused.
+- If a new wording gives a claim another parent, and that's the top level or a claim that it already stood beneath, its branch goes just after the one that it leaves. If any reference in the wording cites a later sibling's branch, it goes just after the last of those. With any other new parent, it becomes the last child.
 - Adding, rewording or moving is refused if any claim would then cite itself or a later one. The message names the two claims as they're numbered now, or says "the new claim". Nothing changes, and typed text stays, to be corrected.
 - Moving a claim under another one that a later reference of its own cites is refused, and I'm told to edit the wording instead. A wording that I type or open may still name one claim twice.
 - Deleting a branch takes its claims out of the alternatives that others depend on, and the message names those others. It's refused while a later reference outside the branch cites one of its claims, or if a claim would then cite a later one.

@@ -36,6 +36,8 @@ Here claim 1 matches an earlier invention, and claim 5 is flagged for mentioning
 
 An edit is refused if any claim would then cite itself or a later one, and the message names the two. To put a claim under another that it already cites, edit its wording.
 
+If a new wording takes a claim up to a higher level, as "claim 1 or 2" does in place of "claim 2", it goes just after the branch that it leaves, or after the last later branch there that it cites. Under any other new parent, it's the last child. Its dependents go with it.
+
 When a claim is made independent, its "The" becomes "A" or "An". That goes by spelling: it's "An" before a small a, e, i, o or u, but "A" before a word that begins with "use", "uti", "eu", or "uni" other than "unin". Where that's wrong, as in "A hourglass" or "An one-way valve", edit the wording.
 
 Your file changes only when you save. After Ctrl-C, a signal such as SIGTERM or a closed terminal, unsaved work is put in `recovered-claims/`, in the working folder. So is any text that you were typing.
@@ -98,6 +100,7 @@ The proofs about claims start from the references and tags that were found. Find
 - Adding, rewording, moving or deleting a claim keeps the tags of every other claim that stays, and its words outside its references. Each reference names just the same claims, apart from alternatives that were deleted. A list of single numbers that loses none changes only in those numbers. The claim that's reworded or moved keeps its tags. Tagging changes only that one list of that one claim.
 - A move from one parent to another changes only that number, if the reference has one, and never makes two references that named different claims name the same one. A claim that becomes dependent or independent keeps its words, apart from the reference, a link such as "of" before it, a comma after it, and "A" or "An" for "The". `v`, `<` and `>` never move a claim that has several alternatives.
 - A branch moves whole, to the place that its key names, and the other claims stay in order. That's proved of `K` and `J` in any list, and of the other moves in a list with no alternatives. A new claim goes last among its siblings.
+- In a list with no alternatives, a claim that's reworded to a higher level goes just after the branch that it leaves, or the last later one there that it cites. Under any other new parent, it's the last child.
 - In a list with no alternatives, once its wording has been read and has only single numbers, a new or reworded claim is refused only if it cites a claim that doesn't exist, or some claim would then cite itself or a later one.
 - In such a list, a move is refused only if there's no such place, some claim would then cite itself or a later one, or the wording has to be edited by hand. That's when it already cites the new parent, has a second reference and would become independent, would be misread once it has gained or lost its reference, or is judged to keep part of that reference. A deletion is refused only if a claim that would stay cites one that would go.
 - In any list, a deletion is refused if a claim that would stay has a later reference to one that would go.
@@ -122,6 +125,7 @@ The proofs about claims start from the references and tags that were found. Find
 - Splitting a file into claims, tags and examples, and writing or printing them.
 - Where in a claim's words a new reference goes, which links are known, whether any other reference can be taken out whole, the choice of "A" or "An", and which claims a refusal names. Random edits are compared with a plain model.
 - In a list with alternatives, where an edit puts each branch, and that it's refused only when it should be. The same model lists every route, and covers ranges and "preceding".
+- That a rewording which cites only lower-numbered claims is never refused for their order, if no claim has a second reference. Every one is tried, in every such list of up to six claims.
 - The order that a file's claims are put in, and that a file is only refused for its order if it has none. Random files are compared with a plain model.
 - Saving with a full disk, a power cut or two copies at once, and noticing at the end that the file has changed.
 - The screen, which edit each key makes, the order of the lists of features, and treating names that differ in case or in invisible characters as one feature.

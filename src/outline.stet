@@ -293,38 +293,35 @@ pub fn Outline.add(edit self, words: Wording) -> Size {
   gap
 }
 
-// Replaces a claim's words. If they give it another parent, its branch moves to the end of that
-// one's.
+// Replaces a claim's words. If they give it another parent, its branch moves there.
 pub fn Outline.reword(edit self, at: Size, words: Wording) -> Renumbering {
   require at < @claims.size
 
   spec before = old self
-  spec has_place = cites_below(words, before.claims.size)
-    and not at <= level_of(before.parent_for(words)) < before.branch_end(at)
   claim if is_plain(before.claims) and has_only_numbers(words) {
     succeeds
-      == (has_place
-        and stays_in_order(before.claims, words, before.shift(at, before.gap_for(at, words))))
+      == (has_place(before, at, words)
+        and stays_in_order(
+          before.claims,
+          words,
+          before.shift(at, before.gap_once_reworded(at, words)),
+        ))
   }
 
   claim if succeeds {
-    has_place
-      and is_sent_if_alone(before, at, before.gap_for(at, words), result)
+    has_place(before, at, words)
+      and is_sent_if_alone(before, at, before.gap_once_reworded(at, words), result)
       and is_moved(before.claims, @claims, at, words, result)
   }
 
   claim if fails { @claims == old @claims }
 
-  @check_citations(words)
-  if @parent_for(words) is some(parent) and at <= parent < @branch_end(at) {
-    fail Refusal.own_branch(at, words.alternatives()[0])
-  }
-
-  @move_branch(at, words, @gap_for(at, words))
+  @check_place(at, words)
+  @move_branch(at, words, @gap_once_reworded(at, words))
 }
 
-// Makes a claim the last child of `parent`, or makes it the last independent claim. Like `reword`,
-// it leaves a claim where it is if that's already its parent.
+// Makes a claim the last child of `parent`, or makes it the last independent claim. It leaves a
+// claim where it is if that's already its parent.
 pub fn Outline.move_under(edit self, at: Size, parent: Size?) -> Renumbering {
   require at < @claims.size
 
@@ -346,7 +343,9 @@ pub fn Outline.move_under(edit self, at: Size, parent: Size?) -> Renumbering {
   claim if fails { @claims == old @claims }
 
   @check_movable(at)
-  @reword(at, @words_under(at, parent))
+  words = @words_under(at, parent)
+  @check_place(at, words)
+  @move_branch(at, words, @gap_for(at, words))
 }
 
 // Makes a claim the last child of the sibling before it.
@@ -594,6 +593,24 @@ fn Outline.check_citations(self, words: Wording) {
   if words.first_cited_from(@claims.size) is some(cited) { fail Refusal.no_such_claim(cited) }
 }
 
+// Whether the words cite only claims that exist, and name a parent outside the branch at `at`.
+spec fn has_place(tree: Outline, at: Int, words: Wording) -> Bool {
+  0 <= at < tree.claims.size
+    and cites_below(words, tree.claims.size)
+    and not is_in_branch(tree.parents, at, level_of(tree.parent_for(words)))
+}
+
+fn Outline.check_place(self, at: Size, words: Wording) {
+  require at < @claims.size
+
+  claim succeeds == has_place(self, at, words)
+
+  @check_citations(words)
+  if @parent_for(words) is some(parent) and at <= parent < @branch_end(at) {
+    fail Refusal.own_branch(at, words.alternatives()[0])
+  }
+}
+
 // Only rewording can give a claim with several alternatives another parent.
 pub fn Outline.check_movable(self, at: Size) {
   if @claims[at].wording.has_several_alternatives() { fail Refusal.several_alternatives }
@@ -617,7 +634,8 @@ fn Outline.end_of_children(self, parent: Size?) -> Size {
   if parent is some(at) { @branch_end(at) } else { @claims.size }
 }
 
-// Where a claim's branch belongs once it has these words.
+// Where a claim's branch goes to be the last child of the parent that these words name. It stays
+// where it is if that's already its parent.
 fn Outline.gap_for(self, at: Size, words: Wording) -> Size {
   proved require cites_below(words, @claims.size)
 
@@ -625,6 +643,49 @@ fn Outline.gap_for(self, at: Size, words: Wording) -> Size {
   claim result == if stays { at } else { @end_of_children(@parent_for(words)) }
 
   if @parent_for(words) == @parent(at) { at } else { @end_of_children(@parent_for(words)) }
+}
+
+// Whether the words cite a claim in `start..end`.
+spec fn cites_within(words: Wording, start: Int, end: Int) -> Bool {
+  any citation in words.citations {
+    any target in citation.targets { start <= target < end }
+  }
+}
+
+// Where a claim's branch goes once it's reworded. If it rises to a higher level, that's just after
+// the branch that it leaves, or the last of the later ones there that it cites.
+fn Outline.gap_once_reworded(self, at: Size, words: Wording) -> Size {
+  require at < @claims.size
+  proved require cites_below(words, @claims.size)
+
+  spec above = level_of(@parent_for(words))
+  spec last_gap = @end_of_children(@parent_for(words))
+  spec rises = above < parent_at(@parents, at) and is_in_branch(@parents, above, at)
+  claim if not rises { result == @gap_for(at, words) }
+
+  // It's past all that it cites at its new level, and passes no sibling that it needn't.
+  claim if rises {
+    at < result
+      and is_gap_under(@parents, above, result)
+      and not cites_within(words, result, last_gap)
+      and every k in at + 1..result {
+        parent_at(@parents, k) != above or cites_within(words, k, last_gap)
+      }
+  }
+
+  parent = @parent_for(words)
+  if parent == @parent(at) or not @is_below(at, parent) { return @gap_for(at, words) }
+
+  end = @end_of_children(parent)
+  var gap = (words.cited().filter(cited => at < cited < end).max() else at) + 1
+  while gap < end and @parent(gap) != parent { gap += 1 }
+
+  gap
+}
+
+// Every claim is below the top level.
+fn Outline.is_below(self, at: Size, ancestor: Size?) -> Bool {
+  if ancestor is some(top) { top < at < @branch_end(top) } else { true }
 }
 
 fn Outline.shift(self, at: Size, gap: Size) -> Shift {

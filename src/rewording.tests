@@ -1,7 +1,9 @@
 // Tries every rewording of every short list in which no claim has a second reference. These tests
 // say what a user can count on, whatever the rules are for where a claim goes.
+import ./citation { Scope }
 import ./claim_file
 import ./outline { Outline }
+import ./wording { Wording }
 
 // Returns a wording for each set of lower-numbered claims that the one at `at` could depend on.
 fn wordings_for(at: Size) -> List<Text> {
@@ -40,13 +42,18 @@ fn lists_of(count: Size) -> Map<List<Text>, Outline> {
 test "a rewording that cites only lower-numbered claims is accepted" {
   set_time_limit(120s)
   count = each(1..=6)
-  for texts, tree in lists_of(count) {
-    for at in 0..count {
-      for typed in wordings_for(at) {
+  lists = lists_of(count)
+  for at in 0..count {
+    for typed in wordings_for(at) {
+      words = Wording.parse(typed, Scope { own: at, positions: outline.positions(count) })
+      for texts, tree in lists {
         var edited = copy tree
-        _ = edited.reword(at, tree.parse(typed, at)) catch e {
-          panic("in {texts}, claim {at + 1} can't be \"{typed}\", as {e}")
+        renumbering = edited.reword(at, words) catch e {
+          panic("in {texts}, claim {at + 1} can't be {typed}, as {e}")
         }
+
+        expect Set.of(edited.claims[renumbering.new_position(at)].wording.alternatives())
+          == Set.of(renumbering.follow(words.alternatives()))
       }
     }
   }
