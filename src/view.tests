@@ -759,3 +759,19 @@ test "a claim that's broadened takes along one that has it as an alternative" {
   expect screen.file() == expected
   expect screen.state.contents.tree.parents == [none, 0, 0, 0, 0]
 }
+
+test "a rewording renumbers nothing if the list is in order with it" {
+  forks = """
+    4. The pot of claim 2 or 3, with a vent.
+    5. The pot of claim 2 or 3, with a knob.
+    6. The pot of claim 2 or 4, with a tap.
+    """
+
+  // Claims 4 to 6 all get a new parent, whether claim 3 rises or sinks.
+  (from, to) = each(("claim 2", "claim 1 or 2"), ("claim 1", "claim 2"))
+  text = "1. A pot.\n2. The pot of claim 1, with a lid.\n3. The pot of {from}, with a hinge.\n"
+  var screen = Screen.of(text + forks)
+  expected = screen.file().replace("{from}, with a hinge", "{to}, with a hinge")
+  _ = screen.press(rewording(3, "The pot of {to}, with a hinge."))
+  expect screen.file() == expected
+}
