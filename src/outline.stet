@@ -293,11 +293,25 @@ pub fn Outline.add(edit self, words: Wording) -> Size {
   gap
 }
 
+// Whether two lists are the same, but for the claim at `at` having these words in `after`.
+spec fn is_reworded(before: [Claim], after: [Claim], at: Int, words: Wording) -> Bool {
+  after.size == before.size and every i in 0..before.size {
+    after[i] == if i == at { Claim { ..before[i], wording: words } } else { before[i] }
+  }
+}
+
 // Replaces a claim's words. If they give it another parent, its branch moves there.
 pub fn Outline.reword(edit self, at: Size, words: Wording) -> Renumbering {
   require at < @claims.size
 
+  // A file opens as an outline. If there's one with just these new words, that's the outcome.
   spec before = old self
+  claim every opened: Outline {
+    if is_reworded(before.claims, opened.claims, at, words) {
+      succeeds and @claims == opened.claims and result.old_positions == positions(@claims.size)
+    }
+  }
+
   claim if is_plain(before.claims) and has_only_numbers(words) {
     succeeds
       == (has_place(before, at, words)

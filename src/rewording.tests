@@ -58,3 +58,20 @@ test "a rewording that cites only lower-numbered claims is accepted" {
     }
   }
 }
+
+test "a rewording changes nothing else if the list would open with no renumbering" {
+  set_time_limit(120s)
+  count = each(1..=6)
+  lists = lists_of(count)
+  for at in 0..count {
+    for typed in wordings_for(at) {
+      words = Wording.parse(typed, Scope { own: at, positions: outline.positions(count) })
+      for texts, tree in lists {
+        expected = lists.get(texts[..at] + [typed] + texts[at + 1..]) else continue
+        var edited = copy tree
+        expect edited.reword(at, words).old_positions == outline.positions(count)
+        expect edited == expected
+      }
+    }
+  }
+}
