@@ -13,6 +13,7 @@
 5. Lifting a feature never changes what the claim that it came from covers, and never makes any claim cover more.
 6. What I save is what I get back, marks included, and my work is never lost or overwritten without my say.
 7. In a list where no claim has a second reference, a rewording that cites only lower-numbered claims is never refused for the order of the claims.
+8. If a list with my new wording would open from a file with no renumbering, the rewording is accepted, and changes no number and no other claim's words.
 
 ## Other rules
 - Claims are numbered from 1 in outline order, with each claim's dependents straight after it. A file with gaps or another order is renumbered as it's opened or printed, even one that the program saved, and then counts as unsaved. Among siblings, and at the top level, the next is the earliest in the file whose branch cites nothing in a sibling's branch that's still to be placed.
@@ -25,7 +26,7 @@
 - Any other range is refused, and a file that has one isn't opened until it's mended. That's "claim 1 to 3", and two numbers that are joined by a word such as "until", or by any symbol other than a dash, "&" and ordinary punctuation. "Claim 1 to 90" is a range unless a common unit follows, such as "degrees". Also refused are "between claims 1 and 3", "claim 1 et seq", "any of the claims above", "one of the claims", and "claims" with one number that doesn't end its clause.
 - A claim depends on each alternative of its first reference, and inherits what all of its routes have. Its later references are only renumbered.
 - A claim's parent is the nearest claim that all of its routes pass through. With none, it's at the top level, and nothing can be lifted from it.
-- If an edit gives another claim a new parent, that claim's branch goes just after the last new sibling's branch that anything in it cites. Those that go to the same place keep their order.
+- If an edit gives another claim a new parent, that claim's branch goes just after the last new sibling's branch that anything in it cites. Those that go to the same place keep their order. Rule 8 comes first, so after a rewording that leaves the list in order, none of them moves.
 - `v`, `<` and `>` refuse a claim that has several alternatives. No claim can be made to depend on one that has a route through it.
 - A list of single numbers is renumbered in place, unless it loses a claim. A range or a "preceding" phrase stays only while its very words, numbers included, name just the right claims. Otherwise the whole reference is written afresh, as "claim 1", "claim 1 or 3" or "any one of claims 1 to 3, 5 or 6". That takes in words such as "any one of", "either of", "one or more of" and "the preceding".
 - A backslash is a mark if a letter or a digit comes straight after it, and none comes straight before it. It marks one word or number, with any parts that hyphens join to it.

@@ -252,10 +252,17 @@ fn Model.with_new_words(self, node: Node) -> Model {
   Model { nodes }
 }
 
+// Replaces a node and moves none, if a file could have the claims in that order.
+fn Model.in_place(self, node: Node) -> Model? {
+  typed = Model { nodes: @nodes.map(other => if other.id == node.id { node } else { other }) }
+  placed = Model { nodes: typed.nodes.map(other => typed.placed(other)) }
+  if placed.below(none) == placed.nodes and @objections(placed).is_empty() { placed } else { none }
+}
+
 fn Model.reword(edit self, edit tree: Outline, node: Node) {
   at = @index(node.id)
   words = tree.parse(@text(node), at)
-  @change(edit tree, @with_new_words(@placed(node)), (edit edited) => {
+  @change(edit tree, @in_place(node) else @with_new_words(@placed(node)), (edit edited) => {
     _ = edited.reword(at, words)
   })
 }

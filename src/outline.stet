@@ -1,6 +1,8 @@
 // The tree of claims. It's kept as a list in the order of their numbers, in which each claim is
 // followed by all of its descendants. Together they're its branch. A claim's parent is the
 // nearest one that all of its routes pass through.
+part outline_proofs
+
 import ./citation { Scope, stays_in_place }
 import ./placement { Node }
 import ./renumbering { Renumbering }
@@ -34,6 +36,14 @@ pub type Outline { pub readonly claims: List<Claim> = [], pub readonly parents: 
   claim every i in 0..@claims.size {
     is_nearest(@parents, @claims[i].wording.alternatives(), parent_at(@parents, i))
   }
+
+// Whether these claims and parents would make an Outline.
+spec fn is_outline(claims: [Claim], parents: [Size?]) -> Bool {
+  parents.size == claims.size and has_whole_branches(parents) and every i in 0..claims.size {
+    cites_below(claims[i].wording, i)
+      and is_nearest(parents, claims[i].wording.alternatives(), parent_at(parents, i))
+  }
+}
 
 // The position of the parent, or -1 at the top level.
 pub spec fn parent_at(parents: [Size?], at: Int) -> Int {
@@ -185,9 +195,18 @@ pub fn Outline.new() -> Outline { Outline {} }
 // Returns none unless the claims are already in outline order, and each cites only earlier ones.
 pub fn Outline.of(take claims: List<Claim>) -> Outline? {
   claim if result is some(tree) { tree.claims == old claims }
+  claim every known: List<Size?> {
+    if is_outline(old claims, known) { result is not none }
+  }
 
   var parents = List<Size?>()
   for at, item in claims {
+    invariant every known: List<Size?> {
+      if is_outline(claims, known) {
+        every i in 0..at { parent_at(parents, i) == parent_at(known, i) }
+      }
+    }
+
     invariant parents.size == at and has_whole_branches(parents)
     invariant every i in 0..at { cites_below(claims[i].wording, i) }
     invariant every i in 0..at {
@@ -196,6 +215,18 @@ pub fn Outline.of(take claims: List<Claim>) -> Outline? {
 
     if item.wording.first_cited_from(at) is not none { return none }
     parent = common_parent(parents, item.wording.alternatives())
+    prove every known: List<Size?> {
+      if is_outline(claims, known) { level_of(parent) == parent_at(known, at) }
+    } by {
+      only_one_is_nearest(
+        parents,
+        known,
+        item.wording.alternatives(),
+        level_of(parent),
+        parent_at(known, at),
+      )
+    }
+
     if parent is some(top) and common_parent(parents, [top, at - 1]) != top { return none }
     parents.push(parent)
   }
@@ -300,7 +331,8 @@ spec fn is_reworded(before: [Claim], after: [Claim], at: Int, words: Wording) ->
   }
 }
 
-// Replaces a claim's words. If they give it another parent, its branch moves there.
+// Replaces a claim's words. If they give it another parent, its branch moves there. Nothing moves
+// if the list is in order as it stands, even where other claims get a new parent too.
 pub fn Outline.reword(edit self, at: Size, words: Wording) -> Renumbering {
   require at < @claims.size
 
@@ -331,7 +363,17 @@ pub fn Outline.reword(edit self, at: Size, words: Wording) -> Renumbering {
   claim if fails { @claims == old @claims }
 
   @check_place(at, words)
-  @move_branch(at, words, @gap_once_reworded(at, words))
+  gap = @gap_once_reworded(at, words)
+  var reworded = copy @claims
+  reworded[at].wording = words
+  if Outline.of(reworded) is some(tree) {
+    renumbering = Renumbering.of(positions(@claims.size))
+    proof an_outline_in_order_has_no_move(self, tree, at, words, renumbering)
+    self = tree
+    return renumbering
+  }
+
+  @move_branch(at, words, gap)
 }
 
 // Makes a claim the last child of `parent`, or makes it the last independent claim. It leaves a
