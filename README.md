@@ -97,6 +97,7 @@ The proofs about claims start from the references and tags that were found. Find
 
 **Edits**
 - Every claim is numbered after every claim that it cites, whatever edits are made. It stands under the nearest claim that all its routes pass through, or at the top level if there's none.
+- In a list with no alternatives, adding, rewording, moving or deleting a claim leaves each branch together, even if the new words have alternatives.
 - Adding, rewording, moving or deleting a claim keeps the tags of every other claim that stays, and its words outside its references. Each reference names just the same claims, apart from alternatives that were deleted. A list of single numbers that loses none changes only in those numbers. The claim that's reworded or moved keeps its tags. Tagging changes only that one list of that one claim.
 - A move from one parent to another changes only that number, if the reference has one, and never makes two references that named different claims name the same one. A claim that becomes dependent or independent keeps its words, apart from the reference, a link such as "of" before it, a comma after it, and "A" or "An" for "The". `v`, `<` and `>` never move a claim that has several alternatives.
 - A branch moves whole, to the place that its key names, and the other claims stay in order. That's proved of `K` and `J` in any list, and of the other moves in a list with no alternatives. A new claim goes last among its siblings.
@@ -117,7 +118,7 @@ The proofs about claims start from the references and tags that were found. Find
 
 ## What's checked each time
 - Before a save writes anything, its text is read back, and has to give the same draft. If it didn't, the file would be left alone. That it always does is only tested, and the copy in `recovered-claims/` isn't checked.
-- The order that's chosen for a file or an edit has every claim once, after all that it cites, with each branch together.
+- The order that's chosen for a file or an edit has every claim once, after all that it cites, with each branch together. For an edit to a list with no alternatives, the check of its branches is proved never to fail.
 - A wording whose reference is written afresh is read back, and has to name the same claims.
 
 ## What's only tested

@@ -45,6 +45,11 @@ spec fn is_outline(claims: [Claim], parents: [Size?]) -> Bool {
   }
 }
 
+// Whether each claim follows all that it cites, with each branch together.
+spec fn is_in_outline_order(claims: [Claim]) -> Bool {
+  any parents: List<Size?> { is_outline(claims, parents) }
+}
+
 // The position of the parent, or -1 at the top level.
 pub spec fn parent_at(parents: [Size?], at: Int) -> Int {
   if 0 <= at < parents.size { level_of(parents[at]) } else { -1 }
@@ -195,9 +200,7 @@ pub fn Outline.new() -> Outline { Outline {} }
 // Returns none unless the claims are already in outline order, and each cites only earlier ones.
 pub fn Outline.of(take claims: List<Claim>) -> Outline? {
   claim if result is some(tree) { tree.claims == old claims }
-  claim every known: List<Size?> {
-    if is_outline(old claims, known) { result is not none }
-  }
+  claim if is_in_outline_order(old claims) { result is not none }
 
   var parents = List<Size?>()
   for at, item in claims {
@@ -319,8 +322,21 @@ pub fn Outline.add(edit self, words: Wording) -> Size {
   if words.first_cited_from(gap) is some(cited) { fail Refusal.new_claim_cites_later(cited) }
 
   last = @claims.size
-  renumbering = Shift { start: last, end: last + 1, gap }.renumbering(last + 1)
-  self = rearranged(@claims, last, Claim { wording: words }, renumbering)
+  added = Shift { start: last, end: last + 1, gap }
+  renumbering = added.renumbering(last + 1)
+  ordered = rearranged(@claims, last, Claim { wording: words }, renumbering)
+  prove if has_no_forks(@claims) { is_in_outline_order(ordered) } by {
+    a_shift_leaves_an_outline(
+      self,
+      words,
+      level_of(@parent_for(words)),
+      added,
+      renumbering,
+      ordered,
+    )
+  }
+
+  @replace_claims(ordered)
   gap
 }
 
@@ -544,7 +560,12 @@ pub fn Outline.remove(edit self, at: Size) -> Renumbering {
   @check_not_cited(at, removed.end)
   shifted = removed.renumbering(@claims.size - (removed.end - at))
   renumbering = @settled(at, @claims[at].wording, shifted)
-  self = rearranged(@claims, at, @claims[at], renumbering)
+  ordered = rearranged(@claims, at, @claims[at], renumbering)
+  prove if has_no_forks(@claims) { is_in_outline_order(ordered) } by {
+    a_shift_leaves_an_outline(self, @claims[at].wording, -1, removed, renumbering, ordered)
+  }
+
+  @replace_claims(ordered)
   renumbering
 }
 
@@ -777,26 +798,6 @@ pub proof fn a_plain_tree_allows_every_move(tree: Outline, at: Size, words: Word
   claim stays_in_order(tree.claims, words, tree.shift(at, gap))
 }
 
-// A move that gives no other claim a new parent leaves each branch together. `after` has the
-// parents in their new order.
-pub proof fn a_move_splits_no_branch(
-  tree: Outline,
-  at: Size,
-  parent: Int,
-  gap: Size,
-  after: [Size?],
-) {
-  require at < tree.claims.size and -1 <= parent and after.size == tree.claims.size
-  require is_gap_under(tree.parents, parent, gap) and not is_in_branch(tree.parents, at, parent)
-  require every to in 0..after.size {
-    from = tree.shift(at, gap).old_position(to)
-    above = if from == at { parent } else { parent_at(tree.parents, from) }
-    parent_at(after, to) == if above < 0 { -1 } else { tree.shift(at, gap).new_position(above) }
-  }
-
-  claim has_whole_branches(after)
-}
-
 // Gives the claim at `at` new words, which may name a new parent, and moves its branch to just
 // before `gap`.
 fn Outline.move_branch(edit self, at: Size, words: Wording, gap: Size) -> Renumbering {
@@ -819,8 +820,30 @@ fn Outline.move_branch(edit self, at: Size, words: Wording, gap: Size) -> Renumb
     renumbering = @settled(at, words, renumbering)
   }
 
-  self = rearranged(@claims, at, Claim { ..copy @claims[at], wording: words }, renumbering)
+  ordered = rearranged(@claims, at, Claim { ..copy @claims[at], wording: words }, renumbering)
+  prove if has_no_forks(@claims) { is_in_outline_order(ordered) } by {
+    a_shift_leaves_an_outline(
+      self,
+      words,
+      level_of(@parent_for(words)),
+      @shift(at, gap),
+      renumbering,
+      ordered,
+    )
+  }
+
+  @replace_claims(ordered)
   renumbering
+}
+
+// Ends each edit that can change the order of the claims. In a list with no alternatives, the edit
+// has to prove that each branch is still together, so only in other lists can the check fail.
+fn Outline.replace_claims(edit self, take ordered: List<Claim>) {
+  proved require not has_no_forks(@claims) or is_in_outline_order(ordered)
+
+  claim @claims == old ordered
+
+  self = Outline.of(ordered) else panic("each branch is together")
 }
 
 // Follows up the move or the deletion of the branch at `at`, by moving each other claim that it
@@ -867,7 +890,7 @@ fn refusal_of_circle(edited: Size, circle: [Size]) -> Refusal {
 // Returns the claims in their new order, unless any would then cite itself or a later one. `edited`
 // stands in for the claim at `at`, or is a new one if that's past the end. Every edit to the order
 // of the claims goes through here.
-fn rearranged(claims: [Claim], at: Size, edited: Claim, renumbering: Renumbering) -> Outline {
+fn rearranged(claims: [Claim], at: Size, edited: Claim, renumbering: Renumbering) -> List<Claim> {
   spec count = max(claims.size, at + 1)
   spec is_in_order = every i in 0..count {
     not renumbering.keeps(i)
@@ -876,12 +899,12 @@ fn rearranged(claims: [Claim], at: Size, edited: Claim, renumbering: Renumbering
 
   proved require at <= claims.size
 
-  claim if succeeds { is_in_order and result.claims.size == renumbering.size() }
+  claim if succeeds { is_in_order and result.size == renumbering.size() }
   claim if succeeds {
     every i in 0..count {
       item = item_at(claims, at, edited, i)
       not renumbering.keeps(i)
-        or is_kept(item, item.wording, result.claims[renumbering.new_position(i)], renumbering)
+        or is_kept(item, item.wording, result[renumbering.new_position(i)], renumbering)
     }
   }
 
@@ -912,7 +935,7 @@ fn rearranged(claims: [Claim], at: Size, edited: Claim, renumbering: Renumbering
     )
   }
 
-  Outline.of(ordered) else panic("each branch is together")
+  ordered
 }
 
 spec fn item_at(claims: [Claim], at: Int, edited: Claim, position: Int) -> Claim {

@@ -81,3 +81,269 @@ proof fn an_outline_in_order_has_no_move(
     prove parent_at(before.parents, end) <= parent
   }
 }
+
+// Whether `moved` takes a whole branch, or a new claim from past the end, to a place under
+// `parent`.
+spec fn is_branch_shift(tree: Outline, parent: Int, moved: Shift) -> Bool {
+  -1 <= parent
+    and is_gap_under(tree.parents, parent, moved.gap)
+    and not moved.start <= parent < moved.end
+    and if moved.start < tree.claims.size {
+      moved.end == tree.branch_end(moved.start)
+    } else {
+      moved.start == tree.claims.size and moved.end == moved.start + 1
+    }
+}
+
+// The parent of the claim at `from`, once the one at `at` has `parent`.
+spec fn parent_with(parents: [Size?], at: Int, parent: Int, from: Int) -> Int {
+  if from == at { parent } else { parent_at(parents, from) }
+}
+
+// A move that gives no other claim a new parent leaves each branch together. `after` has the
+// parents in their new order, and may leave out the last of them.
+proof fn a_move_splits_no_branch(tree: Outline, parent: Int, moved: Shift, after: [Size?]) {
+  require is_branch_shift(tree, parent, moved) and after.size <= max(tree.claims.size, moved.end)
+  require every to in 0..after.size {
+    above = parent_with(tree.parents, moved.start, parent, moved.old_position(to))
+    parent_at(after, to) == if above < 0 { -1 } else { moved.new_position(above) }
+  }
+
+  claim has_whole_branches(after)
+}
+
+// The position that a claim had, or -1 for the top level.
+spec fn origin_of(renumbering: Renumbering, at: Int) -> Int {
+  if 0 <= at < renumbering.size() { renumbering.old_positions[at] } else { -1 }
+}
+
+// Whether each of the first `count` claims has the same claim for its parent as it had before.
+spec fn keeps_parents(
+  before: [Size?],
+  after: [Size?],
+  renumbering: Renumbering,
+  count: Int,
+) -> Bool {
+  has_whole_branches(before)
+    and has_whole_branches(after)
+    and count <= after.size == renumbering.size()
+    and every to in 0..count {
+      origin_of(renumbering, to) < before.size
+        and origin_of(renumbering, parent_at(after, to))
+          == parent_at(before, origin_of(renumbering, to))
+    }
+}
+
+proof fn a_branch_follows_parents(parents: [Size?], top: Int, at: Int) {
+  require has_whole_branches(parents) and -1 <= top and 0 <= at < parents.size
+
+  claim is_in_branch(parents, top, at)
+    == (top == at or is_in_branch(parents, top, parent_at(parents, at)))
+}
+
+// Claims that keep their parents keep their ancestors.
+proof fn ancestors_are_kept(
+  before: [Size?],
+  after: [Size?],
+  renumbering: Renumbering,
+  count: Int,
+  top: Int,
+  at: Int,
+) {
+  require keeps_parents(before, after, renumbering, count)
+    and -1 <= top < after.size
+    and -1 <= at < count
+
+  claim is_in_branch(after, top, at)
+    == is_in_branch(before, origin_of(renumbering, top), origin_of(renumbering, at))
+  decreases at + 1
+
+  if at >= 0 {
+    a_branch_follows_parents(after, top, at)
+    a_branch_follows_parents(before, origin_of(renumbering, top), origin_of(renumbering, at))
+    ancestors_are_kept(before, after, renumbering, count, top, parent_at(after, at))
+  }
+}
+
+// So the nearest claim above some of them is the same one as before.
+proof fn the_nearest_is_kept(
+  before: [Size?],
+  after: [Size?],
+  renumbering: Renumbering,
+  count: Int,
+  named: [Size],
+  renamed: [Size],
+  parent: Int,
+) {
+  require keeps_parents(before, after, renumbering, count) and -1 <= parent < count
+  require every to in renamed {
+    to < count and any from in named { from == origin_of(renumbering, to) }
+  }
+
+  require every from in named {
+    any to in renamed { from == origin_of(renumbering, to) }
+  }
+
+  require is_nearest(before, named, origin_of(renumbering, parent))
+
+  claim is_nearest(after, renamed, parent)
+
+  prove every top in -1..count {
+    every at in -1..count {
+      is_in_branch(after, top, at)
+        == is_in_branch(before, origin_of(renumbering, top), origin_of(renumbering, at))
+    }
+  } by {
+    ancestors_are_kept(before, after, renumbering, count, top, at)
+  }
+
+  if renamed.size > 0 {
+    prove named.size > 0
+    prove every to in renamed { is_in_branch(after, parent, to) }
+    prove every top in parent + 1..=renamed[0] {
+      any to in renamed { not is_in_branch(after, top, to) }
+    } by {
+      prove not is_in_branch(after, top, parent)
+      prove not is_in_branch(before, origin_of(renumbering, top), origin_of(renumbering, parent))
+      prove any from in named { not is_in_branch(before, origin_of(renumbering, top), from) }
+    }
+  } else {
+    prove if named.size > 0 {
+      any to in renamed { named[0] == origin_of(renumbering, to) }
+    }
+  }
+}
+
+// The parents in their new order, once the claim at `at` has `parent`.
+spec fn followed_parents(
+  parents: [Size?],
+  at: Int,
+  parent: Int,
+  renumbering: Renumbering,
+) -> [Size?] {
+  claim result.size == renumbering.size()
+
+  origins = renumbering.old_positions
+  origins.map(from => origins.find_where(other => other == parent_with(parents, at, parent, from)))
+}
+
+// Whether `renumbering` is that of `moved`, for a list of `count` claims. It may delete the branch.
+spec fn is_renumbering_of(moved: Shift, count: Int, renumbering: Renumbering) -> Bool {
+  (renumbering.size() == count
+      or (moved.gap == count and renumbering.size() == count - (moved.end - moved.start)))
+    and every from: Size {
+      renumbering.keeps(from) == (moved.new_position(from) < renumbering.size())
+        and (not renumbering.keeps(from)
+          or renumbering.new_position(from) == moved.new_position(from))
+    }
+}
+
+proof fn the_parents_follow(tree: Outline, parent: Int, moved: Shift, renumbering: Renumbering) {
+  require is_branch_shift(tree, parent, moved)
+  require is_renumbering_of(moved, max(tree.claims.size, moved.end), renumbering)
+
+  spec after = followed_parents(tree.parents, moved.start, parent, renumbering)
+  claim after.size == renumbering.size()
+  claim every to in 0..after.size {
+    above = parent_with(tree.parents, moved.start, parent, moved.old_position(to))
+    renumbering.old_positions[to] == moved.old_position(to)
+      and origin_of(renumbering, parent_at(after, to)) == above
+      and parent_at(after, to) == if above < 0 { -1 } else { moved.new_position(above) }
+  } by {
+    spec from = renumbering.old_positions[to]
+    prove renumbering.keeps(from) and renumbering.new_position(from) == to
+    prove from == moved.old_position(to)
+    spec up = parent_with(tree.parents, moved.start, parent, from)
+    if up >= 0 {
+      prove moved.new_position(up) < renumbering.size()
+      prove renumbering.keeps(up)
+      prove renumbering.old_positions[moved.new_position(up)] == up
+    }
+  }
+}
+
+proof fn the_references_follow(
+  citer: Size,
+  before: Wording,
+  after: Wording,
+  renumbering: Renumbering,
+) {
+  require renumbering.keeps(citer) and follows_cited(citer, before, renumbering)
+  require is_rewritten(before, after, renumbering)
+
+  claim cites_below(after, renumbering.new_position(citer))
+  claim (after.alternatives().size == 0) == (before.alternatives().size == 0)
+  claim every to in after.alternatives() {
+    to < renumbering.new_position(citer)
+      and any from in before.alternatives() { from == origin_of(renumbering, to) }
+  }
+
+  claim every from in before.alternatives() {
+    not renumbering.keeps(from)
+      or any to in after.alternatives() { from == origin_of(renumbering, to) }
+  }
+}
+
+// In a list with no alternatives, an edit that adds, moves or deletes one branch leaves an outline.
+// The claim at the top of that branch gets `words`, which may have alternatives.
+proof fn a_shift_leaves_an_outline(
+  tree: Outline,
+  words: Wording,
+  parent: Int,
+  moved: Shift,
+  renumbering: Renumbering,
+  ordered: [Claim],
+) {
+  spec at = moved.start
+  spec count = max(tree.claims.size, moved.end)
+
+  require has_no_forks(tree.claims) and is_branch_shift(tree, parent, moved)
+  require is_renumbering_of(moved, count, renumbering) and ordered.size == renumbering.size()
+  require not renumbering.keeps(at) or is_nearest(tree.parents, words.alternatives(), parent)
+  require every from in 0..count {
+    source = item_at(tree.claims, at, Claim { wording: words }, from).wording
+    not renumbering.keeps(from)
+      or (follows_cited(from, source, renumbering)
+        and is_rewritten(source, ordered[renumbering.new_position(from)].wording, renumbering))
+  }
+
+  require cites_below(words, tree.claims.size)
+
+  claim is_in_outline_order(ordered)
+
+  spec after = followed_parents(tree.parents, at, parent, renumbering)
+  the_parents_follow(tree, parent, moved, renumbering)
+  a_move_splits_no_branch(tree, parent, moved, after)
+  prove every to in 0..ordered.size {
+    cites_below(ordered[to].wording, to)
+      and is_nearest(after, ordered[to].wording.alternatives(), parent_at(after, to))
+  } by {
+    spec from = renumbering.old_positions[to]
+    spec source = item_at(tree.claims, at, Claim { wording: words }, from).wording
+    prove from < count and renumbering.keeps(from) and renumbering.new_position(from) == to
+    prove from == moved.old_position(to)
+    the_references_follow(from, source, ordered[to].wording, renumbering)
+    if from == at {
+      prove keeps_parents(tree.parents, after, renumbering, to)
+      prove origin_of(renumbering, parent_at(after, to)) == parent
+      prove every named in words.alternatives() { named < count and renumbering.keeps(named) }
+      the_nearest_is_kept(
+        tree.parents,
+        after,
+        renumbering,
+        to,
+        words.alternatives(),
+        ordered[to].wording.alternatives(),
+        parent_at(after, to),
+      )
+    } else {
+      spec above = parent_at(tree.parents, from)
+      a_lone_alternative_is_the_parent(tree.parents, source, above)
+      prove every named in source.alternatives() { named == above }
+      prove origin_of(renumbering, parent_at(after, to)) == above
+      prove every next in ordered[to].wording.alternatives() { next == parent_at(after, to) }
+    }
+  }
+
+  prove is_outline(ordered, after)
+}
