@@ -1,4 +1,5 @@
-// The lemmas that the outline's claims rest on.
+// The lemmas behind two rules: that a rewording moves nothing in a list that's in order with it,
+// and that an edit keeps each branch together.
 part of outline
 
 // Two lists of parents that agree as far as some alternatives give them the same nearest claim.
@@ -17,7 +18,7 @@ proof fn only_one_is_nearest(a: [Size?], b: [Size?], alternatives: [Size], in_a:
   }
 }
 
-// With no alternatives, a claim's parent is the one that it names.
+// A claim that names just one other has that one for its parent.
 proof fn a_lone_alternative_is_the_parent(parents: [Size?], words: Wording, parent: Int) {
   require not words.has_several_alternatives() and is_nearest(parents, words.alternatives(), parent)
 
@@ -43,30 +44,14 @@ proof fn an_outline_in_order_has_no_move(
 
   prove every i in 0..before.claims.size {
     renumbering.keeps(i) and renumbering.new_position(i) == i
-  } by {
-    prove renumbering.old_positions[i] == i
   }
 
   if has_no_forks(before.claims) {
     prove every i in 0..before.claims.size {
       i == at or parent_at(after.parents, i) == parent_at(before.parents, i)
-    } by {
-      if i != at {
-        a_lone_alternative_is_the_parent(
-          before.parents,
-          before.claims[i].wording,
-          parent_at(before.parents, i),
-        )
-        a_lone_alternative_is_the_parent(
-          after.parents,
-          before.claims[i].wording,
-          parent_at(after.parents, i),
-        )
-      }
     }
 
     spec parent = level_of(before.parent_for(words))
-    prove cites_below(words, at)
     only_one_is_nearest(
       before.parents,
       after.parents,
@@ -74,11 +59,6 @@ proof fn an_outline_in_order_has_no_move(
       parent,
       parent_at(after.parents, at),
     )
-    prove parent < at
-    prove is_in_branch(before.parents, parent, at - 1)
-    spec end = before.branch_end(at)
-    prove parent_at(after.parents, end) <= parent
-    prove parent_at(before.parents, end) <= parent
   }
 }
 
@@ -134,13 +114,6 @@ spec fn keeps_parents(
     }
 }
 
-proof fn a_branch_follows_parents(parents: [Size?], top: Int, at: Int) {
-  require has_whole_branches(parents) and -1 <= top and 0 <= at < parents.size
-
-  claim is_in_branch(parents, top, at)
-    == (top == at or is_in_branch(parents, top, parent_at(parents, at)))
-}
-
 // Claims that keep their parents keep their ancestors.
 proof fn ancestors_are_kept(
   before: [Size?],
@@ -159,8 +132,6 @@ proof fn ancestors_are_kept(
   decreases at + 1
 
   if at >= 0 {
-    a_branch_follows_parents(after, top, at)
-    a_branch_follows_parents(before, origin_of(renumbering, top), origin_of(renumbering, at))
     ancestors_are_kept(before, after, renumbering, count, top, parent_at(after, at))
   }
 }
@@ -198,18 +169,10 @@ proof fn the_nearest_is_kept(
   }
 
   if renamed.size > 0 {
-    prove named.size > 0
-    prove every to in renamed { is_in_branch(after, parent, to) }
     prove every top in parent + 1..=renamed[0] {
       any to in renamed { not is_in_branch(after, top, to) }
     } by {
-      prove not is_in_branch(after, top, parent)
       prove not is_in_branch(before, origin_of(renumbering, top), origin_of(renumbering, parent))
-      prove any from in named { not is_in_branch(before, origin_of(renumbering, top), from) }
-    }
-  } else {
-    prove if named.size > 0 {
-      any to in renamed { named[0] == origin_of(renumbering, to) }
     }
   }
 }
@@ -238,6 +201,7 @@ spec fn is_renumbering_of(moved: Shift, count: Int, renumbering: Renumbering) ->
     }
 }
 
+// Each parent that stays is found where the shift took it.
 proof fn the_parents_follow(tree: Outline, parent: Int, moved: Shift, renumbering: Renumbering) {
   require is_branch_shift(tree, parent, moved)
   require is_renumbering_of(moved, max(tree.claims.size, moved.end), renumbering)
@@ -251,17 +215,12 @@ proof fn the_parents_follow(tree: Outline, parent: Int, moved: Shift, renumberin
       and parent_at(after, to) == if above < 0 { -1 } else { moved.new_position(above) }
   } by {
     spec from = renumbering.old_positions[to]
-    prove renumbering.keeps(from) and renumbering.new_position(from) == to
-    prove from == moved.old_position(to)
     spec up = parent_with(tree.parents, moved.start, parent, from)
-    if up >= 0 {
-      prove moved.new_position(up) < renumbering.size()
-      prove renumbering.keeps(up)
-      prove renumbering.old_positions[moved.new_position(up)] == up
-    }
+    if up >= 0 { prove renumbering.keeps(up) }
   }
 }
 
+// Renumbered words cite only earlier claims, and have the same alternatives, of those that stay.
 proof fn the_references_follow(
   citer: Size,
   before: Wording,
@@ -324,9 +283,6 @@ proof fn a_shift_leaves_an_outline(
     prove from == moved.old_position(to)
     the_references_follow(from, source, ordered[to].wording, renumbering)
     if from == at {
-      prove keeps_parents(tree.parents, after, renumbering, to)
-      prove origin_of(renumbering, parent_at(after, to)) == parent
-      prove every named in words.alternatives() { named < count and renumbering.keeps(named) }
       the_nearest_is_kept(
         tree.parents,
         after,
@@ -339,11 +295,6 @@ proof fn a_shift_leaves_an_outline(
     } else {
       spec above = parent_at(tree.parents, from)
       a_lone_alternative_is_the_parent(tree.parents, source, above)
-      prove every named in source.alternatives() { named == above }
-      prove origin_of(renumbering, parent_at(after, to)) == above
-      prove every next in ordered[to].wording.alternatives() { next == parent_at(after, to) }
     }
   }
-
-  prove is_outline(ordered, after)
 }
