@@ -57,7 +57,10 @@ const large_steps: List<(Text, Text)> = [
   ("jl\r", "Lifted part 2."),
   ("<", "! 10 flagged"),  // Nine claims mention part 1, and one mentions the lifted part 2.
   ("u", "Undone."),
-  ("i", "Claim 12 introduces"),
+  ("jje\x15The pot of claim 11 or 13.\r", "Claim 14 is under claim 11."),
+  ("ue\x15A jar.\r", "Claim 14 is independent."),
+  ("uke\x15The pot of claim 12 or 30.\r", "Claim 13 is now 23, at the top level."),
+  ("uki", "Claim 12 introduces"),
   ("\rs", "Saved 10,000 claims."),
 ]
 
@@ -66,7 +69,9 @@ const forked_steps: List<(Text, Text)> = [
   ("\x1b[F", "Introduces: part 200"),
   ("\r", "Claim 200 covers it. It matches through claim 1."),
   ("q" + "\x1b[5~".repeat(10), "Introduces: part 100"),
-  ("d", "That changed claims 101 to 200, now 100 to 199."),
+  ("e\x15The pot of claim 99.\r", "Claim 100 is under claim 99."),
+  ("ue\x15The pot of claim 2.\r", "Claim 100 is now 3, under claim 2."),
+  ("ud", "That changed claims 101 to 200, now 100 to 199."),
   ("s", "Saved 199 claims."),
 ]
 
