@@ -101,7 +101,7 @@ The proofs about claims start from the references and tags that were found. Find
 - Adding, rewording, moving or deleting a claim keeps the tags of every other claim that stays, and its words outside its references. Each reference names just the same claims, apart from alternatives that were deleted. A list of single numbers that loses none changes only in those numbers. The claim that's reworded or moved keeps its tags. Tagging changes only that one list of that one claim.
 - A move from one parent to another changes only that number, if the reference has one, and never makes two references that named different claims name the same one. A claim that becomes dependent or independent keeps its words, apart from the reference, a link such as "of" before it, a comma after it, and "A" or "An" for "The". `v`, `<` and `>` never move a claim that has several alternatives.
 - A branch moves whole, to the place that its key names, and the other claims stay in order. That's proved of `K` and `J` in any list, and of the other moves in a list with no alternatives. A new claim goes last among its siblings.
-- In any list, a rewording is accepted, and changes no number and no other claim, if the list is in outline order with it, and each claim follows all that it cites. Every file is opened in such an order.
+- In any list, a rewording is accepted, and changes no number and no other claim's words or tags, if the list is in outline order with it, and each claim follows all that it cites. Every file is opened in such an order.
 - In a list with no alternatives, a claim that's reworded to a higher level goes just after the branch that it leaves, or the last later one there that it cites. Under any other new parent, it's the last child.
 - In a list with no alternatives, once its wording has been read and has only single numbers, a new or reworded claim is refused only if it cites a claim that doesn't exist, or some claim would then cite itself or a later one.
 - In such a list, a move is refused only if there's no such place, some claim would then cite itself or a later one, or the wording has to be edited by hand. That's when it already cites the new parent, has a second reference and would become independent, would be misread once it has gained or lost its reference, or is judged to keep part of that reference. A deletion is refused only if a claim that would stay cites one that would go.
