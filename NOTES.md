@@ -1,9 +1,7 @@
 # Notes
 
 ## Open questions
-- What should happen when a reference has to be written afresh, and the new words wouldn't read back? "Any preceding claim holds water" would become "claim 1 or 3 holds water", which is a doubtful quantity, and "claim 1(a) or 2(b)" would lose its parts. Today the edit or the file is refused, and the message names the claim to reword. A comma after the reference usually settles it.
-- Where does a claim go when a deletion leaves it one alternative, and it cites no new sibling's branch? Today it becomes that claim's last child.
-- Does rule 7 cover a new wording that itself has the list's only second reference? Today it doesn't. With claims 2 to 4 all under claim 1, rewording claim 4 to "of claim 2, for claim 3" is refused, since claim 2's last child would come before claim 3.
+- What should `c` do if `claim-chart.csv` is already there? The ticket has it write the file, but I add my remarks to that file, and rule 6 says that my work is never overwritten without my say. Today it asks first, unless the file is just as `c` last wrote it since the program started, or already has this very chart. So it also asks about an older chart from an earlier run, which it can't tell from one that I've corrected. Overwriting doesn't carry my remarks over.
 
 ## Rules that must always hold
 1. A claim matches an example exactly when the example has every feature along one whole route. A route runs from the claim up to an independent one, taking one alternative at each step.
@@ -12,8 +10,10 @@
 4. Renumbering never changes what a claim says. A claim's alternatives stay the same claims through every edit, save and print, unless I reword or move it, or delete one of them, and its other references always do. It never touches a word or number that I've marked.
 5. Lifting a feature never changes what the claim that it came from covers, and never makes any claim cover more.
 6. What I save is what I get back, marks included, and my work is never lost or overwritten without my say.
-7. In a list where no claim has a second reference, a rewording that cites only lower-numbered claims is never refused for the order of the claims.
+7. In a list where no claim has a second reference, and nor does my new wording, a rewording that cites only lower-numbered claims is never refused for the order of the claims.
 8. If a list with my new wording would open from a file with no renumbering, the rewording is accepted, and changes no number and no other claim's words.
+9. Each `yes` and `no` in `claim-chart.csv` agrees with the chart on the screen, for the same claim and example, even those that are scrolled out of view.
+10. Writing the chart changes no claim, tag or example.
 
 ## Other rules
 - Claims are numbered from 1 in outline order, with each claim's dependents straight after it. A file with gaps or another order is renumbered as it's opened or printed, even one that the program saved, and then counts as unsaved. Among siblings, and at the top level, the next is the earliest in the file whose branch cites nothing in a sibling's branch that's still to be placed.
@@ -26,7 +26,7 @@
 - Any other range is refused, and a file that has one isn't opened until it's mended. That's "claim 1 to 3", and two numbers that are joined by a word such as "until", or by any symbol other than a dash, "&" and ordinary punctuation. "Claim 1 to 90" is a range unless a common unit follows, such as "degrees". Also refused are "between claims 1 and 3", "claim 1 et seq", "any of the claims above", "one of the claims", and "claims" with one number that doesn't end its clause.
 - A claim depends on each alternative of its first reference, and inherits what all of its routes have. Its later references are only renumbered.
 - A claim's parent is the nearest claim that all of its routes pass through. With none, it's at the top level, and nothing can be lifted from it.
-- If an edit gives another claim a new parent, that claim's branch goes just after the last new sibling's branch that anything in it cites. Those that go to the same place keep their order. Rule 8 comes first, so after a rewording that leaves the list in order, none of them moves.
+- If an edit gives another claim a new parent, that claim's branch goes just after the last new sibling's branch that anything in it cites. If a deletion leaves it one alternative, and it cites no new sibling's branch, it becomes that claim's last child. Those that go to the same place keep their order. Rule 8 comes first, so after a rewording that leaves the list in order, none of them moves.
 - `v`, `<` and `>` refuse a claim that has several alternatives. No claim can be made to depend on one that has a route through it.
 - A list of single numbers is renumbered in place, unless it loses a claim. A range or a "preceding" phrase stays only while its very words, numbers included, name just the right claims. Otherwise the whole reference is written afresh, as "claim 1", "claim 1 or 3" or "any one of claims 1 to 3, 5 or 6". That takes in words such as "any one of", "either of", "one or more of" and "the preceding".
 - A backslash is a mark if a letter or a digit comes straight after it, and none comes straight before it. It marks one word or number, with any parts that hyphens join to it.
@@ -47,6 +47,7 @@
 - A file with a line that isn't understood, a repeated number, a reference to a missing claim or claims that depend on each other in a circle is refused with exit code 1, and left as it is.
 - In a short window the chart drops its border, and then its heading, to show the chosen claim. If there's still no room for that claim's number and a cell, the screen says that the window is too small, and the keys go on working.
 - If something else has changed the file since it was read, a save asks before overwriting it.
+- `c` is refused if `claim-chart.csv` is the file of claims itself, under any name, even before its first save.
 - The draft counts as unsaved after any save that fails. If I've made edits, it also does if the file turns out to have changed or gone when I quit or the program is stopped.
 - Text that I'm still typing isn't part of the draft, so if the program is stopped it's kept in a file of its own, on one line. Esc drops it.
 - If unsaved work can't be put in `recovered-claims/`, it's printed.
