@@ -45,7 +45,7 @@ pub fn write(contents: Draft) -> Text {
   var blocks = List<Text>()
   for at, item in contents.tree.claims {
     tags = Role.all.map(role => feature_line(role.name, item.tags(role)))
-    blocks.push(claim_line(at, item) + tags.join(""))
+    blocks.push(claim_line(at, item) + "\n" + tags.join(""))
   }
 
   for example in contents.examples {
@@ -59,10 +59,13 @@ pub fn write(contents: Draft) -> Text {
 
 // Returns the claims alone, with no tags, examples or marks, as they'd be sent to an attorney.
 pub fn listing(tree: Outline) -> Text {
-  List.filled_by(tree.size(), at => marks.removed(claim_line(at, tree.claims[at]))).join("\n")
+  List.filled_by(tree.size(), at => printed(at, tree.claims[at]) + "\n").join("\n")
 }
 
-fn claim_line(at: Size, item: Claim) -> Text { "{at + 1}. {item.wording.text()}\n" }
+// Returns a claim's number and wording, with no marks.
+pub fn printed(at: Size, item: Claim) -> Text { marks.removed(claim_line(at, item)) }
+
+fn claim_line(at: Size, item: Claim) -> Text { "{at + 1}. {item.wording.text()}" }
 
 fn feature_line(label: Str, features: [Text]) -> Text {
   if features.is_empty() { "" } else { "{indent}{label}: {features.join("; ")}\n" }

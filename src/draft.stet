@@ -58,6 +58,11 @@ pub fn Draft.matches(self, at: Size, example: Size) -> Bool {
 }
 
 pub fn Draft.column(self, example: Size) -> List<Bool> {
+  claim result.size == @tree.claims.size
+  claim every at in 0..result.size {
+    result[at] == coverage.covers(@tree.claims, at, @examples[example].features)
+  }
+
   coverage.column(@tree, @examples[example].features)
 }
 
