@@ -4,7 +4,8 @@ import ./checklist { Checklist }
 import ./coverage
 import ./draft { Draft, Example, Kind }
 import ./renumbering { Renumbering }
-import ./storage { ChangedOnDisk, Document, WouldNotOpen }
+import ./spreadsheet
+import ./storage { ChangedOnDisk, ChartFile, Document, HoldsTheClaims, WouldNotOpen, chart_name }
 import ./wording { Wording }
 
 pub data Notice { text: Text, is_problem: Bool = false }
@@ -36,6 +37,7 @@ fn Comparison.old_position(self, at: Size) -> Size {
 
 pub data App {
   document: Document,
+  chart_file: ChartFile = ChartFile.new(),
   contents: Frozen<Draft>,
   // The chart's cursor. Each is 0 if there's nothing to select.
   selected: Size = 0,
@@ -91,6 +93,25 @@ pub fn App.save(edit self, then_quits: Bool = false, overwrites: Bool = false) {
 
   @say("Saved {@contents.tree.size().with_noun("claim", "claims")}.")
   @has_quit = then_quits
+}
+
+pub fn App.write_chart(edit self) {
+  claim before ChartFile.write(_, text, claims) {
+    text == spreadsheet.write(old @contents.value) and identical(claims, old @document)
+  }
+
+  // It isn't an edit, a save or a step for undo.
+  claim identical(self, App { ..old self, chart_file: @chart_file, notice: @notice })
+
+  @chart_file.write(spreadsheet.write(@contents.value), @document) catch e {
+    return match e {
+      ChangedOnDisk(_) => @refuse("Chart not written: {chart_name} may have your remarks.")
+      HoldsTheClaims(_) => @refuse("Chart not written: {chart_name} is your file of claims.")
+      io.Error(problem) => @refuse("Chart not written: {problem}")
+    }
+  }
+
+  @say("Wrote the chart to {chart_name}.")
 }
 
 // Since the user's edits were saved, something else may have overwritten them.

@@ -28,17 +28,19 @@ pub table Command | key: Char | subject: Subject | help: Str {
   undo            | 'u'       | :anywhere        | "undo"
   redo            | 'U'       | :anywhere        | "redo"
   next_flag       | '!'       | :anywhere        | "go to the next flag"
+  write_chart     | 'c'       | :anywhere        | "write the chart as a spreadsheet"
   keys            | '?'       | :anywhere        | "show these keys"
   save            | 's'       | :anywhere        | "save"
   quit            | 'q'       | :anywhere        | "quit"
 }
 
 pub fn run(edit state: App, command: Command) {
-  if command.subject is :claims and state.contents.tree.size() == 0 {
+  needs_both = command is :write_chart
+  if (needs_both or command.subject is :claims) and state.contents.tree.size() == 0 {
     return state.refuse("There are no claims yet. Press n to add one.")
   }
 
-  if command.subject is :examples and state.contents.examples.is_empty() {
+  if (needs_both or command.subject is :examples) and state.contents.examples.is_empty() {
     return state.refuse("There are no examples yet. Press p or P to add one.")
   }
 
@@ -65,6 +67,7 @@ pub fn run(edit state: App, command: Command) {
     :undo => state.undo()
     :redo => state.redo()
     :next_flag => state.select_next_flag()
+    :write_chart => state.write_chart()
     :keys => state.mode = :helping
     :save => state.save()
     :quit => state.quit()

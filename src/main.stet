@@ -13,7 +13,12 @@ import ./view
 import ./wording
 
 // Nothing else can change a file.
-claim never uses files except [files.read, storage.Document.save, storage.rescue]
+claim never uses files except [
+  files.read,
+  storage.Document.save,
+  storage.ChartFile.write,
+  storage.rescue,
+]
 
 // Edits the patent claims in FILE, and charts the examples that each one matches.
 data Options {

@@ -1,4 +1,4 @@
-// The user's file on disk.
+// The user's files on disk.
 import io
 import ./claim_file
 import ./draft { Draft }
@@ -93,6 +93,60 @@ fn opens_as(text: Str, contents: Draft) -> Bool {
   loaded = claim_file.read(text) catch _ { return false }
   loaded.contents == contents and not loaded.was_renumbered
 }
+
+pub const chart_name = "claim-chart.csv"
+
+// The spreadsheet in the working folder. `text` is what this run last wrote there.
+pub type ChartFile { text: Frozen<Text>? = none }
+
+pub fn ChartFile.new() -> ChartFile { ChartFile {} }
+
+// The chart's name leads to the user's file of claims.
+pub data HoldsTheClaims {}
+
+// Replaces the file all at once. The user adds remarks to it, so this fails if it holds anything
+// but this chart or the last one.
+pub fn ChartFile.write(edit self, text: Str, claims: Document) {
+  claim never uses files except [files.read, io.update]
+  claim io.update.calls.size <= 1
+  claim before io.update(target, _, _, _) {
+    identical(target, chart_path())
+      and io.is_same_file(target, claims.path) returned false
+      and io.is_within(target, claims.path) returned false
+  }
+
+  claim if succeeds {
+    io.update returned _ and @text is some(kept) and kept.value == text
+  }
+
+  claim if fails { @text == old @text }
+
+  // The second test is for claims that haven't been saved yet.
+  path = chart_path()
+  if io.is_same_file(path, claims.path) or io.is_within(path, claims.path) {
+    fail HoldsTheClaims {}
+  }
+
+  io.update(path, found => {
+    claim if succeeds { result == text.bytes }
+    claim succeeds
+      == (found is none
+        or found == text.bytes
+        or (@text is some(kept) and found == kept.value.bytes))
+
+    if found is some(bytes)
+        and bytes != text.bytes
+        and not (@text is some(known) and bytes == known.value.bytes) {
+      fail ChangedOnDisk {}
+    }
+
+    copy text.bytes
+  })
+
+  @text = Frozen.of(copy text)
+}
+
+fn chart_path() -> Path { "claim-chart.csv" }
 
 // Keeps work that the user had no chance to save, in a file of its own, and returns that file.
 pub fn rescue(text: Str) -> Path {
