@@ -21,6 +21,7 @@ pub type Mode =
   | lifting(cursor: Size)
   | confirming_quit
   | confirming_overwrite(then_quits: Bool)
+  | confirming_chart
 
 // What a line of typed text is for.
 pub type Purpose = new_claim | wording | new_example(Kind) | example_name | features(Checklist)
@@ -95,17 +96,20 @@ pub fn App.save(edit self, then_quits: Bool = false, overwrites: Bool = false) {
   @has_quit = then_quits
 }
 
-pub fn App.write_chart(edit self) {
-  claim before ChartFile.write(_, text, claims) {
-    text == spreadsheet.write(old @contents.value) and identical(claims, old @document)
+pub fn App.write_chart(edit self, overwrites: Bool = false) {
+  claim before ChartFile.write(_, text, claims, is_forced) {
+    text == spreadsheet.write(old @contents.value)
+      and identical(claims, old @document)
+      and is_forced == overwrites
   }
 
   // It isn't an edit, a save or a step for undo.
-  claim identical(self, App { ..old self, chart_file: @chart_file, notice: @notice })
+  claim identical(self, App { ..old self, chart_file: @chart_file, mode: @mode, notice: @notice })
 
-  @chart_file.write(spreadsheet.write(@contents.value), @document) catch e {
+  @mode = :browsing
+  @chart_file.write(spreadsheet.write(@contents.value), @document, overwrites) catch e {
     return match e {
-      ChangedOnDisk(_) => @refuse("Chart not written: {chart_name} may have your remarks.")
+      ChangedOnDisk(_) => @mode = :confirming_chart
       HoldsTheClaims(_) => @refuse("Chart not written: {chart_name} is your file of claims.")
       io.Error(problem) => @refuse("Chart not written: {problem}")
     }

@@ -620,6 +620,24 @@ test "c doesn't overwrite my remarks, in this run or a later one" with scenarios
   })
 }
 
+test "of two copies that write the chart at once, one has to ask" with scenarios {
+  with_sample(() => {
+    copies = [open("kettle.txt"), open("kettle.txt")]
+    press(copies[1], "jl\r", "Lifted lid.")
+    for process in copies { process.type_text("c") }
+    expect becomes_true(
+      5s,
+      () => copies.count(process => screen(process).contains("overwrite it")) == 1,
+    )
+
+    charts = [kettle_chart, lifted_chart]
+    loser = if screen(copies[0]).contains("overwrite it") { 0 } else { 1 }
+    expect read_file(chart) == charts[1 - loser]
+    press(copies[loser], "o", wrote_chart)
+    expect read_file(chart) == charts[loser]
+  })
+}
+
 test "c doesn't ask about a file that already has this chart" with scenarios {
   with_sample(() => {
     write_file(chart, kettle_chart)

@@ -104,9 +104,9 @@ pub fn ChartFile.new() -> ChartFile { ChartFile {} }
 // The chart's name leads to the user's file of claims.
 pub data HoldsTheClaims {}
 
-// Replaces the file all at once. The user adds remarks to it, so this fails if it holds anything
-// but this chart or the last one.
-pub fn ChartFile.write(edit self, text: Str, claims: Document) {
+// Replaces the file all at once. The user adds remarks to it, so unless `overwrites` is true, this
+// fails if it holds anything but this chart or the last one.
+pub fn ChartFile.write(edit self, text: Str, claims: Document, overwrites: Bool) {
   claim never uses files except [files.read, io.update]
   claim io.update.calls.size <= 1
   claim before io.update(target, _, _, _) {
@@ -130,11 +130,13 @@ pub fn ChartFile.write(edit self, text: Str, claims: Document) {
   io.update(path, found => {
     claim if succeeds { result == text.bytes }
     claim succeeds
-      == (found is none
+      == (overwrites
+        or found is none
         or found == text.bytes
         or (@text is some(kept) and found == kept.value.bytes))
 
     if found is some(bytes)
+        and not overwrites
         and bytes != text.bytes
         and not (@text is some(known) and bytes == known.value.bytes) {
       fail ChangedOnDisk {}

@@ -22,6 +22,12 @@ pub fn show(edit state: App) {
     }
   }
 
+  claim before storage.ChartFile.write(_, _, _, overwrites) {
+    if overwrites {
+      old state.mode is :confirming_chart and ui.is_pressed(:char('o')) returned true
+    }
+  }
+
   claim ui.quit never called or state.has_quit
   claim if state.has_quit and not old state.has_quit {
     storage.Document.save returned _
@@ -45,6 +51,7 @@ pub fn show(edit state: App) {
     :lifting(cursor) => choose_lift(edit state, cursor)
     :confirming_quit => confirm_quit(edit state)
     :confirming_overwrite(then_quits) => confirm_overwrite(edit state, then_quits)
+    :confirming_chart => confirm_chart(edit state)
     :helping => page(edit state, "Keys", help_text)
     :reading => {
       contents = state.contents
@@ -224,6 +231,14 @@ fn confirm_quit(edit state: App) {
 fn confirm_overwrite(edit state: App, then_quits: Bool) {
   question(state, "Not saved: something else has changed the file.", [("o", "overwrite it")])
   if ui.is_pressed(:char('o')) { state.save(then_quits, overwrites: true) }
+  if ui.is_pressed(:escape) { state.mode = :browsing }
+}
+
+fn confirm_chart(edit state: App) {
+  question(state, "Chart not written: {storage.chart_name} may have your remarks.", [
+    ("o", "overwrite it"),
+  ])
+  if ui.is_pressed(:char('o')) { state.write_chart(overwrites: true) }
   if ui.is_pressed(:escape) { state.mode = :browsing }
 }
 

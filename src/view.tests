@@ -834,3 +834,29 @@ test "the chart is written whole, though most of it is out of view" {
     }
   }
 }
+
+test "only o overwrites my remarks, and it does so just once" {
+  var screen = Screen.of(sample)
+  remarks = each("my remarks", "")
+  Fs.files[chart_name] = copy remarks.bytes
+  expect screen.press("ccs\r").contains("o overwrite it")
+  _ = screen.press(escape)
+  expect screen.press("o").contains("? keys") and Fs.files[chart_name] == remarks
+
+  expect screen.press("co").contains("Wrote the chart") and chart_rows().size == 8
+  expect screen.press("dc").contains("Wrote the chart") and chart_rows().size == 3
+
+  Fs.files[chart_name] = copy remarks.bytes
+  expect screen.press("uc").contains("o overwrite it") and Fs.files[chart_name] == remarks
+  expect Fs.files["claims.txt"] == sample
+}
+
+test "an overwrite that fails leaves my remarks, and c asks again" {
+  var screen = Screen.of(sample)
+  Fs.files[chart_name] = copy "my remarks".bytes
+  _ = screen.press("c")
+  Fs.denied = [chart_name]
+  expect screen.press("o").contains("Chart not written:") and screen.state.mode is :browsing
+  Fs.denied = []
+  expect screen.press("c").contains("o overwrite it") and Fs.files[chart_name] == "my remarks"
+}
