@@ -2,6 +2,7 @@
 //
 // One file has 10,000 claims and 50 examples, which is more than any real patent. The other has 200
 // claims that each depend on all before them, and so more routes than could ever be listed.
+import csv
 import exec
 import io
 import net
@@ -62,6 +63,7 @@ const large_steps: List<(Text, Text)> = [
   ("uke\x15The pot of claim 12 or 30.\r", "Claim 13 is now 23, at the top level."),
   ("uki", "Claim 12 introduces"),
   ("\rs", "Saved 10,000 claims."),
+  ("c", "Wrote the chart"),
 ]
 
 const forked_steps: List<(Text, Text)> = [
@@ -73,6 +75,8 @@ const forked_steps: List<(Text, Text)> = [
   ("ue\x15The pot of claim 2.\r", "Claim 100 is now 3, under claim 2."),
   ("ud", "That changed claims 101 to 200, now 100 to 199."),
   ("s", "Saved 199 claims."),
+  ("c", "may have your remarks"),  // The other file's chart is still there.
+  ("o", "Wrote the chart"),
 ]
 
 fn main() {
@@ -81,9 +85,24 @@ fn main() {
     panic("the references weren't rewritten")
   }
 
+  check_chart(claims: 10_000, examples: 50, matches: 10_000)
+
   if play(forked_file(), forked_steps, 1s).count("any preceding claim") != 198 {
     panic("a phrase that was still right wasn't kept")
   }
+
+  // "Ends" matches two claims, "Pot 1" none, and each other product all but one.
+  check_chart(claims: 199, examples: 40, matches: 2 + 38 * 198)
+}
+
+fn check_chart(claims: Int, examples: Int, matches: Int) {
+  rows = csv.rows(io.read_text("claim-chart.csv"), ',')
+  if rows.size != claims + 1 or rows.any(row => row.size != examples + 2) {
+    panic("the chart isn't whole")
+  }
+
+  found = rows.sum(row => row.count(cell => cell == "yes"))
+  if found != matches { panic("the chart has {found} matches, and not {matches}") }
 }
 
 // Opens a file, takes each step within `limit`, quits, and returns what the file then holds.
