@@ -47,7 +47,7 @@
 - A file with a line that isn't understood, a repeated number, a reference to a missing claim or claims that depend on each other in a circle is refused with exit code 1, and left as it is.
 - In a short window the chart drops its border, and then its heading, to show the chosen claim. If there's still no room for that claim's number and a cell, the screen says that the window is too small, and the keys go on working.
 - If something else has changed the file since it was read, a save asks before overwriting it.
-- `c` is refused if `claim-chart.csv` is the file of claims itself, under any name, even before its first save.
+- `c` is refused if `claim-chart.csv` is the file of claims itself, even before its first save, or is a link to that file once it exists.
 - The draft counts as unsaved after any save that fails. If I've made edits, it also does if the file turns out to have changed or gone when I quit or the program is stopped.
 - Text that I'm still typing isn't part of the draft, so if the program is stopped it's kept in a file of its own, on one line. Esc drops it.
 - If unsaved work can't be put in `recovered-claims/`, it's printed.

@@ -31,6 +31,7 @@ Here claim 1 matches an earlier invention, and claim 5 is flagged for mentioning
 | `p`, `P` | Add a product, or an earlier invention. |
 | `f`, `E`, `D` | List the example's features, rename it, or delete it. |
 | `!` | Go to the next flag. |
+| `c` | Write the chart to `claim-chart.csv`, for a spreadsheet. |
 | `u`, `U` | Undo, and redo. |
 | `s`, `q`, `?` | Save, quit, and list the keys. |
 
@@ -68,6 +69,17 @@ You have the last word. A backslash at the start of a word or a number marks it 
 
 Opening or printing a file puts it in outline order, with each claim's dependents straight after it, and every claim after all that it cites. Some lists have no such order, even though each claim refers back: say that a claim under 2 has a later reference to 3, and a claim under 3 has one to a claim under 2. Such a file is refused with exit code 1 and left as it is, and so is one in which a claim cites itself. The message names a claim and the one that it can't follow, by the file's numbers.
 
+## The spreadsheet
+`c` writes the whole chart, with any unsaved edits, to `claim-chart.csv` in the working folder. It needs a claim and an example. It isn't a save, or a step for undo.
+
+    Claim,P1 Acme QuickBoil,"E1 Open pan, 1891",Remarks
+    1. A kettle comprising a vessel and a heater.,yes,yes,
+    "2. The kettle of claim 1, with a lid on the vessel.",yes,no,
+
+Each claim is worded as `--print` gives it, and the last cell is for your remarks. A cell is quoted only if it has a comma or a double quote. The file is UTF-8 with a byte order mark, and its rows end with CR LF.
+
+So that your remarks aren't lost, `c` asks before it replaces a file that you've changed, or a different chart from an earlier run. `o` overwrites it, remarks and all. To keep them, press `Esc` and rename that file first.
+
 ## Multiple dependent claims
 A reference can name alternatives: "claim 2 or 3", "claim 1 or claim 2", "any one of claims 1 to 3", "any of claims 1-3 and 5" or "any preceding claim". Plain "claims 1 and 2" depends on claim 1, and only cites claim 2.
 
@@ -93,6 +105,7 @@ The proofs about claims start from the references and tags that were found. Find
 - A claim's list of features has just those that every route needs, each with one or more claims on its routes that bring it in. What an example lacks is just those of them that it doesn't have. An example that matches lacks none, and in a list with no alternatives, one that lacks none matches.
 - A feature is flagged exactly when a claim mentions it, and some route has no claim that introduces it.
 - The alternatives that are found for a match or a flag are just those that have such a route.
+- The spreadsheet's rows are one for each claim, with `yes` for just the examples that it matches by that same rule, `no` for the others, and an empty last cell. Turning those rows into the file's text is only tested.
 - After a lift no claim matches more than before, and the claim that the feature came from matches the same examples.
 
 **Edits**
@@ -111,8 +124,10 @@ The proofs about claims start from the references and tags that were found. Find
 
 **Files**
 - When a file's claims get their new numbers, each keeps its tags and its words outside its references, and each reference still names the same claims.
-- Only a save can replace a file. Keeping unsaved work makes a new one, and `--print` changes none.
+- Only a save or writing the chart can replace a file. Keeping unsaved work makes a new one, and `--print` changes none.
 - A save that finds the file changed doesn't overwrite it, unless you've been asked and pressed `o`. A save that fails leaves the draft unsaved.
+- Writing the chart changes no claim, tag or example, nothing that undo or redo would bring back, and not whether the draft is saved. It writes only `claim-chart.csv`, and only after finding that that isn't your file of claims.
+- A `claim-chart.csv` that holds anything but the new chart, or the last one that this run wrote, isn't overwritten unless you've been asked and pressed `o`.
 - A draft counts as unsaved whenever it differs from the one that the file is known to hold. Quitting follows a save that succeeded, a look that found nothing unsaved, or your `x` when asked.
 - After Ctrl-C or a signal, unsaved edits and any text that's being typed are put in `recovered-claims/`, or else printed.
 
@@ -129,6 +144,7 @@ The proofs about claims start from the references and tags that were found. Find
 - In a list with alternatives, where an edit puts each branch, and that it's refused only when it should be. The same model lists every route, and covers ranges and "preceding".
 - That a rewording which cites only lower-numbered claims is never refused for their order, if no claim has a second reference. Every one is tried, in every such list of up to six claims.
 - The order that a file's claims are put in, and that a file is only refused for its order if it has none. Random files are compared with a plain model.
+- The spreadsheet's heading, each claim's words in it, its quoting, and that it's refused with no claims or no examples. After random edits, its cells are compared with the screen's. Writing it is tried with a failing disk, and with two copies at once.
 - Saving with a full disk, a power cut or two copies at once, and noticing at the end that the file has changed.
 - The screen, which edit each key makes, the order of the lists of features, and treating names that differ in case or in invisible characters as one feature.
 
