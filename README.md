@@ -98,42 +98,58 @@ A list of single numbers is renumbered in place, and a range or "any preceding c
 - Case doesn't tell features apart. "CO" and "Co" are one feature, so the chart can show a false match, and a save keeps just the first spelling. Spell such names out, as in "cobalt".
 
 ## What's proved
-The proofs about claims start from the references and tags that were found. Finding them is only tested. A list "with no alternatives" has no claim that depends on several, and no range or "preceding" anywhere.
+The proofs start from the references and tags that were found in your claims. Finding them is only tested, and a reference that's missed makes the chart wrong with no warning. The proofs follow which claims a reference names, and not whether a rewritten claim still reads well or means the same, so read the claims after an edit.
+
+A *simple list* is one in which no claim depends on several, and none has a range or "preceding". A *branch* is a claim and all those that stand beneath it.
 
 **The chart**
 - A claim matches an example exactly when the example has every feature that's tagged along one whole route. So a claim never matches something that its parent doesn't.
-- A claim's list of features has just those that every route needs, each with one or more claims on its routes that bring it in. What an example lacks is just those of them that it doesn't have. An example that matches lacks none, and in a list with no alternatives, one that lacks none matches.
 - A feature is flagged exactly when a claim mentions it, and some route has no claim that introduces it.
-- The alternatives that are found for a match or a flag are just those that have such a route.
-- The spreadsheet's rows are one for each claim, with `yes` for just the examples that it matches by that same rule, `no` for the others, and an empty last cell. Turning those rows into the file's text is only tested.
+- A claim's details list just the features that every route needs, each with a claim or claims that bring it in. An example "lacks" just those of them that it doesn't have. One that matches lacks none, and in a simple list, one that lacks none matches.
+- The details name just the alternatives through which an example matches, or which cause a flag.
+- The spreadsheet has a row for each claim, with `yes` for just the examples that it matches, `no` for the others, and an empty last cell. Turning those rows into the file's text is only tested.
 - After a lift no claim matches more than before, and the claim that the feature came from matches the same examples.
 
-**Edits**
-- Every claim is numbered after every claim that it cites, whatever edits are made. It stands under the nearest claim that all its routes pass through, or at the top level if there's none.
-- In a list with no alternatives, adding, rewording, moving or deleting a claim leaves each branch together, even if the new words have alternatives.
-- Adding, rewording, moving or deleting a claim keeps the tags of every other claim that stays, and its words outside its references. Each reference names just the same claims, apart from alternatives that were deleted. A list of single numbers that loses none changes only in those numbers. The claim that's reworded or moved keeps its tags. Tagging changes only that one list of that one claim.
-- A move from one parent to another changes only that number, if the reference has one, and never makes two references that named different claims name the same one. A claim that becomes dependent or independent keeps its words, apart from the reference, a link such as "of" before it, a comma after it, and "A" or "An" for "The". `v`, `<` and `>` never move a claim that has several alternatives.
-- A branch moves whole, to the place that its key names, and the other claims stay in order. That's proved of `K` and `J` in any list, and of the other moves in a list with no alternatives. A new claim goes last among its siblings.
-- In any list, a rewording is accepted, and changes no number and no other claim's words or tags, if the list is in outline order with it, and each claim follows all that it cites. Every file is opened in such an order.
-- In a list with no alternatives, a claim that's reworded to a higher level goes just after the branch that it leaves, or the last later one there that it cites. Under any other new parent, it's the last child.
-- In a list with no alternatives, once its wording has been read and has only single numbers, a new or reworded claim is refused only if it cites a claim that doesn't exist, or some claim would then cite itself or a later one.
-- In such a list, a move is refused only if there's no such place, some claim would then cite itself or a later one, or the wording has to be edited by hand. That's when it already cites the new parent, has a second reference and would become independent, would be misread once it has gained or lost its reference, or is judged to keep part of that reference. A deletion is refused only if a claim that would stay cites one that would go.
-- In any list, a deletion is refused if a claim that would stay has a later reference to one that would go.
-- A reference is never judged to leave a part behind if it has a known link, such as "of" or "according to", and no label. A label is "one" or "any" before the link, or a letter, a parenthesis or "above" straight after the number.
+**What an edit keeps**
+- Adding, rewording, moving or deleting a claim keeps the tags of every claim that stays. Tagging changes only that one list of that one claim.
+- Every claim keeps its words outside its references, unless it's the one that you reword or give a new parent. Each of those references names the same claims as before, apart from alternatives that were deleted. A list of single numbers that loses none changes only in those numbers.
+- A move from one parent to another changes only the parent's number, if the reference has a number. It never makes two references name the same claim if they didn't before.
+- A claim that becomes dependent or independent keeps the rest of its text. It only gains or loses the reference and a link such as "of", and may gain a comma, or swap "A" or "An" and "The". It isn't proved that the reference goes in at a sensible place, or even between two words, nor that all of it comes out.
 - An edit that's refused leaves the claims as they were. The draft from before an edit is kept, and undo and redo bring back the one that was kept.
+
+**Where claims go**
+- Every claim is numbered after every claim that it cites, whatever edits are made. It stands under the nearest claim that all its routes pass through, or at the top level if there's none.
+- A new claim goes last among its siblings.
+- `K` and `J` swap two whole branches, and leave the other claims in order.
+- A rewording is accepted if the list, with the new words, has each branch together and each claim after all that it cites. It then changes no number and no other claim.
+- In a simple list:
+  - Every edit leaves each branch together, even if the new words have alternatives.
+  - `v`, `<` and `>` move a whole branch to the place that the key names, and leave the other claims in order.
+  - A claim that's reworded to a higher level goes just after the branch that it leaves, or after the last later branch there that it cites. Under any other new parent, it's the last child.
+
+**When an edit is refused**
+- `v`, `<` and `>` never move a claim that has several alternatives.
+- A deletion is refused if a claim that would stay cites one that would go, other than in its first reference. In a simple list, nothing else stops one.
+- In a simple list, a new wording whose references were read as single numbers is refused only if it cites a claim that doesn't exist, or some claim would then cite itself or a later one.
+- In a simple list, a move is refused only for one of these reasons:
+  - There's no such place, or some claim would then cite itself or a later one.
+  - The claim already cites its new parent, or has a second reference and would become independent.
+  - It would be misread once it had gained or lost its reference.
+  - The program finds that part of the reference would be left behind. It never finds that after a known link, such as "of" or "according to", unless "one" or "any" comes before the link, or a letter, a parenthesis or "above" comes straight after the number.
 
 **Files**
 - When a file's claims get their new numbers, each keeps its tags and its words outside its references, and each reference still names the same claims.
 - Only a save or writing the chart can replace a file. Keeping unsaved work makes a new one, and `--print` changes none.
-- A save that finds the file changed doesn't overwrite it, unless you've been asked and pressed `o`. A save that fails leaves the draft unsaved.
-- Writing the chart changes no claim, tag or example, nothing that undo or redo would bring back, and not whether the draft is saved. It writes only `claim-chart.csv`, and only after finding that that isn't your file of claims.
+- A save doesn't overwrite a file that differs from what the program remembers of it, unless you've been asked and pressed `o`. A draft that differs from the remembered one counts as unsaved, and so does one whose save failed. That the program remembers the file rightly, from opening it until a save, is only tested.
+- Quitting follows a save that succeeded, a look that found nothing unsaved, or your `x` when asked.
+- Writing the chart changes no claim, tag or example, nothing that undo or redo would bring back, and not whether the draft is saved.
+- `c` writes only `claim-chart.csv`, or the file that it links to, and first checks that this isn't your file of claims. The check misses a link to a file of claims that you haven't saved yet.
 - A `claim-chart.csv` that holds anything but the new chart, or the last one that this run wrote, isn't overwritten unless you've been asked and pressed `o`.
-- A draft counts as unsaved whenever it differs from the one that the file is known to hold. Quitting follows a save that succeeded, a look that found nothing unsaved, or your `x` when asked.
-- After Ctrl-C or a signal, unsaved edits and any text that's being typed are put in `recovered-claims/`, or else printed.
+- If the program is interrupted and gets to finish, unsaved edits and any text that's being typed are put in `recovered-claims/`, or else printed. It gets to finish after Ctrl-C, SIGTERM or a closed terminal, but that isn't proved. After `kill -9`, some other signals or a power cut, they're lost.
 
 ## What's checked each time
 - Before a save writes anything, its text is read back, and has to give the same draft. If it didn't, the file would be left alone. That it always does is only tested, and the copy in `recovered-claims/` isn't checked.
-- The order that's chosen for a file or an edit has every claim once, after all that it cites, with each branch together. For an edit to a list with no alternatives, the check of its branches is proved never to fail.
+- The order that's chosen for a file or an edit has every claim once, after all that it cites, with each branch together. For an edit to a simple list, the check of its branches is proved never to fail.
 - A wording whose reference is written afresh is read back, and has to name the same claims.
 
 ## What's only tested
@@ -141,7 +157,7 @@ The proofs about claims start from the references and tags that were found. Find
 - That what's marked is never taken for a reference, that invisible characters are dropped, and that two claims on one line are refused.
 - Splitting a file into claims, tags and examples, and writing or printing them.
 - Where in a claim's words a new reference goes, which links are known, whether any other reference can be taken out whole, the choice of "A" or "An", and which claims a refusal names. Random edits are compared with a plain model.
-- In a list with alternatives, where an edit puts each branch, and that it's refused only when it should be. The same model lists every route, and covers ranges and "preceding".
+- In a list that isn't simple, where an edit puts each branch, and that it's refused only when it should be. The same model lists every route, and covers ranges and "preceding".
 - That a rewording which cites only lower-numbered claims is never refused for their order, if no claim has a second reference. Every one is tried, in every such list of up to six claims.
 - The order that a file's claims are put in, and that a file is only refused for its order if it has none. Random files are compared with a plain model.
 - The spreadsheet's heading, each claim's words in it, its quoting, and that it's refused with no claims or no examples. After random edits, its cells are compared with the screen's. Writing it is tried with a failing disk, and with two copies at once.
