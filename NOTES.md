@@ -1,7 +1,7 @@
 # Notes
 
 ## Open questions
-- What should `c` do if `claim-chart.csv` is already there? The ticket has it write the file, but I add my remarks to that file, and rule 6 says that my work is never overwritten without my say. Today it asks first, unless the file is just as `c` last wrote it since the program started, or already has this very chart. So it also asks about an older chart from an earlier run, which it can't tell from one that I've corrected. Overwriting doesn't carry my remarks over.
+None.
 
 ## Rules that must always hold
 1. A claim matches an example exactly when the example has every feature along one whole route. A route runs from the claim up to an independent one, taking one alternative at each step.
@@ -47,6 +47,7 @@
 - A file with a line that isn't understood, a repeated number, a reference to a missing claim or claims that depend on each other in a circle is refused with exit code 1, and left as it is.
 - In a short window the chart drops its border, and then its heading, to show the chosen claim. If there's still no room for that claim's number and a cell, the screen says that the window is too small, and the keys go on working.
 - If something else has changed the file since it was read, a save asks before overwriting it.
+- `c` doesn't ask about a `claim-chart.csv` that already has this very chart, or is just as `c` last wrote it since the program started. It asks about any other, even an untouched one from an earlier run, and carries no remarks over.
 - `c` is refused if `claim-chart.csv` is the file of claims itself, even before its first save, or is a link to that file once it exists.
 - The draft counts as unsaved after any save that fails. If I've made edits, it also does if the file turns out to have changed or gone when I quit or the program is stopped.
 - Text that I'm still typing isn't part of the draft, so if the program is stopped it's kept in a file of its own, on one line. Esc drops it.
