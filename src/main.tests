@@ -654,3 +654,53 @@ test "the chart never takes the place of my claims, saved or not" with scenarios
     expect read_file(chart) == "1. A pot.\n\nProduct: Urn\n"
   })
 }
+
+// Expects the file to be refused for this line and left as it is, and returns the message.
+fn refusal(text: Str, line: Int) -> Text {
+  write_file("pot.txt", text)
+  ended = run_command(each("pot.txt", "--print pot.txt"))
+  expect ended.exit_code == 1 and ended.stderr.contains("line {line}: ")
+  expect read_file("pot.txt") == text
+  ended.stderr
+}
+
+// Opens a file, and returns each claim's row of the spreadsheet, after its wording.
+fn answers(text: Str) -> List<Text> {
+  write_file("pot.txt", text)
+  press(open("pot.txt"), "c", wrote_chart)
+  written = read_file(chart) else panic("there's no chart")
+  written.lines()[1..].map(row => "{row.trim_suffix(",").cut_last(',').1 else ""}")
+}
+
+fn resin_and_dye(reference: Str) -> Text {
+  """
+    1. A composition comprising a resin.
+       introduces: resin
+    2. The composition of {reference}, further comprising a dye.
+       introduces: dye
+
+    Product: Ink
+       has: dye
+    """
+}
+
+test "a claim that points to others in unknown words isn't opened as an independent one"
+    with scenarios {
+  with_sample(() => {
+    reference = each(
+      "any of the previous composition claims",
+      "any one of the above-mentioned claims",
+      "any of the preceeding claims",
+      "any proceeding claim",
+      "the last-mentioned claim",
+    )
+
+    expect refusal(resin_and_dye(reference), line: 3).contains("backslash")
+  })
+}
+
+test "a claim that depends on any preceding claim needs that claim's features" with scenarios {
+  with_sample(() => {
+    expect answers(resin_and_dye("any preceding claim")) == ["no", "no"]
+  })
+}

@@ -474,6 +474,25 @@ test "two claims that are typed as one are refused, and their text stays" {
   expect screen.press("").contains("A pan. 2. A lid.")
 }
 
+test "the word claim is refused in ordinary text, and the text stays" {
+  var screen = Screen.of(lid_and_spout)
+  screen.expect_refused("nA form for an insurance claim.\r", "backslash")
+  expect screen.press("").contains("A form for an insurance claim.")
+}
+
+test "the word claim is accepted with a mark on it or next to it, or as part of a longer word" {
+  typed = each(
+    `A form for an insurance \claim.`,
+    `A game, to claim \3 prizes.`,
+    `A form for the \first claim.`,
+    "A tank for reclaimed water, as a claimant would use.",
+  )
+
+  var screen = Screen.of(lid_and_spout)
+  expect screen.press("n{typed}\r").contains("Added claim 4.")
+  expect screen.wordings()[3] == typed and screen.state.wording().citations.is_empty()
+}
+
 test "v, < and > don't move a claim that has several alternatives" {
   var screen =
     Screen.of(each(lid_and_spout, "1. A pot.\n2. A pan.\n3. A cup.\n") + "4. Cord of claim 3 or 2.")
