@@ -439,6 +439,48 @@ fn marked_words(text: Str) -> List<Text> {
   })
 }
 
+// Words that may stand around "claim", of which the program knows only some.
+table Neighbor | text: Str {
+  singular     | "claim"
+  plural       | "CLAIMS"
+  whichever    | "any"
+  article      | "the"
+  preceding    | "preceding"
+  misspelled   | "preceeding"
+  hyphenated   | "above-mentioned"
+  possessive   | "owner's"
+  longer       | "claimant"
+  label        | "no."
+  number       | "2"
+  thousands    | "1,000"
+  either       | "or"
+}
+
+test "each use of the word claim is in a reference, or has a mark on it or next to it" (
+  drawn: List<(Neighbor, Bool)>,
+) {
+  words = drawn.first_items(each(2, 4, 40))
+    .map(((word, is_marked)) => { "{if is_marked { `\` } else { "" }}{word.text}" })
+
+  typed = "A pot {words.join(" ")} here."
+  wording = Wording.parse(typed, Scope { own: 3, positions: [0, 1, 2, 3] }) catch _ { return }
+  afters = wording.citations.map(citation => citation.after)
+  for outside in [wording.opening] + afters {
+    rest = outside.lower_ascii().words().list()
+    for at, word in rest {
+      if word is not "claim" | "claims" { continue }
+      expect [at - 1, at + 1].any(near => rest.get(near) is some(next) and next.starts_with(`\`))
+    }
+  }
+}
+
+test "a mark next to the word claim is enough, whatever else is around it" {
+  (far, near) = (each(Neighbor.all).text, each(Neighbor.all).text)
+  if far.lower_ascii() is "claim" | "claims" { return }
+  expect cited("A pot {far} \\{near} {each("claim", "Claims")} here.").is_empty()
+  expect cited("A pot {far} {each("claim", "Claims")} \\{near} here.").is_empty()
+}
+
 test "a marked subject takes the article that it would have had" {
   expect moved(`The \urn of claim 1.`, none) == `An \urn.`
   expect moved(`The \unit of claim 1.`, none) == `A \unit.`
