@@ -1,7 +1,7 @@
 # Notes
 
 ## Open questions
-None.
+- Is a marked word "next to" the word "claim" if a comma or a semicolon comes between them? Today it isn't. Otherwise the marks of "the previous composition claims, \2 or \3 mm thick" would have that claim charted as independent, with no message.
 
 ## Rules that must always hold
 1. A claim matches an example exactly when the example has every feature along one whole route. A route runs from the claim up to an independent one, taking one alternative at each step.
@@ -14,16 +14,17 @@ None.
 8. If a list with my new wording would open from a file with no renumbering, the rewording is accepted, and changes no number and no other claim's words.
 9. Each `yes` and `no` in `claim-chart.csv` agrees with the chart on the screen, for the same claim and example, even those that are scrolled out of view.
 10. Writing the chart changes no claim, tag or example.
+11. A wording that has the word "claim" or "claims" is never taken as independent, unless each use is marked or next to a mark.
 
 ## Other rules
 - Claims are numbered from 1 in outline order, with each claim's dependents straight after it. A file with gaps or another order is renumbered as it's opened or printed, even one that the program saved, and then counts as unsaved. Among siblings, and at the top level, the next is the earliest in the file whose branch cites nothing in a sibling's branch that's still to be placed.
 - A reference is a number in digits after "claim" or "claims", in any case and with or without "no." or "#". So is each number of "claim 1, 2 or 4", "claims 1 and 2" and "claim 1 and 2, with a lid", but not the 2 of "claim 1 and 2 cups".
 - A number that could be either a claim or a quantity is refused. That's a cited one with a common unit or more of a term after it ("claim 3 days", "claim 1 or 2-propanol"), the last of a list if it seems to count something ("claim 1, 2 or 3 cups"), and one that's joined to a reference but has no unit or plural ("claim 1 and 2 heated", "claim 1 (or 2)"). "Any one of claims 1, 2 or 4 housed in a box" isn't in doubt, since that's how a reference is written afresh.
-- A reference that's written another way is refused: "claim two", "claim II", "claim (2)", "cl. 2", "ofclaim 2", "the second claim" or "claim 1 or two".
+- A reference that's written another way is refused: "claim two", "claim II", "claim (2)", "cl. 2", "ofclaim 2" or "claim 1 or two".
 - A reference names alternatives if its claims are joined by "or" or "and/or", as in "claim 1, 2 or 4", "claim 1 or claim 2" and "claim 1 or any of claims 3 to 5". So does a list after "claims" that has a range, or follows "any of", "any one of" or "one of". In any other list an "and" begins another reference. A link may be repeated after the "or", as in "or according to claim 2", but other words begin another reference, as in "claim 1 or the pan of claim 2".
 - A range follows "claims", and has "to", "through" or a dash between two claims that exist, the lower first. It takes in the claims whose numbers lie between them.
 - "Any preceding claim" names every lower-numbered claim, or in a new claim every claim, and is refused if there's none. So does "the preceding claims" after "any of", "any one of" or "one of", and each with "previous" or "foregoing".
-- Any other range is refused, and a file that has one isn't opened until it's mended. That's "claim 1 to 3", and two numbers that are joined by a word such as "until", or by any symbol other than a dash, "&" and ordinary punctuation. "Claim 1 to 90" is a range unless a common unit follows, such as "degrees". Also refused are "between claims 1 and 3", "claim 1 et seq", "any of the claims above", "one of the claims", and "claims" with one number that doesn't end its clause.
+- Any other range is refused, and a file that has one isn't opened until it's mended. That's "claim 1 to 3", and two numbers that are joined by a word such as "until", or by any symbol other than a dash, "&" and ordinary punctuation. "Claim 1 to 90" is a range unless a common unit follows, such as "degrees". Also refused are "between claims 1 and 3", "claim 1 et seq", and "claims" with one number that doesn't end its clause.
 - A claim depends on each alternative of its first reference, and inherits what all of its routes have. Its later references are only renumbered.
 - A claim's parent is the nearest claim that all of its routes pass through. With none, it's at the top level, and nothing can be lifted from it.
 - If an edit gives another claim a new parent, that claim's branch goes just after the last new sibling's branch that anything in it cites. If a deletion leaves it one alternative, and it cites no new sibling's branch, it becomes that claim's last child. Those that go to the same place keep their order. Rule 8 comes first, so after a rewording that leaves the list in order, none of them moves.

@@ -65,6 +65,8 @@ Each claim begins on a line of its own. So a wording is refused if it has a peri
 
 Cite claims in digits. A range needs "claims", so "claim 1 to 3" is refused, and so is a count that looks like one, as in "joining the pot of claim 1 to 2 pipes". Also refused are "claim two", and a number that could be either a claim or a quantity, as in "claim 1, 2 or 3 cups". "Claim 1 or claim 2," is always understood.
 
+The whole word "claim" or "claims", in any case, is refused wherever it isn't part of a reference, unless it's marked, or the word or number next to it is. So "any of the previous composition claims" and "the last-mentioned claim" are refused, and so is "an insurance claim" until you write `an insurance \claim` or `an \insurance claim`. A mark that's beyond a comma or a semicolon doesn't count. "Reclaimed" and "claimant" are other words.
+
 You have the last word. A backslash at the start of a word or a number marks it as ordinary text, as in `any \claim below` or `claim 1, \2 or \3 cups`. What's marked is never part of a reference or a range, never begins another claim, and is never renumbered or refused. The backslash is saved and shown on the screen, and `--print` leaves it out. Any other backslash, as in `a\b`, is an ordinary character. To print one at the start of a word, write two, as in `C:\\temp`.
 
 Opening or printing a file puts it in outline order, with each claim's dependents straight after it, and every claim after all that it cites. Some lists have no such order, even though each claim refers back: say that a claim under 2 has a later reference to 3, and a claim under 3 has one to a claim under 2. Such a file is refused with exit code 1 and left as it is, and so is one in which a claim cites itself. The message names a claim and the one that it can't follow, by the file's numbers.
@@ -94,7 +96,8 @@ A list of single numbers is renumbered in place, and a range or "any preceding c
 - "The pot of claim 1 or the pan of claim 2" has two references, so it's charted by claim 1 alone. Write "the pot or pan of claim 1 or 2". Words that narrow a reference, as in "any preceding claim except claim 3", don't change its alternatives.
 - A claim needn't end with a period. So a pasted claim is cut short if it breaks before a line that's laid out like a saved tag or example: three spaces and "introduces:" or "mentions:", or a blank line and "Product:" or "Earlier invention:". A line with no period of its own, such as "introduces: a gas", is taken for a tag too. Join that line to the one above, or put a backslash before its first word.
 - A cited number needn't have its own "claim", so a list is read by the words around it, and that can go wrong with no warning. The 2 of "claim 1 and 2 inhibits" isn't renumbered, and nor is the 1 of "claim 3 when dependent on 1". Put "claim" before such a number. The quantities of "claim 1 or 2 steel cups", "any one of claims 1 to 3, 5 or 6 steel cups" and "to claim 3 prizes" are renumbered, so mark them, as in `to claim \3 prizes`.
-- A file with a refused phrase doesn't open, even if an earlier version saved it. Ordinary uses of the word, such as "any claim" or "the first claim", are refused too. The message gives the line, and a backslash is the way in, as in `the first \claim`.
+- A file with a refused phrase doesn't open, even if an earlier version saved it. The message gives the line, and a backslash is the way in, as in `the first \claim`.
+- A reference without the word "claim" is missed. "The pot of any of the above" and "the pot of clause 3" are charted as independent claims, with no warning.
 - Case doesn't tell features apart. "CO" and "Co" are one feature, so the chart can show a false match, and a save keeps just the first spelling. Spell such names out, as in "cobalt".
 
 ## What's proved
@@ -154,6 +157,7 @@ A *simple list* is one in which no claim depends on several, and none has a rang
 
 ## What's only tested
 - Finding the references in a claim's words, which claims a range or "preceding" takes in, and writing references out as text. NOTES.md says which are found and which are refused. One that's put in yet another way is taken for ordinary words, and isn't renumbered.
+- That the word "claim" is refused outside a reference, unless there's a mark on it or next to it.
 - That what's marked is never taken for a reference, that invisible characters are dropped, and that two claims on one line are refused.
 - Splitting a file into claims, tags and examples, and writing or printing them.
 - Where in a claim's words a new reference goes, which links are known, whether any other reference can be taken out whole, the choice of "A" or "An", and which claims a refusal names. Random edits are compared with a plain model.

@@ -346,13 +346,18 @@ test "a file is left alone if its claims can't be renumbered" with scenarios {
 
 test "a claim that spells out its parent isn't opened as an independent one" with scenarios {
   with_sample(() => {
-    for reference in ["claim two", "the second claim"] {
-      expect_refused(
-        lid_and_spout + "4. The pot of {reference}, with a cord.",
-        `line 4: a reference can only be renumbered if it's written in digits, as in "of claim 1"`
-          + hint,
-      )
-    }
+    expect_refused(
+      lid_and_spout + "4. The pot of claim two, with a cord.",
+      `line 4: a reference can only be renumbered if it's written in digits, as in "of claim 1"`
+        + hint,
+    )
+
+    expect_refused(
+      lid_and_spout + "4. The pot of the second claim, with a cord.",
+      `line 4: the word "claim" has to be part of a reference, such as "claim 1", "claims 1 to 3" `
+        + `or "any preceding claim"`
+        + hint,
+    )
   })
 }
 

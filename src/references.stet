@@ -70,28 +70,16 @@ const max_joint_size = 48
 
 const preceding_words = ["preceding", "previous", "foregoing"]
 
-// These point to claims without their numbers, as in "any preceding claim" or "the claims above".
+// A reference takes in these too, as in "any of the above claims 1 to 3".
 const vague_words = [
   "preceding", "previous", "foregoing", "above", "earlier", "prior", "aforementioned", "aforesaid",
   "hereinbefore", "following", "subsequent", "below",
-]
-
-// These may come between a vague word and "claim", as in "any of the previous method claims".
-const qualifiers = [
-  "one", "of", "the", "other", "dependent", "independent", "method", "apparatus", "product",
-  "system",
 ]
 
 // A claim's number that's written in one of these ways is refused, since it can't be rewritten.
 const number_words = [
   "one", "two", "three", "four", "five", "six", "seven", "eight", "nine", "ten", "eleven", "twelve",
   "twenty", "thirty", "forty", "fifty", "sixty", "seventy", "eighty", "ninety",
-]
-
-// The word that's read from "2nd" is "nd".
-const place_words = [
-  "first", "second", "third", "fourth", "fifth", "sixth", "seventh", "eighth", "ninth", "tenth",
-  "eleventh", "twelfth", "twentieth", "st", "nd", "rd", "th", "last", "main", "parent",
 ]
 
 // These aren't "claim" run together with the word before it, as "ofclaim" is.
@@ -130,11 +118,11 @@ const units = [
 // ends any list that comes before it.
 pub fn find(written: Str) -> List<Reference> {
   text = marks.replaced(written, mark)
-  var input = scan.new(text), found = List<Found>(), words = List<Str>()
+  var input = scan.new(text), found = List<Found>(), last_word: Str = ""
   while not input.is_at_end() {
     if input.eat(mark) {
       _ = input.eat_chars_while(c => marks.is_in_word(c) or c == '-')
-      words.push(mark)
+      last_word = mark
       continue
     }
 
@@ -152,17 +140,16 @@ pub fn find(written: Str) -> List<Reference> {
       if found.last() is some(last) and word_start < last.end {
         continue  // It's inside a range, as in "claims 1 to claim 3".
       } else if next_number(text, input.offset()) is some((joint, first)) and joint.is_empty() {
-        if words.last() == "between" { fail WordingError.range }
+        if last_word == "between" { fail WordingError.range }
         list = number_list(text, first, is_plural, is_plural and offers_choice(lead))
         found.push(Found { ..list[0], start, word_start })
         found.extend(list[1..])
       } else if names_preceding(lead, is_plural) {
         if begins_with_number(text[input.offset()..]) { fail WordingError.unreadable }
         found.push(Found { item: :preceding, start, word_start, end: input.offset() })
-      } else if is_vague(words, text[input.offset()..]) {
-        fail WordingError.range
-      } else if ends_with_place(words) or begins_with_number(text[input.offset()..]) {
-        fail WordingError.unreadable
+      } else if not is_next_to_mark(text[..word_start], text[input.offset()..]) {
+        if begins_with_number(text[input.offset()..]) { fail WordingError.unreadable }
+        fail WordingError.stray_word
       }
     } else if is_garbled_claim(word, text[input.offset()..])
         or (found.last() is some(last)
@@ -170,7 +157,7 @@ pub fn find(written: Str) -> List<Reference> {
       fail WordingError.unreadable
     }
 
-    words.push(word)
+    last_word = word
   }
 
   grouped(text, found)
@@ -247,10 +234,19 @@ fn names_preceding(lead: Str, is_plural: Bool) -> Bool {
   if is_plural { offers_choice(rest) and rest.ends_with(" of the ") } else { rest == "any " }
 }
 
-// Whether the words end as those before "claim" do in "the second claim".
-fn ends_with_place(words: [Str]) -> Bool {
-  words.last_items(2) is ["the", place] and (place_words.has(place) or place.ends_with("teenth"))
+// Whether the word or number on either side of a "claim" is marked. One that's beyond a comma or a
+// semicolon is in another phrase, and was marked for its own sake.
+fn is_next_to_mark(before: Str, after: Str) -> Bool {
+  (up_to_term, term) =
+    unicode.split_suffix_where(unicode.split_suffix_where(before, is_in_gap).0, is_in_term)
+  (up_to_term.ends_with(mark) and marks.ends_with_word(term))
+    or unicode.split_prefix_where(after, is_in_gap).1.starts_with(mark)
 }
+
+fn is_in_gap(c: Char) -> Bool { not marks.is_in_word(c) and c is not ',' | ';' | '\x01' }
+
+// A term is a whole word or number, such as "owner's", "last-mentioned" or "1,000".
+fn is_in_term(c: Char) -> Bool { marks.is_in_word(c) or c is '-' | '\'' | '’' | '.' | ',' }
 
 // Whether a number in any form comes next, after no more than a label and punctuation. One that
 // follows a comma or a semicolon begins another phrase.
@@ -285,20 +281,6 @@ fn ends_list_in_words(text: Str, last_end: Size, word: Str, end: Size) -> Bool {
     and end - last_end <= within_reach(text[last_end..]).size
     and could_join(text[last_end..end - word.size])
     and ends_clause(text[end..])
-}
-
-// Whether a "claim" that has no number, between these words and this text, stands for other claims.
-fn is_vague(before: [Str], after: Str) -> Bool {
-  if before.last_items(3).any(word => word == "preceding" or word == "foregoing") { return true }
-  if before.last_items(3) is ["one" | "more", "of", "the"] { return true }
-  if before.last_where(word => not qualifiers.has(word)) is some(word)
-      and (word is "any" | "all" or vague_words.has(word)) {
-    return true
-  }
-
-  rest = after.trim_start()
-  next = first_word(rest)
-  vague_words.has(next) and ends_clause(rest[next.size..])
 }
 
 // Reads on from the first number of a list such as "1, 2 or 4". A quantity mustn't be taken for a

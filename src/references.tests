@@ -241,7 +241,7 @@ test "a part of a claim doesn't end a list" {
   expect cited("the kettle of claims 1(a), with a lid.") == ["1"]
 }
 
-test "a range that has no numbers, or no end, is refused" {
+test "a range that has no numbers is refused" {
   range = each(
     "the preceding claim",
     "the preceding claims",
@@ -250,7 +250,6 @@ test "a range that has no numbers, or no end, is refused" {
     "all of the preceding claims",
     "one or more of the preceding claims",
     "none of the preceding claims",
-    "claims 1 to 3 et seq",
     "any preceding dependent claim",
     "any of the foregoing kettle claims",
     "any earlier claim",
@@ -261,6 +260,17 @@ test "a range that has no numbers, or no end, is refused" {
     "any other claim",
     "any one of the claims",
     "any claim between claim 1 and claim 3",
+    "one of the claims",
+    "one or more of the claims",
+    "all of the claims",
+  )
+
+  expect cited("the kettle of {range}{each(".", ", with a lid.")}") fails :stray_word
+}
+
+test "a range that has no end, or an unknown link, is refused" {
+  range = each(
+    "claims 1 to 3 et seq",
     "one between claims 1 and 3",
     "claim 1 et seq",
     "claim 1 onwards",
@@ -270,9 +280,6 @@ test "a range that has no numbers, or no end, is refused" {
     "claim 1 and the following",
     "claims 1, 2, etc",
     "claim 1 up through claim 3",
-    "one of the claims",
-    "one or more of the claims",
-    "all of the claims",
   )
 
   expect cited("the kettle of {range}{each(".", ", with a lid.")}") fails :range
@@ -299,12 +306,35 @@ test "a claim can't be cited by its place, or spelled out in a list" {
   expect cited("the pot of claim 1{link}three{each(".", ", with a lid.")}") fails _
 }
 
-test "the word claim can be used in other ways" {
-  expect cited("a way to pay any insurance claim, in which the claim is checked.").is_empty()
-  expect cited("a way to pay a claim above a limit.").is_empty()
-  expect cited("a way to pay the health claim.").is_empty()
-  expect cited("a way to pay a first claim, 3 days after said first claim is made.").is_empty()
-  expect cited("a way to reclaim 5 liters, with one claim in 3 paid.").is_empty()
+test "the word claim can be used in other ways, but only with a mark" {
+  text = each(
+    `a way to pay any insurance \claim, in which the \claim is checked.`,
+    `a way to pay a \claim above a limit.`,
+    `a way to pay the \health claim.`,
+    `a way to pay a \first claim, 3 days after said first claim \is made.`,
+    `a way to reclaim 5 liters, with one \claim in 3 paid.`,
+    `a way to pay the "\health" claim(s), or a claim (\dental).`,
+  )
+
+  expect cited(text).is_empty()
+  expect cited(text.replace(`\`, "")) fails :stray_word
+}
+
+test "a mark doesn't excuse the word claim from beyond another word, a number or a comma" {
+  text = each(
+    `the pot of \the second claim.`,
+    `the pot of \the 2 claims.`,
+    `a way to claim no. \3 prizes.`,
+    `a \claim form for a claim.`,
+    `the pot of the previous pot claims, \2 or \3 mm thick.`,
+    `a way to \pay; claims being checked.`,
+    `a way to \pay, claims being checked.`,
+  )
+
+  expect cited(text) fails :stray_word
+}
+
+test "other words near a reference don't hide it" {
   expect cited("joining the pot of claim 1 to two pipes and one, two or three lids.") == ["1"]
   expect cited("the pot of claim 1, two or three lids being on it.") == ["1"]
   expect cited("the kettle of any one of claims 1 or 2, above a flame.") == ["1", "2"]

@@ -18,6 +18,7 @@ pub type WordingError =
   | nothing_precedes
   | quantity(Text)
   | unreadable
+  | stray_word
 
 pub WordingError is Shown {
   fn text(self) -> Text {
@@ -33,6 +34,8 @@ pub WordingError is Shown {
         + "or put \"claim\" before each claim's number and a comma after it"
       :unreadable =>
         "a reference can only be renumbered if it's written in digits, as in \"of claim 1\""
+      :stray_word => "the word \"claim\" has to be part of a reference, such as \"claim 1\", "
+        + "\"claims 1 to 3\" or \"any preceding claim\""
     }
 
     "{problem}. A backslash (\\) before a word or a number marks it as ordinary text"

@@ -205,7 +205,7 @@ test "a claim with a known link and no label can always be made independent" {
 }
 
 test "a claim that becomes dependent and then independent has its words back" {
-  subject = each("A kettle", "An urn", "Tea", "A way to claim a prize")
+  subject = each("A kettle", "An urn", "Tea", `A way to \claim a prize`)
   text = subject + each(".", ", with a lid.", ": a lid; and a tap.")
   dependent = moved(text, 2) else panic("{text} can't be moved")
   expect cited(dependent) == [3] and moved(dependent, none) == text
@@ -339,11 +339,11 @@ const misleading_phrases = [
   "^any ^claim below a limit",
   "^preceding ^claim",
   "any ^preceding ^claim",
-  "^one ^of ^the ^claims",
+  "one of ^the ^claims",
   "^claims ^above",
   "^claim ^3 prizes",
   "^Claim ^3 days after",
-  "^claim ^no. ^3",
+  "^claim ^no. 3",
   "^claim #^3",
   "^claim ^0",
   "^claims ^1 to 3",
@@ -352,7 +352,7 @@ const misleading_phrases = [
   "^claim (^2)",
   "^cl. ^2",
   "^ofclaim ^2",
-  "^the ^second ^claim",
+  "the ^second ^claim",
   "the ^2nd ^claim",
   "^re-^claim ^5 liters",
 ]
@@ -395,7 +395,7 @@ test "a mark on the words after a number doesn't change how that number is read"
 test "a mark elsewhere doesn't excuse \"claims\" with one number" {
   expect cited(`A player who claims 3 \prizes.`) fails :range
   expect cited(`The pot of claims 1 to three, with \2 lids.`) fails :range
-  expect cited(`The pot of \any preceding claim.`) fails :range
+  expect cited(`The pot of \any preceding claim.`) fails :stray_word
   expect cited(`The pot of claims 1 2 \and 3.`) fails :range
 }
 
@@ -494,6 +494,7 @@ test "each refusal of a phrase mentions the backslash" {
     "claim 3 days",
     "claim two",
     "claim 0",
+    "an insurance claim",
     "tin. 2. A lid",
   )
   message = { Wording.parse("The pot of {phrase}.").text() } catch e { "{e}" }
