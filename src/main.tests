@@ -709,3 +709,63 @@ test "a claim that depends on any preceding claim needs that claim's features" w
     expect answers(resin_and_dye("any preceding claim")) == ["no", "no"]
   })
 }
+
+fn oil_or(compound: Str) -> Text {
+  """
+    1. An oil.
+       introduces: oil
+    2. A wax.
+       introduces: wax
+    3. A blend of water and the oil of claim 1 or {compound}.
+       introduces: water
+
+    Product: Polish
+       has: wax; water
+    """
+}
+
+test "a compound's number isn't taken for a claim" with scenarios {
+  with_sample(() => {
+    compound = each(
+      "2'-deoxyuridine",
+      "2H-pyran",
+      "2-(methylamino)ethanol",
+      "2\u{2032}-deoxyuridine",
+      "2\u{2011}propanol",
+    )
+
+    expect refusal(oil_or(compound), line: 5).contains("2 could be a claim or a quantity")
+  })
+}
+
+test "a marked compound keeps its number, and isn't an alternative" with scenarios {
+  with_sample(() => {
+    text = oil_or(`\2'-deoxyuridine`)
+    expect printed(text) == [
+      "1. An oil.",
+      "2. A blend of water and the oil of claim 1 or 2'-deoxyuridine.",
+      "3. A wax.",
+    ]
+    expect answers(text) == ["no", "no", "yes"]
+  })
+}
+
+const listed_kit = """
+  1. A pot.
+  2. A pan.
+  3. The pan of claim 2, with a lid.
+  4. A kit comprising: 1) the pan of claim 3, 2) a cup, and 3) a tray.
+  """
+
+test "an item's number isn't taken for a claim" with scenarios {
+  with_sample(() => { expect refusal(listed_kit, line: 4).contains("backslash") })
+}
+
+test "a marked item keeps its number when a claim is added" with scenarios {
+  with_sample(() => {
+    write_file("pot.txt", listed_kit.replace("2) a cup", `\2) a cup`))
+    press(open("pot.txt"), "awith a spout.\rs", "Saved 5 claims.")
+    expect printed(read_file("pot.txt") else "")[4]
+      == "5. A kit comprising: 1) the pan of claim 4, 2) a cup, and 3) a tray."
+  })
+}

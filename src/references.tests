@@ -383,3 +383,9 @@ test "a long list is in doubt before most words, unless it's written as the prog
   expect cited("the pot of any one of claims 1, 2 or 4 cups.") fails :quantity("4")
   expect cited("the pot of any one of claims 1, 2 or 4 housed in a box.") == ["1", "2", "4"]
 }
+
+test "a parenthesis that closes something, a claim's part or a dash doesn't spoil a list" {
+  expect phrases("the pot (see claim 1 or 2).") == ["claim 1 or 2"]
+  expect phrases("the pot of claim 1(a) or 2(b).") == ["claim 1(a) or 2"]
+  expect cited("the pot of any of claims 1-3.") == ["1-3"]
+}
