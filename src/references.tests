@@ -389,3 +389,51 @@ test "a parenthesis that closes something, a claim's part or a dash doesn't spoi
   expect phrases("the pot of claim 1(a) or 2(b).") == ["claim 1(a) or 2"]
   expect cited("the pot of any of claims 1-3.") == ["1-3"]
 }
+
+// Lists whose last number has no "claim" of its own.
+const lists = [
+  "claim 1 or 2",
+  "claims 1 and 2",
+  "claim 1, 3 or no. 2",
+  "claims 1 to 2",
+  "any of claims 3, 1-2",
+  "claim 3 or claim 1 or 2",
+]
+
+// Unicode has no category for apostrophes and primes, and files some hyphens with the symbols.
+const apostrophes = "'`\u{b4}\u{2bc}\u{2018}\u{2019}\u{201b}\u{ff07}"
+const primes = "\u{2b9}\u{2ba}\u{2032}\u{2033}\u{2034}\u{2035}\u{2036}\u{2037}\u{2057}"
+const other_hyphens = "\u{2043}\u{2212}"
+
+test "a listed number that runs into more of a term or a unit is refused, and no other" {
+  for code in 0x21..0x1_0000 {
+    next = Char.of(u32(code)) else continue
+    if next.is_digit() { continue }
+    is_term = unicode.is_letter(next)
+      or unicode.category(next) is :dash_punctuation
+      or (apostrophes + primes + other_hyphens + ")").contains("{next}")
+
+    list = lists[code % lists.size]
+    is_refused = { cited("the oil of {list}{next}(é) in water.").is_empty() } catch _ { true }
+    expect is_refused == (is_term or next is '%' | '°')
+  }
+}
+
+test "any number of a list can be in doubt, unless it has a \"claim\" of its own" {
+  rest = each("a", "'", "′-ol", "‑ol", "-(ol)", ")")
+  expect cited("the oil of {lists[each(0..lists.size)]}{rest}.") fails :quantity("2")
+  expect cited("the oil of claim 1, 2{each("or 3", "and 3")}.") fails :quantity("2")
+  own = each("claim 1 or claim 2", "claims 1 to claim 2", "claims 1 - claim no. 2", "claim 2")
+  expect cited("the oil of {own}{rest}.") succeeds
+}
+
+test "a listed number can come before a \")\" just if a \"(\" is still open" (opens: List<Bool>) {
+  var before = "", depth = 0
+  for is_opening in opens {
+    before.add(if is_opening { "(x " } else { "y) " })
+    depth = if is_opening { depth + 1 } else { max(depth - 1, 0) }
+  }
+
+  text = "a kit {before}of {lists[each(0..lists.size)]}) a cup."
+  if depth > 0 { expect cited(text) succeeds } else { expect cited(text) fails :quantity("2") }
+}
