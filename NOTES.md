@@ -20,6 +20,7 @@
 - Claims are numbered from 1 in outline order, with each claim's dependents straight after it. A file with gaps or another order is renumbered as it's opened or printed, even one that the program saved, and then counts as unsaved. Among siblings, and at the top level, the next is the earliest in the file whose branch cites nothing in a sibling's branch that's still to be placed.
 - A reference is a number in digits after "claim" or "claims", in any case and with or without "no." or "#". So is each number of "claim 1, 2 or 4", "claims 1 and 2" and "claim 1 and 2, with a lid", but not the 2 of "claim 1 and 2 cups".
 - A number that could be either a claim or a quantity is refused. That's a cited one with a common unit or more of a term after it ("claim 3 days", "claim 1 or 2-propanol"), the last of a list if it seems to count something ("claim 1, 2 or 3 cups"), and one that's joined to a reference but has no unit or plural ("claim 1 and 2 heated", "claim 1 (or 2)"). "Any one of claims 1, 2 or 4 housed in a box" isn't in doubt, since that's how a reference is written afresh.
+- A number that's only near a reference, as in "claim 1 and 2-propanol", isn't a listed one, so it's neither renumbered nor refused for its hyphen. Every dash counts as a hyphen, so "claim 1 or 2—wherein" is refused.
 - A reference that's written another way is refused: "claim two", "claim II", "claim (2)", "cl. 2", "ofclaim 2" or "claim 1 or two".
 - A reference names alternatives if its claims are joined by "or" or "and/or", as in "claim 1, 2 or 4", "claim 1 or claim 2" and "claim 1 or any of claims 3 to 5". So does a list after "claims" that has a range, or follows "any of", "any one of" or "one of". In any other list an "and" begins another reference. A link may be repeated after the "or", as in "or according to claim 2", but other words begin another reference, as in "claim 1 or the pan of claim 2".
 - A range follows "claims", and has "to", "through" or a dash between two claims that exist, the lower first. It takes in the claims whose numbers lie between them.

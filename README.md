@@ -65,6 +65,8 @@ Each claim begins on a line of its own. So a wording is refused if it has a peri
 
 Cite claims in digits. A range needs "claims", so "claim 1 to 3" is refused, and so is a count that looks like one, as in "joining the pot of claim 1 to 2 pipes". Also refused are "claim two", and a number that could be either a claim or a quantity, as in "claim 1, 2 or 3 cups". "Claim 1 or claim 2," is always understood.
 
+A listed number that has no "claim" of its own is refused if it runs straight into a letter, an apostrophe, a prime, any hyphen that doesn't make a range, or a ")" that closes nothing. That's the 2 of "claim 1 or 2H-pyran", "claim 1 or 2'-deoxyuridine" and "1) the pan of claim 3, 2) a cup". Mark it, as in `\2) a cup`, or put "claim" before it. "(See claim 1 or 2)" and "claim 1(a) or 2(b)" name alternatives.
+
 The whole word "claim" or "claims", in any case, is refused wherever it isn't part of a reference, unless it's marked, or the word or number next to it is. So "any of the previous composition claims" and "the last-mentioned claim" are refused, and so is "an insurance claim" until you write `an insurance \claim` or `an \insurance claim`. A mark that's beyond a comma or a semicolon doesn't count. "Reclaimed" and "claimant" are other words.
 
 You have the last word. A backslash at the start of a word or a number marks it as ordinary text, as in `any \claim below` or `claim 1, \2 or \3 cups`. What's marked is never part of a reference or a range, never begins another claim, and is never renumbered or refused. The backslash is saved and shown on the screen, and `--print` leaves it out. Any other backslash, as in `a\b`, is an ordinary character. To print one at the start of a word, write two, as in `C:\\temp`.
@@ -95,7 +97,7 @@ A list of single numbers is renumbered in place, and a range or "any preceding c
 - An edit or a file is refused if a reference would be misread once it was written afresh. "Any preceding claim holds tea" would become "claim 1 or 3 holds tea", where the 3 could be a quantity, and "claim 1(a) or 2(b)" would lose its parts. The message names the claim. Put a comma after its reference, or reword it.
 - "The pot of claim 1 or the pan of claim 2" has two references, so it's charted by claim 1 alone. Write "the pot or pan of claim 1 or 2". Words that narrow a reference, as in "any preceding claim except claim 3", don't change its alternatives.
 - A claim needn't end with a period. So a pasted claim is cut short if it breaks before a line that's laid out like a saved tag or example: three spaces and "introduces:" or "mentions:", or a blank line and "Product:" or "Earlier invention:". A line with no period of its own, such as "introduces: a gas", is taken for a tag too. Join that line to the one above, or put a backslash before its first word.
-- A cited number needn't have its own "claim", so a list is read by the words around it, and that can go wrong with no warning. The 2 of "claim 1 and 2 inhibits" isn't renumbered, and nor is the 1 of "claim 3 when dependent on 1". Put "claim" before such a number. The quantities of "claim 1 or 2 steel cups", "any one of claims 1 to 3, 5 or 6 steel cups" and "to claim 3 prizes" are renumbered, so mark them, as in `to claim \3 prizes`.
+- A cited number needn't have its own "claim", so a list is read by the words around it, and that can go wrong with no warning. The 2 of "claim 1 and 2 inhibits" isn't renumbered, and nor is the 1 of "claim 3 when dependent on 1". Put "claim" before such a number. The quantities of "claim 1 or 2 steel cups", "any one of claims 1 to 3, 5 or 6 steel cups" and "to claim 3 prizes" are renumbered, and so is the step of "claim 3, 2. a cup". Mark them, as in `to claim \3 prizes`.
 - A file with a refused phrase doesn't open, even if an earlier version saved it. The message gives the line, and a backslash is the way in, as in `the first \claim`.
 - A reference without the word "claim" is missed. "The pot of any of the above" and "the pot of clause 3" are charted as independent claims, with no warning.
 - Case doesn't tell features apart. "CO" and "Co" are one feature, so the chart can show a false match, and a save keeps just the first spelling. Spell such names out, as in "cobalt".

@@ -108,7 +108,7 @@ pub fn Citation.renumbered(self, renumbering: Renumbering, scope: Scope) -> Cita
   Citation { form: afresh(ordered), targets: ordered, after: @after }
 }
 
-// Whether it's like "claim 1(a) or 2" or "claim 1 or 2b".
+// Whether it's like "claim 1(a) or 2" or "claim 1 or claim 2b".
 fn Citation.names_parts(self) -> Bool {
   @words().lower_ascii().replace("claim(s)", "").contains("(")
     or (@after.chars.first() is some(c) and (c == '(' or unicode.is_letter(c)))

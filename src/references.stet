@@ -30,6 +30,10 @@ const phrase_marks = ascii_set(",.;:()[]")
 const list_marks = ascii_set(",;&")
 const clause_marks = ascii_set(",.;:)")
 
+// Apostrophes, the accents that are typed for them, primes, and a hyphen that isn't a dash.
+const term_marks = "'\u{2018}\u{2019}\u{201b}\u{ff07}`\u{b4}"
+  + "\u{2032}\u{2033}\u{2034}\u{2035}\u{2036}\u{2037}\u{2057}\u{2043}"
+
 // The text between two numbers is a joint. These are compared with one, so they have no spaces.
 const labels = ["no.", "no", "nos.", "nos", "number", "numbers", "#"]
 
@@ -327,6 +331,14 @@ fn number_list(text: Str, first: Span, is_plural: Bool, is_choice: Bool) -> List
   last = spans[kept_count - 1]
   if is_open_ended(text[last.end..]) { fail WordingError.range }
 
+  for at in 1..kept_count {
+    number = spans[at]
+    has_own_claim = text[spans[at - 1].end..number.start].contains("claim")
+    if not has_own_claim and links.get(at) != :dash and runs_on(text, number) {
+      fail WordingError.quantity(text[number.start..number.end])
+    }
+  }
+
   // This is how a list is written afresh, so its length mustn't cast doubt on it.
   is_standard = is_choice and links.filter(link => link is :either | :both) == [:either]
   if could_be_quantity(text, last, if is_standard { 2 } else { kept_count }) {
@@ -418,6 +430,27 @@ fn continues_number(text: Str) -> Bool {
     or (text.strip_prefix("-") is some(rest) and rest.trim_prefix(mark).bytes is ['a'..='z', ..])
 }
 
+// Whether a number could begin a term such as "2H-pyran" or "2'-ol", or be an item's, as in "2) a
+// cup".
+fn runs_on(text: Str, number: Span) -> Bool {
+  next = text[number.end..].chars.first() else return false
+  unicode.is_letter(next)
+    or is_dash(next)
+    or term_marks.contains("{next}")
+    or (next == ')' and not has_open_parenthesis(text[..number.start]))
+}
+
+fn has_open_parenthesis(text: Str) -> Bool {
+  var closed = 0
+  for byte in reverse text.bytes {
+    if byte == ')' { closed += 1 }
+    if byte == '(' { closed -= 1 }
+    if closed < 0 { return true }
+  }
+
+  false
+}
+
 // Whether the number before this text counts something, as in "2 cups" or "2 or more lids".
 fn is_counted(text: Str) -> Bool {
   noun = first_word(from_next_word(text))
@@ -459,9 +492,10 @@ fn without_claim(joint: Str) -> Str { without_any(joint, ["claims", "claim", "cl
 // Whether a joint is "to", "through" or a dash. Any other range is refused.
 fn is_range_joint(joint: Str) -> Bool {
   link = without_claim(joint)
-  link is "to" | "through"
-    or (link != "" and link.chars.all(c => c == '−' or unicode.category(c) is :dash_punctuation))
+  link is "to" | "through" or (link != "" and link.chars.all(is_dash))
 }
+
+fn is_dash(c: Char) -> Bool { c == '−' or unicode.category(c) is :dash_punctuation }
 
 table list_link(joint: Str) -> Link? {
   ","                                    => :comma
