@@ -1,7 +1,8 @@
 // Types into the built program, PROGRAM, on a terminal of its own, and checks what it draws.
 //
 // One file has 10,000 claims and 50 examples, which is more than any real patent. The other has 200
-// claims that each depend on all before them, and so more routes than could ever be listed.
+// claims that each depend on all before them, and so more routes than could ever be listed. Longer
+// lists of that kind keep the program busy while it's stopped.
 import csv
 import exec
 import io
@@ -93,6 +94,11 @@ fn main() {
 
   // "Ends" matches two claims, "Pot 1" none, and each other product all but one.
   check_chart(claims: 199, examples: 40, matches: 2 + 38 * 198)
+
+  stop_while_typing(500, gap: 200ms, stop: :terminate)
+  for count in [500, 1000] {
+    for stop in Stop.all { stop_while_typing(count, gap: 0s, stop: stop) }
+  }
 }
 
 fn check_chart(claims: Int, examples: Int, matches: Int) {
@@ -105,8 +111,8 @@ fn check_chart(claims: Int, examples: Int, matches: Int) {
   if found != matches { panic("the chart has {found} matches, and not {matches}") }
 }
 
-// Opens a file, takes each step within `limit`, quits, and returns what the file then holds.
-fn play(file: Str, steps: [(Text, Text)], limit: Duration) -> Text {
+// Starts the program on a file with this text.
+fn start_on(file: Str) -> exec.Child {
   program = settings.program("PROGRAM") else panic("PROGRAM isn't set")
   options = exec.Start {
     input: :terminal,
@@ -118,6 +124,12 @@ fn play(file: Str, steps: [(Text, Text)], limit: Duration) -> Text {
 
   io.save("claims.txt", file)
   :started(child) = exec.start("{program} claims.txt", options) else panic("it didn't start")
+  child
+}
+
+// Opens a file, takes each step within `limit`, quits, and returns what the file then holds.
+fn play(file: Str, steps: [(Text, Text)], limit: Duration) -> Text {
+  child = start_on(file)
   terminal = Exec.stream(child, :input) else panic("it has no terminal")
   var screen = tui.Pane.new(80, 24, 0)
   for (keys, expected) in steps {
@@ -134,4 +146,86 @@ fn play(file: Str, steps: [(Text, Text)], limit: Duration) -> Text {
   if not exec.wait_for_end(child) is :exited(0) { panic("it didn't end cleanly") }
 
   io.read_text("claims.txt")
+}
+
+// No route introduces a feature below the first two claims, so a search for flags tries them all.
+fn antibodies(count: Int) -> Text {
+  var blocks = List<Text>()
+  for number in 1..=count {
+    blocks.push(
+      if number <= 2 {
+        "{number}. An antibody.\n   introduces: a; b; c\n"
+      } else {
+        "{number}. The antibody of any preceding claim.\n   mentions: a; b; c\n"
+      }
+    )
+  }
+
+  blocks.join("\n")
+}
+
+type Stop = terminate | close_terminal
+
+// The program, with a product that hasn't been saved.
+type Session { child: exec.Child, terminal: net.ConnId, screen: tui.Pane }
+
+fn Session.with_kit(count: Int) -> Session {
+  io.remove_tree("recovered-claims")
+  child = start_on(antibodies(count))
+  terminal = Exec.stream(child, :input) else panic("it has no terminal")
+  var session = Session { child, terminal, screen: tui.Pane.new(80, 24, 0) }
+  session.press("", "1. An antibody.")
+  session.press("pKit\r", "Added Kit.")
+  session
+}
+
+fn Session.press(edit self, keys: Str, expected: Str) {
+  @terminal.add(keys.bytes)
+  wait_for(@terminal, edit @screen, expected)
+}
+
+// Types the keys with no wait for the screen, and shows what's drawn in the next while.
+fn Session.type_ahead(edit self, keys: Str, time: Duration) {
+  @terminal.add(keys.bytes)
+  end = Clock.monotonic() + time
+  while Clock.monotonic() < end {
+    output = tasks.limit_waits(10ms, () => @terminal.next()) catch _ { continue }
+    _ = @screen.push(output else panic("it ended by itself"))
+  }
+}
+
+// Stops the program, and returns the draft that it kept.
+fn Session.stop(take self, stop: Stop) -> Text {
+  match stop {
+    :terminate => {
+      _ = Exec.signal(@child, :term, false)
+      while tasks.limit_waits(30s, () => @terminal.next()) is not none {}
+    }
+    :close_terminal => _ = Net.close(@terminal)
+  }
+
+  if not tasks.limit_waits(30s, () => exec.wait_for_end(@child)) is :killed(_) {
+    panic("it didn't end by the signal")
+  }
+
+  io.read_text("recovered-claims/1.txt") catch e { panic("the draft wasn't kept: {e}") }
+}
+
+// Types a claim with a gap after each key, and stops the program straight after the last.
+fn stop_while_typing(count: Int, gap: Duration, stop: Stop) {
+  words = "A kit comprising an antibody and a vial."
+  var session = Session.with_kit(count)
+  session.press("n{words[..5]}", words[..5])
+  for at in 5..words.size { session.type_ahead(words[at..at + 1], gap) }
+
+  shown = session.screen.frame(0).text()
+  if session.stop(stop) != antibodies(count) + "\nProduct: Kit\n" { panic("the draft has changed") }
+
+  kept = io.read_text("recovered-claims/2.txt").trim()
+  if not words.starts_with(kept) { panic("it kept {kept}, which wasn't typed") }
+  for end in 5..=words.size {
+    if shown.contains(words[..end]) and kept.size < words[..end].trim().size {
+      panic("it showed {words[..end]}, but only kept {kept}")
+    }
+  }
 }
