@@ -231,13 +231,8 @@ fn App.chart_changes(self) -> Text {
 
 // Selects the next claim that's flagged, going on from the top after the last.
 pub fn App.select_next_flag(edit self) {
-  count = @contents.tree.size()
-  for step in 1..=count {
-    at = (@selected + step) % count
-    if not coverage.flagged(@contents.tree, at).is_empty() { return @select(at) }
-  }
-
-  @say("Nothing is flagged.")
+  next = coverage.all_flags(@contents.tree).min_by(at => (at <= @selected, at))
+  @select(next else return @say("Nothing is flagged."))
 }
 
 pub fn App.select(edit self, at: Int) { @selected = nearest(at, @contents.tree.size()) }

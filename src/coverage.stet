@@ -112,6 +112,21 @@ pub fn flagged(tree: Outline, at: Size) -> List<Text> {
   tree.claims[at].mentions.filter(feature => routes.search(tree, at, :not_introducing(feature)))
 }
 
+// Returns each claim's position once for every flag that it has. This runs for every key, so the
+// claims that mention one feature share their search.
+pub fn all_flags(tree: Outline) -> List<Size> {
+  var mentioned_by = Map<Str, List<Size>>(), found = List<Size>()
+  for at, item in tree.claims {
+    for feature in item.mentions { mentioned_by.get_or_insert(feature, []).push(at) }
+  }
+
+  for feature, claims in mentioned_by {
+    found.append(routes.search_each(tree, claims, :not_introducing(feature)))
+  }
+
+  found
+}
+
 // Returns those of a claim's alternatives that have a route with no introduction of the feature.
 pub fn flag_causes(tree: Outline, at: Size, feature: Str) -> List<Size> {
   require at < tree.claims.size

@@ -66,10 +66,6 @@ pub fn Draft.column(self, example: Size) -> List<Bool> {
   coverage.column(@tree, @examples[example].features)
 }
 
-pub fn Draft.flag_count(self) -> Int {
-  List.filled_by(@tree.size(), at => coverage.flagged(@tree, at).size).sum()
-}
-
 // Returns a short name for each example, such as P1, P2 and E1.
 pub fn Draft.labels(self) -> List<Text> {
   var counts = Map<Kind, Int>()

@@ -166,6 +166,43 @@ pub fn search(tree: Outline, at: Size, condition: Condition) -> Bool {
 
   claim result == has_route(tree.claims, at, condition)
 
+  var ruled_out = Set<Size>()
+  search_past(tree, at, condition, edit ruled_out)
+}
+
+// Returns those of the claims that have such a route. No search goes where an earlier one failed.
+pub fn search_each(tree: Outline, starts: [Size], condition: Condition) -> List<Size> {
+  require every at in starts { at < tree.claims.size }
+
+  claim every at: Size {
+    result.has(at) == (starts.has(at) and has_route(tree.claims, at, condition))
+  }
+
+  var found = List<Size>(), ruled_out = Set<Size>()
+  for done, start in starts {
+    invariant have_no_route(tree.claims, ruled_out, condition)
+    invariant every at: Size {
+      found.has(at) == (starts[..done].has(at) and has_route(tree.claims, at, condition))
+    }
+
+    if search_past(tree, start, condition, edit ruled_out) { found.push(start) }
+  }
+
+  found
+}
+
+spec fn have_no_route(claims: [Claim], ruled_out: Set<Size>, condition: Condition) -> Bool {
+  every at in ruled_out { not has_route(claims, at, condition) }
+}
+
+// Passes over the claims in `ruled_out`, and adds any others that it finds to have no route.
+fn search_past(tree: Outline, at: Size, condition: Condition, edit ruled_out: Set<Size>) -> Bool {
+  require at < tree.claims.size
+  proved require have_no_route(tree.claims, ruled_out, condition)
+
+  claim result == has_route(tree.claims, at, condition)
+  claim have_no_route(tree.claims, ruled_out, condition)
+
   // A claim's ancestors are on all of its routes, and are often the only one.
   var current = at, has_one_route = true
   loop {
@@ -180,13 +217,15 @@ pub fn search(tree: Outline, at: Size, condition: Condition) -> Bool {
     current = tree.parent(current) else break
   }
 
-  has_one_route or explore(tree, at, condition)
+  has_one_route or explore(tree, at, condition, edit ruled_out)
 }
 
-fn explore(tree: Outline, at: Size, condition: Condition) -> Bool {
+fn explore(tree: Outline, at: Size, condition: Condition, edit ruled_out: Set<Size>) -> Bool {
   require at < tree.claims.size
+  proved require have_no_route(tree.claims, ruled_out, condition)
 
   claim result == has_route(tree.claims, at, condition)
+  claim have_no_route(tree.claims, ruled_out, condition)
 
   var waiting: List<Size> = [at], seen = Set.of([at])
   while waiting.pop() is some(current) {
@@ -209,13 +248,19 @@ fn explore(tree: Outline, at: Size, condition: Condition) -> Bool {
         other == current or waiting.has(other) or is_dead_end(tree.claims, other, seen, condition)
       }
 
-      invariant every i in done..alternatives.size { seen.has(alternatives[i]) }
+      invariant every i in done..alternatives.size {
+        seen.has(alternatives[i]) or ruled_out.has(alternatives[i])
+      }
 
-      if seen.add(next) { waiting.push(next) }
+      if not ruled_out.has(next) and seen.add(next) { waiting.push(next) }
     }
   }
 
-  proof dead_ends_have_no_route(tree.claims, at, seen, condition)
+  prove every other in seen { not has_route(tree.claims, other, condition) } by {
+    dead_ends_have_no_route(tree.claims, other, seen, condition)
+  }
+
+  ruled_out.add_all(seen)
   false
 }
 
@@ -224,12 +269,13 @@ spec fn leads_on(claims: [Claim], at: Int, other: Int, condition: Condition) -> 
   has_route(claims, at, condition) or not has_route(claims, other, condition)
 }
 
-// Whether a route can't end at a claim, or go on from it to one that hasn't been seen.
+// Whether a route can't end at a claim, or go on from it to an open one that hasn't been seen.
 spec fn is_dead_end(claims: [Claim], at: Int, seen: Set<Size>, condition: Condition) -> Bool {
   if not (0 <= at < claims.size and meets(claims[at], condition)) { return true }
 
   alternatives = claims[at].wording.alternatives()
-  alternatives.size > 0 and every next in alternatives { seen.has(next) }
+  alternatives.size > 0
+    and every next in alternatives { seen.has(next) or not has_route(claims, next, condition) }
 }
 
 proof fn dead_ends_have_no_route(claims: [Claim], at: Size, seen: Set<Size>, condition: Condition) {
@@ -240,7 +286,7 @@ proof fn dead_ends_have_no_route(claims: [Claim], at: Size, seen: Set<Size>, con
 
   if at < claims.size and meets(claims[at], condition) {
     prove every next in claims[at].wording.alternatives() {
-      if next < at { not has_route(claims, next, condition) }
+      if next < at and seen.has(next) { not has_route(claims, next, condition) }
     } by {
       dead_ends_have_no_route(claims, next, seen, condition)
     }

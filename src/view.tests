@@ -74,6 +74,16 @@ test "! goes to the next flag, from either side of it" {
   expect unflagged.press("!").contains("Nothing is flagged.")
 }
 
+test "! takes the flagged claims in order, whichever features they mention" {
+  mentions = ["lid", "", "tap; lid", "tap", ""]
+  var screen =
+    Screen.of(List.filled_by(5, at => "{at + 1}. A pot.\nmentions: {mentions[at]}\n").join(""))
+
+  for expected in [2, 3, 0, 2] {
+    expect screen.press("!").contains("! 4 flagged") and screen.state.selected == expected
+  }
+}
+
 test "Enter shows a claim against every example" {
   var screen = Screen.of(sample)
   shown = screen.press("j\r")
