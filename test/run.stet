@@ -95,6 +95,8 @@ fn main() {
   // "Ends" matches two claims, "Pot 1" none, and each other product all but one.
   check_chart(claims: 199, examples: 40, matches: 2 + 38 * 198)
 
+  for at, keys in waiting_keys { stop_behind(keys, Stop.all[at % Stop.all.size]) }
+
   stop_while_typing(500, gap: 200ms, stop: :terminate)
   for count in [500, 1000] {
     for stop in Stop.all { stop_while_typing(count, gap: 0s, stop: stop) }
@@ -227,5 +229,23 @@ fn stop_while_typing(count: Int, gap: Duration, stop: Stop) {
     if shown.contains(words[..end]) and kept.size < words[..end].trim().size {
       panic("it showed {words[..end]}, but only kept {kept}")
     }
+  }
+}
+
+// Each of these can be repeated with no claim or product lost. They type, go from claim to claim,
+// look for a flag, tag, reword, move, undo and redo, and write the chart.
+const waiting_keys = ["nx", "\x1b[Fk", "!", "m \r", "e\r", "JK", "uU", "c", "\x1b[F\rq"]
+
+// Stops the program with as many keys waiting as a terminal holds, which could take it minutes.
+fn stop_behind(keys: Str, stop: Stop) {
+  io.remove("claim-chart.csv")
+  var session = Session.with_kit(1000)
+  session.press("nA vial.\r", "Added claim 1001.")
+  session.press("\x1b[H", "Introduces: a; b; c")
+  session.type_ahead(keys.repeat(4000 / keys.size), 200ms)
+
+  kept = session.stop(stop)
+  if kept.count("The antibody of") != 998 or not kept.ends_with("\nProduct: Kit\n") {
+    panic("the draft isn't whole, with {keys} waiting")
   }
 }
