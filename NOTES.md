@@ -9,7 +9,7 @@
 3. A feature is flagged exactly when a claim mentions it, and some route from that claim has no introduction of it.
 4. Renumbering never changes what a claim says. A claim's alternatives stay the same claims through every edit, save and print, unless I reword or move it, or delete one of them, and its other references always do. It never touches a word or number that I've marked.
 5. Lifting a feature never changes what the claim that it came from covers, and never makes any claim cover more.
-6. What I save is what I get back, marks included, and my work is never lost or overwritten without my say.
+6. What I save is what I get back, marks included, and my work is never lost or overwritten without my say, even when the program is busy.
 7. In a list where no claim has a second reference, and nor does my new wording, a rewording that cites only lower-numbered claims is never refused for the order of the claims.
 8. If a list with my new wording would open from a file with no renumbering, the rewording is accepted, and changes no number and no other claim's words.
 9. Each `yes` and `no` in `claim-chart.csv` agrees with the chart on the screen, for the same claim and example, even those that are scrolled out of view.

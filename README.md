@@ -41,7 +41,7 @@ A new wording changes no number if the list would open from a file that way. Oth
 
 When a claim is made independent, its "The" becomes "A" or "An". That goes by spelling: it's "An" before a small a, e, i, o or u, but "A" before a word that begins with "use", "uti", "eu", or "uni" other than "unin". Where that's wrong, as in "A hourglass" or "An one-way valve", edit the wording.
 
-Your file changes only when you save. After Ctrl-C, a signal such as SIGTERM or a closed terminal, unsaved work is put in `recovered-claims/`, in the working folder. So is any text that you were typing.
+Your file changes only when you save. After Ctrl-C, a signal such as SIGTERM or a closed terminal, unsaved work is put in `recovered-claims/`, in the working folder. So is any text that you were typing, at least as far as the screen had shown it. If you've typed ahead of the screen, the program goes on with those keys for two seconds after a signal, and drops the rest.
 
 ## The file
 It's plain text, so a numbered list of claims can be pasted into it and opened. A claim depends on what its first reference names. Later references are only renumbered.
@@ -100,6 +100,7 @@ A list of single numbers is renumbered in place, and a range or "any preceding c
 - A cited number needn't have its own "claim", so a list is read by the words around it, and that can go wrong with no warning. The 2 of "claim 1 and 2 inhibits" isn't renumbered, and nor is the 1 of "claim 3 when dependent on 1". Put "claim" before such a number. The quantities of "claim 1 or 2 steel cups", "any one of claims 1 to 3, 5 or 6 steel cups" and "to claim 3 prizes" are renumbered, and so is the step of "claim 3, 2. a cup". Mark them, as in `to claim \3 prizes`.
 - A file with a refused phrase doesn't open, even if an earlier version saved it. The message gives the line, and a backslash is the way in, as in `the first \claim`.
 - A reference without the word "claim" is missed. "The pot of any of the above" and "the pot of clause 3" are charted as independent claims, with no warning.
+- After a signal, the program has a minute to finish the key that it's on and keep your work. The slowest lists are those in which every claim depends on all before it. There that took under 10 seconds with 1,000 claims of 20 features each and 50 examples, and with 5,000 claims of three features each and two examples. Beyond those sizes it can't be promised, so save often. Nor can it if whatever sent the signal kills the program sooner.
 - Case doesn't tell features apart. "CO" and "Co" are one feature, so the chart can show a false match, and a save keeps just the first spelling. Spell such names out, as in "cobalt".
 
 ## What's proved
@@ -167,7 +168,8 @@ A *simple list* is one in which no claim depends on several, and none has a rang
 - That a rewording which cites only lower-numbered claims is never refused for their order, if no claim has a second reference. Every one is tried, in every such list of up to six claims.
 - The order that a file's claims are put in, and that a file is only refused for its order if it has none. Random files are compared with a plain model.
 - The spreadsheet's heading, each claim's words in it, its quoting, and that it's refused with no claims or no examples. After random edits, its cells are compared with the screen's. Writing it is tried with a failing disk, and with two copies at once.
+- That a busy program stops in time to keep your work. The built program is stopped with keys waiting, in lists of 500 and 1,000 claims.
 - Saving with a full disk, a power cut or two copies at once, and noticing at the end that the file has changed.
-- The screen, which edit each key makes, the order of the lists of features, and treating names that differ in case or in invisible characters as one feature.
+- The screen, its count of flags, which edit each key makes, the order of the lists of features, and treating names that differ in case or in invisible characters as one feature.
 
 The chart goes by the tags. Nothing checks that they agree with a claim's words.

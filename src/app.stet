@@ -49,6 +49,8 @@ pub data App {
   future: List<Snapshot> = [],
   comparison: Comparison? = none,
   has_quit: Bool = false,
+  // When a signal to stop was first noticed.
+  stopping_since: MonotonicTime? = none,
 }
 
 pub fn App.open(path: Path) -> App {

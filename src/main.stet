@@ -4,6 +4,7 @@
 import cli
 import screen_io { ScreenIo }
 import system
+import tasks
 import terminal
 import extra/term_ui as ui
 import ./app { App }
@@ -28,8 +29,22 @@ data Options {
 
 Options is cli.Cli { file as "FILE" }
 
-// How long the program has to finish after a signal such as SIGTERM.
-const time_to_stop = 5s
+// How long the program has to finish after a signal such as SIGTERM. It can't stop in the middle of
+// a key, and one key can take many seconds in a very long list.
+const time_to_stop = 1m
+
+// How much of that time goes to keys that were typed ahead of the screen. The rest are dropped.
+const time_for_waiting_keys = 2s
+
+// A signal is only noticed at a wait, and there's none between keys that were read together.
+fn has_time_for_keys(edit state: App) -> Bool {
+  if tasks.yield_now() { return true }
+
+  now = Clock.monotonic()
+  since = state.stopping_since else now
+  state.stopping_since = since
+  now - since < time_for_waiting_keys
+}
 
 // Takes over the terminal, runs the view until it ends, and then puts the terminal back.
 fn run_on_screen(edit state: App) -> ui.Ending {
@@ -37,7 +52,7 @@ fn run_on_screen(edit state: App) -> ui.Ending {
   options = ui.Options { uses_mouse: false }
   (ending, received) = terminal.full_screen(time_to_stop, screen => with ScreenIo = screen.io() {
     ui.run(edit state, options, (edit current, edit provider) => with ui.View = edit provider {
-      view.show(edit current)
+      if has_time_for_keys(edit current) { view.show(edit current) }
     })
   })
 

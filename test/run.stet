@@ -201,12 +201,12 @@ fn Session.stop(take self, stop: Stop) -> Text {
   match stop {
     :terminate => {
       _ = Exec.signal(@child, :term, false)
-      while tasks.limit_waits(30s, () => @terminal.next()) is not none {}
+      while tasks.limit_waits(15s, () => @terminal.next()) is not none {}
     }
     :close_terminal => _ = Net.close(@terminal)
   }
 
-  if not tasks.limit_waits(30s, () => exec.wait_for_end(@child)) is :killed(_) {
+  if not tasks.limit_waits(15s, () => exec.wait_for_end(@child)) is :killed(_) {
     panic("it didn't end by the signal")
   }
 
@@ -239,13 +239,13 @@ const waiting_keys = ["nx", "\x1b[Fk", "!", "m \r", "e\r", "JK", "uU", "c", "\x1
 // Stops the program with as many keys waiting as a terminal holds, which could take it minutes.
 fn stop_behind(keys: Str, stop: Stop) {
   io.remove("claim-chart.csv")
-  var session = Session.with_kit(1000)
-  session.press("nA vial.\r", "Added claim 1001.")
+  var session = Session.with_kit(500)
+  session.press("nA vial.\r", "Added claim 501.")
   session.press("\x1b[H", "Introduces: a; b; c")
   session.type_ahead(keys.repeat(4000 / keys.size), 200ms)
 
   kept = session.stop(stop)
-  if kept.count("The antibody of") != 998 or not kept.ends_with("\nProduct: Kit\n") {
+  if kept.count("The antibody of") != 498 or not kept.ends_with("\nProduct: Kit\n") {
     panic("the draft isn't whole, with {keys} waiting")
   }
 }
