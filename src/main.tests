@@ -769,3 +769,39 @@ test "a marked item keeps its number when a claim is added" with scenarios {
       == "5. A kit comprising: 1) the pan of claim 4, 2) a cup, and 3) a tray."
   })
 }
+
+fn kit_of(reference: Str) -> Text {
+  "1. A pot.\n2. A lid.\n3. A stand.\n4. A kit comprising the parts of {reference}.\n"
+}
+
+test "a range that means all of its claims is refused, with what to write instead" with scenarios {
+  with_sample(() => {
+    reference = each(
+      "all of claims 1 to 3",
+      "all claims 1 to 3",
+      "each of claims 1 to 3",
+      "every one of claims 1-3",
+    )
+
+    message = refusal(kit_of(reference), line: 4)
+    expect [`"any one of"`, `"and"`, "backslash"].all(advice => message.contains(advice))
+  })
+}
+
+test "any one of a range names alternatives, and all of a list depends on its first"
+    with scenarios {
+  with_sample(() => {
+    expect printed(kit_of("any one of claims 1 to 3")) == [
+      "1. A pot.",
+      "2. A lid.",
+      "3. A stand.",
+      "4. A kit comprising the parts of any one of claims 1 to 3.",
+    ]
+    expect printed(kit_of("all of claims 1, 2 and 3")) == [
+      "1. A lid.",
+      "2. A stand.",
+      "3. A pot.",
+      "4. A kit comprising the parts of all of claims 3, 1 and 2.",
+    ]
+  })
+}
