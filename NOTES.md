@@ -26,6 +26,7 @@
 - A range follows "claims", and has "to", "through" or a dash between two claims that exist, the lower first. It takes in the claims whose numbers lie between them.
 - "Any preceding claim" names every lower-numbered claim, or in a new claim every claim, and is refused if there's none. So does "the preceding claims" after "any of", "any one of" or "one of", and each with "previous" or "foregoing".
 - Any other range is refused, and a file that has one isn't opened until it's mended. That's "claim 1 to 3", and two numbers that are joined by a word such as "until", or by any symbol other than a dash, "&" and ordinary punctuation. "Claim 1 to 90" is a range unless a common unit follows, such as "degrees". Also refused are "between claims 1 and 3", "claim 1 et seq", and "claims" with one number that doesn't end its clause.
+- A range after "all", "each", "every" or "both" is refused wherever it stands in its list, as in "all of claims 1 and 3 to 5", and with "the" or "said" before "claims". So is "each one of the preceding claims". Single numbers are accepted there, but are never written afresh, so a deletion that would take one out of "every one of claims 1, 2 and 3" is refused.
 - A claim depends on each alternative of its first reference, and inherits what all of its routes have. Its later references are only renumbered.
 - A claim's parent is the nearest claim that all of its routes pass through. With none, it's at the top level, and nothing can be lifted from it.
 - If an edit gives another claim a new parent, that claim's branch goes just after the last new sibling's branch that anything in it cites. If a deletion leaves it one alternative, and it cites no new sibling's branch, it becomes that claim's last child. Those that go to the same place keep their order. Rule 8 comes first, so after a rewording that leaves the list in order, none of them moves.

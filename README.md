@@ -87,6 +87,8 @@ So that your remarks aren't lost, `c` asks before it replaces a file that you've
 ## Multiple dependent claims
 A reference can name alternatives: "claim 2 or 3", "claim 1 or claim 2", "any one of claims 1 to 3", "any of claims 1-3 and 5" or "any preceding claim". Plain "claims 1 and 2" depends on claim 1, and only cites claim 2.
 
+A range always names alternatives, so one that comes straight after "all", "each", "every" or "both" is refused, with or without "of" or "one of". Write "any one of claims 1 to 3", or list the claims, as in "all of claims 1, 2 and 3".
+
 A *route* runs from a claim up to an independent one, taking one alternative at each step. A claim matches an example that has every feature along some route, and a mention is flagged if any route lacks its introduction. The details name the alternatives behind a match or a flag. "Inherits" and "lacks" list what every route needs, so an example can lack none of that while no route fits it.
 
 A claim's parent is the nearest claim that all its routes pass through, and a lift goes there. With none, it stands at the top level. To move a claim that has several alternatives under another, edit its wording. It also moves by itself if an edit to another claim gives it a new parent. Deleting a branch takes its claims out of the alternatives that others depend on, but any later reference to one of them blocks the deletion.
@@ -96,6 +98,7 @@ A list of single numbers is renumbered in place, and a range or "any preceding c
 ## Limits
 - An edit or a file is refused if a reference would be misread once it was written afresh. "Any preceding claim holds tea" would become "claim 1 or 3 holds tea", where the 3 could be a quantity, and "claim 1(a) or 2(b)" would lose its parts. The message names the claim. Put a comma after its reference, or reword it.
 - "The pot of claim 1 or the pan of claim 2" has two references, so it's charted by claim 1 alone. Write "the pot or pan of claim 1 or 2". Words that narrow a reference, as in "any preceding claim except claim 3", don't change its alternatives.
+- Words after a range are missed. "The parts of claims 1 to 3 together" is charted as a choice of those claims, and may be rewritten as "any one of claims 1, 3 or 4 together". So is a range that other words part from its "all", as in "all three of claims 1 to 3". List such claims with "and".
 - A claim needn't end with a period. So a pasted claim is cut short if it breaks before a line that's laid out like a saved tag or example: three spaces and "introduces:" or "mentions:", or a blank line and "Product:" or "Earlier invention:". A line with no period of its own, such as "introduces: a gas", is taken for a tag too. Join that line to the one above, or put a backslash before its first word.
 - A cited number needn't have its own "claim", so a list is read by the words around it, and that can go wrong with no warning. The 2 of "claim 1 and 2 inhibits" isn't renumbered, and nor is the 1 of "claim 3 when dependent on 1". Put "claim" before such a number. The quantities of "claim 1 or 2 steel cups", "any one of claims 1 to 3, 5 or 6 steel cups" and "to claim 3 prizes" are renumbered, and so is the step of "claim 3, 2. a cup". Mark them, as in `to claim \3 prizes`.
 - A file with a refused phrase doesn't open, even if an earlier version saved it. The message gives the line, and a backslash is the way in, as in `the first \claim`.

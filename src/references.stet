@@ -63,7 +63,10 @@ const quantifiers = [
   "any one or more of", "one or more of", "either", "any",
 ]
 
-// It also takes in these, as in "any of the dependent claims 2 or 3".
+// After one of these, a list means all of its claims, and not a choice of them.
+const all_words = ["all", "each", "every", "both"]
+
+// A reference also takes in these, as in "any of the dependent claims 2 or 3".
 const adjectives = ["the", "said", "dependent", "independent"]
 
 // It only takes in these after a quantifier, since they could be the claim's subject.
@@ -74,7 +77,7 @@ const max_joint_size = 48
 
 const preceding_words = ["preceding", "previous", "foregoing"]
 
-// A reference takes in these too, as in "any of the above claims 1 to 3".
+// It takes in these too, as in "any of the above claims 1 to 3".
 const vague_words = [
   "preceding", "previous", "foregoing", "above", "earlier", "prior", "aforementioned", "aforesaid",
   "hereinbefore", "following", "subsequent", "below",
@@ -167,7 +170,8 @@ pub fn find(written: Str) -> List<Reference> {
   grouped(text, found)
 }
 
-// Puts alternatives together in one reference. Commas only join those that lead up to an "or".
+// Puts alternatives together in one reference. Commas only join those that lead up to an "or". A
+// range is always read as alternatives, so it fails if one means all of its claims.
 fn grouped(text: Str, found: [Found]) -> List<Reference> {
   var references = List<Reference>(), end = found.size, leads_to_or = false
   for at, first in reverse found {
@@ -176,6 +180,10 @@ fn grouped(text: Str, found: [Found]) -> List<Reference> {
     if leads_to_or or first.is_bound { continue }
 
     items = found[at..end].map(each => each.item)
+    if items.any(item => item is not :number(_)) and ends_with_all(text[..first.word_start]) {
+      fail WordingError.all_of_range
+    }
+
     start = if items is [:number(_)] { first.word_start } else { first.start }
     references.push(Reference { start, end: found[end - 1].end, items })
     end = at
@@ -227,6 +235,18 @@ fn without_words(text: Str, phrases: [Str]) -> Str? {
   }
 
   none
+}
+
+// Whether a reference with these words, after this text, is like "every one of claims 1 and 2".
+pub fn means_all(before: Str, words: Str) -> Bool {
+  lead = before.lower_ascii() + words.lower_ascii().cut_text("claim").0
+  ends_with_all(marks.replaced(lead, mark))
+}
+
+// Whether the text before a "claim" ends like "all", "each of the" or "every one of".
+fn ends_with_all(before: Str) -> Bool {
+  lead = without_modifiers(before, has_kinds: true)
+  without_words(without_words(lead, ["one of", "of"]) else lead, all_words) is not none
 }
 
 // Whether a lead has "any of", "any one of" or "one of".

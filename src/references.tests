@@ -437,3 +437,15 @@ test "a listed number can come before a \")\" just if a \"(\" is still open" (op
   text = "a kit {before}of {lists[each(0..lists.size)]}) a cup."
   if depth > 0 { expect cited(text) succeeds } else { expect cited(text) fails :quantity("2") }
 }
+
+test "a range is refused after all, each, every or both" {
+  lead = each("all", "each", "every", "both") + each(" ", " of ", " one of ", " of the ")
+  list = each("claims 1 to 3", "claims 1-3 and 5", "claims 1 and 3 to 5")
+  expect cited("a kit of {each("", "claim 7 or ")}{lead}{list}.") fails :all_of_range
+  expect cited("a kit of each one of the preceding claims.") fails :all_of_range
+}
+
+test "a range is a choice if that word is marked, is part of another, or isn't just before it" {
+  lead = each(`\all of`, "overall", "catch-all", "each pot of", "all of any one of")
+  expect cited("a kit of {lead} claims 1 to 3.") == ["1-3"]
+}

@@ -14,6 +14,7 @@ pub type WordingError =
   | two_claims(Text)
   | bad_number(Text)
   | range
+  | all_of_range
   | backward_range
   | nothing_precedes
   | quantity(Text)
@@ -28,6 +29,8 @@ pub WordingError is Shown {
       :bad_number(number) => "there's no claim {number}"
       :range => "a range of claims can't be renumbered unless it's like \"claims 1 to 3\" "
         + "or \"any preceding claim\""
+      :all_of_range => "a range can't stand for all of its claims, so write \"any one of\", "
+        + "or list the claims with \"and\""
       :backward_range => "a range of claims has to go from a lower number to a higher one"
       :nothing_precedes => "no claim precedes this one"
       :quantity(number) => "{number} could be a claim or a quantity, so reword the quantity, "
@@ -157,7 +160,8 @@ pub spec fn is_rewritten(before: Wording, after: Wording, renumbering: Renumberi
 }
 
 // Returns none if a reference has to be written afresh, and would then be read as something else,
-// as "any preceding claim holds" would once it's "claim 1 or 3 holds".
+// as "any preceding claim holds" would once it's "claim 1 or 3 holds". That's always so if it means
+// all of its claims, since it would be written as a choice of them.
 pub fn Wording.renumbered(self, renumbering: Renumbering, scope: Scope) -> Wording? {
   claim if result is some(changed) { is_rewritten(self, changed, renumbering) }
   claim if every citation in @citations { stays_in_place(citation, renumbering) } {
@@ -170,7 +174,12 @@ pub fn Wording.renumbered(self, renumbering: Renumbering, scope: Scope) -> Wordi
     invariant if every other in @citations { stays_in_place(other, renumbering) } { not is_afresh }
 
     changed = try citation.renumbered(renumbering, scope)
-    is_afresh = is_afresh or changed.form != citation.form
+    if changed.form != citation.form {
+      before = if done == 0 { @opening } else { @citations[done - 1].after }
+      if references.means_all(before, citation.words()) { return none }
+      is_afresh = true
+    }
+
     citations.push(changed)
   }
 

@@ -495,6 +495,7 @@ test "each refusal of a phrase mentions the backslash" {
     "claim two",
     "claim 0",
     "an insurance claim",
+    "all of claims 1 to 3",
     "tin. 2. A lid",
   )
   message = { Wording.parse("The pot of {phrase}.").text() } catch e { "{e}" }
@@ -547,8 +548,9 @@ test "a wording that speaks of all of some claims never comes to offer a choice 
     + each(" ", " of ", " one of ")
     + each("", "the ", "the preceding ", "said method ")
   list = each("claims 1 to 3", "claims 1, 2-4", "claims 1 and 2 through 4", "claims")
-  words = after_any_edit("A kit of {lead}{list}, in a box.") catch _ { return }
-  if words is some(text) { expect text == "A kit of {lead}{list}, in a box." }
+  typed = "A kit of {lead}{list}, in a box."
+  saved = after_any_edit(typed) catch _ { none }
+  expect saved is none or saved == typed
 }
 
 test "all of a list of single claims keeps its words, or the edit is refused" {
