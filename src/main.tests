@@ -805,3 +805,40 @@ test "any one of a range names alternatives, and all of a list depends on its fi
     ]
   })
 }
+
+test "either of two claims, or one or more of them, are alternatives" with scenarios {
+  with_sample(() => {
+    reference = "{each("either of", "one or more of", "either one of")} claims 2 and 3"
+    text = pourer(reference)
+    expect answers(text) == ["yes", "no", "yes", "yes"]
+
+    process = open("pot.txt")
+    expect not screen(process).contains("renumbered") and not screen(process).contains("unsaved")
+    press(process, "jds", "Saved 3 claims.")
+    expect printed(read_file("pot.txt") else "")[2] == "3. The pot of claim 2, with a knob."
+  })
+}
+
+test "plain \"claims 2 and 3\" depends on the first alone" with scenarios {
+  with_sample(() => {
+    expect printed(pourer("claims 2 and 3"))[2..]
+      == ["3. The pot of claim 1, with a lid.", "4. The pot of claims 3 and 2, with a knob."]
+    expect answers(pourer("claims 2 and 3")) == ["yes", "yes", "no", "no"]
+  })
+}
+
+fn pourer(reference: Str) -> Text {
+  """
+    1. A pot.
+       introduces: pot
+    2. The pot of claim 1, with a lid.
+       introduces: lid
+    3. The pot of claim 1, with a spout.
+       introduces: spout
+    4. The pot of {reference}, with a knob.
+       introduces: knob
+
+    Product: Pourer
+       has: pot; spout; knob
+    """
+}
