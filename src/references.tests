@@ -449,3 +449,13 @@ test "a range is a choice if that word is marked, is part of another, or isn't j
   lead = each(`\all of`, "overall", "catch-all", "each pot of", "all of any one of")
   expect cited("a kit of {lead} claims 1 to 3.") == ["1-3"]
 }
+
+// This goes by the program's own list, so that it covers any phrase that's added there.
+test "each phrase that picks from some claims makes them alternatives, however they're joined" {
+  quantifier = quantifiers[each(0..quantifiers.size)]
+  if not quantifier.ends_with(" of") { return }
+
+  list = each("2 and 3", "2 & 3", "2, 3", "1, 2, and 3", "2 or 3", "1 and 2 or 3")
+  phrase = "{quantifier} {each("", "the ", "the preceding method ")}claims {list}"
+  expect phrases("the pot of {phrase}, with the lid of claim 7.") == [phrase, "claim 7"]
+}
