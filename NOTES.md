@@ -22,9 +22,9 @@
 - A number that could be either a claim or a quantity is refused. That's a cited one with a common unit or more of a term after it ("claim 3 days", "claim 1 or 2-propanol"), the last of a list if it seems to count something ("claim 1, 2 or 3 cups"), and one that's joined to a reference but has no unit or plural ("claim 1 and 2 heated", "claim 1 (or 2)"). "Any one of claims 1, 2 or 4 housed in a box" isn't in doubt, since that's how a reference is written afresh.
 - A number that's only near a reference, as in "claim 1 and 2-propanol", isn't a listed one, so it's neither renumbered nor refused for its hyphen. Every dash counts as a hyphen, so "claim 1 or 2—wherein" is refused.
 - A reference that's written another way is refused: "claim two", "claim II", "claim (2)", "cl. 2", "ofclaim 2" or "claim 1 or two".
-- A reference names alternatives if its claims are joined by "or" or "and/or", as in "claim 1, 2 or 4", "claim 1 or claim 2" and "claim 1 or any of claims 3 to 5". So does a list after "claims" that has a range, or follows "any of", "any one of" or "one of". In any other list an "and" begins another reference. A link may be repeated after the "or", as in "or according to claim 2", but other words begin another reference, as in "claim 1 or the pan of claim 2".
+- A reference names alternatives if its claims are joined by "or" or "and/or", as in "claim 1, 2 or 4", "claim 1 or claim 2" and "claim 1 or any of claims 3 to 5". So does a list after "claims" that has a range, or follows "any of", "any one of", "one of", "either of" or "one or more of". In any other list an "and" begins another reference. A link may be repeated after the "or", as in "or according to claim 2", but other words begin another reference, as in "claim 1 or the pan of claim 2".
 - A range follows "claims", and has "to", "through" or a dash between two claims that exist, the lower first. It takes in the claims whose numbers lie between them.
-- "Any preceding claim" names every lower-numbered claim, or in a new claim every claim, and is refused if there's none. So does "the preceding claims" after "any of", "any one of" or "one of", and each with "previous" or "foregoing".
+- "Any preceding claim" names every lower-numbered claim, or in a new claim every claim, and is refused if there's none. So does "the preceding claims" after "any of", "any one of" or "one of", and each with "previous" or "foregoing". After "either of" or "one or more of" it's refused.
 - Any other range is refused, and a file that has one isn't opened until it's mended. That's "claim 1 to 3", and two numbers that are joined by a word such as "until", or by any symbol other than a dash, "&" and ordinary punctuation. "Claim 1 to 90" is a range unless a common unit follows, such as "degrees". Also refused are "between claims 1 and 3", "claim 1 et seq", and "claims" with one number that doesn't end its clause.
 - A range after "all", "each", "every" or "both" is refused wherever it stands in its list, as in "all of claims 1 and 3 to 5", and with "the" or "said" before "claims". So is "each one of the preceding claims". Single numbers are accepted there, but are never written afresh, so a deletion that would take one out of "every one of claims 1, 2 and 3" is refused.
 - A claim depends on each alternative of its first reference, and inherits what all of its routes have. Its later references are only renumbered.

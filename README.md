@@ -85,7 +85,7 @@ Each claim is worded as `--print` gives it, and the last cell is for your remark
 So that your remarks aren't lost, `c` asks before it replaces a file that you've changed, or a different chart from an earlier run. `o` overwrites it, remarks and all. To keep them, press `Esc` and rename that file first.
 
 ## Multiple dependent claims
-A reference can name alternatives: "claim 2 or 3", "claim 1 or claim 2", "any one of claims 1 to 3", "any of claims 1-3 and 5" or "any preceding claim". Plain "claims 1 and 2" depends on claim 1, and only cites claim 2.
+A reference can name alternatives: "claim 2 or 3", "claim 1 or claim 2", "any one of claims 1 to 3", "any of claims 1-3 and 5", "either of claims 2 and 3", "one or more of claims 2 and 3" or "any preceding claim". Plain "claims 1 and 2" depends on claim 1, and only cites claim 2.
 
 A range always names alternatives, so one that comes straight after "all", "each", "every" or "both" is refused, with or without "of" or "one of". Write "any one of claims 1 to 3", or list the claims, as in "all of claims 1, 2 and 3".
 

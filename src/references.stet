@@ -249,13 +249,13 @@ fn ends_with_all(before: Str) -> Bool {
   without_words(without_words(lead, ["one of", "of"]) else lead, all_words) is not none
 }
 
-// Whether a lead has "any of", "any one of" or "one of".
-fn offers_choice(lead: Str) -> Bool { lead.starts_with("any of ") or lead.contains("one of ") }
+// Whether a lead has a quantifier such as "any one of" or "either of".
+fn offers_choice(lead: Str) -> Bool { lead.contains(" of ") }
 
 // Whether a lead is like that of "any preceding claim" or "any of the preceding claims".
 fn names_preceding(lead: Str, is_plural: Bool) -> Bool {
   rest = without_words(lead, preceding_words) else return false
-  if is_plural { offers_choice(rest) and rest.ends_with(" of the ") } else { rest == "any " }
+  if is_plural { rest == "any of the " or rest.ends_with("one of the ") } else { rest == "any " }
 }
 
 // Whether the word or number on either side of a "claim" is marked. One that's beyond a comma or a
