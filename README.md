@@ -173,6 +173,6 @@ A *simple list* is one in which no claim depends on several, and none has a rang
 - The spreadsheet's heading, each claim's words in it, its quoting, and that it's refused with no claims or no examples. After random edits, its cells are compared with the screen's. Writing it is tried with a failing disk, and with two copies at once.
 - That a busy program stops in time to keep your work. The built program is stopped with keys waiting, in lists of 500 and 1,000 claims.
 - Saving with a full disk, a power cut or two copies at once, and noticing at the end that the file has changed.
-- The screen, its count of flags, which edit each key makes, the order of the lists of features, and treating names that differ in case or in invisible characters as one feature.
+- The screen, its count of flags, where `!` goes, which edit each key makes, the order of the lists of features, and treating names that differ in case or in invisible characters as one feature.
 
 The chart goes by the tags. Nothing checks that they agree with a claim's words.

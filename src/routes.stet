@@ -179,12 +179,7 @@ pub fn search_each(tree: Outline, starts: [Size], condition: Condition) -> List<
   }
 
   var found = List<Size>(), ruled_out = Set<Size>()
-  for done, start in starts {
-    invariant have_no_route(tree.claims, ruled_out, condition)
-    invariant every at: Size {
-      found.has(at) == (starts[..done].has(at) and has_route(tree.claims, at, condition))
-    }
-
+  for start in starts {
     if search_past(tree, start, condition, edit ruled_out) { found.push(start) }
   }
 

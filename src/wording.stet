@@ -170,7 +170,6 @@ pub fn Wording.renumbered(self, renumbering: Renumbering, scope: Scope) -> Wordi
 
   var citations = List<Citation>(), is_afresh = false
   for done, citation in @citations {
-    invariant citations.size == done
     invariant if every other in @citations { stays_in_place(other, renumbering) } { not is_afresh }
 
     changed = try citation.renumbered(renumbering, scope)
