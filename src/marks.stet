@@ -26,4 +26,7 @@ pub fn is_in_word(c: Char) -> Bool { unicode.category(c).label[0] is 'L' | 'M' |
 
 fn begins_with_word(text: Str) -> Bool { text.chars.first() is some(c) and is_in_word(c) }
 
-pub fn ends_with_word(text: Str) -> Bool { text.chars.last() is some(c) and is_in_word(c) }
+// A character has at most four bytes, so there's no need to go through a long text.
+pub fn ends_with_word(text: Str) -> Bool {
+  text.last_bytes(4).chars.last() is some(c) and is_in_word(c)
+}
