@@ -64,6 +64,16 @@ test "it says so if there's no terminal" with scenarios {
   })
 }
 
+test "it takes just one file, and points to --help otherwise" with scenarios {
+  with_sample(() => {
+    ended = run_command(each("", "kettle.txt pot.txt"))
+    expect ended.exit_code == 2 and ended.stderr.contains("--help")
+
+    help = run_command("--help")
+    expect help.exit_code == 0 and help.stdout.contains("--print")
+  })
+}
+
 test "a file that isn't a list of claims is left alone" with scenarios {
   with_sample(() => {
     write_file("list.txt", "milk")
@@ -213,6 +223,15 @@ test "an edit that's undone leaves nothing to save, even with no file" with scen
   })
 }
 
+test "a wording that's accepted as it was leaves nothing to save" with scenarios {
+  with_sample(() => {
+    process = open("kettle.txt")
+    press(process, "\x1b[Be\r", "Nothing changed.")
+    process.type_text("q")
+    expect process.wait_for_exit(5s) == 0
+  })
+}
+
 test "work that can't be kept is printed" with scenarios {
   with_sample(() => {
     process = open("new.txt")
@@ -245,6 +264,18 @@ test "--print gives the renumbered claims alone" with scenarios {
     )
     expect run_command("--print pot.txt") == CommandResult { stdout: two_claims }
     expect run_command("--print missing.txt").exit_code == 1
+  })
+}
+
+test "--print gives nothing for an empty file, and says why it can't read another" with scenarios {
+  with_sample(() => {
+    write_file("empty.txt", "")
+    expect run_command("--print empty.txt") == CommandResult {}
+
+    write_file("old/latin.txt", concat(["1. A caf", [0xe9], "."]))
+    (path, reason) = each(("old/latin.txt", "it isn't UTF-8 text"), ("old", "it's a folder"))
+    ended = run_command("--print {path}")
+    expect ended.exit_code == 1 and ended.stderr.contains(reason)
   })
 }
 

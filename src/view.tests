@@ -8,6 +8,10 @@ with Fs, Disk, FileInfo, FileControl = FakeDisk.new()
 const sample: [u8] = embed "../examples/kettle.txt"
 const right = "\x1b[C"
 const end = "\x1b[F"
+const home = "\x1b[H"
+const up = "\x1b[A"
+const page_up = "\x1b[5~"
+const page_down = "\x1b[6~"
 
 type Screen { state: App, session: ui.Session }
 
@@ -54,6 +58,33 @@ test "the chart scrolls both ways" {
   expect shown.contains("40. A pot.") and shown.contains("P30") and shown.contains("-30 of 30")
 }
 
+test "the paging keys go ten claims at a time, and every key stops at the ends" {
+  var screen = Screen.of(List.filled_by(25, at => "{at + 1}. A pot.\n").join(""))
+  for (key, number) in [
+    (page_down, 11),
+    (page_down, 21),
+    (page_down, 25),
+    (page_up, 15),
+    (home, 1),
+    (up, 1),
+    (end, 25),
+  ] {
+    expect screen.press(key).contains("Claim {number} ") and screen.state.selected == number - 1
+  }
+
+  expect screen.press("").contains("claims 17-25 of 25")
+}
+
+test "claims that are too deep for the window are indented alike, after an ellipsis" {
+  chain = List.filled_by(13, at => "{at + 2}. The pot of claim {at + 1}.\n").join("")
+  var screen = Screen.of("1. A pot.\n" + chain)
+  shown = screen.press(end)
+  indent = "  ".repeat(8) + "└ "
+  expect shown.contains("│   {indent}10. The pot")
+  for number in 11..=14 { expect shown.contains("│   …{indent}{number}. The pot") }
+  expect shown.contains("No features are tagged, so it matches") and shown.contains("everything.")
+}
+
 test "a screen of any size can be drawn" (columns: u8, rows: u8) {
   var screen = Screen.of(sample, (Int(columns), Int(rows)))
   _ = screen.press("jj")
@@ -89,6 +120,30 @@ test "Enter shows a claim against every example" {
   shown = screen.press("j\r")
   expect shown.contains("Claim 2 covers it.") and shown.contains("It lacks: heater; lid")
   expect screen.press("q").contains("Examples") and not screen.session.has_quit()
+}
+
+test "r shows a claim's flags, what it inherits, what else it cites and each example" {
+  var screen = Screen.of("""
+    1. A pot.
+       introduces: pot
+    2. A cup.
+       introduces: cup
+    3. A kit comprising the cup of claim 2 and the pot of claim 1.
+       mentions: pot
+
+    Product: Mug
+       has: cup; pot
+
+    Product: Beaker
+       has: cup
+    """)
+
+  shown = screen.press(end + "r")
+  expect shown.contains("! Not introduced: pot") and shown.contains("Inherits: cup (2)")
+  expect shown.contains("Also cites, but doesn't inherit from: claim 1")
+  (before, some(beaker)) = shown.cut_text("P2 Beaker") else panic("there's no Beaker")
+  expect before.cut_text("P1 Mug").1 is some(mug) and mug.contains("Claim 3 covers it.")
+  expect beaker.contains("It lacks: pot")
 }
 
 test "the help has every key, on a small terminal" {
@@ -155,6 +210,19 @@ test "claims and examples are written from nothing" {
   expect screen.press("DDD").contains("There are no examples yet.")
 }
 
+test "an example can be renamed and deleted, and undo brings it back as the chosen one" {
+  var screen = Screen.of(sample)
+  expect screen.press("E{clear_line}\r").contains("Can't accept that: an example needs a name.")
+  expect screen.state.mode is :typing(:example_name, _)
+  expect screen.press("Acme 2\r").contains("P1 Acme 2")
+
+  shown = screen.press(right + right + "D")
+  expect shown.contains("Deleted Open boiling pan, 1891. Press u to undo.")
+  expect shown.contains("E1 Laboratory flask")
+  expect screen.press("u").contains("E1 Open boiling pan")
+  expect screen.state.example().name == "Open boiling pan, 1891"
+}
+
 test "text that's refused stays, to be corrected" {
   var screen = Screen.of(sample)
   expect screen.press("nTap of claim 19\r").contains("there's no claim 19")
@@ -204,6 +272,17 @@ test "a feature that's unchecked stays in the list" {
   var screen = Screen.of("1. A pot.\nintroduces: base")
   expect screen.press("i ").contains("[ ] base")
   expect screen.press(" ").contains("[x] base")
+}
+
+test "Esc keeps what was unchecked, as one step for undo" {
+  var screen = Screen.of(sample)
+  shown = screen.press("i{down} {escape}")
+  expect screen.state.mode is :browsing and screen.state.introduced() == ["vessel"]
+  expect shown.contains("unsaved") and shown.contains("! 2 flagged")
+  expect screen.chart_after("")[..4] == ["1. ● ● ▲ ▲+", "2. ● ● · ·", "!3. ● · · ·", "4. · ● · ▲+"]
+
+  undone = screen.press("u")
+  expect undone.contains("! 1 flagged") and not undone.contains("unsaved")
 }
 
 test "lifting a feature takes the parent clear of an earlier invention" {
