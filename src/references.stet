@@ -2,7 +2,7 @@
 import scan
 import unicode
 import ./marks
-import ./wording { WordingError }
+import ./wording_error { WordingError }
 
 // Where a claim's number stands in a text.
 pub data Span { start: Size, end: Size }
