@@ -2,10 +2,11 @@
 import scan
 import unicode
 import ./marks
+import ./references/leads { Lead }
+import ./references/words {
+  Span, first_word, from_next_word, goes_on_with, mark, max_joint_size, within_reach, words_of,
+}
 import ./wording_error { WordingError }
-
-// Where a claim's number stands in a text.
-pub data Span { start: Size, end: Size }
 
 // `preceding` stands for a phrase such as "any preceding claim".
 pub type Item = number(Span) | range(low: Span, high: Span) | preceding
@@ -21,9 +22,6 @@ data Found { item: Item, start: Size, word_start: Size, end: Size, is_bound: Boo
 
 // How a number is joined to the one before it. The last two make a range.
 type Link = comma | both | either | dash | up_to
-
-// Stands for a backslash that marks ordinary text. No wording has this character.
-const mark = "\x01"
 
 const digits = ascii_set("0123456789")
 const phrase_marks = ascii_set(",.;:()[]")
@@ -55,32 +53,6 @@ const asides = [
 const link_words = [
   "according", "accordance", "with", "per", "claimed", "recited", "defined", "described", "set",
   "forth",
-]
-
-// A reference to alternatives takes in one of these. Each comes before any that it ends with.
-const quantifiers = [
-  "any one of", "at least one of", "either one of", "anyone of", "one of", "any of", "either of",
-  "any one or more of", "one or more of", "either", "any",
-]
-
-// After one of these, a list means all of its claims, and not a choice of them.
-const all_words = ["all", "each", "every", "both"]
-
-// A reference also takes in these, as in "any of the dependent claims 2 or 3".
-const adjectives = ["the", "said", "dependent", "independent"]
-
-// It only takes in these after a quantifier, since they could be the claim's subject.
-const claim_kinds = ["method", "apparatus", "product", "system", "patent"]
-
-// Numbers that are further apart than this aren't in one list or range.
-const max_joint_size = 48
-
-const preceding_words = ["preceding", "previous", "foregoing"]
-
-// It takes in these too, as in "any of the above claims 1 to 3".
-const vague_words = [
-  "preceding", "previous", "foregoing", "above", "earlier", "prior", "aforementioned", "aforesaid",
-  "hereinbefore", "following", "subsequent", "below",
 ]
 
 // A claim's number that's written in one of these ways is refused, since it can't be rewritten.
@@ -141,17 +113,17 @@ pub fn find(written: Str) -> List<Reference> {
 
     if word == "claim" or word == "claims" {
       word_start = input.offset() - word.size
-      start = lead_start(text[..word_start])
-      lead = text[start..word_start]
+      lead = Lead.ending(text[..word_start])
+      start = lead.start
       is_plural = input.eat("(s)") or word == "claims"
       if found.last() is some(last) and word_start < last.end {
         continue  // It's inside a range, as in "claims 1 to claim 3".
       } else if next_number(text, input.offset()) is some((joint, first)) and joint.is_empty() {
         if last_word == "between" { fail WordingError.range }
-        list = number_list(text, first, is_plural, is_plural and offers_choice(lead))
+        list = number_list(text, first, is_plural, is_plural and lead.offers_choice())
         found.push(Found { ..list[0], start, word_start })
         found.extend(list[1..])
-      } else if names_preceding(lead, is_plural) {
+      } else if lead.names_preceding(is_plural) {
         if begins_with_number(text[input.offset()..]) { fail WordingError.unreadable }
         found.push(Found { item: :preceding, start, word_start, end: input.offset() })
       } else if not is_next_to_mark(text[..word_start], text[input.offset()..]) {
@@ -180,7 +152,7 @@ fn grouped(text: Str, found: [Found]) -> List<Reference> {
     if leads_to_or or first.is_bound { continue }
 
     items = found[at..end].map(each => each.item)
-    if items.any(item => item is not :number(_)) and ends_with_all(text[..first.word_start]) {
+    if items.any(item => item is not :number(_)) and leads.ends_with_all(text[..first.word_start]) {
       fail WordingError.all_of_range
     }
 
@@ -202,60 +174,10 @@ fn is_or(between: Str) -> Bool {
     and joint.chars.all(c => c is 'a'..='z' | ' ' | ',' | '/' | '.' | '#')
 }
 
-// Returns where words such as "any one of the" begin, at the end of the text before a "claim".
-fn lead_start(before: Str) -> Size {
-  described = without_modifiers(before, has_kinds: true)
-  if without_words(described, quantifiers) is some(rest) and without_words(rest, ["the"]) is none {
-    return rest.size
-  }
-
-  without_modifiers(before, has_kinds: false).size
-}
-
-fn without_modifiers(text: Str, has_kinds: Bool) -> Str {
-  var rest = text
-  loop {
-    rest = without_words(rest, adjectives)
-      else without_words(rest, vague_words)
-      else (if has_kinds { without_words(rest, claim_kinds) } else { none })
-      else return rest
-  }
-}
-
-// Takes one of the phrases, and the space after it, off the end of a text. It has to be whole
-// words that aren't marked.
-fn without_words(text: Str, phrases: [Str]) -> Str? {
-  from text
-
-  words = try text.strip_suffix(" ")
-  for phrase in phrases {
-    rest = words.strip_suffix(phrase) else continue
-    is_part = rest.ends_with(mark) or rest.ends_with("-") or marks.ends_with_word(rest)
-    if not is_part { return rest }
-  }
-
-  none
-}
-
-// Whether a reference with these words, after this text, is like "every one of claims 1 and 2".
-pub fn means_all(before: Str, words: Str) -> Bool {
-  lead = before.lower_ascii() + words.lower_ascii().cut_text("claim").0
-  ends_with_all(marks.replaced(lead, mark))
-}
-
-// Whether the text before a "claim" ends like "all", "each of the" or "every one of".
-fn ends_with_all(before: Str) -> Bool {
-  lead = without_modifiers(before, has_kinds: true)
-  without_words(without_words(lead, ["one of", "of"]) else lead, all_words) is not none
-}
-
-// Whether a lead has a quantifier such as "any one of" or "either of".
-fn offers_choice(lead: Str) -> Bool { lead.contains(" of ") }
-
-// Whether a lead is like that of "any preceding claim" or "any of the preceding claims".
-fn names_preceding(lead: Str, is_plural: Bool) -> Bool {
-  rest = without_words(lead, preceding_words) else return false
-  if is_plural { rest == "any of the " or rest.ends_with("one of the ") } else { rest == "any " }
+// Whether a reference, after this text, is like "every one of claims 1 and 2".
+pub fn means_all(before: Str, reference: Str) -> Bool {
+  lead = before.lower_ascii() + reference.lower_ascii().cut_text("claim").0
+  leads.ends_with_all(marks.replaced(lead, mark))
 }
 
 // Whether the word or number on either side of a "claim" is marked. One that's beyond a comma or a
@@ -493,9 +415,6 @@ fn joint_of(between: Str) -> Text {
   "{without_any(joint, labels)}"
 }
 
-// Returns as much of a text as could be part of a reference that comes before it.
-fn within_reach(text: Str) -> Str { text.first_bytes(max_joint_size).cut_text(mark).0 }
-
 // The "(a)" of "claim 1(a)" names a part of that claim.
 fn without_part(text: Str) -> Str {
   if text.bytes is ['(', 'a'..='z', ')', ..] { text[3..] } else { text }
@@ -564,18 +483,4 @@ fn is_open_ended(text: Str) -> Bool {
   open_ends.any(
     ending => text.trim_start().strip_prefix(ending) is some(rest) and ends_clause(rest)
   )
-}
-
-fn first_word(text: Str) -> Str { unicode.split_prefix_where(text, unicode.is_letter).0 }
-
-fn words_of(text: Str) -> List<Str> {
-  unicode.split_where(text, c => not unicode.is_letter(c)).filter(word => word != "")
-}
-
-// These two read past a mark. The "cups" of "claim 1 or 2 \cups" was always ordinary text, and
-// still casts doubt on the 2.
-fn from_next_word(text: Str) -> Str { text.trim_start().trim_prefix(mark) }
-
-fn goes_on_with(text: Str, words: Str) -> Bool {
-  from_next_word(text).first_bytes(max_joint_size).replace(mark, "").starts_with(words)
 }

@@ -452,7 +452,7 @@ test "a range is a choice if that word is marked, is part of another, or isn't j
 
 // This goes by the program's own list, so that it covers any phrase that's added there.
 test "each phrase that picks from some claims makes them alternatives, however they're joined" {
-  quantifier = quantifiers[each(0..quantifiers.size)]
+  quantifier = each(leads.Quantifier.all).words
   if not quantifier.ends_with(" of") { return }
 
   list = each("2 and 3", "2 & 3", "2, 3", "1, 2, and 3", "2 or 3", "1 and 2 or 3")

@@ -3,7 +3,8 @@
 import unicode
 import ./citation { Citation, Part, Scope, is_renamed, stays_in_place }
 import ./marks
-import ./references { Item, Reference, Span }
+import ./references { Item, Reference }
+import ./references/words { Span }
 import ./renumbering { Renumbering }
 import ./wording_error { WordingError }
 
