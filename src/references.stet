@@ -2,7 +2,14 @@
 import scan
 import unicode
 import ./marks
+import ./references/joints {
+  Link, could_join, digits, is_linking, is_or, is_range_joint, is_roman, joint_of, labels, link_of,
+  next_number,
+}
 import ./references/leads { Lead }
+import ./references/quantities {
+  begins_quantity, could_be_quantity, could_be_term_or_item, ends_clause, is_counted, is_measure,
+}
 import ./references/words {
   Span, first_word, from_next_word, goes_on_with, mark, max_joint_size, within_reach, words_of,
 }
@@ -20,41 +27,6 @@ pub data Reference { start: Size, end: Size, items: List<Item> }
 // before if the list names alternatives however they're joined.
 data Found { item: Item, start: Size, word_start: Size, end: Size, is_bound: Bool = false }
 
-// How a number is joined to the one before it. The last two make a range.
-type Link = comma | both | either | dash | up_to
-
-const digits = ascii_set("0123456789")
-const phrase_marks = ascii_set(",.;:()[]")
-const list_marks = ascii_set(",;&")
-const clause_marks = ascii_set(",.;:)")
-
-// Apostrophes, the accents that are typed for them, primes, and a hyphen that isn't a dash.
-const term_marks = "'\u{2018}\u{2019}\u{201b}\u{ff07}`\u{b4}"
-  + "\u{2032}\u{2033}\u{2034}\u{2035}\u{2036}\u{2037}\u{2057}\u{2043}"
-
-// The text between two numbers is a joint. These are compared with one, so they have no spaces.
-const labels = ["no.", "no", "nos.", "nos", "number", "numbers", "#"]
-
-const range_words = [
-  "to", "through", "thru", "throughto", "till", "until", "upto", "uptoandincluding",
-  "toandincluding", "throughandincluding", "upthrough",
-]
-
-// A number that has only these between it and a claim's may be another claim's, as in "claim 1 or
-// alternatively 2". It takes a conjunction, a comma or a semicolon to join them.
-const conjunctions = ["and", "or", "nor", "plus", "well", "to", "through", "thru", "bis"]
-
-const asides = [
-  "alternatively", "optionally", "preferably", "especially", "particularly", "particular", "also",
-  "either", "else", "even", "above", "as", "in", "of", "up",
-]
-
-// These may be repeated after an "or", as in "according to claim 1 or according to claim 2".
-const link_words = [
-  "according", "accordance", "with", "per", "claimed", "recited", "defined", "described", "set",
-  "forth",
-]
-
 // A claim's number that's written in one of these ways is refused, since it can't be rewritten.
 const number_words = [
   "one", "two", "three", "four", "five", "six", "seven", "eight", "nine", "ten", "eleven", "twelve",
@@ -68,29 +40,6 @@ const other_words = ["reclaim", "disclaim", "proclaim", "acclaim", "exclaim", "c
 const open_ends = [
   "et seq", "ff", "onward", "onwards", "or above", "or below", "or later", "or earlier",
   "and following", "and the following", ", etc",
-]
-
-// These begin a new clause, as in "The kettle of claim 1 having a lid".
-const clause_words = [
-  "wherein", "where", "whereby", "which", "with", "further", "comprising", "consisting",
-  "including", "having", "characterized", "characterised",
-]
-
-// A number that comes before one of these doesn't count it, as in "claim 1, 2 or 3 to a patient".
-const uncounted_words = [
-  "and", "or", "to", "in", "into", "on", "onto", "at", "by", "for", "from", "as", "when", "that",
-  "is", "are", "has", "have", "being", "comprises", "consists", "includes", "contains", "made",
-  "adapted", "configured", "used",
-]
-
-// Without one of these, "claim 1 to 90" is taken for a range, which is the safer mistake.
-const units = [
-  "degree", "degrees", "deg", "c", "f", "k", "kelvin", "percent", "ppm", "wt", "times",
-  "nm", "µm", "μm", "microns", "mm", "cm", "m", "km", "meters", "metres", "inches", "feet",
-  "ml", "l", "liters", "litres", "mg", "g", "kg", "grams",
-  "pa", "kpa", "mpa", "mbar", "bar", "psi", "atm", "torr",
-  "v", "kv", "volts", "w", "kw", "watts", "hz", "khz", "mhz", "ghz", "rpm",
-  "seconds", "minutes", "hours", "days",
 ]
 
 // Finds the references in a visible text that's in lower case. What's marked is no part of one, and
@@ -163,15 +112,6 @@ fn grouped(text: Str, found: [Found]) -> List<Reference> {
 
   references.reverse()
   references
-}
-
-// Whether the text between two claims is "or" or "and/or", with no words that name anything.
-fn is_or(between: Str) -> Bool {
-  joint = without_part(between.trim_start())
-  words = words_of(joint)
-  words.has("or")
-    and words.all(word => is_linking(word) or link_words.has(word))
-    and joint.chars.all(c => c is 'a'..='z' | ' ' | ',' | '/' | '.' | '#')
 }
 
 // Whether a reference, after this text, is like "every one of claims 1 and 2".
@@ -276,7 +216,7 @@ fn number_list(text: Str, first: Span, is_plural: Bool, is_choice: Bool) -> List
   for at in 1..kept_count {
     number = spans[at]
     has_own_claim = text[spans[at - 1].end..number.start].contains("claim")
-    if not has_own_claim and links.get(at) != :dash and runs_on(text, number) {
+    if not has_own_claim and links.get(at) != :dash and could_be_term_or_item(text, number) {
       fail WordingError.quantity(text[number.start..number.end])
     }
   }
@@ -322,161 +262,6 @@ fn is_cut_short(text: Str) -> Bool {
   is_link = link_of(joint.replace(" ", "")) is not none
     or words_of(joint).all(word => is_linking(word) or word == "et")
   is_link and joint.bytes.find_in(digits) is none and not is_counted(text)
-}
-
-// Whether the text between two numbers could make them one list, however it's phrased.
-fn could_join(between: Str) -> Bool {
-  words = words_of(between)
-  ends_with_link = between.trim_end().bytes.last() is some(',' | ';' | '&')
-    or (words.last() is some(word) and is_linking(word))
-  ends_with_link
-    and words.all(word => is_linking(word) or word.size == 1 or is_roman(word))
-    and (between.bytes.find_in(list_marks) is not none or words.any(word => conjunctions.has(word)))
-}
-
-fn is_linking(word: Str) -> Bool {
-  conjunctions.has(word) or asides.has(word) or labels.has(word)
-}
-
-fn is_roman(word: Str) -> Bool { word != "" and word.chars.all(c => c is 'i' | 'v' | 'x') }
-
-// Whether a number is plainly a quantity, or begins a range of them, as in "5 to 10 parts".
-fn begins_quantity(text: Str, number: Span) -> Bool {
-  is_quantity(text[number.start..])
-    or (next_number(text, number.end) is some((joint, next))
-      and link_of(joint) is some(:dash | :up_to)
-      and is_quantity(text[next.start..]))
-}
-
-// A comma alone doesn't make one, since "2,3" could be two claims.
-fn is_quantity(text: Str) -> Bool {
-  numerals = unicode.split_prefix_where(text, c => c is '0'..='9' | ',').0.trim_suffix(",")
-  rest = text[numerals.size..]
-  is_measure(text) or continues_number(rest) or is_counted(rest)
-}
-
-// Whether the last of a list's `count` numbers might not be a claim's. The further it is from the
-// word "claim", the less it takes to doubt it.
-fn could_be_quantity(text: Str, last: Span, count: Size) -> Bool {
-  after = text[last.end..]
-  next = first_word(from_next_word(after))
-  is_measure(text[last.start..])
-    or continues_number(after)
-    or (count > 1 and is_counted(after))
-    or (count > 2 and not next.is_empty() and may_be_counted(next))
-}
-
-// Whether the digits before this text are only part of a term such as "2.5", "2,000" or "2-ply".
-fn continues_number(text: Str) -> Bool {
-  text.bytes is ['.' | ',' | ':', '0'..='9', ..]
-    or (text.strip_prefix("-") is some(rest) and rest.trim_prefix(mark).bytes is ['a'..='z', ..])
-}
-
-// Whether a number could begin a term such as "2H-pyran" or "2'-ol", or be an item's, as in "2) a
-// cup".
-fn runs_on(text: Str, number: Span) -> Bool {
-  next = text[number.end..].chars.first() else return false
-  unicode.is_letter(next)
-    or is_dash(next)
-    or term_marks.contains("{next}")
-    or (next == ')' and not has_open_parenthesis(text[..number.start]))
-}
-
-fn has_open_parenthesis(text: Str) -> Bool {
-  var closed = 0
-  for byte in reverse text.bytes {
-    if byte == ')' { closed += 1 }
-    if byte == '(' { closed -= 1 }
-    if closed < 0 { return true }
-  }
-
-  false
-}
-
-// Whether the number before this text counts something, as in "2 cups" or "2 or more lids".
-fn is_counted(text: Str) -> Bool {
-  noun = first_word(from_next_word(text))
-  (noun.ends_with("s") and may_be_counted(noun))
-    or ["or more", "or fewer", "or less"].any(words => goes_on_with(text, words))
-}
-
-fn may_be_counted(word: Str) -> Bool {
-  not uncounted_words.has(word) and not clause_words.has(word)
-}
-
-// Returns the next number, if there's one close by, and what comes before it, without any label.
-fn next_number(text: Str, at: Size) -> (Text, Span)? {
-  start = at + try within_reach(text[at..]).bytes.find_in(digits)
-  (joint_of(text[at..start]), Span { start, end: text.bytes.skip(start, digits) })
-}
-
-fn joint_of(between: Str) -> Text {
-  joint = between.replace(" ", "")
-  "{without_any(joint, labels)}"
-}
-
-// The "(a)" of "claim 1(a)" names a part of that claim.
-fn without_part(text: Str) -> Str {
-  if text.bytes is ['(', 'a'..='z', ')', ..] { text[3..] } else { text }
-}
-
-// Returns none if the numbers on either side of a joint have nothing to do with each other.
-fn link_of(joint: Str) -> Link? {
-  rest = without_part(joint)
-  list_link(rest) else range_link(without_claim(rest))
-}
-
-fn without_claim(joint: Str) -> Str { without_any(joint, ["claims", "claim", "claim(s)"]) }
-
-// Whether a joint is "to", "through" or a dash. Any other range is refused.
-fn is_range_joint(joint: Str) -> Bool {
-  link = without_claim(joint)
-  link is "to" | "through" or (link != "" and link.chars.all(is_dash))
-}
-
-fn is_dash(c: Char) -> Bool { c == '−' or unicode.category(c) is :dash_punctuation }
-
-table list_link(joint: Str) -> Link? {
-  ","                                    => :comma
-  "and" or ",and" or "&"                 => :both
-  "or" or ",or" or "and/or" or ",and/or" => :either
-  else                                   => none
-}
-
-// There are too many ways to write a dash to list them, so any symbol that doesn't end a phrase is
-// taken for one.
-fn range_link(joint: Str) -> Link? {
-  if range_words.has(joint) { return :up_to }
-  if joint.chars.any(unicode.is_letter) { return none }
-  if joint.contains("..") or joint.contains("…") { return :dash }
-  if phrase_marks.has(try joint.get(0)) { none } else { :dash }
-}
-
-fn without_any(text: Str, endings: [Str]) -> Str {
-  from text, endings
-
-  endings.filter_map(ending => text.strip_suffix(ending)).first() else text
-}
-
-// Whether the text begins with a number and its unit, as "90 degrees" and "1.5-2 bar" do.
-fn is_measure(text: Str) -> Bool {
-  (numerals, rest) = unicode.split_prefix_where(text, c => c is '0'..='9' | '.' | ',' | '-' | '–')
-  if not numerals.bytes.last() is some('0'..='9') { return false }
-
-  unit = from_next_word(rest)
-  unit.starts_with("°") or unit.starts_with("%") or units.has(first_word(unit))
-}
-
-// Whether the number before this text has no noun or unit, and so can't be a quantity.
-fn ends_clause(text: Str) -> Bool {
-  rest = without_part(text).trim_start()
-  first = rest.get(0) else return true
-  if clause_marks.has(first) { return not rest[1..].trim_start().get(0) is some('0'..='9') }
-
-  clause_words.has(first_word(from_next_word(rest)))
-    or goes_on_with(rest, "in which")
-    or rest.starts_with("or claim")
-    or rest.starts_with("and claim")
 }
 
 fn is_open_ended(text: Str) -> Bool {
