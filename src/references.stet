@@ -2,17 +2,11 @@
 import scan
 import unicode
 import ./marks
-import ./references/joints {
-  Link, could_join, digits, is_linking, is_or, is_range_joint, is_roman, joint_of, labels, link_of,
-  next_number,
-}
+import ./references/joints
 import ./references/leads { Lead }
-import ./references/quantities {
-  begins_quantity, could_be_quantity, could_be_term_or_item, ends_clause, is_counted, is_measure,
-}
-import ./references/words {
-  Span, first_word, from_next_word, goes_on_with, mark, max_joint_size, within_reach, words_of,
-}
+import ./references/number_list { NumberList }
+import ./references/quantities
+import ./references/words { Span, mark, within_reach }
 import ./wording_error { WordingError }
 
 // `preceding` stands for a phrase such as "any preceding claim".
@@ -35,12 +29,6 @@ const number_words = [
 
 // These aren't "claim" run together with the word before it, as "ofclaim" is.
 const other_words = ["reclaim", "disclaim", "proclaim", "acclaim", "exclaim", "counterclaim"]
-
-// These leave a range open, as in "claim 1 et seq".
-const open_ends = [
-  "et seq", "ff", "onward", "onwards", "or above", "or below", "or later", "or earlier",
-  "and following", "and the following", ", etc",
-]
 
 // Finds the references in a visible text that's in lower case. What's marked is no part of one, and
 // ends any list that comes before it.
@@ -67,9 +55,10 @@ pub fn find(written: Str) -> List<Reference> {
       is_plural = input.eat("(s)") or word == "claims"
       if found.last() is some(last) and word_start < last.end {
         continue  // It's inside a range, as in "claims 1 to claim 3".
-      } else if next_number(text, input.offset()) is some((joint, first)) and joint.is_empty() {
+      } else if joints.next_number(text, input.offset()) is some((joint, first))
+          and joint.is_empty() {
         if last_word == "between" { fail WordingError.range }
-        list = number_list(text, first, is_plural, is_plural and lead.offers_choice())
+        list = items_of(number_list.read(text, first, list_kind(is_plural, lead.offers_choice())))
         found.push(Found { ..list[0], start, word_start })
         found.extend(list[1..])
       } else if lead.names_preceding(is_plural) {
@@ -91,13 +80,41 @@ pub fn find(written: Str) -> List<Reference> {
   grouped(text, found)
 }
 
+table list_kind(is_plural: Bool, offers_choice: Bool) -> number_list.Kind {
+  false | _     => :singular
+  true  | false => :plural
+  true  | true  => :choice
+}
+
+// Returns a list's numbers and ranges.
+fn items_of(list: NumberList) -> List<Found> {
+  is_bound = list.is_choice()
+  var found: List<Found> = [Found.number(list.first, is_bound: false)]
+  for entry in list.rest {
+    edit last = found[found.size - 1]
+    if entry.ends_range and last.item is :number(low) {
+      last.item = :range(low, entry.number)
+      last.end = entry.number.end
+    } else {
+      found.push(Found.number(entry.number, is_bound))
+    }
+  }
+
+  found
+}
+
+fn Found.number(span: Span, is_bound: Bool) -> Found {
+  Found { item: :number(span), start: span.start, word_start: span.start, end: span.end, is_bound }
+}
+
 // Puts alternatives together in one reference. Commas only join those that lead up to an "or". A
 // range is always read as alternatives, so it fails if one means all of its claims.
 fn grouped(text: Str, found: [Found]) -> List<Reference> {
   var references = List<Reference>(), end = found.size, leads_to_or = false
   for at, first in reverse found {
     between = if at > 0 { text[found[at - 1].end..first.start] } else { "" }
-    leads_to_or = is_or(between) or (leads_to_or and link_of(joint_of(between)) is some(:comma))
+    leads_to_or = joints.is_or(between)
+      or (leads_to_or and joints.link_of(joints.joint_of(between)) is some(:comma))
     if leads_to_or or first.is_bound { continue }
 
     items = found[at..end].map(each => each.item)
@@ -144,8 +161,9 @@ fn begins_with_number(text: Str) -> Bool {
       c = input.next() else break
       if c is ',' | ';' { return false }
       if unicode.category(c) is :decimal_number | :letter_number | :other_number { return true }
-    } else if not labels.has(word) and word != "n" and word != "nr" {
-      return is_number_word(word) or is_roman(word) or word == "l"  // A scan may read 1 as l.
+    } else if not joints.labels.has(word) and word != "n" and word != "nr" {
+      // A scan may read 1 as l.
+      return is_number_word(word) or joints.is_roman(word) or word == "l"
     }
   }
 
@@ -165,107 +183,6 @@ fn is_garbled_claim(word: Str, after: Str) -> Bool {
 fn ends_list_in_words(text: Str, last_end: Size, word: Str, end: Size) -> Bool {
   is_number_word(word)
     and end - last_end <= within_reach(text[last_end..]).size
-    and could_join(text[last_end..end - word.size])
-    and ends_clause(text[end..])
-}
-
-// Reads on from the first number of a list such as "1, 2 or 4". A quantity mustn't be taken for a
-// claim, as in "claim 1, 5 mm thick" or "claim 1 and 2 cups", so after the singular a list only
-// counts as far as an "or", unless its clause ends with it. It fails if the number on either side
-// of the list's end could belong on the other.
-fn number_list(text: Str, first: Span, is_plural: Bool, is_choice: Bool) -> List<Found> {
-  var spans: List<Span> = [first], links = List<Link>(), last = first
-  var kept_count: Size = 1, is_closed = false, has_range = false
-  var odd_range_start: Size? = none
-  while next_number(text, last.end) is some((joint, next)) {
-    link = link_of(joint) else break
-    ends_range = links.last() is some(:dash | :up_to)
-
-    // A measure may follow a whole list, as in "claims 1 to 3 to 90 degrees" or "1 to 3, 5 mm".
-    is_whole = not is_plural or ends_range or (is_choice and links.last() is some(:either))
-    may_end = (link is :up_to and is_whole) or (link is :comma and has_range)
-    if may_end and is_measure(text[next.start..]) { break }
-
-    is_range = is_plural and is_range_joint(joint) and not ends_range
-    if link is :up_to | :dash and not is_range and odd_range_start is none {
-      odd_range_start = spans.size - 1
-    }
-
-    closes_list = link is :either or (is_plural and link is :both)
-    is_kept =
-      closes_list or (is_plural and not is_closed) or (is_range and kept_count == spans.size)
-    spans.push(next)
-    links.push(link)
-    if is_kept { kept_count = spans.size }
-    is_closed = is_closed or closes_list
-    has_range = has_range or is_range
-    last = next
-  }
-
-  if ends_clause(text[last.end..]) {
-    kept_count = spans.size
-  } else if is_plural and kept_count == 1 and not is_cut_short(text[last.end..]) {
-    fail WordingError.range  // The others are named in some way that isn't understood.
-  }
-
-  if odd_range_start is some(at) and at < kept_count { fail WordingError.range }
-  links.truncate(kept_count - 1)
-  last = spans[kept_count - 1]
-  if is_open_ended(text[last.end..]) { fail WordingError.range }
-
-  for at in 1..kept_count {
-    number = spans[at]
-    has_own_claim = text[spans[at - 1].end..number.start].contains("claim")
-    if not has_own_claim and links.get(at) != :dash and could_be_term_or_item(text, number) {
-      fail WordingError.quantity(text[number.start..number.end])
-    }
-  }
-
-  // This is how a list is written afresh, so its length mustn't cast doubt on it.
-  is_standard = is_choice and links.filter(link => link is :either | :both) == [:either]
-  if could_be_quantity(text, last, if is_standard { 2 } else { kept_count }) {
-    fail WordingError.quantity(text[last.start..last.end])
-  }
-
-  if next_number(text, last.end) is some((_, next))
-      and could_join(text[last.end..next.start])
-      and not begins_quantity(text, next) {
-    fail WordingError.quantity(text[next.start..next.end])
-  }
-
-  items_of(spans, links, is_choice or links.any(link => link is :dash | :up_to))
-}
-
-// Each link joins the number at its index to the next.
-fn items_of(spans: [Span], links: [Link], is_bound: Bool) -> List<Found> {
-  var found = List<Found>()
-  for at, span in spans[..links.size + 1] {
-    if at > 0 and links[at - 1] is :dash | :up_to { continue }
-
-    is_range = links.get(at) is some(:dash | :up_to)
-    found.push(Found {
-      item: if is_range { :range(span, spans[at + 1]) } else { :number(span) },
-      start: span.start,
-      word_start: span.start,
-      end: if is_range { spans[at + 1].end } else { span.end },
-      is_bound: is_bound and at > 0,
-    })
-  }
-
-  found
-}
-
-// Whether a mark stands where the list or range before this text would go on, as in "claims 1 \to
-// 3".
-fn is_cut_short(text: Str) -> Bool {
-  (joint, some(_)) = text.first_bytes(max_joint_size).cut_text(mark) else return false
-  is_link = link_of(joint.replace(" ", "")) is not none
-    or words_of(joint).all(word => is_linking(word) or word == "et")
-  is_link and joint.bytes.find_in(digits) is none and not is_counted(text)
-}
-
-fn is_open_ended(text: Str) -> Bool {
-  open_ends.any(
-    ending => text.trim_start().strip_prefix(ending) is some(rest) and ends_clause(rest)
-  )
+    and joints.could_join(text[last_end..end - word.size])
+    and quantities.ends_clause(text[end..])
 }

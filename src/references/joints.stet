@@ -2,8 +2,10 @@
 import unicode
 import ./words { Span, within_reach, words_of }
 
-// How a number is joined to the one before it. The last two make a range.
+// How a number is joined to the one before it.
 pub type Link = comma | both | either | dash | up_to
+
+pub fn Link.is_range(self) -> Bool { self is :dash | :up_to }
 
 pub const digits = ascii_set("0123456789")
 const phrase_marks = ascii_set(",.;:()[]")
