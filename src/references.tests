@@ -1,3 +1,5 @@
+import unicode
+
 // Returns the numbers, ranges and phrases by which a text cites claims.
 fn cited(text: Str) -> List<Text> {
   find(text).flat_map(reference => reference.items).map(item => match item {

@@ -82,7 +82,7 @@ fn without_modifiers(text: Str, has_kinds: Bool) -> Str {
 
 // Takes one of the phrases, and the space after it, off the end of a text. It has to be whole
 // words that aren't marked.
-fn without_words(text: Str, phrases: [Str]) -> Str? {
+inline fn without_words(text: Str, phrases: [Str]) -> Str? {
   from text
 
   words = try text.strip_suffix(" ")

@@ -92,9 +92,8 @@ fn NumberList.has_unknown_range(self, text: Str, following: Entry?) -> Bool {
 fn is_odd_range(entry: Entry) -> Bool { entry.link.is_range() and not entry.ends_range }
 
 fn is_open_ended(text: Str) -> Bool {
-  open_ends.any(
-    ending => text.trim_start().strip_prefix(ending) is some(rest) and ends_clause(rest)
-  )
+  next = text.trim_start()
+  open_ends.any(ending => next.strip_prefix(ending) is some(rest) and ends_clause(rest))
 }
 
 // Whether a mark stands where the list or range before this text would go on, as in "claims 1 \to

@@ -43,10 +43,10 @@ fn Suffix.starting(text: Str) -> Suffix {
     return :word
   }
 
-  if text.chars.first() is some(next) and is_in_term(next) { :symbol } else { :nothing }
+  if text.chars.first() is some(next) and continues_term(next) { :symbol } else { :nothing }
 }
 
-fn is_in_term(c: Char) -> Bool {
+fn continues_term(c: Char) -> Bool {
   match c {
     '\'' | '\u{2018}' | '\u{2019}' | '\u{201b}' | '\u{ff07}' => true  // apostrophes
     '`' | '\u{b4}' => true  // the accents that are typed for them

@@ -1,11 +1,48 @@
 // Looks at the words of a text in lower case, in which each mark has been replaced by `mark`.
+import scan
 import unicode
+import ../marks
 
 // Where a claim's number stands in a text.
 pub data Span { start: Size, end: Size }
 
 // Stands for a backslash that marks ordinary text. No wording has this character.
 pub const mark = "\x01"
+
+// A run of letters, with the one before it. The `end` of "claim(s)" is after its parenthesis.
+pub data Word { letters: Str, start: Size, end: Size, previous: Str }
+
+pub fn Word.is_claim(self) -> Bool { @letters is "claim" | "claims" }
+
+// Whether a word that `is_claim` is "claims" or "claim(s)".
+pub fn Word.is_plural(self) -> Bool { @end - @start > "claim".size }
+
+pub type Words { input: scan.Scanner, previous: Str = "" }
+
+// Goes through the words that aren't marked.
+pub fn unmarked(text: Str) -> Words { Words { input: scan.new(text) } }
+
+pub Words is Iterator {
+  fn next(edit self) -> Word? {
+    loop {
+      start = @input.offset()
+      letters = @input.eat_chars_while(unicode.is_letter)
+      if not letters.is_empty() {
+        if letters is "claim" | "claims" { _ = @input.eat("(s)") }
+        word = Word { letters, start, end: @input.offset(), previous: @previous }
+        @previous = letters
+        return word
+      }
+
+      if @input.eat(mark) {
+        _ = @input.eat_chars_while(c => marks.is_in_word(c) or c == '-')
+        @previous = mark
+      } else {
+        _ = try @input.next()
+      }
+    }
+  }
+}
 
 // Numbers that are further apart than this aren't in one list or range.
 pub const max_joint_size = 48
