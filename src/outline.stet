@@ -1,7 +1,7 @@
 // The tree of claims. It's kept as a list in the order of their numbers, in which each claim is
 // followed by all of its descendants. Together they're its branch. A claim's parent is the
 // nearest one that all of its routes pass through.
-part outline_proofs
+part outline/places, outline/proofs, outline/refusals
 
 import ./citation { Scope, stays_in_place }
 import ./placement { Node }
@@ -151,48 +151,6 @@ spec fn is_branch_sent(before: Outline, at: Size, gap: Size, renumbering: Renumb
 // The same, unless other branches may have had to move too.
 spec fn is_sent_if_alone(before: Outline, at: Size, gap: Size, renumbering: Renumbering) -> Bool {
   not has_no_forks(before.claims) or is_branch_sent(before, at, gap, renumbering)
-}
-
-// Why the outline can't be changed as asked. Claims have the positions that they had before it.
-pub type Refusal =
-  | no_such_claim(Size)
-  | own_branch(citer: Size, cited: Size)
-  | cites_itself(Size)
-  | cites_later(citer: Size, cited: Size)
-  | new_claim_cites_later(cited: Size)
-  | already_cited(Size)
-  | several_alternatives
-  | needs_rewording
-  | unwritable(Size)
-  | unremovable_reference
-  | first_sibling
-  | last_sibling
-  | independent
-  | still_cited(citer: Size, cited: Size)
-
-pub Refusal is Shown {
-  fn text(self) -> Text {
-    match self {
-      :no_such_claim(at) => "there's no claim {at + 1}"
-      :own_branch(citer, cited) => "a claim can't depend on itself or on one of its dependents, "
-        + "so claim {citer + 1} can't cite claim {cited + 1}"
-      :cites_itself(at) => "claim {at + 1} would cite itself"
-      :cites_later(citer, cited) =>
-        "claim {citer + 1} would come before claim {cited + 1}, which it cites"
-      :new_claim_cites_later(cited) =>
-        "the new claim would come before claim {cited + 1}, which it cites"
-      :already_cited(at) => "it already cites claim {at + 1}, so edit its wording instead"
-      :several_alternatives => "it has several alternatives, so edit its wording instead"
-      :needs_rewording => "it would then cite the wrong claim, so edit its wording instead"
-      :unwritable(at) => "claim {at + 1} would be misread once its reference was rewritten, "
-        + "so edit its wording first"
-      :unremovable_reference => "its reference can't be taken out, so edit its wording instead"
-      :first_sibling => "it's the first claim at its level"
-      :last_sibling => "it's the last claim at its level"
-      :independent => "an independent claim has no parent"
-      :still_cited(citer, cited) => "claim {citer + 1} still cites claim {cited + 1}"
-    }
-  }
 }
 
 pub fn Outline.new() -> Outline { Outline {} }
@@ -522,15 +480,6 @@ pub fn Outline.move_down(edit self, at: Size) -> Renumbering {
   @move_branch(at, @claims[at].wording, @branch_end(sibling))
 }
 
-// Whether a claim outside `start..end` cites one inside, other than by its first reference.
-spec fn is_cited_from_outside(claims: [Claim], start: Int, end: Int) -> Bool {
-  any i in 0..claims.size {
-    not start <= i < end and any c in 1..claims[i].wording.citations.size {
-      claims[i].wording.citations[c].targets.any(target => start <= target < end)
-    }
-  }
-}
-
 // Removes a claim and its descendants, and takes them out of the alternatives that others depend
 // on. None of those is left with no alternative, since it would have been a descendant.
 pub fn Outline.remove(edit self, at: Size) -> Renumbering {
@@ -651,139 +600,6 @@ fn Outline.previous_sibling(self, at: Size) -> Size? {
   @parents[..at].find_last_where(parent => parent == @parents[at])
 }
 
-fn Outline.check_not_cited(self, start: Size, end: Size) {
-  claim fails == is_cited_from_outside(@claims, start, end)
-
-  for citer, item in @claims {
-    if start <= citer < end { continue }
-    for c in 1..item.wording.citations.size {
-      for target in item.wording.citations[c].targets {
-        if start <= target < end { fail Refusal.still_cited(citer, target) }
-      }
-    }
-  }
-}
-
-fn Outline.check_citations(self, words: Wording) {
-  claim succeeds == cites_below(words, @claims.size)
-
-  if words.first_cited_from(@claims.size) is some(cited) { fail Refusal.no_such_claim(cited) }
-}
-
-// Whether the words cite only claims that exist, and name a parent outside the branch at `at`.
-spec fn has_place(tree: Outline, at: Int, words: Wording) -> Bool {
-  0 <= at < tree.claims.size
-    and cites_below(words, tree.claims.size)
-    and not is_in_branch(tree.parents, at, level_of(tree.parent_for(words)))
-}
-
-fn Outline.check_place(self, at: Size, words: Wording) {
-  require at < @claims.size
-
-  claim succeeds == has_place(self, at, words)
-
-  @check_citations(words)
-  if @parent_for(words) is some(parent) and at <= parent < @branch_end(at) {
-    fail Refusal.own_branch(at, words.alternatives()[0])
-  }
-}
-
-// Only rewording can give a claim with several alternatives another parent.
-pub fn Outline.check_movable(self, at: Size) {
-  if @claims[at].wording.has_several_alternatives() { fail Refusal.several_alternatives }
-}
-
-// Returns the words that a claim would have under another parent.
-fn Outline.words_under(self, at: Size, parent: Size?) -> Wording {
-  words = @claims[at].wording
-  if words.with_parent(parent) is some(moved) { return moved }
-  if parent is some(target) and words.also_cites(target) { fail Refusal.already_cited(target) }
-  if parent is none and words.citations.size == 1 { fail Refusal.unremovable_reference }
-  fail Refusal.needs_rewording
-}
-
-// Returns the place of a new last child, or of a new last claim at the top level.
-fn Outline.end_of_children(self, parent: Size?) -> Size {
-  spec above = if parent is some(at) { Int(at) } else { -1 }
-  claim is_gap_under(@parents, above, result)
-  claim every k in result..@claims.size { parent_at(@parents, k) != above }
-
-  if parent is some(at) { @branch_end(at) } else { @claims.size }
-}
-
-// Where a claim's branch goes to be the last child of the parent that these words name. It stays
-// where it is if that's already its parent.
-fn Outline.gap_for(self, at: Size, words: Wording) -> Size {
-  proved require cites_below(words, @claims.size)
-
-  spec stays = @parent_for(words) == @parent(at)
-  claim result == if stays { at } else { @end_of_children(@parent_for(words)) }
-
-  if @parent_for(words) == @parent(at) { at } else { @end_of_children(@parent_for(words)) }
-}
-
-// Whether the words cite a claim in `start..end`.
-spec fn cites_within(words: Wording, start: Int, end: Int) -> Bool {
-  any citation in words.citations {
-    any target in citation.targets { start <= target < end }
-  }
-}
-
-// Where a claim's branch goes once it's reworded. If it rises to a higher level, that's just after
-// the branch that it leaves, or the last of the later ones there that it cites.
-fn Outline.gap_once_reworded(self, at: Size, words: Wording) -> Size {
-  require at < @claims.size
-  proved require cites_below(words, @claims.size)
-
-  spec above = level_of(@parent_for(words))
-  spec last_gap = @end_of_children(@parent_for(words))
-  spec rises = above < parent_at(@parents, at) and is_in_branch(@parents, above, at)
-  claim if not rises { result == @gap_for(at, words) }
-
-  // It's past all that it cites at its new level, and passes no sibling that it needn't.
-  claim if rises {
-    at < result
-      and is_gap_under(@parents, above, result)
-      and not cites_within(words, result, last_gap)
-      and every k in at + 1..result {
-        parent_at(@parents, k) != above or cites_within(words, k, last_gap)
-      }
-  }
-
-  parent = @parent_for(words)
-  if parent == @parent(at) or not @is_below(at, parent) { return @gap_for(at, words) }
-
-  end = @end_of_children(parent)
-  var gap = (words.cited().filter(cited => at < cited < end).max() else at) + 1
-  while gap < end and @parent(gap) != parent { gap += 1 }
-
-  gap
-}
-
-// Every claim is below the top level.
-fn Outline.is_below(self, at: Size, ancestor: Size?) -> Bool {
-  if ancestor is some(top) { top < at < @branch_end(top) } else { true }
-}
-
-fn Outline.shift(self, at: Size, gap: Size) -> Shift {
-  Shift { start: at, end: @branch_end(at), gap }
-}
-
-// Whether a child of `parent` could go just before `gap` without splitting another branch.
-spec fn is_gap_under(parents: [Size?], parent: Int, gap: Int) -> Bool {
-  parent < gap <= parents.size
-    and every k in parent + 1..gap { parent_at(parents, k) >= parent }
-    and parent_at(parents, gap) <= parent
-}
-
-// Whether the claim at `at` could have these words, and go just before `gap`, in a proper tree.
-spec fn can_go(tree: Outline, at: Int, words: Wording, gap: Int) -> Bool {
-  if not (0 <= at < tree.claims.size and cites_below(words, tree.claims.size)) { return false }
-
-  parent = level_of(tree.parent_for(words))
-  is_gap_under(tree.parents, parent, gap) and not is_in_branch(tree.parents, at, parent)
-}
-
 // Whether a wording names just one claim, or none.
 spec fn cites_one_at_most(words: Wording) -> Bool {
   words.citations.size <= 1 and words.alternatives().size <= 1
@@ -877,16 +693,6 @@ fn Outline.settled(self, at: Size, words: Wording, take shifted: Renumbering) ->
   shifted.reordered(order)
 }
 
-// Each claim on the circle would depend on the next, and the last on the first.
-fn refusal_of_circle(edited: Size, circle: [Size]) -> Refusal {
-  index = circle.find(edited) else panic("there was no circle before the edit")
-  if circle.size == 1 {
-    :cites_itself(edited)
-  } else {
-    :own_branch(edited, circle[(index + 1) % circle.size])
-  }
-}
-
 // Returns the claims in their new order, unless any would then cite itself or a later one. `edited`
 // stands in for the claim at `at`, or is a new one if that's past the end. Every edit to the order
 // of the claims goes through here.
@@ -940,30 +746,4 @@ fn rearranged(claims: [Claim], at: Size, edited: Claim, renumbering: Renumbering
 
 spec fn item_at(claims: [Claim], at: Int, edited: Claim, position: Int) -> Claim {
   if position != at and 0 <= position < claims.size { claims[position] } else { edited }
-}
-
-// Whether a claim would come after each one that it cites, of those that stay.
-spec fn follows_cited(citer: Size, words: Wording, renumbering: Renumbering) -> Bool {
-  every citation in words.citations {
-    every target in citation.targets {
-      not renumbering.keeps(target)
-        or renumbering.new_position(target) < renumbering.new_position(citer)
-    }
-  }
-}
-
-fn check_order(citer: Size, words: Wording, renumbering: Renumbering) {
-  require renumbering.keeps(citer)
-
-  claim succeeds == follows_cited(citer, words, renumbering)
-
-  for citation in words.citations {
-    for target in citation.targets {
-      if target == citer { fail Refusal.cites_itself(citer) }
-      if not renumbering.keeps(target) { continue }
-      if renumbering.new_position(target) > renumbering.new_position(citer) {
-        fail Refusal.cites_later(citer, target)
-      }
-    }
-  }
 }
