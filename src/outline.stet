@@ -1,7 +1,7 @@
 // The tree of claims. It's kept as a list in the order of their numbers, in which each claim is
 // followed by all of its descendants. Together they're its branch. A claim's parent is the
 // nearest one that all of its routes pass through.
-part outline/places, outline/proofs, outline/refusals
+part outline/places, outline/proofs, outline/refusals, outline/tags, outline/terms
 
 import ./citation { Scope, stays_in_place }
 import ./placement { Node }
@@ -87,70 +87,6 @@ spec fn cites_below(words: Wording, count: Int) -> Bool {
   every citation in words.citations {
     every target in citation.targets { target < count }
   }
-}
-
-spec fn needs_no_new_words(words: Wording, renumbering: Renumbering) -> Bool {
-  every citation in words.citations { stays_in_place(citation, renumbering) }
-}
-
-// Whether a wording has no range, and no phrase such as "any preceding claim".
-spec fn has_only_numbers(words: Wording) -> Bool {
-  every citation in words.citations { citation.form is :numbers(_, _) }
-}
-
-spec fn has_no_phrases(claims: [Claim]) -> Bool {
-  every item in claims { has_only_numbers(item.wording) }
-}
-
-// Whether no claim has several alternatives, so that an edit only ever moves one branch.
-pub spec fn has_no_forks(claims: [Claim]) -> Bool {
-  every item in claims { not item.wording.has_several_alternatives() }
-}
-
-spec fn is_plain(claims: [Claim]) -> Bool { has_no_phrases(claims) and has_no_forks(claims) }
-
-pub spec fn is_kept(before: Claim, words: Wording, after: Claim, renumbering: Renumbering) -> Bool {
-  is_rewritten(words, after.wording, renumbering)
-    and after.introduces == before.introduces
-    and after.mentions == before.mentions
-}
-
-// Whether `after` has the claims of `before`, renumbered, with `words` for the one at `at`.
-spec fn is_moved(
-  before: [Claim],
-  after: [Claim],
-  at: Int,
-  words: Wording,
-  renumbering: Renumbering,
-) -> Bool {
-  after.size == before.size and every i in 0..before.size {
-    source = if i == at { words } else { before[i].wording }
-    renumbering.keeps(i)
-      and renumbering.new_position(i) < after.size
-      and is_kept(before[i], source, after[renumbering.new_position(i)], renumbering)
-  }
-}
-
-// Whether each claim would still follow all that it cites, with `words` for the one that moved.
-spec fn stays_in_order(claims: [Claim], words: Wording, moved: Shift) -> Bool {
-  every i in 0..claims.size {
-    source = if i == moved.start { words } else { claims[i].wording }
-    every citation in source.citations {
-      every target in citation.targets { moved.new_position(target) < moved.new_position(i) }
-    }
-  }
-}
-
-// Whether the branch of the claim at `at` went, whole, to just before the claim that was at `gap`.
-spec fn is_branch_sent(before: Outline, at: Size, gap: Size, renumbering: Renumbering) -> Bool {
-  every i in 0..before.claims.size {
-    renumbering.keeps(i) and renumbering.new_position(i) == before.shift(at, gap).new_position(i)
-  }
-}
-
-// The same, unless other branches may have had to move too.
-spec fn is_sent_if_alone(before: Outline, at: Size, gap: Size, renumbering: Renumbering) -> Bool {
-  not has_no_forks(before.claims) or is_branch_sent(before, at, gap, renumbering)
 }
 
 pub fn Outline.new() -> Outline { Outline {} }
@@ -296,13 +232,6 @@ pub fn Outline.add(edit self, words: Wording) -> Size {
 
   @replace_claims(ordered)
   gap
-}
-
-// Whether two lists are the same, but for the claim at `at` having these words in `after`.
-spec fn is_reworded(before: [Claim], after: [Claim], at: Int, words: Wording) -> Bool {
-  after.size == before.size and every i in 0..before.size {
-    after[i] == if i == at { Claim { ..before[i], wording: words } } else { before[i] }
-  }
 }
 
 // Replaces a claim's words. If they give it another parent, its branch moves there. Nothing moves
@@ -518,59 +447,6 @@ pub fn Outline.remove(edit self, at: Size) -> Renumbering {
   renumbering
 }
 
-pub fn Outline.set_tags(edit self, at: Size, role: Role, take features: List<Text>) {
-  require at < @claims.size
-
-  spec before = old @claims
-  claim @claims.size == before.size and every i in 0..before.size {
-    @claims[i].wording == before[i].wording
-      and @claims[i].introduces
-        == (if i == at and role is :introduces { old features } else { before[i].introduces })
-      and @claims[i].mentions
-        == (if i == at and role is :mentions { old features } else { before[i].mentions })
-  }
-
-  match role {
-    :introduces => @claims[at].introduces = features
-    :mentions => @claims[at].mentions = features
-  }
-}
-
-// Whether the parent of the claim at `at` has come to introduce a feature that the claim now only
-// mentions, with nothing else changed.
-pub spec fn is_lifted(before: [Claim], after: [Claim], at: Int, parent: Int, feature: Str) -> Bool {
-  after.size == before.size
-    and 0 <= parent < at
-    and before[at].introduces.has(feature)
-    and every i in 0..before.size {
-      after[i].wording == before[i].wording and every other: Text {
-        is_from = i == at and other == feature
-        is_to = i == parent and other == feature
-        after[i].introduces.has(other)
-            == (is_to or (before[i].introduces.has(other) and not is_from))
-          and after[i].mentions.has(other) == (is_from or before[i].mentions.has(other))
-      }
-    }
-}
-
-// Has a claim's parent introduce one of its features. The claim's words still name that feature,
-// so it goes on mentioning it.
-pub fn Outline.lift(edit self, at: Size, feature: Str) {
-  require at < @claims.size and @claims[at].introduces.has(feature)
-
-  claim succeeds == (parent_at(old @parents, at) >= 0)
-  claim if succeeds {
-    is_lifted(old @claims, @claims, at, parent_at(old @parents, at), feature)
-  }
-
-  claim if fails { @claims == old @claims }
-
-  parent = @parent(at) else fail Refusal.independent
-  @claims[at].introduces.retain(other => other != feature)
-  @claims[at].mentions.push_unique(feature)
-  @claims[parent].introduces.push_unique(feature)
-}
-
 // Claims at the top level count as siblings too.
 spec fn are_siblings(parents: [Size?], a: Int, b: Int) -> Bool {
   parent_at(parents, a) == parent_at(parents, b)
@@ -598,20 +474,6 @@ fn Outline.previous_sibling(self, at: Size) -> Size? {
   }
 
   @parents[..at].find_last_where(parent => parent == @parents[at])
-}
-
-// Whether a wording names just one claim, or none.
-spec fn cites_one_at_most(words: Wording) -> Bool {
-  words.citations.size <= 1 and words.alternatives().size <= 1
-}
-
-// Only a second reference or alternative can stand in a move's way. Without one, any branch can go
-// anywhere in the tree that's outside itself.
-pub proof fn a_plain_tree_allows_every_move(tree: Outline, at: Size, words: Wording, gap: Size) {
-  require can_go(tree, at, words, gap) and cites_one_at_most(words)
-  require every item in tree.claims { cites_one_at_most(item.wording) }
-
-  claim stays_in_order(tree.claims, words, tree.shift(at, gap))
 }
 
 // Gives the claim at `at` new words, which may name a new parent, and moves its branch to just
@@ -742,8 +604,4 @@ fn rearranged(claims: [Claim], at: Size, edited: Claim, renumbering: Renumbering
   }
 
   ordered
-}
-
-spec fn item_at(claims: [Claim], at: Int, edited: Claim, position: Int) -> Claim {
-  if position != at and 0 <= position < claims.size { claims[position] } else { edited }
 }

@@ -1,5 +1,5 @@
 // The lemmas behind two rules: that a rewording moves nothing in a list that's in order with it,
-// and that an edit keeps each branch together.
+// and that an edit keeps each branch together. The last one says when nothing can stop a move.
 part of outline
 
 // Two lists of parents that agree as far as some alternatives give them the same nearest claim.
@@ -297,4 +297,18 @@ proof fn a_shift_leaves_an_outline(
       a_lone_alternative_is_the_parent(tree.parents, source, above)
     }
   }
+}
+
+// Whether a wording names just one claim, or none.
+spec fn cites_one_at_most(words: Wording) -> Bool {
+  words.citations.size <= 1 and words.alternatives().size <= 1
+}
+
+// Only a second reference or alternative can stand in a move's way. Without one, any branch can go
+// anywhere in the tree that's outside itself.
+pub proof fn a_plain_tree_allows_every_move(tree: Outline, at: Size, words: Wording, gap: Size) {
+  require can_go(tree, at, words, gap) and cites_one_at_most(words)
+  require every item in tree.claims { cites_one_at_most(item.wording) }
+
+  claim stays_in_order(tree.claims, words, tree.shift(at, gap))
 }
