@@ -1,7 +1,8 @@
 // The tree of claims. It's kept as a list in the order of their numbers, in which each claim is
 // followed by all of its descendants. Together they're its branch. A claim's parent is the
 // nearest one that all of its routes pass through.
-part outline/places, outline/proofs, outline/refusals, outline/tags, outline/terms
+part outline/edits, outline/tags, outline/places, outline/refusals, outline/reordering
+part outline/terms, outline/proofs
 
 import ./citation { Scope, stays_in_place }
 import ./placement { Node }
@@ -20,13 +21,6 @@ pub fn Claim.tags(self, role: Role) -> [Text] {
     :introduces => @introduces
     :mentions => @mentions
   }
-}
-
-pub fn Claim.renumbered(self, renumbering: Renumbering, scope: Scope) -> Claim? {
-  claim if result is some(changed) { is_kept(self, @wording, changed, renumbering) }
-  claim if needs_no_new_words(@wording, renumbering) { result is not none }
-
-  Claim { ..self, wording: try @wording.renumbered(renumbering, scope) }
 }
 
 pub type Outline { pub readonly claims: List<Claim> = [], pub readonly parents: List<Size?> = [] }
@@ -196,257 +190,6 @@ pub fn Outline.branch_end(self, at: Size) -> Size {
   end
 }
 
-// Adds a claim as the last child of its parent, and returns its position.
-pub fn Outline.add(edit self, words: Wording) -> Size {
-  spec is_in_order = cites_below(words, old @claims.size)
-    and cites_below(words, (old self).end_of_children((old self).parent_for(words)))
-  claim if succeeds { is_in_order }
-  claim if is_in_order and has_no_phrases(old @claims) and has_only_numbers(words) { succeeds }
-  claim if succeeds {
-    count = old @claims.size
-    renumbering = Shift { start: count, end: count + 1, gap: result }.renumbering(count + 1)
-    result == (old self).end_of_children((old self).parent_for(words))
-      and is_moved(old @claims + [Claim { wording: words }], @claims, count, words, renumbering)
-  }
-
-  claim if fails { @claims == old @claims }
-
-  @check_citations(words)
-  gap = @end_of_children(@parent_for(words))
-  if words.first_cited_from(gap) is some(cited) { fail Refusal.new_claim_cites_later(cited) }
-
-  last = @claims.size
-  added = Shift { start: last, end: last + 1, gap }
-  renumbering = added.renumbering(last + 1)
-  ordered = rearranged(@claims, last, Claim { wording: words }, renumbering)
-  prove if has_no_forks(@claims) { is_in_outline_order(ordered) } by {
-    a_shift_leaves_an_outline(
-      self,
-      words,
-      level_of(@parent_for(words)),
-      added,
-      renumbering,
-      ordered,
-    )
-  }
-
-  @replace_claims(ordered)
-  gap
-}
-
-// Replaces a claim's words. If they give it another parent, its branch moves there. Nothing moves
-// if the list is in order as it stands, even where other claims get a new parent too.
-pub fn Outline.reword(edit self, at: Size, words: Wording) -> Renumbering {
-  require at < @claims.size
-
-  // A file opens as an outline. If there's one with just these new words, that's the outcome.
-  spec before = old self
-  claim every opened: Outline {
-    if is_reworded(before.claims, opened.claims, at, words) {
-      succeeds and @claims == opened.claims and result.old_positions == positions(@claims.size)
-    }
-  }
-
-  claim if is_plain(before.claims) and has_only_numbers(words) {
-    succeeds
-      == (has_place(before, at, words)
-        and stays_in_order(
-          before.claims,
-          words,
-          before.shift(at, before.gap_once_reworded(at, words)),
-        ))
-  }
-
-  claim if succeeds {
-    has_place(before, at, words)
-      and is_sent_if_alone(before, at, before.gap_once_reworded(at, words), result)
-      and is_moved(before.claims, @claims, at, words, result)
-  }
-
-  claim if fails { @claims == old @claims }
-
-  @check_place(at, words)
-  gap = @gap_once_reworded(at, words)
-  var reworded = copy @claims
-  reworded[at].wording = words
-  if Outline.of(reworded) is some(tree) {
-    renumbering = Renumbering.of(positions(@claims.size))
-    proof an_outline_in_order_has_no_move(self, tree, at, words, renumbering)
-    self = tree
-    return renumbering
-  }
-
-  @move_branch(at, words, gap)
-}
-
-// Makes a claim the last child of `parent`, or makes it the last independent claim. It leaves a
-// claim where it is if that's already its parent.
-pub fn Outline.move_under(edit self, at: Size, parent: Size?) -> Renumbering {
-  require at < @claims.size
-
-  spec before = old self
-  claim if is_plain(before.claims) {
-    succeeds
-      == (before.claims[at].wording.with_parent(parent) is some(moved)
-        and level_of(parent) < before.claims.size
-        and not at <= level_of(parent) < before.branch_end(at)
-        and stays_in_order(before.claims, moved, before.shift(at, before.gap_for(at, moved))))
-  }
-
-  claim if succeeds {
-    before.claims[at].wording.with_parent(parent) is some(moved)
-      and is_sent_if_alone(before, at, before.gap_for(at, moved), result)
-      and is_moved(before.claims, @claims, at, moved, result)
-  }
-
-  claim if fails { @claims == old @claims }
-
-  @check_movable(at)
-  words = @words_under(at, parent)
-  @check_place(at, words)
-  @move_branch(at, words, @gap_for(at, words))
-}
-
-// Makes a claim the last child of the sibling before it.
-pub fn Outline.indent(edit self, at: Size) -> Renumbering {
-  require at < @claims.size
-
-  // The branch is already just after the sibling's, so in a plain list no number changes, and
-  // nothing that another claim cites can stand in the way.
-  spec before = old self
-  claim if is_plain(before.claims) {
-    succeeds
-      == (before.previous_sibling(at) is some(above)
-        and before.claims[at].wording.with_parent(above) is not none)
-  }
-
-  claim if succeeds {
-    before.claims[at].wording.with_parent(before.previous_sibling(at)) is some(moved)
-      and is_sent_if_alone(before, at, at, result)
-      and is_moved(before.claims, @claims, at, moved, result)
-  }
-
-  claim if fails { @claims == old @claims }
-
-  @check_movable(at)
-  sibling = @previous_sibling(at) else fail Refusal.first_sibling
-  @move_under(at, sibling)
-}
-
-// Makes a claim the next sibling of its parent.
-pub fn Outline.outdent(edit self, at: Size) -> Renumbering {
-  require at < @claims.size
-
-  spec before = old self
-  claim if is_plain(before.claims) {
-    succeeds
-      == (before.parent(at) is some(above)
-        and before.claims[at].wording.with_parent(before.parent(above)) is some(moved)
-        and stays_in_order(before.claims, moved, before.shift(at, before.branch_end(above))))
-  }
-
-  claim if succeeds {
-    before.parent(at) is some(above)
-      and before.claims[at].wording.with_parent(before.parent(above)) is some(moved)
-      and is_sent_if_alone(before, at, before.branch_end(above), result)
-      and is_moved(before.claims, @claims, at, moved, result)
-  }
-
-  claim if fails { @claims == old @claims }
-
-  @check_movable(at)
-  parent = @parent(at) else fail Refusal.independent
-  @move_branch(at, @words_under(at, @parent(parent)), @branch_end(parent))
-}
-
-// Swaps a claim's branch with that of the sibling before it.
-pub fn Outline.move_up(edit self, at: Size) -> Renumbering {
-  require at < @claims.size
-
-  spec before = old self
-  spec words = before.claims[at].wording
-  claim if has_no_phrases(before.claims) {
-    succeeds
-      == (before.previous_sibling(at) is some(above)
-        and stays_in_order(before.claims, words, before.shift(at, above)))
-  }
-
-  claim if succeeds {
-    before.previous_sibling(at) is some(above)
-      and is_branch_sent(before, at, above, result)
-      and is_moved(before.claims, @claims, at, words, result)
-  }
-
-  claim if succeeds { result.new_position(at) < at }
-  claim if fails { @claims == old @claims }
-
-  sibling = @previous_sibling(at) else fail Refusal.first_sibling
-  @move_branch(at, @claims[at].wording, sibling)
-}
-
-// Swaps a claim's branch with that of the sibling after it.
-pub fn Outline.move_down(edit self, at: Size) -> Renumbering {
-  require at < @claims.size
-
-  spec before = old self
-  spec words = before.claims[at].wording
-  claim if has_no_phrases(before.claims) {
-    succeeds
-      == (before.next_sibling(at) is some(below)
-        and stays_in_order(before.claims, words, before.shift(at, before.branch_end(below))))
-  }
-
-  claim if succeeds {
-    before.next_sibling(at) is some(below)
-      and is_branch_sent(before, at, before.branch_end(below), result)
-      and is_moved(before.claims, @claims, at, words, result)
-  }
-
-  claim if succeeds { result.new_position(at) > at }
-  claim if fails { @claims == old @claims }
-
-  sibling = @next_sibling(at) else fail Refusal.last_sibling
-  @move_branch(at, @claims[at].wording, @branch_end(sibling))
-}
-
-// Removes a claim and its descendants, and takes them out of the alternatives that others depend
-// on. None of those is left with no alternative, since it would have been a descendant.
-pub fn Outline.remove(edit self, at: Size) -> Renumbering {
-  require at < @claims.size
-
-  spec before = old @claims
-  spec end = old @branch_end(at)
-  claim if is_cited_from_outside(before, at, end) { fails }
-  claim if is_plain(before) and not is_cited_from_outside(before, at, end) { succeeds }
-  claim if succeeds and has_no_forks(before) {
-    every i in 0..before.size {
-      at <= i < end or result.new_position(i) == if i < at { i } else { i - (end - at) }
-    }
-  }
-
-  claim if succeeds {
-    @claims.size == before.size - (end - at) and every i in 0..before.size {
-      result.keeps(i) == not at <= i < end
-        and (at <= i < end
-          or is_kept(before[i], before[i].wording, @claims[result.new_position(i)], result))
-    }
-  }
-
-  claim if fails { @claims == before }
-
-  removed = @shift(at, @claims.size)
-  @check_not_cited(at, removed.end)
-  shifted = removed.renumbering(@claims.size - (removed.end - at))
-  renumbering = @settled(at, @claims[at].wording, shifted)
-  ordered = rearranged(@claims, at, @claims[at], renumbering)
-  prove if has_no_forks(@claims) { is_in_outline_order(ordered) } by {
-    a_shift_leaves_an_outline(self, @claims[at].wording, -1, removed, renumbering, ordered)
-  }
-
-  @replace_claims(ordered)
-  renumbering
-}
-
 // Claims at the top level count as siblings too.
 spec fn are_siblings(parents: [Size?], a: Int, b: Int) -> Bool {
   parent_at(parents, a) == parent_at(parents, b)
@@ -474,134 +217,4 @@ fn Outline.previous_sibling(self, at: Size) -> Size? {
   }
 
   @parents[..at].find_last_where(parent => parent == @parents[at])
-}
-
-// Gives the claim at `at` new words, which may name a new parent, and moves its branch to just
-// before `gap`.
-fn Outline.move_branch(edit self, at: Size, words: Wording, gap: Size) -> Renumbering {
-  proved require can_go(self, at, words, gap)
-
-  spec before = old self
-  spec is_alone =
-    has_no_forks(before.claims) or words.alternatives() == before.claims[at].wording.alternatives()
-  spec is_in_order = stays_in_order(before.claims, words, before.shift(at, gap))
-  claim if succeeds { is_moved(before.claims, @claims, at, words, result) }
-  claim if is_alone and succeeds { is_in_order and is_branch_sent(before, at, gap, result) }
-  claim if is_alone and is_in_order and has_no_phrases(before.claims) and has_only_numbers(words) {
-    succeeds
-  }
-
-  claim if fails { @claims == old @claims }
-
-  var renumbering = @shift(at, gap).renumbering(@claims.size)
-  if words.alternatives() != @claims[at].wording.alternatives() {
-    renumbering = @settled(at, words, renumbering)
-  }
-
-  ordered = rearranged(@claims, at, Claim { ..copy @claims[at], wording: words }, renumbering)
-  prove if has_no_forks(@claims) { is_in_outline_order(ordered) } by {
-    a_shift_leaves_an_outline(
-      self,
-      words,
-      level_of(@parent_for(words)),
-      @shift(at, gap),
-      renumbering,
-      ordered,
-    )
-  }
-
-  @replace_claims(ordered)
-  renumbering
-}
-
-// Ends each edit that can change the order of the claims. In a list with no alternatives, the edit
-// has to prove that each branch is still together, so only in other lists can the check fail.
-fn Outline.replace_claims(edit self, take ordered: List<Claim>) {
-  proved require not has_no_forks(@claims) or is_in_outline_order(ordered)
-
-  claim @claims == old ordered
-
-  self = Outline.of(ordered) else panic("each branch is together")
-}
-
-// Follows up the move or the deletion of the branch at `at`, by moving each other claim that it
-// gives a new parent. Only one that has several alternatives can get one.
-fn Outline.settled(self, at: Size, words: Wording, take shifted: Renumbering) -> Renumbering {
-  claim if has_no_forks(@claims) { succeeds and identical(result, old shifted) }
-  claim if succeeds {
-    result.size() == (old shifted).size()
-      and every position: Size { result.keeps(position) == (old shifted).keeps(position) }
-  }
-
-  if not @claims.any(item => item.wording.has_several_alternatives()) { return shifted }
-
-  origins = shifted.old_positions
-  nodes =
-    origins.map(from => Node.of(if from == at { words } else { @claims[from].wording }, shifted))
-  parents = placement.parents(nodes) catch circle {
-    fail refusal_of_circle(at, circle.members.map(index => origins[index]))
-  }
-
-  is_displaced = List.filled_by(nodes.size, index => {
-    origins[index] != at
-      and parents[index].map(parent => origins[parent]) != @parents[origins[index]]
-  })
-
-  order = sibling_order.after_edit(nodes, parents, is_displaced) catch e {
-    if e.citer == e.cited { fail Refusal.cites_itself(origins[e.citer]) }
-    fail Refusal.cites_later(origins[e.citer], origins[e.cited])
-  }
-
-  shifted.reordered(order)
-}
-
-// Returns the claims in their new order, unless any would then cite itself or a later one. `edited`
-// stands in for the claim at `at`, or is a new one if that's past the end. Every edit to the order
-// of the claims goes through here.
-fn rearranged(claims: [Claim], at: Size, edited: Claim, renumbering: Renumbering) -> List<Claim> {
-  spec count = max(claims.size, at + 1)
-  spec is_in_order = every i in 0..count {
-    not renumbering.keeps(i)
-      or follows_cited(i, item_at(claims, at, edited, i).wording, renumbering)
-  }
-
-  proved require at <= claims.size
-
-  claim if succeeds { is_in_order and result.size == renumbering.size() }
-  claim if succeeds {
-    every i in 0..count {
-      item = item_at(claims, at, edited, i)
-      not renumbering.keeps(i)
-        or is_kept(item, item.wording, result[renumbering.new_position(i)], renumbering)
-    }
-  }
-
-  claim if is_in_order and every i in 0..count {
-    not renumbering.keeps(i)
-      or needs_no_new_words(item_at(claims, at, edited, i).wording, renumbering)
-  } {
-    succeeds
-  }
-
-  for citer in 0..max(claims.size, at + 1) {
-    item = if citer == at { edited } else { claims[citer] }
-    if renumbering.keeps(citer) { check_order(citer, item.wording, renumbering) }
-  }
-
-  numbers = positions(renumbering.size())
-  var ordered = List<Claim>()
-  for own, from in renumbering.old_positions {
-    invariant ordered.size == own and every to in 0..own {
-      source = item_at(claims, at, edited, renumbering.old_positions[to])
-      is_kept(source, source.wording, ordered[to], renumbering)
-    }
-
-    item = if from == at { edited } else { claims[from] }
-    ordered.push(
-      item.renumbered(renumbering, Scope { own, positions: numbers })
-        else fail Refusal.unwritable(from)
-    )
-  }
-
-  ordered
 }
