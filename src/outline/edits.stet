@@ -23,20 +23,7 @@ pub fn Outline.add(edit self, words: Wording) -> Size {
 
   last = @claims.size
   added = Shift { start: last, end: last + 1, gap }
-  renumbering = added.renumbering(last + 1)
-  ordered = rearranged(@claims, last, Claim { wording: words }, renumbering)
-  prove if has_no_forks(@claims) { is_in_outline_order(ordered) } by {
-    a_shift_leaves_an_outline(
-      self,
-      words,
-      level_of(@parent_for(words)),
-      added,
-      renumbering,
-      ordered,
-    )
-  }
-
-  @replace_claims(ordered)
+  @carry_out(added, Claim { wording: words }, added.renumbering(last + 1))
   gap
 }
 
@@ -244,11 +231,6 @@ pub fn Outline.remove(edit self, at: Size) -> Renumbering {
   @check_not_cited(at, removed.end)
   shifted = removed.renumbering(@claims.size - (removed.end - at))
   renumbering = @settled(at, @claims[at].wording, shifted)
-  ordered = rearranged(@claims, at, @claims[at], renumbering)
-  prove if has_no_forks(@claims) { is_in_outline_order(ordered) } by {
-    a_shift_leaves_an_outline(self, @claims[at].wording, -1, removed, renumbering, ordered)
-  }
-
-  @replace_claims(ordered)
+  @carry_out(removed, @claims[at], renumbering)
   renumbering
 }

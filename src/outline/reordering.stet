@@ -18,24 +18,13 @@ fn Outline.move_branch(edit self, at: Size, words: Wording, gap: Size) -> Renumb
 
   claim if fails { @claims == old @claims }
 
-  var renumbering = @shift(at, gap).renumbering(@claims.size)
+  moved = @shift(at, gap)
+  var renumbering = moved.renumbering(@claims.size)
   if words.alternatives() != @claims[at].wording.alternatives() {
     renumbering = @settled(at, words, renumbering)
   }
 
-  ordered = rearranged(@claims, at, Claim { ..copy @claims[at], wording: words }, renumbering)
-  prove if has_no_forks(@claims) { is_in_outline_order(ordered) } by {
-    a_shift_leaves_an_outline(
-      self,
-      words,
-      level_of(@parent_for(words)),
-      @shift(at, gap),
-      renumbering,
-      ordered,
-    )
-  }
-
-  @replace_claims(ordered)
+  @carry_out(moved, Claim { ..copy @claims[at], wording: words }, renumbering)
   renumbering
 }
 
@@ -70,8 +59,31 @@ fn Outline.settled(self, at: Size, words: Wording, take shifted: Renumbering) ->
   shifted.reordered(order)
 }
 
-// Ends each edit that can change the order of the claims. In a list with no alternatives, the edit
-// has to prove that each branch is still together, so only in other lists can the check fail.
+// Ends each edit that adds, moves or deletes a branch, which has `edited` at its top. In a list
+// with no forks, `renumbering` is just that of `moved`.
+fn Outline.carry_out(edit self, moved: Shift, edited: Claim, renumbering: Renumbering) {
+  proved require moved.start <= @claims.size and cites_below(edited.wording, @claims.size)
+  proved require not has_no_forks(@claims)
+    or (is_branch_shift(self, new_level(self, moved.start, edited.wording, renumbering), moved)
+      and is_renumbering_of(moved, max(@claims.size, moved.end), renumbering))
+
+  ordered = rearranged(@claims, moved.start, edited, renumbering)
+  prove if has_no_forks(@claims) { is_in_outline_order(ordered) } by {
+    spec parent = new_level(self, moved.start, edited.wording, renumbering)
+    a_shift_leaves_an_outline(self, edited.wording, parent, moved, renumbering, ordered)
+  }
+
+  @replace_claims(ordered)
+}
+
+// The parent that these words give the claim at `at`, or -1 if it has none or is deleted.
+spec fn new_level(tree: Outline, at: Size, words: Wording, renumbering: Renumbering) -> Int {
+  is_placed = renumbering.keeps(at) and cites_below(words, tree.claims.size)
+  if is_placed { level_of(tree.parent_for(words)) } else { -1 }
+}
+
+// In a list with no forks, the caller has to prove that each branch is still together, so only in
+// other lists can the check fail.
 fn Outline.replace_claims(edit self, take ordered: List<Claim>) {
   proved require not has_no_forks(@claims) or is_in_outline_order(ordered)
 
