@@ -1,5 +1,4 @@
 // Turns claims as someone numbered them, with gaps or in any order, into an outline.
-import ./citation { Scope }
 import ./outline { Claim, Outline, is_kept }
 import ./placement { Circle, Node }
 import ./renumbering { Renumbering }
@@ -15,7 +14,6 @@ pub type NumberingError =
   | cites_itself(Size)
   | circular(child: Size, parent: Size)
   | cannot_follow(citer: Size, cited: Size)
-  | unwritable(Size)
 
 pub NumberingError is Shown {
   fn text(self) -> Text {
@@ -27,8 +25,6 @@ pub NumberingError is Shown {
         "claim {child + 1} can't follow claim {parent + 1}, as their parents go around in a circle"
       :cannot_follow(citer, cited) =>
         "claim {citer + 1} can't follow claim {cited + 1}, which it cites, in any outline order"
-      :unwritable(at) => "claim {at + 1} would be misread once its reference was rewritten, "
-        + "so edit its wording first"
     }
   }
 }
@@ -56,8 +52,10 @@ pub fn renumber(claims: [Numbered]) -> Renumbered {
   indexes = Renumbering.of(claims.map(entry => entry.position))
   order = choose_order(claims, indexes)
   renumbering = indexes.reordered(order)
-  ordered = order.map(index => claims[index])
-  tree = Outline.of(renumbered(ordered, renumbering))
+  var ordered = List<read Claim>()
+  for index in order { ordered.push(claims[index].item) }
+
+  tree = Outline.of(outline.renumbered(ordered, renumbering))
     else panic("each branch is together, after all that it cites")
   Renumbered { tree, renumbering }
 }
@@ -78,23 +76,6 @@ fn blame(claims: [Numbered], circle: Circle) -> NumberingError {
     else return :circular(members[0].position, members[1].position)
 
   :cannot_follow(members[at].position, members[(at + 1) % members.size].position)
-}
-
-fn renumbered(ordered: [Numbered], renumbering: Renumbering) -> List<Claim> {
-  claim if succeeds {
-    result.size == ordered.size and every i in 0..ordered.size {
-      is_kept(ordered[i].item, ordered[i].item.wording, result[i], renumbering)
-    }
-  }
-
-  positions = outline.positions(ordered.size)
-  var claims = List<Claim>()
-  for own, entry in ordered {
-    item = entry.item.renumbered(renumbering, Scope { own, positions })
-    claims.push(item else fail NumberingError.unwritable(entry.position))
-  }
-
-  claims
 }
 
 spec fn has_no_repeats(claims: [Numbered]) -> Bool {

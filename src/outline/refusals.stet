@@ -32,14 +32,23 @@ pub Refusal is Shown {
       :already_cited(at) => "it already cites claim {at + 1}, so edit its wording instead"
       :several_alternatives => "it has several alternatives, so edit its wording instead"
       :needs_rewording => "it would then cite the wrong claim, so edit its wording instead"
-      :unwritable(at) => "claim {at + 1} would be misread once its reference was rewritten, "
-        + "so edit its wording first"
+      :unwritable(at) => "{Unwritable { position: at }}"
       :unremovable_reference => "its reference can't be taken out, so edit its wording instead"
       :first_sibling => "it's the first claim at its level"
       :last_sibling => "it's the last claim at its level"
       :independent => "an independent claim has no parent"
       :still_cited(citer, cited) => "claim {citer + 1} still cites claim {cited + 1}"
     }
+  }
+}
+
+// A claim's reference would have to be written afresh, and can't be. That stops a file opening too.
+pub data Unwritable { position: Size }
+
+pub Unwritable is Shown {
+  fn text(self) -> Text {
+    "claim {@position + 1} would be misread once its reference was rewritten, "
+      + "so edit its wording first"
   }
 }
 

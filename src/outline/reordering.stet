@@ -125,25 +125,41 @@ fn rearranged(claims: [Claim], at: Size, edited: Claim, renumbering: Renumbering
     if renumbering.keeps(citer) { check_order(citer, item.wording, renumbering) }
   }
 
-  numbers = positions(renumbering.size())
-  var ordered = List<Claim>()
-  for own, from in renumbering.old_positions {
-    invariant ordered.size == own and every to in 0..own {
-      source = item_at(claims, at, edited, renumbering.old_positions[to])
-      is_kept(source, source.wording, ordered[to], renumbering)
-    }
+  var ordered = List<read Claim>()
+  for from in renumbering.old_positions {
+    ordered.push(if from == at { edited } else { claims[from] })
+  }
 
-    item = if from == at { edited } else { claims[from] }
-    ordered.push(
+  renumbered(ordered, renumbering) catch e { fail Refusal.unwritable(e.position) }
+}
+
+// Rewrites the references of claims that are in their new order, for an edit or for a file.
+pub fn renumbered(ordered: [read Claim], renumbering: Renumbering) -> List<Claim> {
+  require ordered.size == renumbering.size()
+
+  claim if succeeds {
+    result.size == ordered.size and every i in 0..ordered.size {
+      is_kept(ordered[i], ordered[i].wording, result[i], renumbering)
+    }
+  }
+
+  claim if every i in 0..ordered.size { needs_no_new_words(ordered[i].wording, renumbering) } {
+    succeeds
+  }
+
+  numbers = positions(ordered.size)
+  var claims = List<Claim>()
+  for own, item in ordered {
+    claims.push(
       item.renumbered(renumbering, Scope { own, positions: numbers })
-        else fail Refusal.unwritable(from)
+        else fail Unwritable { position: renumbering.old_positions[own] }
     )
   }
 
-  ordered
+  claims
 }
 
-pub fn Claim.renumbered(self, renumbering: Renumbering, scope: Scope) -> Claim? {
+fn Claim.renumbered(self, renumbering: Renumbering, scope: Scope) -> Claim? {
   claim if result is some(changed) { is_kept(self, @wording, changed, renumbering) }
   claim if needs_no_new_words(@wording, renumbering) { result is not none }
 
