@@ -1,6 +1,8 @@
 // The tree of claims. It's kept as a list in the order of their numbers, in which each claim is
 // followed by all of its descendants. Together they're its branch. A claim's parent is the
 // nearest one that all of its routes pass through.
+//
+// This file has the tree and the ways to look around it. The parts below change it.
 part outline/edits, outline/tags, outline/places, outline/refusals, outline/reordering
 part outline/terms, outline/proofs
 
@@ -125,7 +127,8 @@ pub fn Outline.of(take claims: List<Claim>) -> Outline? {
   Outline { claims, parents }
 }
 
-// Returns the nearest claim whose branch has all of the alternatives.
+// Returns the nearest claim whose branch has all of the alternatives. This is proved, but needs the
+// claims in outline order. So it checks the order that `placement.meeting_point` helped to find.
 fn common_parent(parents: [Size?], alternatives: [Size]) -> Size? {
   proved require has_whole_branches(parents)
   proved require every alternative in alternatives { alternative < parents.size }

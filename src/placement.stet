@@ -34,7 +34,8 @@ pub fn parents(nodes: [Node]) -> List<Size?> {
 }
 
 // Returns the nearest claim whose branch has all of the alternatives. A parent has a lower rank
-// than its children.
+// than its children. Unlike `outline.common_parent`, this works on claims that aren't in outline
+// order yet. It isn't proved, and needn't be, since `Outline.of` works out every parent again.
 fn meeting_point(alternatives: [Size], parents: [Size?], ranks: [Int]) -> Size? {
   var common = try alternatives.last()
   for alternative in reverse alternatives {

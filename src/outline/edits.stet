@@ -40,7 +40,7 @@ pub fn Outline.reword(edit self, at: Size, words: Wording) -> Renumbering {
     }
   }
 
-  claim if is_plain(before.claims) and has_only_numbers(words) {
+  claim if is_simple(before.claims) and has_only_numbers(words) {
     succeeds
       == (has_place(before, at, words)
         and stays_in_order(
@@ -78,7 +78,7 @@ pub fn Outline.move_under(edit self, at: Size, parent: Size?) -> Renumbering {
   require at < @claims.size
 
   spec before = old self
-  claim if is_plain(before.claims) {
+  claim if is_simple(before.claims) {
     succeeds
       == (before.claims[at].wording.with_parent(parent) is some(moved)
         and level_of(parent) < before.claims.size
@@ -104,10 +104,10 @@ pub fn Outline.move_under(edit self, at: Size, parent: Size?) -> Renumbering {
 pub fn Outline.indent(edit self, at: Size) -> Renumbering {
   require at < @claims.size
 
-  // The branch is already just after the sibling's, so in a plain list no number changes, and
+  // The branch is already just after the sibling's, so in a simple list no number changes, and
   // nothing that another claim cites can stand in the way.
   spec before = old self
-  claim if is_plain(before.claims) {
+  claim if is_simple(before.claims) {
     succeeds
       == (before.previous_sibling(at) is some(above)
         and before.claims[at].wording.with_parent(above) is not none)
@@ -131,7 +131,7 @@ pub fn Outline.outdent(edit self, at: Size) -> Renumbering {
   require at < @claims.size
 
   spec before = old self
-  claim if is_plain(before.claims) {
+  claim if is_simple(before.claims) {
     succeeds
       == (before.parent(at) is some(above)
         and before.claims[at].wording.with_parent(before.parent(above)) is some(moved)
@@ -210,7 +210,7 @@ pub fn Outline.remove(edit self, at: Size) -> Renumbering {
   spec before = old @claims
   spec end = old @branch_end(at)
   claim if is_cited_from_outside(before, at, end) { fails }
-  claim if is_plain(before) and not is_cited_from_outside(before, at, end) { succeeds }
+  claim if is_simple(before) and not is_cited_from_outside(before, at, end) { succeeds }
   claim if succeeds and has_no_forks(before) {
     every i in 0..before.size {
       at <= i < end or result.new_position(i) == if i < at { i } else { i - (end - at) }

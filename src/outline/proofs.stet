@@ -243,8 +243,8 @@ proof fn the_references_follow(
   }
 }
 
-// In a list with no alternatives, an edit that adds, moves or deletes one branch leaves an outline.
-// The claim at the top of that branch gets `words`, which may have alternatives.
+// In a list with no forks, an edit that adds, moves or deletes one branch leaves an outline.
+// The claim at the top of that branch gets `words`, which may make it a fork.
 proof fn a_shift_leaves_an_outline(
   tree: Outline,
   words: Wording,
@@ -306,7 +306,12 @@ spec fn cites_one_at_most(words: Wording) -> Bool {
 
 // Only a second reference or alternative can stand in a move's way. Without one, any branch can go
 // anywhere in the tree that's outside itself.
-pub proof fn a_plain_tree_allows_every_move(tree: Outline, at: Size, words: Wording, gap: Size) {
+pub proof fn single_references_allow_every_move(
+  tree: Outline,
+  at: Size,
+  words: Wording,
+  gap: Size,
+) {
   require can_go(tree, at, words, gap) and cites_one_at_most(words)
   require every item in tree.claims { cites_one_at_most(item.wording) }
 

@@ -29,7 +29,7 @@ fn Outline.move_branch(edit self, at: Size, words: Wording, gap: Size) -> Renumb
 }
 
 // Follows up the move or the deletion of the branch at `at`, by moving each other claim that it
-// gives a new parent. Only one that has several alternatives can get one.
+// gives a new parent. Only a fork can get one.
 fn Outline.settled(self, at: Size, words: Wording, take shifted: Renumbering) -> Renumbering {
   claim if has_no_forks(@claims) { succeeds and identical(result, old shifted) }
   claim if succeeds {

@@ -1,7 +1,7 @@
 // The terms that the claims on edits are written in. None of this is built into the program.
 part of outline
 
-// Whether no claim has several alternatives, so that an edit only ever moves one branch.
+// A fork is a claim that has several alternatives. With none, an edit only ever moves one branch.
 pub spec fn has_no_forks(claims: [Claim]) -> Bool {
   every item in claims { not item.wording.has_several_alternatives() }
 }
@@ -15,7 +15,8 @@ spec fn has_no_phrases(claims: [Claim]) -> Bool {
   every item in claims { has_only_numbers(item.wording) }
 }
 
-spec fn is_plain(claims: [Claim]) -> Bool { has_no_phrases(claims) and has_no_forks(claims) }
+// Whether it's what README.md calls a simple list.
+spec fn is_simple(claims: [Claim]) -> Bool { has_no_phrases(claims) and has_no_forks(claims) }
 
 spec fn needs_no_new_words(words: Wording, renumbering: Renumbering) -> Bool {
   every citation in words.citations { stays_in_place(citation, renumbering) }
