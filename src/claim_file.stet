@@ -2,6 +2,7 @@
 // below each, and then the examples. README.md shows one.
 import unicode
 import ./citation { Scope }
+import ./cleaning
 import ./draft { Draft, Example, Kind, Vocabulary }
 import ./marks
 import ./numbering { Numbered, Renumbered }
@@ -77,7 +78,7 @@ pub fn read(text: Str) -> Loaded {
   plain = with_line_feeds(text)
   lines = plain.lines()
   for index, written in lines {
-    line = wording.visible(written)
+    line = cleaning.visible(written)
     if not is_as_saved(written, lines.get(index - 1)) { reader.check_not_words(index + 1, line) }
     reader.read_line(index + 1, line, written)
   }
@@ -189,7 +190,7 @@ fn example_kind(label: Str) -> Kind? {
 // Returns false if the label isn't one of the format's.
 fn Reader.read_labeled(edit self, number: Int, label: Str, value: Str) -> Bool {
   if example_kind(label) is some(kind) {
-    name = wording.tidy(value)
+    name = cleaning.tidy(value)
     if name.is_empty() {
       fail LineError { number, problem: "an example needs a name" }
     }

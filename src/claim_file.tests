@@ -1,3 +1,5 @@
+import ./cleaning
+
 const sample: [u8] = embed "../examples/kettle.txt"
 
 test "the sample is written just as it was read" {
@@ -112,7 +114,7 @@ test "wherever its lines break, a claim is read whole or refused" (words: List<(
     return
   }
 
-  expect write(loaded.contents) == "{wording.tidy(text)}\n"
+  expect write(loaded.contents) == "{cleaning.tidy(text)}\n"
 }
 
 test "however its steps are numbered and laid out, a claim is read whole or refused" {
@@ -126,7 +128,7 @@ test "however its steps are numbered and laid out, a claim is read whole or refu
     return
   }
 
-  expect "10{write(loaded.contents)[1..]}" == "{wording.tidy(text)}\n"
+  expect "10{write(loaded.contents)[1..]}" == "{cleaning.tidy(text)}\n"
 }
 
 // What comes between two claims when they're copied from a page.
@@ -217,7 +219,7 @@ test "whatever is typed is read back" (
   }
 
   for (kind, typed_name, features) in examples {
-    name = wording.tidy(typed_name.text())
+    name = cleaning.tidy(typed_name.text())
     if name.is_empty() { continue }
     contents.examples.push(Example {
       kind,

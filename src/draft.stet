@@ -1,8 +1,8 @@
 // All that the user works on: the claims, and the examples that they're compared with.
 import unicode
+import ./cleaning
 import ./coverage
 import ./outline { Outline }
-import ./wording
 
 // `letter` heads an example's column in the chart.
 pub table Kind | title: Str          | letter: Str {
@@ -27,7 +27,7 @@ pub fn Vocabulary.names(self) -> List<Text> { @by_key.values() }
 pub fn Vocabulary.read_list(edit self, typed: Str) -> List<Text> {
   var names = Set<Text>()
   for part in typed.split(';') {
-    name = wording.visible(part)
+    name = cleaning.visible(part)
     if not name.is_empty() { names.add(@spelling(name)) }
   }
 

@@ -2,10 +2,10 @@
 // as it was, so that the user can try again.
 import ./app { App, Purpose }
 import ./citation
+import ./cleaning
 import ./draft { Example, Kind }
 import ./outline { Outline, Refusal }
 import ./renumbering { Renumbering }
-import ./wording
 
 // Applies one of the outline's moves to the selected claim.
 pub fn move(edit state: App, how: fn(edit Outline, Size) -> Renumbering fails Refusal) {
@@ -128,7 +128,7 @@ BlankName is Shown {
 }
 
 fn example_name(typed: Str) -> Text {
-  name = wording.tidy(typed)
+  name = cleaning.tidy(typed)
   if name.is_empty() { fail BlankName {} }
   name
 }

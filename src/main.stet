@@ -9,9 +9,9 @@ import terminal
 import extra/term_ui as ui
 import ./app { App }
 import ./claim_file
+import ./cleaning
 import ./storage
 import ./view
-import ./wording
 
 // Nothing else can change a file.
 claim never uses files except [
@@ -71,7 +71,7 @@ fn rescue_unsaved(edit state: App) {
   }
 
   claim if state.mode is :typing(_, typed) and not typed.is_blank() {
-    keep(text: wording.tidy(typed) + "\n") called
+    keep(text: cleaning.tidy(typed) + "\n") called
   }
 
   state.check_file()
@@ -80,7 +80,7 @@ fn rescue_unsaved(edit state: App) {
   }
 
   if state.mode is :typing(_, typed) and not typed.is_blank() {
-    keep("what you were typing", wording.tidy(typed) + "\n")
+    keep("what you were typing", cleaning.tidy(typed) + "\n")
   }
 }
 

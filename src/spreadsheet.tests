@@ -1,5 +1,5 @@
+import ./cleaning
 import ./draft { Example }
-import ./wording
 
 fn written(text: Str) -> Text { write(claim_file.read(text).contents) }
 
@@ -43,7 +43,7 @@ test "a name isn't marked, and a backslash that's no mark stays" {
 }
 
 test "a cell is quoted only for a comma or a double quote" (typed: Text) {
-  name = wording.tidy("Urn {typed}")
+  name = cleaning.tidy("Urn {typed}")
   cell = if name.has(',') or name.has('"') {
     `"P1 ` + name.replace(`"`, `""`) + `"`
   } else {

@@ -2,6 +2,7 @@
 // renumbered. Claims are named by position, which is one less than the number that a reader sees.
 import unicode
 import ./citation { Citation, Part, Scope, is_renamed, stays_in_place }
+import ./cleaning
 import ./marks
 import ./references { Item, Reference }
 import ./references/words { Span }
@@ -28,22 +29,8 @@ const parent_links = [
   " as set forth in",
 ]
 
-// Puts text on one line, with single spaces and no control characters.
-pub fn tidy(text: Str) -> Text {
-  unicode
-    .split_where(text, c => c.is_space() or c.is_unsafe_to_print())
-    .filter(word => not word.is_blank())
-    .join(" ")
-}
-
-// Tidies text whose words will be compared, so it also drops what can't be seen. That comes first,
-// since `tidy` would part a word at a direction mark.
-pub fn visible(text: Str) -> Text {
-  tidy(unicode.split_where(text, unicode.is_default_ignorable).join(""))
-}
-
 pub fn Wording.parse(typed: Str, scope: Scope = Scope {}) -> Wording {
-  text = visible(typed)
+  text = cleaning.visible(typed)
   if text.is_empty() { fail WordingError.blank }
   check_one_claim(text)
 

@@ -1,3 +1,5 @@
+import ./cleaning
+
 // Returns the numbers of the claims that a text cites.
 fn cited(text: Str) -> List<Int> { Wording.parse(text).cited().map(target => target + 1) }
 
@@ -106,8 +108,6 @@ test "a wording is refused just if it has a period, a space, a number, a period 
 test "wording is put on one line" {
   expect Wording.parse(" A  kettle:\n\ta lid\x1b. ").text() == "A kettle: a lid ."
 }
-
-expect tidy("\u{feff}").is_empty()  // Otherwise it could be a name that can't be seen.
 
 fn moved(text: Str, parent: Size?) -> Text? { Wording.parse(text).with_parent(parent)?.text() }
 
@@ -256,7 +256,7 @@ table Piece   | text: Str {
 test "reading a wording keeps all of its words" (pieces: List<Piece>) {
   typed = pieces.map(piece => piece.text).join("")
   wording = Wording.parse(typed) catch _ { return }
-  expect wording.text() == tidy(typed)
+  expect wording.text() == cleaning.tidy(typed)
 }
 
 test "any text is refused, or reads back the same" (typed: Text) {
