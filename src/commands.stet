@@ -2,6 +2,7 @@
 import ./app { App }
 import ./checklist
 import ./edits
+import ./reparenting
 
 // What has to be selected for a command to make sense.
 pub type Subject = claims | examples | anywhere
@@ -46,8 +47,8 @@ pub fn run(edit state: App, command: Command) {
 
   match command {
     :read => state.mode = :reading
-    :add_child =>
-      state.mode = :typing(:new_claim, state.wording().child_opening(state.selected) + " ")
+    :add_child => state.mode =
+      :typing(:new_claim, reparenting.child_opening(state.wording(), state.selected) + " ")
     :reword => state.mode = :typing(:wording, state.wording().text())
     :tag_introduced => checklist.open(edit state, :tags(:introduces))
     :tag_mentioned => checklist.open(edit state, :tags(:mentions))

@@ -9,6 +9,7 @@ part outline/terms, outline/proofs
 import ./citation { Scope, stays_in_place }
 import ./placement { Node }
 import ./renumbering { Renumbering }
+import ./reparenting { with_parent }
 import ./shift { Shift }
 import ./sibling_order
 import ./wording { Wording, is_rewritten }

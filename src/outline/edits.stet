@@ -80,14 +80,14 @@ pub fn Outline.move_under(edit self, at: Size, parent: Size?) -> Renumbering {
   spec before = old self
   claim if is_simple(before.claims) {
     succeeds
-      == (before.claims[at].wording.with_parent(parent) is some(moved)
+      == (with_parent(before.claims[at].wording, parent) is some(moved)
         and level_of(parent) < before.claims.size
         and not at <= level_of(parent) < before.branch_end(at)
         and stays_in_order(before.claims, moved, before.shift(at, before.gap_for(at, moved))))
   }
 
   claim if succeeds {
-    before.claims[at].wording.with_parent(parent) is some(moved)
+    with_parent(before.claims[at].wording, parent) is some(moved)
       and is_sent_if_alone(before, at, before.gap_for(at, moved), result)
       and is_moved(before.claims, @claims, at, moved, result)
   }
@@ -110,11 +110,11 @@ pub fn Outline.indent(edit self, at: Size) -> Renumbering {
   claim if is_simple(before.claims) {
     succeeds
       == (before.previous_sibling(at) is some(above)
-        and before.claims[at].wording.with_parent(above) is not none)
+        and with_parent(before.claims[at].wording, above) is not none)
   }
 
   claim if succeeds {
-    before.claims[at].wording.with_parent(before.previous_sibling(at)) is some(moved)
+    with_parent(before.claims[at].wording, before.previous_sibling(at)) is some(moved)
       and is_sent_if_alone(before, at, at, result)
       and is_moved(before.claims, @claims, at, moved, result)
   }
@@ -134,13 +134,13 @@ pub fn Outline.outdent(edit self, at: Size) -> Renumbering {
   claim if is_simple(before.claims) {
     succeeds
       == (before.parent(at) is some(above)
-        and before.claims[at].wording.with_parent(before.parent(above)) is some(moved)
+        and with_parent(before.claims[at].wording, before.parent(above)) is some(moved)
         and stays_in_order(before.claims, moved, before.shift(at, before.branch_end(above))))
   }
 
   claim if succeeds {
     before.parent(at) is some(above)
-      and before.claims[at].wording.with_parent(before.parent(above)) is some(moved)
+      and with_parent(before.claims[at].wording, before.parent(above)) is some(moved)
       and is_sent_if_alone(before, at, before.branch_end(above), result)
       and is_moved(before.claims, @claims, at, moved, result)
   }

@@ -84,7 +84,7 @@ pub fn Outline.check_movable(self, at: Size) {
 // Returns the words that a claim would have under another parent.
 fn Outline.words_under(self, at: Size, parent: Size?) -> Wording {
   words = @claims[at].wording
-  if words.with_parent(parent) is some(moved) { return moved }
+  if with_parent(words, parent) is some(moved) { return moved }
   if parent is some(target) and words.also_cites(target) { fail Refusal.already_cited(target) }
   if parent is none and words.citations.size == 1 { fail Refusal.unremovable_reference }
   fail Refusal.needs_rewording
