@@ -26,6 +26,8 @@ const parent_links = [
 // the new parent, would read as citing other claims than it should, or would keep part of the
 // reference that it loses. It then has to be reworded by hand. A phrase such as "any preceding
 // claim" only gets its new words once it's renumbered.
+//
+// The lemmas at the end of this file say what happens in each case.
 pub fn with_parent(words: Wording, parent: Size?) -> Wording? {
   claim if result is some(changed) {
     changed.alternatives().first() == parent
@@ -33,74 +35,28 @@ pub fn with_parent(words: Wording, parent: Size?) -> Wording? {
       and changed.citations.size <= max(words.citations.size, 1)
   }
 
-  // Two references that named different claims never come to name the same one.
-  claim if result is some(changed) and parent is some(target) {
-    every c in 1..changed.citations.size {
-      changed.citations[c] == words.citations[c]
-        and (words.alternatives().has(target) or not changed.citations[c].targets.has(target))
-    }
-  }
-
-  // From one parent to another, nothing changes but that number.
-  claim if parent is some(target)
-      and words.citations.size > 0
-      and not words.has_several_alternatives()
-      and not words.also_cites(target) {
-    result is some(changed)
-      and changed.opening == words.opening
-      and changed.citations.size == words.citations.size
-      and changed.citations[0].form == words.citations[0].form
-      and changed.citations[0].after == words.citations[0].after
-  }
-
-  // A wording that gains or loses its reference is refused only if it wouldn't read back, or if
-  // some of that reference would be left.
-  claim if parent is some(target) and words.citations.is_empty() {
-    result == dependent_form(words.opening, target).checked()
-  }
-
-  claim if parent is none and words.citations.size == 1 and not words.has_several_alternatives() {
-    if comes_out_whole(up_to_number(words), words.citations[0].after) {
-      result == independent_form(up_to_number(words), words.citations[0].after).checked()
-    } else {
-      result is none
-    }
-  }
-
-  // None of it would be left if it has a known link, and no label after its number.
-  claim if parent is none and words.citations.size == 1 and not words.has_several_alternatives() {
-    if has_known_link(up_to_number(words)) and not begins_with_label(words.citations[0].after) {
-      result == independent_form(up_to_number(words), words.citations[0].after).checked()
-    }
-  }
-
-  // No other reference or alternative is ever dropped or merged to let a move through.
-  claim if words.has_several_alternatives() { result is none }
-  claim if parent is none and words.citations.size > 1 { result is none }
-  claim if parent is some(target) and words.also_cites(target) { result is none }
-
-  claim if parent is none and words.citations.is_empty() { result == words }
-
   if words.has_several_alternatives() { return none }
 
-  first = words.citations.first() else {
-    return if parent is some(target) {
-      dependent_form(words.opening, target).checked()
-    } else {
-      words
-    }
+  match (parent, words.citations.is_empty()) {
+    (none, true) => words
+    (none, false) => without_reference(words)
+    (some(target), true) => dependent_form(words.opening, target).checked()
+    (some(target), false) => with_number(words, target)
   }
+}
 
-  if parent is some(target) {
-    if words.also_cites(target) { return none }
-    var changed = words
-    changed.citations[0] = Citation { ..first, targets: List.filled(first.targets.size, target) }
-    return changed
-  }
+fn with_number(words: Wording, target: Size) -> Wording? {
+  if words.also_cites(target) { return none }
 
-  opening = up_to_number(words)
-  if words.citations.size > 1 or not comes_out_whole(opening, first.after) { return none }
-  independent_form(opening, first.after).checked()
+  var changed = words
+  changed.citations[0].targets = List.filled(words.citations[0].targets.size, target)
+  changed
+}
+
+fn without_reference(words: Wording) -> Wording? {
+  (opening, after) = (up_to_number(words), words.citations[0].after)
+  if words.citations.size > 1 or not comes_out_whole(opening, after) { return none }
+  independent_form(opening, after).checked()
 }
 
 // Suggests how a child of this claim should begin, as in "The kettle of claim 3,".
@@ -202,6 +158,66 @@ fn begins_with_vowel_sound(word: Str) -> Bool {
   word.get(0) is some('a' | 'e' | 'i' | 'o' | 'u')
 }
 
+// No other reference or alternative is ever dropped or merged to let a move through.
+pub proof fn no_other_reference_is_lost(words: Wording, parent: Size?) {
+  spec moved = with_parent(words, parent)
+  claim if words.has_several_alternatives() { moved is none }
+  claim if parent is none and words.citations.size > 1 { moved is none }
+  claim if parent is some(target) and words.also_cites(target) { moved is none }
+}
+
+// Two references that named different claims never come to name the same one.
+pub proof fn later_references_stay_apart(words: Wording, target: Size) {
+  claim if with_parent(words, target) is some(changed) {
+    every c in 1..changed.citations.size {
+      changed.citations[c] == words.citations[c]
+        and (words.alternatives().has(target) or not changed.citations[c].targets.has(target))
+    }
+  }
+}
+
+pub proof fn another_parent_changes_only_the_number(words: Wording, target: Size) {
+  require words.citations.size > 0 and not words.has_several_alternatives()
+  require not words.also_cites(target)
+
+  claim with_parent(words, target) is some(changed)
+    and changed.opening == words.opening
+    and changed.citations.size == words.citations.size
+    and changed.citations[0].form == words.citations[0].form
+    and changed.citations[0].after == words.citations[0].after
+}
+
+// An independent claim can stay as it is, and is refused a parent only if it wouldn't read back.
+pub proof fn a_reference_goes_in(words: Wording, target: Size) {
+  require words.citations.is_empty()
+
+  claim with_parent(words, none) == words
+  claim if with_parent(words, target) returns moved {
+    moved == dependent_form(words.opening, target).checked()
+  }
+}
+
+// A claim keeps its one reference only if it wouldn't read back, or some of that would be left.
+// None would be if it has a known link, and no label after its number.
+pub proof fn a_reference_comes_out(words: Wording) {
+  require words.citations.size == 1 and not words.has_several_alternatives()
+
+  spec opening = up_to_number(words)
+  spec after = words.citations[0].after
+  claim if with_parent(words, none) returns moved {
+    moved
+      == if comes_out_whole(opening, after) {
+        independent_form(opening, after).checked()
+      } else {
+        none
+      }
+  }
+
+  claim if has_known_link(opening) and not begins_with_label(after) {
+    comes_out_whole(opening, after)
+  }
+}
+
 // Whether two subjects are the same, apart from "The" in place of "A" or "An".
 spec fn is_same_subject(independent: [u8], dependent: [u8]) -> Bool {
   dependent == independent
@@ -217,6 +233,8 @@ spec fn has_known_link(opening: Str) -> Bool {
   }
 }
 
+// This is kept apart from `before_claim`, so that one slip can't change both the code and its
+// claims.
 spec fn up_to_last_claim(opening: Str) -> Str {
   opening[..opening.lower_ascii().cut_last_text("claim").0.size].trim()
 }
