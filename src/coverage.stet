@@ -17,7 +17,7 @@ pub fn matches(tree: Outline, at: Size, features: Set<Text>) -> Bool {
 
   claim result == covers(tree.claims, at, features)
 
-  routes.search(tree, at, :found_in(features))
+  routes.exists_from_one(tree, at, :found_in(features))
 }
 
 // Returns an example's whole column of the chart.
@@ -25,7 +25,7 @@ pub fn column(tree: Outline, features: Set<Text>) -> List<Bool> {
   claim result.size == tree.claims.size
   claim every at in 0..tree.claims.size { result[at] == covers(tree.claims, at, features) }
 
-  routes.survey(tree, tree.size(), :found_in(features))
+  routes.exists_from_each(tree, tree.size(), :found_in(features))
 }
 
 // Returns those of a claim's alternatives that an example matches.
@@ -109,7 +109,9 @@ pub fn flagged(tree: Outline, at: Size) -> List<Text> {
         and has_route(tree.claims, at, :not_introducing(feature)))
   }
 
-  tree.claims[at].mentions.filter(feature => routes.search(tree, at, :not_introducing(feature)))
+  tree.claims[at].mentions.filter(
+    feature => routes.exists_from_one(tree, at, :not_introducing(feature))
+  )
 }
 
 // Returns each claim's position once for every flag that it has. This runs for every key, so the
@@ -121,7 +123,7 @@ pub fn all_flags(tree: Outline) -> List<Size> {
   }
 
   for feature, claims in mentioned_by {
-    found.append(routes.search_each(tree, claims, :not_introducing(feature)))
+    found.append(routes.exists_from_which(tree, claims, :not_introducing(feature)))
   }
 
   found
@@ -281,9 +283,9 @@ fn origins(tree: Outline, at: Size, feature: Str) -> List<Size>? {
   claim (result is not none) == needs(tree.claims, at, feature)
   claim if result is some(claims) { are_sources(tree.claims, at, claims, feature) }
 
-  if routes.search(tree, at, :without(feature)) { return none }
+  if routes.exists_from_one(tree, at, :without(feature)) { return none }
 
-  can_lack = routes.survey(tree, at + 1, :without(feature))
+  can_lack = routes.exists_from_each(tree, at + 1, :without(feature))
   var is_reached = List.filled(at + 1, false), found = List<Size>()
   is_reached[at] = true
   for current in reverse 0..at + 1 {

@@ -1,5 +1,10 @@
 // A route runs from a claim up to an independent one, taking one alternative at each step. There
 // can be far too many to list, so this module asks whether any has only claims of some kind.
+//
+// There are three ways to ask, which differ only in what they cost:
+// - `exists_from_one` is for a single claim.
+// - `exists_from_which` is for some claims that may be anywhere in the list.
+// - `exists_from_each` is for every claim up to some point, such as a column of the chart.
 import ./outline { Claim, Outline, is_in_branch, parent_at }
 
 // What each claim on a route has to be like.
@@ -161,17 +166,17 @@ pub proof fn a_route_serves_the_parent(tree: Outline, at: Int, condition: Condit
 }
 
 // Answers for one claim, and only looks at claims that are on its routes.
-pub fn search(tree: Outline, at: Size, condition: Condition) -> Bool {
+pub fn exists_from_one(tree: Outline, at: Size, condition: Condition) -> Bool {
   require at < tree.claims.size
 
   claim result == has_route(tree.claims, at, condition)
 
   var ruled_out = Set<Size>()
-  search_past(tree, at, condition, edit ruled_out)
+  try_ancestors_first(tree, at, condition, edit ruled_out)
 }
 
 // Returns those of the claims that have such a route. No search goes where an earlier one failed.
-pub fn search_each(tree: Outline, starts: [Size], condition: Condition) -> List<Size> {
+pub fn exists_from_which(tree: Outline, starts: [Size], condition: Condition) -> List<Size> {
   require every at in starts { at < tree.claims.size }
 
   claim every at: Size {
@@ -180,7 +185,7 @@ pub fn search_each(tree: Outline, starts: [Size], condition: Condition) -> List<
 
   var found = List<Size>(), ruled_out = Set<Size>()
   for start in starts {
-    if search_past(tree, start, condition, edit ruled_out) { found.push(start) }
+    if try_ancestors_first(tree, start, condition, edit ruled_out) { found.push(start) }
   }
 
   found
@@ -191,7 +196,12 @@ spec fn have_no_route(claims: [Claim], ruled_out: Set<Size>, condition: Conditio
 }
 
 // Passes over the claims in `ruled_out`, and adds any others that it finds to have no route.
-fn search_past(tree: Outline, at: Size, condition: Condition, edit ruled_out: Set<Size>) -> Bool {
+fn try_ancestors_first(
+  tree: Outline,
+  at: Size,
+  condition: Condition,
+  edit ruled_out: Set<Size>,
+) -> Bool {
   require at < tree.claims.size
   proved require have_no_route(tree.claims, ruled_out, condition)
 
@@ -212,10 +222,15 @@ fn search_past(tree: Outline, at: Size, condition: Condition, edit ruled_out: Se
     current = tree.parent(current) else break
   }
 
-  has_one_route or explore(tree, at, condition, edit ruled_out)
+  has_one_route or try_every_alternative(tree, at, condition, edit ruled_out)
 }
 
-fn explore(tree: Outline, at: Size, condition: Condition, edit ruled_out: Set<Size>) -> Bool {
+fn try_every_alternative(
+  tree: Outline,
+  at: Size,
+  condition: Condition,
+  edit ruled_out: Set<Size>,
+) -> Bool {
   require at < tree.claims.size
   proved require have_no_route(tree.claims, ruled_out, condition)
 
@@ -289,7 +304,7 @@ proof fn dead_ends_have_no_route(claims: [Claim], at: Size, seen: Set<Size>, con
 }
 
 // Answers for each of the first `count` claims, in one pass.
-pub fn survey(tree: Outline, count: Size, condition: Condition) -> List<Bool> {
+pub fn exists_from_each(tree: Outline, count: Size, condition: Condition) -> List<Bool> {
   require count <= tree.claims.size
 
   claim result.size == count
@@ -325,6 +340,6 @@ pub fn open_alternatives(tree: Outline, at: Size, condition: Condition) -> List<
         and has_route(tree.claims, next, condition))
   }
 
-  is_open = survey(tree, at, condition)
+  is_open = exists_from_each(tree, at, condition)
   tree.claims[at].wording.alternatives().filter(next => is_open[next])
 }
