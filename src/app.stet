@@ -233,8 +233,7 @@ fn App.chart_changes(self) -> Text {
 
 // Selects the next claim that's flagged, going on from the top after the last.
 pub fn App.select_next_flag(edit self) {
-  next = coverage.all_flags(@contents.tree).min_by(at => (at <= @selected, at))
-  @select(next else return @say("Nothing is flagged."))
+  @select(coverage.next_flagged(@contents.tree, @selected) else return @say("Nothing is flagged."))
 }
 
 pub fn App.select(edit self, at: Int) { @selected = nearest(at, @contents.tree.size()) }

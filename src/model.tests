@@ -454,8 +454,8 @@ test "numbers, references, tags, matches and flags agree with the model" (
     // What's saved opens as the same claims, with the same alternatives.
     expect claim_file.read(claim_file.write(Draft { tree })).contents.tree == tree
 
-    expect coverage.all_flags(tree).sorted() == outline.positions(tree.size())
-      .flat_map(at => { List.filled(coverage.flagged(tree, at).size, at) })
+    expect coverage.all_flags(tree)
+      == outline.positions(tree.size()).map(at => coverage.flagged(tree, at).size)
 
     for at, node in shown {
       expect tree.claims[at].wording.alternatives()

@@ -183,6 +183,12 @@ pub fn exists_from_which(tree: Outline, starts: [Size], condition: Condition) ->
     result.has(at) == (starts.has(at) and has_route(tree.claims, at, condition))
   }
 
+  claim every at: Size {
+    if has_route(tree.claims, at, condition) {
+      result.count(other => other == at) == starts.count(other => other == at)
+    }
+  }
+
   var found = List<Size>(), ruled_out = Set<Size>()
   for start in starts {
     if try_ancestors_first(tree, start, condition, edit ruled_out) { found.push(start) }

@@ -65,7 +65,7 @@ pub fn show(edit state: App) {
 }
 
 fn title_bar(state: App) {
-  flag_count = coverage.all_flags(state.contents.tree).size
+  flag_count = coverage.all_flags(state.contents.tree).sum()
   ui.row(gap: 2, padding: (1, 0), () => {
     ui.label("Patent Claim Tree", style: styles.accent)
     ui.label(state.document.path.display(), width: :fill)
