@@ -4,44 +4,50 @@ import ./checklist
 import ./edits
 import ./reparenting
 
-// What has to be selected for a command to make sense.
-pub type Subject = claims | examples | anywhere
+// What there has to be for a command to make sense.
+pub type Needs = nothing | claims | examples | both
 
-pub table Command | key: Char | subject: Subject | help: Str {
-  read            | 'r'       | :claims          | "read it in full (or Enter)"
-  add_child       | 'a'       | :claims          | "add a dependent claim under it"
-  reword          | 'e'       | :claims          | "edit its wording"
-  tag_introduced  | 'i'       | :claims          | "tag the features it introduces"
-  tag_mentioned   | 'm'       | :claims          | "tag the features it mentions"
-  lift            | 'l'       | :claims          | "lift a feature into its parent"
-  remove          | 'd'       | :claims          | "delete it and its dependents"
-  move            | 'v'       | :claims          | "move it under any other claim"
-  indent          | '>'       | :claims          | "move it under its sibling above"
-  outdent         | '<'       | :claims          | "move it out beside its parent"
-  move_up         | 'K'       | :claims          | "swap it with its sibling above"
-  move_down       | 'J'       | :claims          | "swap it with its sibling below"
-  list_features   | 'f'       | :examples        | "list its features"
-  rename_example  | 'E'       | :examples        | "edit its name"
-  remove_example  | 'D'       | :examples        | "delete it"
-  add_independent | 'n'       | :anywhere        | "add an independent claim"
-  add_product     | 'p'       | :anywhere        | "add a product"
-  add_earlier     | 'P'       | :anywhere        | "add an earlier invention"
-  undo            | 'u'       | :anywhere        | "undo"
-  redo            | 'U'       | :anywhere        | "redo"
-  next_flag       | '!'       | :anywhere        | "go to the next flag"
-  write_chart     | 'c'       | :anywhere        | "write the chart as a spreadsheet"
-  keys            | '?'       | :anywhere        | "show these keys"
-  save            | 's'       | :anywhere        | "save"
-  quit            | 'q'       | :anywhere        | "quit"
+// Where the help lists a command.
+pub table Heading | title: Str {
+  claims          | "The selected claim"
+  examples        | "The selected example"
+  anywhere        | "Anywhere"
+}
+
+pub table Command | key: Char | needs: Needs | heading: Heading | help: Str {
+  read            | 'r'       | :claims      | :claims          | "read it in full (or Enter)"
+  add_child       | 'a'       | :claims      | :claims          | "add a dependent claim under it"
+  reword          | 'e'       | :claims      | :claims          | "edit its wording"
+  tag_introduced  | 'i'       | :claims      | :claims          | "tag the features it introduces"
+  tag_mentioned   | 'm'       | :claims      | :claims          | "tag the features it mentions"
+  lift            | 'l'       | :claims      | :claims          | "lift a feature into its parent"
+  remove          | 'd'       | :claims      | :claims          | "delete it and its dependents"
+  move            | 'v'       | :claims      | :claims          | "move it under any other claim"
+  indent          | '>'       | :claims      | :claims          | "move it under its sibling above"
+  outdent         | '<'       | :claims      | :claims          | "move it out beside its parent"
+  move_up         | 'K'       | :claims      | :claims          | "swap it with its sibling above"
+  move_down       | 'J'       | :claims      | :claims          | "swap it with its sibling below"
+  list_features   | 'f'       | :examples    | :examples        | "list its features"
+  rename_example  | 'E'       | :examples    | :examples        | "edit its name"
+  remove_example  | 'D'       | :examples    | :examples        | "delete it"
+  add_independent | 'n'       | :nothing     | :anywhere        | "add an independent claim"
+  add_product     | 'p'       | :nothing     | :anywhere        | "add a product"
+  add_earlier     | 'P'       | :nothing     | :anywhere        | "add an earlier invention"
+  undo            | 'u'       | :nothing     | :anywhere        | "undo"
+  redo            | 'U'       | :nothing     | :anywhere        | "redo"
+  next_flag       | '!'       | :nothing     | :anywhere        | "go to the next flag"
+  write_chart     | 'c'       | :both        | :anywhere        | "write the chart as a spreadsheet"
+  keys            | '?'       | :nothing     | :anywhere        | "show these keys"
+  save            | 's'       | :nothing     | :anywhere        | "save"
+  quit            | 'q'       | :nothing     | :anywhere        | "quit"
 }
 
 pub fn run(edit state: App, command: Command) {
-  needs_both = command is :write_chart
-  if (needs_both or command.subject is :claims) and state.contents.tree.size() == 0 {
+  if command.needs is :claims | :both and state.contents.tree.size() == 0 {
     return state.refuse("There are no claims yet. Press n to add one.")
   }
 
-  if (needs_both or command.subject is :examples) and state.contents.examples.is_empty() {
+  if command.needs is :examples | :both and state.contents.examples.is_empty() {
     return state.refuse("There are no examples yet. Press p or P to add one.")
   }
 

@@ -265,19 +265,19 @@ fn page(edit state: App, title: Str, text: fn()) {
 fn help_text() {
   ui.text("↑ and ↓ choose a claim. ← and → choose an example.")
   ui.row(gap: 2, () => {
-    ui.column(width: :fill, () => help_section("The selected claim", :claims))
+    ui.column(width: :fill, () => help_section(:claims))
     ui.column(width: :fill, () => {
-      help_section("The selected example", :examples)
-      help_section("Anywhere", :anywhere)
+      help_section(:examples)
+      help_section(:anywhere)
     })
   })
 }
 
-fn help_section(title: Str, subject: commands.Subject) {
+fn help_section(heading: commands.Heading) {
   ui.label("")
-  ui.label(title, style: styles.strong)
+  ui.label(heading.title, style: styles.strong)
   for command in Command.all {
-    if command.subject == subject { hints([("{command.key}", command.help)]) }
+    if command.heading == heading { hints([("{command.key}", command.help)]) }
   }
 }
 
