@@ -5,7 +5,7 @@ import ./coverage
 import ./draft { Draft, Example, Kind }
 import ./renumbering { Renumbering }
 import ./spreadsheet
-import ./storage { ChangedOnDisk, ChartFile, Document, HoldsTheClaims, WouldNotOpen, chart_name }
+import ./storage { ChangedOnDisk, ChartFile, Document, HoldsTheClaims, WouldNotOpen, chart_path }
 import ./wording { Wording }
 
 pub data Notice { text: Text, is_problem: Bool = false }
@@ -112,12 +112,13 @@ pub fn App.write_chart(edit self, overwrites: Bool = false) {
   @chart_file.write(spreadsheet.write(@contents.value), @document, overwrites) catch e {
     return match e {
       ChangedOnDisk(_) => @mode = :confirming_chart
-      HoldsTheClaims(_) => @refuse("Chart not written: {chart_name} is your file of claims.")
+      HoldsTheClaims(_) =>
+        @refuse("Chart not written: {chart_path.display()} is your file of claims.")
       io.Error(problem) => @refuse("Chart not written: {problem}")
     }
   }
 
-  @say("Wrote the chart to {chart_name}.")
+  @say("Wrote the chart to {chart_path.display()}.")
 }
 
 // Since the user's edits were saved, something else may have overwritten them.

@@ -34,14 +34,27 @@ pub fn Document.holds(self, contents: Frozen<Draft>) -> Bool {
   @saved == contents
 }
 
+// Whether a file holds just the text that was `left` in it. Each is none if there's no file.
+fn is_as_left(found: [u8]?, left: Frozen<Text>?) -> Bool {
+  match (found, left) {
+    (some(bytes), some(text)) => bytes == text.value.bytes
+    (none, none) => true
+    else => false
+  }
+}
+
+// Replacing a file loses nothing if it's gone, or is as it was left.
+fn can_replace(found: [u8]?, left: Frozen<Text>?) -> Bool {
+  found is none or is_as_left(found, left)
+}
+
 // Notices if the file is no longer as it was last read or written. One that can't be read isn't.
 pub fn Document.look_again(edit self) {
-  found = io.read_text(@path) catch e {
-    if not (e.reason is :missing and @text is none) { @saved = none }
-    return
+  is_unchanged = is_as_left(io.read_text(@path).bytes, @text) catch e {
+    e.reason is :missing and is_as_left(none, @text)
   }
 
-  if not (@text is some(known) and found == known.value) { @saved = none }
+  if not is_unchanged { @saved = none }
 }
 
 // Replaces the file all at once. Unless `overwrites` is true, it fails if someone else has changed
@@ -70,12 +83,7 @@ pub fn Document.save(edit self, contents: Frozen<Draft>, overwrites: Bool) {
     claim succeeds
       == (overwrites or found is none or (@text is some(seen) and found == seen.value.bytes))
 
-    if found is some(bytes)
-        and not overwrites
-        and not (@text is some(known) and bytes == known.value.bytes) {
-      fail ChangedOnDisk {}
-    }
-
+    if not (overwrites or can_replace(found, @text)) { fail ChangedOnDisk {} }
     copy text.bytes
   })
 
@@ -94,7 +102,7 @@ fn opens_as(text: Str, contents: Draft) -> Bool {
   loaded.contents == contents and not loaded.was_renumbered
 }
 
-pub const chart_name = "claim-chart.csv"
+pub const chart_path: Path = "claim-chart.csv"
 
 // The spreadsheet in the working folder. `text` is what this run last wrote there.
 pub type ChartFile { text: Frozen<Text>? = none }
@@ -110,7 +118,7 @@ pub fn ChartFile.write(edit self, text: Str, claims: Document, overwrites: Bool)
   claim never uses files except [files.read, io.update]
   claim io.update.calls.size <= 1
   claim before io.update(target, _, _, _) {
-    identical(target, chart_path())
+    identical(target, chart_path)
       and io.is_same_file(target, claims.path) returned false
       and io.is_within(target, claims.path) returned false
   }
@@ -122,12 +130,11 @@ pub fn ChartFile.write(edit self, text: Str, claims: Document, overwrites: Bool)
   claim if fails { @text == old @text }
 
   // The second test is for claims that haven't been saved yet.
-  path = chart_path()
-  if io.is_same_file(path, claims.path) or io.is_within(path, claims.path) {
+  if io.is_same_file(chart_path, claims.path) or io.is_within(chart_path, claims.path) {
     fail HoldsTheClaims {}
   }
 
-  io.update(path, found => {
+  io.update(chart_path, found => {
     claim if succeeds { result == text.bytes }
     claim succeeds
       == (overwrites
@@ -135,10 +142,7 @@ pub fn ChartFile.write(edit self, text: Str, claims: Document, overwrites: Bool)
         or found == text.bytes
         or (@text is some(kept) and found == kept.value.bytes))
 
-    if found is some(bytes)
-        and not overwrites
-        and bytes != text.bytes
-        and not (@text is some(known) and bytes == known.value.bytes) {
+    if not (overwrites or found == text.bytes or can_replace(found, @text)) {
       fail ChangedOnDisk {}
     }
 
@@ -147,8 +151,6 @@ pub fn ChartFile.write(edit self, text: Str, claims: Document, overwrites: Bool)
 
   @text = Frozen.of(copy text)
 }
-
-fn chart_path() -> Path { "claim-chart.csv" }
 
 // Keeps work that the user had no chance to save, in a file of its own, and returns that file.
 pub fn rescue(text: Str) -> Path {

@@ -236,7 +236,7 @@ fn confirm_overwrite(edit state: App, then_quits: Bool) {
 }
 
 fn confirm_chart(edit state: App) {
-  question(state, "Chart not written: {storage.chart_name} may have your remarks.", [
+  question(state, "Chart not written: {storage.chart_path.display()} may have your remarks.", [
     ("o", "overwrite it"),
   ])
   if ui.is_pressed(:char('o')) { state.write_chart(overwrites: true) }
