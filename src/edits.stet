@@ -114,8 +114,10 @@ pub fn begin_lift(edit state: App) {
   }
 }
 
-pub fn lift(edit state: App, feature: Str) {
+// Lifts the feature that's at `index` of those that the selected claim introduces.
+pub fn lift(edit state: App, index: Size) {
   var edited = state.contents.value
+  feature = edited.tree.claims[state.selected].introduces[index]
   edited.tree.lift(state.selected, feature) catch e { return state.refuse("Can't lift it: {e}.") }
   state.commit(edited, "Lifted {feature}. Check both wordings.")
   state.mode = :browsing

@@ -205,7 +205,7 @@ fn choose_lift(edit state: App, cursor: Size) {
     state.mode = :lifting(app.nearest(cursor + rows, features.size))
   }
 
-  if ui.is_pressed(:enter) { edits.lift(edit state, features[cursor]) }
+  if ui.is_pressed(:enter) { edits.lift(edit state, cursor) }
   if ui.is_pressed(:escape) { state.mode = :browsing }
 }
 
