@@ -1,8 +1,8 @@
 // The state of the interface, and what the user can do to it. It knows nothing about the screen.
 import io
 import ./checklist { Checklist }
-import ./coverage
 import ./draft { Draft, Example, Kind }
+import ./flags
 import ./renumbering { Renumbering }
 import ./spreadsheet
 import ./storage { ChangedOnDisk, ChartFile, Document, HoldsTheClaims, WouldNotOpen, chart_path }
@@ -234,7 +234,7 @@ fn App.chart_changes(self) -> Text {
 
 // Selects the next claim that's flagged, going on from the top after the last.
 pub fn App.select_next_flag(edit self) {
-  @select(coverage.next_flagged(@contents.tree, @selected) else return @say("Nothing is flagged."))
+  @select(flags.next_flagged(@contents.tree, @selected) else return @say("Nothing is flagged."))
 }
 
 pub fn App.select(edit self, at: Int) { @selected = nearest(at, @contents.tree.size()) }

@@ -3,7 +3,7 @@ import unicode
 import extra/term_ui as ui
 import extra/tui { Frame, Run, Style }
 import ./app { App }
-import ./coverage
+import ./flags
 import ./outline { Outline }
 import ./styles
 
@@ -106,7 +106,7 @@ fn heading(state: App, rows: Window, columns: Window) -> Text {
 
 fn outline_row(state: App, at: Size, width: Int) -> List<Run> {
   tree = state.contents.tree
-  flag = if coverage.flagged(tree, at).is_empty() { "  " } else { "! " }
+  flag = if flags.flagged(tree, at).is_empty() { "  " } else { "! " }
   lines = branch_lines(tree, at, max_levels: max(width / 8, 1))
   words = "{at + 1}. {tree.claims[at].wording.text()}"
   is_moving = state.mode is :moving(_) and state.selected <= at < tree.branch_end(state.selected)

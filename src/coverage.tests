@@ -1,4 +1,5 @@
 import ./citation { Scope }
+import ./flags { flag_causes, flagged }
 import ./wording { Wording }
 
 fn add(edit tree: Outline, text: Str, introduces: List<Text>, mentions: List<Text> = []) {

@@ -7,6 +7,7 @@ import ./chart { Window }
 import ./citation
 import ./coverage
 import ./draft { Draft }
+import ./flags
 import ./outline { Outline }
 import ./styles
 
@@ -19,7 +20,7 @@ pub fn claim_panel(state: App) {
   }
 
   ui.panel("Claim {state.selected + 1}", width: :fill, padding: (1, 0), () => {
-    flags(tree, state.selected)
+    flag_line(tree, state.selected)
     features(tree, state.selected)
     ui.text(tree.claims[state.selected].wording.text(), style: styles.muted)
   })
@@ -68,7 +69,7 @@ pub fn choices(count: Size, cursor: Size, text_of: fn(Size) -> Text) {
 pub fn full_report(contents: Draft, at: Size) {
   ui.text(contents.tree.claims[at].wording.text())
   ui.label("")
-  flags(contents.tree, at)
+  flag_line(contents.tree, at)
   features(contents.tree, at)
   needed = coverage.sources(contents.tree, at)
   for index, label in contents.labels() {
@@ -78,8 +79,8 @@ pub fn full_report(contents: Draft, at: Size) {
   }
 }
 
-fn flags(tree: Outline, at: Size) {
-  flagged = coverage.flagged(tree, at)
+fn flag_line(tree: Outline, at: Size) {
+  flagged = flags.flagged(tree, at)
   if flagged.is_empty() { return }
   explained = flagged.map(feature => feature + flag_cause(tree, at, feature))
   ui.text("! Not introduced: {explained.join("; ")}", style: styles.warning)
@@ -87,7 +88,7 @@ fn flags(tree: Outline, at: Size) {
 
 fn flag_cause(tree: Outline, at: Size, feature: Str) -> Text {
   if not tree.claims[at].wording.has_several_alternatives() { return "" }
-  " (because of {citation.names(coverage.flag_causes(tree, at, feature))})"
+  " (because of {citation.names(flags.flag_causes(tree, at, feature))})"
 }
 
 fn features(tree: Outline, at: Size) {

@@ -3,6 +3,7 @@
 import ./claim_file
 import ./coverage
 import ./draft { Draft }
+import ./flags
 import ./outline { Outline, Refusal, Role }
 
 type Feature = lid | spout | whistle
@@ -454,8 +455,8 @@ test "numbers, references, tags, matches and flags agree with the model" (
     // What's saved opens as the same claims, with the same alternatives.
     expect claim_file.read(claim_file.write(Draft { tree })).contents.tree == tree
 
-    expect coverage.all_flags(tree)
-      == outline.positions(tree.size()).map(at => coverage.flagged(tree, at).size)
+    expect flags.all_flags(tree)
+      == outline.positions(tree.size()).map(at => flags.flagged(tree, at).size)
 
     for at, node in shown {
       expect tree.claims[at].wording.alternatives()
@@ -496,10 +497,10 @@ fn expect_same_chart(model: Model, tree: Outline, at: Size, node: Node, example:
     bare = routes.filter(route => not route.any(above => above.introduces.has(feature)))
     if bare.is_empty() { continue }
     unintroduced.push(feature)
-    expect Set.of(coverage.flag_causes(tree, at, feature.name)) == model.first_steps(bare)
+    expect Set.of(flags.flag_causes(tree, at, feature.name)) == model.first_steps(bare)
   }
 
-  expect coverage.flagged(tree, at) == names(unintroduced)
+  expect flags.flagged(tree, at) == names(unintroduced)
 }
 
 // Returns the positions of the alternatives that some routes take first.

@@ -5,9 +5,9 @@ import ./app { App, Notice, Purpose }
 import ./chart
 import ./checklist { Checklist }
 import ./commands { Command }
-import ./coverage
 import ./details
 import ./edits
+import ./flags
 import ./storage
 import ./styles
 
@@ -65,7 +65,7 @@ pub fn show(edit state: App) {
 }
 
 fn title_bar(state: App) {
-  flag_count = coverage.all_flags(state.contents.tree).sum()
+  flag_count = flags.all_flags(state.contents.tree).sum()
   ui.row(gap: 2, padding: (1, 0), () => {
     ui.label("Patent Claim Tree", style: styles.accent)
     ui.label(state.document.path.display(), width: :fill)
