@@ -76,11 +76,7 @@ test "it takes just one file, and points to --help otherwise" with scenarios {
 
 test "a file that isn't a list of claims is left alone" with scenarios {
   with_sample(() => {
-    write_file("list.txt", "milk")
-    problem = "line 1: expected a numbered claim, a tag or an example"
-    expect run_command("list.txt")
-      == CommandResult { exit_code: 1, stderr: "claimtree: can't open the claims: {problem}\n" }
-    expect read_file("list.txt") == "milk"
+    expect refusal("milk") == "line 1: expected a numbered claim, a tag or an example"
   })
 }
 
@@ -330,22 +326,25 @@ test "--print puts each claim after all that it cites" with scenarios {
 
 const hint = `. A backslash (\) before a word or a number marks it as ordinary text`
 
-fn expect_refused(text: Str, problem: Str) {
+// Expects a file to be left as it is, and refused alike with and without --print. Returns the
+// reason.
+fn refusal(text: Str) -> Text {
   write_file("pot.txt", text)
-  for arguments in ["pot.txt", "--print pot.txt"] {
-    expect run_command(arguments)
-      == CommandResult { exit_code: 1, stderr: "claimtree: can't open the claims: {problem}\n" }
-    expect read_file("pot.txt") == text
-  }
+  ended = run_command("pot.txt")
+  expect read_file("pot.txt") == text
+  expect run_command("--print pot.txt") == ended and read_file("pot.txt") == text
+
+  problem = ended.stderr.trim_prefix("claimtree: can't open the claims: ").trim_suffix("\n")
+  expect ended
+    == CommandResult { exit_code: 1, stderr: "claimtree: can't open the claims: {problem}\n" }
+  "{problem}"
 }
 
 test "a claim isn't cut short at a line that looks like an example" with scenarios {
   with_sample(() => {
-    expect_refused(
-      "1. A method comprising making a\nproduct: a pot.\n",
-      "line 2: this could be the rest of claim 1, so join it to the line above, "
-        + `or end that claim with a period. A backslash (\) before its first word also joins it`,
-    )
+    expect refusal("1. A method comprising making a\nproduct: a pot.\n")
+      == "line 2: this could be the rest of claim 1, so join it to the line above, "
+        + `or end that claim with a period. A backslash (\) before its first word also joins it`
 
     expect printed("1. A method comprising making a product:\na pot.\n")
       == ["1. A method comprising making a product: a pot."]
@@ -355,40 +354,32 @@ test "a claim isn't cut short at a line that looks like an example" with scenari
 test "a file is left alone if its claims can't be renumbered" with scenarios {
   with_sample(() => {
     for range in ["claim 1 to 3", "claim 1 through claim 3", "claim 1—3", "claim 1 et seq"] {
-      expect_refused(
-        lid_and_spout + "4. The pot of {range}, with a cord.",
-        `line 4: a range of claims can't be renumbered unless it's like "claims 1 to 3" `
+      expect refusal(lid_and_spout + "4. The pot of {range}, with a cord.")
+        == `line 4: a range of claims can't be renumbered unless it's like "claims 1 to 3" `
           + `or "any preceding claim"`
-          + hint,
-      )
+          + hint
     }
 
-    expect_refused(
-      lid_and_spout + "4. The pot of claim 1, 2 or 3 mm thick.",
-      "line 4: 3 could be a claim or a quantity, so reword the quantity, "
+    expect refusal(lid_and_spout + "4. The pot of claim 1, 2 or 3 mm thick.")
+      == "line 4: 3 could be a claim or a quantity, so reword the quantity, "
         + `or put "claim" before each claim's number and a comma after it`
-        + hint,
-    )
+        + hint
 
-    expect_refused("1. A pot.\n1. A cup.", "two claims are numbered 1")
-    expect_refused("2. Lid of claim 1.", "claim 2 cites claim 1, which isn't there")
+    expect refusal("1. A pot.\n1. A cup.") == "two claims are numbered 1"
+    expect refusal("2. Lid of claim 1.") == "claim 2 cites claim 1, which isn't there"
   })
 }
 
 test "a claim that spells out its parent isn't opened as an independent one" with scenarios {
   with_sample(() => {
-    expect_refused(
-      lid_and_spout + "4. The pot of claim two, with a cord.",
-      `line 4: a reference can only be renumbered if it's written in digits, as in "of claim 1"`
-        + hint,
-    )
+    expect refusal(lid_and_spout + "4. The pot of claim two, with a cord.")
+      == `line 4: a reference can only be renumbered if it's written in digits, as in "of claim 1"`
+        + hint
 
-    expect_refused(
-      lid_and_spout + "4. The pot of the second claim, with a cord.",
-      `line 4: the word "claim" has to be part of a reference, such as "claim 1", "claims 1 to 3" `
+    expect refusal(lid_and_spout + "4. The pot of the second claim, with a cord.")
+      == `line 4: the word "claim" has to be part of a reference, such as "claim 1", "claims 1 to 3" `
         + `or "any preceding claim"`
-        + hint,
-    )
+        + hint
   })
 }
 
@@ -399,16 +390,12 @@ test "a file is left alone if a claim can't follow one that it cites" with scena
       5. The pot of claims 2 and 3, with a cord.
       6. The pot of claims 3 and 4, with a filter.
       """
-    expect_refused(
-      lid_and_spout + crossed,
-      "claim 5 can't follow claim 3, which it cites, in any outline order",
-    )
+    expect refusal(lid_and_spout + crossed)
+      == "claim 5 can't follow claim 3, which it cites, in any outline order"
 
-    expect_refused("1. A pot.\n7. The pot of claim 1 or 7.", "claim 7 cites itself")
-    expect_refused(
-      "3. The pot of claim 5.\n5. The pot of claim 3.",
-      "claim 3 can't follow claim 5, as their parents go around in a circle",
-    )
+    expect refusal("1. A pot.\n7. The pot of claim 1 or 7.") == "claim 7 cites itself"
+    expect refusal("3. The pot of claim 5.\n5. The pot of claim 3.")
+      == "claim 3 can't follow claim 5, as their parents go around in a circle"
   })
 }
 
@@ -427,11 +414,9 @@ test "only a later reference leaves a list that refers backward with no order" w
     ]
 
     // An earlier version saved this, with claims 4 and 5 under claim 3.
-    expect_refused(
-      lid_and_spout
-        + "4. The pot of claim 3 or 2.\n5. The pot of claim 3, with the lid of claim 4.",
-      "claim 5 can't follow claim 4, which it cites, in any outline order",
-    )
+    expect refusal(
+      lid_and_spout + "4. The pot of claim 3 or 2.\n5. The pot of claim 3, with the lid of claim 4."
+    ) == "claim 5 can't follow claim 4, which it cites, in any outline order"
   })
 }
 
@@ -480,22 +465,16 @@ test "--print leaves out a mark, and no other backslash" with scenarios {
 
 test "a file that's refused for a phrase is told of the backslash" with scenarios {
   with_sample(() => {
-    write_file("pot.txt", "1. A method comprising flagging any claim below a threshold.")
-    ended = run_command("--print pot.txt")
-    expect ended.exit_code == 1 and ended.stderr.contains("backslash")
+    expect refusal("1. A method comprising flagging any claim below a threshold.")
+      .contains("backslash")
   })
 }
 
 test "two claims on one line aren't opened as one" with scenarios {
   with_sample(() => {
-    write_file(
-      "pot.txt",
-      "1. A pot.\n2. The pot of claim 1, with a lid. 3. The pot of claim 1, with a knob.\n",
-    )
-    before = read_file("pot.txt")
-    ended = run_command(each("pot.txt", "--print pot.txt"))
-    expect ended.exit_code == 1 and read_file("pot.txt") == before
-    expect ended.stderr.contains("line 2: ") and ended.stderr.contains("backslash")
+    problem =
+      refusal("1. A pot.\n2. The pot of claim 1, with a lid. 3. The pot of claim 1, with a knob.\n")
+    expect problem.starts_with("line 2: ") and problem.contains("backslash")
 
     expect printed("1. A pot as shown in FIG. 3.") == ["1. A pot as shown in FIG. 3."]
   })
@@ -561,14 +540,13 @@ test "a file is left alone if a range has no meaning, or can't be rewritten" wit
       ("claims 1 to 99999999999", "claim 4 cites claim 99999999999, which isn't there"),
       ("claims 1 to 4", "claim 4 cites itself"),
     ] {
-      expect_refused(lid_and_spout + "4. The pot of {range}, with a cord.", problem)
+      expect refusal(lid_and_spout + "4. The pot of {range}, with a cord.") == problem
     }
 
-    expect_refused("1. The pot of any preceding claim.", "line 1: no claim precedes this one{hint}")
-    expect_refused(
-      "1. A pot.\n3. A pan.\n7. Use of claims 1 to 3(a).",
-      "claim 7 would be misread once its reference was rewritten, so edit its wording first",
-    )
+    expect refusal("1. The pot of any preceding claim.")
+      == "line 1: no claim precedes this one{hint}"
+    expect refusal("1. A pot.\n3. A pan.\n7. Use of claims 1 to 3(a).")
+      == "claim 7 would be misread once its reference was rewritten, so edit its wording first"
   })
 }
 
@@ -691,15 +669,6 @@ test "the chart never takes the place of my claims, saved or not" with scenarios
   })
 }
 
-// Expects the file to be refused for this line and left as it is, and returns the message.
-fn refusal(text: Str, line: Int) -> Text {
-  write_file("pot.txt", text)
-  ended = run_command(each("pot.txt", "--print pot.txt"))
-  expect ended.exit_code == 1 and ended.stderr.contains("line {line}: ")
-  expect read_file("pot.txt") == text
-  ended.stderr
-}
-
 // Opens a file, and returns each claim's row of the spreadsheet, after its wording.
 fn answers(text: Str) -> List<Text> {
   write_file("pot.txt", text)
@@ -731,7 +700,8 @@ test "a claim that points to others in unknown words isn't opened as an independ
       "the last-mentioned claim",
     )
 
-    expect refusal(resin_and_dye(reference), line: 3).contains("backslash")
+    problem = refusal(resin_and_dye(reference))
+    expect problem.starts_with("line 3: ") and problem.contains("backslash")
   })
 }
 
@@ -765,7 +735,7 @@ test "a compound's number isn't taken for a claim" with scenarios {
       "2\u{2011}propanol",
     )
 
-    expect refusal(oil_or(compound), line: 5).contains("2 could be a claim or a quantity")
+    expect refusal(oil_or(compound)).starts_with("line 5: 2 could be a claim or a quantity")
   })
 }
 
@@ -789,7 +759,10 @@ const listed_kit = """
   """
 
 test "an item's number isn't taken for a claim" with scenarios {
-  with_sample(() => { expect refusal(listed_kit, line: 4).contains("backslash") })
+  with_sample(() => {
+    problem = refusal(listed_kit)
+    expect problem.starts_with("line 4: ") and problem.contains("backslash")
+  })
 }
 
 test "a marked item keeps its number when a claim is added" with scenarios {
@@ -814,7 +787,8 @@ test "a range that means all of its claims is refused, with what to write instea
       "every one of claims 1-3",
     )
 
-    message = refusal(kit_of(reference), line: 4)
+    message = refusal(kit_of(reference))
+    expect message.starts_with("line 4: ")
     expect [`"any one of"`, `"and"`, "backslash"].all(advice => message.contains(advice))
   })
 }

@@ -46,10 +46,10 @@ test "a range takes in the claims between its ends, and \"preceding\" all that a
 }
 
 // Rewrites a wording of the last of these claims, which are listed by their old numbers.
-fn renumbered(text: Str, old_numbers: [Int]) -> Text? {
+fn renumbered(text: Str, old_numbers: [Int], deleted: [Int] = []) -> Text? {
   before = Scope {
     own: old_numbers[old_numbers.size - 1] - 1,
-    positions: old_numbers.map(n => Size(n - 1)).sorted(),
+    positions: (old_numbers + deleted).map(n => Size(n - 1)).sorted(),
   }
 
   after = Scope {
@@ -353,27 +353,16 @@ test "however claims are reordered, a wording names the same ones once it's save
     == before.citations.map(one => Set.of(one.targets))
 }
 
-// Renumbers a wording of claim 5 as each of these edits would: a new claim in the middle, a swap,
-// and a deletion of each claim.
-fn after_any_edit(text: Str) -> Text? {
-  old_numbers: List<Int> = each(
-    [1, 9, 2, 3, 4, 5],
-    [4, 2, 3, 1, 5],
-    [2, 3, 4, 5],
-    [1, 3, 4, 5],
-    [1, 2, 4, 5],
-    [1, 2, 3, 5],
-  )
-  all = Scope { own: 4, positions: [0, 1, 2, 3, 4] }
-  after = Scope {
-    own: old_numbers.size - 1,
-    positions: List.filled_by(old_numbers.size, at => Size(at)),
-  }
-
-  Wording.parse(text, all)
-    .renumbered(Renumbering.of(old_numbers.map(n => Size(n - 1))), after)
-    ?.text()
-}
+// Each edit that a wording of claim 5 is put through, as `renumbered` takes it: a new claim in the
+// middle, a swap, and a deletion of each claim.
+const edits: List<(List<Int>, List<Int>)> = [
+  ([1, 9, 2, 3, 4, 5], []),
+  ([4, 2, 3, 1, 5], []),
+  ([2, 3, 4, 5], [1]),
+  ([1, 3, 4, 5], [2]),
+  ([1, 2, 4, 5], [3]),
+  ([1, 2, 3, 5], [4]),
+]
 
 test "a wording that speaks of all of some claims never comes to offer a choice of them" {
   lead = each("all", "Each", "every", "both")
@@ -381,7 +370,8 @@ test "a wording that speaks of all of some claims never comes to offer a choice 
     + each("", "the ", "the preceding ", "said method ")
   list = each("claims 1 to 3", "claims 1, 2-4", "claims 1 and 2 through 4", "claims")
   typed = "A kit of {lead}{list}, in a box."
-  saved = after_any_edit(typed) catch _ { none }
+  (kept, deleted) = edits[each(0..edits.size)]
+  saved = renumbered(typed, kept, deleted) catch _ { none }
   expect saved is none or saved == typed
 }
 
@@ -389,7 +379,8 @@ test "all of a list of single claims keeps its words, or the edit is refused" {
   lead = each("every one of", "each one of the", "all of")
   list = if lead == "all of" { "claims 1, 2, 3 or 4" } else { "claims 1, 2, 3 and 4" }
   typed = "A kit of {lead} {list}, in a box."
-  text = after_any_edit(typed) else return
+  (kept, deleted) = edits[each(0..edits.size)]
+  text = renumbered(typed, kept, deleted) else return
   expect unicode.split_where(text, c => c.is_digit())
     == unicode.split_where(typed, c => c.is_digit())
 }
