@@ -11,12 +11,75 @@ import settings
 import tasks
 import extra/tui
 
-// Plays the program's output on `screen`, which is a terminal emulator, until that shows `text`.
-fn wait_for(terminal: net.Conn, edit screen: tui.Pane, text: Str) {
-  while not screen.frame(0).text().contains(text) {
-    output = tasks.limit_waits(60s, () => terminal.next()) catch _ { none }
-    _ = screen.push(output else panic("it didn't show {text}, but {screen.frame(0).text()}"))
+// The running program. `screen` is a terminal emulator, which plays its output.
+type Session { child: exec.Child, terminal: net.ConnId, screen: tui.Pane }
+
+// Starts the program on a file with this text.
+fn Session.start(file: Str) -> Session {
+  program = settings.program("PROGRAM") else panic("PROGRAM isn't set")
+  options = exec.Start {
+    input: :terminal,
+    output: :terminal,
+    rows: 24,
+    columns: 80,
+    input_permit: exec.any_input(),
   }
+
+  io.save("claims.txt", file)
+  :started(child) = exec.start("{program} claims.txt", options) else panic("it didn't start")
+  terminal = Exec.stream(child, :input) else panic("it has no terminal")
+  Session { child, terminal, screen: tui.Pane.new(80, 24, 0) }
+}
+
+// Types the keys, and waits for the screen to show the text.
+fn Session.press(edit self, keys: Str, expected: Str) {
+  @terminal.add(keys.bytes)
+  while not @shown().contains(expected) {
+    output = tasks.limit_waits(60s, () => @terminal.next()) catch _ { none }
+    _ = @screen.push(output else panic("it didn't show {expected}, but {@shown()}"))
+  }
+}
+
+fn Session.shown(self) -> Text { @screen.frame(0).text() }
+
+// Quits, and returns what the file then holds.
+fn Session.quit(take self) -> Text {
+  @terminal.add("q".bytes)
+
+  // Read to the end, since it can't end while the terminal's buffer is full.
+  while tasks.limit_waits(10s, () => @terminal.next()) is not none {}
+  if not exec.wait_for_end(@child) is :exited(0) { panic("it didn't end cleanly") }
+
+  io.read_text("claims.txt")
+}
+
+// Types the keys with no wait for the screen, and shows what's drawn in the next while.
+fn Session.type_ahead(edit self, keys: Str, time: Duration) {
+  @terminal.add(keys.bytes)
+  end = Clock.monotonic() + time
+  while Clock.monotonic() < end {
+    output = tasks.limit_waits(10ms, () => @terminal.next()) catch _ { continue }
+    _ = @screen.push(output else panic("it ended by itself"))
+  }
+}
+
+type Stop = terminate | close_terminal
+
+// Stops the program, and returns the draft that it kept.
+fn Session.stop(take self, stop: Stop) -> Text {
+  match stop {
+    :terminate => {
+      _ = Exec.signal(@child, :term, false)
+      while tasks.limit_waits(15s, () => @terminal.next()) is not none {}
+    }
+    :close_terminal => _ = Net.close(@terminal)
+  }
+
+  if not tasks.limit_waits(15s, () => exec.wait_for_end(@child)) is :killed(_) {
+    panic("it didn't end by the signal")
+  }
+
+  io.read_text("recovered-claims/1.txt") catch e { panic("the draft wasn't kept: {e}") }
 }
 
 // Each family is an independent claim with a chain of nine below it.
@@ -113,41 +176,16 @@ fn check_chart(claims: Int, examples: Int, matches: Int) {
   if found != matches { panic("the chart has {found} matches, and not {matches}") }
 }
 
-// Starts the program on a file with this text.
-fn start_on(file: Str) -> exec.Child {
-  program = settings.program("PROGRAM") else panic("PROGRAM isn't set")
-  options = exec.Start {
-    input: :terminal,
-    output: :terminal,
-    rows: 24,
-    columns: 80,
-    input_permit: exec.any_input(),
-  }
-
-  io.save("claims.txt", file)
-  :started(child) = exec.start("{program} claims.txt", options) else panic("it didn't start")
-  child
-}
-
 // Opens a file, takes each step within `limit`, quits, and returns what the file then holds.
 fn play(file: Str, steps: [(Text, Text)], limit: Duration) -> Text {
-  child = start_on(file)
-  terminal = Exec.stream(child, :input) else panic("it has no terminal")
-  var screen = tui.Pane.new(80, 24, 0)
+  var session = Session.start(file)
   for (keys, expected) in steps {
     start = Clock.monotonic()
-    terminal.add(keys.bytes)
-    wait_for(terminal, edit screen, expected)
+    session.press(keys, expected)
     if Clock.monotonic() - start > limit { panic("it took over {limit} to show {expected}") }
   }
 
-  terminal.add("q".bytes)
-
-  // Read to the end, since it can't end while the terminal's buffer is full.
-  while tasks.limit_waits(10s, () => terminal.next()) is not none {}
-  if not exec.wait_for_end(child) is :exited(0) { panic("it didn't end cleanly") }
-
-  io.read_text("claims.txt")
+  session.quit()
 }
 
 // No route introduces a feature below the first two claims, so a search for flags tries them all.
@@ -166,61 +204,23 @@ fn antibodies(count: Int) -> Text {
   blocks.join("\n")
 }
 
-type Stop = terminate | close_terminal
-
-// The program, with a product that hasn't been saved.
-type Session { child: exec.Child, terminal: net.ConnId, screen: tui.Pane }
-
-fn Session.with_kit(count: Int) -> Session {
+// Starts the program, and adds a product that isn't saved.
+fn with_unsaved_kit(count: Int) -> Session {
   io.remove_tree("recovered-claims")
-  child = start_on(antibodies(count))
-  terminal = Exec.stream(child, :input) else panic("it has no terminal")
-  var session = Session { child, terminal, screen: tui.Pane.new(80, 24, 0) }
+  var session = Session.start(antibodies(count))
   session.press("", "1. An antibody.")
   session.press("pKit\r", "Added Kit.")
   session
 }
 
-fn Session.press(edit self, keys: Str, expected: Str) {
-  @terminal.add(keys.bytes)
-  wait_for(@terminal, edit @screen, expected)
-}
-
-// Types the keys with no wait for the screen, and shows what's drawn in the next while.
-fn Session.type_ahead(edit self, keys: Str, time: Duration) {
-  @terminal.add(keys.bytes)
-  end = Clock.monotonic() + time
-  while Clock.monotonic() < end {
-    output = tasks.limit_waits(10ms, () => @terminal.next()) catch _ { continue }
-    _ = @screen.push(output else panic("it ended by itself"))
-  }
-}
-
-// Stops the program, and returns the draft that it kept.
-fn Session.stop(take self, stop: Stop) -> Text {
-  match stop {
-    :terminate => {
-      _ = Exec.signal(@child, :term, false)
-      while tasks.limit_waits(15s, () => @terminal.next()) is not none {}
-    }
-    :close_terminal => _ = Net.close(@terminal)
-  }
-
-  if not tasks.limit_waits(15s, () => exec.wait_for_end(@child)) is :killed(_) {
-    panic("it didn't end by the signal")
-  }
-
-  io.read_text("recovered-claims/1.txt") catch e { panic("the draft wasn't kept: {e}") }
-}
-
 // Types a claim with a gap after each key, and stops the program straight after the last.
 fn stop_while_typing(count: Int, gap: Duration, stop: Stop) {
   words = "A kit comprising an antibody and a vial."
-  var session = Session.with_kit(count)
+  var session = with_unsaved_kit(count)
   session.press("n{words[..5]}", words[..5])
   for at in 5..words.size { session.type_ahead(words[at..at + 1], gap) }
 
-  shown = session.screen.frame(0).text()
+  shown = session.shown()
   if session.stop(stop) != antibodies(count) + "\nProduct: Kit\n" { panic("the draft has changed") }
 
   kept = io.read_text("recovered-claims/2.txt").trim()
@@ -239,7 +239,7 @@ const waiting_keys = ["nx", "\x1b[Fk", "!", "m \r", "e\r", "JK", "uU", "c", "\x1
 // Stops the program with as many keys waiting as a terminal holds, which could take it minutes.
 fn stop_behind(keys: Str, stop: Stop) {
   io.remove("claim-chart.csv")
-  var session = Session.with_kit(500)
+  var session = with_unsaved_kit(500)
   session.press("nA vial.\r", "Added claim 501.")
   session.press("\x1b[H", "Introduces: a; b; c")
   session.type_ahead(keys.repeat(4000 / keys.size), 200ms)
