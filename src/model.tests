@@ -260,186 +260,206 @@ fn Model.in_place(self, node: Node) -> Model? {
   if placed.below(none) == placed.nodes and @objections(placed).is_empty() { placed } else { none }
 }
 
-fn Model.reword(edit self, edit tree: Outline, node: Node) {
-  at = @index(node.id)
-  words = tree.parse(@text(node), at)
-  @change(edit tree, @in_place(node) else @with_new_words(@placed(node)), (edit edited) => {
-    _ = edited.reword(at, words)
-  })
-}
-
 fn Model.step(edit self, edit tree: Outline, step: Step, new_id: Int) {
-  if step is :add_independent(feature) {
-    return @add(edit tree, Node { id: new_id, introduces: [feature] })
-  }
+  if @nodes.is_empty() and step is not :add_independent(_) { return }
 
-  shown = @below(none)
-  count = shown.size
-  if count == 0 { return }
   match step {
-    :add_independent(_) => {}
+    :add_independent(feature) => @add(edit tree, Node { id: new_id, introduces: [feature] })
     :add_child(n, feature, mentioned, cited) => @add(edit tree, Node {
       id: new_id,
-      alternatives: [shown[n % count].id],
-      also_cited: cited.map(m => shown[m % count].id),
+      alternatives: [@pick(n).id],
+      also_cited: cited.map(m => @pick(m).id),
       introduces: [feature],
       mentions: if mentioned is some(other) { [other] } else { [] },
     })
     :add_choice(n, m, third, feature, mentioned) => @add(edit tree, Node {
       id: new_id,
-      alternatives: [some(n), some(m), third].filter_map(pick => shown[(try pick) % count].id),
+      alternatives: @picked_ids([n, m, third]),
       introduces: [feature],
       mentions: if mentioned is some(other) { [other] } else { [] },
     })
-    :add_range(n, m, feature) => {
-      (low, high) = (min(n % count, m % count) + 1, max(n % count, m % count) + 1)
-      if low == high { return }
-      @add(edit tree, Node {
-        id: new_id,
-        alternatives: shown[low - 1..high].map(node => node.id),
-        style: :range("any of claims {low}-{high}", from_to(low, high)),
-        introduces: [feature],
-      })
-    }
+    :add_range(n, m, feature) =>
+      @add_range(edit tree, Node { id: new_id, introduces: [feature] }, @pick(n), @pick(m))
     :add_preceding(feature, mentioned) => @add(edit tree, Node {
       id: new_id,
-      alternatives: shown.map(node => node.id),
+      alternatives: @nodes.map(node => node.id),
       style: :preceding,
       introduces: [feature],
       mentions: [mentioned],
     })
-    :reword(n, under, alternative, cited) => {
-      node = shown[n % count]
-      reworded = Node {
-        ..node,
-        style: :with_ors,
-        alternatives: [some(under), alternative].filter_map(pick => shown[(try pick) % count].id),
-        also_cited: cited.map(m => shown[m % count].id),
-      }
-
-      words = tree.parse(@text(reworded), n % count)
-      if reworded.alternatives.all(id => @lineage(id).has(node)) {
-        expect tree.reword(n % count, words) fails :own_branch(_, _)
-        return
-      }
-
-      if reworded.alternatives.any(id => @has_route_through(id, node.id)) {
-        expect tree.reword(n % count, words) fails :own_branch(_, _)
-          | :cites_itself(_)
-          | :cites_later(_, _)
-        return
-      }
-
-      @reword(edit tree, reworded)
+    :reword(n, under, alternative, cited) =>
+      @reword(edit tree, @pick(n), @picked_ids([under, alternative]), cited.map(m => @pick(m).id))
+    :reword_independent(n) => @reword(edit tree, @pick(n), [], none)
+    :move_under(n, under) => @move_under(edit tree, @pick(n), under.map(m => @pick(m).id))
+    :move_up(n) => @move_up(edit tree, @pick(n))
+    :move_down(n) => @move_down(edit tree, @pick(n))
+    :indent(n) | :outdent(n) if @pick(n).has_several() => {
+      at = @index(@pick(n).id)
+      expect tree.indent(at) fails :several_alternatives
+      expect tree.outdent(at) fails :several_alternatives
     }
-    :reword_independent(n) => @reword(edit tree, Node {
-      ..shown[n % count],
-      style: :with_ors,
-      alternatives: [],
-      also_cited: none,
-    })
-    :move_under(n, under) => {
-      node = shown[n % count]
-      target = under.map(m => Size(m % count))
-      parent = target.map(at => shown[at].id)
-      if (parent is some(id) and @has_route_through(id, node.id)) or node.needs_rewording(parent) {
-        expect tree.move_under(n % count, target) fails _
-        return
-      }
-
-      @change(edit tree, @replaced(node.under(parent)), (edit edited) => {
-        _ = edited.move_under(n % count, target)
-      })
-    }
-    :move_up(n) | :move_down(n) => {
-      node = shown[n % count]
-      other = @sibling(node, if step is :move_up(_) { -1 } else { 1 }) else {
-        if step is :move_up(_) {
-          expect tree.move_up(n % count) fails :first_sibling
-        } else {
-          expect tree.move_down(n % count) fails :last_sibling
-        }
-
-        return
-      }
-
-      var changed = copy self
-      changed.nodes.swap(@index(node.id), @index(other.id))
-      @change(edit tree, changed, (edit edited) => {
-        _ = if step is :move_up(_) {
-          edited.move_up(n % count)
-        } else {
-          edited.move_down(n % count)
-        }
-      })
-    }
-    :indent(n) | :outdent(n) if shown[n % count].has_several() => {
-      expect tree.indent(n % count) fails :several_alternatives
-      expect tree.outdent(n % count) fails :several_alternatives
-    }
-    :indent(n) => {
-      node = shown[n % count]
-      above = @sibling(node, -1) else {
-        expect tree.indent(n % count) fails :first_sibling
-        return
-      }
-
-      if node.needs_rewording(above.id) {
-        expect tree.indent(n % count) fails :already_cited(_)
-        return
-      }
-
-      @change(edit tree, @replaced(node.under(above.id)), (edit edited) => {
-        _ = edited.indent(n % count)
-      })
-    }
-    :outdent(n) => {
-      [node, parent, ..] = @lineage(shown[n % count].id) else {
-        expect tree.outdent(n % count) fails :independent
-        return
-      }
-
-      if node.needs_rewording(parent.parent) {
-        expect tree.outdent(n % count) fails _
-        return
-      }
-
-      var changed = Model { nodes: @nodes.filter(other => other.id != node.id) }
-      changed.nodes.insert(changed.index(parent.id) + 1, node.under(parent.parent))
-      @change(edit tree, changed, (edit edited) => { _ = edited.outdent(n % count) })
-    }
-    :retag(n, role, drawn) => {
-      features = Set.of(drawn).keys()
-      tree.set_tags(n % count, role, names(features))
-      edit node = @nodes[@index(shown[n % count].id)]
-      if role is :introduces { node.introduces = features } else { node.mentions = features }
-    }
-    :lift(n) => {
-      [node, parent, ..] = @lineage(shown[n % count].id) else return
-      feature = @nodes[@index(node.id)].introduces.pop() else return
-      tree.lift(n % count, feature.name)
-      @nodes[@index(node.id)].mentions.push_unique(feature)
-      @nodes[@index(parent.id)].introduces.push_unique(feature)
-    }
-    :remove(n) => {
-      kept = @nodes.filter(node => not @lineage(node.id).has(shown[n % count]))
-      if kept.any(node => node.also_cited is some(id) and not kept.any(other => other.id == id)) {
-        expect tree.remove(n % count) fails :still_cited(_, _)
-        return
-      }
-
-      nodes = kept.map(node => {
-        alternatives = node.alternatives.filter(id => kept.any(other => other.id == id))
-        is_list = node.style is :with_ors | :with_commas
-
-        // A list that loses a claim is written afresh, as a range that names none would be.
-        has_lost = is_list and alternatives != node.alternatives
-        Node { ..node, alternatives, style: if has_lost { :range("", []) } else { node.style } }
-      })
-
-      @change(edit tree, Model { nodes }, (edit edited) => { _ = edited.remove(n % count) })
-    }
+    :indent(n) => @indent(edit tree, @pick(n))
+    :outdent(n) => @outdent(edit tree, @pick(n))
+    :retag(n, role, drawn) => @retag(edit tree, @pick(n), role, Set.of(drawn).keys())
+    :lift(n) => @lift(edit tree, @pick(n))
+    :remove(n) => @remove(edit tree, @pick(n))
   }
+}
+
+// Between steps, the nodes are settled.
+fn Model.pick(self, n: u8) -> Node { @nodes[n % @nodes.size] }
+
+fn Model.picked_ids(self, picks: [u8?]) -> List<Int> { picks.filter_map(n => @pick(try n).id) }
+
+// Adds a node that depends on the range between two others.
+fn Model.add_range(edit self, edit tree: Outline, node: Node, a: Node, b: Node) {
+  (low, high) = (min(@number(a.id), @number(b.id)), max(@number(a.id), @number(b.id)))
+  if low == high { return }
+
+  @add(edit tree, Node {
+    ..node,
+    alternatives: @nodes[low - 1..high].map(other => other.id),
+    style: :range("any of claims {low}-{high}", from_to(low, high)),
+  })
+}
+
+fn Model.reword(
+  edit self,
+  edit tree: Outline,
+  node: Node,
+  take alternatives: List<Int>,
+  also_cited: Int?,
+) {
+  at = @index(node.id)
+  reworded = Node { ..node, style: :with_ors, alternatives, also_cited }
+  words = tree.parse(@text(reworded), at)
+  if not alternatives.is_empty() and alternatives.all(id => @lineage(id).has(node)) {
+    expect tree.reword(at, words) fails :own_branch(_, _)
+    return
+  }
+
+  if alternatives.any(id => @has_route_through(id, node.id)) {
+    expect tree.reword(at, words) fails :own_branch(_, _) | :cites_itself(_) | :cites_later(_, _)
+    return
+  }
+
+  changed = @in_place(reworded) else @with_new_words(@placed(reworded))
+  @change(edit tree, changed, (edit edited) => { _ = edited.reword(at, words) })
+}
+
+fn Model.move_under(edit self, edit tree: Outline, node: Node, parent: Int?) {
+  (at, target) = (@index(node.id), parent.map(id => @index(id)))
+  if (parent is some(id) and @has_route_through(id, node.id)) or node.needs_rewording(parent) {
+    expect tree.move_under(at, target) fails _
+    return
+  }
+
+  @change(edit tree, @replaced(node.under(parent)), (edit edited) => {
+    _ = edited.move_under(at, target)
+  })
+}
+
+fn Model.move_up(edit self, edit tree: Outline, node: Node) {
+  at = @index(node.id)
+  above = @sibling(node, -1) else {
+    expect tree.move_up(at) fails :first_sibling
+    return
+  }
+
+  @change(edit tree, @swapped(node, above), (edit edited) => { _ = edited.move_up(at) })
+}
+
+fn Model.move_down(edit self, edit tree: Outline, node: Node) {
+  at = @index(node.id)
+  below = @sibling(node, 1) else {
+    expect tree.move_down(at) fails :last_sibling
+    return
+  }
+
+  @change(edit tree, @swapped(node, below), (edit edited) => { _ = edited.move_down(at) })
+}
+
+fn Model.swapped(self, a: Node, b: Node) -> Model {
+  var changed = self
+  changed.nodes.swap(@index(a.id), @index(b.id))
+  changed
+}
+
+fn Model.indent(edit self, edit tree: Outline, node: Node) {
+  at = @index(node.id)
+  above = @sibling(node, -1) else {
+    expect tree.indent(at) fails :first_sibling
+    return
+  }
+
+  if node.needs_rewording(above.id) {
+    expect tree.indent(at) fails :already_cited(_)
+    return
+  }
+
+  @change(edit tree, @replaced(node.under(above.id)), (edit edited) => { _ = edited.indent(at) })
+}
+
+fn Model.outdent(edit self, edit tree: Outline, node: Node) {
+  at = @index(node.id)
+  [_, parent, ..] = @lineage(node.id) else {
+    expect tree.outdent(at) fails :independent
+    return
+  }
+
+  if node.needs_rewording(parent.parent) {
+    expect tree.outdent(at) fails _
+    return
+  }
+
+  var changed = Model { nodes: @nodes.filter(other => other.id != node.id) }
+  changed.nodes.insert(changed.index(parent.id) + 1, node.under(parent.parent))
+  @change(edit tree, changed, (edit edited) => { _ = edited.outdent(at) })
+}
+
+fn Model.retag(
+  edit self,
+  edit tree: Outline,
+  node: Node,
+  role: Role,
+  take features: List<Feature>,
+) {
+  at = @index(node.id)
+  tree.set_tags(at, role, names(features))
+  if role is :introduces {
+    @nodes[at].introduces = features
+  } else {
+    @nodes[at].mentions = features
+  }
+}
+
+fn Model.lift(edit self, edit tree: Outline, node: Node) {
+  at = @index(node.id)
+  parent = node.parent else return
+  feature = @nodes[at].introduces.pop() else return
+  tree.lift(at, feature.name)
+  @nodes[at].mentions.push_unique(feature)
+  @nodes[@index(parent)].introduces.push_unique(feature)
+}
+
+fn Model.remove(edit self, edit tree: Outline, top: Node) {
+  at = @index(top.id)
+  kept = @nodes.filter(node => not @lineage(node.id).has(top))
+  if kept.any(node => node.also_cited is some(id) and not kept.any(other => other.id == id)) {
+    expect tree.remove(at) fails :still_cited(_, _)
+    return
+  }
+
+  nodes = kept.map(node => {
+    alternatives = node.alternatives.filter(id => kept.any(other => other.id == id))
+    is_list = node.style is :with_ors | :with_commas
+
+    // A list that loses a claim is written afresh, as a range that names none would be.
+    has_lost = is_list and alternatives != node.alternatives
+    Node { ..node, alternatives, style: if has_lost { :range("", []) } else { node.style } }
+  })
+
+  @change(edit tree, Model { nodes }, (edit edited) => { _ = edited.remove(at) })
 }
 
 test "numbers, references, tags, matches and flags agree with the model" (
