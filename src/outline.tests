@@ -88,7 +88,7 @@ test "new words move a claim only if they name another parent" {
   expect outline.texts()[1..4] == ["Tap of claim 1.", "Cap of claim 2.", "Knob of claim 3."]
 }
 
-test "a branch is removed only once nothing else cites it" {
+test "a branch is removed only once no later reference cites it" {
   var outline = kettle()
   expect outline.remove(1) fails :still_cited(5, 2)
   _ = outline.remove(3)

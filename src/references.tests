@@ -75,7 +75,7 @@ test "a range is refused, unless it has \"claims\" and then to, through or a das
   }
 }
 
-test "a range is refused whatever words come next" {
+test "a range that can't be renumbered is refused whatever words come next" {
   range =
     each("claim 1 to 3", "claim 1 through claim 3", "claim 1—3", "claims 1~3", "claims 1 to 2 to 3")
   rest = each("", " having a lid.", " made of steel.", " in a box.", ", 5 mm thick.", " or 5.")
@@ -243,7 +243,7 @@ test "a part of a claim doesn't end a list" {
   expect cited("the kettle of claims 1(a), with a lid.") == ["1"]
 }
 
-test "a range that has no numbers is refused" {
+test "a phrase with no numbers is refused, unless it's like \"any preceding claim\"" {
   range = each(
     "the preceding claim",
     "the preceding claims",

@@ -424,7 +424,7 @@ test "a claim isn't made independent if part of its reference would be left" {
   screen.expect_refused(each("j<", "jvt"), "its reference can't be taken out, so edit its wording")
 }
 
-test "a typed range is refused, and its text stays" {
+test "a typed range that lacks \"claims\" is refused, and its text stays" {
   range = each("claim 1 to 3", "claim 1 through claim 3", "claim 1—3")
   var screen = Screen.of(lid_and_spout)
   screen.expect_refused("nThe pot of {range}.\r", "a range of claims can't be renumbered")
@@ -713,7 +713,7 @@ fn Screen.wordings(self) -> List<Text> {
   @state.contents.tree.claims.map(item => item.wording.text())
 }
 
-test "a claim with alternatives can't be moved, but one of its alternatives can" {
+test "a claim with alternatives stays below them, and follows one that's moved" {
   var screen = Screen.of(pots)
   screen.expect_refused("jjj<", "so edit its wording instead.")
   screen.expect_refused(">", "so edit its wording instead.")

@@ -5,7 +5,7 @@ import ./reparenting { with_parent }
 // Returns the numbers of the claims that a text cites.
 pub fn cited(text: Str) -> List<Int> { Wording.parse(text).cited().map(target => target + 1) }
 
-test "the first claim that's cited is the parent" {
+test "a claim depends on its first reference, and only cites the others" {
   expect Wording.parse("A kettle.").alternatives().is_empty()
   expect Wording.parse("The kettle of claim 3, with the lid of Claim 1.").alternatives() == [2]
   expect cited("The kettle of claim 3, with the lid of Claim 1.") == [3, 1]
