@@ -1,35 +1,71 @@
-// These tests run the real main on a simulated machine.
+// The helpers that run the real main on a simulated machine, and the tests of starting and ending.
+// Each other subject has a file in tests/.
 import extra/tui
 import server/scenarios {
-  CommandResult, HostProcess, power_loss, set_disk_fault, becomes_true, read_file, run_command,
+  CommandResult, HostProcess, becomes_true, power_loss, read_file, run_command, set_disk_fault,
   start_command, write_file,
 }
+import ./tests/samples { lid_and_spout, sample, two_claims }
 
-const sample: [u8] = embed "../examples/kettle.txt"
+pub const leaves_full_screen = "\x1b[?1049l"
 
-fn with_sample(scene: fn()) {
+pub const hint = `. A backslash (\) before a word or a number marks it as ordinary text`
+
+pub const chart_name = "claim-chart.csv"
+
+pub const wrote_chart = "Wrote the chart to claim-chart.csv."
+
+pub fn with_sample(scene: fn()) {
   scenarios.run(main, autostart: false, files: [("kettle.txt", sample)], scene)
 }
 
-fn screen(process: HostProcess) -> Text {
+pub fn shown_by(process: HostProcess) -> Text {
   var pane = tui.Pane.new(80, 24, 0)
   _ = pane.push(process.terminal_output().bytes)
   pane.frame(0).text()
 }
 
 // Types the keys, and waits for the screen to show the text.
-fn press(process: HostProcess, keys: Str, expected: Str) {
+pub fn press(process: HostProcess, keys: Str, expected: Str) {
   process.type_text(keys)
-  expect becomes_true(5s, () => screen(process).contains(expected))
+  expect becomes_true(5s, () => shown_by(process).contains(expected))
 }
 
-fn open(file: Str) -> HostProcess {
+pub fn open(file: Str) -> HostProcess {
   process = start_command(file, has_terminal: true)
   press(process, "", "Patent Claim Tree")
   process
 }
 
-const leaves_full_screen = "\x1b[?1049l"
+// Returns the claims that --print gives for a file.
+pub fn printed(text: Str) -> List<Text> {
+  write_file("pot.txt", text)
+  ended = run_command("--print pot.txt")
+  expect ended.exit_code == 0 and ended.stderr == "" and read_file("pot.txt") == text
+  ended.stdout.lines().filter_map(line => if line.is_empty() { none } else { "{line}" })
+}
+
+// Expects a file to be left as it is, and refused alike with and without --print. Returns the
+// reason.
+pub fn refusal(text: Str) -> Text {
+  write_file("pot.txt", text)
+  ended = run_command("pot.txt")
+  expect read_file("pot.txt") == text
+  expect run_command("--print pot.txt") == ended and read_file("pot.txt") == text
+
+  problem = ended.stderr.trim_prefix("claimtree: can't open the claims: ").trim_suffix("\n")
+  expect ended
+    == CommandResult { exit_code: 1, stderr: "claimtree: can't open the claims: {problem}\n" }
+  "{problem}"
+}
+
+// Opens a file, and returns each claim's row of the spreadsheet, after its wording.
+pub fn answers(text: Str) -> List<Text> {
+  write_file("pot.txt", text)
+  press(open("pot.txt"), "c", wrote_chart)
+  written = read_file(chart_name) else panic("there's no chart")
+  written.lines()[1..].map(row => "{row.trim_suffix(",").cut_last(',').1 else ""}")
+}
 
 test "q quits, and the terminal is put back" with scenarios {
   with_sample(() => {
@@ -80,8 +116,6 @@ test "a file that isn't a list of claims is left alone" with scenarios {
   })
 }
 
-const two_claims = "1. A pot.\n\n2. The pot of claim 1, with a lid.\n"
-
 test "a new file is made at the first save, and survives a power cut" with scenarios {
   with_sample(() => {
     process = open("new.txt")
@@ -115,10 +149,10 @@ test "of two copies that save at once, one has to ask" with scenarios {
     for process in copies { process.type_text("s") }
     expect becomes_true(
       5s,
-      () => copies.count(process => screen(process).contains("overwrite it")) == 1,
+      () => copies.count(process => shown_by(process).contains("overwrite it")) == 1,
     )
 
-    loser = if screen(copies[0]).contains("overwrite it") { 0 } else { 1 }
+    loser = if shown_by(copies[0]).contains("overwrite it") { 0 } else { 1 }
     expect read_file("new.txt") == "1. Pot {1 - loser}.\n"
     press(copies[loser], "o", "Saved 1 claim.")
     expect read_file("new.txt") == "1. Pot {loser}.\n"
@@ -275,21 +309,6 @@ test "--print gives nothing for an empty file, and says why it can't read anothe
   })
 }
 
-const lid_and_spout = """
-  1. A pot.
-  2. The pot of claim 1, with a lid.
-  3. The pot of claim 1, with a spout.
-
-  """
-
-// Returns the claims that --print gives for a file.
-fn printed(text: Str) -> List<Text> {
-  write_file("pot.txt", text)
-  ended = run_command("--print pot.txt")
-  expect ended.exit_code == 0 and ended.stderr == "" and read_file("pot.txt") == text
-  ended.stdout.lines().filter_map(line => if line.is_empty() { none } else { "{line}" })
-}
-
 test "--print puts each claim after all that it cites" with scenarios {
   with_sample(() => {
     // The second is how an earlier version saved the first.
@@ -322,22 +341,6 @@ test "--print puts each claim after all that it cites" with scenarios {
     expect printed("1. A pot.\n2. A cup.\n3. The pot of claim 1, with the cup of claim 2.")
       == ["1. A cup.", "2. A pot.", "3. The pot of claim 2, with the cup of claim 1."]
   })
-}
-
-const hint = `. A backslash (\) before a word or a number marks it as ordinary text`
-
-// Expects a file to be left as it is, and refused alike with and without --print. Returns the
-// reason.
-fn refusal(text: Str) -> Text {
-  write_file("pot.txt", text)
-  ended = run_command("pot.txt")
-  expect read_file("pot.txt") == text
-  expect run_command("--print pot.txt") == ended and read_file("pot.txt") == text
-
-  problem = ended.stderr.trim_prefix("claimtree: can't open the claims: ").trim_suffix("\n")
-  expect ended
-    == CommandResult { exit_code: 1, stderr: "claimtree: can't open the claims: {problem}\n" }
-  "{problem}"
 }
 
 test "a claim isn't cut short at a line that looks like an example" with scenarios {
@@ -550,9 +553,6 @@ test "a file is left alone if a range has no meaning, or can't be rewritten" wit
   })
 }
 
-const chart = "claim-chart.csv"
-const wrote_chart = "Wrote the chart to claim-chart.csv."
-
 const kettle_chart = "\u{feff}"
   + """
     Claim,P1 Acme QuickBoil,P2 Borealis KeepWarm,"E1 Open boiling pan, 1891","E2 Laboratory flask, 1892",Remarks
@@ -575,7 +575,7 @@ test "c writes the chart, and q then quits without asking" with scenarios {
     press(process, "c", wrote_chart)
     process.type_text("q")
     expect process.wait_for_exit(5s) == 0
-    expect read_file(chart) == kettle_chart and read_file("kettle.txt") == sample.utf8_lossy()
+    expect read_file(chart_name) == kettle_chart and read_file("kettle.txt") == sample.utf8_lossy()
   })
 }
 
@@ -583,13 +583,13 @@ test "the chart has unsaved edits, which stay unsaved and can be undone" with sc
   with_sample(() => {
     process = open("kettle.txt")
     press(process, "jl\rc", wrote_chart)
-    expect read_file(chart) == lifted_chart and read_file("kettle.txt") == sample.utf8_lossy()
+    expect read_file(chart_name) == lifted_chart and read_file("kettle.txt") == sample.utf8_lossy()
     if each(true, false) { return press(process, "q", "Your changes aren't saved.") }
 
     press(process, "u", "Undone.")
     press(process, "c", wrote_chart)
     process.type_text("q")
-    expect process.wait_for_exit(5s) == 0 and read_file(chart) == kettle_chart
+    expect process.wait_for_exit(5s) == 0 and read_file(chart_name) == kettle_chart
   })
 }
 
@@ -599,9 +599,9 @@ test "if the chart can't be written, it says so and I carry on" with scenarios {
     set_disk_fault(each(:full, :error))
     press(process, "c", "Chart not written:")
     set_disk_fault(:ok)
-    expect read_file(chart) is none
+    expect read_file(chart_name) is none
     press(process, "jl\rc", wrote_chart)
-    expect read_file(chart) == lifted_chart
+    expect read_file(chart_name) == lifted_chart
   })
 }
 
@@ -615,9 +615,9 @@ test "whatever fails as the chart is written, it's the old one or the new one" w
       _ = process.wait_for_exit(1m)
     })
 
-    found = read_file(chart)
+    found = read_file(chart_name)
     expect found == lifted_chart
-      or (found == kettle_chart and not screen(process).contains(wrote_chart))
+      or (found == kettle_chart and not shown_by(process).contains(wrote_chart))
     expect read_file("kettle.txt") == sample.utf8_lossy()
   })
 }
@@ -628,9 +628,9 @@ test "c doesn't overwrite my remarks, in this run or a later one" with scenarios
   with_sample(() => {
     process = open("kettle.txt")
     if each(true, false) { press(process, "c", wrote_chart) }
-    write_file(chart, remarked_chart)
+    write_file(chart_name, remarked_chart)
     press(process, "jl\rc", "claim-chart.csv may have your remarks.")
-    expect read_file(chart) == remarked_chart
+    expect read_file(chart_name) == remarked_chart
   })
 }
 
@@ -641,40 +641,32 @@ test "of two copies that write the chart at once, one has to ask" with scenarios
     for process in copies { process.type_text("c") }
     expect becomes_true(
       5s,
-      () => copies.count(process => screen(process).contains("overwrite it")) == 1,
+      () => copies.count(process => shown_by(process).contains("overwrite it")) == 1,
     )
 
     charts = [kettle_chart, lifted_chart]
-    loser = if screen(copies[0]).contains("overwrite it") { 0 } else { 1 }
-    expect read_file(chart) == charts[1 - loser]
+    loser = if shown_by(copies[0]).contains("overwrite it") { 0 } else { 1 }
+    expect read_file(chart_name) == charts[1 - loser]
     press(copies[loser], "o", wrote_chart)
-    expect read_file(chart) == charts[loser]
+    expect read_file(chart_name) == charts[loser]
   })
 }
 
 test "c doesn't ask about a file that already has this chart" with scenarios {
   with_sample(() => {
-    write_file(chart, kettle_chart)
+    write_file(chart_name, kettle_chart)
     press(open("kettle.txt"), "c", wrote_chart)
-    expect read_file(chart) == kettle_chart
+    expect read_file(chart_name) == kettle_chart
   })
 }
 
 test "the chart never takes the place of my claims, saved or not" with scenarios {
   with_sample(() => {
-    process = open(each(chart, "./{chart}"))
+    process = open(each(chart_name, "./{chart_name}"))
     press(process, "nA pot.\rpUrn\r{each("", "s")}c", "claim-chart.csv is your file of claims.")
     press(process, "s", "Saved 1 claim.")
-    expect read_file(chart) == "1. A pot.\n\nProduct: Urn\n"
+    expect read_file(chart_name) == "1. A pot.\n\nProduct: Urn\n"
   })
-}
-
-// Opens a file, and returns each claim's row of the spreadsheet, after its wording.
-fn answers(text: Str) -> List<Text> {
-  write_file("pot.txt", text)
-  press(open("pot.txt"), "c", wrote_chart)
-  written = read_file(chart) else panic("there's no chart")
-  written.lines()[1..].map(row => "{row.trim_suffix(",").cut_last(',').1 else ""}")
 }
 
 fn resin_and_dye(reference: Str) -> Text {
@@ -818,7 +810,8 @@ test "either of two claims, or one or more of them, are alternatives" with scena
     expect answers(text) == ["yes", "no", "yes", "yes"]
 
     process = open("pot.txt")
-    expect not screen(process).contains("renumbered") and not screen(process).contains("unsaved")
+    expect not shown_by(process).contains("renumbered")
+      and not shown_by(process).contains("unsaved")
     press(process, "jds", "Saved 3 claims.")
     expect printed(read_file("pot.txt") else "")[2] == "3. The pot of claim 2, with a knob."
   })

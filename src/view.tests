@@ -1,34 +1,39 @@
-// A Session runs the view with no terminal.
+// The helpers that run the view with no terminal, and the tests of its layout and of finding one's
+// way around. Each other subject has a file in tests/.
 import csv
 import system { FakeDisk }
 import ./claim_file
+import ./main { chart_name }
+import ./tests/samples { cord_and_cup, lid_and_spout, lid_or_spout, pots, sample }
 
 with Fs, Disk, FileInfo, FileControl = FakeDisk.new()
 
-const sample: [u8] = embed "../examples/kettle.txt"
-const right = "\x1b[C"
-const end = "\x1b[F"
-const home = "\x1b[H"
-const up = "\x1b[A"
-const page_up = "\x1b[5~"
-const page_down = "\x1b[6~"
+pub const up = "\x1b[A"
+pub const down = "\x1b[B"
+pub const right = "\x1b[C"
+pub const home = "\x1b[H"
+pub const end = "\x1b[F"
+pub const page_up = "\x1b[5~"
+pub const page_down = "\x1b[6~"
+pub const escape = "\x1b"
+pub const clear_line = "\x15"
 
-type Screen { state: App, session: ui.Session }
+pub data Screen { state: App, session: ui.Session }
 
-fn Screen.of(text: [u8], size: (Int, Int) = (80, 24)) -> Screen {
+pub fn Screen.of(text: [u8], size: (Int, Int) = (80, 24)) -> Screen {
   Fs.files["claims.txt"] = copy text
   Screen { state: App.open("claims.txt"), session: ui.Session.new(size) }
 }
 
 // Types the keys, and returns the text on the screen.
-fn Screen.press(edit self, keys: Str) -> Text {
+pub fn Screen.press(edit self, keys: Str) -> Text {
   @session.send_keys(keys)
   edit state = @state
   @session.render((edit provider) => with ui.View = edit provider { show(edit state) }).text()
 }
 
 // Types the keys, and returns each row of the chart as its flag, its number and its marks.
-fn Screen.chart_after(edit self, keys: Str) -> List<Text> {
+pub fn Screen.chart_after(edit self, keys: Str) -> List<Text> {
   var rows = List<Text>()
   for line in @press(keys).lines()[3..] {
     if not line.starts_with("│") { break }
@@ -39,6 +44,30 @@ fn Screen.chart_after(edit self, keys: Str) -> List<Text> {
   }
 
   rows
+}
+
+// Types the keys, and returns each row of the outline up to the comma or period that ends its
+// reference.
+pub fn Screen.outline_after(edit self, keys: Str) -> List<Text> {
+  rows = @press(keys).lines()[3..3 + @state.contents.tree.size()]
+  rows.map(
+    row => "{row.char_list()[4..].map(c => "{c}").join("").cut_text(", with").0.cut_text(".  ").0}"
+  )
+}
+
+// Types keys that should be refused with this message, and change nothing.
+pub fn Screen.expect_refused(edit self, keys: Str, message: Str) {
+  before = @file()
+  expect @press(keys).contains(message)
+  expect @file() == before and not @state.is_unsaved() and not @state.was_edited()
+}
+
+pub fn Screen.file(self) -> Text { claim_file.write(@state.contents.value) }
+
+pub fn Screen.claims(self) -> List<Text> { @file().trim().split_text("\n\n").map(line => "{line}") }
+
+pub fn Screen.wordings(self) -> List<Text> {
+  @state.contents.tree.claims.map(item => item.wording.text())
 }
 
 test "the chart shows what each claim matches, and which are flagged" {
@@ -184,11 +213,6 @@ test "undo and redo restore the claims and the cursor" {
   expect screen.press("UUU").contains("nothing to redo") and screen.state.contents == moved
   expect screen.press("uKU").contains("nothing to redo")
 }
-
-const escape = "\x1b"
-const clear_line = "\x15"
-
-fn Screen.file(self) -> Text { claim_file.write(@state.contents.value) }
 
 test "claims and examples are written from nothing" {
   var screen = Screen.of("")
@@ -358,29 +382,6 @@ test "a file that was renumbered as it was opened is unsaved" {
   expect Fs.files["claims.txt"] == "1. A pot.\n\n2. Lid of claim 1.\n"
 }
 
-const lid_and_spout = """
-  1. A pot.
-  2. The pot of claim 1, with a lid.
-  3. The pot of claim 1, with a spout.
-
-  """
-
-const cord_and_cup = """
-  1. A pot.
-  2. The pot of claim 1, with a lid.
-  3. The pot of claims 1 and 2, with a cord.
-  4. A cup.
-  """
-
-fn Screen.claims(self) -> List<Text> { @file().trim().split_text("\n\n").map(line => "{line}") }
-
-// Types keys that should be refused with this message, and change nothing.
-fn Screen.expect_refused(edit self, keys: Str, message: Str) {
-  before = @file()
-  expect @press(keys).contains(message)
-  expect @file() == before and not @state.is_unsaved() and not @state.was_edited()
-}
-
 test "a file opens with each claim after all that it cites" {
   var screen = Screen.of(lid_and_spout + "4. The pot of claims 2 and 3, with a cord.")
   shown = screen.press("")
@@ -511,7 +512,6 @@ test "a claim that's made independent begins with the article that its subject t
   expect screen.press("j<").contains("2. {expected}, with a lid.")
 }
 
-const down = "\x1b[B"
 const too_small = "The window is too small."
 
 test "a terminal of 10 rows shows the chosen claim with its cells" {
@@ -589,17 +589,6 @@ test "v, < and > don't move a claim that has several alternatives" {
   expect screen.state.mode is :browsing
 }
 
-// Types the keys, and returns each row of the outline up to the comma or period that ends its
-// reference.
-fn Screen.outline_after(edit self, keys: Str) -> List<Text> {
-  rows = @press(keys).lines()[3..3 + @state.contents.tree.size()]
-  rows.map(
-    row => "{row.char_list()[4..].map(c => "{c}").join("").cut_text(", with").0.cut_text(".  ").0}"
-  )
-}
-
-const lid_or_spout = lid_and_spout + "4. The pot of claim 2 or 3, with a handle.\n"
-
 test "a claim stands under the nearest claim that all of its routes pass through" {
   var screen =
     Screen.of(lid_or_spout + "5. A pan.\n6. The pot or pan of claim 4 or 5, with a ring.")
@@ -648,29 +637,6 @@ test "a lift goes into the claim that all routes pass through, and not from the 
   expect screen.file().starts_with("1. A pot.\n   introduces: handle\n")
 }
 
-const pots = """
-    1. A pot.
-       introduces: vessel
-    2. The pot of claim 1, with a lid.
-       introduces: lid
-    3. The pot of claim 1, with a spout.
-       introduces: spout
-    4. The pot of claim 2 or 3, with a handle.
-       introduces: handle
-    5. The pot of any preceding claim, with a knob on the lid.
-       introduces: knob
-       mentions: lid
-
-    Product: Pourer
-       has: vessel; spout; handle
-
-    Product: Plain
-       has: vessel; handle
-
-    Product: Lidded
-       has: vessel; lid; knob
-    """
-
 test "the details say which alternatives give a match or a flag, or that no route fits" {
   var screen = Screen.of(pots)
   expect screen.chart_after("") == ["1. ● ● ●", "2. · · ●", "3. ● · ·", "4. ● · ·", "!5. · · ●"]
@@ -707,10 +673,6 @@ test "a new claim between alternatives has them rewritten, and they're saved as 
   chart = screen.chart_after("s")
   var reopened = Screen.of(copy Fs.files["claims.txt"])
   expect reopened.chart_after("") == chart and reopened.wordings() == screen.wordings()
-}
-
-fn Screen.wordings(self) -> List<Text> {
-  @state.contents.tree.claims.map(item => item.wording.text())
 }
 
 test "a claim with alternatives stays below them, and follows one that's moved" {
@@ -884,8 +846,6 @@ test "a rewording renumbers nothing if the list is in order with it" {
   _ = screen.press(rewording(3, "The pot of {to}, with a hinge."))
   expect screen.file() == expected
 }
-
-const chart_name = "claim-chart.csv"
 
 fn chart_rows() -> List<List<Text>> { csv.rows(Fs.files[chart_name].utf8_lossy(), ',') }
 
