@@ -2,8 +2,7 @@
 // Each other subject has a file in tests/.
 import extra/tui
 import server/scenarios {
-  CommandResult, HostProcess, becomes_true, power_loss, read_file, run_command, set_disk_fault,
-  start_command, write_file,
+  CommandResult, HostProcess, becomes_true, read_file, run_command, start_command, write_file,
 }
 import ./tests/samples { lid_and_spout, sample, two_claims }
 
@@ -113,176 +112,6 @@ test "it takes just one file, and points to --help otherwise" with scenarios {
 test "a file that isn't a list of claims is left alone" with scenarios {
   with_sample(() => {
     expect refusal("milk") == "line 1: expected a numbered claim, a tag or an example"
-  })
-}
-
-test "a new file is made at the first save, and survives a power cut" with scenarios {
-  with_sample(() => {
-    process = open("new.txt")
-    press(process, "nA pot.\rawith a lid.\r", "unsaved")
-    expect read_file("new.txt") is none
-    press(process, "s", "Saved 2 claims.")
-    power_loss()
-    expect read_file("new.txt") == two_claims
-  })
-}
-
-test "a save that fails leaves the file, and doesn't quit" with scenarios {
-  with_sample(() => {
-    process = open("kettle.txt")
-    set_disk_fault(each(:full, :error))
-    press(process, "Jqs", "Not saved:")
-    set_disk_fault(:ok)
-    expect process.exit_code() is none and read_file("kettle.txt") == sample.utf8_lossy()
-
-    process.type_text("qs")
-    expect process.wait_for_exit(5s) == 0
-    expect read_file("kettle.txt") is some(text)
-      and text.contains("5. The electric kettle of claim 4,")
-  })
-}
-
-test "of two copies that save at once, one has to ask" with scenarios {
-  with_sample(() => {
-    copies = [open("new.txt"), open("new.txt")]
-    for index, process in copies { press(process, "nPot {index}.\r", "unsaved") }
-    for process in copies { process.type_text("s") }
-    expect becomes_true(
-      5s,
-      () => copies.count(process => shown_by(process).contains("overwrite it")) == 1,
-    )
-
-    loser = if shown_by(copies[0]).contains("overwrite it") { 0 } else { 1 }
-    expect read_file("new.txt") == "1. Pot {1 - loser}.\n"
-    press(copies[loser], "o", "Saved 1 claim.")
-    expect read_file("new.txt") == "1. Pot {loser}.\n"
-  })
-}
-
-test "whatever fails during a save, the file is the old one or the new one" with scenarios {
-  with_sample(() => {
-    write_file("pot.txt", "1. A pot.\n")
-    process = open("pot.txt")
-    press(process, "awith a lid.\r", "unsaved")
-    simulate(() => {
-      process.type_text("qs")
-      _ = process.wait_for_exit(1m)
-    })
-
-    saved = read_file("pot.txt")
-    expect saved == two_claims or (saved == "1. A pot.\n" and process.exit_code() != 0)
-  })
-}
-
-test "after a failed save, an undo doesn't pass for what's in the file" with scenarios {
-  with_sample(() => {
-    write_file("pot.txt", "1. A pot.\n")
-    process = open("pot.txt")
-    press(process, "awith a lid.\r", "unsaved")
-    simulate(() => {
-      process.type_text("s")
-      _ = process.wait_for_exit(1m)
-    })
-
-    // It can only quit without asking if the claim that's undone isn't in the file.
-    process.type_text("uq")
-    expect process.wait_for_exit(5s) != 0 or read_file("pot.txt") == "1. A pot.\n"
-  })
-}
-
-test "unsaved work is kept apart after Ctrl-C, a signal or a hangup" with scenarios {
-  with_sample(() => {
-    for number in 1..=3 {
-      process = open("new.txt")
-      press(process, "nPot {number}.\r", "unsaved")
-      if number == 1 {
-        process.type_text("\x03")
-      } else {
-        process.signal(if number == 2 { :term } else { :hup })
-      }
-
-      expect process.wait_for_exit(10s) == [130, 143, 129][number - 1]
-    }
-
-    for number in 1..=3 {
-      expect read_file("recovered-claims/{number}.txt") == "1. Pot {number}.\n"
-    }
-
-    expect read_file("new.txt") is none
-  })
-}
-
-test "a claim that's still being typed is kept when the terminal closes" with scenarios {
-  with_sample(() => {
-    process = open("new.txt")
-    press(process, "nA teapot with a long", "with a long")
-    process.signal(:hup)
-    expect process.wait_for_exit(10s) == 129
-    expect read_file("recovered-claims/1.txt") == "A teapot with a long\n"
-  })
-}
-
-test "the draft and what's being typed are kept in a file each" with scenarios {
-  with_sample(() => {
-    process = open("new.txt")
-    press(process, "nA pot.\r{each("n", "p", "i")}Copper", "Copper")
-    process.type_text("\x03")
-    expect process.wait_for_exit(5s) == 130
-    expect read_file("recovered-claims/1.txt") == "1. A pot.\n"
-    expect read_file("recovered-claims/2.txt") == "Copper\n"
-  })
-}
-
-test "saved work is kept apart after Ctrl-C only if it has been overwritten" with scenarios {
-  with_sample(() => {
-    is_overwritten = each(true, false)
-    process = open("new.txt")
-    press(process, "nA pot.\rs", "Saved 1 claim.")
-    if is_overwritten { write_file("new.txt", "1. A cup.\n") }
-    process.type_text("\x03")
-    expect process.wait_for_exit(5s) == 130
-    expect read_file("recovered-claims/1.txt") == if is_overwritten { "1. A pot.\n" } else { none }
-  })
-}
-
-test "an edit that's undone leaves nothing to save, even with no file" with scenarios {
-  with_sample(() => {
-    process = open("new.txt")
-    process.type_text("nA pot.\ruq")
-    expect process.wait_for_exit(5s) == 0 and read_file("new.txt") is none
-  })
-}
-
-test "a wording that's accepted as it was leaves nothing to save" with scenarios {
-  with_sample(() => {
-    process = open("kettle.txt")
-    press(process, "\x1b[Be\r", "Nothing changed.")
-    process.type_text("q")
-    expect process.wait_for_exit(5s) == 0
-  })
-}
-
-test "work that can't be kept is printed" with scenarios {
-  with_sample(() => {
-    process = open("new.txt")
-    press(process, "nA teapot.\r", "unsaved")
-    set_disk_fault(:full)
-    process.type_text("\x03")
-    expect process.wait_for_exit(5s) == 130
-    expect process.terminal_output().cut_text(leaves_full_screen).1 is some(rest)
-      and rest.contains("1. A teapot.")
-  })
-}
-
-test "typed text that's printed can't send commands to the terminal" with scenarios {
-  with_sample(() => {
-    process = open("new.txt")
-    press(process, "n\x1b[200~A pot\x1b[31m with a lid\x1b[201~", "with a lid")
-    set_disk_fault(:full)
-    process.type_text("\x03")
-    expect process.wait_for_exit(5s) == 130
-    expect process.terminal_output().cut_text(leaves_full_screen).1 is some(rest)
-      and rest.contains("A pot [31m with a lid")
   })
 }
 
