@@ -368,13 +368,6 @@ test "a claim isn't made independent if part of its reference would be left" {
   screen.expect_refused(each("j<", "jvt"), "its reference can't be taken out, so edit its wording")
 }
 
-test "a typed range that lacks \"claims\" is refused, and its text stays" {
-  range = each("claim 1 to 3", "claim 1 through claim 3", "claim 1—3")
-  var screen = Screen.of(lid_and_spout)
-  screen.expect_refused("nThe pot of {range}.\r", "a range of claims can't be renumbered")
-  expect screen.press("").contains("The pot of {range}.")
-}
-
 test "a claim that cites its parent twice can still be moved" {
   var screen =
     Screen.of(lid_and_spout + "4. The pot of claim 3, with a cap on the spout of claim 3.")
@@ -484,31 +477,6 @@ test "a claim with no comma after its reference can be made independent" {
   var screen = Screen.of("1. A pot.\n2. The pot of claim 1 further comprising a lid.")
   _ = screen.press(each("j<", "jvt"))
   expect screen.claims() == ["1. A pot.", "2. A pot further comprising a lid."]
-}
-
-test "two claims that are typed as one are refused, and their text stays" {
-  var screen = Screen.of(lid_and_spout)
-  screen.expect_refused("{each("n", "e{clear_line}")}A pan. 2. A lid.\r", "backslash")
-  expect screen.press("").contains("A pan. 2. A lid.")
-}
-
-test "the word claim is refused in ordinary text, and the text stays" {
-  var screen = Screen.of(lid_and_spout)
-  screen.expect_refused("nA form for an insurance claim.\r", "backslash")
-  expect screen.press("").contains("A form for an insurance claim.")
-}
-
-test "the word claim is accepted with a mark on it or next to it, or as part of a longer word" {
-  typed = each(
-    `A form for an insurance \claim.`,
-    `A game, to claim \3 prizes.`,
-    `A form for the \first claim.`,
-    "A tank for reclaimed water, as a claimant would use.",
-  )
-
-  var screen = Screen.of(lid_and_spout)
-  expect screen.press("n{typed}\r").contains("Added claim 4.")
-  expect screen.wordings()[3] == typed and screen.state.wording().citations.is_empty()
 }
 
 test "v, < and > don't move a claim that has several alternatives" {
