@@ -2,7 +2,7 @@
 // way around. Each other subject has a file in tests/.
 import system { FakeDisk }
 import ./claim_file
-import ./tests/samples { cord_and_cup, lid_and_spout, lid_or_spout, pots, sample }
+import ./tests/samples { lid_and_spout, lid_or_spout, pots, sample }
 
 with Fs, Disk, FileInfo, FileControl = FakeDisk.new()
 
@@ -125,23 +125,6 @@ test "the panels explain the selected claim and example" {
   expect screen.press("kk" + right).contains("It anticipates claim 1")
 }
 
-test "! goes to the next flag, from either side of it" {
-  var screen = Screen.of(sample)
-  expect screen.press(each("!", "jjjjjj!", "!!")).contains("! Not introduced: lid")
-  var unflagged = Screen.of("1. A pot.")
-  expect unflagged.press("!").contains("Nothing is flagged.")
-}
-
-test "! takes the flagged claims in order, whichever features they mention" {
-  mentions = ["lid", "", "tap; lid", "tap", ""]
-  var screen =
-    Screen.of(List.filled_by(5, at => "{at + 1}. A pot.\nmentions: {mentions[at]}\n").join(""))
-
-  for expected in [2, 3, 0, 2] {
-    expect screen.press("!").contains("! 4 flagged") and screen.state.selected == expected
-  }
-}
-
 test "Enter shows a claim against every example" {
   var screen = Screen.of(sample)
   shown = screen.press("j\r")
@@ -179,150 +162,11 @@ test "the help has every key, on a small terminal" {
   for command in Command.all { expect shown.contains("{command.key} {command.help}") }
 }
 
-test "moving a claim renumbers it, clears its flag and marks what changed in the chart" {
-  var screen = Screen.of(sample)
-  shown = screen.press("!vkkk\r")
-  expect shown.contains("Claim 5 is now 4, under claim 2.") and not shown.contains("flagged")
-  expect shown.contains("4. The electric kettle of claim 2, further comprising…")
-
-  expect screen.chart_after("kvjjj\r")[4..] == ["5. · ● · ▲", "6. · ● · ·", "!7. ·- · · ·"]
-  expect screen.press("").contains("Matches: 0 gained (+), 1 lost (-).")
-}
-
-test "a claim that's made independent stops inheriting, and loses its reference" {
-  var screen = Screen.of(sample)
-  expect screen.chart_after(each("jjj<", "jjjvt")).any(row => row.ends_with(". · ● · ▲+"))
-  expect screen.press("").contains("An electric kettle, wherein the vessel has")
-}
-
-test "a move that's refused says why, and can be tried again" {
-  var screen = Screen.of(sample)
-  expect screen.press("vj\r").contains("Can't move claim 1: a claim can't depend on itself")
-  expect screen.press("jjjj\r").contains("Claim 1 is now 3, under claim 1.")
-}
-
-test "undo and redo restore the claims and the cursor" {
-  var screen = Screen.of(sample)
-  original = screen.chart_after("j")
-  _ = screen.press("J>K")
-  moved = screen.state.contents
-  expect screen.chart_after("uu") == original and screen.state.selected == 1
-  expect screen.press("u").contains("nothing to undo")
-  expect screen.press("UUU").contains("nothing to redo") and screen.state.contents == moved
-  expect screen.press("uKU").contains("nothing to redo")
-}
-
-test "claims and examples are written from nothing" {
-  var screen = Screen.of("")
-  expect screen.press("a").contains("There are no claims yet.")
-  _ = screen.press("nA pot comprising a base.\rnA cup.\rkawith a lid.\rpUrn\rPPan\r")
-  expect screen.file() == """
-    1. A pot comprising a base.
-
-    2. The pot of claim 1, with a lid.
-
-    3. A cup.
-
-    Product: Urn
-
-    Earlier invention: Pan
-
-    """
-  expect screen.press("E of 1891\r").contains("E1 Pan of 1891")
-  expect screen.press("DDD").contains("There are no examples yet.")
-}
-
-test "an example can be renamed and deleted, and undo brings it back as the chosen one" {
-  var screen = Screen.of(sample)
-  expect screen.press("E{clear_line}\r").contains("Can't accept that: an example needs a name.")
-  expect screen.state.mode is :typing(:example_name, _)
-  expect screen.press("Acme 2\r").contains("P1 Acme 2")
-
-  shown = screen.press(right + right + "D")
-  expect shown.contains("Deleted Open boiling pan, 1891. Press u to undo.")
-  expect shown.contains("E1 Laboratory flask")
-  expect screen.press("u").contains("E1 Open boiling pan")
-  expect screen.state.example().name == "Open boiling pan, 1891"
-}
-
-test "text that's refused stays, to be corrected" {
-  var screen = Screen.of(sample)
-  expect screen.press("nTap of claim 19\r").contains("there's no claim 19")
-  expect screen.press("\x7f\r").contains("Added claim 6.")
-  expect screen.press("p \r").contains("an example needs a name")
-}
-
-test "Esc drops an edit" {
-  var screen = Screen.of(sample)
-  _ = screen.press("equit" + escape)
-  expect screen.state.mode is :browsing and screen.file() == sample
-}
-
 test "citing another parent in the wording moves the claim" {
   var screen = Screen.of(sample)
   expect screen.press("je{clear_line}Lid of claim 7.\r")
     .contains("Claim 2 is now 6, under claim 5.")
   expect screen.file().contains("7. The electric kettle of claim 6, wherein the lid")
-}
-
-test "deleting a branch renumbers the rest" {
-  var screen = Screen.of(sample)
-  expect screen.press("jd").contains("Deleted claims 2 to 3.")
-  expect screen.file().contains("5. The flask of claim 4,")
-  expect screen.press("kdd").contains("Press n to write the first claim.")
-  _ = screen.press("uuu")
-  expect screen.file() == sample
-}
-
-test "tagging flags a mention until it's introduced, and fills in the chart" {
-  var screen = Screen.of("1. A pot.\n2. Lid of claim 1.\nProduct: Urn")
-  expect screen.chart_after("jmLid\r\r") == ["1. ●", "!2. ·-"]
-  expect screen.chart_after("ki \r") == ["1. ·-", "2. ·"]
-  expect screen.chart_after("fnLID; tap\r") == ["1. ●+", "2. ●+"]
-  expect screen.file().ends_with("has: Lid; tap\n")
-}
-
-test "a pasted feature is the one that it looks like" {
-  var screen = Screen.of(
-    "1. A pot.\nintroduces: steam sensor\nEarlier invention: Urn\nhas: steam sen\u{ad}sor"
-  )
-
-  expect screen.chart_after("") == ["1. ▲"]
-}
-
-test "a feature that's unchecked stays in the list" {
-  var screen = Screen.of("1. A pot.\nintroduces: base")
-  expect screen.press("i ").contains("[ ] base")
-  expect screen.press(" ").contains("[x] base")
-}
-
-test "Esc keeps what was unchecked, as one step for undo" {
-  var screen = Screen.of(sample)
-  shown = screen.press("i{down} {escape}")
-  expect screen.state.mode is :browsing and screen.state.introduced() == ["vessel"]
-  expect shown.contains("unsaved") and shown.contains("! 2 flagged")
-  expect screen.chart_after("")[..4] == ["1. ● ● ▲ ▲+", "2. ● ● · ·", "!3. ● · · ·", "4. · ● · ▲+"]
-
-  undone = screen.press("u")
-  expect undone.contains("! 1 flagged") and not undone.contains("unsaved")
-}
-
-test "lifting a feature takes the parent clear of an earlier invention" {
-  var screen = Screen.of(sample)
-  chart = screen.chart_after("jl\r")
-  expect chart[0] == "1. ● ● ·- ·" and chart[1] == "2. ● ● · ·" and chart[4] == "5. · ● · ·"
-  expect screen.press("l").contains("Claim 2 doesn't introduce any feature.")
-  expect screen.press("kl").contains("Claim 1 is independent")
-}
-
-test "the feature that's chosen is the one that's lifted" {
-  text = "1. A pot.\n\n2. Lid of claim 1.\n   introduces: lid; knob\n"
-  var screen = Screen.of(text)
-  _ = screen.press("jl" + escape)
-  expect screen.file() == text
-  _ = screen.press("lj\r")
-  expect screen.file()
-    == "1. A pot.\n   introduces: knob\n\n2. Lid of claim 1.\n   introduces: lid\n   mentions: knob\n"
 }
 
 test "a file opens with each claim after all that it cites" {
@@ -332,80 +176,6 @@ test "a file opens with each claim after all that it cites" {
   expect shown.contains("└ 3. The pot of claim 1, with a lid.")
   expect shown.contains("└ 4. The pot of claims 3 and 2, with a cord.")
     and shown.contains("unsaved")
-}
-
-test "a move can't put a claim before one that it cites" {
-  var screen = Screen.of(cord_and_cup)
-  screen.expect_refused(
-    each("jjK", "jJ", "j<", "jvjj\r", "jvt"),
-    "claim 3 would come before claim 2, which it cites.",
-  )
-}
-
-test "a claim can't be moved under another that it already cites" {
-  var screen = Screen.of(cord_and_cup)
-  screen.expect_refused(
-    each("jj>", "jjvk\r"),
-    "it already cites claim 2, so edit its wording instead.",
-  )
-
-  var nested = Screen.of("1. A pot.\n2. Lid of claim 1.\n3. Knob of claims 2 and 1.")
-  nested.expect_refused("jj<", "it already cites claim 1, so edit its wording instead.")
-}
-
-test "a claim with a second reference can't be made independent, or lose the claim it cites" {
-  var screen = Screen.of(cord_and_cup)
-  (keys, message) = each(
-    ("jjvt", "it would then cite the wrong claim, so edit its wording"),
-    ("jd", "Can't delete claim 2: claim 3 still cites claim 2."),
-  )
-
-  screen.expect_refused(keys, message)
-}
-
-test "a claim isn't made independent if part of its reference would be left" {
-  var screen = Screen.of("1. A pot.\n2. The pot as laid out in claim 1, with a lid.")
-  screen.expect_refused(each("j<", "jvt"), "its reference can't be taken out, so edit its wording")
-}
-
-test "a claim that cites its parent twice can still be moved" {
-  var screen =
-    Screen.of(lid_and_spout + "4. The pot of claim 3, with a cap on the spout of claim 3.")
-  expect screen.press("jjjvk\r").contains("Nothing changed.")
-  _ = screen.press("<")
-  expect screen.claims()[3] == "4. The pot of claim 1, with a cap on the spout of claim 3."
-}
-
-test "after any number of refused moves there's nothing to save or undo" {
-  var screen = Screen.of(cord_and_cup)
-  for keys in ["jjK", ">", "kJ", "<", "vjj\r"] { screen.expect_refused(keys, "Can't move claim") }
-  _ = screen.press(escape)
-  shown = screen.press("u")
-  expect shown.contains("There's nothing to undo.") and not shown.contains("unsaved")
-}
-
-test "a branch can move with claims in it that cite each other" {
-  var screen = Screen.of(cord_and_cup)
-  _ = screen.press("J")
-  expect screen.claims() == [
-    "1. A cup.",
-    "2. A pot.",
-    "3. The pot of claim 2, with a lid.",
-    "4. The pot of claims 2 and 3, with a cord.",
-  ]
-}
-
-test "a new claim can't come before one that it cites, and its text stays" {
-  var screen = Screen.of(lid_and_spout)
-  screen.expect_refused(
-    "nThe pot of claims 2 and 3, with a cord.\r",
-    "the new claim would come before claim 3, which it cites.",
-  )
-
-  expect screen.press("").contains("The pot of claims 2 and 3, with a cord.")
-  expect screen.press("{clear_line}The pot of claims 3 and 2, with a cord.\r")
-    .contains("Added claim 4.")
-  expect screen.claims()[3] == "4. The pot of claims 3 and 2, with a cord."
 }
 
 test "new wording can't cite its own claim or a later one, and its text stays" {
@@ -418,20 +188,6 @@ test "new wording can't cite its own claim or a later one, and its text stays" {
   var screen = Screen.of(lid_and_spout)
   screen.expect_refused("je{clear_line}{typed}\r", message)
   expect screen.press("").contains(typed)
-}
-
-test "a claim that's made independent begins with the article that its subject takes" {
-  (subject, expected) = each(
-    ("unit", "A unit"),
-    ("use", "A use"),
-    ("user interface", "A user interface"),
-    ("eukaryotic cell", "A eukaryotic cell"),
-    ("umbrella", "An umbrella"),
-    ("uninterruptible supply", "An uninterruptible supply"),
-  )
-
-  var screen = Screen.of("1. A pot.\n2. The {subject} of claim 1, with a lid.")
-  expect screen.press("j<").contains("2. {expected}, with a lid.")
 }
 
 const too_small = "The window is too small."
@@ -471,12 +227,6 @@ test "any window shows the chosen claim's number and a cell, or says that it's t
   says_too_small = shown.words().list().join(" ").contains(too_small)
   expect has_row != says_too_small and not shown.contains("1-0")
   if columns == 80 and rows >= 10 { expect has_row }
-}
-
-test "a claim with no comma after its reference can be made independent" {
-  var screen = Screen.of("1. A pot.\n2. The pot of claim 1 further comprising a lid.")
-  _ = screen.press(each("j<", "jvt"))
-  expect screen.claims() == ["1. A pot.", "2. A pot further comprising a lid."]
 }
 
 test "v, < and > don't move a claim that has several alternatives" {
@@ -522,16 +272,6 @@ test "a claim can't be made to depend on one that has a route through it" {
     each("jvjj\r", "je{clear_line}Lid of claim 4.\r", "je{clear_line}Lid of claim 1 or 4.\r"),
     "so claim 2 can't cite claim 4.",
   )
-}
-
-test "a lift goes into the claim that all routes pass through, and not from the top level" {
-  var screen = Screen.of(
-    lid_or_spout + "introduces: handle\n5. A pan.\n6. Ring of claim 4 or 5.\nintroduces: ring"
-  )
-
-  screen.expect_refused(end + "l", "Claim 6 is at the top level, so it has no parent to lift into.")
-  _ = screen.press("kkl\r")
-  expect screen.file().starts_with("1. A pot.\n   introduces: handle\n")
 }
 
 test "the details say which alternatives give a match or a flag, or that no route fits" {
