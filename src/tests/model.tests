@@ -1,10 +1,10 @@
 // Compares the outline with a plain model, in which claims have lasting ids and are only numbered
 // when they're shown.
-import ./claim_file
-import ./coverage
-import ./draft { Draft }
-import ./flags
-import ./outline { Outline, Refusal, Role }
+import ../claim_file
+import ../coverage
+import ../draft { Draft }
+import ../flags
+import ../outline { Outline, Refusal, Role }
 
 type Feature = lid | spout | whistle
 

@@ -1,9 +1,9 @@
 // Tries every rewording of every short list in which no claim has a second reference. These tests
 // say what a user can count on, whatever the rules are for where a claim goes.
-import ./citation { Scope }
-import ./claim_file
-import ./outline { Outline }
-import ./wording { Wording }
+import ../citation { Scope }
+import ../claim_file
+import ../outline { Outline }
+import ../wording { Wording }
 
 // Returns a wording for each set of lower-numbered claims that the one at `at` could depend on.
 fn wordings_for(at: Size) -> List<Text> {
