@@ -40,8 +40,9 @@ README.md has the main ones, and these are the fine points.
 ### Names and files
 - Features whose names differ only in how many spaces part their words are one feature. Invisible characters, such as soft hyphens, are dropped from wordings and features, whether they're opened or typed.
 - Any of Unicode's line breaks ends a line of a file, and a claim's wording is saved on one line. A line that begins with a mark goes on with the wording above it, even after a period.
-- Until a claim has ended with a period, a line that begins like a tag or an example has the file refused if it ends with a period, or begins "product:" or "earlier invention:" in lower case, unless it's laid out just as a save writes it. So does a numbered line after one that ends with a colon, a semicolon, a comma, "and" or "or", since it could be a step.
+- A claim needn't end with a period. Until it has, a line that begins like a tag or an example has the file refused if it ends with a period, or begins "product:" or "earlier invention:" in lower case, unless it's laid out just as a save writes it. So does a numbered line after one that ends with a colon, a semicolon, a comma, "and" or "or", since it could be a step.
 - A wording has two claims in it if it has a period, a space, a number, a period and a space in a row.
+- A file is renumbered or refused by today's rules, even if an earlier version saved it.
 - As a file is put in order, the next among siblings, or at the top level, is the earliest in the file whose branch cites nothing in a sibling's branch that's still to be placed. A list can refer only backward and still have no order: say that a claim under 2 has a later reference to 3, and a claim under 3 has one to a claim under 2. The message names a claim and the one that it can't follow, by the file's numbers.
 - The draft counts as unsaved if its file was renumbered as it was opened, and after any save that fails. If I've made edits, it also does if the file turns out to have changed or gone when I quit or the program is stopped.
 - After a signal, the program goes on for two seconds with keys that were typed ahead of the screen, and drops the rest. Text that I'm still typing isn't part of the draft, so it's kept in a file of its own, on one line, at least as far as the screen had shown it.
