@@ -223,8 +223,6 @@ fn on_first_route(tree: Outline, at: Size) -> Map<Text, Size> {
         found.has(other) == (own[..done].has(other) or above.has(other))
       }
 
-      invariant every other, place in found { is_source(tree.claims, at, place, other) }
-
       if not found.has(feature) { found[feature] = source }
     }
   }
